@@ -1,0 +1,14 @@
+// The numbers that the simulation counts in. Their limits keep its 64-bit fixed point exact, and
+// apart from the one on time, they're those of Linux.
+
+pub const max_cores = 8192
+pub const max_tasks = 1 << 22
+pub const max_weight = 1 << 18
+pub const max_time = 1_000_000_000_000  // a million seconds
+
+pub type Core = Int where 0 <= it < max_cores
+pub type TaskId = Int where 0 <= it < max_tasks
+pub type Weight = Int where 1 <= it <= max_weight
+
+// A length of time, or a moment counted from the start of the simulation.
+pub type Micros = Int where 0 <= it <= max_time
