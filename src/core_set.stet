@@ -1,0 +1,93 @@
+// A set of cores, one bit each. All the sets of one machine have the same number of words, so the
+// loops over several sets never have to grow one or test for its end.
+import ./units { Core }
+
+pub type CoreSet { words: List<u64> }
+
+CoreSet is Equal
+
+pub fn CoreSet.empty(core_count: Size) -> CoreSet {
+  CoreSet { words: List.filled(core_count.ceil_div(64), u64(0)) }
+}
+
+pub fn CoreSet.of(core_count: Size, cores: [Core]) -> CoreSet {
+  var set = CoreSet.empty(core_count)
+  for core in cores { set.add(core) }
+  set
+}
+
+pub fn CoreSet.full(core_count: Size) -> CoreSet {
+  var set = CoreSet.empty(core_count)
+  for core in 0..core_count { set.add(core) }
+  set
+}
+
+// Reads a list as Linux writes them, such as 0-3,8. Returns none if it's malformed or names a core
+// that the machine doesn't have.
+pub fn CoreSet.parse(core_count: Size, text: Str) -> CoreSet? {
+  var set = CoreSet.empty(core_count)
+  for item in text.split(',') {
+    (low, high) = item.cut('-')
+    first = try low.parse_digits(10)
+    last = try (high else low).parse_digits(10)
+    if not first <= last < core_count { return none }
+    for core in first..=last { set.add(core) }
+  }
+
+  set
+}
+
+fn bit(core: Core) -> u64 { u64(1) << (core & 63) }
+
+fn lowest_core(index: Int, word: u64) -> Core { index * 64 + word.trailing_zeros() }
+
+pub fn CoreSet.has(self, core: Core) -> Bool {
+  core >> 6 < @words.size and (@words[core >> 6] & bit(core)) != 0
+}
+
+pub fn CoreSet.add(edit self, core: Core) { @words[core >> 6] |= bit(core) }
+
+pub fn CoreSet.remove(edit self, core: Core) { @words[core >> 6] &= ~bit(core) }
+
+pub fn CoreSet.has_any(self, other: CoreSet) -> Bool { @first_shared(other, other) is not none }
+
+// The lowest core that's in all three sets.
+pub fn CoreSet.first_shared(self, second: CoreSet, third: CoreSet) -> Core? {
+  for index, word in @words {
+    common = word & second.words[index] & third.words[index]
+    if common != 0 { return lowest_core(index, common) }
+  }
+
+  none
+}
+
+// Visits the cores in ascending order.
+pub fn CoreSet.for_each(self, visit: fn(Core)) {
+  for index, word in @words {
+    var rest = word
+    while rest != 0 {
+      visit(lowest_core(index, rest))
+      rest &= rest - 1
+    }
+  }
+}
+
+pub fn CoreSet.list(self) -> List<Core> {
+  var cores = List<Core>()
+  @for_each(core => cores.push(core))
+  cores
+}
+
+// Writes ascending cores in the form that `CoreSet.parse` reads.
+pub fn format_cores(cores: [Core]) -> Text {
+  var text = "", run_start = 0
+  for at, core in cores {
+    if cores.get(at + 1) == core + 1 { continue }
+    if run_start > 0 { text.push(',') }
+    if run_start < at { text.add("{cores[run_start]}-") }
+    text.add_int(core)
+    run_start = at + 1
+  }
+
+  text
+}

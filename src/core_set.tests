@@ -1,0 +1,25 @@
+fn parsed(text: Str) -> List<Core>? { CoreSet.parse(130, text)?.list() }
+
+test "reads lists as Linux writes them" {
+  expect parsed("5") == [5]
+  expect parsed("129,62-65,0") == [0, 62, 63, 64, 65, 129]
+  expect parsed(each("", "1,", "-1", "1-", "3-2", "1-2-3", "130", "0-99999999999999999999")) is none
+}
+
+test "writes runs of cores as ranges" { expect format_cores([0, 1, 2, 4, 63, 64]) == "0-2,4,63-64" }
+
+fn set_of(cores: [u8]) -> CoreSet { CoreSet.of(256, cores.map(core => Core(core))) }
+
+test "a set agrees with a plain list" (first: List<u8>, second: List<u8>, third: List<u8>) {
+  set = set_of(first)
+  for core in 0..256 { expect set.has(core) == first.has(u8(core)) }
+  if not first.is_empty() { expect CoreSet.parse(256, format_cores(set.list())) == set }
+
+  common = first.filter(core => second.has(core) and third.has(core))
+  expect set.first_shared(set_of(second), set_of(third)) == common.min().map(core => Core(core))
+  expect set.has_any(set_of(second)) == first.any(core => second.has(core))
+
+  var rest = set
+  for core in second { rest.remove(core) }
+  expect rest == set_of(first.filter(core => not second.has(core)))
+}
