@@ -1,0 +1,201 @@
+// Reads a scenario from its text, which README.md describes. Every range is checked here.
+import time
+import ./core_set { CoreSet }
+import ./scenario { AffinityId, Phase, Scenario, Settings, Span, WakeScope, Workload }
+import ./topology { Cache, Topology }
+import ./units { Core, Micros, max_cores, max_tasks, max_time, max_weight }
+
+pub data ParseError { line: Int, message: Text }
+
+// What's wrong with the line that's being read.
+data Mistake { message: Text }
+
+fn mistake(message: Str) -> Mistake { Mistake { message } }
+
+fn parse_number(key: Str, text: Str, least: Int, most: Int) -> Int {
+  if text.parse_digits(10) is some(number) and least <= number <= most { return number }
+  fail mistake("{key} must be a number from {least} to {most}, not {text}")
+}
+
+fn parse_time(key: Str, text: Str, least: Micros) -> Micros {
+  if time.parse_duration(text)?.micros() is some(micros) and least <= micros <= max_time {
+    return micros
+  }
+
+  fail mistake("{key} must be a time from {least}us to 1000000s, such as 1.5ms, not {text}")
+}
+
+fn parse_span(key: Str, text: Str, least: Micros) -> Span {
+  (first, last) = text.cut_text("..")
+  low = parse_time(key, first, least)
+  high = parse_time(key, last else first, least)
+  if low > high { fail mistake("the range {text} runs backward") }
+  Span { least: low, most: high }
+}
+
+// Splits words into keys and values. Only the keys in `repeatable` may come more than once.
+fn pairs(words: [Str], repeatable: [Str]) -> List<(Str, Str)> {
+  var found = List<(Str, Str)>(), seen = Set<Text>()
+  for pair in words.chunks(2) {
+    [key, value] = pair else fail mistake("{pair[0]} needs a value")
+    if not repeatable.has(key) and not seen.add(key) { fail mistake("{key} is given twice") }
+    found.push((key, value))
+  }
+
+  found
+}
+
+// What has been read since the first line, which gives the number of cores.
+type Draft {
+  core_count: Size,
+  caches: List<Cache> = [],
+  cache_lines: List<Int> = [],
+  affinities: Map<CoreSet, AffinityId> = Map(),
+  workloads: List<Workload> = [],
+  task_count: Size = 0,
+  task_names: Set<Text> = Set(),
+  settings: Settings = Settings {},
+  settings_given: Set<Text> = Set(),
+}
+
+fn Draft.new(words: [Str]) -> Draft {
+  ["cores", count] = words else fail mistake("a scenario begins with a line such as: cores 8")
+  Draft { core_count: parse_number("cores", count, 1, max_cores) }
+}
+
+fn Draft.add_line(edit self, line: Int, words: [Str]) {
+  match words {
+    ["cache", name, _, ..] => @add_caches(line, name, words[2..])
+    ["task", name, _, ..] => @add_workload(name, words[2..])
+    ["cache" | "task", ..] => fail mistake("a {words[0]} needs a name and a description")
+    else => for (key, value) in pairs(words, []) { @set(key, value) }
+  }
+}
+
+fn Draft.set(edit self, key: Str, value: Str) {
+  if key == "cores" or not @settings_given.add(key) { fail mistake("{key} is given twice") }
+  match key {
+    "duration" => @settings.duration = parse_time(key, value, 1)
+    "tick" => @settings.tick = parse_time(key, value, 1)
+    "seed" => @settings.seed = parse_number(key, value, 0, Int.max_value())
+    "wake" => {
+      @settings.wake =
+        WakeScope.from_name(value) else fail mistake("wake must be nearby or anywhere, not {value}")
+    }
+    else => fail mistake("expected cache, task, duration, tick, seed or wake, not {key}")
+  }
+}
+
+fn Draft.parse_cores(self, text: Str) -> CoreSet {
+  CoreSet.parse(@core_count, text)
+    else fail mistake("expected cores from 0 to {@core_count - 1}, such as 0-3,8, not {text}")
+}
+
+fn Draft.split_evenly(self, size: Size) -> List<CoreSet> {
+  if @core_count % size != 0 {
+    fail mistake("{@core_count} cores don't divide into {size}s")
+  }
+
+  CoreSet.full(@core_count).list().chunks(size).map(cores => CoreSet.of(@core_count, cores))
+}
+
+fn Draft.add_caches(edit self, line: Int, name: Str, words: [Str]) {
+  var sharers = List<CoreSet>(), refill: Micros? = none
+  for (key, value) in pairs(words, ["cores"]) {
+    match key {
+      "per" => sharers.append(@split_evenly(parse_number(key, value, 1, @core_count)))
+      "cores" => sharers.push(@parse_cores(value))
+      "refill" => refill = parse_time(key, value, 0)
+      else => fail mistake("expected per, cores or refill, not {key}")
+    }
+  }
+
+  cost = refill else fail mistake("a cache needs a refill time")
+  if sharers.is_empty() {
+    fail mistake("a cache needs per or cores, to say who shares it")
+  }
+
+  for cores in sharers {
+    if @caches.any(other => other.name == name and other.cores.has_any(cores)) {
+      fail mistake("a core has two caches named {name}")
+    }
+
+    @caches.push(Cache { name, cores, refill: cost })
+    @cache_lines.push(line)
+  }
+}
+
+fn Draft.add_workload(edit self, name: Str, words: [Str]) {
+  if not @task_names.add(name) { fail mistake("there's already a task named {name}") }
+  var workload = Workload { name }, permitted = CoreSet.full(@core_count)
+  for (key, value) in pairs(words, ["run", "sleep"]) {
+    match key {
+      "count" => workload.count = parse_number(key, value, 1, max_tasks)
+      "weight" => workload.weight = parse_number(key, value, 1, max_weight)
+      "cores" => permitted = @parse_cores(value)
+      "start" => workload.start = parse_span(key, value, 0)
+      "on" => workload.first_core = Core(parse_number(key, value, 0, @core_count - 1))
+      "run" => add_run(edit workload.phases, value)
+      "sleep" => add_sleep(edit workload.phases, value)
+      else => fail mistake("expected count, weight, cores, start, on, run or sleep, not {key}")
+    }
+  }
+
+  if workload.phases.is_empty() { fail mistake("a task needs a run time") }
+  if workload.first_core is some(core) and not permitted.has(core) {
+    fail mistake("{name} starts on core {core}, which isn't one of its cores")
+  }
+
+  @task_count += workload.count
+  if @task_count > max_tasks { fail mistake("there are more than {max_tasks} tasks") }
+  workload.affinity = @affinities.get_or_insert(permitted, @affinities.size)
+  @workloads.push(workload)
+}
+
+fn add_run(edit phases: List<Phase>, text: Str) {
+  if phases.last() is some(last) and last.sleep is none {
+    fail mistake("two runs need a sleep between them")
+  }
+
+  // No simulation outlasts the longest run.
+  run = if text == "forever" { Span.exactly(max_time) } else { parse_span("run", text, 1) }
+  phases.push(Phase { run, sleep: none })
+}
+
+fn add_sleep(edit phases: List<Phase>, text: Str) {
+  if phases.last() is some(last) and last.sleep is none {
+    phases[phases.size - 1].sleep = parse_span("sleep", text, 1)
+  } else {
+    fail mistake("a sleep has to follow a run")
+  }
+}
+
+fn Draft.finish(take self) -> Scenario {
+  topology = Topology.new(@core_count, @caches) catch overlap {
+    message = "{@caches[overlap.cache].name} partly overlaps another cache, but caches must nest"
+    fail ParseError { line: @cache_lines[overlap.cache], message }
+  }
+
+  affinities = @affinities.map((cores, _) => Frozen.of(cores))
+  Scenario { topology, affinities, workloads: @workloads, settings: @settings }
+}
+
+pub fn parse(text: Str) -> Scenario {
+  var draft: Draft? = none
+  for index, line in text.lines() {
+    words = line.cut('#').0.words().list()
+    if words.is_empty() { continue }
+    {
+      if edit draft is some(so_far) {
+        so_far.add_line(index + 1, words)
+      } else {
+        draft = Draft.new(words)
+      }
+    } catch problem {
+      fail ParseError { line: index + 1, message: problem.message }
+    }
+  }
+
+  complete = draft else fail ParseError { line: 1, message: "the scenario is empty" }
+  complete.finish()
+}

@@ -1,0 +1,48 @@
+// What the user asks to have simulated: a machine, its tasks and the kernel's settings.
+import random
+import ./core_set { CoreSet }
+import ./topology { Topology }
+import ./units { Core, Micros, Weight }
+
+// A time that's drawn afresh on each use, from `least` to `most` inclusive.
+pub data Span { least: Micros, most: Micros } where least <= most
+
+pub fn Span.exactly(time: Micros) -> Span { Span { least: time, most: time } }
+
+pub fn Span.draw(self, edit rng: random.Rng) -> Micros {
+  if @least == @most { @least } else { rng.between(@least, @most) }
+}
+
+// A burst of work and the sleep that follows it. With no sleep, the task exits after the work.
+pub data Phase { run: Span, sleep: Span? }
+
+// A position in `Scenario.affinities`.
+pub type AffinityId = Size
+
+// Some tasks that are all described in the same way.
+pub data Workload {
+  name: Text,
+  count: Size = 1,
+  weight: Weight = 1024,
+  affinity: AffinityId = 0,
+  start: Span = Span.exactly(0),
+  first_core: Core? = none,  // With none, the kernel chooses.
+  phases: List<Phase> = [],  // After the last comes the first.
+}
+
+// How far a waking task looks for an idle core.
+pub type WakeScope = nearby | anywhere
+
+pub data Settings {
+  duration: Micros = 1_000_000,
+  tick: Micros = 4000,
+  seed: Int = 1,
+  wake: WakeScope = :nearby,
+}
+
+pub data Scenario {
+  topology: Topology,
+  affinities: List<Frozen<CoreSet>>,  // each distinct set of permitted cores
+  workloads: List<Workload>,
+  settings: Settings,
+}
