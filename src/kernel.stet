@@ -1,8 +1,13 @@
 // The simulated kernel. It jumps from each moment when something happens to the next.
+part placement
+
 import random
+import ./core_set { CoreSet }
+import ./group_loads { GroupLoads }
 import ./run_queue { Entity, RunQueue, Slots }
 import ./scenario { Scenario }
 import ./timers { Timers }
+import ./topology { GroupId }
 import ./units { Core, Micros, TaskId }
 
 pub data Task {
@@ -11,15 +16,36 @@ pub data Task {
   core: Core? = none,  // where it is, or last was
   phase: Size = 0,
   work_left: Micros = 0,
+  stall_left: Size = 0,  // the time that it has to spend refilling caches before it can work
+  last_ran: Micros? = none,
   waiting_since: Micros = 0,
   rng: random.Rng,     // Each task has its own, so its pattern doesn't depend on the scheduling.
   off_queue: Entity?,  // This holds the entity whenever no queue does.
 }
 
-// The microseconds that a workload's tasks have spent, in total.
-pub data Usage { worked: Int = 0, waited: Int = 0, longest_wait: Int = 0 }
+// Totals for a workload's tasks. The times are in microseconds.
+pub data Usage {
+  worked: Int = 0,
+  stalled: Int = 0,
+  waited: Int = 0,
+  longest_wait: Int = 0,
+  migrations: Int = 0,
+}
 
-pub data CoreState { accounted_until: Micros = 0, worked: Int = 0 }
+pub data CoreState { accounted_until: Micros = 0, worked: Int = 0, stalled: Int = 0 }
+
+pub table Reason | label: Str {
+  wake_up        | "wake-up"
+}
+
+pub data Migration {
+  time: Micros,
+  task: TaskId,
+  from: Core,
+  to: Core,
+  reason: Reason,
+  refill: Size,
+}
 
 pub type Kernel {
   pub readonly scenario: Scenario,
@@ -28,6 +54,9 @@ pub type Kernel {
   pub readonly usage: List<Usage>,  // by workload
   pub readonly queues: List<RunQueue>,
   pub readonly cores: List<CoreState>,
+  pub readonly migrations: List<Migration> = [],  // those of the latest step
+  loads: GroupLoads,
+  idle: CoreSet,
   slots: Slots,
   next_tick: Micros = 0,
   wake_ups: Timers = Timers.new(),    // by task
@@ -41,6 +70,8 @@ pub fn Kernel.new(scenario: Scenario) -> Kernel {
     usage: List.filled(scenario.workloads.size, Usage {}),
     queues: List.filled_by(core_count, core => RunQueue.new(core, scenario.settings.tick)),
     cores: List.filled(core_count, CoreState {}),
+    loads: GroupLoads.new(scenario.topology),
+    idle: CoreSet.full(core_count),
     slots: Slots.new(scenario.workloads.sum(workload => workload.count)),
   }
 
@@ -67,6 +98,7 @@ pub fn Kernel.is_finished(self) -> Bool { @now == @scenario.settings.duration }
 pub fn Kernel.step(edit self) {
   require not @is_finished()
 
+  @migrations.clear()
   while @burst_ends.pop_due(@now) is some(core) {
     if @burst_end(core) == @now { @end_burst(core) }  // Otherwise its task was preempted.
   }
@@ -82,7 +114,7 @@ fn Kernel.tick(edit self) {
   @next_tick = min(@now + @scenario.settings.tick, @scenario.settings.duration)
   for core in 0..@queues.size {
     @account(core)
-    if not @switch_if_due(core) { @set_burst_alarm(core) }
+    if not @reschedule(core) { @set_burst_alarm(core) }
   }
 }
 
@@ -94,16 +126,22 @@ fn Kernel.account(edit self, core: Core) {
   state.accounted_until = @now
   id = @queues[core].running?.task else return
   edit task = @tasks[id]
-  task.work_left -= elapsed
-  state.worked += elapsed
-  @usage[task.workload].worked += elapsed
+  stalled = min(elapsed, task.stall_left)
+  worked = elapsed - stalled
+  task.stall_left -= stalled
+  task.work_left -= worked
+  task.last_ran = @now
+  state.stalled += stalled
+  state.worked += worked
+  @usage[task.workload].stalled += stalled
+  @usage[task.workload].worked += worked
   @queues[core].advance(@now)
 }
 
 // When the running task will finish its work, if it isn't preempted.
 fn Kernel.burst_end(self, core: Core) -> Int? {
   id = try @queues[core].running?.task
-  @cores[core].accounted_until + @tasks[id].work_left
+  @cores[core].accounted_until + @tasks[id].stall_left + @tasks[id].work_left
 }
 
 // A burst that outlasts the next tick gets its alarm then, so stale alarms can't pile up.
@@ -125,31 +163,52 @@ fn Kernel.end_burst(edit self, core: Core) {
     if wake_time < @scenario.settings.duration { @wake_ups.add(wake_time, id) }
   }
 
-  _ = @switch_if_due(core)
+  _ = @reschedule(core)
 }
 
 fn Kernel.wake(edit self, id: TaskId) {
-  workload = @scenario.workloads[@tasks[id].workload]
-  core =
-    @tasks[id].core else workload.first_core else @scenario.affinities[workload.affinity].list()[0]
+  core = @choose_core(@tasks[id])
+  last = @tasks[id].core else core
   @account(core)
+  if core != last { @migrate(id, last, core, :wake_up) }
 
   edit task = @tasks[id]
   entity = task.off_queue.take() else panic("only a task that's off the queues has an alarm")
   task.core = core
   task.work_left = @scenario.workloads[task.workload].phases[task.phase].run.draw(edit task.rng)
   task.waiting_since = @now
-  @queues[core].wake(entity, @queues[core].floor, @now, edit @slots)
-  _ = @switch_if_due(core)
+  @queues[core].wake(entity, @queues[last].floor, @now, edit @slots)
+  _ = @reschedule(core)
 }
 
-// Returns true if it gave the core to another task. The core has to be accounted for already.
-fn Kernel.switch_if_due(edit self, core: Core) -> Bool {
-  if not @queues[core].is_switch_due() { return false }
-  if @queues[core].running?.task is some(preempted) { @tasks[preempted].waiting_since = @now }
-  @count_wait(@queues[core].switch(@now, edit @slots))
-  @set_burst_alarm(core)
-  true
+// Charges a task for the caches that it leaves behind, and records the move. If it's still
+// refilling after an earlier move, the two refills overlap.
+fn Kernel.migrate(edit self, id: TaskId, from: Core, to: Core, reason: Reason) {
+  edit task = @tasks[id]
+  refill = if task.last_ran is none { 0 } else { @scenario.topology.distance(from, to).refill }
+  task.stall_left = max(task.stall_left, refill)
+  task.core = to
+  @usage[task.workload].migrations += 1
+  @migrations.push(Migration { time: @now, task: id, from, to, reason, refill })
+}
+
+// Follows each change to a queue. Returns true if it gave the core to another task.
+fn Kernel.reschedule(edit self, core: Core) -> Bool {
+  is_due = @queues[core].is_switch_due()
+  if is_due {
+    if @queues[core].running?.task is some(preempted) { @tasks[preempted].waiting_since = @now }
+    @count_wait(@queues[core].switch(@now, edit @slots))
+    @set_burst_alarm(core)
+  }
+
+  @publish(core)
+  is_due
+}
+
+// Updates what the other cores can see of this one.
+fn Kernel.publish(edit self, core: Core) {
+  @loads.update(core, @queues[core].load, @queues[core].waiting.size)
+  if @queues[core].running is none { @idle.add(core) } else { @idle.remove(core) }
 }
 
 fn Kernel.count_wait(edit self, id: TaskId) {

@@ -15,12 +15,13 @@ test "reports on a scenario from a file or from standard input" with scenarios {
   stdout = """
     Simulated 2 tasks on 2 cores for 20.000 ms.
 
-    Core time      ms  share
-    working    20.000  50.0%
-    idle       20.000  50.0%
+    Core time             ms  share
+    working           20.000  50.0%
+    refilling caches   0.000   0.0%
+    idle              20.000  50.0%
 
-    Task  count  worked  waited  longest wait
-    hog       2  20.000  20.000         8.000
+    Task  count  worked  stalled  waited  longest wait  migrations
+    hog       2  20.000    0.000  20.000         8.000           0
 
     """
 

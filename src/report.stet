@@ -18,8 +18,13 @@ fn layout(rows: [List<Text>]) -> Text {
 fn core_time_table(kernel: Kernel) -> Text {
   total = kernel.cores.size * kernel.now
   worked = kernel.cores.sum(core => core.worked)
+  stalled = kernel.cores.sum(core => core.stalled)
   var rows: List<List<Text>> = [["Core time", "ms", "share"]]
-  for (label, time) in [("working", worked), ("idle", total - worked)] {
+  for (label, time) in [
+    ("working", worked),
+    ("refilling caches", stalled),
+    ("idle", total - worked - stalled),
+  ] {
     rows.push([label, milliseconds(time), percentage(time, total)])
   }
 
@@ -27,11 +32,13 @@ fn core_time_table(kernel: Kernel) -> Text {
 }
 
 fn task_table(kernel: Kernel) -> Text {
-  var rows: List<List<Text>> = [["Task", "count", "worked", "waited", "longest wait"]]
+  var rows: List<List<Text>> = [
+    ["Task", "count", "worked", "stalled", "waited", "longest wait", "migrations"],
+  ]
   for index, workload in kernel.scenario.workloads {
     usage = kernel.usage[index]
-    times = [usage.worked, usage.waited, usage.longest_wait].map(milliseconds)
-    rows.push([workload.name, "{workload.count}"] + times)
+    times = [usage.worked, usage.stalled, usage.waited, usage.longest_wait].map(milliseconds)
+    rows.push([workload.name, "{workload.count}"] + times + ["{usage.migrations}"])
   }
 
   layout(rows)
