@@ -49,6 +49,26 @@ pub fn CoreSet.add(edit self, core: Core) { @words[core >> 6] |= bit(core) }
 
 pub fn CoreSet.remove(edit self, core: Core) { @words[core >> 6] &= ~bit(core) }
 
+pub fn CoreSet.clear(edit self) { @words.fill(0) }
+
+pub fn CoreSet.copy_from(edit self, other: CoreSet) { @words.copy_from(other.words) }
+
+// Returns true if that changed the set.
+pub fn CoreSet.set_to_union(edit self, first: CoreSet, second: CoreSet) -> Bool {
+  require first.words.size == @words.size, second.words.size == @words.size
+
+  var changes: u64 = 0
+  for index in 0..@words.size {
+    word = first.words[index] | second.words[index]
+    changes |= word ^ @words[index]
+    @words[index] = word
+  }
+
+  changes != 0
+}
+
+pub fn CoreSet.first(self) -> Core? { @first_shared(self, self) }
+
 pub fn CoreSet.has_any(self, other: CoreSet) -> Bool { @first_shared(other, other) is not none }
 
 // The lowest core that's in all three sets.
