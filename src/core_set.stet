@@ -2,7 +2,7 @@
 // loops over several sets never have to grow one or test for its end.
 import ./units { Core }
 
-pub type CoreSet { words: List<u64> }
+pub type CoreSet { pub readonly words: List<u64> }
 
 CoreSet is Equal
 
@@ -39,7 +39,8 @@ pub fn CoreSet.parse(core_count: Size, text: Str) -> CoreSet? {
 
 fn bit(core: Core) -> u64 { u64(1) << (core & 63) }
 
-fn lowest_core(index: Int, word: u64) -> Core { index * 64 + word.trailing_zeros() }
+// The first of the cores that a set's word at this index holds.
+pub fn lowest_core(index: Int, word: u64) -> Core { index * 64 + word.trailing_zeros() }
 
 pub fn CoreSet.has(self, core: Core) -> Bool {
   core >> 6 < @words.size and (@words[core >> 6] & bit(core)) != 0

@@ -2,17 +2,20 @@
 part placement
 
 import random
+import ./backlog { Backlog }
 import ./core_set { CoreSet }
 import ./group_loads { GroupLoads }
 import ./run_queue { Entity, RunQueue, Slots }
-import ./scenario { Scenario }
+import ./scenario { AffinityId, Scenario }
 import ./timers { Timers }
 import ./topology { GroupId }
 import ./units { Core, Micros, TaskId }
+import ./waste { Waste }
 
 pub data Task {
   workload: Size,
-  number: Size,        // among its workload's tasks
+  number: Size,  // among its workload's tasks
+  affinity: AffinityId,
   core: Core? = none,  // where it is, or last was
   phase: Size = 0,
   work_left: Micros = 0,
@@ -22,6 +25,8 @@ pub data Task {
   rng: random.Rng,     // Each task has its own, so its pattern doesn't depend on the scheduling.
   off_queue: Entity?,  // This holds the entity whenever no queue does.
 }
+
+fn Task.queued_core(self) -> Core { @core else panic("a task that's on a queue has a core") }
 
 // Totals for a workload's tasks. The times are in microseconds.
 pub data Usage {
@@ -55,6 +60,8 @@ pub type Kernel {
   pub readonly queues: List<RunQueue>,
   pub readonly cores: List<CoreState>,
   pub readonly migrations: List<Migration> = [],  // those of the latest step
+  pub readonly waste: Waste,
+  backlog: Backlog,
   loads: GroupLoads,
   idle: CoreSet,
   slots: Slots,
@@ -65,14 +72,17 @@ pub type Kernel {
 
 pub fn Kernel.new(scenario: Scenario) -> Kernel {
   core_count = scenario.topology.core_count
+  task_count = scenario.workloads.sum(workload => workload.count)
   var kernel = Kernel {
     scenario,
     usage: List.filled(scenario.workloads.size, Usage {}),
     queues: List.filled_by(core_count, core => RunQueue.new(core, scenario.settings.tick)),
     cores: List.filled(core_count, CoreState {}),
+    waste: Waste.new(core_count),
+    backlog: Backlog.new(core_count, task_count, scenario.affinities),
     loads: GroupLoads.new(scenario.topology),
     idle: CoreSet.full(core_count),
-    slots: Slots.new(scenario.workloads.sum(workload => workload.count)),
+    slots: Slots.new(task_count),
   }
 
   for index, workload in scenario.workloads {
@@ -88,7 +98,7 @@ fn Kernel.add_task(edit self, index: Size, number: Size) {
   var rng = random.stream(@scenario.settings.seed, id)
   start = workload.start.draw(edit rng)
   entity = Entity.new(id, @scenario.affinities[workload.affinity], workload.weight, start)
-  @tasks.push(Task { workload: index, number, rng, off_queue: entity })
+  @tasks.push(Task { workload: index, number, affinity: workload.affinity, rng, off_queue: entity })
   @wake_ups.add(start, id)
 }
 
@@ -99,6 +109,7 @@ pub fn Kernel.step(edit self) {
   require not @is_finished()
 
   @migrations.clear()
+  @waste.forget_ended()
   while @burst_ends.pop_due(@now) is some(core) {
     if @burst_end(core) == @now { @end_burst(core) }  // Otherwise its task was preempted.
   }
@@ -106,7 +117,9 @@ pub fn Kernel.step(edit self) {
   while @wake_ups.pop_due(@now) is some(id) { @wake(id) }
   if @now == @next_tick { @tick() }
 
-  @now = @burst_ends.next_time(@wake_ups.next_time(@next_tick))
+  next = @burst_ends.next_time(@wake_ups.next_time(@next_tick))
+  @waste.observe(@now, next, @idle, @backlog, id => @tasks[id].queued_core())
+  @now = next
   if @is_finished() { @close_accounts() }
 }
 
@@ -176,8 +189,8 @@ fn Kernel.wake(edit self, id: TaskId) {
   entity = task.off_queue.take() else panic("only a task that's off the queues has an alarm")
   task.core = core
   task.work_left = @scenario.workloads[task.workload].phases[task.phase].run.draw(edit task.rng)
-  task.waiting_since = @now
   @queues[core].wake(entity, @queues[last].floor, @now, edit @slots)
+  @begin_wait(id)
   _ = @reschedule(core)
 }
 
@@ -196,8 +209,8 @@ fn Kernel.migrate(edit self, id: TaskId, from: Core, to: Core, reason: Reason) {
 fn Kernel.reschedule(edit self, core: Core) -> Bool {
   is_due = @queues[core].is_switch_due()
   if is_due {
-    if @queues[core].running?.task is some(preempted) { @tasks[preempted].waiting_since = @now }
-    @count_wait(@queues[core].switch(@now, edit @slots))
+    if @queues[core].running?.task is some(preempted) { @begin_wait(preempted) }
+    @end_wait(@queues[core].switch(@now, edit @slots))
     @set_burst_alarm(core)
   }
 
@@ -211,7 +224,13 @@ fn Kernel.publish(edit self, core: Core) {
   if @queues[core].running is none { @idle.add(core) } else { @idle.remove(core) }
 }
 
-fn Kernel.count_wait(edit self, id: TaskId) {
+fn Kernel.begin_wait(edit self, id: TaskId) {
+  @tasks[id].waiting_since = @now
+  @backlog.add(id, @tasks[id].affinity)
+}
+
+fn Kernel.end_wait(edit self, id: TaskId) {
+  @backlog.remove(id, @tasks[id].affinity)
   wait = @now - @tasks[id].waiting_since
   edit usage = @usage[@tasks[id].workload]
   usage.waited += wait
@@ -219,8 +238,9 @@ fn Kernel.count_wait(edit self, id: TaskId) {
 }
 
 fn Kernel.close_accounts(edit self) {
+  @waste.finish(@now)
   for core in 0..@queues.size {
     @account(core)
-    for id in @queues[core].waiting.map(entity => entity.task) { @count_wait(id) }
+    for id in @queues[core].waiting.map(entity => entity.task) { @end_wait(id) }
   }
 }

@@ -1,3 +1,4 @@
+import ./core_set { format_cores }
 import ./parser
 
 fn simulated(text: Str) -> Kernel {
@@ -94,4 +95,39 @@ test "cold caches take time on the core, but none of the task's work" {
   kernel = simulated(crowded_wake_up(4) + "wake anywhere")
   expect kernel.usage[0] == Usage { worked: 2000, stalled: 321, migrations: 1 }
   expect (kernel.cores[4].worked, kernel.cores[4].stalled) == (1000, 321)
+}
+
+// Each stretch as "START-END CAUSE CORES".
+fn stretches(text: Str) -> List<Text> {
+  var kernel = Kernel.new(parser.parse(text)), all = List<Text>()
+  while not kernel.is_finished() {
+    kernel.step()
+    for one in kernel.waste.ended {
+      all.push("{one.onset.time}-{one.end} {one.onset.cause.label} {format_cores(one.cores)}")
+    }
+  }
+
+  all
+}
+
+test "idle cores aren't wasted while no work waits" {
+  expect stretches(two_dies + "task a count 8 run 1ms..5ms sleep 1ms..5ms").is_empty()
+}
+
+test "a stretch lasts while the core idles and some task waits, and says if it could have helped" {
+  text = """
+    cores 130
+    duration 3ms
+    task first on 0 cores 0-69 run forever
+    task second on 0 cores 0-69 start 1ms run forever
+    task visitor on 129 start 1.5ms run 1ms
+    """
+
+  expect stretches(text) == [
+    "1000-1500 pinned 129",
+    "1000-3000 pinned 70-128",
+    "1000-3000 unnoticed 1-69",
+    "2500-3000 pinned 129",
+  ]
+  expect simulated(text).waste.fillable == 2000
 }

@@ -5,13 +5,31 @@ import system
 import ./kernel { Kernel }
 import ./parser
 import ./report
+import ./scenario { Scenario }
 
 // Simulates a multicore scheduler, and reports when cores idled while work waited.
 data Options {
   scenario: cli.File?,  // the machine and its tasks, or standard input if it's left out
+  summary: Bool,        // print only the totals, and not each stretch
 }
 
-Options is cli.Cli { scenario as "SCENARIO" }
+Options is cli.Cli { scenario as "SCENARIO", summary as "-s --summary" }
+
+// Each stretch is printed as it ends, so a long simulation needs no more memory than a short one.
+fn simulate_and_report(scenario: Scenario, options: Options, print: fn([u8]) fails io.Error) {
+  var kernel = Kernel.new(scenario), has_lines = false
+  while not kernel.is_finished() {
+    kernel.step()
+    if options.summary { continue }
+    for stretch in kernel.waste.ended {
+      print(report.stretch_line(kernel, stretch))
+      has_lines = true
+    }
+  }
+
+  if has_lines { print("\n") }
+  print(report.summary(kernel))
+}
 
 fn report_error(exit_code: u8, message: Str) -> u8 {
   io.report(exit_code, "balance: {system.unquoted_line(message)}")
@@ -28,11 +46,7 @@ fn main() -> u8 {
     return report_error(1, "line {error.line}: {error.message}")
   }
 
-  io.with_stdout(print => {
-    var kernel = Kernel.new(scenario)
-    while not kernel.is_finished() { kernel.step() }
-    print(report.summary(kernel))
-  }) catch error {
+  io.with_stdout(print => simulate_and_report(scenario, options, print)) catch error {
     return report_error(3, "the report is incomplete: {error}")
   }
 

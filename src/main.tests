@@ -4,7 +4,7 @@ import server/scenarios { CommandResult, run_command, start_command }
 const small_scenario = """
   cores 2
   duration 20ms
-  task hog count 2 on 0 run forever
+  task hog count 2 cores 0 run forever
   """
 
 fn with_tool(scene: fn()) {
@@ -13,12 +13,19 @@ fn with_tool(scene: fn()) {
 
 test "reports on a scenario from a file or from standard input" with scenarios {
   stdout = """
+    0.000 to 20.000: core 1 idled while hog#1 waited on core 0 (pinned)
+
     Simulated 2 tasks on 2 cores for 20.000 ms.
 
     Core time             ms  share
     working           20.000  50.0%
     refilling caches   0.000   0.0%
     idle              20.000  50.0%
+
+    Idle while work waited                             ms  share
+    pinned: no waiting task is permitted on it     20.000  50.0%
+    unnoticed: it hasn't looked for work since      0.000   0.0%
+    of which the waiting tasks could fill at most   0.000   0.0%
 
     Task  count  worked  stalled  waited  longest wait  migrations
     hog       2  20.000    0.000  20.000         8.000           0
@@ -28,6 +35,7 @@ test "reports on a scenario from a file or from standard input" with scenarios {
   with_tool(() => {
     expect run_command("small") == CommandResult { stdout }
     expect run_command("", input: small_scenario) == CommandResult { stdout }
+    expect run_command("small --summary").stdout == stdout.cut_text("\n\n").1
   })
 }
 

@@ -2,11 +2,10 @@
 part of kernel
 
 fn Kernel.choose_core(self, task: Task) -> Core {
-  workload = @scenario.workloads[task.workload]
-  permitted = @scenario.affinities[workload.affinity].value
+  permitted = @scenario.affinities[task.affinity].value
   match task.core {
     some(last) => @core_for_waking(last, permitted)
-    none => workload.first_core else @core_for_new(permitted)
+    none => @scenario.workloads[task.workload].first_core else @core_for_new(permitted)
   }
 }
 
