@@ -1,0 +1,148 @@
+// A plain check of the whole kernel. It runs generated scenarios, and after each step it visits
+// every core and every task to work out what the kernel only keeps running totals of.
+import random
+import ./kernel { Kernel }
+import ./parser
+
+// The scenario's text, and each task's permitted cores, which aren't taken from the parser.
+data Sample { text: Text, permitted: List<List<Int>> }
+
+fn random_cores(edit rng: random.Rng, core_count: Int) -> List<Int> {
+  all = List.filled_by(core_count, core => core)
+  if rng.chance(0.4) { all } else { rng.sample(all, rng.between(1, min(core_count, 5))) }
+}
+
+fn listed(cores: [Int]) -> Text { cores.map(core => "{core}").join(",") }
+
+// An uneven machine, sometimes of more than 64 cores, whose refills may outlast a tick.
+fn random_sample(seed: Int) -> Sample {
+  var rng = random.new(seed)
+  core_count = if rng.chance(0.1) { rng.between(63, 70) } else { rng.between(1, 9) }
+  var text =
+    "cores {core_count}\nduration 20ms\ntick {rng.between(2, 10) * 100}us\nseed {rng.below(99)}\n"
+  if rng.chance(0.3) { text.add("wake anywhere\n") }
+
+  var shuffled = List.filled_by(core_count, core => core), size = 1
+  rng.shuffle(edit shuffled)
+  for level in 1..=rng.below(4) {
+    size *= rng.between(1, 3)
+    sharers = shuffled.chunks(size).map(cores => "cores {listed(cores)}").join(" ")
+    text.add("cache L{level} {sharers} refill {rng.below(8) * 100}us\n")
+  }
+
+  var permitted = List<List<Int>>()
+  for name in 0..rng.below(7) {
+    cores = random_cores(edit rng, core_count)
+    count = rng.between(1, 5)
+    text.add("task t{name} count {count} cores {listed(cores)} start 0us..{rng.below(3)}ms ")
+    text.add("weight {[1, 300, 1024, 262_144][rng.below(4)]} ")
+    if rng.chance(0.5) { text.add("on {cores[0]} ") }
+    text.add(match rng.below(4) {
+      0 => "run forever\n"
+      1 => "run 500us sleep 500us run 3ms\n"
+      2 => "run 200us sleep 400us\n"  // Round times make events coincide.
+      else => "run 1us..2ms sleep 1us..3ms\n"
+    })
+
+    permitted.grow_by(count, cores)
+  }
+
+  Sample { text, permitted }
+}
+
+// Where each task is, as (task, core).
+data Whereabouts { running: List<(Int, Int)> = [], waiting: List<(Int, Int)> = [] }
+
+fn whereabouts(kernel: Kernel) -> Whereabouts {
+  var found = Whereabouts {}
+  for core, queue in kernel.queues {
+    if queue.running is some(entity) { found.running.push((entity.task, core)) }
+    for entity in queue.waiting { found.waiting.push((entity.task, core)) }
+  }
+
+  found
+}
+
+fn check_queues(kernel: Kernel, sample: Sample, seen: Whereabouts) {
+  var places = kernel.tasks.map(task => Int(task.off_queue is not none))
+  for (task, core) in seen.running + seen.waiting {
+    expect sample.permitted[task].has(core)
+    expect kernel.tasks[task].core == core
+    places[task] += 1
+  }
+
+  expect places.all(count => count == 1)
+  for queue in kernel.queues {
+    expect queue.load == queue.waiting.sum(one => one.load()) + (queue.running?.load() else 0)
+    expect queue.running is not none or queue.waiting.is_empty()
+  }
+}
+
+// A stretch on one core.
+data Waste { start: Int, end: Int, could_help: Bool }
+
+// Adds to a core's stretches, and joins two that meet and are of the same kind.
+fn add_waste(edit stretches: List<Waste>, waste: Waste) {
+  if edit stretches.last() is some(last)
+      and last.end == waste.start
+      and last.could_help == waste.could_help {
+    last.end = waste.end
+  } else {
+    stretches.push(waste)
+  }
+}
+
+fn audit(sample: Sample) {
+  var kernel = Kernel.new(parser.parse(sample.text))
+  core_count = kernel.queues.size
+  var expected = List.filled(core_count, List<Waste>())
+  var reported = List.filled(core_count, List<Waste>())
+  var on_core = List.filled(kernel.usage.size, 0), waited = List.filled(kernel.usage.size, 0)
+  var history = Map<Int, Whereabouts>(), fillable = 0
+
+  while not kernel.is_finished() {
+    start = kernel.now
+    kernel.step()
+    end = kernel.now
+    seen = whereabouts(kernel)
+    history[start] = seen
+    expect start < end
+    check_queues(kernel, sample, seen)
+
+    for (task, _) in seen.running { on_core[kernel.tasks[task].workload] += end - start }
+    for (task, _) in seen.waiting { waited[kernel.tasks[task].workload] += end - start }
+
+    var helpers = 0
+    for core in 0..core_count {
+      if kernel.queues[core].running is not none or seen.waiting.is_empty() { continue }
+      could_help = seen.waiting.any(((task, _)) => sample.permitted[task].has(core))
+      helpers += Int(could_help)
+      add_waste(edit expected[core], Waste { start, end, could_help })
+    }
+
+    fillable += min(helpers, seen.waiting.size) * (end - start)
+
+    for stretch in kernel.waste.ended {
+      onset = stretch.onset
+      could_help = onset.cause != :pinned
+      expect history.get(onset.time)?.waiting.has((onset.task, onset.task_core)) == true
+      for core in stretch.cores {
+        expect sample.permitted[onset.task].has(core) == could_help
+        add_waste(edit reported[core], Waste { start: onset.time, end: stretch.end, could_help })
+      }
+    }
+  }
+
+  expect reported == expected
+  expect kernel.waste.fillable == fillable
+  expect kernel.waste.by_core.map(times => times.sum())
+    == expected.map(stretches => stretches.sum(one => one.end - one.start))
+  expect kernel.usage.map(usage => usage.worked + usage.stalled) == on_core
+  expect kernel.usage.map(usage => usage.waited) == waited
+  expect kernel.cores.sum(core => core.worked + core.stalled) == on_core.sum()
+}
+
+test "the kernel agrees with a visit to every core and task" (seed: Int) {
+  set_time_limit(120s)
+  audit(random_sample(seed))
+}
