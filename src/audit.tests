@@ -78,6 +78,28 @@ fn check_queues(kernel: Kernel, sample: Sample, seen: Whereabouts) {
   }
 }
 
+// No task waits for more than two ticks beside an idle core that it's permitted. Takes and returns
+// the time since which each (task, core) pair has been so.
+fn check_no_long_miss(
+  kernel: Kernel,
+  sample: Sample,
+  seen: Whereabouts,
+  earlier: Map<(Int, Int), Int>,
+  start: Int,
+) -> Map<(Int, Int), Int> {
+  var missed_since = Map<(Int, Int), Int>()
+  for (task, _) in seen.waiting {
+    for core in sample.permitted[task] {
+      if kernel.queues[core].running is not none { continue }
+      since = earlier.get((task, core)) else start
+      expect kernel.now - since <= 2 * kernel.scenario.settings.tick
+      missed_since[(task, core)] = since
+    }
+  }
+
+  missed_since
+}
+
 // A stretch on one core.
 data Waste { start: Int, end: Int, could_help: Bool }
 
@@ -99,6 +121,7 @@ fn audit(sample: Sample) {
   var reported = List.filled(core_count, List<Waste>())
   var on_core = List.filled(kernel.usage.size, 0), waited = List.filled(kernel.usage.size, 0)
   var history = Map<Int, Whereabouts>(), fillable = 0
+  var missed_since = Map<(Int, Int), Int>()
 
   while not kernel.is_finished() {
     start = kernel.now
@@ -120,6 +143,12 @@ fn audit(sample: Sample) {
       add_waste(edit expected[core], Waste { start, end, could_help })
     }
 
+    missed_since = check_no_long_miss(kernel, sample, seen, missed_since, start)
+    for move in kernel.migrations {
+      expect sample.permitted[move.task].has(move.to) and move.from != move.to
+      expect if move.gap is some(gap) { gap.after < gap.before } else { move.reason == :wake_up }
+    }
+
     fillable += min(helpers, seen.waiting.size) * (end - start)
 
     for stretch in kernel.waste.ended {
@@ -134,6 +163,7 @@ fn audit(sample: Sample) {
   }
 
   expect reported == expected
+  expect kernel.search_counts.most_examined <= 33
   expect kernel.waste.fillable == fillable
   expect kernel.waste.by_core.map(times => times.sum())
     == expected.map(stretches => stretches.sum(one => one.end - one.start))

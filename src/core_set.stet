@@ -68,6 +68,10 @@ pub fn CoreSet.set_to_union(edit self, first: CoreSet, second: CoreSet) -> Bool 
   changes != 0
 }
 
+pub fn CoreSet.retain_shared(edit self, second: CoreSet, third: CoreSet) {
+  for index in 0..@words.size { @words[index] &= second.words[index] & third.words[index] }
+}
+
 pub fn CoreSet.first(self) -> Core? { @first_shared(self, self) }
 
 pub fn CoreSet.has_any(self, other: CoreSet) -> Bool { @first_shared(other, other) is not none }

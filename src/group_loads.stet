@@ -50,3 +50,21 @@ pub fn GroupLoads.lightest_core(self, topology: Topology, permitted: CoreSet) ->
 
   group
 }
+
+// The busiest core that has a task waiting, in the busiest of a domain's groups other than `local`.
+pub fn GroupLoads.busiest_core(self, topology: Topology, domain: GroupId, local: GroupId) -> Core? {
+  if @totals[domain].waiting == @totals[local].waiting { return none }
+  var group = domain
+  while group >= topology.core_count {
+    var busiest: GroupId? = none
+    for child in topology.groups[group].children {
+      if child == local or @totals[child].waiting == 0 { continue }
+      if busiest is some(best) and not @totals[child].is_heavier(@totals[best]) { continue }
+      busiest = child
+    }
+
+    group = busiest else panic("a group's waiting tasks are its children's")
+  }
+
+  group
+}

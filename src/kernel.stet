@@ -1,5 +1,5 @@
 // The simulated kernel. It jumps from each moment when something happens to the next.
-part placement
+part balancing, placement
 
 import random
 import ./backlog { Backlog }
@@ -41,7 +41,11 @@ pub data CoreState { accounted_until: Micros = 0, worked: Int = 0, stalled: Int 
 
 pub table Reason | label: Str {
   wake_up        | "wake-up"
+  idle_pull      | "idle pull"
 }
+
+// The gap between two queues' loads, before and after a pull.
+pub data Narrowing { before: Int, after: Int }
 
 pub data Migration {
   time: Micros,
@@ -50,6 +54,7 @@ pub data Migration {
   to: Core,
   reason: Reason,
   refill: Size,
+  gap: Narrowing?,
 }
 
 pub type Kernel {
@@ -61,9 +66,13 @@ pub type Kernel {
   pub readonly cores: List<CoreState>,
   pub readonly migrations: List<Migration> = [],  // those of the latest step
   pub readonly waste: Waste,
+  pub readonly search_counts: SearchCounts = SearchCounts {},
   backlog: Backlog,
   loads: GroupLoads,
   idle: CoreSet,
+  // the cores that will look for work in this step, if they're still idle
+  looking: List<Core> = [],
+  declined: CoreSet,  // the idle cores that have passed over a task because it was hot
   slots: Slots,
   next_tick: Micros = 0,
   wake_ups: Timers = Timers.new(),    // by task
@@ -82,6 +91,7 @@ pub fn Kernel.new(scenario: Scenario) -> Kernel {
     backlog: Backlog.new(core_count, task_count, scenario.affinities),
     loads: GroupLoads.new(scenario.topology),
     idle: CoreSet.full(core_count),
+    declined: CoreSet.empty(core_count),
     slots: Slots.new(task_count),
   }
 
@@ -115,18 +125,26 @@ pub fn Kernel.step(edit self) {
   }
 
   while @wake_ups.pop_due(@now) is some(id) { @wake(id) }
-  if @now == @next_tick { @tick() }
+  if @now == @next_tick { @tick() } else { @balance_idle_cores() }
+  @declined.retain_shared(@idle, @backlog.wanted())
 
   next = @burst_ends.next_time(@wake_ups.next_time(@next_tick))
-  @waste.observe(@now, next, @idle, @backlog, id => @tasks[id].queued_core())
+  @waste.observe(@now, next, @idle, @declined, @backlog, id => @tasks[id].queued_core())
   @now = next
   if @is_finished() { @close_accounts() }
 }
 
+// Balancing comes before preemption, since a task that has just been preempted is hot.
 fn Kernel.tick(edit self) {
   @next_tick = min(@now + @scenario.settings.tick, @scenario.settings.duration)
   for core in 0..@queues.size {
     @account(core)
+    @publish(core)
+  }
+
+  @looking = @idle.list()
+  @balance_idle_cores()
+  for core in 0..@queues.size {
     if not @reschedule(core) { @set_burst_alarm(core) }
   }
 }
@@ -176,14 +194,14 @@ fn Kernel.end_burst(edit self, core: Core) {
     if wake_time < @scenario.settings.duration { @wake_ups.add(wake_time, id) }
   }
 
-  _ = @reschedule(core)
+  if not @reschedule(core) { @looking.push(core) }
 }
 
 fn Kernel.wake(edit self, id: TaskId) {
   core = @choose_core(@tasks[id])
   last = @tasks[id].core else core
   @account(core)
-  if core != last { @migrate(id, last, core, :wake_up) }
+  if core != last { @migrate(id, last, core, :wake_up, none) }
 
   edit task = @tasks[id]
   entity = task.off_queue.take() else panic("only a task that's off the queues has an alarm")
@@ -196,13 +214,13 @@ fn Kernel.wake(edit self, id: TaskId) {
 
 // Charges a task for the caches that it leaves behind, and records the move. If it's still
 // refilling after an earlier move, the two refills overlap.
-fn Kernel.migrate(edit self, id: TaskId, from: Core, to: Core, reason: Reason) {
+fn Kernel.migrate(edit self, id: TaskId, from: Core, to: Core, reason: Reason, gap: Narrowing?) {
   edit task = @tasks[id]
   refill = if task.last_ran is none { 0 } else { @scenario.topology.distance(from, to).refill }
   task.stall_left = max(task.stall_left, refill)
   task.core = to
   @usage[task.workload].migrations += 1
-  @migrations.push(Migration { time: @now, task: id, from, to, reason, refill })
+  @migrations.push(Migration { time: @now, task: id, from, to, reason, refill, gap })
 }
 
 // Follows each change to a queue. Returns true if it gave the core to another task.

@@ -80,7 +80,7 @@ fn crowded_wake_up(busy: Int, extra: Str = "") -> Text {
 }
 
 fn wake_up_moves(text: Str) -> List<(Core, Size)> {
-  migrations(text).map(move => (move.to, move.refill))
+  migrations(text).filter(move => move.reason == :wake_up).map(move => (move.to, move.refill))
 }
 
 test "a waking task takes the nearest idle core that it's permitted" {
@@ -130,4 +130,52 @@ test "a stretch lasts while the core idles and some task waits, and says if it c
     "2500-3000 pinned 129",
   ]
   expect simulated(text).waste.fillable == 2000
+}
+
+fn moves(text: Str) -> List<(Micros, Core, Core)> {
+  migrations(text).map(move => (move.time, move.from, move.to))
+}
+
+test "the nearest idle cores pull first, at a tick" {
+  text = two_dies + "task a count 3 on 5 start 1ms run forever"
+  expect moves(text) == [(4000, 5, 4), (4000, 5, 6)]
+  expect stretches(text) == ["1000-4000 unnoticed 0-4,6-7"]
+}
+
+test "a core pulls as soon as it runs out of work, from the busiest group" {
+  tasks = """
+    duration 2ms
+    task brief on 0 run 1ms
+    task few count 2 on 2 start 1us run forever
+    task many count 3 on 3 start 1us run forever
+    task far count 9 on 7 start 1us run forever
+    """
+
+  expect moves(two_dies + tasks) == [(1000, 3, 0)]
+}
+
+test "an idle core leaves a hot task for one tick, and then takes it and pays" {
+  text = """
+    cores 2
+    cache L2 per 1 refill 20ms
+    task a on 0 run forever
+    task b on 0 start 1ms run forever
+    """
+
+  expect stretches(text) == ["1000-4000 unnoticed 1", "4000-8000 cache-hot 1"]
+  expect moves(text) == [(8000, 0, 1)]
+  expect simulated(text).cores[1].stalled == 20_000
+}
+
+test "an idle core finds the one task that it may run among thousands, in a few looks" {
+  kernel = simulated("""
+    cores 3
+    duration 1ms
+    task crowd count 2000 cores 0 run forever
+    task others count 1000 cores 1 run forever
+    task needle on 1 cores 1-2 run forever
+    """)
+
+  expect kernel.usage[2].worked == 1000
+  expect kernel.search_counts == SearchCounts { searches: 1, examined: 33, most_examined: 33 }
 }

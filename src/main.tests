@@ -22,10 +22,11 @@ test "reports on a scenario from a file or from standard input" with scenarios {
     refilling caches   0.000   0.0%
     idle              20.000  50.0%
 
-    Idle while work waited                             ms  share
-    pinned: no waiting task is permitted on it     20.000  50.0%
-    unnoticed: it hasn't looked for work since      0.000   0.0%
-    of which the waiting tasks could fill at most   0.000   0.0%
+    Idle while work waited                                ms  share
+    pinned: no waiting task is permitted on it        20.000  50.0%
+    unnoticed: it hasn't looked for work since         0.000   0.0%
+    cache-hot: it left a task whose caches were warm   0.000   0.0%
+    of which the waiting tasks could fill at most      0.000   0.0%
 
     Task  count  worked  stalled  waited  longest wait  migrations
     hog       2  20.000    0.000  20.000         8.000           0

@@ -171,3 +171,30 @@ pub fn RunQueue.stop(edit self) -> Entity {
   @load -= entity.load()
   entity
 }
+
+// Brings a waiting task's load up to date.
+pub fn RunQueue.refresh(edit self, slot: Size, now: Micros) {
+  @load += @waiting[slot].catch_up(now)
+}
+
+// Takes a waiting task from another queue, unless a rule forbids it. There's no other way for a
+// waiting task to leave its queue, except to run.
+pub fn RunQueue.pull(edit self, edit source: RunQueue, slot: Size, edit slots: Slots) -> Bool {
+  require slot < source.waiting.size
+
+  spec entity = old source.waiting[slot]
+  spec gap = old source.load - old @load
+
+  // A task moves exactly if it's permitted here and the move narrows the gap between the queues.
+  claim result == (entity.may_run_on(@core) and (gap - 2 * entity.load()).abs() < gap.abs())
+  claim @load == old @load + if result { entity.load() } else { 0 }
+
+  // No load is lost, and a move never makes a queue as heavy as the heavier one was.
+  claim @load + source.load == old @load + old source.load
+  claim if result { max(@load, source.load) < max(old @load, old source.load) }
+
+  candidate = source.waiting[slot]
+  if not candidate.may_run_on(@core) or candidate.load() >= source.load - @load { return false }
+  @admit(source.remove(slot, edit slots), source.floor, edit slots)
+  true
+}

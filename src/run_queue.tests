@@ -59,3 +59,27 @@ test "the heap agrees with a search of every task" (steps: List<Step>) {
     }
   }
 }
+
+fn queue_of(core: Core, weights: [Weight], edit slots: Slots) -> RunQueue {
+  var queue = RunQueue.new(core, 4000)
+  for index, weight in weights {
+    queue.wake(entity(4 * core + index, weight), 0, 0, edit slots)
+  }
+
+  queue
+}
+
+// Whether the second queue takes the first one's first task.
+fn is_pulled(from: [Weight], to: [Weight]) -> Bool {
+  var slots = Slots.new(8)
+  var source = queue_of(0, from, edit slots), target = queue_of(1, to, edit slots)
+  target.pull(edit source, 0, edit slots)
+}
+
+test "a pull has to narrow the gap, and not just mirror it" {
+  expect is_pulled([5, 1], [])
+  expect is_pulled([5, 5], [4])
+  expect not is_pulled([5, 5], [5])
+  expect not is_pulled([5], [])
+  expect not is_pulled([1, 1], [9])
+}

@@ -8,6 +8,7 @@ import ./units { Core, Micros, TaskId }
 pub table Cause | label: Str  | explanation: Str {
   pinned        | "pinned"    | "no waiting task is permitted on it"
   unnoticed     | "unnoticed" | "it hasn't looked for work since"
+  cache_hot     | "cache-hot" | "it left a task whose caches were warm"
 }
 
 const cause_count = Cause.all.size
@@ -37,12 +38,14 @@ pub fn Waste.new(core_count: Size) -> Waste {
   }
 }
 
-// Records the state that the machine is in from `now` until `until`.
+// Records the state that the machine is in from `now` until `until`. `declined` has the cores that
+// found only hot tasks when they last looked.
 pub fn Waste.observe(
   edit self,
   now: Micros,
   until: Micros,
   idle: CoreSet,
+  declined: CoreSet,
   backlog: Backlog,
   core_of: fn(TaskId) -> Core,
 ) {
@@ -52,7 +55,8 @@ pub fn Waste.observe(
     wanted = wasted & backlog.wanted().words[index]
     if wanted != 0 { wanted_idle_cores += wanted.count_ones() }
 
-    masks = [wasted & ~wanted, wanted]  // in the order of the causes
+    hot = wanted & declined.words[index]
+    masks = [wasted & ~wanted, wanted & ~hot, hot]  // in the order of the causes
     var changed: u64 = 0
     for cause in 0..cause_count { changed |= masks[cause] ^ @masks[index][cause] }
     @masks[index] = masks
