@@ -5,9 +5,13 @@ part of kernel
 // The most tasks that one search looks at in the queues that it picks.
 pub const scan_limit = 32
 
+// The most ticks between a busy core's turns to balance one level.
+const max_balance_interval = 16
+
 // One core's attempt to find work.
 data Search {
   core: Core,
+  reason: Reason,
   searched: GroupId,  // the group around the core that has nothing more to offer
   examined: Size = 0,
 }
@@ -19,7 +23,7 @@ fn Kernel.balance_idle_cores(edit self) {
   var searches = List<Search>()
   for core in @looking {
     if @idle.has(core) and @backlog.wanted().has(core) {
-      searches.push(Search { core, searched: core })
+      searches.push(Search { core, reason: :idle_pull, searched: core })
     }
   }
 
@@ -51,20 +55,58 @@ fn Kernel.widen(edit self, edit search: Search) -> Bool {
     return false
   }
 
-  busiest = @loads.busiest_core(@scenario.topology, domain, search.searched)
+  busiest = @loads.busiest_group(@scenario.topology, domain, search.searched)
   search.searched = domain
-  source = busiest else return true
-  not @pull_from(source, edit search)
+  group = busiest else return true
+  not @pull_from(@loads.busiest_core(@scenario.topology, group), edit search)
+}
+
+// A busy core balances each level above it in turn with that level's other cores, so wider levels
+// are balanced less often.
+fn Kernel.balance_busy_core(edit self, core: Core) {
+  turn = @now / @scenario.settings.tick + core
+  var local: GroupId = core
+  while @scenario.topology.groups[local].parent is some(domain) {
+    interval = min(@loads.totals[domain].core_count, max_balance_interval)
+    if turn % interval == 0 { @balance_domain(core, local, domain) }
+    local = domain
+  }
+}
+
+fn Kernel.balance_domain(edit self, core: Core, local: GroupId, domain: GroupId) {
+  busiest = @loads.busiest_group(@scenario.topology, domain, local) else return
+  if not @loads.outweighs(busiest, local) { return }
+  if @even_out(@loads.busiest_core(@scenario.topology, busiest), core) { return }
+
+  // A queue whose tasks can't move would stay the busiest, and hide the others for good.
+  other = @rng.choice(@scenario.topology.groups[domain].members) else panic("a group has cores")
+  _ = @even_out(other, core)
+}
+
+// Returns true if it moved any tasks.
+fn Kernel.even_out(edit self, source: Core, core: Core) -> Bool {
+  if @queues[source].waiting.is_empty() or @queues[source].load <= @queues[core].load {
+    return false
+  }
+
+  var search = Search { core, reason: :periodic, searched: core }
+  has_moved = @pull_from(source, edit search)
+  @count_search(search)
+  has_moved
 }
 
 // Looks at the front of a queue, where the tasks that have waited longest tend to be. Returns true
-// if it moved one.
+// if it moved any. An idle core stops at one, and leaves the rest to other idle cores.
 fn Kernel.pull_from(edit self, source: Core, edit search: Search) -> Bool {
   @account(source)
   var slot = 0, has_moved = false
-  while slot < @queues[source].waiting.size and search.examined < scan_limit and not has_moved {
-    has_moved = @try_pull(source, slot, edit search)
-    slot += 1
+  while slot < @queues[source].waiting.size and search.examined < scan_limit {
+    if @try_pull(source, slot, edit search) {
+      has_moved = true
+      if search.reason == :idle_pull { break }
+    } else {
+      slot += 1
+    }
   }
 
   @publish(source)
@@ -83,13 +125,23 @@ fn Kernel.try_pull(edit self, source: Core, slot: Size, edit search: Search) -> 
 
   @queues[source].refresh(slot, @now)
   @account(target)
+  lead = @queues[source].load - @queues[target].load
+  if search.reason == :periodic
+      and not is_worth_moving(@queues[source].waiting[slot].load(), lead) {
+    return false
+  }
+
   before = @gap(source, target)
   has_moved = @queues.edit_two(source, target, (from, to) => to.pull(edit from, slot, edit @slots))
   if not has_moved { return false }
-  @migrate(id, source, target, :idle_pull, Narrowing { before, after: @gap(source, target) })
+  @migrate(id, source, target, search.reason, Narrowing { before, after: @gap(source, target) })
   _ = @reschedule(target)
   true
 }
+
+// Two queues can differ by about one task for good. Without a margin, each small change in their
+// loads would send that task back across.
+fn is_worth_moving(load: Load, lead: Int) -> Bool { 5 * load <= 4 * lead }
 
 fn Kernel.gap(self, first: Core, second: Core) -> Int {
   (@queues[first].load - @queues[second].load).abs()

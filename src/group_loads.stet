@@ -51,19 +51,35 @@ pub fn GroupLoads.lightest_core(self, topology: Topology, permitted: CoreSet) ->
   group
 }
 
-// The busiest core that has a task waiting, in the busiest of a domain's groups other than `local`.
-pub fn GroupLoads.busiest_core(self, topology: Topology, domain: GroupId, local: GroupId) -> Core? {
-  if @totals[domain].waiting == @totals[local].waiting { return none }
-  var group = domain
-  while group >= topology.core_count {
-    var busiest: GroupId? = none
-    for child in topology.groups[group].children {
-      if child == local or @totals[child].waiting == 0 { continue }
-      if busiest is some(best) and not @totals[child].is_heavier(@totals[best]) { continue }
-      busiest = child
-    }
+// Whether a group is enough heavier than another to be worth balancing. The margin is Linux's 17%.
+pub fn GroupLoads.outweighs(self, group: GroupId, other: GroupId) -> Bool {
+  (first, second) = (@totals[group], @totals[other])
+  i128(first.load) * second.core_count * 100 > i128(second.load) * first.core_count * 117
+}
 
-    group = busiest else panic("a group's waiting tasks are its children's")
+// The heaviest of a domain's groups that has a task waiting, other than `except`.
+pub fn GroupLoads.busiest_group(
+  self,
+  topology: Topology,
+  domain: GroupId,
+  except: GroupId?,
+) -> GroupId? {
+  if @totals[domain].waiting == 0 { return none }
+  var busiest: GroupId? = none
+  for child in topology.groups[domain].children {
+    if child == except or @totals[child].waiting == 0 { continue }
+    if busiest is some(best) and not @totals[child].is_heavier(@totals[best]) { continue }
+    busiest = child
+  }
+
+  busiest
+}
+
+// Goes down from a group that has a task waiting, each time into the busiest group.
+pub fn GroupLoads.busiest_core(self, topology: Topology, start: GroupId) -> Core {
+  var group = start
+  while group >= topology.core_count {
+    group = @busiest_group(topology, group, none) else panic("a group's tasks are its children's")
   }
 
   group

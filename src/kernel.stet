@@ -5,6 +5,7 @@ import random
 import ./backlog { Backlog }
 import ./core_set { CoreSet }
 import ./group_loads { GroupLoads }
+import ./load { Load }
 import ./run_queue { Entity, RunQueue, Slots }
 import ./scenario { AffinityId, Scenario }
 import ./timers { Timers }
@@ -42,6 +43,7 @@ pub data CoreState { accounted_until: Micros = 0, worked: Int = 0, stalled: Int 
 pub table Reason | label: Str {
   wake_up        | "wake-up"
   idle_pull      | "idle pull"
+  periodic       | "periodic pull"
 }
 
 // The gap between two queues' loads, before and after a pull.
@@ -74,6 +76,7 @@ pub type Kernel {
   looking: List<Core> = [],
   declined: CoreSet,  // the idle cores that have passed over a task because it was hot
   slots: Slots,
+  rng: random.Rng,  // for the kernel's own choices
   next_tick: Micros = 0,
   wake_ups: Timers = Timers.new(),    // by task
   burst_ends: Timers = Timers.new(),  // by core
@@ -93,6 +96,7 @@ pub fn Kernel.new(scenario: Scenario) -> Kernel {
     idle: CoreSet.full(core_count),
     declined: CoreSet.empty(core_count),
     slots: Slots.new(task_count),
+    rng: random.stream(scenario.settings.seed, task_count),
   }
 
   for index, workload in scenario.workloads {
@@ -144,6 +148,10 @@ fn Kernel.tick(edit self) {
 
   @looking = @idle.list()
   @balance_idle_cores()
+  for core in 0..@queues.size {
+    if @backlog.count > 0 and not @idle.has(core) { @balance_busy_core(core) }
+  }
+
   for core in 0..@queues.size {
     if not @reschedule(core) { @set_burst_alarm(core) }
   }

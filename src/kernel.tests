@@ -179,3 +179,54 @@ test "an idle core finds the one task that it may run among thousands, in a few 
   expect kernel.usage[2].worked == 1000
   expect kernel.search_counts == SearchCounts { searches: 1, examined: 33, most_examined: 33 }
 }
+
+fn queue_sizes(text: Str) -> List<Int> {
+  simulated(text).queues.map(queue => queue.waiting.size + Int(queue.running is not none))
+}
+
+test "busy cores spread a pile of tasks over the whole machine, and then leave them" {
+  text = two_dies + "task a count 24 on 0 run forever"
+  expect queue_sizes(text) == List.filled(8, 3)
+  expect migrations(text).all(move => move.time < 200_000)
+}
+
+test "groups within 17% of each other are left alone" {
+  text = two_dies + "task a count 32 on 0 run forever"
+  expect queue_sizes(text) == [4, 4, 5, 4, 4, 3, 4, 4]  // The dies have 17 and 15.
+  expect migrations(text).all(move => move.time < 200_000)
+}
+
+test "queues are balanced by load, and not by their number of tasks" {
+  expect queue_sizes(
+    "cores 2\ntask big on 0 weight 4096 run forever\ntask a count 4 on 0 run forever"
+  ).sorted() == [1, 4]
+}
+
+test "an odd task isn't passed back and forth" {
+  text = two_dies + "task a count 9 run 40ms..50ms sleep 1us..200us"
+  expect migrations(text).all(move => move.reason != :periodic)
+}
+
+test "a heavy queue of pinned tasks doesn't hide the queue that can give" {
+  text = """
+    cores 3
+    task crowd count 100 cores 0 run forever
+    task a count 7 cores 1-2 on 1 run forever
+    task b cores 2 run forever
+    """
+
+  expect queue_sizes(text) == [100, 4, 4]
+}
+
+test "periodic balancing never takes a hot task" {
+  text = """
+    cores 2
+    task a on 1 run forever
+    task b on 0 run forever
+    task c count 2 on 0 start 4.1ms run forever
+
+    """
+
+  expect moves(text + "cache L2 per 1 refill 1ms") == [(12_000, 0, 1)]
+  expect moves(text + "cache L2 per 1 refill 1s").is_empty()
+}
