@@ -46,6 +46,8 @@ pub table Reason | label: Str {
   periodic       | "periodic pull"
 }
 
+const reason_count = Reason.all.size
+
 // The gap between two queues' loads, before and after a pull.
 pub data Narrowing { before: Int, after: Int }
 
@@ -67,6 +69,8 @@ pub type Kernel {
   pub readonly queues: List<RunQueue>,
   pub readonly cores: List<CoreState>,
   pub readonly migrations: List<Migration> = [],  // those of the latest step
+  // By the smallest group that has both cores, and then by reason.
+  pub readonly migration_counts: List<[Int; reason_count]>,
   pub readonly waste: Waste,
   pub readonly search_counts: SearchCounts = SearchCounts {},
   backlog: Backlog,
@@ -90,6 +94,7 @@ pub fn Kernel.new(scenario: Scenario) -> Kernel {
     usage: List.filled(scenario.workloads.size, Usage {}),
     queues: List.filled_by(core_count, core => RunQueue.new(core, scenario.settings.tick)),
     cores: List.filled(core_count, CoreState {}),
+    migration_counts: List.filled(scenario.topology.groups.size, [0; reason_count]),
     waste: Waste.new(core_count),
     backlog: Backlog.new(core_count, task_count, scenario.affinities),
     loads: GroupLoads.new(scenario.topology),
@@ -224,10 +229,12 @@ fn Kernel.wake(edit self, id: TaskId) {
 // refilling after an earlier move, the two refills overlap.
 fn Kernel.migrate(edit self, id: TaskId, from: Core, to: Core, reason: Reason, gap: Narrowing?) {
   edit task = @tasks[id]
-  refill = if task.last_ran is none { 0 } else { @scenario.topology.distance(from, to).refill }
+  distance = @scenario.topology.distance(from, to)
+  refill = if task.last_ran is none { 0 } else { distance.refill }
   task.stall_left = max(task.stall_left, refill)
   task.core = to
   @usage[task.workload].migrations += 1
+  @migration_counts[distance.within][Int(reason)] += 1
   @migrations.push(Migration { time: @now, task: id, from, to, reason, refill, gap })
 }
 

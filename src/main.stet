@@ -10,25 +10,37 @@ import ./scenario { Scenario }
 // Simulates a multicore scheduler, and reports when cores idled while work waited.
 data Options {
   scenario: cli.File?,  // the machine and its tasks, or standard input if it's left out
-  summary: Bool,        // print only the totals, and not each stretch
+  summary: Bool,        // leave out the list of stretches
+  migrations: Bool,     // list each migration as it happens
+  cores: Bool,          // add a table of each core's time
 }
 
-Options is cli.Cli { scenario as "SCENARIO", summary as "-s --summary" }
+Options is cli.Cli {
+  scenario as "SCENARIO",
+  summary as "-s --summary",
+  migrations as "-m --migrations",
+  cores as "-c --cores"
+}
 
 // Each stretch is printed as it ends, so a long simulation needs no more memory than a short one.
 fn simulate_and_report(scenario: Scenario, options: Options, print: fn([u8]) fails io.Error) {
   var kernel = Kernel.new(scenario), has_lines = false
   while not kernel.is_finished() {
     kernel.step()
-    if options.summary { continue }
-    for stretch in kernel.waste.ended {
-      print(report.stretch_line(kernel, stretch))
-      has_lines = true
+    if options.migrations {
+      for move in kernel.migrations { print(report.migration_line(kernel, move)) }
+      has_lines = has_lines or not kernel.migrations.is_empty()
+    }
+
+    if not options.summary {
+      for stretch in kernel.waste.ended { print(report.stretch_line(kernel, stretch)) }
+      has_lines = has_lines or not kernel.waste.ended.is_empty()
     }
   }
 
   if has_lines { print("\n") }
   print(report.summary(kernel))
+  if options.cores { print("\n" + report.core_table(kernel)) }
 }
 
 fn report_error(exit_code: u8, message: Str) -> u8 {

@@ -2,11 +2,17 @@
 import printf
 import unicode { Align }
 import ./core_set { format_cores }
-import ./kernel { Kernel }
+import ./kernel { Kernel, Migration, Reason }
+import ./load { load_per_weight }
 import ./units { TaskId }
 import ./waste { Cause, Stretch }
 
 fn milliseconds(micros: Int) -> Text { "{micros / 1000}.{(micros % 1000).zero_pad(3)}" }
+
+// In units of weight, so a task that never sleeps shows its weight.
+fn load_text(load: Int) -> Text {
+  "{load / load_per_weight}.{(load % load_per_weight * 1000 / load_per_weight).zero_pad(3)}"
+}
 
 fn percentage(part: Int, whole: Int) -> Text {
   tenths = part.mul_div(1000, whole, :half_even) else panic("a part is no more than its whole")
@@ -26,6 +32,16 @@ pub fn stretch_line(kernel: Kernel, stretch: Stretch) -> Text {
   cores = "{if stretch.cores.size == 1 { "core" } else { "cores" }} {format_cores(stretch.cores)}"
   waiter = "{task_name(kernel, onset.task)} waited on core {onset.task_core}"
   "{times}: {cores} idled while {waiter} ({onset.cause.label})\n"
+}
+
+pub fn migration_line(kernel: Kernel, move: Migration) -> Text {
+  route = "{task_name(kernel, move.task)} moved from core {move.from} to core {move.to}"
+  var details = "{move.reason.label}, refill {milliseconds(move.refill)}"
+  if move.gap is some(gap) {
+    details.add(", gap {load_text(gap.before)} to {load_text(gap.after)}")
+  }
+
+  "{milliseconds(move.time)}: {route} ({details})\n"
 }
 
 // The first column holds names, and the others hold numbers.
@@ -67,6 +83,46 @@ fn waste_table(kernel: Kernel) -> Text {
   layout(rows)
 }
 
+// Has a row for each kind of cache, which counts the moves that had it as their smallest in common.
+fn migration_table(kernel: Kernel) -> Text {
+  topology = kernel.scenario.topology
+  var by_name = Map<Text, List<Int>>(), totals = List.filled(Reason.all.size, 0)
+  for group in topology.core_count..topology.groups.size {
+    edit counts =
+      by_name.get_or_insert(topology.groups[group].name, List.filled(Reason.all.size, 0))
+    for reason, count in kernel.migration_counts[group] {
+      counts[reason] += count
+      totals[reason] += count
+    }
+  }
+
+  var rows: List<List<Text>> = [["Migrations"] + Reason.all.map(reason => "{reason.label}")]
+  for name, counts in by_name {
+    rows.push(["within {name}"] + counts.map(count => "{count}"))
+  }
+
+  rows.push(["in all"] + totals.map(count => "{count}"))
+  layout(rows)
+}
+
+fn search_line(kernel: Kernel) -> Text {
+  counts = kernel.search_counts
+  searches = counts.searches.with_noun("search", "searches")
+  "{searches} looked at {counts.examined.with_noun("task")}, and at most {counts.most_examined} in one.\n"
+}
+
+pub fn core_table(kernel: Kernel) -> Text {
+  causes = Cause.all.map(cause => "{cause.label}")
+  var rows: List<List<Text>> = [["Core", "worked", "stalled"] + causes + ["final load"]]
+  for core, state in kernel.cores {
+    times =
+      [state.worked, state.stalled].map(milliseconds) + kernel.waste.by_core[core].map(milliseconds)
+    rows.push(["{core}"] + times + [load_text(kernel.queues[core].load)])
+  }
+
+  layout(rows)
+}
+
 fn task_table(kernel: Kernel) -> Text {
   var rows: List<List<Text>> = [
     ["Task", "count", "worked", "stalled", "waited", "longest wait", "migrations"],
@@ -83,5 +139,11 @@ fn task_table(kernel: Kernel) -> Text {
 pub fn summary(kernel: Kernel) -> Text {
   machine = "{kernel.tasks.size.with_noun("task")} on {kernel.cores.size.with_noun("core")}"
   heading = "Simulated {machine} for {milliseconds(kernel.now)} ms.\n"
-  [heading, core_time_table(kernel), waste_table(kernel), task_table(kernel)].join("\n")
+  tables = [
+    core_time_table(kernel),
+    waste_table(kernel),
+    migration_table(kernel),
+    task_table(kernel),
+  ]
+  "{heading}{search_line(kernel)}\n{tables.join("\n")}"
 }
