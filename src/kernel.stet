@@ -129,11 +129,11 @@ pub fn Kernel.step(edit self) {
 
   @migrations.clear()
   @waste.forget_ended()
-  while @burst_ends.pop_due(@now) is some(core) {
+  while @burst_ends.pop_due(@now, _ => {}) is some(core) {
     if @burst_end(core) == @now { @end_burst(core) }  // Otherwise its task was preempted.
   }
 
-  while @wake_ups.pop_due(@now) is some(id) { @wake(id) }
+  while @wake_ups.pop_due(@now, near => @tasks.prefetch(near)) is some(id) { @wake(id) }
   if @now == @next_tick { @tick() } else { @balance_idle_cores() }
   @declined.retain_shared(@idle, @backlog.wanted())
 
