@@ -50,6 +50,7 @@ type Draft {
   core_count: Size,
   caches: List<Cache> = [],
   cache_lines: List<Int> = [],
+  cached_cores: Map<Text, CoreSet> = Map(),  // the cores that have a cache of each name
   affinities: Map<CoreSet, AffinityId> = Map(),
   workloads: List<Workload> = [],
   task_count: Size = 0,
@@ -115,11 +116,10 @@ fn Draft.add_caches(edit self, line: Int, name: Str, words: [Str]) {
     fail mistake("a cache needs per or cores, to say who shares it")
   }
 
+  edit cached = @cached_cores.get_or_insert(name, CoreSet.empty(@core_count))
   for cores in sharers {
-    if @caches.any(other => other.name == name and other.cores.has_any(cores)) {
-      fail mistake("a core has two caches named {name}")
-    }
-
+    if cached.has_any(cores) { fail mistake("a core has two caches named {name}") }
+    cores.for_each(core => cached.add(core))
     @caches.push(Cache { name, cores, refill: cost })
     @cache_lines.push(line)
   }

@@ -3,6 +3,9 @@
 import ./core_set { CoreSet }
 import ./units { Core }
 
+// Balancing compares all of a group's children, so a group with more is split into tiers.
+const max_children = 16
+
 // A position in `Topology.groups`. A core's own group has the core's number.
 pub type GroupId = Size
 
@@ -24,7 +27,7 @@ pub data Group {
 pub type Topology {
   pub readonly core_count: Size,
   pub readonly groups: List<Group>,  // Children come before their parent.
-  has_global_cache: Bool,
+  widest_caches: List<GroupId?>,     // by core
 }
 
 // The cache at this position shares some of another's cores, but neither holds all of the other's.
@@ -37,13 +40,15 @@ pub fn Topology.new(core_count: Size, caches: [Cache]) -> Topology {
     Group { name: "core", cores: CoreSet.of(core_count, [core]), members: [core] }
   })
 
-  var topology = Topology { core_count, groups, has_global_cache: false }
+  var topology = Topology { core_count, groups, widest_caches: List.filled(core_count, none) }
   sizes = caches.map(cache => cache.cores.list().size)
   for index in List.filled_by(caches.size, index => index).sorted_by(index => sizes[index]) {
     if not topology.add_cache(caches[index]) { fail Overlap { cache: index } }
+    if sizes[index] > 1 {
+      caches[index].cores.for_each(core => topology.widest_caches[core] = topology.top_above(core))
+    }
   }
 
-  topology.has_global_cache = sizes.has(core_count)
   _ = topology.add_cache(Cache { name: "machine", cores: CoreSet.full(core_count), refill: 0 })
   topology
 }
@@ -52,25 +57,25 @@ pub fn Topology.new(core_count: Size, caches: [Cache]) -> Topology {
 // false if it would split one of them.
 fn Topology.add_cache(edit self, cache: Cache) -> Bool {
   members = cache.cores.list()
-  children = Set.of(members.map(core => @top_above(core))).keys()
+  var children = Set.of(members.map(core => @top_above(core))).keys()
   if children.sum(child => @groups[child].members.size) != members.size { return false }
 
-  // Caches with the same cores go cold together, so they're one group.
-  if children is [only] {
-    @groups[only].refill += cache.refill
-    return true
+  while children.size > 1 {
+    tier_size = children.size.ceil_div(children.size.ceil_div(max_children))
+    children = children.chunks(tier_size).map(some_of_them => @add_group(cache.name, some_of_them))
   }
 
-  for child in children { @groups[child].parent = @groups.size }
-  @groups.push(Group {
-    name: cache.name,
-    cores: cache.cores,
-    members,
-    refill: cache.refill,
-    children,
-  })
-
+  // If another cache has the same cores, the two go cold together, and are one group.
+  @groups[children[0]].refill += cache.refill
   true
+}
+
+fn Topology.add_group(edit self, name: Str, children: [GroupId]) -> GroupId {
+  id = @groups.size
+  members = children.flat_map(child => @groups[child].members).sorted()
+  for child in children { @groups[child].parent = id }
+  @groups.push(Group { name, cores: CoreSet.of(@core_count, members), members, children })
+  id
 }
 
 fn Topology.top_above(self, core: Core) -> GroupId {
@@ -83,9 +88,7 @@ pub fn Topology.root(self) -> GroupId { @groups.size - 1 }
 
 // The group of the largest cache that this core shares with another, or the root if it shares none.
 pub fn Topology.widest_shared_cache(self, core: Core) -> GroupId {
-  var group: GroupId = core
-  while @groups[group].parent is some(parent) and parent != @root() { group = parent }
-  if @has_global_cache or group == core { @root() } else { group }
+  @widest_caches[core] else @root()
 }
 
 pub data Distance {

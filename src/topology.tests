@@ -57,3 +57,17 @@ test "caches are accepted exactly if they nest, and then cost what they say" (ma
     }
   }
 }
+
+test "a wide cache is split into tiers that cost nothing to cross" {
+  machine = Topology.new(600, [
+    Cache { name: "L3", cores: CoreSet.parse(600, "0-299") else panic("valid"), refill: 7 },
+  ])
+  expect machine.groups.all(group => group.children.size <= 16)
+  expect machine.groups[machine.widest_shared_cache(5)].members.size == 300
+  expect machine.widest_shared_cache(300) == machine.root()
+  for core in 1..600 {
+    distance = machine.distance(core, 0)
+    expect (machine.groups[distance.within].name, distance.refill)
+      == if core < 300 { ("L3", 0) } else { ("machine", 7) }
+  }
+}
