@@ -76,6 +76,12 @@ fn check_queues(kernel: Kernel, sample: Sample, seen: Whereabouts) {
     expect queue.load == queue.waiting.sum(one => one.load()) + (queue.running?.load() else 0)
     expect queue.running is not none or queue.waiting.is_empty()
   }
+
+  for id, group in kernel.scenario.topology.groups {
+    total = kernel.loads.totals[id]
+    expect total.load == group.members.sum(core => kernel.queues[core].load)
+    expect total.waiting == group.members.sum(core => kernel.queues[core].waiting.size)
+  }
 }
 
 // No task waits for more than two ticks beside an idle core that it's permitted. Takes and returns

@@ -74,7 +74,7 @@ pub type Kernel {
   pub readonly waste: Waste,
   pub readonly search_counts: SearchCounts = SearchCounts {},
   backlog: Backlog,
-  loads: GroupLoads,
+  pub readonly loads: GroupLoads,
   idle: CoreSet,
   // the cores that will look for work in this step, if they're still idle
   looking: List<Core> = [],
@@ -274,6 +274,7 @@ fn Kernel.close_accounts(edit self) {
   @waste.finish(@now)
   for core in 0..@queues.size {
     @account(core)
+    @publish(core)
     for id in @queues[core].waiting.map(entity => entity.task) { @end_wait(id) }
   }
 }

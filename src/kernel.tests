@@ -230,3 +230,21 @@ test "periodic balancing never takes a hot task" {
   expect moves(text + "cache L2 per 1 refill 1ms") == [(12_000, 0, 1)]
   expect moves(text + "cache L2 per 1 refill 1s").is_empty()
 }
+
+test "the longest times and the extreme weights fit" {
+  kernel = simulated("""
+    cores 2
+    cache L1 per 1 refill 1000000s
+    duration 1000000s
+    tick 250000s
+    task light on 0 weight 1 run forever
+    task heavy on 0 weight 262144 start 1us run forever
+    task late start 1000000s run 1us sleep 1000000s
+    """)
+
+  // The heavy task runs until the first tick, and is pulled at the second, to stall for the rest.
+  expect kernel.usage.map(usage => (usage.worked, usage.stalled))
+    == [(750_000_000_001, 0), (249_999_999_999, 500_000_000_000), (0, 0)]
+}
+
+test "a machine may have no tasks" { expect stretches(two_dies).is_empty() }

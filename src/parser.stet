@@ -50,6 +50,7 @@ type Draft {
   core_count: Size,
   caches: List<Cache> = [],
   cache_lines: List<Int> = [],
+  total_refill: Micros = 0,                  // No move can cost more than this.
   cached_cores: Map<Text, CoreSet> = Map(),  // the cores that have a cache of each name
   affinities: Map<CoreSet, AffinityId> = Map(),
   workloads: List<Workload> = [],
@@ -112,6 +113,8 @@ fn Draft.add_caches(edit self, line: Int, name: Str, words: [Str]) {
   }
 
   cost = refill else fail mistake("a cache needs a refill time")
+  @total_refill =
+    Micros.of(@total_refill + cost) else fail mistake("the refill times add up to over 1000000s")
   if sharers.is_empty() {
     fail mistake("a cache needs per or cores, to say who shares it")
   }

@@ -52,28 +52,29 @@ fn line_refusal(line: Str) -> Text {
 }
 
 test line_refusal {
-  "cores 4"                       => "cores is given twice"
-  "speed 4"                       => "expected cache, task, duration, tick, seed or wake, not speed"
-  "tick"                          => "tick needs a value"
-  "tick 0us"                      => "tick must be a time from 1us to 1000000s, such as 1.5ms, not 0us"
-  "duration 1y"                   => "duration must be a time from 1us to 1000000s, such as 1.5ms, not 1y"
-  "wake up"                       => "wake must be nearby or anywhere, not up"
-  "cache L3"                      => "a cache needs a name and a description"
-  "cache L3 size 3"               => "expected per, cores or refill, not size"
-  "cache L3 per 6"                => "a cache needs a refill time"
-  "cache L3 refill 1us"           => "a cache needs per or cores, to say who shares it"
-  "cache L3 per 4 refill 1us"     => "6 cores don't divide into 4s"
-  "cache L3 per 3 refill 1us"     => "L3 partly overlaps another cache, but caches must nest"
-  "cache L2 cores 0-3 refill 1us" => "a core has two caches named L2"
-  "task a weight 0 run 1s"        => "weight must be a number from 1 to 262144, not 0"
-  "task a count 1 count 2"        => "count is given twice"
-  "task a nice 1"                 => "expected count, weight, cores, start, on, run or sleep, not nice"
-  "task a cores 6 run 1s"         => "expected cores from 0 to 5, such as 0-3,8, not 6"
-  "task a cores 1 on 0 run 1s"    => "a starts on core 0, which isn't one of its cores"
-  "task a weight 1"               => "a task needs a run time"
-  "task a run 2ms..1ms"           => "the range 2ms..1ms runs backward"
-  "task a run 1ms run 1ms"        => "two runs need a sleep between them"
-  "task a sleep 1ms run 1ms"      => "a sleep has to follow a run"
+  "cores 4"                        => "cores is given twice"
+  "speed 4"                        => "expected cache, task, duration, tick, seed or wake, not speed"
+  "tick"                           => "tick needs a value"
+  "tick 0us"                       => "tick must be a time from 1us to 1000000s, such as 1.5ms, not 0us"
+  "duration 1y"                    => "duration must be a time from 1us to 1000000s, such as 1.5ms, not 1y"
+  "wake up"                        => "wake must be nearby or anywhere, not up"
+  "cache L3"                       => "a cache needs a name and a description"
+  "cache L3 size 3"                => "expected per, cores or refill, not size"
+  "cache L3 per 6"                 => "a cache needs a refill time"
+  "cache L3 refill 1us"            => "a cache needs per or cores, to say who shares it"
+  "cache L3 per 6 refill 1000000s" => "the refill times add up to over 1000000s"
+  "cache L3 per 4 refill 1us"      => "6 cores don't divide into 4s"
+  "cache L3 per 3 refill 1us"      => "L3 partly overlaps another cache, but caches must nest"
+  "cache L2 cores 0-3 refill 1us"  => "a core has two caches named L2"
+  "task a weight 0 run 1s"         => "weight must be a number from 1 to 262144, not 0"
+  "task a count 1 count 2"         => "count is given twice"
+  "task a nice 1"                  => "expected count, weight, cores, start, on, run or sleep, not nice"
+  "task a cores 6 run 1s"          => "expected cores from 0 to 5, such as 0-3,8, not 6"
+  "task a cores 1 on 0 run 1s"     => "a starts on core 0, which isn't one of its cores"
+  "task a weight 1"                => "a task needs a run time"
+  "task a run 2ms..1ms"            => "the range 2ms..1ms runs backward"
+  "task a run 1ms run 1ms"         => "two runs need a sleep between them"
+  "task a sleep 1ms run 1ms"       => "a sleep has to follow a run"
 }
 
 test "damaged text is read or refused" (position: u16, byte: u8) {
