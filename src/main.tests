@@ -25,7 +25,7 @@ test "reports on a scenario from a file or from standard input" with scenarios {
 
     Idle while work waited                                ms  share
     pinned: no waiting task is permitted on it        20.000  50.0%
-    unnoticed: it hasn't looked for work since         0.000   0.0%
+    unnoticed: the work came after it last looked      0.000   0.0%
     cache-hot: it left a task whose caches were warm   0.000   0.0%
     of which the waiting tasks could fill at most      0.000   0.0%
 
@@ -69,7 +69,7 @@ test "lists migrations among the stretches, and each core's time" with scenarios
 
     Idle while work waited                               ms  share
     pinned: no waiting task is permitted on it        0.000   0.0%
-    unnoticed: it hasn't looked for work since        6.000  20.0%
+    unnoticed: the work came after it last looked     6.000  20.0%
     cache-hot: it left a task whose caches were warm  0.000   0.0%
     of which the waiting tasks could fill at most     3.000  10.0%
 

@@ -7,7 +7,7 @@ import ./units { Core, Micros, TaskId }
 // Why an idle core isn't running any of the waiting tasks.
 pub table Cause | label: Str  | explanation: Str {
   pinned        | "pinned"    | "no waiting task is permitted on it"
-  unnoticed     | "unnoticed" | "it hasn't looked for work since"
+  unnoticed     | "unnoticed" | "the work came after it last looked"
   cache_hot     | "cache-hot" | "it left a task whose caches were warm"
 }
 
