@@ -19,3 +19,26 @@
 5. Every stretch when a core idled while work waited is reported, once, and no other is.
 6. A search for work looks at only a few tasks, however many there are.
 7. The same scenario always gives the same report.
+
+## Other rules
+- A stretch is printed when it ends. It also ends when its cause changes, and another then begins.
+- Cores whose stretches began alike and ended together share a line.
+- A line names one task that was waiting when the stretch began. Others may have kept it going.
+- "Could fill at most" counts one idle core for each waiting task, and leaves out `pinned` cores.
+- A task is hot until it has waited for as long as the move would stall it. An idle core passes over
+  hot tasks until the next tick, and a busy core never takes one.
+- A task that has never run moves for free. One that moves again while it's refilling owes the
+  longer of the two stalls, and not both. A task that stays on its core is never charged.
+- A new task starts with its full load, on the lightest permitted core, or on an idle one if that's
+  busy. No task's load falls below 1/1024 of a unit of weight.
+- Sleeping saves up at most one tick of running time.
+- A busy core balances a level every n ticks, where n is the level's number of cores, up to 16. It
+  takes a task only if its load is at most 4/5 of the gap. If the busiest queue gives nothing, it
+  tries one other, at random.
+- Groups are compared by their average load, so busy queues can stay uneven within the 17% margin,
+  or beside a heavy queue of pinned tasks. That costs fairness, but leaves no core idle.
+- A group with more than 16 parts is balanced in tiers, which cost nothing to cross.
+- If a core shares no cache, `wake nearby` looks at the whole machine.
+- At one instant, runs end first, then tasks wake, then cores balance, and then a tick preempts.
+- Times are rounded down to the microsecond. The `cache` lines' refill times may add up to a million
+  seconds at most.

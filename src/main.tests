@@ -94,6 +94,12 @@ test "lists migrations among the stretches, and each core's time" with scenarios
   })
 }
 
+const examples = embed "../examples/"
+
+test "the examples are valid scenarios" {
+  for (_, text) in examples { expect parser.parse(text.utf8_lossy()).workloads.size == 2 }
+}
+
 test "each kind of failure has its message and exit code" with scenarios {
   with_tool(() => {
     expect run_command("", input: "cores 2\ntask a weight 1")
