@@ -3,7 +3,7 @@
 part of kernel
 
 // The most tasks that one search looks at in the queues that it picks.
-pub const scan_limit = 32
+const scan_limit = 32
 
 // The most ticks between a busy core's turns to balance one level.
 const max_balance_interval = 16

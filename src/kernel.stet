@@ -188,7 +188,7 @@ fn Kernel.burst_end(self, core: Core) -> Int? {
   @cores[core].accounted_until + @tasks[id].stall_left + @tasks[id].work_left
 }
 
-// A burst that outlasts the next tick gets its alarm then, so stale alarms can't pile up.
+// A burst that outlasts the next tick gets its alarm then, so no stale alarm outlives a tick.
 fn Kernel.set_burst_alarm(edit self, core: Core) {
   if @burst_end(core) is some(end) and end <= @next_tick { @burst_ends.add(end, core) }
 }
