@@ -1,15 +1,16 @@
 # Notes
 
-## Open questions about the spec
-- **Does a core count as wasted if the waiting work isn't permitted on it?** The spec says "every
-  stretch", so it's reported, with the cause `pinned`, and totalled apart from the rest.
-- **Does a wake-up have to narrow a gap?** We take "a balancing move" to mean a pull from one queue
-  to another. A waking task is on no queue, so placing it isn't one, though it counts as a migration.
-- **Is a sleeping task one of a queue's tasks?** We say no: a queue's load covers the task that's
-  running and those that are waiting.
-- **How fresh is a task's load?** Updating every load at every tick would visit every task. So a
-  waiting task keeps the load that it had when it was last looked at, and its queue's total changes
-  in the same step as it does. It's brought up to date before any decision to move it.
+## How the spec is read
+The owner has confirmed these rules, and no question is open.
+- **An idle core counts as wasted even if the waiting work isn't permitted on it.** That stretch is
+  reported with the cause `pinned`, and totalled apart from the rest.
+- **A wake-up doesn't have to narrow a gap.** A "balancing move" is a pull from one queue to
+  another. A waking task is on no queue, so placing it isn't one, though it counts as a migration.
+- **A sleeping task isn't one of a queue's tasks.** A queue's load covers the task that's running
+  and those that are waiting.
+- **A waiting task keeps the load that it had when it was last looked at,** since updating every
+  load at every tick would visit every task. Its queue's total changes in the same step as it does.
+  It's brought up to date before any decision to move it.
 
 ## Rules that must always hold
 1. My task runs only on a core that I permitted.
