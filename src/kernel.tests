@@ -231,6 +231,32 @@ test "periodic balancing never takes a hot task" {
   expect moves(text + "cache L2 per 1 refill 1s").is_empty()
 }
 
+// Core 1 passes over a, b and c at 3.8 ms. They're all still hot at the tick, when it's given work.
+const hot_queue = """
+  cores 2
+  cache L2 per 1 refill 1ms
+  duration 5ms
+  task brief on 1 run 3.8ms
+  task a on 0 run forever
+  task b on 0 start 3.1ms run forever
+  task c on 0 start 3.3ms run forever
+  task d on 0 start 3.5ms run forever
+
+  """
+
+test "a core that has just pulled one hot task is busy, and takes no second" {
+  expect migrations(hot_queue).map(move => (move.time, move.task, move.reason))
+    == [(4000, 2, :idle_pull)]
+  expect worked(hot_queue) == [3800, 3100, 200, 1200, 500]
+}
+
+test "a core that passed over hot tasks takes none once a task has started on it" {
+  text = hot_queue + "task newcomer on 1 start 4ms run forever"
+  expect moves(text).is_empty()
+  expect stretches(text) == ["3800-4000 cache-hot 1"]
+  expect worked(text) == [3800, 3100, 1200, 200, 500, 1000]
+}
+
 test "the longest times and the extreme weights fit" {
   kernel = simulated("""
     cores 2
