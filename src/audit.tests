@@ -1,11 +1,13 @@
 // A plain check of the whole kernel. It runs generated scenarios, and after each step it visits
 // every core and every task to work out what the kernel only keeps running totals of.
 import random
-import ./kernel { Kernel }
+import ./kernel { Kernel, Migration }
 import ./parser
 
-// The scenario's text, and each task's permitted cores, which aren't taken from the parser.
-data Sample { text: Text, permitted: List<List<Int>> }
+data Cache { cores: List<Int>, refill: Int }
+
+// The scenario's text, its caches and each task's permitted cores, none of them from the parser.
+data Sample { text: Text, caches: List<Cache>, permitted: List<List<Int>> }
 
 fn random_cores(edit rng: random.Rng, core_count: Int) -> List<Int> {
   all = List.filled_by(core_count, core => core)
@@ -22,12 +24,14 @@ fn random_sample(seed: Int) -> Sample {
     "cores {core_count}\nduration 20ms\ntick {rng.between(2, 10) * 100}us\nseed {rng.below(99)}\n"
   if rng.chance(0.3) { text.add("wake anywhere\n") }
 
-  var shuffled = List.filled_by(core_count, core => core), size = 1
+  var shuffled = List.filled_by(core_count, core => core), size = 1, caches = List<Cache>()
   rng.shuffle(edit shuffled)
   for level in 1..=rng.below(4) {
     size *= rng.between(1, 3)
     sharers = shuffled.chunks(size).map(cores => "cores {listed(cores)}").join(" ")
-    text.add("cache L{level} {sharers} refill {rng.below(8) * 100}us\n")
+    refill = rng.below(8) * if rng.chance(0.3) { 1000 } else { 100 }
+    text.add("cache L{level} {sharers} refill {refill}us\n")
+    for cores in shuffled.chunks(size) { caches.push(Cache { cores, refill }) }
   }
 
   var permitted = List<List<Int>>()
@@ -47,7 +51,7 @@ fn random_sample(seed: Int) -> Sample {
     permitted.grow_by(count, cores)
   }
 
-  Sample { text, permitted }
+  Sample { text, caches, permitted }
 }
 
 // Where each task is, as (task, core).
@@ -106,6 +110,19 @@ fn check_no_long_miss(
   missed_since
 }
 
+// `last_ran` has the last time that each task was seen on a core.
+fn check_move(move: Migration, sample: Sample, last_ran: Map<Int, Int>) {
+  expect sample.permitted[move.task].has(move.to) and move.from != move.to
+  expect if move.gap is some(gap) { gap.after < gap.before } else { move.reason == :wake_up }
+
+  // A periodic pull takes only a task whose caches have gone cold.
+  if move.reason == :periodic and last_ran.get(move.task) is some(time) {
+    cold =
+      sample.caches.filter(cache => cache.cores.has(move.to) and not cache.cores.has(move.from))
+    expect move.time - time >= cold.sum(cache => cache.refill)
+  }
+}
+
 // A stretch on one core.
 data Waste { start: Int, end: Int, could_help: Bool }
 
@@ -127,7 +144,7 @@ fn audit(sample: Sample) {
   var reported = List.filled(core_count, List<Waste>())
   var on_core = List.filled(kernel.usage.size, 0), waited = List.filled(kernel.usage.size, 0)
   var history = Map<Int, Whereabouts>(), fillable = 0
-  var missed_since = Map<(Int, Int), Int>()
+  var missed_since = Map<(Int, Int), Int>(), last_ran = Map<Int, Int>()
 
   while not kernel.is_finished() {
     start = kernel.now
@@ -150,10 +167,8 @@ fn audit(sample: Sample) {
     }
 
     missed_since = check_no_long_miss(kernel, sample, seen, missed_since, start)
-    for move in kernel.migrations {
-      expect sample.permitted[move.task].has(move.to) and move.from != move.to
-      expect if move.gap is some(gap) { gap.after < gap.before } else { move.reason == :wake_up }
-    }
+    for move in kernel.migrations { check_move(move, sample, last_ran) }
+    for (task, _) in seen.running { last_ran[task] = end }
 
     fillable += min(helpers, seen.waiting.size) * (end - start)
 
