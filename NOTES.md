@@ -20,14 +20,15 @@ The owner has confirmed these rules, and no question is open.
 5. Every stretch when a core idled while work waited is reported, once, and no other is.
 6. A search for work looks at only a few tasks, however many there are.
 7. The same scenario always gives the same report.
+8. A busy core never takes a task whose caches are warm, even if it was idle earlier in that instant.
 
 ## Other rules
 - A stretch is printed when it ends. It also ends when its cause changes, and another then begins.
 - Cores whose stretches began alike and ended together share a line.
 - A line names one task that was waiting when the stretch began. Others may have kept it going.
 - "Could fill at most" counts one idle core for each waiting task, and leaves out `pinned` cores.
-- A task is hot until it has waited for as long as the move would stall it. An idle core passes over
-  hot tasks until the next tick, and a busy core never takes one.
+- A task is hot until it has gone without running for as long as the move would stall it. An idle
+  core passes over hot tasks until the next tick.
 - A task that has never run moves for free. One that moves again while it's refilling owes the
   longer of the two stalls, and not both. A task that stays on its core is never charged.
 - A new task starts with its full load, on the lightest permitted core, or on an idle one if that's

@@ -78,6 +78,8 @@ a million seconds.
 - A pull, which is the only way for a waiting task to change queues, happens exactly if the task is
   permitted there and the move narrows the gap between the two queues. It loses no load. Which
   tasks the balancer offers to pull is only tested.
+- When the balancer offers a task to a busy core, the core doesn't take it if it's found to be hot.
+  Working out which tasks are hot is only tested.
 - A queue's recorded load is exactly the sum of its tasks' loads. The groups' totals are only tested.
 - Sleeping never raises a task's demand for a core, and running or waiting never lowers it.
 

@@ -125,8 +125,10 @@ fn Kernel.try_pull(edit self, source: Core, slot: Size, edit search: Search) -> 
   id = @queues[source].waiting[slot].task
   if not @queues[source].waiting[slot].may_run_on(target) { return false }
 
-  // An idle core passes over hot tasks only once, or it could stay idle for good.
-  if @is_cache_hot(id, source, target) and not @declined.has(target) { return false }
+  // An idle core passes over hot tasks only once, or it could stay idle for good. A core that gets
+  // work stays in `declined` until the step ends.
+  may_take_hot = @queues[target].running is none and @declined.has(target)
+  if @is_cache_hot(id, source, target) and not may_take_hot { return false }
 
   @queues[source].refresh(slot, @now)
   @account(target)
