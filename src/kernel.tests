@@ -167,6 +167,66 @@ test "an idle core leaves a hot task for one tick, and then takes it and pays" {
   expect simulated(text).cores[1].stalled == 20_000
 }
 
+// Core 1 runs out of work at 1.1 ms, and leaves old because it's hot. At 1.3 ms, old runs again.
+const left_behind = """
+  task brief on 1 run 1.1ms
+  task old on 0 run forever
+  task short on 0 start 1ms run 0.3ms
+
+  """
+
+fn with_left_behind(core_count: Int, more_tasks: Str) -> Text {
+  "cores {core_count}\ncache L2 per 1 refill 1ms\nduration 4ms\n{left_behind}{more_tasks}"
+}
+
+const fresh = "task fresh count 2 on 2 start 1.2ms run forever\n"
+
+test "warm caches aren't blamed for work that came after the core looked" {
+  text = with_left_behind(3, fresh)
+  expect stretches(text)
+    == ["1000-1200 unnoticed 2", "1100-1300 cache-hot 1", "1300-4000 unnoticed 1"]
+  expect simulated(text).waste.by_core == [[0, 0, 0], [0, 2700, 200], [0, 200, 0]]
+}
+
+test "a cache-hot stretch lasts until the last task that was waiting has gone" {
+  others = "task other on 3 run forever\ntask longer on 3 start 1ms run 0.8ms\n"
+  text = with_left_behind(4, others + fresh)
+  expect stretches(text)
+    == ["1000-1200 unnoticed 2", "1100-1800 cache-hot 1", "1800-4000 unnoticed 1"]
+  expect simulated(text).waste.by_core[1] == [0, 2200, 700]
+}
+
+test "a task that isn't permitted on the core doesn't keep its stretch cache-hot" {
+  expect stretches(with_left_behind(4, fresh + "task stuck count 2 cores 3 run forever")) == [
+    "0-1000 pinned 2",
+    "1000-1200 unnoticed 2",
+    "1100-1300 cache-hot 1",
+    "1300-4000 unnoticed 1",
+  ]
+}
+
+test "a cache-hot stretch gives way to a pinned one if the later work isn't permitted" {
+  expect stretches(with_left_behind(3, "task stuck count 2 cores 2 start 1.2ms run forever"))
+    == ["1000-1200 unnoticed 2", "1100-1300 cache-hot 1", "1300-4000 pinned 1"]
+}
+
+test "a task that's given a core and loses it in the same instant has had a break" {
+  text = with_left_behind(2, "task next on 0 start 1.3ms run forever")
+  expect stretches(text) == ["1100-1300 cache-hot 1", "1300-4000 unnoticed 1"]
+  expect worked(text)[1] == 1000
+}
+
+test "a core that left a hot task takes one at the tick, though its stretch is now unnoticed" {
+  text = "cores 3\ncache L2 per 1 refill 5ms\nduration 6ms\n" + left_behind + """
+    task hog on 2 run forever
+    task late on 2 cores 2 start 1.2ms run forever
+    """
+
+  expect stretches(text) == ["1100-1300 cache-hot 1", "1300-4000 unnoticed 1"]
+  expect migrations(text).map(move => (move.time, move.task, move.to, move.refill))
+    == [(4000, 3, 1, 5000)]
+}
+
 test "an idle core finds the one task that it may run among thousands, in a few looks" {
   kernel = simulated("""
     cores 3
