@@ -3,6 +3,7 @@
 import random
 import ./kernel { Kernel, Migration }
 import ./parser
+import ./waste { Cause }
 
 data Cache { cores: List<Int>, refill: Int }
 
@@ -123,18 +124,40 @@ fn check_move(move: Migration, sample: Sample, last_ran: Map<Int, Int>) {
   }
 }
 
-// A stretch on one core.
-data Waste { start: Int, end: Int, could_help: Bool }
+// Why an idle core isn't running a waiting task. `left_hot_at` is when it passed over a hot one.
+fn cause_of(
+  core: Int,
+  left_hot_at: Int?,
+  kernel: Kernel,
+  sample: Sample,
+  seen: Whereabouts,
+) -> Cause {
+  runnable = seen.waiting.map(((task, _)) => task).filter(task => sample.permitted[task].has(core))
+  if runnable.is_empty() { return :pinned }
+  time = left_hot_at else return :unnoticed
+  if runnable.any(task => kernel.tasks[task].waiting_since <= time) {
+    :cache_hot
+  } else {
+    :unnoticed
+  }
+}
 
-// Adds to a core's stretches, and joins two that meet and are of the same kind.
+// A stretch on one core.
+data Waste { start: Int, end: Int, cause: Cause }
+
+// Adds to a core's stretches, and joins two that meet and have the same cause.
 fn add_waste(edit stretches: List<Waste>, waste: Waste) {
-  if edit stretches.last() is some(last)
-      and last.end == waste.start
-      and last.could_help == waste.could_help {
+  if edit stretches.last() is some(last) and last.end == waste.start and last.cause == waste.cause {
     last.end = waste.end
   } else {
     stretches.push(waste)
   }
+}
+
+fn times_by_cause(stretches: [Waste]) -> List<Int> {
+  Cause.all.map(
+    cause => stretches.filter(one => one.cause == cause).sum(one => one.end - one.start)
+  )
 }
 
 fn audit(sample: Sample) {
@@ -145,6 +168,7 @@ fn audit(sample: Sample) {
   var on_core = List.filled(kernel.usage.size, 0), waited = List.filled(kernel.usage.size, 0)
   var history = Map<Int, Whereabouts>(), fillable = 0
   var missed_since = Map<(Int, Int), Int>(), last_ran = Map<Int, Int>()
+  var left_hot_at: List<Int?> = List.filled(core_count, none)
 
   while not kernel.is_finished() {
     start = kernel.now
@@ -160,10 +184,16 @@ fn audit(sample: Sample) {
 
     var helpers = 0
     for core in 0..core_count {
+      left_hot_at[core] = if kernel.declined.has(core) {
+        left_hot_at[core] else start
+      } else {
+        none
+      }
+
       if kernel.queues[core].running is not none or seen.waiting.is_empty() { continue }
-      could_help = seen.waiting.any(((task, _)) => sample.permitted[task].has(core))
-      helpers += Int(could_help)
-      add_waste(edit expected[core], Waste { start, end, could_help })
+      cause = cause_of(core, left_hot_at[core], kernel, sample, seen)
+      helpers += Int(cause != :pinned)
+      add_waste(edit expected[core], Waste { start, end, cause })
     }
 
     missed_since = check_no_long_miss(kernel, sample, seen, missed_since, start)
@@ -174,11 +204,10 @@ fn audit(sample: Sample) {
 
     for stretch in kernel.waste.ended {
       onset = stretch.onset
-      could_help = onset.cause != :pinned
       expect history.get(onset.time)?.waiting.has((onset.task, onset.task_core)) == true
       for core in stretch.cores {
-        expect sample.permitted[onset.task].has(core) == could_help
-        add_waste(edit reported[core], Waste { start: onset.time, end: stretch.end, could_help })
+        expect sample.permitted[onset.task].has(core) == (onset.cause != :pinned)
+        reported[core].push(Waste { start: onset.time, end: stretch.end, cause: onset.cause })
       }
     }
   }
@@ -186,8 +215,7 @@ fn audit(sample: Sample) {
   expect reported == expected
   expect kernel.search_counts.most_examined <= 33
   expect kernel.waste.fillable == fillable
-  expect kernel.waste.by_core.map(times => times.sum())
-    == expected.map(stretches => stretches.sum(one => one.end - one.start))
+  expect kernel.waste.by_core.map(times => copy times[..]) == expected.map(times_by_cause)
   expect kernel.usage.map(usage => usage.worked + usage.stalled) == on_core
   expect kernel.usage.map(usage => usage.waited) == waited
   expect kernel.cores.sum(core => core.worked + core.stalled) == on_core.sum()

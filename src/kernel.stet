@@ -78,7 +78,7 @@ pub type Kernel {
   idle: CoreSet,
   // the cores that will look for work in this step, if they're still idle
   looking: List<Core> = [],
-  declined: CoreSet,  // the idle cores that have passed over a task because it was hot
+  pub readonly declined: CoreSet,  // the idle cores that have passed over a task because it was hot
   slots: Slots,
   rng: random.Rng,  // for the kernel's own choices
   next_tick: Micros = 0,
