@@ -16,7 +16,7 @@ The report begins like this, with every time in milliseconds, and ends with tabl
 |-|-|
 | `pinned` | No waiting task was permitted on it. |
 | `unnoticed` | One was, but it began to wait after the core last looked for work. |
-| `cache-hot` | The core looked, and left a task where it was because its caches were warm. |
+| `cache-hot` | The core looked, and left a task where it was because its caches were warm. Some task that it could have run then is still waiting. |
 
 `--migrations` lists the moves, `--cores` adds a table of each core's time, and `--summary` leaves
 out the stretches. With no file, it reads standard input. It exits with 1 for a mistake in the
@@ -89,8 +89,10 @@ copied. That each task has exactly one such place is tested.
 ## What's only tested
 
 src/audit.tests runs generated scenarios, and visits every core and task after each step. It checks
-the rules above, that the reported stretches and times are exactly those that it sees, that a search
-looks at 33 tasks at most, and that no task waits for more than two ticks beside an idle core that
-it's permitted. The decay is compared with floating point, and the queue, the index and the timers
-with plain lists. Examples cover placement, balancing, the charge for cold caches, telling
-`unnoticed` from `cache-hot`, and the report's text.
+the rules above, that the reported stretches, causes and times are exactly those that it sees, that a
+search looks at 33 tasks at most, and that no task waits for more than two ticks beside an idle core
+that it's permitted. It takes the kernel's word for when a core leaves a hot task, and for when a
+wait began. The decay is compared with floating point, and the queue, the index, the timers and the
+counts that end a `cache-hot` stretch (src/holdovers.stet) with plain lists. Examples cover
+placement, balancing, the charge for cold caches, when a `cache-hot` stretch begins, and the
+report's text.

@@ -5,6 +5,7 @@ import random
 import ./backlog { Backlog }
 import ./core_set { CoreSet }
 import ./group_loads { GroupLoads }
+import ./holdovers { Holdovers }
 import ./load { Load }
 import ./run_queue { Entity, RunQueue, Slots }
 import ./scenario { AffinityId, Scenario }
@@ -79,6 +80,8 @@ pub type Kernel {
   // the cores that will look for work in this step, if they're still idle
   looking: List<Core> = [],
   pub readonly declined: CoreSet,  // the idle cores that have passed over a task because it was hot
+  newly_declined: List<Core> = [],  // those that did so in this step
+  holdovers: Holdovers,  // A core is marked when it declines.
   slots: Slots,
   rng: random.Rng,  // for the kernel's own choices
   next_tick: Micros = 0,
@@ -100,6 +103,7 @@ pub fn Kernel.new(scenario: Scenario) -> Kernel {
     loads: GroupLoads.new(scenario.topology),
     idle: CoreSet.full(core_count),
     declined: CoreSet.empty(core_count),
+    holdovers: Holdovers.new(core_count, task_count, scenario.affinities),
     slots: Slots.new(task_count),
     rng: random.stream(scenario.settings.seed, task_count),
   }
@@ -137,8 +141,12 @@ pub fn Kernel.step(edit self) {
   if @now == @next_tick { @tick() } else { @balance_idle_cores() }
   @declined.retain_shared(@idle, @backlog.wanted())
 
+  // This comes last, since a task that began to wait at this very instant counts.
+  @holdovers.mark(@newly_declined)
+  @newly_declined.clear()
+
   next = @burst_ends.next_time(@wake_ups.next_time(@next_tick))
-  @waste.observe(@now, next, @idle, @declined, @backlog, id => @tasks[id].queued_core())
+  @waste.observe(@now, next, @idle, @declined, @holdovers, @backlog, id => @tasks[id].queued_core())
   @now = next
   if @is_finished() { @close_accounts() }
 }
@@ -260,10 +268,12 @@ fn Kernel.publish(edit self, core: Core) {
 fn Kernel.begin_wait(edit self, id: TaskId) {
   @tasks[id].waiting_since = @now
   @backlog.add(id, @tasks[id].affinity)
+  @holdovers.begin_wait(id, @tasks[id].affinity)
 }
 
 fn Kernel.end_wait(edit self, id: TaskId) {
   @backlog.remove(id, @tasks[id].affinity)
+  @holdovers.end_wait(id, @tasks[id].affinity)
   wait = @now - @tasks[id].waiting_since
   edit usage = @usage[@tasks[id].workload]
   usage.waited += wait
