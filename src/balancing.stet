@@ -50,11 +50,7 @@ fn Kernel.widen(edit self, edit search: Search) -> Bool {
     // Tasks that can't come here may have hidden one that can, so ask the index for it.
     source = @tasks[last_resort].queued_core()
     @account(source)
-    if not @try_pull(source, @slots.of(last_resort), edit search) {
-      @declined.add(search.core)
-      @newly_declined.push(search.core)
-    }
-
+    if not @try_pull(source, @slots.of(last_resort), edit search) { @declined.add(search.core) }
     @publish(source)
     return false
   }

@@ -1,33 +1,37 @@
-// A core's holdovers are the tasks that it's permitted, that were waiting when it was last marked,
-// and that have waited ever since. This says which cores have any, without looking at a task.
+// A marked core's holdovers are the tasks that it's permitted and that have waited ever since it
+// was marked. This says which cores have any, without a search.
 //
-// Each mark ends a round. The tasks of one affinity that began to wait in one round are a batch,
-// and are holdovers of just the same cores. So each core counts batches, and only a batch's last
-// task changes the counts. A task that comes and goes within one round is never counted.
+// Time is counted in rounds, and marking a core ends one. Each affinity's waiting tasks are linked
+// in the order that they came, so the first says which cores have a holdover among them. Each core
+// counts such affinities, and the counts change only when an affinity's first task stops waiting.
 import ./core_set { CoreSet }
 import ./scenario { AffinityId }
 import ./tally { Tally }
-import ./units { Core, TaskId }
+import ./units { TaskId }
 
-data Batch { affinity: AffinityId, round: Int }
+// A task's neighbors in its affinity's ring, and the round in which it began to wait.
+data Link { earlier: u32, later: u32, round: Int }
 
-// The cores that were marked at the end of this round or later.
-data Marked { round: Int, cores: u64 }
+// The marked cores that were marked at the end of this round or later.
+data Mark { round: Int, cores: u64 }
 
 // What's kept for the 64 cores of one word of a CoreSet.
 type Block {
-  waiting: Tally = Tally.new(),    // the batches that each core is permitted
-  held_over: Tally = Tally.new(),  // those of them that were there when it was marked
-  marks: List<Marked> = [],        // the latest first, each with more cores than the one before
+  waiting: Tally = Tally.new(),    // each core's affinities that have a task from an earlier round
+  held_over: Tally = Tally.new(),  // those of them that have one of its holdovers
+  marks: List<Mark> = [],          // the latest first, each with more cores than the one before
 }
 
 pub type Holdovers {
   pub readonly cores: List<u64>,  // those that have any, 64 at a time
+  marked: CoreSet,
   affinities: List<Frozen<CoreSet>>,
   round: Int = 0,
-  rounds: List<Int>,                         // by task, the round in which it began to wait
-  newcomers: Map<AffinityId, Size> = Map(),  // how many of this round's tasks are waiting
-  batch_sizes: Map<Batch, Size> = Map(),     // the same for earlier rounds
+  // One for each affinity, which closes its ring and is later than any round, and then one by task.
+  links: List<Link>,
+  // The affinities that aren't in `waiting`, but may have tasks. They're left until the round ends,
+  // so that a run with no marks does no counting.
+  uncounted: Set<AffinityId> = Set(),
   blocks: List<Block>,
 }
 
@@ -38,70 +42,87 @@ pub fn Holdovers.new(
 ) -> Holdovers {
   Holdovers {
     cores: List.filled(core_count.ceil_div(64), u64(0)),
+    marked: CoreSet.empty(core_count),
     affinities,
-    rounds: List.filled(task_count, 0),
+    links: List.filled_by(affinities.size + task_count, at => {
+      Link { earlier: u32(at), later: u32(at), round: Int.max_value() }
+    }),
     blocks: List.filled(core_count.ceil_div(64), Block {}),
   }
 }
 
 pub fn Holdovers.begin_wait(edit self, task: TaskId, affinity: AffinityId) {
-  @rounds[task] = @round
-  @newcomers.get_or_insert(affinity, 0) += 1
+  at = u32(@affinities.size + task)
+  last = @links[affinity].earlier
+  @links[at] = Link { earlier: last, later: u32(affinity), round: @round }
+  @links[last].later = at
+  @links[affinity].earlier = at
+  if last == affinity { @uncounted.add(affinity) }
 }
 
 pub fn Holdovers.end_wait(edit self, task: TaskId, affinity: AffinityId) {
-  batch = Batch { affinity, round: @rounds[task] }
-  if batch.round == @round {
-    @newcomers[affinity] -= 1
-    return
+  link = @links[@affinities.size + task]
+  @links[link.earlier].later = link.later
+  @links[link.later].earlier = link.earlier
+  if link.earlier == affinity and link.round < min(@round, @links[link.later].round) {
+    @advance(affinity, link.round, @links[link.later].round)
   }
-
-  edit size = @batch_sizes[batch]
-  size -= 1
-  if size == 0 { @remove_batch(batch) }
 }
 
-// Makes the tasks that are waiting now the holdovers of these cores.
-pub fn Holdovers.mark(edit self, cores: [Core]) {
-  if cores.is_empty() { return }
-  for affinity, size in @newcomers {
-    if size == 0 { continue }
-    @batch_sizes[Batch { affinity, round: @round }] = size
+// Follows a change in the round of an affinity's first task.
+fn Holdovers.advance(edit self, affinity: AffinityId, from: Int, to: Int) {
+  has_only_newcomers = to >= @round
+  if has_only_newcomers { @uncounted.add(affinity) }
+  for index, permitted in @affinities[affinity].words {
+    edit block = @blocks[index]
+    if has_only_newcomers { block.waiting.decrement(permitted) }
+    if (permitted & @cores[index]) == 0 { continue }
+    losers = permitted & block.marked_since(from) & ~block.marked_since(to)
+    if losers == 0 { continue }
+    block.held_over.decrement(losers)
+    @cores[index] &= block.held_over.nonzero()
+  }
+}
+
+// A core that wasn't marked before takes the tasks that are waiting now as its holdovers.
+pub fn Holdovers.set_marked(edit self, marked: CoreSet) {
+  if marked == @marked { return }
+  round = @round
+  for index, cores in marked.words {
+    if cores == @marked.words[index] { continue }
+    added = cores & ~@marked.words[index]
+    if added != 0 and @round == round { @end_round() }
+    edit block = @blocks[index]
+    block.set_marked(cores, added, round)
+    @cores[index] = cores & block.held_over.nonzero()
+  }
+
+  @marked.copy_from(marked)
+}
+
+fn Holdovers.end_round(edit self) {
+  for affinity in @uncounted {
+    if @links[affinity].later == affinity { continue }
     for index, permitted in @affinities[affinity].words {
       @blocks[index].waiting.increment(permitted)
     }
   }
 
-  for core in cores {
-    edit block = @blocks[core / 64]
-    block.mark(u64(1) << (core % 64), @round)
-    @cores[core / 64] = block.held_over.nonzero()
-  }
-
-  @newcomers.clear()
+  @uncounted.clear()
   @round += 1
 }
 
-fn Holdovers.remove_batch(edit self, batch: Batch) {
-  _ = @batch_sizes.swap_remove(batch)
-  for index, permitted in @affinities[batch.affinity].words {
-    edit block = @blocks[index]
-    block.waiting.decrement(permitted)
-    if (permitted & @cores[index]) != 0 {
-      block.held_over.decrement(permitted & block.marked_since(batch.round))
-      @cores[index] = block.held_over.nonzero()
-    }
+fn Block.set_marked(edit self, cores: u64, added: u64, round: Int) {
+  if added != 0 {
+    @held_over.copy_from(@waiting, added)
+    @marks.insert(0, Mark { round, cores: added })
   }
-}
 
-fn Block.mark(edit self, cores: u64, round: Int) {
-  @held_over.copy_from(@waiting, cores)
-  if @marks.first()?.round != round { @marks.insert(0, Marked { round, cores }) }
-  for edit marked in @marks { marked.cores |= cores }
-  @marks.dedup_by(marked => marked.cores)  // This leaves at most one for each core.
+  for edit mark in @marks { mark.cores = (mark.cores & cores) | added }
+  @marks.dedup_by(mark => mark.cores)
 }
 
 fn Block.marked_since(self, round: Int) -> u64 {
-  count = @marks.partition_point(marked => marked.round >= round)
+  count = @marks.partition_point(mark => mark.round >= round)
   if count == 0 { 0 } else { @marks[count - 1].cores }
 }

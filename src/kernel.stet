@@ -80,8 +80,7 @@ pub type Kernel {
   // the cores that will look for work in this step, if they're still idle
   looking: List<Core> = [],
   pub readonly declined: CoreSet,  // the idle cores that have passed over a task because it was hot
-  newly_declined: List<Core> = [],  // those that did so in this step
-  holdovers: Holdovers,  // A core is marked when it declines.
+  holdovers: Holdovers,            // The cores in `declined` are marked.
   slots: Slots,
   rng: random.Rng,  // for the kernel's own choices
   next_tick: Micros = 0,
@@ -140,13 +139,10 @@ pub fn Kernel.step(edit self) {
   while @wake_ups.pop_due(@now, near => @tasks.prefetch(near)) is some(id) { @wake(id) }
   if @now == @next_tick { @tick() } else { @balance_idle_cores() }
   @declined.retain_shared(@idle, @backlog.wanted())
-
-  // This comes last, since a task that began to wait at this very instant counts.
-  @holdovers.mark(@newly_declined)
-  @newly_declined.clear()
+  @holdovers.set_marked(@declined)  // last, so that a task that has just begun to wait counts
 
   next = @burst_ends.next_time(@wake_ups.next_time(@next_tick))
-  @waste.observe(@now, next, @idle, @declined, @holdovers, @backlog, id => @tasks[id].queued_core())
+  @waste.observe(@now, next, @idle, @holdovers, @backlog, id => @tasks[id].queued_core())
   @now = next
   if @is_finished() { @close_accounts() }
 }

@@ -39,15 +39,13 @@ pub fn Waste.new(core_count: Size) -> Waste {
   }
 }
 
-// Records the state that the machine is in from `now` until `until`. `declined` has the cores that
-// found only hot tasks when they last looked. That's the cause only while they have holdovers from
-// that look.
+// Records the state that the machine is in from `now` until `until`. A core is marked in
+// `holdovers` if it found only hot tasks when it last looked.
 pub fn Waste.observe(
   edit self,
   now: Micros,
   until: Micros,
   idle: CoreSet,
-  declined: CoreSet,
   holdovers: Holdovers,
   backlog: Backlog,
   core_of: fn(TaskId) -> Core,
@@ -58,7 +56,7 @@ pub fn Waste.observe(
     wanted = wasted & backlog.wanted().words[index]
     if wanted != 0 { wanted_idle_cores += wanted.count_ones() }
 
-    hot = wanted & declined.words[index] & holdovers.cores[index]
+    hot = wanted & holdovers.cores[index]
     masks = [wasted & ~wanted, wanted & ~hot, hot]  // in the order of the causes
     var changed: u64 = 0
     for cause in 0..cause_count { changed |= masks[cause] ^ @masks[index][cause] }
