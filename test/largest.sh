@@ -30,3 +30,20 @@ END
 expect_line '^Simulated 100,040 tasks on 512 cores'
 expect_line 'at most ([0-9]|[12][0-9]|3[0-3]) in one'
 expect_line 'idled while db#[0-9]+ waited on core [0-9]+ \(pinned\)'
+
+# Thousands of cores leave one hot task. The 32,000 other tasks each have their own set of cores, and
+# none can keep the stretch cache-hot: half aren't permitted there, and half come later.
+awk 'BEGIN {
+  print "cores 8192\ncache L2 per 1 refill 1ms\nduration 4ms"
+  print "task brief count 8176 cores 16-8191 run 1.1ms"
+  print "task old cores 0,16-8191 on 0 run forever\ntask short cores 0 start 1ms run 0.3ms"
+  for (set = 0; set < 16000; set++) {
+    cores = 1
+    for (bit = 0; bit < 14; bit++) if (int(set / 2 ^ bit) % 2) cores = cores "," (bit + 2)
+    print "task stuck" set " cores " cores " run forever"
+    print "task later" set " cores " cores ",16-8191 on 1 start 1.2ms run forever"
+  }
+}' > in
+"$PROGRAM" in > out
+expect_line '^1\.100 to 1\.300: cores 16-8191 idled while old waited on core 0 \(cache-hot\)'
+expect_line '^1\.300 to 4\.000: cores 16-8191 idled while later[0-9]+ waited on core 1 \(unnoticed\)'
