@@ -116,7 +116,8 @@ fn Kernel.pull_from(edit self, source: Core, edit search: Search) -> Bool {
 // Moves one waiting task to the searching core, if it may go there and should.
 fn Kernel.try_pull(edit self, source: Core, slot: Size, edit search: Search) -> Bool {
   // A busy core never takes a task whose caches are warm.
-  claim if result and old @queues[search.core].running is not none {
+  claim if (result or not identical(@queues, old @queues))
+      and old @queues[search.core].running is not none {
     not old @is_cache_hot(@queues[source].waiting[slot].task, source, search.core)
   }
 
