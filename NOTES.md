@@ -21,15 +21,15 @@ The owner has confirmed these rules, and no question is open.
 6. A search for work looks at only a few tasks, however many there are, and finding a stretch's
    cause doesn't visit every task.
 7. The same scenario always gives the same report.
-8. A busy core never takes a task whose caches are warm, even if it was idle earlier in that instant.
+8. A busy core never takes a task whose caches are warm, even if it has only just become busy.
 9. A core's idle time is blamed on warm caches only while work that it could have run, and that was
    waiting when it looked, is still waiting.
 
 ## Other rules
 - A stretch is printed when it ends. It also ends when its cause changes, and another then begins.
-- A `cache-hot` stretch lasts while some task that's permitted on the core has waited without a break
-  since it began. One that began to wait at that very instant counts. Moving to another queue is no
-  break, and being given a core is one, however briefly.
+- A `cache-hot` stretch lasts while some task that's permitted on the core has waited without a
+  break since it began. One that began to wait at that very instant counts. Moving to another queue
+  is no break, and being given a core is one, however briefly.
 - Cores whose stretches began alike and ended together share a line.
 - A line names one task that was waiting when the stretch began. Others may have kept it going.
 - "Could fill at most" counts one idle core for each waiting task, and leaves out `pinned` cores.

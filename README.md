@@ -25,7 +25,7 @@ scenario, 2 for a wrong option or a file that it can't read, and 3 if its output
     tmp/main --summary examples/server.txt
 
 That simulates 100,000 tasks on 512 cores for 10 seconds, and takes about 6. The largest scenario,
-with 4,194,304 tasks on 8,192 cores, needs 1.1 GB.
+with 4,194,304 tasks on 8,192 cores, needs 1.2 GB.
 
 ## A scenario
 
@@ -89,10 +89,10 @@ copied. That each task has exactly one such place is tested.
 ## What's only tested
 
 src/audit.tests runs generated scenarios, and visits every core and task after each step. It checks
-the rules above, that the reported stretches, causes and times are exactly those that it sees, that a
-search looks at 33 tasks at most, and that no task waits for more than two ticks beside an idle core
-that it's permitted. It takes the kernel's word for when a core leaves a hot task, and for when a
-wait began. The decay is compared with floating point, and the queue, the index, the timers and the
-counts that end a `cache-hot` stretch (src/holdovers.stet) with plain lists. Examples cover
+the rules above, that the reported stretches, causes and times are exactly those that it sees, that
+a search looks at 33 tasks at most, and that no task waits for more than two ticks beside an idle
+core that it's permitted. It takes the kernel's word for when a core leaves a hot task, and for when
+a wait began. The decay is compared with floating point, and the queue, the index, the timers and
+the counts that end a `cache-hot` stretch (src/holdovers.stet) with plain lists. Examples cover
 placement, balancing, the charge for cold caches, when a `cache-hot` stretch begins, and the
 report's text.
