@@ -1,0 +1,145 @@
+// Compares every line and total of the real simulation with those of the plain one.
+import random
+import ./kernel { Kernel }
+import ./parser
+import ./plain { Outcome }
+import ./report
+import ./scenario { Scenario }
+
+fn real_outcome(scenario: Scenario) -> Outcome {
+  var kernel = Kernel.new(scenario), lines = ""
+  while not kernel.is_finished() {
+    kernel.step()
+    for move in kernel.migrations { lines.add(report.migration_line(kernel, move)) }
+    for stretch in kernel.waste.ended { lines.add(report.stretch_line(kernel, stretch)) }
+  }
+
+  counts = kernel.search_counts
+  Outcome {
+    lines,
+    by_workload: kernel.usage.map(usage => {
+      [usage.worked, usage.stalled, usage.waited, usage.longest_wait, usage.migrations]
+    }),
+    by_core: List.filled_by(kernel.cores.size, core => {
+      [pinned, unnoticed, hot] = kernel.waste.by_core[core]
+      state = kernel.cores[core]
+      [state.worked, state.stalled, pinned, unnoticed, hot, kernel.queues[core].load]
+    }),
+    by_group: kernel.migration_counts,
+    searches: [counts.searches, counts.examined, counts.most_examined],
+    fillable: kernel.waste.fillable,
+  }
+}
+
+fn compare(text: Str) {
+  scenario = parser.parse(text)
+  expect real_outcome(scenario) == plain.outcome(scenario)
+}
+
+fn three_levels(core_count: Int) -> Text {
+  """
+    cores {core_count}
+    cache L2 per 2 refill 5us
+    cache L3 per 4 refill 100us
+    cache node per {core_count / 2} refill 600us
+
+    """
+}
+
+test "a small full server" {
+  set_time_limit(120s)
+  compare(
+    three_levels(16) + """
+      duration 40ms
+      task web count 300 start 0us..10ms run 100us..900us sleep 5ms..15ms
+      task db count 6 weight 4096 cores 0-3 run 2ms..9ms sleep 1ms..4ms
+      """
+  )
+}
+
+test "containers that each have their own range of cores" {
+  set_time_limit(120s)
+  var text = three_levels(72) + "duration 9ms\n", rng = random.new(1)
+  for name in 0..100 {
+    first = rng.below(64)
+    text.add("task c{name} count 3 cores {first}-{first + rng.between(1, 8)} ")
+    text.add("start 0us..6ms run 500us..3ms sleep 3ms..7ms\n")
+  }
+
+  compare(text)
+}
+
+test "a partly idle machine" {
+  set_time_limit(120s)
+  compare(
+    three_levels(16) + """
+      duration 60ms
+      task compile count 12 run 1ms..20ms sleep 1us..3ms
+      task db count 8 run 1us..1ms sleep 1us..2ms
+      task irq count 4 cores 0 run 50us sleep 500us
+      """
+  )
+}
+
+test "long queues of tasks that all wake together" {
+  set_time_limit(120s)
+  compare("""
+    cores 4
+    duration 30ms
+    tick 1ms
+    task crowd count 90 cores 0 run 100us sleep 5ms
+    task rare count 30 cores 0-1 on 0 run 200us sleep 5ms
+    task free count 60 on 0 start 5ms run 100us sleep 1ms
+    """)
+}
+
+fn listed(cores: [Int]) -> Text { cores.map(core => "{core}").join(",") }
+
+fn random_span(edit rng: random.Rng, unit: Int, most: Int) -> Text {
+  time = rng.between(1, most) * unit
+  if rng.chance(0.5) { "{time}us" } else { "1us..{time}us" }
+}
+
+// An uneven machine. All its times are scaled by one unit, so that some runs have many events in
+// each microsecond, and others last for the longest time that there can be.
+pub fn random_scenario(seed: Int) -> Text {
+  var rng = random.new(seed)
+  core_count = if rng.chance(0.15) { rng.between(17, 135) } else { rng.between(1, 12) }
+  unit = [1, 10, 100, 1000, 100_000, 10_000_000_000][rng.below(6)]
+  var text = "cores {core_count}\nduration {100 * unit}us\ntick {rng.between(3, 30) * unit}us\n"
+  text.add("seed {rng.below(99)}\nwake {if rng.chance(0.3) { "anywhere" } else { "nearby" }}\n")
+
+  var cores = List.filled_by(core_count, core => core), size = 1
+  if rng.chance(0.5) { rng.shuffle(edit cores) }
+  for level in 1..=rng.below(7) {
+    size *= rng.between(1, 3)
+    sharers = cores.chunks(size).map(chunk => "cores {listed(chunk)}").join(" ")
+    text.add("cache L{level} {sharers} refill {rng.below(12) * unit}us\n")
+  }
+
+  for number in 0..rng.below(12) {
+    permitted = if rng.chance(0.4) { copy cores } else { rng.sample(cores, rng.between(1, 5)) }
+    name = ["t", "tâche", "a-name-that-is-longer-than-most-of-the-others-"][rng.below(3)]
+    text.add("task {name}{number} count {rng.between(1, 5)} cores {listed(permitted)} ")
+    text.add("weight {[1, 3, 300, 1024, 262_143, 262_144][rng.below(6)]} ")
+    if rng.chance(0.7) { text.add("start {random_span(edit rng, unit, 30)} ") }
+    if rng.chance(0.5) { text.add("on {permitted[0]} ") }
+    phase_count = rng.below(3)
+    for _ in 0..phase_count {
+      text.add("run {random_span(edit rng, unit, 15)} sleep {random_span(edit rng, unit, 30)} ")
+    }
+
+    if phase_count == 0 or rng.chance(0.2) {
+      text.add("run {if rng.chance(0.3) { "forever" } else { random_span(edit rng, unit, 30) }}")
+    }
+
+    text.add("\n")
+  }
+
+  text
+}
+
+test "generated scenarios" (seed: Int) {
+  set_time_limit(120s)
+  compare(random_scenario(seed))
+}
