@@ -1,22 +1,23 @@
 // Compares every line and total of the real simulation with those of the plain one.
 import random
 import ./kernel { Kernel }
+import ./lines { Page, Printer }
 import ./parser
 import ./plain { Outcome }
-import ./report
 import ./scenario { Scenario }
 
 fn real_outcome(scenario: Scenario) -> Outcome {
-  var kernel = Kernel.new(scenario), lines = ""
+  printer = Printer.new(scenario)
+  var kernel = Kernel.new(scenario), page = Page.new()
   while not kernel.is_finished() {
     kernel.step()
-    for move in kernel.migrations { lines.add(report.migration_line(kernel, move)) }
-    for stretch in kernel.waste.ended { lines.add(report.stretch_line(kernel, stretch)) }
+    for move in kernel.migrations { printer.add_migration(edit page, move) }
+    for stretch in kernel.waste.ended { printer.add_stretch(edit page, stretch) }
   }
 
   counts = kernel.search_counts
   Outcome {
-    lines,
+    lines: page.text().utf8_lossy(),
     by_workload: kernel.usage.map(usage => {
       [usage.worked, usage.stalled, usage.waited, usage.longest_wait, usage.migrations]
     }),

@@ -102,17 +102,3 @@ pub fn CoreSet.list(self) -> List<Core> {
   @for_each(core => cores.push(core))
   cores
 }
-
-// Writes ascending cores in the form that `CoreSet.parse` reads.
-pub fn format_cores(cores: [Core]) -> Text {
-  var text = "", run_start = 0
-  for at, core in cores {
-    if cores.get(at + 1) == core + 1 { continue }
-    if run_start > 0 { text.push(',') }
-    if run_start < at { text.add("{cores[run_start]}-") }
-    text.add_int(core)
-    run_start = at + 1
-  }
-
-  text
-}

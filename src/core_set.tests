@@ -1,3 +1,5 @@
+import ./plain { format_cores }
+
 fn parsed(text: Str) -> List<Core>? { CoreSet.parse(130, text)?.list() }
 
 test "reads lists as Linux writes them" {

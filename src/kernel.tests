@@ -1,5 +1,5 @@
-import ./core_set { format_cores }
 import ./parser
+import ./plain { format_cores }
 
 fn simulated(text: Str) -> Kernel {
   var kernel = Kernel.new(parser.parse(text))

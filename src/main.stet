@@ -3,6 +3,7 @@ import cli
 import io
 import system
 import ./kernel { Kernel }
+import ./lines { Page, Printer }
 import ./parser
 import ./report
 import ./scenario { Scenario }
@@ -24,17 +25,22 @@ Options is cli.Cli {
 
 // Each stretch is printed as it ends, so a long simulation needs no more memory than a short one.
 fn simulate_and_report(scenario: Scenario, options: Options, print: fn([u8]) fails io.Error) {
-  var kernel = Kernel.new(scenario), has_lines = false
+  printer = Printer.new(scenario)
+  var kernel = Kernel.new(scenario), page = Page.new(), has_lines = false
   while not kernel.is_finished() {
     kernel.step()
     if options.migrations {
-      for move in kernel.migrations { print(report.migration_line(kernel, move)) }
-      has_lines = has_lines or not kernel.migrations.is_empty()
+      for move in kernel.migrations { printer.add_migration(edit page, move) }
     }
 
     if not options.summary {
-      for stretch in kernel.waste.ended { print(report.stretch_line(kernel, stretch)) }
-      has_lines = has_lines or not kernel.waste.ended.is_empty()
+      for stretch in kernel.waste.ended { printer.add_stretch(edit page, stretch) }
+    }
+
+    if page.text().size >= 65_536 or kernel.is_finished() {
+      has_lines = has_lines or not page.text().is_empty()
+      print(page.text())
+      page.clear()
     }
   }
 

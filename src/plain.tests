@@ -3,9 +3,9 @@
 // parser, the tree of groups and the decay of a load, which have their own tests.
 import printf
 import random
-import ./core_set { format_cores }
 import ./load { Demand }
 import ./scenario { Scenario, Workload }
+import ./units { Core }
 
 data Task {
   workload: Int,
@@ -493,4 +493,18 @@ fn Model.end_stretches(edit self, onsets: [Onset?]) {
     @out.lines.add("{@tasks[onset.task].name} waited on core {onset.task_core} ")
     @out.lines.add("({causes[onset.cause]})\n")
   }
+}
+
+// Writes ascending cores in the form that `CoreSet.parse` reads.
+pub fn format_cores(cores: [Core]) -> Text {
+  var text = "", run_start = 0
+  for at, core in cores {
+    if cores.get(at + 1) == core + 1 { continue }
+    if run_start > 0 { text.push(',') }
+    if run_start < at { text.add("{cores[run_start]}-") }
+    text.add_int(core)
+    run_start = at + 1
+  }
+
+  text
 }

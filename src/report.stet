@@ -1,11 +1,8 @@
-// Puts a simulation's results into words. Every time is given in milliseconds.
-import printf
+// Puts a simulation's totals into tables. Every time is given in milliseconds.
 import unicode { Align }
-import ./core_set { format_cores }
-import ./kernel { Kernel, Migration, Reason }
+import ./kernel { Kernel, Reason }
 import ./load { load_per_weight }
-import ./units { TaskId }
-import ./waste { Cause, Stretch }
+import ./waste { Cause }
 
 fn milliseconds(micros: Int) -> Text { "{micros / 1000}.{(micros % 1000).zero_pad(3)}" }
 
@@ -17,31 +14,6 @@ fn load_text(load: Int) -> Text {
 fn percentage(part: Int, whole: Int) -> Text {
   tenths = part.mul_div(1000, whole, :half_even) else panic("a part is no more than its whole")
   "{tenths / 10}.{tenths % 10}%"
-}
-
-fn task_name(kernel: Kernel, id: TaskId) -> Text {
-  task = kernel.tasks[id]
-  workload = kernel.scenario.workloads[task.workload]
-  name = printf.replace_control_chars(workload.name)
-  if workload.count == 1 { name } else { "{name}#{task.number}" }
-}
-
-pub fn stretch_line(kernel: Kernel, stretch: Stretch) -> Text {
-  onset = stretch.onset
-  times = "{milliseconds(onset.time)} to {milliseconds(stretch.end)}"
-  cores = "{if stretch.cores.size == 1 { "core" } else { "cores" }} {format_cores(stretch.cores)}"
-  waiter = "{task_name(kernel, onset.task)} waited on core {onset.task_core}"
-  "{times}: {cores} idled while {waiter} ({onset.cause.label})\n"
-}
-
-pub fn migration_line(kernel: Kernel, move: Migration) -> Text {
-  route = "{task_name(kernel, move.task)} moved from core {move.from} to core {move.to}"
-  var details = "{move.reason.label}, refill {milliseconds(move.refill)}"
-  if move.gap is some(gap) {
-    details.add(", gap {load_text(gap.before)} to {load_text(gap.after)}")
-  }
-
-  "{milliseconds(move.time)}: {route} ({details})\n"
 }
 
 // The first column holds names, and the others hold numbers.

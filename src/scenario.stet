@@ -1,6 +1,7 @@
 // What the user asks to have simulated: a machine, its tasks and the kernel's settings.
 import random
 import ./core_set { CoreSet }
+import ./roster { Roster }
 import ./topology { Topology }
 import ./units { Core, Micros, Weight }
 
@@ -46,3 +47,5 @@ pub data Scenario {
   workloads: List<Workload>,
   settings: Settings,
 }
+
+pub fn Scenario.roster(self) -> Roster { Roster.new(@workloads.map(workload => workload.count)) }

@@ -1,0 +1,127 @@
+// Writes the report's line for each migration and stretch. There can be millions, so they go
+// straight into one buffer.
+import printf
+import ./digits { put_number, put_text, put_thousandths }
+import ./kernel { Migration, Reason }
+import ./load { load_per_weight }
+import ./roster { Roster }
+import ./scenario { Scenario }
+import ./units { Core, TaskId }
+import ./waste { Cause, Stretch }
+
+// Text that's being written. The buffer is kept longer than the text, by the longest line at least.
+pub type Page { buffer: List<u8> = [], size: Size = 0 }
+
+pub fn Page.new() -> Page { Page {} }
+
+pub fn Page.text(self) -> [u8] { @buffer[..@size] }
+
+pub fn Page.clear(edit self) { @size = 0 }
+
+// A short text that's padded, so that copying it takes the same steps whatever its size.
+data Label { bytes: [u8; 32], size: u8 }
+
+fn Label.new(text: [u8]) -> Label {
+  var bytes = [u8(0); 32]
+  bytes[..text.size].copy_from(text)
+  Label { bytes, size: u8(text.size) }
+}
+
+inline fn put_label(edit out: [u8], at: Size, label: Label) -> Size {
+  out[at..at + 32].copy_from(label.bytes)
+  at + Int(label.size)
+}
+
+const reason_labels: List<Label> = Reason.all.map(reason => Label(" ({reason.label}, refill "))
+const cause_labels: List<Label> = Cause.all.map(cause => Label(" ({cause.label})\n"))
+
+// How a workload's tasks are named. The start is whatever doesn't fit in a label.
+data Name { start: List<u8>, end: Label, first_task: u32, is_numbered: Bool }
+
+data CoreName { digits: u32, size: u8 }
+
+pub type Printer { roster: Roster, names: List<Name>, cores: List<CoreName>, longest_line: Size }
+
+pub fn Printer.new(scenario: Scenario) -> Printer {
+  var names = List<Name>(), first_task: u32 = 0
+  for workload in scenario.workloads {
+    is_numbered = workload.count > 1
+    text = printf.replace_control_chars(workload.name) + if is_numbered { "#" } else { "" }
+    end = text.bytes.last_items(32)
+    start = text.bytes[..text.size - end.size]
+    names.push(Name { start, end: Label(end), first_task, is_numbered })
+    first_task += u32(workload.count)
+  }
+
+  cores = List.filled_by(scenario.topology.core_count, core => {
+    text = "{core}"
+    CoreName { digits: u32(text.bytes.load_le64_padded()), size: u8(text.size) }
+  })
+
+  // A line's words, numbers and padding come to under 256 bytes, and each listed core takes five.
+  longest_line = 256 + (names.map(name => name.start.size).max() else 0) + 5 * cores.size
+  Printer { roster: scenario.roster(), names, cores, longest_line }
+}
+
+inline fn Printer.make_room(self, edit page: Page) {
+  if page.buffer.size < page.size + @longest_line { page.buffer.grow_by(2 * @longest_line, 0) }
+}
+
+inline fn Printer.put_core(self, edit out: [u8], at: Size, core: Core) -> Size {
+  out.store_le32(at, @cores[core].digits)
+  at + Int(@cores[core].size)
+}
+
+inline fn Printer.put_task(self, edit out: [u8], start: Size, task: TaskId) -> Size {
+  name = @names[@roster.workload_of(task)]
+  var at = start
+  if not name.start.is_empty() { at = put_text(edit out, at, name.start) }
+  at = put_label(edit out, at, name.end)
+  if name.is_numbered { put_number(edit out, at, u64(task - Int(name.first_task))) } else { at }
+}
+
+pub fn Printer.add_migration(self, edit page: Page, move: Migration) {
+  @make_room(edit page)
+  edit out = page.buffer[..]
+  var at = put_thousandths(edit out, page.size, u64(move.time))
+  at = put_text(edit out, at, ": ")
+  at = @put_task(edit out, at, move.task)
+  at = put_text(edit out, at, " moved from core ")
+  at = @put_core(edit out, at, move.from)
+  at = put_text(edit out, at, " to core ")
+  at = @put_core(edit out, at, move.to)
+  at = put_label(edit out, at, reason_labels[Int(move.reason)])
+  at = put_thousandths(edit out, at, u64(move.refill))
+  if move.gap is some(gap) {
+    at = put_text(edit out, at, ", gap ")
+    at = put_thousandths(edit out, at, u64(gap.before) * 1000 / load_per_weight)
+    at = put_text(edit out, at, " to ")
+    at = put_thousandths(edit out, at, u64(gap.after) * 1000 / load_per_weight)
+  }
+
+  page.size = put_text(edit out, at, ")\n")
+}
+
+pub fn Printer.add_stretch(self, edit page: Page, stretch: Stretch) {
+  @make_room(edit page)
+  onset = stretch.onset
+  edit out = page.buffer[..]
+  var at = put_thousandths(edit out, page.size, u64(onset.time))
+  at = put_text(edit out, at, " to ")
+  at = put_thousandths(edit out, at, u64(stretch.end))
+  at = put_text(edit out, at, ": cores") - Int(stretch.cores.size == 1)
+  var separator: u8 = ' '
+  for index, core in stretch.cores {
+    goes_on = stretch.cores.get(index + 1) == core + 1
+    if goes_on and separator == '-' { continue }
+    out[at] = separator
+    at = @put_core(edit out, at + 1, core)
+    separator = if goes_on { '-' } else { ',' }
+  }
+
+  at = put_text(edit out, at, " idled while ")
+  at = @put_task(edit out, at, onset.task)
+  at = put_text(edit out, at, " waited on core ")
+  at = @put_core(edit out, at, onset.task_core)
+  page.size = put_label(edit out, at, cause_labels[Int(onset.cause)])
+}
