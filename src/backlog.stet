@@ -1,76 +1,142 @@
 // All the tasks that are waiting for a core, indexed by where they may run. It finds one that a
 // given core could run, or says that there's none, without looking through them.
 //
-// The tasks are listed by affinity, and a binary tree over the affinities holds, at each node, the
-// cores that some waiting task below it is permitted. Most changes don't touch the tree at all,
-// since only an affinity's first and last task matter to it.
-import ./core_set { CoreSet }
-import ./scenario { AffinityId }
+// The tasks are listed by affinity. Each 64 cores have a tree over the affinities that include any
+// of them, which holds, at each node, the cores that some waiting task below it is permitted. Most
+// changes don't touch a tree at all, since only an affinity's first and last task matter to it.
+import ./affinities { Affinities, AffinityId }
+import ./core_set { bit }
 import ./units { Core, TaskId }
+
+// The nodes are in rows of eight. Row 0 is the top, and node n's children are row n + 1.
+data Tree { rows: List<[u64; 8]> = [], first_leaf: Size = 0, affinities: List<u32> = [] }
+
+// `leaves_at` is where the affinity's leaves begin in `Backlog.leaves`.
+data Waiting { tasks: List<u32> = [], leaves_at: u32 = 0, leaf_count: u8 = 0 }
+
+data Leaf { cores: u64, node: u32, tree: u8 }
 
 pub type Backlog {
   pub readonly count: Size = 0,
-  affinities: List<Frozen<CoreSet>>,
-  by_affinity: List<List<u32>>,
+  pub readonly wanted: List<u64>,  // the cores that some waiting task is permitted, 64 at a time
+  by_affinity: List<Waiting>,
   positions: List<u32>,  // each task's place in its affinity's list
-  // Node 1 is the root, n has the children 2n and 2n + 1, and leaves are last.
-  tree: List<CoreSet>,
+  leaves: List<Leaf>,
+  trees: List<Tree>,
 }
 
-pub fn Backlog.new(core_count: Size, task_count: Size, affinities: [Frozen<CoreSet>]) -> Backlog {
-  Backlog {
-    affinities,
-    by_affinity: List.filled(affinities.size, List<u32>()),
-    positions: List.filled(task_count, u32(0)),
-    tree: List.filled(2 * max(affinities.size, 1), CoreSet.empty(core_count)),
+pub fn Backlog.new(task_count: Size, affinities: Affinities) -> Backlog {
+  count = affinities.count()
+  var trees = List.filled(affinities.word_count, Tree {}), leaves = List<Leaf>()
+  var by_affinity = List.filled(count, Waiting {})
+  for turn in 0..count {
+    // This order decides which task is found. It's that of a binary heap's leaves.
+    affinity = ((1 << u64(count - 1).bit_width()) + turn) % count
+    by_affinity[affinity].leaves_at = u32(leaves.size)
+    affinities.for_each_word(affinity, (index, cores) => {
+      leaves.push(Leaf { cores, node: u32(trees[index].affinities.size), tree: u8(index) })
+      trees[index].affinities.push(u32(affinity))
+      by_affinity[affinity].leaf_count += 1
+    })
   }
+
+  for edit tree in trees {
+    var width = 8
+    while width < tree.affinities.size {
+      tree.first_leaf += width
+      width *= 8
+    }
+
+    tree.rows = List.filled((tree.first_leaf + tree.affinities.size).ceil_div(8), [u64(0); 8])
+  }
+
+  for edit leaf in leaves { leaf.node += u32(trees[leaf.tree].first_leaf) }
+  wanted = List.filled(trees.size, u64(0))
+  Backlog { wanted, by_affinity, positions: List.filled(task_count, u32(0)), leaves, trees }
 }
 
-pub fn Backlog.add(edit self, task: TaskId, affinity: AffinityId) {
+// Returns true if no other task of this affinity is waiting.
+pub inline fn Backlog.add(edit self, task: TaskId, affinity: AffinityId) -> ignorable Bool {
   @count += 1
-  @positions[task] = u32(@by_affinity[affinity].size)
-  @by_affinity[affinity].push(u32(task))
-  if @by_affinity[affinity].size == 1 { @update_tree(affinity) }
+  position = @by_affinity[affinity].tasks.size
+  @positions[task] = u32(position)
+  @by_affinity[affinity].tasks.push(u32(task))
+  if position == 0 { @fill_leaves(affinity) }
+  position == 0
 }
 
-pub fn Backlog.remove(edit self, task: TaskId, affinity: AffinityId) {
-  require @by_affinity[affinity][@positions[task]] == task
+// Returns true if no other task of this affinity is waiting.
+pub inline fn Backlog.remove(edit self, task: TaskId, affinity: AffinityId) -> ignorable Bool {
+  require @by_affinity[affinity].tasks[@positions[task]] == task
 
   @count -= 1
-  edit tasks = @by_affinity[affinity]
+  edit tasks = @by_affinity[affinity].tasks
   position = @positions[task]
+  @positions[tasks[tasks.size - 1]] = position
   _ = tasks.swap_remove(position)
-  if position < tasks.size { @positions[tasks[position]] = position }
-  if tasks.is_empty() { @update_tree(affinity) }
+  was_last = tasks.is_empty()
+  if was_last { @clear_leaves(affinity) }
+  was_last
 }
 
-fn Backlog.update_tree(edit self, affinity: AffinityId) {
-  var node = @affinities.size + affinity
-  if @by_affinity[affinity].is_empty() {
-    @tree[node].clear()
-  } else {
-    @tree[node].copy_from(@affinities[affinity].value)
-  }
+fn Backlog.fill_leaves(edit self, affinity: AffinityId) {
+  start = Int(@by_affinity[affinity].leaves_at)
+  for leaf in @leaves[start..start + Int(@by_affinity[affinity].leaf_count)] {
+    edit rows = @trees[leaf.tree].rows[..]
+    var node = Int(leaf.node)
+    while node >= 0 {
+      rows[node >> 3][node & 7] |= leaf.cores
+      node = (node >> 3) - 1
+    }
 
-  while node > 1 {
-    node /= 2
-    is_changed = @tree.edit_three(node, 2 * node, 2 * node + 1, (parent, left, right) => {
-      parent.set_to_union(left, right)
-    })
-
-    if not is_changed { break }
+    @wanted[leaf.tree] |= leaf.cores
   }
 }
 
-// The cores that some waiting task is permitted.
-pub fn Backlog.wanted(self) -> read CoreSet { @tree[1] }
+fn Backlog.clear_leaves(edit self, affinity: AffinityId) {
+  start = Int(@by_affinity[affinity].leaves_at)
+  for leaf in @leaves[start..start + Int(@by_affinity[affinity].leaf_count)] {
+    edit rows = @trees[leaf.tree].rows[..]
+    var node = Int(leaf.node), cores: u64 = 0
+    while node >= 0 {
+      edit row = rows[node >> 3]
+      row[node & 7] = cores
+      cores = row[0] | row[1] | row[2] | row[3] | row[4] | row[5] | row[6] | row[7]
+      node = (node >> 3) - 1
+    }
+
+    @wanted[leaf.tree] = cores
+  }
+}
+
+pub inline fn Backlog.wants(self, core: Core) -> Bool { (@wanted[core >> 6] & bit(core)) != 0 }
+
+// The first task that's permitted on any of these cores of one word, and those that it's permitted.
+pub inline fn Backlog.task_for_any(self, index: Size, cores: u64) -> (TaskId, u64) {
+  require (@wanted[index] & cores) != 0
+
+  tree = @trees[index]
+  var node = -1
+  while node < tree.first_leaf {
+    row = tree.rows[node + 1]
+    var first = 7
+    for child in reverse 0..7 {
+      first = if (row[child] & cores) != 0 { child } else { first }
+    }
+
+    node = 8 * (node + 1) + first
+  }
+
+  affinity = tree.affinities[node - tree.first_leaf]
+  (TaskId(@by_affinity[affinity].tasks[0]), tree.rows[node >> 3][node & 7] & cores)
+}
 
 // A waiting task that's permitted on this core.
 pub fn Backlog.task_for(self, core: Core) -> TaskId? {
-  if not @wanted().has(core) { return none }
-  var node = 1
-  while node < @affinities.size { node = 2 * node + Int(not @tree[2 * node].has(core)) }
-  TaskId(@by_affinity[node - @affinities.size][0])
+  if @wants(core) { @task_for_any(core >> 6, bit(core)).0 } else { none }
 }
 
-pub fn Backlog.any_task(self) -> TaskId? { @task_for(try @wanted().first()) }
+pub fn Backlog.any_task(self) -> TaskId? {
+  index = try @wanted.find_where(cores => cores != 0)
+  @task_for(core_set.lowest_core(index, @wanted[index]))
+}

@@ -1,3 +1,5 @@
+import ./core_set { CoreSet }
+
 type SmallTask = Int where 0 <= it < 8
 
 // Each affinity is two of these cores, which are at the edges of a set's words.
@@ -8,8 +10,8 @@ test "the index agrees with a search of every waiting task" (
   pairs: List<(Edge, Edge)>,
   toggles: List<SmallTask>,
 ) {
-  affinities = pairs.map(((a, b)) => Frozen.of(CoreSet.of(129, [edges[a], edges[b]])))
-  var backlog = Backlog.new(129, 8, affinities), waiting = Set<TaskId>()
+  affinities = pairs.map(((a, b)) => CoreSet.of(129, [edges[a], edges[b]]))
+  var backlog = Backlog.new(8, Affinities.new(129, affinities)), waiting = Set<TaskId>()
   expect backlog.any_task() is none
   if affinities.is_empty() { return }
 
@@ -25,12 +27,25 @@ test "the index agrees with a search of every waiting task" (
     expect if backlog.any_task() is some(found) { waiting.has(found) } else { waiting.is_empty() }
     for core in edges {
       permitted = waiting.keys().filter(one => affinities[one % affinities.size].has(core))
-      expect backlog.wanted().has(core) == not permitted.is_empty()
+      expect backlog.wants(core) == not permitted.is_empty()
       expect if backlog.task_for(core) is some(found) {
         permitted.has(found)
       } else {
         permitted.is_empty()
       }
     }
+  }
+}
+
+test "a tree of any depth finds each of its leaves" {
+  count = each(8, 9, 64, 65, 512, 513)
+  sets = List.filled_by(count, affinity => CoreSet.of(64, [affinity % 63, 63]))
+  var backlog = Backlog.new(2, Affinities.new(64, sets))
+  backlog.add(0, 0)
+  for affinity in 1..count {
+    backlog.add(affinity % 2, affinity)
+    expect backlog.task_for(affinity % 63) == affinity % 2
+    backlog.remove((affinity - 1) % 2, affinity - 1)
+    expect backlog.wanted == sets[affinity].words and backlog.task_for(63) == affinity % 2
   }
 }

@@ -22,7 +22,7 @@ pub data SearchCounts { searches: Int = 0, examined: Int = 0, most_examined: Int
 fn Kernel.balance_idle_cores(edit self) {
   var searches = List<Search>()
   for core in @looking {
-    if @idle.has(core) and @backlog.wanted().has(core) {
+    if @idle.has(core) and @backlog.wants(core) {
       searches.push(Search { core, reason: :idle_pull, searched: core })
     }
   }
@@ -45,9 +45,10 @@ fn Kernel.balance_idle_cores(edit self) {
 
 // Has an idle core look one level further. Returns true if it has to go on.
 fn Kernel.widen(edit self, edit search: Search) -> Bool {
-  last_resort = @backlog.task_for(search.core) else return false
+  if not @backlog.wants(search.core) { return false }
   domain = @scenario.topology.groups[search.searched].parent else {
     // Tasks that can't come here may have hidden one that can, so ask the index for it.
+    last_resort = @backlog.task_for(search.core) else panic("the core is wanted")
     source = @tasks[last_resort].queued_core()
     @account(source)
     if not @try_pull(source, @slots.of(last_resort), edit search) { @declined.add(search.core) }

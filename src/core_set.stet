@@ -37,7 +37,8 @@ pub fn CoreSet.parse(core_count: Size, text: Str) -> CoreSet? {
   set
 }
 
-fn bit(core: Core) -> u64 { u64(1) << (core & 63) }
+// A core's bit in its word.
+pub fn bit(core: Core) -> u64 { u64(1) << (core & 63) }
 
 // The first of the cores that a set's word at this index holds.
 pub fn lowest_core(index: Int, word: u64) -> Core { index * 64 + word.trailing_zeros() }
@@ -50,29 +51,11 @@ pub fn CoreSet.add(edit self, core: Core) { @words[core >> 6] |= bit(core) }
 
 pub fn CoreSet.remove(edit self, core: Core) { @words[core >> 6] &= ~bit(core) }
 
-pub fn CoreSet.clear(edit self) { @words.fill(0) }
-
 pub fn CoreSet.copy_from(edit self, other: CoreSet) { @words.copy_from(other.words) }
 
-// Returns true if that changed the set.
-pub fn CoreSet.set_to_union(edit self, first: CoreSet, second: CoreSet) -> Bool {
-  require first.words.size == @words.size, second.words.size == @words.size
-
-  var changes: u64 = 0
-  for index in 0..@words.size {
-    word = first.words[index] | second.words[index]
-    changes |= word ^ @words[index]
-    @words[index] = word
-  }
-
-  changes != 0
+pub fn CoreSet.retain_shared(edit self, second: CoreSet, third: [u64]) {
+  for index in 0..@words.size { @words[index] &= second.words[index] & third[index] }
 }
-
-pub fn CoreSet.retain_shared(edit self, second: CoreSet, third: CoreSet) {
-  for index in 0..@words.size { @words[index] &= second.words[index] & third.words[index] }
-}
-
-pub fn CoreSet.first(self) -> Core? { @first_shared(self, self) }
 
 pub fn CoreSet.has_any(self, other: CoreSet) -> Bool { @first_shared(other, other) is not none }
 

@@ -4,8 +4,8 @@
 // Time is counted in rounds, and marking a core ends one. Each affinity's waiting tasks are linked
 // in the order that they came, so the first says which cores have a holdover among them. Each core
 // counts such affinities, and the counts change only when an affinity's first task stops waiting.
+import ./affinities { AffinityId }
 import ./core_set { CoreSet }
-import ./scenario { AffinityId }
 import ./tally { Tally }
 import ./units { TaskId }
 

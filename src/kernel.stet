@@ -2,13 +2,14 @@
 part balancing, placement
 
 import random
+import ./affinities { Affinities, AffinityId }
 import ./backlog { Backlog }
 import ./core_set { CoreSet }
 import ./group_loads { GroupLoads }
 import ./holdovers { Holdovers }
 import ./load { Load }
 import ./run_queue { Entity, RunQueue, Slots }
-import ./scenario { AffinityId, Scenario }
+import ./scenario { Scenario }
 import ./timers { Timers }
 import ./topology { GroupId }
 import ./units { Core, Micros, TaskId }
@@ -91,6 +92,7 @@ pub type Kernel {
 pub fn Kernel.new(scenario: Scenario) -> Kernel {
   core_count = scenario.topology.core_count
   task_count = scenario.workloads.sum(workload => workload.count)
+  permitted = Affinities.new(core_count, scenario.affinities.map(cores => copy cores.value))
   var kernel = Kernel {
     scenario,
     usage: List.filled(scenario.workloads.size, Usage {}),
@@ -98,7 +100,7 @@ pub fn Kernel.new(scenario: Scenario) -> Kernel {
     cores: List.filled(core_count, CoreState {}),
     migration_counts: List.filled(scenario.topology.groups.size, [0; reason_count]),
     waste: Waste.new(core_count),
-    backlog: Backlog.new(core_count, task_count, scenario.affinities),
+    backlog: Backlog.new(task_count, permitted),
     loads: GroupLoads.new(scenario.topology),
     idle: CoreSet.full(core_count),
     declined: CoreSet.empty(core_count),
@@ -138,7 +140,7 @@ pub fn Kernel.step(edit self) {
 
   while @wake_ups.pop_due(@now, near => @tasks.prefetch(near)) is some(id) { @wake(id) }
   if @now == @next_tick { @tick() } else { @balance_idle_cores() }
-  @declined.retain_shared(@idle, @backlog.wanted())
+  @declined.retain_shared(@idle, @backlog.wanted)
   @holdovers.set_marked(@declined)  // last, so that a task that has just begun to wait counts
 
   next = @burst_ends.next_time(@wake_ups.next_time(@next_tick))

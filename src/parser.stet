@@ -1,7 +1,8 @@
 // Reads a scenario from its text, which README.md describes. Every range is checked here.
 import time
+import ./affinities { AffinityId }
 import ./core_set { CoreSet }
-import ./scenario { AffinityId, Phase, Scenario, Settings, Span, WakeScope, Workload }
+import ./scenario { Phase, Scenario, Settings, Span, WakeScope, Workload }
 import ./topology { Cache, Topology }
 import ./units { Core, Micros, max_cores, max_tasks, max_time, max_weight }
 

@@ -1,5 +1,6 @@
 // What the user asks to have simulated: a machine, its tasks and the kernel's settings.
 import random
+import ./affinities { AffinityId }
 import ./core_set { CoreSet }
 import ./roster { Roster }
 import ./topology { Topology }
@@ -16,9 +17,6 @@ pub fn Span.draw(self, edit rng: random.Rng) -> Micros {
 
 // A burst of work and the sleep that follows it. With no sleep, the task exits after the work.
 pub data Phase { run: Span, sleep: Span? }
-
-// A position in `Scenario.affinities`.
-pub type AffinityId = Size
 
 // Some tasks that are all described in the same way.
 pub data Workload {

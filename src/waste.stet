@@ -53,7 +53,7 @@ pub fn Waste.observe(
   var wanted_idle_cores = 0
   for index in 0..@masks.size {
     wasted = if backlog.count > 0 { idle.words[index] } else { 0 }
-    wanted = wasted & backlog.wanted().words[index]
+    wanted = wasted & backlog.wanted[index]
     if wanted != 0 { wanted_idle_cores += wanted.count_ones() }
 
     hot = wanted & holdovers.cores[index]

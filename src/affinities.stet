@@ -1,0 +1,49 @@
+// Each distinct set of cores that some tasks are permitted, in one table of 64-core words.
+import ./core_set { CoreSet }
+import ./units { Core }
+
+pub type AffinityId = Size
+
+// The words from `first` up to `end` hold all of a set's cores.
+pub data Extent { first: u8, end: u8 }
+
+pub type Affinities {
+  pub readonly word_count: Size,  // in each set
+  pub readonly extents: List<Extent>,
+  words: List<u64>,
+}
+
+pub fn Affinities.new(core_count: Size, sets: [CoreSet]) -> Affinities {
+  word_count = core_count.ceil_div(64)
+  var words = List<u64>()
+  words.reserve_exact(sets.size * word_count)
+  for set in sets { words.extend(set.words) }
+  Affinities { word_count, extents: sets.map(extent_of), words }
+}
+
+pub fn extent_of(set: CoreSet) -> Extent {
+  first = set.words.find_where(word => word != 0) else return Extent { first: 0, end: 0 }
+  Extent {
+    first: u8(first),
+    end: u8((set.words.find_last_where(word => word != 0) else first) + 1),
+  }
+}
+
+pub fn Affinities.count(self) -> Size { @extents.size }
+
+pub inline fn Affinities.word(self, affinity: AffinityId, index: Size) -> u64 {
+  @words[affinity * @word_count + index]
+}
+
+pub fn Affinities.permits(self, affinity: AffinityId, core: Core) -> Bool {
+  ((@word(affinity, core >> 6) >> (core & 63)) & 1) == 1
+}
+
+// Visits each of a set's words that has any cores, with its index.
+pub inline fn Affinities.for_each_word(self, affinity: AffinityId, visit: fn(Size, u64)) {
+  extent = @extents[affinity]
+  for index in Int(extent.first)..Int(extent.end) {
+    cores = @word(affinity, index)
+    if cores != 0 { visit(index, cores) }
+  }
+}
