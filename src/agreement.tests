@@ -12,7 +12,7 @@ fn real_outcome(scenario: Scenario) -> Outcome {
   while not kernel.is_finished() {
     kernel.step()
     for move in kernel.migrations { printer.add_migration(edit page, move) }
-    for stretch in kernel.waste.ended { printer.add_stretch(edit page, stretch) }
+    printer.add_stretches(edit page, kernel.ended)
   }
 
   counts = kernel.search_counts
@@ -22,13 +22,13 @@ fn real_outcome(scenario: Scenario) -> Outcome {
       [usage.worked, usage.stalled, usage.waited, usage.longest_wait, usage.migrations]
     }),
     by_core: List.filled_by(kernel.cores.size, core => {
-      [pinned, unnoticed, hot] = kernel.waste.by_core[core]
+      [pinned, unnoticed, hot] = kernel.wasted[core]
       state = kernel.cores[core]
       [state.worked, state.stalled, pinned, unnoticed, hot, kernel.queues[core].load]
     }),
     by_group: kernel.migration_counts,
     searches: [counts.searches, counts.examined, counts.most_examined],
-    fillable: kernel.waste.fillable,
+    fillable: kernel.fillable,
   }
 }
 

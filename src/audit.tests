@@ -3,6 +3,7 @@
 import random
 import ./kernel { Kernel, Migration }
 import ./parser
+import ./stepping
 import ./waste { Cause }
 
 data Cache { cores: List<Int>, refill: Int }
@@ -202,7 +203,7 @@ fn audit(sample: Sample) {
 
     fillable += min(helpers, seen.waiting.size) * (end - start)
 
-    for stretch in kernel.waste.ended {
+    for stretch in stepping.lines_of(kernel.ended) {
       onset = stretch.onset
       expect history.get(onset.time)?.waiting.has((onset.task, onset.task_core)) == true
       for core in stretch.cores {
@@ -214,8 +215,8 @@ fn audit(sample: Sample) {
 
   expect reported == expected
   expect kernel.search_counts.most_examined <= 33
-  expect kernel.waste.fillable == fillable
-  expect kernel.waste.by_core.map(times => copy times[..]) == expected.map(times_by_cause)
+  expect kernel.fillable == fillable
+  expect kernel.wasted.map(times => copy times[..]) == expected.map(times_by_cause)
   expect kernel.usage.map(usage => usage.worked + usage.stalled) == on_core
   expect kernel.usage.map(usage => usage.waited) == waited
   expect kernel.cores.sum(core => core.worked + core.stalled) == on_core.sum()

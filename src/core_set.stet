@@ -51,8 +51,6 @@ pub fn CoreSet.add(edit self, core: Core) { @words[core >> 6] |= bit(core) }
 
 pub fn CoreSet.remove(edit self, core: Core) { @words[core >> 6] &= ~bit(core) }
 
-pub fn CoreSet.copy_from(edit self, other: CoreSet) { @words.copy_from(other.words) }
-
 pub fn CoreSet.retain_shared(edit self, second: CoreSet, third: [u64]) {
   for index in 0..@words.size { @words[index] &= second.words[index] & third[index] }
 }
@@ -69,15 +67,18 @@ pub fn CoreSet.first_shared(self, second: CoreSet, third: CoreSet) -> Core? {
   none
 }
 
+// Visits the positions of a word's set bits in ascending order.
+pub inline fn for_each_bit(word: u64, visit: fn(Int)) {
+  var rest = word
+  while rest != 0 {
+    visit(rest.trailing_zeros())
+    rest &= rest - 1
+  }
+}
+
 // Visits the cores in ascending order.
 pub fn CoreSet.for_each(self, visit: fn(Core)) {
-  for index, word in @words {
-    var rest = word
-    while rest != 0 {
-      visit(lowest_core(index, rest))
-      rest &= rest - 1
-    }
-  }
+  for index, word in @words { for_each_bit(word, at => visit(index * 64 + at)) }
 }
 
 pub fn CoreSet.list(self) -> List<Core> {

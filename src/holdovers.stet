@@ -4,8 +4,7 @@
 // Time is counted in rounds, and marking a core ends one. Each affinity's waiting tasks are linked
 // in the order that they came, so the first says which cores have a holdover among them. Each core
 // counts such affinities, and the counts change only when an affinity's first task stops waiting.
-import ./affinities { AffinityId }
-import ./core_set { CoreSet }
+import ./affinities { Affinities, AffinityId }
 import ./tally { Tally }
 import ./units { TaskId }
 
@@ -24,44 +23,46 @@ type Block {
 
 pub type Holdovers {
   pub readonly cores: List<u64>,  // those that have any, 64 at a time
-  marked: CoreSet,
-  affinities: List<Frozen<CoreSet>>,
+  pub readonly marked: List<u64>,
+  affinities: Frozen<Affinities>,
   round: Int = 0,
   // One for each affinity, which closes its ring and is later than any round, and then one by task.
   links: List<Link>,
   // The affinities that aren't in `waiting`, but may have tasks. They're left until the round ends,
   // so that a run with no marks does no counting.
-  uncounted: Set<AffinityId> = Set(),
+  uncounted: List<u32> = [],
+  is_uncounted: List<Bool>,  // by affinity
   blocks: List<Block>,
 }
 
-pub fn Holdovers.new(
-  core_count: Size,
-  task_count: Size,
-  affinities: [Frozen<CoreSet>],
-) -> Holdovers {
+pub fn Holdovers.new(task_count: Size, affinities: Frozen<Affinities>) -> Holdovers {
   Holdovers {
-    cores: List.filled(core_count.ceil_div(64), u64(0)),
-    marked: CoreSet.empty(core_count),
+    cores: List.filled(affinities.word_count, u64(0)),
+    marked: List.filled(affinities.word_count, u64(0)),
     affinities,
-    links: List.filled_by(affinities.size + task_count, at => {
+    links: List.filled_by(affinities.count() + task_count, at => {
       Link { earlier: u32(at), later: u32(at), round: Int.max_value() }
     }),
-    blocks: List.filled(core_count.ceil_div(64), Block {}),
+    is_uncounted: List.filled(affinities.count(), false),
+    blocks: List.filled(affinities.word_count, Block {}),
   }
 }
 
+fn Holdovers.leave_uncounted(edit self, affinity: AffinityId) {
+  if not replace(edit @is_uncounted[affinity], true) { @uncounted.push(u32(affinity)) }
+}
+
 pub fn Holdovers.begin_wait(edit self, task: TaskId, affinity: AffinityId) {
-  at = u32(@affinities.size + task)
+  at = u32(@affinities.count() + task)
   last = @links[affinity].earlier
   @links[at] = Link { earlier: last, later: u32(affinity), round: @round }
   @links[last].later = at
   @links[affinity].earlier = at
-  if last == affinity { @uncounted.add(affinity) }
+  if last == affinity { @leave_uncounted(affinity) }
 }
 
 pub fn Holdovers.end_wait(edit self, task: TaskId, affinity: AffinityId) {
-  link = @links[@affinities.size + task]
+  link = @links[@affinities.count() + task]
   @links[link.earlier].later = link.later
   @links[link.later].earlier = link.earlier
   if link.earlier == affinity and link.round < min(@round, @links[link.later].round) {
@@ -72,40 +73,34 @@ pub fn Holdovers.end_wait(edit self, task: TaskId, affinity: AffinityId) {
 // Follows a change in the round of an affinity's first task.
 fn Holdovers.advance(edit self, affinity: AffinityId, from: Int, to: Int) {
   has_only_newcomers = to >= @round
-  if has_only_newcomers { @uncounted.add(affinity) }
-  for index, permitted in @affinities[affinity].words {
+  if has_only_newcomers { @leave_uncounted(affinity) }
+  @affinities.for_each_word(affinity, (index, permitted) => {
     edit block = @blocks[index]
     if has_only_newcomers { block.waiting.decrement(permitted) }
-    if (permitted & @cores[index]) == 0 { continue }
+    if (permitted & @cores[index]) == 0 { return }
     losers = permitted & block.marked_since(from) & ~block.marked_since(to)
-    if losers == 0 { continue }
+    if losers == 0 { return }
     block.held_over.decrement(losers)
     @cores[index] &= block.held_over.nonzero()
-  }
+  })
 }
 
-// A core that wasn't marked before takes the tasks that are waiting now as its holdovers.
-pub fn Holdovers.set_marked(edit self, marked: CoreSet) {
-  if marked == @marked { return }
-  round = @round
-  for index, cores in marked.words {
-    if cores == @marked.words[index] { continue }
-    added = cores & ~@marked.words[index]
-    if added != 0 and @round == round { @end_round() }
-    edit block = @blocks[index]
-    block.set_marked(cores, added, round)
-    @cores[index] = cores & block.held_over.nonzero()
-  }
-
-  @marked.copy_from(marked)
+// Says which of one word's cores are marked. One that wasn't before takes the tasks that are
+// waiting now as its holdovers.
+pub fn Holdovers.set_marked(edit self, index: Size, cores: u64) {
+  (round, added) = (@round, cores & ~@marked[index])
+  if added != 0 { @end_round() }
+  edit block = @blocks[index]
+  block.set_marked(cores, added, round)
+  @cores[index] = cores & if added == 0 { @cores[index] } else { block.held_over.nonzero() }
+  @marked[index] = cores
 }
 
 fn Holdovers.end_round(edit self) {
   for affinity in @uncounted {
+    @is_uncounted[affinity] = false
     if @links[affinity].later == affinity { continue }
-    for index, permitted in @affinities[affinity].words {
-      @blocks[index].waiting.increment(permitted)
-    }
+    @affinities.for_each_word(affinity, (index, cores) => @blocks[index].waiting.increment(cores))
   }
 
   @uncounted.clear()

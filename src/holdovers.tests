@@ -1,3 +1,4 @@
+import ./core_set { CoreSet }
 import ./units { Core }
 
 type SmallTask = Int where 0 <= it < 8
@@ -10,13 +11,16 @@ type Step = toggle(SmallTask) | set_marked(List<Edge>)
 
 fn Holdovers.has_any(self, core: Core) -> Bool { ((@cores[core / 64] >> (core % 64)) & 1) == 1 }
 
+fn Holdovers.mark_only(edit self, cores: CoreSet) {
+  for index, word in cores.words { @set_marked(index, word) }
+}
+
 test "the counts agree with a list of each core's holdovers" (
   permitted: [List<Edge>; 3],
   steps: List<Step>,
 ) {
-  affinities =
-    permitted.map(some_edges => Frozen.of(CoreSet.of(129, some_edges.map(at => edges[at]))))
-  var holdovers = Holdovers.new(129, 8, affinities), waiting = Set<TaskId>()
+  affinities = permitted.map(some_edges => CoreSet.of(129, some_edges.map(at => edges[at])))
+  var holdovers = Holdovers.new(8, Frozen.of(Affinities(129, affinities))), waiting = Set<TaskId>()
   var model = Map<Edge, List<TaskId>>()  // by marked core
   for step in steps {
     match step {
@@ -28,7 +32,7 @@ test "the counts agree with a list of each core's holdovers" (
         for _, edit tasks in model { tasks.retain(one => one != task) }
       }
       :set_marked(marked) => {
-        holdovers.set_marked(CoreSet.of(129, marked.map(at => edges[at])))
+        holdovers.mark_only(CoreSet.of(129, marked.map(at => edges[at])))
         model.retain((at, _) => marked.has(at))
         for at in marked {
           if model.has(at) { continue }
@@ -44,14 +48,15 @@ test "the counts agree with a list of each core's holdovers" (
 }
 
 test "what's kept doesn't grow with the number of rounds" {
-  var holdovers = Holdovers.new(64, 2, [Frozen.of(CoreSet.full(64))]), marked = CoreSet.full(64)
+  var marked = CoreSet.full(64)
+  var holdovers = Holdovers.new(2, Frozen.of(Affinities(64, [marked])))
   holdovers.begin_wait(0, 0)
   for round in 0..1000 {
     marked.remove(round % 64)
-    holdovers.set_marked(marked)
+    holdovers.mark_only(marked)
     holdovers.begin_wait(1, 0)
     marked.add(round % 64)
-    holdovers.set_marked(marked)
+    holdovers.mark_only(marked)
     holdovers.end_wait(1, 0)
   }
 

@@ -13,7 +13,7 @@ import ./scenario { Scenario }
 import ./timers { Timers }
 import ./topology { GroupId }
 import ./units { Core, Micros, TaskId }
-import ./waste { Waste }
+import ./waste { Stretch, Waste, cause_count }
 
 pub data Task {
   workload: Size,
@@ -73,7 +73,11 @@ pub type Kernel {
   pub readonly migrations: List<Migration> = [],  // those of the latest step
   // By the smallest group that has both cores, and then by reason.
   pub readonly migration_counts: List<[Int; reason_count]>,
-  pub readonly waste: Waste,
+  waste: Waste,
+  pub readonly ended: List<Stretch> = [],         // in the latest step
+  pub readonly wasted: List<[Int; cause_count]>,  // the total time, by core and cause
+  // The wasted time that the waiting tasks could have filled, at most, since each needs one core.
+  pub readonly fillable: Int = 0,
   pub readonly search_counts: SearchCounts = SearchCounts {},
   backlog: Backlog,
   pub readonly loads: GroupLoads,
@@ -100,11 +104,12 @@ pub fn Kernel.new(scenario: Scenario) -> Kernel {
     cores: List.filled(core_count, CoreState {}),
     migration_counts: List.filled(scenario.topology.groups.size, [0; reason_count]),
     waste: Waste.new(core_count),
+    wasted: List.filled(core_count, [0; cause_count]),
     backlog: Backlog.new(task_count, permitted),
     loads: GroupLoads.new(scenario.topology),
     idle: CoreSet.full(core_count),
     declined: CoreSet.empty(core_count),
-    holdovers: Holdovers.new(core_count, task_count, scenario.affinities),
+    holdovers: Holdovers.new(task_count, Frozen.of(permitted)),
     slots: Slots.new(task_count),
     rng: random.stream(scenario.settings.seed, task_count),
   }
@@ -133,7 +138,7 @@ pub fn Kernel.step(edit self) {
   require not @is_finished()
 
   @migrations.clear()
-  @waste.forget_ended()
+  @ended.clear()
   while @burst_ends.pop_due(@now, _ => {}) is some(core) {
     if @burst_end(core) == @now { @end_burst(core) }  // Otherwise its task was preempted.
   }
@@ -141,12 +146,26 @@ pub fn Kernel.step(edit self) {
   while @wake_ups.pop_due(@now, near => @tasks.prefetch(near)) is some(id) { @wake(id) }
   if @now == @next_tick { @tick() } else { @balance_idle_cores() }
   @declined.retain_shared(@idle, @backlog.wanted)
-  @holdovers.set_marked(@declined)  // last, so that a task that has just begun to wait counts
 
   next = @burst_ends.next_time(@wake_ups.next_time(@next_tick))
-  @waste.observe(@now, next, @idle, @holdovers, @backlog, id => @tasks[id].queued_core())
+  @observe()  // last, so that a task that has just begun to wait counts as a holdover
+  @fillable += min(@waste.wanted_idle_cores, @backlog.count) * (next - @now)
   @now = next
   if @is_finished() { @close_accounts() }
+}
+
+fn Kernel.observe(edit self) {
+  start = @ended.size
+  for word, declined in @declined.words {
+    if declined != @holdovers.marked[word] { @holdovers.set_marked(word, declined) }
+    idle = if @is_finished() { 0 } else { @idle.words[word] }
+    @waste.observe(@now, word, idle, @holdovers.cores[word], @backlog, edit @ended, id => {
+      (id, @tasks[id].queued_core())
+    })
+  }
+
+  if @ended.size > start + 1 { waste.gather(edit @ended[start..]) }
+  for stretch in @ended[start..] { stretch.add_to(edit @wasted) }
 }
 
 // Balancing comes before preemption, since a task that has just been preempted is hot.
@@ -279,7 +298,7 @@ fn Kernel.end_wait(edit self, id: TaskId) {
 }
 
 fn Kernel.close_accounts(edit self) {
-  @waste.finish(@now)
+  @observe()
   for core in 0..@queues.size {
     @account(core)
     @publish(core)

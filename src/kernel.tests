@@ -1,5 +1,6 @@
 import ./parser
 import ./plain { format_cores }
+import ./stepping
 
 fn simulated(text: Str) -> Kernel {
   var kernel = Kernel.new(parser.parse(text))
@@ -102,7 +103,7 @@ fn stretches(text: Str) -> List<Text> {
   var kernel = Kernel.new(parser.parse(text)), all = List<Text>()
   while not kernel.is_finished() {
     kernel.step()
-    for one in kernel.waste.ended {
+    for one in stepping.lines_of(kernel.ended) {
       all.push("{one.onset.time}-{one.end} {one.onset.cause.label} {format_cores(one.cores)}")
     }
   }
@@ -129,7 +130,7 @@ test "a stretch lasts while the core idles and some task waits, and says if it c
     "1000-3000 unnoticed 1-69",
     "2500-3000 pinned 129",
   ]
-  expect simulated(text).waste.fillable == 2000
+  expect simulated(text).fillable == 2000
 }
 
 fn moves(text: Str) -> List<(Micros, Core, Core)> {
@@ -185,7 +186,7 @@ test "warm caches aren't blamed for work that came after the core looked" {
   text = with_left_behind(3, fresh)
   expect stretches(text)
     == ["1000-1200 unnoticed 2", "1100-1300 cache-hot 1", "1300-4000 unnoticed 1"]
-  expect simulated(text).waste.by_core == [[0, 0, 0], [0, 2700, 200], [0, 200, 0]]
+  expect simulated(text).wasted == [[0, 0, 0], [0, 2700, 200], [0, 200, 0]]
 }
 
 test "a cache-hot stretch lasts until the last task that was waiting has gone" {
@@ -193,7 +194,7 @@ test "a cache-hot stretch lasts until the last task that was waiting has gone" {
   text = with_left_behind(4, others + fresh)
   expect stretches(text)
     == ["1000-1200 unnoticed 2", "1100-1800 cache-hot 1", "1800-4000 unnoticed 1"]
-  expect simulated(text).waste.by_core[1] == [0, 2200, 700]
+  expect simulated(text).wasted[1] == [0, 2200, 700]
 }
 
 test "a task that isn't permitted on the core doesn't keep its stretch cache-hot" {

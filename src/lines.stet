@@ -1,6 +1,7 @@
 // Writes the report's line for each migration and stretch. There can be millions, so they go
 // straight into one buffer.
 import printf
+import ./core_set { for_each_bit }
 import ./digits { put_number, put_text, put_thousandths }
 import ./kernel { Migration, Reason }
 import ./load { load_per_weight }
@@ -102,26 +103,52 @@ pub fn Printer.add_migration(self, edit page: Page, move: Migration) {
   page.size = put_text(edit out, at, ")\n")
 }
 
-pub fn Printer.add_stretch(self, edit page: Page, stretch: Stretch) {
-  @make_room(edit page)
-  onset = stretch.onset
-  edit out = page.buffer[..]
-  var at = put_thousandths(edit out, page.size, u64(onset.time))
-  at = put_text(edit out, at, " to ")
-  at = put_thousandths(edit out, at, u64(stretch.end))
-  at = put_text(edit out, at, ": cores") - Int(stretch.cores.size == 1)
-  var separator: u8 = ' '
-  for index, core in stretch.cores {
-    goes_on = stretch.cores.get(index + 1) == core + 1
-    if goes_on and separator == '-' { continue }
-    out[at] = separator
-    at = @put_core(edit out, at + 1, core)
-    separator = if goes_on { '-' } else { ',' }
+// Writes cores in the form that `CoreSet.parse` reads, after a space.
+inline fn Printer.put_cores(self, edit out: [u8], start: Size, parts: [Stretch]) -> Size {
+  var at = start
+  for index, part in parts {
+    var follows = part.cores <<% 1, precedes = part.cores >> 1  // another of the cores
+    if index > 0 and parts[index - 1].word + 1 == part.word {
+      follows |= parts[index - 1].cores >> 63
+    }
+
+    if index + 1 < parts.size and parts[index + 1].word == part.word + 1 {
+      precedes |= parts[index + 1].cores <<% 63
+    }
+
+    for_each_bit(part.cores & ~(follows & precedes), place => {
+      out[at] = if ((follows >> place) & 1) == 1 { '-' } else { ',' }
+      at = @put_core(edit out, at + 1, Int(part.word) * 64 + place)
+    })
   }
 
+  out[start] = ' '
+  at
+}
+
+// Takes all the parts of one line.
+pub fn Printer.add_stretch(self, edit page: Page, parts: [Stretch]) {
+  @make_room(edit page)
+  stretch = parts[0]
+  edit out = page.buffer[..]
+  var at = put_thousandths(edit out, page.size, u64(stretch.onset.time()))
+  at = put_text(edit out, at, " to ")
+  at = put_thousandths(edit out, at, u64(stretch.end))
+  has_one_core = (parts.size == 1) & (stretch.cores.count_ones() == 1)
+  at = put_text(edit out, at, ": cores") - Int(has_one_core)
+  at = @put_cores(edit out, at, parts)
   at = put_text(edit out, at, " idled while ")
-  at = @put_task(edit out, at, onset.task)
+  at = @put_task(edit out, at, stretch.onset.task())
   at = put_text(edit out, at, " waited on core ")
-  at = @put_core(edit out, at, onset.task_core)
-  page.size = put_label(edit out, at, cause_labels[Int(onset.cause)])
+  at = @put_core(edit out, at, stretch.task_core)
+  page.size = put_label(edit out, at, cause_labels[Int(stretch.onset.cause())])
+}
+
+pub fn Printer.add_stretches(self, edit page: Page, stretches: [Stretch]) {
+  var done = 0
+  while done < stretches.size {
+    parts = waste.first_line(stretches[done..])
+    @add_stretch(edit page, parts)
+    done += parts.size
+  }
 }

@@ -33,9 +33,7 @@ fn simulate_and_report(scenario: Scenario, options: Options, print: fn([u8]) fai
       for move in kernel.migrations { printer.add_migration(edit page, move) }
     }
 
-    if not options.summary {
-      for stretch in kernel.waste.ended { printer.add_stretch(edit page, stretch) }
-    }
+    if not options.summary { printer.add_stretches(edit page, kernel.ended) }
 
     if page.text().size >= 65_536 or kernel.is_finished() {
       has_lines = has_lines or not page.text().is_empty()

@@ -42,11 +42,11 @@ fn waste_table(kernel: Kernel) -> Text {
   total = kernel.cores.size * kernel.now
   var rows: List<List<Text>> = [["Idle while work waited", "ms", "share"]]
   for cause in Cause.all {
-    time = kernel.waste.by_core.sum(times => times[Int(cause)])
+    time = kernel.wasted.sum(times => times[Int(cause)])
     rows.push(["{cause.label}: {cause.explanation}", milliseconds(time), percentage(time, total)])
   }
 
-  fillable = kernel.waste.fillable
+  fillable = kernel.fillable
   rows.push([
     "of which the waiting tasks could fill at most",
     milliseconds(fillable),
@@ -87,8 +87,7 @@ pub fn core_table(kernel: Kernel) -> Text {
   causes = Cause.all.map(cause => "{cause.label}")
   var rows: List<List<Text>> = [["Core", "worked", "stalled"] + causes + ["final load"]]
   for core, state in kernel.cores {
-    times =
-      [state.worked, state.stalled].map(milliseconds) + kernel.waste.by_core[core].map(milliseconds)
+    times = [state.worked, state.stalled].map(milliseconds) + kernel.wasted[core].map(milliseconds)
     rows.push(["{core}"] + times + [load_text(kernel.queues[core].load)])
   }
 

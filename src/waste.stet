@@ -1,8 +1,7 @@
 // Finds every stretch when a core idled while work waited elsewhere. It compares 64 cores at a time
-// with how they were, and does more only for a core whose state has changed.
+// with how they were, and keeps those whose stretches began alike together.
 import ./backlog { Backlog }
-import ./core_set { CoreSet, lowest_core }
-import ./holdovers { Holdovers }
+import ./core_set { for_each_bit }
 import ./units { Core, Micros, TaskId }
 
 // Why an idle core isn't running any of the waiting tasks.
@@ -12,95 +11,147 @@ pub table Cause | label: Str  | explanation: Str {
   cache_hot     | "cache-hot" | "it left a task whose caches were warm"
 }
 
-const cause_count = Cause.all.size
+pub const cause_count = Cause.all.size
 
-// How a stretch began. The task is one that was waiting then, and that the idle core could have run
-// unless the cause is `pinned`.
-pub data Onset { time: Micros, cause: Cause, task: TaskId, task_core: Core }
+// How a stretch began, packed in the order that lines are sorted by. The task is one that was
+// waiting then, and that the idle core could have run unless the cause is `pinned`.
+pub type Onset { bits: u64 }
 
-// Cores whose stretches began alike and ended together are reported as one.
-pub data Stretch { onset: Onset, end: Micros, cores: List<Core> }
+fn Onset.new(time: Micros, cause: Cause, task: TaskId) -> Onset {
+  Onset { bits: (u64(time) << 24) | (u64(Int(cause)) << 22) | u64(task) }
+}
+
+pub fn Onset.time(self) -> Micros { Int(@bits >> 24) }
+
+pub fn Onset.cause(self) -> Cause { Cause.all[Int((@bits >> 22) & 3)] }
+
+pub fn Onset.task(self) -> TaskId { Int(@bits & ((1 << 22) - 1)) }
+
+// Cores whose stretches began alike and ended together are reported as one. This has those in one
+// word of a CoreSet, and `is_continued` says that the next Stretch has more.
+pub data Stretch {
+  onset: Onset,
+  end: Micros,
+  cores: u64,
+  task_core: u16,
+  word: u8,
+  is_continued: Bool = false,
+}
+
+// Some of a word's cores, whose stretches began alike and are still going.
+data Cohort { onset: Onset = Onset { bits: 0 }, cores: u64 = 0, task_core: u16 = 0 }
+
+// What's kept for the 64 cores of one word of a CoreSet.
+data Block {
+  by_cause: [u64; cause_count] = [0; cause_count],  // which are in a stretch of each cause
+  used_cohorts: u64 = 0,
+  cohort_of: [u8; 64] = [0; 64],
+  cohorts: [Cohort; 64] = [Cohort {}; 64],
+}
 
 pub type Waste {
-  pub readonly by_core: List<[Int; cause_count]>,  // the total time, by cause
-  // The wasted time that the waiting tasks could have filled, at most, since each needs one core.
-  pub readonly fillable: Int = 0,
-  pub readonly ended: List<Stretch> = [],  // since the last `forget_ended`
-  masks: List<[u64; cause_count]>,  // which cores are in a stretch of each cause, 64 at a time
-  onsets: List<Onset?>,  // by core
-  ending: List<(Onset, Core)> = [],  // scratch space
+  pub readonly wanted_idle_cores: Int = 0,  // those that some waiting task is permitted
+  blocks: List<Block>,
 }
 
 pub fn Waste.new(core_count: Size) -> Waste {
-  Waste {
-    by_core: List.filled(core_count, [0; cause_count]),
-    masks: List.filled(core_count.ceil_div(64), [u64(0); cause_count]),
-    onsets: List.filled(core_count, none),
-  }
+  Waste { blocks: List.filled(core_count.ceil_div(64), Block {}) }
 }
 
-// Records the state that the machine is in from `now` until `until`. A core is marked in
-// `holdovers` if it found only hot tasks when it last looked.
-pub fn Waste.observe(
+// Records the state that one word's cores are in from now on, and adds the stretches that this ends
+// to `ended`. The `hot` cores are those that have holdovers.
+pub inline fn Waste.observe(
   edit self,
   now: Micros,
-  until: Micros,
-  idle: CoreSet,
-  holdovers: Holdovers,
+  word: Size,
+  idle: u64,
+  hot: u64,
   backlog: Backlog,
-  core_of: fn(TaskId) -> Core,
+  edit ended: List<Stretch>,
+  locate: fn(TaskId) -> (TaskId, Core),
 ) {
-  var wanted_idle_cores = 0
-  for index in 0..@masks.size {
-    wasted = if backlog.count > 0 { idle.words[index] } else { 0 }
-    wanted = wasted & backlog.wanted[index]
-    if wanted != 0 { wanted_idle_cores += wanted.count_ones() }
+  edit block = @blocks[word]
+  wasted = if backlog.count > 0 { idle } else { 0 }
+  wanted = idle & backlog.wanted[word]
+  by_cause = [wasted & ~wanted, wanted & ~hot, wanted & hot]
+  var changed: u64 = 0, was_wasted: u64 = 0
+  for cause in 0..cause_count {
+    changed |= by_cause[cause] ^ block.by_cause[cause]
+    was_wasted |= block.by_cause[cause]
+  }
 
-    hot = wanted & holdovers.cores[index]
-    masks = [wasted & ~wanted, wanted & ~hot, hot]  // in the order of the causes
-    var changed: u64 = 0
-    for cause in 0..cause_count { changed |= masks[cause] ^ @masks[index][cause] }
-    @masks[index] = masks
+  if changed == 0 { return }
+  @wanted_idle_cores += wanted.count_ones() - (was_wasted & ~block.by_cause[0]).count_ones()
+  block.by_cause = by_cause
+  block.end_stretches(changed & was_wasted, now, word, edit ended)
 
-    while changed != 0 {
-      core = lowest_core(index, changed)
-      changed &= changed - 1
-      @end_stretch(core, now)
-      position = masks.find_where(mask => ((mask >> (core & 63)) & 1) == 1) else continue
-      task = backlog.task_for(core) else backlog.any_task() else panic("some task is waiting")
-      @onsets[core] = Onset {
-        time: now,
-        cause: Cause.all[position],
-        task,
-        task_core: core_of(task),
-      }
+  var rest = changed & wanted
+  while rest != 0 {
+    (waiter, cores) = backlog.task_for_any(word, rest)
+    rest &= ~cores
+    (task, core) = locate(waiter)
+    if (cores & ~hot) != 0 {
+      block.begin(cores & ~hot, Onset(now, :unnoticed, task), core)
     }
+
+    if (cores & hot) != 0 { block.begin(cores & hot, Onset(now, :cache_hot, task), core) }
   }
 
-  @fillable += min(wanted_idle_cores, backlog.count) * (until - now)
-  @gather_ended(now)
-}
-
-// Ends the stretches that are still going when the simulation does.
-pub fn Waste.finish(edit self, now: Micros) {
-  for core in 0..@onsets.size { @end_stretch(core, now) }
-  @gather_ended(now)
-}
-
-pub fn Waste.forget_ended(edit self) { @ended.clear() }
-
-fn Waste.end_stretch(edit self, core: Core, now: Micros) {
-  onset = @onsets[core].take() else return
-  @by_core[core][Int(onset.cause)] += now - onset.time
-  @ending.push((onset, core))
-}
-
-fn Waste.gather_ended(edit self, now: Micros) {
-  if @ending.is_empty() { return }
-  @ending.sort_by(((onset, _)) => (onset.time, Int(onset.cause), onset.task))
-  for alike in @ending.chunks_by(((onset, _)) => onset) {
-    @ended.push(Stretch { onset: alike[0].0, end: now, cores: alike.map(((_, core)) => core) })
+  if (changed & by_cause[0]) != 0 {
+    (task, core) = locate(backlog.any_task() else panic("some task is waiting"))
+    block.begin(changed & by_cause[0], Onset(now, :pinned, task), core)
   }
+}
 
-  @ending.clear()
+inline fn Block.begin(edit self, cores: u64, onset: Onset, task_core: Core) {
+  cohort = (~@used_cohorts).trailing_zeros()
+  @used_cohorts |= u64(1) << cohort
+  @cohorts[cohort] = Cohort { onset, cores, task_core: u16(task_core) }
+  for_each_bit(cores, at => @cohort_of[at] = u8(cohort))
+}
+
+inline fn Block.end_stretches(
+  edit self,
+  cores: u64,
+  now: Micros,
+  word: Size,
+  edit ended: List<Stretch>,
+) {
+  var rest = cores
+  while rest != 0 {
+    number = Int(@cohort_of[rest.trailing_zeros()])
+    edit cohort = @cohorts[number]
+    leaving = cohort.cores & rest
+    rest &= ~leaving
+    cohort.cores &= ~leaving
+    @used_cohorts &= ~(u64(Int(cohort.cores == 0)) << number)
+    ended.push(Stretch {
+      onset: cohort.onset,
+      end: now,
+      cores: leaving,
+      task_core: cohort.task_core,
+      word: u8(word),
+    })
+  }
+}
+
+// Takes the stretches that ended at one moment, in the order of their words, and brings together
+// those that share a line.
+pub fn gather(edit ended: [Stretch]) {
+  ended.sort_with((first, second) => first.onset.bits < second.onset.bits)
+  for at in 1..ended.size {
+    ended[at - 1].is_continued = ended[at - 1].onset == ended[at].onset
+  }
+}
+
+// The parts of the first line, among stretches that have been gathered.
+pub inline fn first_line(stretches: [Stretch]) -> [Stretch] {
+  var size = 1
+  while stretches[size - 1].is_continued { size += 1 }
+  stretches[..size]
+}
+
+pub inline fn Stretch.add_to(self, edit by_core: [[Int; cause_count]]) {
+  (cause, length) = (Int(@onset.cause()), @end - @onset.time())
+  for_each_bit(@cores, at => by_core[Int(@word) * 64 + at][cause] += length)
 }
