@@ -1,34 +1,31 @@
 // Compares every line and total of the real simulation with those of the plain one.
 import random
-import ./kernel { Kernel }
-import ./lines { Page, Printer }
+import ./lines { Listing }
 import ./parser
 import ./plain { Outcome }
 import ./scenario { Scenario }
+import ./simulation { Totals }
 
 fn real_outcome(scenario: Scenario) -> Outcome {
-  printer = Printer.new(scenario)
-  var kernel = Kernel.new(scenario), page = Page.new()
-  while not kernel.is_finished() {
-    kernel.step()
-    for move in kernel.migrations { printer.add_migration(edit page, move) }
-    printer.add_stretches(edit page, kernel.ended)
-  }
-
-  counts = kernel.search_counts
+  var lines = List<u8>()
+  listing = Listing { stretches: true, migrations: true }
+  Totals { accounts, observed, .. } =
+    simulation.run(scenario, listing, 50, text => lines.extend(text))
+  counts = accounts.search_counts
   Outcome {
-    lines: page.text().utf8_lossy(),
-    by_workload: kernel.usage.map(usage => {
-      [usage.worked, usage.stalled, usage.waited, usage.longest_wait, usage.migrations]
+    lines: lines.utf8_lossy(),
+    by_workload: List.filled_by(scenario.workloads.size, index => {
+      (usage, delays) = (accounts.usage[index], observed.delays[index])
+      [usage.worked, usage.stalled, delays.waited, delays.longest_wait, delays.migrations]
     }),
-    by_core: List.filled_by(kernel.cores.size, core => {
-      [pinned, unnoticed, hot] = kernel.wasted[core]
-      state = kernel.cores[core]
-      [state.worked, state.stalled, pinned, unnoticed, hot, kernel.queues[core].load]
+    by_core: List.filled_by(accounts.cores.size, core => {
+      [pinned, unnoticed, hot] = observed.wasted[core]
+      usage = accounts.cores[core]
+      [usage.worked, usage.stalled, pinned, unnoticed, hot, usage.load]
     }),
-    by_group: kernel.migration_counts,
+    by_group: observed.migration_counts,
     searches: [counts.searches, counts.examined, counts.most_examined],
-    fillable: kernel.fillable,
+    fillable: observed.fillable,
   }
 }
 

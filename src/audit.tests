@@ -1,9 +1,10 @@
 // A plain check of the whole kernel. It runs generated scenarios, and after each step it visits
 // every core and every task to work out what the kernel only keeps running totals of.
 import random
-import ./kernel { Kernel, Migration }
+import ./kernel { Kernel }
+import ./observer { Migration, Observer }
 import ./parser
-import ./stepping
+import ./stepping { Stepper }
 import ./waste { Cause }
 
 data Cache { cores: List<Int>, refill: Int }
@@ -115,7 +116,7 @@ fn check_no_long_miss(
 // `last_ran` has the last time that each task was seen on a core.
 fn check_move(move: Migration, sample: Sample, last_ran: Map<Int, Int>) {
   expect sample.permitted[move.task].has(move.to) and move.from != move.to
-  expect if move.gap is some(gap) { gap.after < gap.before } else { move.reason == :wake_up }
+  expect move.reason == :wake_up or move.gap_after() < move.gap
 
   // A periodic pull takes only a task whose caches have gone cold.
   if move.reason == :periodic and last_ran.get(move.task) is some(time) {
@@ -129,18 +130,14 @@ fn check_move(move: Migration, sample: Sample, last_ran: Map<Int, Int>) {
 fn cause_of(
   core: Int,
   left_hot_at: Int?,
-  kernel: Kernel,
+  observer: Observer,
   sample: Sample,
   seen: Whereabouts,
 ) -> Cause {
   runnable = seen.waiting.map(((task, _)) => task).filter(task => sample.permitted[task].has(core))
   if runnable.is_empty() { return :pinned }
   time = left_hot_at else return :unnoticed
-  if runnable.any(task => kernel.tasks[task].waiting_since <= time) {
-    :cache_hot
-  } else {
-    :unnoticed
-  }
+  if runnable.any(task => observer.waiters[task].since <= time) { :cache_hot } else { :unnoticed }
 }
 
 // A stretch on one core.
@@ -162,18 +159,20 @@ fn times_by_cause(stretches: [Waste]) -> List<Int> {
 }
 
 fn audit(sample: Sample) {
-  var kernel = Kernel.new(parser.parse(sample.text))
-  core_count = kernel.queues.size
+  scenario = parser.parse(sample.text)
+  (core_count, workload_count) = (scenario.topology.core_count, scenario.workloads.size)
+  var stepper = Stepper.new(scenario)
   var expected = List.filled(core_count, List<Waste>())
   var reported = List.filled(core_count, List<Waste>())
-  var on_core = List.filled(kernel.usage.size, 0), waited = List.filled(kernel.usage.size, 0)
+  var on_core = List.filled(workload_count, 0), waited = List.filled(workload_count, 0)
   var history = Map<Int, Whereabouts>(), fillable = 0
   var missed_since = Map<(Int, Int), Int>(), last_ran = Map<Int, Int>()
   var left_hot_at: List<Int?> = List.filled(core_count, none)
 
-  while not kernel.is_finished() {
-    start = kernel.now
-    kernel.step()
+  while not stepper.kernel.is_finished() {
+    start = stepper.kernel.now
+    stepper.step()
+    kernel = stepper.kernel
     end = kernel.now
     seen = whereabouts(kernel)
     history[start] = seen
@@ -192,18 +191,18 @@ fn audit(sample: Sample) {
       }
 
       if kernel.queues[core].running is not none or seen.waiting.is_empty() { continue }
-      cause = cause_of(core, left_hot_at[core], kernel, sample, seen)
+      cause = cause_of(core, left_hot_at[core], stepper.observer, sample, seen)
       helpers += Int(cause != :pinned)
       add_waste(edit expected[core], Waste { start, end, cause })
     }
 
     missed_since = check_no_long_miss(kernel, sample, seen, missed_since, start)
-    for move in kernel.migrations { check_move(move, sample, last_ran) }
+    for move in stepper.migrations { check_move(move, sample, last_ran) }
     for (task, _) in seen.running { last_ran[task] = end }
 
     fillable += min(helpers, seen.waiting.size) * (end - start)
 
-    for stretch in stepping.lines_of(kernel.ended) {
+    for stretch in stepper.ended {
       onset = stretch.onset
       expect history.get(onset.time)?.waiting.has((onset.task, onset.task_core)) == true
       for core in stretch.cores {
@@ -213,13 +212,14 @@ fn audit(sample: Sample) {
     }
   }
 
+  (accounts, observed) = (stepper.kernel.accounts(), stepper.observer.totals)
   expect reported == expected
-  expect kernel.search_counts.most_examined <= 33
-  expect kernel.fillable == fillable
-  expect kernel.wasted.map(times => copy times[..]) == expected.map(times_by_cause)
-  expect kernel.usage.map(usage => usage.worked + usage.stalled) == on_core
-  expect kernel.usage.map(usage => usage.waited) == waited
-  expect kernel.cores.sum(core => core.worked + core.stalled) == on_core.sum()
+  expect accounts.search_counts.most_examined <= 33
+  expect observed.fillable == fillable
+  expect observed.wasted.map(times => copy times[..]) == expected.map(times_by_cause)
+  expect accounts.usage.map(usage => usage.worked + usage.stalled) == on_core
+  expect observed.delays.map(delays => delays.waited) == waited
+  expect accounts.cores.sum(core => core.worked + core.stalled) == on_core.sum()
 }
 
 test "the kernel agrees with a visit to every core and task" (seed: Int) {

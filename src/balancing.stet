@@ -51,7 +51,11 @@ fn Kernel.widen(edit self, edit search: Search) -> Bool {
     last_resort = @backlog.task_for(search.core) else panic("the core is wanted")
     source = @tasks[last_resort].queued_core()
     @account(source)
-    if not @try_pull(source, @slots.of(last_resort), edit search) { @declined.add(search.core) }
+    if not @try_pull(source, @slots.of(last_resort), edit search) {
+      @declined.add(search.core)
+      @journal.add(@now, :declined(search.core))
+    }
+
     @publish(source)
     return false
   }
@@ -117,7 +121,7 @@ fn Kernel.pull_from(edit self, source: Core, edit search: Search) -> Bool {
 // Moves one waiting task to the searching core, if it may go there and should.
 fn Kernel.try_pull(edit self, source: Core, slot: Size, edit search: Search) -> Bool {
   // A busy core never takes a task whose caches are warm.
-  claim if (result or not identical(@queues, old @queues))
+  tested claim if (result or not identical(@queues, old @queues))
       and old @queues[search.core].running is not none {
     not old @is_cache_hot(@queues[source].waiting[slot].task, source, search.core)
   }
@@ -140,10 +144,11 @@ fn Kernel.try_pull(edit self, source: Core, slot: Size, edit search: Search) -> 
     return false
   }
 
-  before = @gap(source, target)
+  load = @queues[source].waiting[slot].load()
   has_moved = @queues.edit_two(source, target, (from, to) => to.pull(edit from, slot, edit @slots))
   if not has_moved { return false }
-  @migrate(id, source, target, search.reason, Narrowing { before, after: @gap(source, target) })
+  move = @migrate(id, source, target, search.reason)
+  @journal.add(@now, :pulled(id, Move { ..move, gap: lead, load }))
   _ = @reschedule(target)
   true
 }
@@ -151,10 +156,6 @@ fn Kernel.try_pull(edit self, source: Core, slot: Size, edit search: Search) -> 
 // Two queues can differ by about one task for good. Without a margin, each small change in their
 // loads would send that task back across.
 fn is_worth_moving(load: Load, lead: Int) -> Bool { 5 * load <= 4 * lead }
-
-fn Kernel.gap(self, first: Core, second: Core) -> Int {
-  (@queues[first].load - @queues[second].load).abs()
-}
 
 // A task is too hot to move until it has waited for as long as the move would stall it.
 fn Kernel.is_cache_hot(self, id: TaskId, from: Core, to: Core) -> Bool {

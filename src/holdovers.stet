@@ -61,17 +61,19 @@ pub fn Holdovers.begin_wait(edit self, task: TaskId, affinity: AffinityId) {
   if last == affinity { @leave_uncounted(affinity) }
 }
 
-pub fn Holdovers.end_wait(edit self, task: TaskId, affinity: AffinityId) {
+// Returns false only if no core has lost its last holdover.
+pub fn Holdovers.end_wait(edit self, task: TaskId, affinity: AffinityId) -> ignorable Bool {
   link = @links[@affinities.count() + task]
   @links[link.earlier].later = link.later
   @links[link.later].earlier = link.earlier
-  if link.earlier == affinity and link.round < min(@round, @links[link.later].round) {
-    @advance(affinity, link.round, @links[link.later].round)
-  }
+  next_round = @links[link.later].round
+  (link.earlier == affinity) & (link.round < min(@round, next_round))
+    and @advance(affinity, link.round, next_round)
 }
 
-// Follows a change in the round of an affinity's first task.
-fn Holdovers.advance(edit self, affinity: AffinityId, from: Int, to: Int) {
+// Follows a change in the round of an affinity's first task. Returns true if any count fell.
+fn Holdovers.advance(edit self, affinity: AffinityId, from: Int, to: Int) -> Bool {
+  var has_losers = false
   has_only_newcomers = to >= @round
   if has_only_newcomers { @leave_uncounted(affinity) }
   @affinities.for_each_word(affinity, (index, permitted) => {
@@ -82,7 +84,10 @@ fn Holdovers.advance(edit self, affinity: AffinityId, from: Int, to: Int) {
     if losers == 0 { return }
     block.held_over.decrement(losers)
     @cores[index] &= block.held_over.nonzero()
+    has_losers = true
   })
+
+  has_losers
 }
 
 // Says which of one word's cores are marked. One that wasn't before takes the tasks that are

@@ -6,25 +6,22 @@ import ./affinities { Affinities, AffinityId }
 import ./backlog { Backlog }
 import ./core_set { CoreSet }
 import ./group_loads { GroupLoads }
-import ./holdovers { Holdovers }
+import ./journal { Journal, Move, Reason }
 import ./load { Load }
 import ./run_queue { Entity, RunQueue, Slots }
 import ./scenario { Scenario }
 import ./timers { Timers }
 import ./topology { GroupId }
 import ./units { Core, Micros, TaskId }
-import ./waste { Stretch, Waste, cause_count }
 
 pub data Task {
   workload: Size,
-  number: Size,  // among its workload's tasks
   affinity: AffinityId,
   core: Core? = none,  // where it is, or last was
   phase: Size = 0,
   work_left: Micros = 0,
   stall_left: Size = 0,  // the time that it has to spend refilling caches before it can work
   last_ran: Micros? = none,
-  waiting_since: Micros = 0,
   rng: random.Rng,     // Each task has its own, so its pattern doesn't depend on the scheduling.
   off_queue: Entity?,  // This holds the entity whenever no queue does.
 }
@@ -32,36 +29,14 @@ pub data Task {
 fn Task.queued_core(self) -> Core { @core else panic("a task that's on a queue has a core") }
 
 // Totals for a workload's tasks. The times are in microseconds.
-pub data Usage {
-  worked: Int = 0,
-  stalled: Int = 0,
-  waited: Int = 0,
-  longest_wait: Int = 0,
-  migrations: Int = 0,
-}
+pub data Usage { worked: Int = 0, stalled: Int = 0 }
 
 pub data CoreState { accounted_until: Micros = 0, worked: Int = 0, stalled: Int = 0 }
 
-pub table Reason | label: Str {
-  wake_up        | "wake-up"
-  idle_pull      | "idle pull"
-  periodic       | "periodic pull"
-}
+pub data CoreUsage { worked: Int, stalled: Int, load: Int }
 
-const reason_count = Reason.all.size
-
-// The gap between two queues' loads, before and after a pull.
-pub data Narrowing { before: Int, after: Int }
-
-pub data Migration {
-  time: Micros,
-  task: TaskId,
-  from: Core,
-  to: Core,
-  reason: Reason,
-  refill: Size,
-  gap: Narrowing?,
-}
+// What a finished kernel has added up.
+pub data Accounts { usage: List<Usage>, cores: List<CoreUsage>, search_counts: SearchCounts }
 
 pub type Kernel {
   pub readonly scenario: Scenario,
@@ -70,14 +45,7 @@ pub type Kernel {
   pub readonly usage: List<Usage>,  // by workload
   pub readonly queues: List<RunQueue>,
   pub readonly cores: List<CoreState>,
-  pub readonly migrations: List<Migration> = [],  // those of the latest step
-  // By the smallest group that has both cores, and then by reason.
-  pub readonly migration_counts: List<[Int; reason_count]>,
-  waste: Waste,
-  pub readonly ended: List<Stretch> = [],         // in the latest step
-  pub readonly wasted: List<[Int; cause_count]>,  // the total time, by core and cause
-  // The wasted time that the waiting tasks could have filled, at most, since each needs one core.
-  pub readonly fillable: Int = 0,
+  pub journal: Journal = Journal.new(),
   pub readonly search_counts: SearchCounts = SearchCounts {},
   backlog: Backlog,
   pub readonly loads: GroupLoads,
@@ -85,7 +53,6 @@ pub type Kernel {
   // the cores that will look for work in this step, if they're still idle
   looking: List<Core> = [],
   pub readonly declined: CoreSet,  // the idle cores that have passed over a task because it was hot
-  holdovers: Holdovers,            // The cores in `declined` are marked.
   slots: Slots,
   rng: random.Rng,  // for the kernel's own choices
   next_tick: Micros = 0,
@@ -95,50 +62,61 @@ pub type Kernel {
 
 pub fn Kernel.new(scenario: Scenario) -> Kernel {
   core_count = scenario.topology.core_count
-  task_count = scenario.workloads.sum(workload => workload.count)
+  task_count = scenario.task_count()
   permitted = Affinities.new(core_count, scenario.affinities.map(cores => copy cores.value))
   var kernel = Kernel {
     scenario,
     usage: List.filled(scenario.workloads.size, Usage {}),
     queues: List.filled_by(core_count, core => RunQueue.new(core, scenario.settings.tick)),
     cores: List.filled(core_count, CoreState {}),
-    migration_counts: List.filled(scenario.topology.groups.size, [0; reason_count]),
-    waste: Waste.new(core_count),
-    wasted: List.filled(core_count, [0; cause_count]),
     backlog: Backlog.new(task_count, permitted),
     loads: GroupLoads.new(scenario.topology),
     idle: CoreSet.full(core_count),
     declined: CoreSet.empty(core_count),
-    holdovers: Holdovers.new(task_count, Frozen.of(permitted)),
     slots: Slots.new(task_count),
     rng: random.stream(scenario.settings.seed, task_count),
   }
 
   for index, workload in scenario.workloads {
-    for number in 0..workload.count { kernel.add_task(index, number) }
+    for _ in 0..workload.count { kernel.add_task(index) }
   }
 
   kernel
 }
 
-fn Kernel.add_task(edit self, index: Size, number: Size) {
+fn Kernel.add_task(edit self, index: Size) {
   id = @tasks.size
   workload = @scenario.workloads[index]
   var rng = random.stream(@scenario.settings.seed, id)
   start = workload.start.draw(edit rng)
   entity = Entity.new(id, @scenario.affinities[workload.affinity], workload.weight, start)
-  @tasks.push(Task { workload: index, number, affinity: workload.affinity, rng, off_queue: entity })
+  @tasks.push(Task { workload: index, affinity: workload.affinity, rng, off_queue: entity })
   @wake_ups.add(start, id)
 }
 
 pub fn Kernel.is_finished(self) -> Bool { @now == @scenario.settings.duration }
 
+// Does all that's due before `end`, but stops early once the journal has this many words.
+pub fn Kernel.run(edit self, end: Micros, journal_words: Size) {
+  while @now < end and @journal.size() < journal_words { @step() }
+}
+
+pub fn Kernel.accounts(self) -> Accounts {
+  cores = List.filled_by(@cores.size, core => {
+    CoreUsage {
+      worked: @cores[core].worked,
+      stalled: @cores[core].stalled,
+      load: @queues[core].load,
+    }
+  })
+
+  Accounts { usage: @usage, cores, search_counts: @search_counts }
+}
+
 // Does all that's due now, and moves the clock on to the next moment when something may be.
-pub fn Kernel.step(edit self) {
+fn Kernel.step(edit self) {
   require not @is_finished()
 
-  @migrations.clear()
-  @ended.clear()
   while @burst_ends.pop_due(@now, _ => {}) is some(core) {
     if @burst_end(core) == @now { @end_burst(core) }  // Otherwise its task was preempted.
   }
@@ -147,25 +125,8 @@ pub fn Kernel.step(edit self) {
   if @now == @next_tick { @tick() } else { @balance_idle_cores() }
   @declined.retain_shared(@idle, @backlog.wanted)
 
-  next = @burst_ends.next_time(@wake_ups.next_time(@next_tick))
-  @observe()  // last, so that a task that has just begun to wait counts as a holdover
-  @fillable += min(@waste.wanted_idle_cores, @backlog.count) * (next - @now)
-  @now = next
+  @now = @burst_ends.next_time(@wake_ups.next_time(@next_tick))
   if @is_finished() { @close_accounts() }
-}
-
-fn Kernel.observe(edit self) {
-  start = @ended.size
-  for word, declined in @declined.words {
-    if declined != @holdovers.marked[word] { @holdovers.set_marked(word, declined) }
-    idle = if @is_finished() { 0 } else { @idle.words[word] }
-    @waste.observe(@now, word, idle, @holdovers.cores[word], @backlog, edit @ended, id => {
-      (id, @tasks[id].queued_core())
-    })
-  }
-
-  if @ended.size > start + 1 { waste.gather(edit @ended[start..]) }
-  for stretch in @ended[start..] { stretch.add_to(edit @wasted) }
 }
 
 // Balancing comes before preemption, since a task that has just been preempted is hot.
@@ -239,7 +200,9 @@ fn Kernel.wake(edit self, id: TaskId) {
   core = @choose_core(@tasks[id])
   last = @tasks[id].core else core
   @account(core)
-  if core != last { @migrate(id, last, core, :wake_up, none) }
+  if core != last {
+    @journal.add(@now, :woke_elsewhere(@migrate(id, last, core, :wake_up)))
+  }
 
   edit task = @tasks[id]
   entity = task.off_queue.take() else panic("only a task that's off the queues has an alarm")
@@ -250,17 +213,15 @@ fn Kernel.wake(edit self, id: TaskId) {
   _ = @reschedule(core)
 }
 
-// Charges a task for the caches that it leaves behind, and records the move. If it's still
+// Charges a task for the caches that it leaves behind, and describes the move. If it's still
 // refilling after an earlier move, the two refills overlap.
-fn Kernel.migrate(edit self, id: TaskId, from: Core, to: Core, reason: Reason, gap: Narrowing?) {
+fn Kernel.migrate(edit self, id: TaskId, from: Core, to: Core, reason: Reason) -> Move {
   edit task = @tasks[id]
   distance = @scenario.topology.distance(from, to)
   refill = if task.last_ran is none { 0 } else { distance.refill }
   task.stall_left = max(task.stall_left, refill)
   task.core = to
-  @usage[task.workload].migrations += 1
-  @migration_counts[distance.within][Int(reason)] += 1
-  @migrations.push(Migration { time: @now, task: id, from, to, reason, refill, gap })
+  Move { task: id, from, to, reason, has_run: task.last_ran is not none }
 }
 
 // Follows each change to a queue. Returns true if it gave the core to another task.
@@ -279,26 +240,24 @@ fn Kernel.reschedule(edit self, core: Core) -> Bool {
 // Updates what the other cores can see of this one.
 fn Kernel.publish(edit self, core: Core) {
   @loads.update(core, @queues[core].load, @queues[core].waiting.size)
+  if @idle.has(core) != (@queues[core].running is none) {
+    @journal.add(@now, :idled_or_resumed(core))
+  }
+
   if @queues[core].running is none { @idle.add(core) } else { @idle.remove(core) }
 }
 
 fn Kernel.begin_wait(edit self, id: TaskId) {
-  @tasks[id].waiting_since = @now
   @backlog.add(id, @tasks[id].affinity)
-  @holdovers.begin_wait(id, @tasks[id].affinity)
+  @journal.add(@now, :began_wait(id, id, @tasks[id].queued_core()))
 }
 
 fn Kernel.end_wait(edit self, id: TaskId) {
   @backlog.remove(id, @tasks[id].affinity)
-  @holdovers.end_wait(id, @tasks[id].affinity)
-  wait = @now - @tasks[id].waiting_since
-  edit usage = @usage[@tasks[id].workload]
-  usage.waited += wait
-  usage.longest_wait = max(usage.longest_wait, wait)
+  @journal.add(@now, :ended_wait(id))
 }
 
 fn Kernel.close_accounts(edit self) {
-  @observe()
   for core in 0..@queues.size {
     @account(core)
     @publish(core)

@@ -1,11 +1,41 @@
+import ./observer { Delays, Migration, Observations }
 import ./parser
 import ./plain { format_cores }
-import ./stepping
+import ./stepping { Line, Stepper }
 
-fn simulated(text: Str) -> Kernel {
-  var kernel = Kernel.new(parser.parse(text))
-  while not kernel.is_finished() { kernel.step() }
-  kernel
+// What a simulation did, and how it left the tasks and queues.
+data Run {
+  usage: List<Usage>,
+  cores: List<CoreUsage>,
+  search_counts: SearchCounts,
+  observed: Observations,
+  migrations: List<Migration>,
+  lines: List<Line>,
+  final_cores: List<Core>,
+  queue_sizes: List<Int>,
+}
+
+fn simulated(text: Str) -> Run {
+  scenario = parser.parse(text)
+  var stepper = Stepper.new(scenario), all_moves = List<Migration>(), lines = List<Line>()
+  while not stepper.kernel.is_finished() {
+    stepper.step()
+    all_moves.extend(stepper.migrations)
+    lines.extend(stepper.ended)
+  }
+
+  kernel = stepper.kernel
+  Accounts { usage, cores, search_counts } = kernel.accounts()
+  Run {
+    usage,
+    cores,
+    search_counts,
+    observed: stepper.observer.totals,
+    migrations: all_moves,
+    lines,
+    final_cores: kernel.tasks.filter_map(task => task.core),
+    queue_sizes: kernel.queues.map(queue => queue.waiting.size + Int(queue.running is not none)),
+  }
 }
 
 fn worked(text: Str) -> List<Int> { simulated(text).usage.map(usage => usage.worked) }
@@ -17,14 +47,15 @@ test "a task follows its pattern, and exits after a run that has no sleep" {
 }
 
 test "a core is shared by weight, and the rest of the time is spent waiting" {
-  kernel = simulated("cores 1\ntask a weight 400 run forever\ntask b weight 100 run forever")
-  expect kernel.usage.map(usage => (usage.worked, usage.waited, usage.longest_wait))
-    == [(800_000, 200_000, 4000), (200_000, 800_000, 16_000)]
+  run = simulated("cores 1\ntask a weight 400 run forever\ntask b weight 100 run forever")
+  expect run.usage.map(usage => usage.worked) == [800_000, 200_000]
+  expect run.observed.delays.map(delays => (delays.waited, delays.longest_wait))
+    == [(200_000, 4000), (800_000, 16_000)]
 }
 
 test "a task that sleeps a lot runs as soon as it wakes" {
-  kernel = simulated("cores 1\ntask hog run forever\ntask keys start 10ms run 1ms sleep 9ms")
-  expect kernel.usage[1].worked == 99_000 and kernel.usage[1].waited == 0
+  run = simulated("cores 1\ntask hog run forever\ntask keys start 10ms run 1ms sleep 9ms")
+  expect run.usage[1].worked == 99_000 and run.observed.delays[1].waited == 0
 }
 
 test "brief naps neither win nor lose a task its share" {
@@ -47,17 +78,9 @@ const two_dies = """
 
   """
 
-fn migrations(text: Str) -> List<Migration> {
-  var kernel = Kernel.new(parser.parse(text)), all = List<Migration>()
-  while not kernel.is_finished() {
-    kernel.step()
-    all.extend(kernel.migrations)
-  }
+fn migrations(text: Str) -> List<Migration> { simulated(text).migrations }
 
-  all
-}
-
-fn final_cores(text: Str) -> List<Core> { simulated(text).tasks.filter_map(task => task.core) }
+fn final_cores(text: Str) -> List<Core> { simulated(text).final_cores }
 
 test "new tasks spread over the caches, within their permitted cores" {
   expect final_cores(two_dies + "task a count 4 run forever") == [0, 4, 2, 6]
@@ -93,22 +116,17 @@ test "a waking task takes the nearest idle core that it's permitted" {
 }
 
 test "cold caches take time on the core, but none of the task's work" {
-  kernel = simulated(crowded_wake_up(4) + "wake anywhere")
-  expect kernel.usage[0] == Usage { worked: 2000, stalled: 321, migrations: 1 }
-  expect (kernel.cores[4].worked, kernel.cores[4].stalled) == (1000, 321)
+  run = simulated(crowded_wake_up(4) + "wake anywhere")
+  expect run.usage[0] == Usage { worked: 2000, stalled: 321 }
+  expect run.observed.delays[0] == Delays { migrations: 1 }
+  expect (run.cores[4].worked, run.cores[4].stalled) == (1000, 321)
 }
 
 // Each stretch as "START-END CAUSE CORES".
 fn stretches(text: Str) -> List<Text> {
-  var kernel = Kernel.new(parser.parse(text)), all = List<Text>()
-  while not kernel.is_finished() {
-    kernel.step()
-    for one in stepping.lines_of(kernel.ended) {
-      all.push("{one.onset.time}-{one.end} {one.onset.cause.label} {format_cores(one.cores)}")
-    }
-  }
-
-  all
+  simulated(text).lines.map(one => {
+    "{one.onset.time}-{one.end} {one.onset.cause.label} {format_cores(one.cores)}"
+  })
 }
 
 test "idle cores aren't wasted while no work waits" {
@@ -130,7 +148,7 @@ test "a stretch lasts while the core idles and some task waits, and says if it c
     "1000-3000 unnoticed 1-69",
     "2500-3000 pinned 129",
   ]
-  expect simulated(text).fillable == 2000
+  expect simulated(text).observed.fillable == 2000
 }
 
 fn moves(text: Str) -> List<(Micros, Core, Core)> {
@@ -186,7 +204,7 @@ test "warm caches aren't blamed for work that came after the core looked" {
   text = with_left_behind(3, fresh)
   expect stretches(text)
     == ["1000-1200 unnoticed 2", "1100-1300 cache-hot 1", "1300-4000 unnoticed 1"]
-  expect simulated(text).wasted == [[0, 0, 0], [0, 2700, 200], [0, 200, 0]]
+  expect simulated(text).observed.wasted == [[0, 0, 0], [0, 2700, 200], [0, 200, 0]]
 }
 
 test "a cache-hot stretch lasts until the last task that was waiting has gone" {
@@ -194,7 +212,7 @@ test "a cache-hot stretch lasts until the last task that was waiting has gone" {
   text = with_left_behind(4, others + fresh)
   expect stretches(text)
     == ["1000-1200 unnoticed 2", "1100-1800 cache-hot 1", "1800-4000 unnoticed 1"]
-  expect simulated(text).wasted[1] == [0, 2200, 700]
+  expect simulated(text).observed.wasted[1] == [0, 2200, 700]
 }
 
 test "a task that isn't permitted on the core doesn't keep its stretch cache-hot" {
@@ -229,7 +247,7 @@ test "a core that left a hot task takes one at the tick, though its stretch is n
 }
 
 test "an idle core finds the one task that it may run among thousands, in a few looks" {
-  kernel = simulated("""
+  run = simulated("""
     cores 3
     duration 1ms
     task crowd count 2000 cores 0 run forever
@@ -237,13 +255,11 @@ test "an idle core finds the one task that it may run among thousands, in a few 
     task needle on 1 cores 1-2 run forever
     """)
 
-  expect kernel.usage[2].worked == 1000
-  expect kernel.search_counts == SearchCounts { searches: 1, examined: 33, most_examined: 33 }
+  expect run.usage[2].worked == 1000
+  expect run.search_counts == SearchCounts { searches: 1, examined: 33, most_examined: 33 }
 }
 
-fn queue_sizes(text: Str) -> List<Int> {
-  simulated(text).queues.map(queue => queue.waiting.size + Int(queue.running is not none))
-}
+fn queue_sizes(text: Str) -> List<Int> { simulated(text).queue_sizes }
 
 test "busy cores spread a pile of tasks over the whole machine, and then leave them" {
   text = two_dies + "task a count 24 on 0 run forever"
@@ -319,7 +335,7 @@ test "a core that passed over hot tasks takes none once a task has started on it
 }
 
 test "the longest times and the extreme weights fit" {
-  kernel = simulated("""
+  run = simulated("""
     cores 2
     cache L1 per 1 refill 1000000s
     duration 1000000s
@@ -330,7 +346,7 @@ test "the longest times and the extreme weights fit" {
     """)
 
   // The heavy task runs until the first tick, and is pulled at the second, to stall for the rest.
-  expect kernel.usage.map(usage => (usage.worked, usage.stalled))
+  expect run.usage.map(usage => (usage.worked, usage.stalled))
     == [(750_000_000_001, 0), (249_999_999_999, 500_000_000_000), (0, 0)]
 }
 

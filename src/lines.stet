@@ -3,21 +3,29 @@
 import printf
 import ./core_set { for_each_bit }
 import ./digits { put_number, put_text, put_thousandths }
-import ./kernel { Migration, Reason }
+import ./journal { Reason }
 import ./load { load_per_weight }
+import ./observer { Findings, Migration }
 import ./roster { Roster }
 import ./scenario { Scenario }
 import ./units { Core, TaskId }
 import ./waste { Cause, Stretch }
 
-// Text that's being written. The buffer is kept longer than the text, by the longest line at least.
-pub type Page { buffer: List<u8> = [], size: Size = 0 }
+// Which kinds of line the report has.
+pub data Listing { stretches: Bool, migrations: Bool }
+
+const page_bytes = 64 * 1024
+
+// Text that's waiting to be printed. The buffer is kept longer than the text.
+pub type Page { buffer: List<u8> = [], size: Size = 0, pub readonly has_printed: Bool = false }
 
 pub fn Page.new() -> Page { Page {} }
 
-pub fn Page.text(self) -> [u8] { @buffer[..@size] }
-
-pub fn Page.clear(edit self) { @size = 0 }
+pub fn Page.flush<E>(edit self, print: fn([u8]) fails E) {
+  if @size == 0 { return }
+  print(@buffer[..@size])
+  (@size, @has_printed) = (0, true)
+}
 
 // A short text that's padded, so that copying it takes the same steps whatever its size.
 data Label { bytes: [u8; 32], size: u8 }
@@ -41,9 +49,15 @@ data Name { start: List<u8>, end: Label, first_task: u32, is_numbered: Bool }
 
 data CoreName { digits: u32, size: u8 }
 
-pub type Printer { roster: Roster, names: List<Name>, cores: List<CoreName>, longest_line: Size }
+pub type Printer {
+  listing: Listing,
+  roster: Roster,
+  names: List<Name>,
+  cores: List<CoreName>,
+  longest_line: Size,
+}
 
-pub fn Printer.new(scenario: Scenario) -> Printer {
+pub fn Printer.new(scenario: Scenario, listing: Listing) -> Printer {
   var names = List<Name>(), first_task: u32 = 0
   for workload in scenario.workloads {
     is_numbered = workload.count > 1
@@ -61,7 +75,7 @@ pub fn Printer.new(scenario: Scenario) -> Printer {
 
   // A line's words, numbers and padding come to under 256 bytes, and each listed core takes five.
   longest_line = 256 + (names.map(name => name.start.size).max() else 0) + 5 * cores.size
-  Printer { roster: scenario.roster(), names, cores, longest_line }
+  Printer { listing, roster: scenario.roster(), names, cores, longest_line }
 }
 
 inline fn Printer.make_room(self, edit page: Page) {
@@ -81,7 +95,7 @@ inline fn Printer.put_task(self, edit out: [u8], start: Size, task: TaskId) -> S
   if name.is_numbered { put_number(edit out, at, u64(task - Int(name.first_task))) } else { at }
 }
 
-pub fn Printer.add_migration(self, edit page: Page, move: Migration) {
+inline fn Printer.add_migration(self, edit page: Page, move: Migration) {
   @make_room(edit page)
   edit out = page.buffer[..]
   var at = put_thousandths(edit out, page.size, u64(move.time))
@@ -93,11 +107,11 @@ pub fn Printer.add_migration(self, edit page: Page, move: Migration) {
   at = @put_core(edit out, at, move.to)
   at = put_label(edit out, at, reason_labels[Int(move.reason)])
   at = put_thousandths(edit out, at, u64(move.refill))
-  if move.gap is some(gap) {
+  if move.reason != :wake_up {
     at = put_text(edit out, at, ", gap ")
-    at = put_thousandths(edit out, at, u64(gap.before) * 1000 / load_per_weight)
+    at = put_thousandths(edit out, at, u64(move.gap) * 1000 / load_per_weight)
     at = put_text(edit out, at, " to ")
-    at = put_thousandths(edit out, at, u64(gap.after) * 1000 / load_per_weight)
+    at = put_thousandths(edit out, at, u64(move.gap_after()) * 1000 / load_per_weight)
   }
 
   page.size = put_text(edit out, at, ")\n")
@@ -127,7 +141,7 @@ inline fn Printer.put_cores(self, edit out: [u8], start: Size, parts: [Stretch])
 }
 
 // Takes all the parts of one line.
-pub fn Printer.add_stretch(self, edit page: Page, parts: [Stretch]) {
+inline fn Printer.add_stretch(self, edit page: Page, parts: [Stretch]) {
   @make_room(edit page)
   stretch = parts[0]
   edit out = page.buffer[..]
@@ -144,11 +158,24 @@ pub fn Printer.add_stretch(self, edit page: Page, parts: [Stretch]) {
   page.size = put_label(edit out, at, cause_labels[Int(stretch.onset.cause())])
 }
 
-pub fn Printer.add_stretches(self, edit page: Page, stretches: [Stretch]) {
-  var done = 0
-  while done < stretches.size {
-    parts = waste.first_line(stretches[done..])
-    @add_stretch(edit page, parts)
-    done += parts.size
+// Takes all the findings, and prints each page that they fill. At one moment, migrations come
+// first.
+pub fn Printer.add<E>(self, edit page: Page, edit found: Findings, print: fn([u8]) fails E) {
+  if not @listing.migrations { found.migrations.clear() }
+  if not @listing.stretches { found.stretches.clear() }
+  var moves = found.migrations[..], stretches = found.stretches[..]
+  while moves.size + stretches.size > 0 {
+    if stretches.is_empty() or (not moves.is_empty() and moves[0].time <= stretches[0].end) {
+      @add_migration(edit page, moves[0])
+      moves = moves[1..]
+    } else {
+      parts = waste.first_line(stretches)
+      @add_stretch(edit page, parts)
+      stretches = stretches[parts.size..]
+    }
+
+    if page.size >= page_bytes { page.flush(print) }
   }
+
+  found.clear()
 }

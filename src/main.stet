@@ -2,11 +2,11 @@
 import cli
 import io
 import system
-import ./kernel { Kernel }
-import ./lines { Page, Printer }
+import ./lines { Listing }
 import ./parser
 import ./report
 import ./scenario { Scenario }
+import ./simulation
 
 // Simulates a multicore scheduler, and reports when cores idled while work waited.
 data Options {
@@ -23,28 +23,12 @@ Options is cli.Cli {
   cores as "-c --cores"
 }
 
-// Each stretch is printed as it ends, so a long simulation needs no more memory than a short one.
 fn simulate_and_report(scenario: Scenario, options: Options, print: fn([u8]) fails io.Error) {
-  printer = Printer.new(scenario)
-  var kernel = Kernel.new(scenario), page = Page.new(), has_lines = false
-  while not kernel.is_finished() {
-    kernel.step()
-    if options.migrations {
-      for move in kernel.migrations { printer.add_migration(edit page, move) }
-    }
-
-    if not options.summary { printer.add_stretches(edit page, kernel.ended) }
-
-    if page.text().size >= 65_536 or kernel.is_finished() {
-      has_lines = has_lines or not page.text().is_empty()
-      print(page.text())
-      page.clear()
-    }
-  }
-
-  if has_lines { print("\n") }
-  print(report.summary(kernel))
-  if options.cores { print("\n" + report.core_table(kernel)) }
+  listing = Listing { stretches: not options.summary, migrations: options.migrations }
+  totals = simulation.run(scenario, listing, print: print)
+  if totals.has_lines { print("\n") }
+  print(report.summary(scenario, totals))
+  if options.cores { print("\n" + report.core_table(totals)) }
 }
 
 fn report_error(exit_code: u8, message: Str) -> u8 {

@@ -1,7 +1,9 @@
 // Puts a simulation's totals into tables. Every time is given in milliseconds.
 import unicode { Align }
-import ./kernel { Kernel, Reason }
+import ./journal { Reason }
 import ./load { load_per_weight }
+import ./scenario { Scenario }
+import ./simulation { Totals }
 import ./waste { Cause }
 
 fn milliseconds(micros: Int) -> Text { "{micros / 1000}.{(micros % 1000).zero_pad(3)}" }
@@ -22,10 +24,10 @@ fn layout(rows: [List<Text>]) -> Text {
   unicode.format_table(rows, alignments)
 }
 
-fn core_time_table(kernel: Kernel) -> Text {
-  total = kernel.cores.size * kernel.now
-  worked = kernel.cores.sum(core => core.worked)
-  stalled = kernel.cores.sum(core => core.stalled)
+fn core_time_table(scenario: Scenario, totals: Totals) -> Text {
+  total = scenario.topology.core_count * scenario.settings.duration
+  worked = totals.accounts.cores.sum(core => core.worked)
+  stalled = totals.accounts.cores.sum(core => core.stalled)
   var rows: List<List<Text>> = [["Core time", "ms", "share"]]
   for (label, time) in [
     ("working", worked),
@@ -38,15 +40,15 @@ fn core_time_table(kernel: Kernel) -> Text {
   layout(rows)
 }
 
-fn waste_table(kernel: Kernel) -> Text {
-  total = kernel.cores.size * kernel.now
+fn waste_table(scenario: Scenario, totals: Totals) -> Text {
+  total = scenario.topology.core_count * scenario.settings.duration
   var rows: List<List<Text>> = [["Idle while work waited", "ms", "share"]]
   for cause in Cause.all {
-    time = kernel.wasted.sum(times => times[Int(cause)])
+    time = totals.observed.wasted.sum(times => times[Int(cause)])
     rows.push(["{cause.label}: {cause.explanation}", milliseconds(time), percentage(time, total)])
   }
 
-  fillable = kernel.fillable
+  fillable = totals.observed.fillable
   rows.push([
     "of which the waiting tasks could fill at most",
     milliseconds(fillable),
@@ -56,15 +58,15 @@ fn waste_table(kernel: Kernel) -> Text {
 }
 
 // Has a row for each kind of cache, which counts the moves that had it as their smallest in common.
-fn migration_table(kernel: Kernel) -> Text {
-  topology = kernel.scenario.topology
-  var by_name = Map<Text, List<Int>>(), totals = List.filled(Reason.all.size, 0)
+fn migration_table(scenario: Scenario, totals: Totals) -> Text {
+  topology = scenario.topology
+  var by_name = Map<Text, List<Int>>(), in_all = List.filled(Reason.all.size, 0)
   for group in topology.core_count..topology.groups.size {
     edit counts =
       by_name.get_or_insert(topology.groups[group].name, List.filled(Reason.all.size, 0))
-    for reason, count in kernel.migration_counts[group] {
+    for reason, count in totals.observed.migration_counts[group] {
       counts[reason] += count
-      totals[reason] += count
+      in_all[reason] += count
     }
   }
 
@@ -73,48 +75,50 @@ fn migration_table(kernel: Kernel) -> Text {
     rows.push(["within {name}"] + counts.map(count => "{count}"))
   }
 
-  rows.push(["in all"] + totals.map(count => "{count}"))
+  rows.push(["in all"] + in_all.map(count => "{count}"))
   layout(rows)
 }
 
-fn search_line(kernel: Kernel) -> Text {
-  counts = kernel.search_counts
+fn search_line(totals: Totals) -> Text {
+  counts = totals.accounts.search_counts
   searches = counts.searches.with_noun("search", "searches")
   "{searches} looked at {counts.examined.with_noun("task")}, and at most {counts.most_examined} in one.\n"
 }
 
-pub fn core_table(kernel: Kernel) -> Text {
+pub fn core_table(totals: Totals) -> Text {
   causes = Cause.all.map(cause => "{cause.label}")
   var rows: List<List<Text>> = [["Core", "worked", "stalled"] + causes + ["final load"]]
-  for core, state in kernel.cores {
-    times = [state.worked, state.stalled].map(milliseconds) + kernel.wasted[core].map(milliseconds)
-    rows.push(["{core}"] + times + [load_text(kernel.queues[core].load)])
+  for core, state in totals.accounts.cores {
+    times = [state.worked, state.stalled].map(milliseconds)
+      + totals.observed.wasted[core].map(milliseconds)
+    rows.push(["{core}"] + times + [load_text(state.load)])
   }
 
   layout(rows)
 }
 
-fn task_table(kernel: Kernel) -> Text {
+fn task_table(scenario: Scenario, totals: Totals) -> Text {
   var rows: List<List<Text>> = [
     ["Task", "count", "worked", "stalled", "waited", "longest wait", "migrations"],
   ]
-  for index, workload in kernel.scenario.workloads {
-    usage = kernel.usage[index]
-    times = [usage.worked, usage.stalled, usage.waited, usage.longest_wait].map(milliseconds)
-    rows.push([workload.name, "{workload.count}"] + times + ["{usage.migrations}"])
+  for index, workload in scenario.workloads {
+    (usage, delays) = (totals.accounts.usage[index], totals.observed.delays[index])
+    times = [usage.worked, usage.stalled, delays.waited, delays.longest_wait].map(milliseconds)
+    rows.push([workload.name, "{workload.count}"] + times + ["{delays.migrations}"])
   }
 
   layout(rows)
 }
 
-pub fn summary(kernel: Kernel) -> Text {
-  machine = "{kernel.tasks.size.with_noun("task")} on {kernel.cores.size.with_noun("core")}"
-  heading = "Simulated {machine} for {milliseconds(kernel.now)} ms.\n"
+pub fn summary(scenario: Scenario, totals: Totals) -> Text {
+  cores = scenario.topology.core_count.with_noun("core")
+  machine = "{scenario.task_count().with_noun("task")} on {cores}"
+  heading = "Simulated {machine} for {milliseconds(scenario.settings.duration)} ms.\n"
   tables = [
-    core_time_table(kernel),
-    waste_table(kernel),
-    migration_table(kernel),
-    task_table(kernel),
+    core_time_table(scenario, totals),
+    waste_table(scenario, totals),
+    migration_table(scenario, totals),
+    task_table(scenario, totals),
   ]
-  "{heading}{search_line(kernel)}\n{tables.join("\n")}"
+  "{heading}{search_line(totals)}\n{tables.join("\n")}"
 }

@@ -47,3 +47,5 @@ pub data Scenario {
 }
 
 pub fn Scenario.roster(self) -> Roster { Roster.new(@workloads.map(workload => workload.count)) }
+
+pub fn Scenario.task_count(self) -> Size { @workloads.sum(workload => workload.count) }
