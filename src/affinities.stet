@@ -1,11 +1,8 @@
 // Each distinct set of cores that some tasks are permitted, in one table of 64-core words.
-import ./core_set { CoreSet }
+import ./core_set { CoreSet, Extent }
 import ./units { Core }
 
 pub type AffinityId = Size
-
-// The words from `first` up to `end` hold all of a set's cores.
-pub data Extent { first: u8, end: u8 }
 
 pub type Affinities {
   pub readonly word_count: Size,  // in each set
@@ -18,15 +15,7 @@ pub fn Affinities.new(core_count: Size, sets: [CoreSet]) -> Affinities {
   var words = List<u64>()
   words.reserve_exact(sets.size * word_count)
   for set in sets { words.extend(set.words) }
-  Affinities { word_count, extents: sets.map(extent_of), words }
-}
-
-pub fn extent_of(set: CoreSet) -> Extent {
-  first = set.words.find_where(word => word != 0) else return Extent { first: 0, end: 0 }
-  Extent {
-    first: u8(first),
-    end: u8((set.words.find_last_where(word => word != 0) else first) + 1),
-  }
+  Affinities { word_count, extents: sets.map(set => set.extent()), words }
 }
 
 pub fn Affinities.count(self) -> Size { @extents.size }

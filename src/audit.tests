@@ -85,9 +85,10 @@ fn check_queues(kernel: Kernel, sample: Sample, seen: Whereabouts) {
   }
 
   for id, group in kernel.scenario.topology.groups {
-    total = kernel.loads.totals[id]
-    expect total.load == group.members.sum(core => kernel.queues[core].load)
-    expect total.waiting == group.members.sum(core => kernel.queues[core].waiting.size)
+    if group.parent is none { continue }
+    expect kernel.loads.load(id) == group.members.sum(core => kernel.queues[core].load)
+    expect kernel.loads.crowded_cores(id)
+      == group.members.count(core => kernel.queues[core].waiting.size > 0)
   }
 }
 

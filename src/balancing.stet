@@ -46,7 +46,7 @@ fn Kernel.balance_idle_cores(edit self) {
 // Has an idle core look one level further. Returns true if it has to go on.
 fn Kernel.widen(edit self, edit search: Search) -> Bool {
   if not @backlog.wants(search.core) { return false }
-  domain = @scenario.topology.groups[search.searched].parent else {
+  if search.searched == @scenario.topology.root() {
     // Tasks that can't come here may have hidden one that can, so ask the index for it.
     last_resort = @backlog.task_for(search.core) else panic("the core is wanted")
     source = @tasks[last_resort].queued_core()
@@ -60,10 +60,10 @@ fn Kernel.widen(edit self, edit search: Search) -> Bool {
     return false
   }
 
-  busiest = @loads.busiest_group(@scenario.topology, domain, search.searched)
-  search.searched = domain
+  busiest = @loads.busiest_sibling(search.searched)
+  search.searched = @loads.nodes[search.searched].parent
   group = busiest else return true
-  not @pull_from(@loads.busiest_core(@scenario.topology, group), edit search)
+  not @pull_from(@loads.busiest_core(group), edit search)
 }
 
 // A busy core balances each level above it in turn with that level's other cores, so wider levels
@@ -71,17 +71,18 @@ fn Kernel.widen(edit self, edit search: Search) -> Bool {
 fn Kernel.balance_busy_core(edit self, core: Core) {
   turn = @now / @scenario.settings.tick + core
   var local: GroupId = core
-  while @scenario.topology.groups[local].parent is some(domain) {
-    interval = min(@loads.totals[domain].core_count, max_balance_interval)
+  while local != @scenario.topology.root() {
+    domain = @loads.nodes[local].parent
+    interval = min(Int(@loads.nodes[domain].core_count), max_balance_interval)
     if turn % interval == 0 { @balance_domain(core, local, domain) }
     local = domain
   }
 }
 
 fn Kernel.balance_domain(edit self, core: Core, local: GroupId, domain: GroupId) {
-  busiest = @loads.busiest_group(@scenario.topology, domain, local) else return
+  busiest = @loads.busiest_sibling(local) else return
   if not @loads.outweighs(busiest, local) { return }
-  if @even_out(@loads.busiest_core(@scenario.topology, busiest), core) { return }
+  if @even_out(@loads.busiest_core(busiest), core) { return }
 
   // A queue whose tasks can't move would stay the busiest, and hide the others for good.
   other = @rng.choice(@scenario.topology.groups[domain].members) else panic("a group has cores")

@@ -55,16 +55,23 @@ pub fn CoreSet.retain_shared(edit self, second: CoreSet, third: [u64]) {
   for index in 0..@words.size { @words[index] &= second.words[index] & third[index] }
 }
 
-pub fn CoreSet.has_any(self, other: CoreSet) -> Bool { @first_shared(other, other) is not none }
-
-// The lowest core that's in all three sets.
-pub fn CoreSet.first_shared(self, second: CoreSet, third: CoreSet) -> Core? {
+pub fn CoreSet.has_any(self, other: CoreSet) -> Bool {
   for index, word in @words {
-    common = word & second.words[index] & third.words[index]
-    if common != 0 { return lowest_core(index, common) }
+    if (word & other.words[index]) != 0 { return true }
   }
 
-  none
+  false
+}
+
+// The words from `first` up to `end` hold all of a set's cores.
+pub data Extent { first: u8, end: u8 }
+
+pub fn Extent.size(self) -> Int { Int(@end) - Int(@first) }
+
+pub fn CoreSet.extent(self) -> Extent {
+  first = @words.find_where(word => word != 0) else 0
+  last = @words.find_last_where(word => word != 0) else -1
+  Extent { first: u8(first), end: u8(last + 1) }
 }
 
 // Visits the positions of a word's set bits in ascending order.

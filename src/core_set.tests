@@ -17,8 +17,9 @@ test "a set agrees with a plain list" (first: List<u8>, second: List<u8>, third:
   for core in 0..256 { expect set.has(core) == first.has(u8(core)) }
   if not first.is_empty() { expect CoreSet.parse(256, format_cores(set.list())) == set }
 
-  common = first.filter(core => second.has(core) and third.has(core))
-  expect set.first_shared(set_of(second), set_of(third)) == common.min().map(core => Core(core))
+  words = first.map(core => core / 64)
+  expect set.extent()
+    == Extent { first: words.min() else 0, end: words.max().map(w => w + 1) else 0 }
   expect set.has_any(set_of(second)) == first.any(core => second.has(core))
 
   var rest = set

@@ -1,48 +1,111 @@
 // A running total for each group of cores, so that groups can be compared without visiting their
 // queues. A change to one queue costs a step for each level of the hierarchy.
-import ./core_set { CoreSet }
 import ./topology { GroupId, Topology }
-import ./units { Core }
+import ./units { Core, max_cores }
 
-pub data Total { load: Int = 0, waiting: Int = 0, core_count: Size, parent: GroupId? }
+// One word has a group's number of cores with waiting tasks, in the low bits, and its load above
+// them. The load is negated, so that the greatest there can be still fits.
+const count_bits = 13
+const count_mask = max_cores - 1
 
-pub type GroupLoads { pub readonly totals: List<Total> }
+// Where a group's total is. Its children's are side by side, from `first_child` on.
+pub data Node {
+  place: u16 = 0,
+  first_child: u16 = 0,
+  core_count: u16,
+  parent: u16,  // 0 for the root, since that's a core's number
+  child_count: u8,
+  is_even: Bool,  // whether its children all have the same number of cores
+}
+
+const path_length = 4
+
+// The places of a group's total and those above it. The root is compared with nothing, so it has no
+// total, and a short path is padded with spare places. A long one goes on from the group `above`.
+data Path { places: [u16; path_length], above: u16 }
+
+pub type GroupLoads {
+  pub readonly nodes: List<Node>,  // by group
+  paths: List<Path>,               // by group
+  totals: List<Int>,               // by place
+  groups: List<u16>,               // by place
+}
 
 pub fn GroupLoads.new(topology: Topology) -> GroupLoads {
-  GroupLoads {
-    totals: topology.groups.map(group => Total {
-      core_count: group.members.size,
-      parent: group.parent,
-    }),
+  sizes = topology.groups.map(group => group.members.size)
+  var groups = List.filled(path_length, u16(0))
+  var nodes = topology.groups.map(group => Node {
+    core_count: u16(group.members.size),
+    parent: u16(group.parent else 0),
+    child_count: u8(group.children.size),
+    is_even: group.children.all(child => sizes[child] == sizes[group.children[0]]),
+  })
+
+  for id, group in topology.groups {
+    nodes[id].first_child = u16(groups.size)
+    for child in group.children {
+      nodes[child].place = u16(groups.size)
+      groups.push(u16(child))
+    }
+  }
+
+  paths = List.filled_by(nodes.size, group => path_from(group, nodes))
+  GroupLoads { nodes, paths, totals: List.filled(groups.size, 0), groups }
+}
+
+fn path_from(start: GroupId, nodes: [Node]) -> Path {
+  var places = [u16(0); path_length], group = u16(start)
+  for step in 0..path_length {
+    node = nodes[group]
+    places[step] = if node.parent == 0 { u16(step) } else { node.place }
+    if node.parent != 0 { group = node.parent }
+  }
+
+  Path { places, above: if nodes[group].parent == 0 { 0 } else { group } }
+}
+
+// Records a queue's load, and whether any tasks are waiting on it.
+pub inline fn GroupLoads.update(edit self, core: Core, load: Int, has_waiting: Bool) {
+  edit totals = @totals[..]
+  change = load * -max_cores + Int(has_waiting) - totals[@paths[core].places[0]]
+  var group: GroupId = core
+  loop {
+    path = @paths[group]
+    for step in 0..path_length { totals[path.places[step]] += change }
+    if path.above == 0 { return }
+    group = path.above
   }
 }
 
-// Records a queue's load, and how many tasks are waiting on it.
-pub fn GroupLoads.update(edit self, core: Core, load: Int, waiting: Int) {
-  more_load = load - @totals[core].load
-  more_waiting = waiting - @totals[core].waiting
-  var next: GroupId? = core
-  while next is some(group) {
-    edit total = @totals[group]
-    total.load += more_load
-    total.waiting += more_waiting
-    next = total.parent
-  }
+// This and `crowded_cores` are for any group but the root.
+pub fn GroupLoads.load(self, group: GroupId) -> Int {
+  -(@totals[@nodes[group].place] >> count_bits)
 }
 
-// Whether this group has more load for each of its cores than the other.
-fn Total.is_heavier(self, other: Total) -> Bool {
-  i128(@load) * other.core_count > i128(other.load) * @core_count
+// How many of a group's cores have a task waiting.
+pub fn GroupLoads.crowded_cores(self, group: GroupId) -> Int {
+  @totals[@nodes[group].place] & count_mask
+}
+
+// Whether a group's load for each of its cores is over this percentage of the other's.
+inline fn GroupLoads.exceeds(self, group: GroupId, other: GroupId, percent: Int) -> Bool {
+  i128(@load(group)) * i128(Int(@nodes[other].core_count) * 100)
+    > i128(@load(other)) * i128(Int(@nodes[group].core_count) * percent)
+}
+
+// Whether a group is enough heavier than another to be worth balancing. The margin is Linux's 17%.
+pub fn GroupLoads.outweighs(self, group: GroupId, other: GroupId) -> Bool {
+  @exceeds(group, other, 117)
 }
 
 // Goes down from the root, each time into the lightest group that has a permitted core.
-pub fn GroupLoads.lightest_core(self, topology: Topology, permitted: CoreSet) -> Core {
-  var group = topology.root()
-  while group >= topology.core_count {
+pub fn GroupLoads.lightest_core(self, has_permitted: fn(GroupId) -> Bool) -> Core {
+  var group = @nodes.size - 1
+  while @nodes[group].child_count > 0 {
     var lightest: GroupId? = none
-    for child in topology.groups[group].children {
-      if lightest is some(best) and not @totals[best].is_heavier(@totals[child]) { continue }
-      if topology.groups[child].cores.has_any(permitted) { lightest = child }
+    for child in @groups[@nodes[group].first_child..][..@nodes[group].child_count] {
+      if lightest is some(best) and not @exceeds(best, child, 100) { continue }
+      if has_permitted(child) { lightest = child }
     }
 
     group = lightest else panic("every task is permitted some core")
@@ -51,24 +114,28 @@ pub fn GroupLoads.lightest_core(self, topology: Topology, permitted: CoreSet) ->
   group
 }
 
-// Whether a group is enough heavier than another to be worth balancing. The margin is Linux's 17%.
-pub fn GroupLoads.outweighs(self, group: GroupId, other: GroupId) -> Bool {
-  (first, second) = (@totals[group], @totals[other])
-  i128(first.load) * second.core_count * 100 > i128(second.load) * first.core_count * 117
+// The heaviest of a group's siblings that has a task waiting, or the first of those that tie.
+pub inline fn GroupLoads.busiest_sibling(self, group: GroupId) -> GroupId? {
+  @busiest_child(@nodes[@nodes[group].parent], @nodes[group].place)
 }
 
-// The heaviest of a domain's groups that has a task waiting, other than `except`.
-pub fn GroupLoads.busiest_group(
-  self,
-  topology: Topology,
-  domain: GroupId,
-  except: GroupId?,
-) -> GroupId? {
-  if @totals[domain].waiting == 0 { return none }
+inline fn GroupLoads.busiest_child(self, domain: Node, except_place: Int) -> GroupId? {
+  if not domain.is_even { return @busiest_uneven_child(domain, except_place) }
+  first = Int(domain.first_child)
+  var best = 0
+  for child, total in @totals[first..first + Int(domain.child_count)] {
+    rank = if (total & count_mask) == 0 { 0 } else { (total & ~count_mask) | child }
+    best = min(best, if child == except_place - first { 0 } else { rank })
+  }
+
+  if best == 0 { none } else { @groups[first + (best & count_mask)] }
+}
+
+fn GroupLoads.busiest_uneven_child(self, domain: Node, except_place: Int) -> GroupId? {
   var busiest: GroupId? = none
-  for child in topology.groups[domain].children {
-    if child == except or @totals[child].waiting == 0 { continue }
-    if busiest is some(best) and not @totals[child].is_heavier(@totals[best]) { continue }
+  for child in @groups[domain.first_child..][..domain.child_count] {
+    if @nodes[child].place == except_place or @crowded_cores(child) == 0 { continue }
+    if busiest is some(best) and not @exceeds(child, best, 100) { continue }
     busiest = child
   }
 
@@ -76,10 +143,10 @@ pub fn GroupLoads.busiest_group(
 }
 
 // Goes down from a group that has a task waiting, each time into the busiest group.
-pub fn GroupLoads.busiest_core(self, topology: Topology, start: GroupId) -> Core {
+pub inline fn GroupLoads.busiest_core(self, start: GroupId) -> Core {
   var group = start
-  while group >= topology.core_count {
-    group = @busiest_group(topology, group, none) else panic("a group's tasks are its children's")
+  while @nodes[group].child_count > 0 {
+    group = @busiest_child(@nodes[group], 0) else panic("a group's tasks are its children's")
   }
 
   group

@@ -4,7 +4,7 @@ part balancing, placement
 import random
 import ./affinities { Affinities, AffinityId }
 import ./backlog { Backlog }
-import ./core_set { CoreSet }
+import ./core_set { CoreSet, bit, lowest_core }
 import ./group_loads { GroupLoads }
 import ./journal { Journal, Move, Reason }
 import ./load { Load }
@@ -49,6 +49,8 @@ pub type Kernel {
   pub readonly search_counts: SearchCounts = SearchCounts {},
   backlog: Backlog,
   pub readonly loads: GroupLoads,
+  affinities: Affinities,
+  surroundings: List<Surroundings>,  // by core
   idle: CoreSet,
   // the cores that will look for work in this step, if they're still idle
   looking: List<Core> = [],
@@ -71,6 +73,8 @@ pub fn Kernel.new(scenario: Scenario) -> Kernel {
     cores: List.filled(core_count, CoreState {}),
     backlog: Backlog.new(task_count, permitted),
     loads: GroupLoads.new(scenario.topology),
+    affinities: permitted,
+    surroundings: List.filled_by(core_count, core => Surroundings.new(scenario, core)),
     idle: CoreSet.full(core_count),
     declined: CoreSet.empty(core_count),
     slots: Slots.new(task_count),
@@ -239,7 +243,7 @@ fn Kernel.reschedule(edit self, core: Core) -> Bool {
 
 // Updates what the other cores can see of this one.
 fn Kernel.publish(edit self, core: Core) {
-  @loads.update(core, @queues[core].load, @queues[core].waiting.size)
+  @loads.update(core, @queues[core].load, @queues[core].waiting.size > 0)
   if @idle.has(core) != (@queues[core].running is none) {
     @journal.add(@now, :idled_or_resumed(core))
   }

@@ -1,6 +1,6 @@
 // The machine as a tree of groups. Each core is a leaf, the cores that share a cache are a group,
 // and the whole machine is the root.
-import ./core_set { CoreSet }
+import ./core_set { CoreSet, Extent }
 import ./units { Core }
 
 // Balancing compares all of a group's children, so a group with more is split into tiers.
@@ -18,6 +18,7 @@ pub data Cache {
 pub data Group {
   name: Text,
   cores: CoreSet,
+  extent: Extent,
   members: List<Core>,  // the same cores, in ascending order
   refill: Size = 0,
   children: List<GroupId> = [],
@@ -27,7 +28,12 @@ pub data Group {
 pub type Topology {
   pub readonly core_count: Size,
   pub readonly groups: List<Group>,  // Children come before their parent.
-  widest_caches: List<GroupId?>,     // by core
+  widest_caches: List<GroupId?>,  // by core
+  refills: List<Size> = [],  // by group: its own refill time and those of all the groups above it
+  ranks: List<u16> = [],  // by core: its position among the tree's leaves, from left to right
+  // Row k has, for each rank, the smallest group with that leaf and the one 2^(k - 1) further on.
+  // Row 0 has the leaf itself.
+  spans: List<u16> = [],
 }
 
 // The cache at this position shares some of another's cores, but neither holds all of the other's.
@@ -37,7 +43,8 @@ pub fn Topology.new(core_count: Size, caches: [Cache]) -> Topology {
   require core_count >= 1
 
   groups = List.filled_by(core_count, core => {
-    Group { name: "core", cores: CoreSet.of(core_count, [core]), members: [core] }
+    cores = CoreSet.of(core_count, [core])
+    Group { name: "core", extent: cores.extent(), cores, members: [core] }
   })
 
   var topology = Topology { core_count, groups, widest_caches: List.filled(core_count, none) }
@@ -50,7 +57,33 @@ pub fn Topology.new(core_count: Size, caches: [Cache]) -> Topology {
   }
 
   _ = topology.add_cache(Cache { name: "machine", cores: CoreSet.full(core_count), refill: 0 })
+  topology.index_distances()
   topology
+}
+
+fn Topology.index_distances(edit self) {
+  count = @core_count
+  var first_ranks = List.filled(@groups.size, 0)
+  @refills = @groups.map(group => group.refill)
+  @spans = List.filled((u64(count - 1).bit_width() + 1) * count, u16(0))
+  for id, group in reverse @groups {
+    var rank = first_ranks[id]
+    for child in group.children {
+      if rank > first_ranks[id] { @spans[count + rank - 1] = u16(id) }
+      @refills[child] += @refills[id]
+      first_ranks[child] = rank
+      rank += @groups[child].members.size
+    }
+  }
+
+  @ranks = first_ranks[..count].map(rank => u16(rank))
+  for core, rank in @ranks { @spans[rank] = u16(core) }
+  for row in 2..@spans.size / count {
+    half = 1 << (row - 2)
+    for at in row * count..(row + 1) * count - 2 * half {
+      @spans[at] = max(@spans[at - count], @spans[at - count + half])
+    }
+  }
 }
 
 // Puts a cache above the groups so far, none of which may have more cores than it does. Returns
@@ -74,7 +107,8 @@ fn Topology.add_group(edit self, name: Str, children: [GroupId]) -> GroupId {
   id = @groups.size
   members = children.flat_map(child => @groups[child].members).sorted()
   for child in children { @groups[child].parent = id }
-  @groups.push(Group { name, cores: CoreSet.of(@core_count, members), members, children })
+  cores = CoreSet.of(@core_count, members)
+  @groups.push(Group { name, extent: cores.extent(), cores, members, children })
   id
 }
 
@@ -96,12 +130,11 @@ pub data Distance {
   refill: Size,     // the time to refill each cache of the new core that the old one doesn't share
 }
 
-pub fn Topology.distance(self, from: Core, to: Core) -> Distance {
-  var group: GroupId = to, refill = 0
-  while not @groups[group].cores.has(from) {
-    refill += @groups[group].refill
-    group = @groups[group].parent else panic("the root has every core")
-  }
-
-  Distance { within: group, refill }
+// Two spans that overlap cover the leaves between the cores, and a parent has the greater number.
+pub inline fn Topology.distance(self, from: Core, to: Core) -> Distance {
+  (low, high) = (Int(min(@ranks[from], @ranks[to])), Int(max(@ranks[from], @ranks[to])))
+  row = u64(high - low).bit_width()
+  within =
+    max(@spans[row * @core_count + low], @spans[row * @core_count + high - ((1 << row) >> 1)])
+  Distance { within, refill: @refills[to] - @refills[within] }
 }
