@@ -4,6 +4,7 @@ part balancing, placement
 import random
 import ./affinities { Affinities, AffinityId }
 import ./backlog { Backlog }
+import ./burst_ends { BurstEnds, no_end }
 import ./core_set { CoreSet, bit, lowest_core }
 import ./group_loads { GroupLoads }
 import ./journal { Journal, Move, Reason }
@@ -58,8 +59,9 @@ pub type Kernel {
   slots: Slots,
   rng: random.Rng,  // for the kernel's own choices
   next_tick: Micros = 0,
-  wake_ups: Timers = Timers.new(),    // by task
-  burst_ends: Timers = Timers.new(),  // by core
+  wake_ups: Timers = Timers.new(),  // by task
+  burst_ends: BurstEnds,
+  has_chores: Bool = false,  // whether `do_chores` may have anything to do
 }
 
 pub fn Kernel.new(scenario: Scenario) -> Kernel {
@@ -77,6 +79,7 @@ pub fn Kernel.new(scenario: Scenario) -> Kernel {
     surroundings: List.filled_by(core_count, core => Surroundings.new(scenario, core)),
     idle: CoreSet.full(core_count),
     declined: CoreSet.empty(core_count),
+    burst_ends: BurstEnds.new(core_count),
     slots: Slots.new(task_count),
     rng: random.stream(scenario.settings.seed, task_count),
   }
@@ -95,7 +98,7 @@ fn Kernel.add_task(edit self, index: Size) {
   start = workload.start.draw(edit rng)
   entity = Entity.new(id, @scenario.affinities[workload.affinity], workload.weight, start)
   @tasks.push(Task { workload: index, affinity: workload.affinity, rng, off_queue: entity })
-  @wake_ups.add(start, id)
+  @wake_ups.add(0, start, id)
 }
 
 pub fn Kernel.is_finished(self) -> Bool { @now == @scenario.settings.duration }
@@ -117,20 +120,30 @@ pub fn Kernel.accounts(self) -> Accounts {
   Accounts { usage: @usage, cores, search_counts: @search_counts }
 }
 
-// Does all that's due now, and moves the clock on to the next moment when something may be.
-fn Kernel.step(edit self) {
-  require not @is_finished()
-
-  while @burst_ends.pop_due(@now, _ => {}) is some(core) {
-    if @burst_end(core) == @now { @end_burst(core) }  // Otherwise its task was preempted.
+// Does the next thing that's due now, and moves the clock on if nothing else is.
+inline fn Kernel.step(edit self) {
+  if @burst_ends.next_time() == @now {
+    @end_burst(@burst_ends.next_core())
+  } else if @wake_ups.next_time() == @now {
+    if @wake_ups.pop(near => @tasks.prefetch(near)) is some(id) { @wake(id) }
+  } else {
+    @tick()
   }
 
-  while @wake_ups.pop_due(@now, near => @tasks.prefetch(near)) is some(id) { @wake(id) }
-  if @now == @next_tick { @tick() } else { @balance_idle_cores() }
-  @declined.retain_shared(@idle, @backlog.wanted)
-
-  @now = @burst_ends.next_time(@wake_ups.next_time(@next_tick))
+  if @has_chores and @next_time() > @now { @do_chores() }
+  @now = @next_time()
   if @is_finished() { @close_accounts() }
+}
+
+inline fn Kernel.next_time(self) -> Micros {
+  min(min(@next_tick, @wake_ups.next_time()), @burst_ends.next_time())
+}
+
+// Does what has to wait until everything else at this moment has happened.
+fn Kernel.do_chores(edit self) {
+  @balance_idle_cores()
+  @declined.retain_shared(@idle, @backlog.wanted)
+  @has_chores = @declined.words.any(cores => cores != 0)
 }
 
 // Balancing comes before preemption, since a task that has just been preempted is hot.
@@ -142,14 +155,13 @@ fn Kernel.tick(edit self) {
   }
 
   @looking = @idle.list()
+  @has_chores = true
   @balance_idle_cores()
   for core in 0..@queues.size {
     if @backlog.count > 0 and not @idle.has(core) { @balance_busy_core(core) }
   }
 
-  for core in 0..@queues.size {
-    if not @reschedule(core) { @set_burst_alarm(core) }
-  }
+  for core in 0..@queues.size { _ = @reschedule(core) }
 }
 
 // Credits the running task with the time since this was last called.
@@ -178,11 +190,6 @@ fn Kernel.burst_end(self, core: Core) -> Int? {
   @cores[core].accounted_until + @tasks[id].stall_left + @tasks[id].work_left
 }
 
-// A burst that outlasts the next tick gets its alarm then, so no stale alarm outlives a tick.
-fn Kernel.set_burst_alarm(edit self, core: Core) {
-  if @burst_end(core) is some(end) and end <= @next_tick { @burst_ends.add(end, core) }
-}
-
 fn Kernel.end_burst(edit self, core: Core) {
   @account(core)
   entity = @queues[core].stop()
@@ -194,10 +201,14 @@ fn Kernel.end_burst(edit self, core: Core) {
   if phases[task.phase].sleep is some(sleep) {
     task.phase = (task.phase + 1) % phases.size
     wake_time = @now + sleep.draw(edit task.rng)
-    if wake_time < @scenario.settings.duration { @wake_ups.add(wake_time, id) }
+    if wake_time < @scenario.settings.duration { @wake_ups.add(@now, wake_time, id) }
   }
 
-  if not @reschedule(core) { @looking.push(core) }
+  if not @reschedule(core) {
+    @burst_ends.set(core, no_end)
+    @looking.push(core)
+    @has_chores = true
+  }
 }
 
 fn Kernel.wake(edit self, id: TaskId) {
@@ -234,7 +245,7 @@ fn Kernel.reschedule(edit self, core: Core) -> Bool {
   if is_due {
     if @queues[core].running?.task is some(preempted) { @begin_wait(preempted) }
     @end_wait(@queues[core].switch(@now, edit @slots))
-    @set_burst_alarm(core)
+    @burst_ends.set(core, @burst_end(core) else no_end)
   }
 
   @publish(core)

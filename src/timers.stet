@@ -1,91 +1,172 @@
-// Numbered alarms, which go off in order of time and then of number.
-//
-// They're kept in a hierarchical timing wheel, so an alarm's cost doesn't grow with how many there
-// are. Each level has a slot for each value of one six-bit digit of the time. An alarm waits at the
-// highest digit in which its time differs from the clock, and drops a level as the clock gets near.
+// Numbered alarms, which go off in order of time and then of number. Each is kept in one of three
+// places, so that the usual ones cost the same however many there are.
+// - The wheel has a slot for each microsecond of the next 4 ms, which holds one alarm.
+// - The calendar has a page for each 1,024 us of the next second, which is sorted when it's
+//   reached.
+// - A heap holds those that fit in neither.
+import sorted/numbers
 import ./units { Micros }
 
 const number_bits = 22
-const digit_bits = 6
-const slots_per_level = 1 << digit_bits
-const level_count = 7
+const wheel_slots = 4096
+const page_bits = 10
+const page_count = 1024
 
-// A slot that held more alarms than this gives its memory back.
-const max_kept_alarms = 4096
+// How many alarms ahead `pop` gives notice of one.
+const notice = 8
 
 pub type AlarmNumber = Int where 0 <= it < 1 << number_bits
 
+// An alarm's time and then one more than its number. With 0 there, it's the time to turn to a page.
+type AlarmKey = Int
+
+const key_shift = number_bits + 1
+const no_key = Int.max_value()
+
+inline fn key_of(time: Micros, number: AlarmNumber) -> AlarmKey { (time << key_shift) + number + 1 }
+
+type Wheel {
+  first: AlarmKey = no_key,
+  occupied_words: u64 = 0,
+  occupied: [u64; 64] = [0; 64],
+  numbers: [u32; wheel_slots] = [0; wheel_slots],
+}
+
+// Returns false if the alarm doesn't fit. No word of `occupied` is used for two turns at once.
+inline fn Wheel.add(edit self, now: Micros, time: Micros, number: AlarmNumber) -> Bool {
+  (word, bit) = ((time >> 6) & 63, u64(1) << (time & 63))
+  if time - now >= wheel_slots - 64 or (@occupied[word] & bit) != 0 { return false }
+  @occupied[word] |= bit
+  @occupied_words |= u64(1) << word
+  @numbers[time & (wheel_slots - 1)] = u32(number)
+  @first = min(@first, key_of(time, number))
+  true
+}
+
+inline fn Wheel.remove_first(edit self, now: Micros) {
+  word = (now >> 6) & 63
+  @occupied[word] &= ~(u64(1) << (now & 63))
+  @occupied_words ^= u64(Int(@occupied[word] == 0)) << word
+  if @occupied_words == 0 {
+    @first = no_key
+    return
+  }
+
+  next_word = (now >> 6) + @occupied_words.rotate_right(word).trailing_zeros()
+  time = next_word * 64 + @occupied[next_word & 63].trailing_zeros()
+  @first = key_of(time, @numbers[time & (wheel_slots - 1)])
+}
+
+// An entry has an alarm's time within its page, and then its number.
+type Calendar {
+  first: AlarmKey = no_key,
+  open_page: Int = -1,
+  entries: List<u32> = [],  // the open page's, in order
+  done: Size = 0,           // how many of them have gone off
+  occupied: [u64; page_count / 64] = [0; page_count / 64],
+  pages: List<List<u32>>,
+}
+
+inline fn number_in(entry: u32) -> AlarmNumber { Int(entry) & ((1 << number_bits) - 1) }
+
+// Returns false if the alarm doesn't fit.
+inline fn Calendar.add(edit self, now: Micros, time: Micros, number: AlarmNumber) -> Bool {
+  page = time >> page_bits
+  has_begun = page == @open_page or (page << page_bits) < now
+  if has_begun or page - (now >> page_bits) >= page_count { return false }
+  index = page & (page_count - 1)
+  if @pages[index].is_empty() {
+    @occupied[index >> 6] |= u64(1) << (index & 63)
+    @first = min(@first, page << (page_bits + key_shift))
+  }
+
+  @pages[index].push(u32(((time & ((1 << page_bits) - 1)) << number_bits) | number))
+  true
+}
+
+fn Calendar.turn_to(edit self, page: Int) {
+  index = page & (page_count - 1)
+  @occupied[index >> 6] &= ~(u64(1) << (index & 63))
+  @entries = @pages[index].take()
+  numbers.sort_u32s(edit @entries)
+  (@open_page, @done) = (page, 0)
+}
+
+inline fn Calendar.find_first(self) -> AlarmKey {
+  entry = @entries.get(@done) else return @next_turn()
+  key_of((@open_page << page_bits) + (Int(entry) >> number_bits), number_in(entry))
+}
+
+fn Calendar.next_turn(self) -> AlarmKey {
+  var page = @open_page
+  while page < @open_page + page_count {
+    later = @occupied[(page & (page_count - 1)) >> 6] >> (page & 63)
+    if later != 0 {
+      return (page + later.trailing_zeros()) << (page_bits + key_shift)
+    }
+
+    page = (page | 63) + 1
+  }
+
+  no_key
+}
+
 pub type Timers {
-  clock: Micros = 0,
-  occupied: [u64; level_count] = [0; level_count],  // a bit for each slot that has an alarm
-  slots: List<List<Int>>,  // An alarm is one word: its time, and then its number.
-  ringing: List<Int> = [],  // the alarms that are due, with the next one last
+  calendar: Calendar,
+  heap: Heap<AlarmKey> = Heap(),
+  first_in_heap: AlarmKey = no_key,
+  wheel: Wheel = Wheel {},
 }
 
 pub fn Timers.new() -> Timers {
-  Timers { slots: List.filled(level_count * slots_per_level, List<Int>()) }
+  Timers { calendar: Calendar { pages: List.filled(page_count, List<u32>()) } }
 }
 
-pub fn Timers.add(edit self, time: Micros, number: AlarmNumber) {
-  require time >= @clock
+// `now` never goes back, nor past `next_time`.
+pub inline fn Timers.add(edit self, now: Micros, time: Micros, number: AlarmNumber) {
+  require time >= now
 
-  @insert((time << number_bits) | number)
+  if not @wheel.add(now, time, number) and not @calendar.add(now, time, number) {
+    @add_to_heap(key_of(time, number))
+  }
 }
 
-fn number_of(alarm: Int) -> AlarmNumber { alarm & ((1 << number_bits) - 1) }
-
-fn Timers.insert(edit self, alarm: Int) {
-  time = alarm >> number_bits
-  level = (u64((time ^ @clock) | 1).bit_width() - 1) / digit_bits
-  digit = (time >> (level * digit_bits)) & (slots_per_level - 1)
-  @occupied[level] |= u64(1) << digit
-  @slots[level * slots_per_level + digit].push(alarm)
+fn Timers.add_to_heap(edit self, key: AlarmKey) {
+  @heap.push(key, (first, second) => first < second)
+  @first_in_heap = min(@first_in_heap, key)
 }
 
-data Slot { level: Int, digit: Int, start: Int }
-
-fn Timers.first_slot(self) -> Slot? {
-  level = try @occupied.find_where(bits => bits != 0)
-  digit = @occupied[level].trailing_zeros()
-  shift = level * digit_bits
-  Slot { level, digit, start: (((@clock >> shift) & ~(slots_per_level - 1)) | digit) << shift }
+fn Timers.pop_heap(edit self) {
+  _ = @heap.pop((first, second) => first < second)
+  @first_in_heap = @heap.peek() else no_key
 }
 
-// When to call `pop_due` next, once it has returned none. That may be earlier than the next alarm,
-// but it's never later, nor after `limit`.
-pub fn Timers.next_time(self, limit: Micros) -> Micros {
-  if @first_slot() is some(slot) { min(slot.start, limit) } else { limit }
-}
+inline fn Timers.first(self) -> AlarmKey { min(min(@first_in_heap, @calendar.first), @wheel.first) }
 
-// Most alarms are passed to `on_near` shortly before they're due, so that the caller can prefetch.
-pub fn Timers.pop_due(edit self, now: Micros, on_near: fn(AlarmNumber)) -> AlarmNumber? {
-  while @ringing.is_empty() {
-    if @first_slot() is some(slot) and slot.start <= now {
-      if slot.level == 1 {
-        for alarm in @slots[slots_per_level + slot.digit] { on_near(number_of(alarm)) }
-      }
+// When to call `pop` next. That may be earlier than the next alarm, but it's never later. With no
+// alarms, it's beyond the longest time.
+pub inline fn Timers.next_time(self) -> Int { @first() >> key_shift }
 
-      @open(slot)
+// Returns none if no alarm was due after all. Those that were set long ago are passed to `on_near`
+// shortly before they go off, so that the caller can prefetch.
+pub inline fn Timers.pop(edit self, on_near: fn(AlarmNumber)) -> AlarmNumber? {
+  key = @first()
+  number = (key & ((1 << key_shift) - 1)) - 1
+  if key == @wheel.first {
+    @wheel.remove_first(key >> key_shift)
+  } else if key == @calendar.first {
+    if number < 0 {
+      @calendar.turn_to(key >> (key_shift + page_bits))
+      for entry in @calendar.entries.first_items(notice + 1) { on_near(number_in(entry)) }
     } else {
-      @clock = now
-      return none
+      @calendar.done += 1
+      if @calendar.entries.get(@calendar.done + notice) is some(entry) { on_near(number_in(entry)) }
     }
-  }
 
-  @ringing.pop().map(number_of)
-}
-
-// Moves the clock to a slot's start, and its alarms to a lower level, or else rings them.
-fn Timers.open(edit self, slot: Slot) {
-  @clock = slot.start
-  @occupied[slot.level] &= ~(u64(1) << slot.digit)
-  index = slot.level * slots_per_level + slot.digit
-  if slot.level == 0 {
-    @ringing.extend(@slots[index])
-    if @ringing.size > 1 { @ringing.sort_by(alarm => -alarm) }
+    @calendar.first = @calendar.find_first()
   } else {
-    for at in 0..@slots[index].size { @insert(@slots[index][at]) }
+    @pop_heap()
   }
 
-  if @slots[index].size > max_kept_alarms { @slots[index] = [] } else { @slots[index].clear() }
+  if number < 0 { none } else { number }
 }

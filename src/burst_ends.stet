@@ -1,0 +1,45 @@
+// When each core's running task will finish its work, if it isn't preempted. The cores play a
+// knockout tournament for the earliest, so a change takes the same few steps whatever the times
+// are.
+import ./units { Core, max_cores }
+
+const core_bits = 13
+
+// The end for an idle core. It's later than any start, stall and run can add up to.
+pub const no_end = 1 << 42
+
+pub type End = Int where 0 <= it <= no_end
+
+// A node has a time and then a core. Node 1 is the winner, and n is the lesser of 2n and 2n + 1.
+pub type BurstEnds { nodes: List<Int> }
+
+pub fn BurstEnds.new(core_count: Size) -> BurstEnds {
+  BurstEnds { nodes: List.filled(2 << u64(core_count - 1).bit_width(), no_end << core_bits) }
+}
+
+pub inline fn BurstEnds.set(edit self, core: Core, end: End) {
+  edit nodes = @nodes[..]
+  var at = (nodes.size >> 1) + core, winner = (end << core_bits) | core
+  nodes[at] = winner
+  while at > 1 {
+    winner = min(winner, nodes[at ^ 1])
+    at >>= 1
+    nodes[at] = winner
+  }
+}
+
+pub inline fn BurstEnds.next_time(self) -> Int { @nodes[1] >> core_bits }
+
+// The lowest core whose burst ends at `next_time`.
+pub inline fn BurstEnds.next_core(self) -> Core { @nodes[1] & (max_cores - 1) }
+
+test "agrees with a search of every core" (last_core: u8, changes: List<(u8, End)>) {
+  count = Int(last_core) + 1
+  var ends = BurstEnds.new(count), model = List.filled_by(count, core => (no_end, core))
+  for (drawn, end) in changes {
+    core = Int(drawn) % count
+    ends.set(core, end)
+    model[core] = (end, core)
+    expect model.min() == (ends.next_time(), Int(ends.next_core()))
+  }
+}
