@@ -2,7 +2,7 @@
 // every core and every task to work out what the kernel only keeps running totals of.
 import random
 import ./kernel { Kernel }
-import ./observer { Migration, Observer }
+import ./observer { Migration }
 import ./parser
 import ./stepping { Stepper }
 import ./waste { Cause }
@@ -57,38 +57,69 @@ fn random_sample(seed: Int) -> Sample {
   Sample { text, caches, permitted }
 }
 
-// Where each task is, as (task, core).
-data Whereabouts { running: List<(Int, Int)> = [], waiting: List<(Int, Int)> = [] }
+// Where each task is, as (task, core), and since when each has waited.
+data Whereabouts {
+  running: List<(Int, Int)> = [],
+  waiting: List<(Int, Int)> = [],
+  waiting_since: Map<Int, Int> = Map(),
+}
 
-fn whereabouts(kernel: Kernel) -> Whereabouts {
+fn whereabouts(stepper: Stepper) -> Whereabouts {
   var found = Whereabouts {}
-  for core, queue in kernel.queues {
-    if queue.running is some(entity) { found.running.push((entity.task, core)) }
-    for entity in queue.waiting { found.waiting.push((entity.task, core)) }
+  for core, queue in stepper.kernel.queues.by_core {
+    for id in queue.jobs() {
+      task = Int(stepper.kernel.queues.jobs[id].task)
+      if id == queue.running {
+        found.running.push((task, core))
+      } else {
+        found.waiting.push((task, core))
+        found.waiting_since[task] = stepper.observer.waiters[id].since
+      }
+    }
   }
 
   found
 }
 
-fn check_queues(kernel: Kernel, sample: Sample, seen: Whereabouts) {
-  var places = kernel.tasks.map(task => Int(task.off_queue is not none))
-  for (task, core) in seen.running + seen.waiting {
-    expect sample.permitted[task].has(core)
-    expect kernel.tasks[task].core == core
-    places[task] += 1
+// The time at which each task's alarm will go off, as (task, time).
+fn alarms(kernel: Kernel) -> List<(Int, Int)> {
+  var timers = copy kernel.wake_ups, found = List<(Int, Int)>()
+  while timers.next_time() <= kernel.scenario.settings.duration {
+    time = timers.next_time()
+    if timers.pop(_ => {}) is some(task) { found.push((task, time)) }
   }
 
-  expect places.all(count => count == 1)
-  for queue in kernel.queues {
-    expect queue.load == queue.waiting.sum(one => one.load()) + (queue.running?.load() else 0)
-    expect queue.running is not none or queue.waiting.is_empty()
+  found
+}
+
+// Each task is on one queue or has one alarm, unless it has exited or will sleep to the end.
+fn check_places(kernel: Kernel, seen: Whereabouts, workload_of: [Int]) {
+  var places = List.filled(kernel.tasks.size, 0)
+  for (task, _) in seen.running + seen.waiting + alarms(kernel) { places[task] += 1 }
+  for task, count in places {
+    if count == 1 { continue }
+    time_left = kernel.scenario.settings.duration - kernel.tasks[task].asleep_since
+    phases = kernel.scenario.workloads[workload_of[task]].phases
+    expect count == 0 and phases.any(phase => (phase.sleep?.most else time_left) >= time_left)
+  }
+}
+
+fn check_queues(kernel: Kernel, sample: Sample) {
+  jobs = kernel.queues.jobs
+  for core, queue in kernel.queues.by_core {
+    for id in queue.jobs() {
+      expect sample.permitted[jobs[id].task].has(core) and jobs[id].core == core
+    }
+
+    expect queue.load == queue.jobs().sum(id => jobs[id].load())
+    expect not queue.is_idle() or queue.waiting.is_empty()
   }
 
   for id, group in kernel.scenario.topology.groups {
     if group.parent is none { continue }
-    expect kernel.loads.load(id) == group.members.sum(core => kernel.queues[core].load)
+    expect kernel.loads.load(id) == group.members.sum(core => kernel.queues.by_core[core].load)
     expect kernel.loads.crowded_cores(id)
-      == group.members.count(core => kernel.queues[core].waiting.size > 0)
+      == group.members.count(core => kernel.queues.by_core[core].waiting.size > 0)
   }
 }
 
@@ -104,7 +135,7 @@ fn check_no_long_miss(
   var missed_since = Map<(Int, Int), Int>()
   for (task, _) in seen.waiting {
     for core in sample.permitted[task] {
-      if kernel.queues[core].running is not none { continue }
+      if not kernel.queues.by_core[core].is_idle() { continue }
       since = earlier.get((task, core)) else start
       expect kernel.now - since <= 2 * kernel.scenario.settings.tick
       missed_since[(task, core)] = since
@@ -128,17 +159,15 @@ fn check_move(move: Migration, sample: Sample, last_ran: Map<Int, Int>) {
 }
 
 // Why an idle core isn't running a waiting task. `left_hot_at` is when it passed over a hot one.
-fn cause_of(
-  core: Int,
-  left_hot_at: Int?,
-  observer: Observer,
-  sample: Sample,
-  seen: Whereabouts,
-) -> Cause {
+fn cause_of(core: Int, left_hot_at: Int?, sample: Sample, seen: Whereabouts) -> Cause {
   runnable = seen.waiting.map(((task, _)) => task).filter(task => sample.permitted[task].has(core))
   if runnable.is_empty() { return :pinned }
   time = left_hot_at else return :unnoticed
-  if runnable.any(task => observer.waiters[task].since <= time) { :cache_hot } else { :unnoticed }
+  if seen.waiting_since.any((task, since) => runnable.has(task) and since <= time) {
+    :cache_hot
+  } else {
+    :unnoticed
+  }
 }
 
 // A stretch on one core.
@@ -169,19 +198,22 @@ fn audit(sample: Sample) {
   var history = Map<Int, Whereabouts>(), fillable = 0
   var missed_since = Map<(Int, Int), Int>(), last_ran = Map<Int, Int>()
   var left_hot_at: List<Int?> = List.filled(core_count, none)
+  var workload_of = List<Int>()
+  for index, workload in scenario.workloads { workload_of.grow_by(workload.count, index) }
 
   while not stepper.kernel.is_finished() {
     start = stepper.kernel.now
     stepper.step()
     kernel = stepper.kernel
     end = kernel.now
-    seen = whereabouts(kernel)
+    seen = whereabouts(stepper)
     history[start] = seen
     expect start < end
-    check_queues(kernel, sample, seen)
+    check_queues(kernel, sample)
+    check_places(kernel, seen, workload_of)
 
-    for (task, _) in seen.running { on_core[kernel.tasks[task].workload] += end - start }
-    for (task, _) in seen.waiting { waited[kernel.tasks[task].workload] += end - start }
+    for (task, _) in seen.running { on_core[workload_of[task]] += end - start }
+    for (task, _) in seen.waiting { waited[workload_of[task]] += end - start }
 
     var helpers = 0
     for core in 0..core_count {
@@ -191,8 +223,8 @@ fn audit(sample: Sample) {
         none
       }
 
-      if kernel.queues[core].running is not none or seen.waiting.is_empty() { continue }
-      cause = cause_of(core, left_hot_at[core], stepper.observer, sample, seen)
+      if not kernel.queues.by_core[core].is_idle() or seen.waiting.is_empty() { continue }
+      cause = cause_of(core, left_hot_at[core], sample, seen)
       helpers += Int(cause != :pinned)
       add_waste(edit expected[core], Waste { start, end, cause })
     }

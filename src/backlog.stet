@@ -6,13 +6,13 @@
 // changes don't touch a tree at all, since only an affinity's first and last task matter to it.
 import ./affinities { Affinities, AffinityId }
 import ./core_set { bit }
-import ./units { Core, TaskId }
+import ./units { Core, JobId }
 
 // The nodes are in rows of eight. Row 0 is the top, and node n's children are row n + 1.
 data Tree { rows: List<[u64; 8]> = [], first_leaf: Size = 0, affinities: List<u32> = [] }
 
 // `leaves_at` is where the affinity's leaves begin in `Backlog.leaves`.
-data Waiting { tasks: List<u32> = [], leaves_at: u32 = 0, leaf_count: u8 = 0 }
+data Waiting { jobs: List<u32> = [], leaves_at: u32 = 0, leaf_count: u8 = 0 }
 
 data Leaf { cores: u64, node: u32, tree: u8 }
 
@@ -20,12 +20,12 @@ pub type Backlog {
   pub readonly count: Size = 0,
   pub readonly wanted: List<u64>,  // the cores that some waiting task is permitted, 64 at a time
   by_affinity: List<Waiting>,
-  positions: List<u32>,  // each task's place in its affinity's list
+  positions: List<u32> = [],  // each job's place in its affinity's list
   leaves: List<Leaf>,
   trees: List<Tree>,
 }
 
-pub fn Backlog.new(task_count: Size, affinities: Affinities) -> Backlog {
+pub fn Backlog.new(affinities: Affinities) -> Backlog {
   count = affinities.count()
   var trees = List.filled(affinities.word_count, Tree {}), leaves = List<Leaf>()
   var by_affinity = List.filled(count, Waiting {})
@@ -52,29 +52,30 @@ pub fn Backlog.new(task_count: Size, affinities: Affinities) -> Backlog {
 
   for edit leaf in leaves { leaf.node += u32(trees[leaf.tree].first_leaf) }
   wanted = List.filled(trees.size, u64(0))
-  Backlog { wanted, by_affinity, positions: List.filled(task_count, u32(0)), leaves, trees }
+  Backlog { wanted, by_affinity, leaves, trees }
 }
 
 // Returns true if no other task of this affinity is waiting.
-pub inline fn Backlog.add(edit self, task: TaskId, affinity: AffinityId) -> ignorable Bool {
+pub inline fn Backlog.add(edit self, job: JobId, affinity: AffinityId) -> ignorable Bool {
   @count += 1
-  position = @by_affinity[affinity].tasks.size
-  @positions[task] = u32(position)
-  @by_affinity[affinity].tasks.push(u32(task))
+  position = @by_affinity[affinity].jobs.size
+  if job >= @positions.size { @positions.grow_to(job + 1, 0) }
+  @positions[job] = u32(position)
+  @by_affinity[affinity].jobs.push(u32(job))
   if position == 0 { @fill_leaves(affinity) }
   position == 0
 }
 
 // Returns true if no other task of this affinity is waiting.
-pub inline fn Backlog.remove(edit self, task: TaskId, affinity: AffinityId) -> ignorable Bool {
-  require @by_affinity[affinity].tasks[@positions[task]] == task
+pub inline fn Backlog.remove(edit self, job: JobId, affinity: AffinityId) -> ignorable Bool {
+  require @by_affinity[affinity].jobs[@positions[job]] == job
 
   @count -= 1
-  edit tasks = @by_affinity[affinity].tasks
-  position = @positions[task]
-  @positions[tasks[tasks.size - 1]] = position
-  _ = tasks.swap_remove(position)
-  was_last = tasks.is_empty()
+  edit jobs = @by_affinity[affinity].jobs
+  position = @positions[job]
+  @positions[jobs[jobs.size - 1]] = position
+  _ = jobs.swap_remove(position)
+  was_last = jobs.is_empty()
   if was_last { @clear_leaves(affinity) }
   was_last
 }
@@ -112,7 +113,7 @@ fn Backlog.clear_leaves(edit self, affinity: AffinityId) {
 pub inline fn Backlog.wants(self, core: Core) -> Bool { (@wanted[core >> 6] & bit(core)) != 0 }
 
 // The first task that's permitted on any of these cores of one word, and those that it's permitted.
-pub inline fn Backlog.task_for_any(self, index: Size, cores: u64) -> (TaskId, u64) {
+pub inline fn Backlog.task_for_any(self, index: Size, cores: u64) -> (JobId, u64) {
   require (@wanted[index] & cores) != 0
 
   tree = @trees[index]
@@ -128,15 +129,15 @@ pub inline fn Backlog.task_for_any(self, index: Size, cores: u64) -> (TaskId, u6
   }
 
   affinity = tree.affinities[node - tree.first_leaf]
-  (TaskId(@by_affinity[affinity].tasks[0]), tree.rows[node >> 3][node & 7] & cores)
+  (JobId(@by_affinity[affinity].jobs[0]), tree.rows[node >> 3][node & 7] & cores)
 }
 
 // A waiting task that's permitted on this core.
-pub fn Backlog.task_for(self, core: Core) -> TaskId? {
+pub fn Backlog.task_for(self, core: Core) -> JobId? {
   if @wants(core) { @task_for_any(core >> 6, bit(core)).0 } else { none }
 }
 
-pub fn Backlog.any_task(self) -> TaskId? {
+pub fn Backlog.any_task(self) -> JobId? {
   index = try @wanted.find_where(cores => cores != 0)
   @task_for(core_set.lowest_core(index, @wanted[index]))
 }

@@ -11,7 +11,7 @@ test "the index agrees with a search of every waiting task" (
   toggles: List<SmallTask>,
 ) {
   affinities = pairs.map(((a, b)) => CoreSet.of(129, [edges[a], edges[b]]))
-  var backlog = Backlog.new(8, Affinities.new(129, affinities)), waiting = Set<TaskId>()
+  var backlog = Backlog.new(Affinities.new(129, affinities)), waiting = Set<JobId>()
   expect backlog.any_task() is none
   if affinities.is_empty() { return }
 
@@ -40,7 +40,7 @@ test "the index agrees with a search of every waiting task" (
 test "a tree of any depth finds each of its leaves" {
   count = each(8, 9, 64, 65, 512, 513)
   sets = List.filled_by(count, affinity => CoreSet.of(64, [affinity % 63, 63]))
-  var backlog = Backlog.new(2, Affinities.new(64, sets))
+  var backlog = Backlog.new(Affinities.new(64, sets))
   backlog.add(0, 0)
   for affinity in 1..count {
     backlog.add(affinity % 2, affinity)

@@ -16,18 +16,14 @@ data Search {
   examined: Size = 0,
 }
 
+fn Search.idle(core: Core) -> Search { Search { core, reason: :idle_pull, searched: core } }
+
 pub data SearchCounts { searches: Int = 0, examined: Int = 0, most_examined: Int = 0 }
 
 // The idle cores all widen their searches in step, so that a task goes to the nearest of them.
 fn Kernel.balance_idle_cores(edit self) {
-  var searches = List<Search>()
-  for core in @looking {
-    if @idle.has(core) and @backlog.wants(core) {
-      searches.push(Search { core, reason: :idle_pull, searched: core })
-    }
-  }
-
-  @looking.clear()
+  var searches = @searches.take()
+  searches.retain(search => @idle.has(search.core) and @backlog.wants(search.core))
   while not searches.is_empty() {
     var unfinished = 0
     for index in 0..searches.size {
@@ -41,6 +37,8 @@ fn Kernel.balance_idle_cores(edit self) {
 
     searches.truncate(unfinished)
   }
+
+  @searches = searches  // to use its memory again
 }
 
 // Has an idle core look one level further. Returns true if it has to go on.
@@ -49,9 +47,9 @@ fn Kernel.widen(edit self, edit search: Search) -> Bool {
   if search.searched == @scenario.topology.root() {
     // Tasks that can't come here may have hidden one that can, so ask the index for it.
     last_resort = @backlog.task_for(search.core) else panic("the core is wanted")
-    source = @tasks[last_resort].queued_core()
-    @account(source)
-    if not @try_pull(source, @slots.of(last_resort), edit search) {
+    source = Core(@queues.jobs[last_resort].core)
+    @queues.advance(source, @now)
+    if not @try_pull(source, @queues.slot_of(last_resort), edit search) {
       @declined.add(search.core)
       @journal.add(@now, :declined(search.core))
     }
@@ -68,8 +66,7 @@ fn Kernel.widen(edit self, edit search: Search) -> Bool {
 
 // A busy core balances each level above it in turn with that level's other cores, so wider levels
 // are balanced less often.
-fn Kernel.balance_busy_core(edit self, core: Core) {
-  turn = @now / @scenario.settings.tick + core
+fn Kernel.balance_busy_core(edit self, core: Core, turn: Int) {
   var local: GroupId = core
   while local != @scenario.topology.root() {
     domain = @loads.nodes[local].parent
@@ -91,7 +88,8 @@ fn Kernel.balance_domain(edit self, core: Core, local: GroupId, domain: GroupId)
 
 // Returns true if it moved any tasks.
 fn Kernel.even_out(edit self, source: Core, core: Core) -> Bool {
-  if @queues[source].waiting.is_empty() or @queues[source].load <= @queues[core].load {
+  if @queues.by_core[source].waiting.is_empty()
+      or @queues.by_core[source].load <= @queues.by_core[core].load {
     return false
   }
 
@@ -104,9 +102,9 @@ fn Kernel.even_out(edit self, source: Core, core: Core) -> Bool {
 // Looks at the front of a queue, where the tasks that have waited longest tend to be. Returns true
 // if it moved any. An idle core stops at one, and leaves the rest to other idle cores.
 fn Kernel.pull_from(edit self, source: Core, edit search: Search) -> Bool {
-  @account(source)
+  @queues.advance(source, @now)
   var slot = 0, has_moved = false
-  while slot < @queues[source].waiting.size and search.examined < scan_limit {
+  while slot < @queues.by_core[source].waiting.size and search.examined < scan_limit {
     if @try_pull(source, slot, edit search) {
       has_moved = true
       if search.reason == :idle_pull { break }
@@ -123,34 +121,38 @@ fn Kernel.pull_from(edit self, source: Core, edit search: Search) -> Bool {
 fn Kernel.try_pull(edit self, source: Core, slot: Size, edit search: Search) -> Bool {
   // A busy core never takes a task whose caches are warm.
   tested claim if (result or not identical(@queues, old @queues))
-      and old @queues[search.core].running is not none {
-    not old @is_cache_hot(@queues[source].waiting[slot].task, source, search.core)
+      and not old @queues.by_core[search.core].is_idle() {
+    not old @is_cache_hot(@queues.waiting_job(source, slot), source, search.core)
   }
 
   target = search.core
   search.examined += 1
-  id = @queues[source].waiting[slot].task
-  if not @queues[source].waiting[slot].may_run_on(target) { return false }
+  id = @queues.waiting_job(source, slot)
+  if not @queues.affinities.permits(@queues.jobs[id].affinity, target) { return false }
 
-  // An idle core passes over hot tasks only once, or it could stay idle for good. A core that gets
-  // work stays in `declined` until the step ends.
-  may_take_hot = @queues[target].running is none and @declined.has(target)
-  if @is_cache_hot(id, source, target) and not may_take_hot { return false }
+  // An idle core passes over hot tasks only once, or it could stay idle for good.
+  was_idle = @queues.by_core[target].is_idle()
+  if @is_cache_hot(id, source, target) and not (was_idle and @declined.has(target)) { return false }
 
-  @queues[source].refresh(slot, @now)
-  @account(target)
-  lead = @queues[source].load - @queues[target].load
-  if search.reason == :periodic
-      and not is_worth_moving(@queues[source].waiting[slot].load(), lead) {
-    return false
+  // A busy core only pulls at a tick, so its own time has been accounted for.
+  @queues.refresh(source, slot, @now)
+  load = @queues.jobs[id].load()
+  gap = @queues.by_core[source].load - @queues.by_core[target].load
+  if search.reason == :periodic and not is_worth_moving(load, gap) { return false }
+  if not @queues.pull(source, slot, target) { return false }
+
+  Job { task, stage, last_ran, .. } = @queues.jobs[id]
+  has_run = last_ran != never_ran
+  if has_run {
+    refill = @scenario.topology.distance(source, target).refill
+    @stages[stage].usage.stalled += @queues.stall(id, refill)
   }
 
-  load = @queues[source].waiting[slot].load()
-  has_moved = @queues.edit_two(source, target, (from, to) => to.pull(edit from, slot, edit @slots))
-  if not has_moved { return false }
-  move = @migrate(id, source, target, search.reason)
-  @journal.add(@now, :pulled(id, Move { ..move, gap: lead, load }))
-  _ = @reschedule(target)
+  move = Move { task, from: source, to: target, reason: search.reason, has_run, gap, load }
+  @journal.add(@now, :pulled(id, move))
+  if was_idle { @resume(target) }
+  if @queues.is_switch_due(target) { @switch(target) }
+  @publish(target)
   true
 }
 
@@ -159,8 +161,8 @@ fn Kernel.try_pull(edit self, source: Core, slot: Size, edit search: Search) -> 
 fn is_worth_moving(load: Load, lead: Int) -> Bool { 5 * load <= 4 * lead }
 
 // A task is too hot to move until it has waited for as long as the move would stall it.
-fn Kernel.is_cache_hot(self, id: TaskId, from: Core, to: Core) -> Bool {
-  @tasks[id].last_ran is some(time) and @now - time < @scenario.topology.distance(from, to).refill
+fn Kernel.is_cache_hot(self, id: JobId, from: Core, to: Core) -> Bool {
+  @now - @queues.jobs[id].last_ran < @scenario.topology.distance(from, to).refill
 }
 
 fn Kernel.count_search(edit self, search: Search) {

@@ -51,8 +51,10 @@ pub fn CoreSet.add(edit self, core: Core) { @words[core >> 6] |= bit(core) }
 
 pub fn CoreSet.remove(edit self, core: Core) { @words[core >> 6] &= ~bit(core) }
 
-pub fn CoreSet.retain_shared(edit self, second: CoreSet, third: [u64]) {
-  for index in 0..@words.size { @words[index] &= second.words[index] & third[index] }
+pub fn CoreSet.retain(edit self, kept: [u64]) {
+  require kept.size == @words.size
+
+  for index, edit word in @words { word &= kept[index] }
 }
 
 pub fn CoreSet.has_any(self, other: CoreSet) -> Bool {

@@ -6,7 +6,7 @@
 // counts such affinities, and the counts change only when an affinity's first task stops waiting.
 import ./affinities { Affinities, AffinityId }
 import ./tally { Tally }
-import ./units { TaskId }
+import ./units { JobId }
 
 // A task's neighbors in its affinity's ring, and the round in which it began to wait.
 data Link { earlier: u32, later: u32, round: Int }
@@ -26,7 +26,7 @@ pub type Holdovers {
   pub readonly marked: List<u64>,
   affinities: Frozen<Affinities>,
   round: Int = 0,
-  // One for each affinity, which closes its ring and is later than any round, and then one by task.
+  // One for each affinity, which closes its ring and is later than any round, and then one by job.
   links: List<Link>,
   // The affinities that aren't in `waiting`, but may have tasks. They're left until the round ends,
   // so that a run with no marks does no counting.
@@ -35,12 +35,12 @@ pub type Holdovers {
   blocks: List<Block>,
 }
 
-pub fn Holdovers.new(task_count: Size, affinities: Frozen<Affinities>) -> Holdovers {
+pub fn Holdovers.new(affinities: Frozen<Affinities>) -> Holdovers {
   Holdovers {
     cores: List.filled(affinities.word_count, u64(0)),
     marked: List.filled(affinities.word_count, u64(0)),
     affinities,
-    links: List.filled_by(affinities.count() + task_count, at => {
+    links: List.filled_by(affinities.count(), at => {
       Link { earlier: u32(at), later: u32(at), round: Int.max_value() }
     }),
     is_uncounted: List.filled(affinities.count(), false),
@@ -52,8 +52,12 @@ fn Holdovers.leave_uncounted(edit self, affinity: AffinityId) {
   if not replace(edit @is_uncounted[affinity], true) { @uncounted.push(u32(affinity)) }
 }
 
-pub fn Holdovers.begin_wait(edit self, task: TaskId, affinity: AffinityId) {
-  at = u32(@affinities.count() + task)
+pub fn Holdovers.begin_wait(edit self, job: JobId, affinity: AffinityId) {
+  at = u32(@affinities.count() + job)
+  if at >= @links.size {
+    @links.grow_to(Int(at) + 1, Link { earlier: 0, later: 0, round: 0 })
+  }
+
   last = @links[affinity].earlier
   @links[at] = Link { earlier: last, later: u32(affinity), round: @round }
   @links[last].later = at
@@ -62,8 +66,8 @@ pub fn Holdovers.begin_wait(edit self, task: TaskId, affinity: AffinityId) {
 }
 
 // Returns false only if no core has lost its last holdover.
-pub fn Holdovers.end_wait(edit self, task: TaskId, affinity: AffinityId) -> ignorable Bool {
-  link = @links[@affinities.count() + task]
+pub fn Holdovers.end_wait(edit self, job: JobId, affinity: AffinityId) -> ignorable Bool {
+  link = @links[@affinities.count() + job]
   @links[link.earlier].later = link.later
   @links[link.later].earlier = link.earlier
   next_round = @links[link.later].round

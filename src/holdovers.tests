@@ -20,8 +20,8 @@ test "the counts agree with a list of each core's holdovers" (
   steps: List<Step>,
 ) {
   affinities = permitted.map(some_edges => CoreSet.of(129, some_edges.map(at => edges[at])))
-  var holdovers = Holdovers.new(8, Frozen.of(Affinities(129, affinities))), waiting = Set<TaskId>()
-  var model = Map<Edge, List<TaskId>>()  // by marked core
+  var holdovers = Holdovers.new(Frozen.of(Affinities(129, affinities))), waiting = Set<JobId>()
+  var model = Map<Edge, List<JobId>>()  // by marked core
   for step in steps {
     match step {
       :toggle(task) => if waiting.add(task) {
@@ -49,7 +49,7 @@ test "the counts agree with a list of each core's holdovers" (
 
 test "what's kept doesn't grow with the number of rounds" {
   var marked = CoreSet.full(64)
-  var holdovers = Holdovers.new(2, Frozen.of(Affinities(64, [marked])))
+  var holdovers = Holdovers.new(Frozen.of(Affinities(64, [marked])))
   holdovers.begin_wait(0, 0)
   for round in 0..1000 {
     marked.remove(round % 64)

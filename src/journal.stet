@@ -1,6 +1,6 @@
 // A record of what the kernel did, from which the rest of the report is worked out. It's packed
 // into words, since there are tens of millions of events.
-import ./units { Core, Micros, TaskId }
+import ./units { Core, JobId, Micros, TaskId }
 
 pub table Reason | label: Str {
   wake_up        | "wake-up"
@@ -21,11 +21,11 @@ pub data Move {
 
 pub type Event =
   | idled_or_resumed(Core)
-  | began_wait(waiter: TaskId, task: TaskId, core: Core)
-  | ended_wait(waiter: TaskId)
+  | began_wait(waiter: JobId, task: TaskId, core: Core)
+  | ended_wait(waiter: JobId)
   | declined(Core)  // An idle core passed over a task because it was hot.
   | woke_elsewhere(Move)
-  | pulled(waiter: TaskId, Move)
+  | pulled(waiter: JobId, Move)
 
 // An event's first word has its time, a core or a waiter, and one of these kinds. A move has a
 // second word, which is 0 in a `declined`, and a pull has two more.

@@ -2,122 +2,137 @@
 part balancing, placement
 
 import random
-import ./affinities { Affinities, AffinityId }
+import ./affinities { AffinityId }
 import ./backlog { Backlog }
 import ./burst_ends { BurstEnds, no_end }
-import ./core_set { CoreSet, bit, lowest_core }
+import ./core_set { CoreSet, bit, for_each_bit, lowest_core }
 import ./group_loads { GroupLoads }
 import ./journal { Journal, Move, Reason }
-import ./load { Load }
-import ./run_queue { Entity, RunQueue, Slots }
-import ./scenario { Scenario }
+import ./load { Demand, Load }
+import ./run_queue { Job, RunQueues, never_ran }
+import ./scenario { Scenario, Span }
 import ./timers { Timers }
 import ./topology { GroupId }
-import ./units { Core, Micros, TaskId }
+import ./units { Core, JobId, Micros, TaskId, max_cores, max_time }
 
+pub const no_core = max_cores
+
+// What a task keeps while it sleeps. It fits in a cache line. While the task is awake, only `rng`
+// is up to date, and its Job has the rest.
 pub data Task {
-  workload: Size,
-  affinity: AffinityId,
-  core: Core? = none,  // where it is, or last was
-  phase: Size = 0,
-  work_left: Micros = 0,
-  stall_left: Size = 0,  // the time that it has to spend refilling caches before it can work
-  last_ran: Micros? = none,
-  rng: random.Rng,     // Each task has its own, so its pattern doesn't depend on the scheduling.
-  off_queue: Entity?,  // This holds the entity whenever no queue does.
+  rng: random.Rng,  // Each task has its own, so its pattern doesn't depend on the scheduling.
+  asleep_since: Micros,
+  virtual_time: Int = 0,
+  epoch: u32 = 0,
+  demand: Demand = Demand.new(),
+  stage: u32,
+  core: u16 = no_core,  // where it last ran
 }
 
-fn Task.queued_core(self) -> Core { @core else panic("a task that's on a queue has a core") }
-
-// Totals for a workload's tasks. The times are in microseconds.
+// The time that some tasks spent on cores, in microseconds.
 pub data Usage { worked: Int = 0, stalled: Int = 0 }
 
-pub data CoreState { accounted_until: Micros = 0, worked: Int = 0, stalled: Int = 0 }
+// One phase of a workload. Time is added to `usage` as soon as it's owed, and what's still owed at
+// the end is taken off.
+pub data Stage {
+  run: Span,
+  sleep: Span,
+  usage: Usage = Usage {},
+  next: u32,
+  workload: u32,
+  weight: u32,
+  affinity: u32,
+}
 
 pub data CoreUsage { worked: Int, stalled: Int, load: Int }
 
-// What a finished kernel has added up.
+// What a finished kernel has added up, by workload and by core.
 pub data Accounts { usage: List<Usage>, cores: List<CoreUsage>, search_counts: SearchCounts }
 
 pub type Kernel {
-  pub readonly scenario: Scenario,
+  pub readonly scenario: read Scenario,
   pub readonly now: Micros = 0,
   pub readonly tasks: List<Task> = [],
-  pub readonly usage: List<Usage>,  // by workload
-  pub readonly queues: List<RunQueue>,
-  pub readonly cores: List<CoreState>,
+  stages: List<Stage> = [],
+  pub readonly queues: RunQueues,
   pub journal: Journal = Journal.new(),
-  pub readonly search_counts: SearchCounts = SearchCounts {},
+  search_counts: SearchCounts = SearchCounts {},
   backlog: Backlog,
   pub readonly loads: GroupLoads,
-  affinities: Affinities,
   surroundings: List<Surroundings>,  // by core
   idle: CoreSet,
-  // the cores that will look for work in this step, if they're still idle
-  looking: List<Core> = [],
+  searches: List<Search> = [],  // those that will be made at this moment, if their cores stay idle
   pub readonly declined: CoreSet,  // the idle cores that have passed over a task because it was hot
-  slots: Slots,
+  has_chores: Bool = false,  // whether `do_chores` may have anything to do
   rng: random.Rng,  // for the kernel's own choices
   next_tick: Micros = 0,
-  wake_ups: Timers = Timers.new(),  // by task
   burst_ends: BurstEnds,
-  has_chores: Bool = false,  // whether `do_chores` may have anything to do
+  pub readonly wake_ups: Timers = Timers.new(),  // by task
 }
 
 pub fn Kernel.new(scenario: Scenario) -> Kernel {
   core_count = scenario.topology.core_count
-  task_count = scenario.task_count()
-  permitted = Affinities.new(core_count, scenario.affinities.map(cores => copy cores.value))
   var kernel = Kernel {
     scenario,
-    usage: List.filled(scenario.workloads.size, Usage {}),
-    queues: List.filled_by(core_count, core => RunQueue.new(core, scenario.settings.tick)),
-    cores: List.filled(core_count, CoreState {}),
-    backlog: Backlog.new(task_count, permitted),
+    queues: RunQueues.new(core_count, scenario.affinities, scenario.settings.tick),
+    backlog: Backlog.new(scenario.affinities.value),
     loads: GroupLoads.new(scenario.topology),
-    affinities: permitted,
     surroundings: List.filled_by(core_count, core => Surroundings.new(scenario, core)),
     idle: CoreSet.full(core_count),
     declined: CoreSet.empty(core_count),
     burst_ends: BurstEnds.new(core_count),
-    slots: Slots.new(task_count),
-    rng: random.stream(scenario.settings.seed, task_count),
+    rng: random.stream(scenario.settings.seed, scenario.task_count()),
   }
 
-  for index, workload in scenario.workloads {
-    for _ in 0..workload.count { kernel.add_task(index) }
-  }
-
+  kernel.tasks.reserve_exact(scenario.task_count())
+  for index in 0..scenario.workloads.size { kernel.add_workload(index) }
   kernel
 }
 
-fn Kernel.add_task(edit self, index: Size) {
-  id = @tasks.size
+fn Kernel.add_workload(edit self, index: Size) {
   workload = @scenario.workloads[index]
-  var rng = random.stream(@scenario.settings.seed, id)
-  start = workload.start.draw(edit rng)
-  entity = Entity.new(id, @scenario.affinities[workload.affinity], workload.weight, start)
-  @tasks.push(Task { workload: index, affinity: workload.affinity, rng, off_queue: entity })
-  @wake_ups.add(0, start, id)
+  first = @stages.size
+  for number, phase in workload.phases {
+    @stages.push(Stage {
+      run: phase.run,
+      sleep: phase.sleep else Span.exactly(max_time),  // A task exits by sleeping past the end.
+      next: u32(first + (number + 1) % workload.phases.size),
+      workload: u32(index),
+      weight: u32(workload.weight),
+      affinity: u32(workload.affinity),
+    })
+  }
+
+  for id in @tasks.size..@tasks.size + workload.count {
+    var rng = random.stream(@scenario.settings.seed, id)
+    start = workload.start.draw(edit rng)
+    @tasks.push(Task { rng, asleep_since: start, stage: u32(first) })
+    @wake_ups.add(0, start, id)
+  }
 }
 
 pub fn Kernel.is_finished(self) -> Bool { @now == @scenario.settings.duration }
 
 // Does all that's due before `end`, but stops early once the journal has this many words.
 pub fn Kernel.run(edit self, end: Micros, journal_words: Size) {
+  require @now < end <= @scenario.settings.duration
+
   while @now < end and @journal.size() < journal_words { @step() }
+  if @is_finished() { @close_accounts() }
 }
 
 pub fn Kernel.accounts(self) -> Accounts {
-  cores = List.filled_by(@cores.size, core => {
-    CoreUsage {
-      worked: @cores[core].worked,
-      stalled: @cores[core].stalled,
-      load: @queues[core].load,
-    }
+  var usage = List.filled(@scenario.workloads.size, Usage {})
+  for stage in @stages {
+    usage[stage.workload].worked += stage.usage.worked
+    usage[stage.workload].stalled += stage.usage.stalled
+  }
+
+  cores = @queues.by_core.map(queue => {
+    CoreUsage { worked: queue.worked, stalled: queue.stalled, load: queue.load }
   })
 
-  Accounts { usage: @usage, cores, search_counts: @search_counts }
+  Accounts { usage, cores, search_counts: @search_counts }
 }
 
 // Does the next thing that's due now, and moves the clock on if nothing else is.
@@ -132,7 +147,6 @@ inline fn Kernel.step(edit self) {
 
   if @has_chores and @next_time() > @now { @do_chores() }
   @now = @next_time()
-  if @is_finished() { @close_accounts() }
 }
 
 inline fn Kernel.next_time(self) -> Micros {
@@ -142,140 +156,153 @@ inline fn Kernel.next_time(self) -> Micros {
 // Does what has to wait until everything else at this moment has happened.
 fn Kernel.do_chores(edit self) {
   @balance_idle_cores()
-  @declined.retain_shared(@idle, @backlog.wanted)
-  @has_chores = @declined.words.any(cores => cores != 0)
+  @declined.retain(@backlog.wanted)
+  @has_chores = false
 }
 
 // Balancing comes before preemption, since a task that has just been preempted is hot.
 fn Kernel.tick(edit self) {
+  core_count = @queues.by_core.size
   @next_tick = min(@now + @scenario.settings.tick, @scenario.settings.duration)
-  for core in 0..@queues.size {
-    @account(core)
-    @publish(core)
+  @account_all()
+  @searches.clear()
+  if @backlog.count == 0 { return }
+
+  for word, wanted in @backlog.wanted {
+    for_each_bit(wanted & @idle.words[word], at => @searches.push(Search.idle(word * 64 + at)))
   }
 
-  @looking = @idle.list()
-  @has_chores = true
   @balance_idle_cores()
-  for core in 0..@queues.size {
-    if @backlog.count > 0 and not @idle.has(core) { @balance_busy_core(core) }
+  if @backlog.count == 0 { return }
+  turn = @now / @scenario.settings.tick
+  for core in 0..core_count {
+    if not @idle.has(core) { @balance_busy_core(core, turn + core) }
   }
 
-  for core in 0..@queues.size { _ = @reschedule(core) }
-}
-
-// Credits the running task with the time since this was last called.
-fn Kernel.account(edit self, core: Core) {
-  edit state = @cores[core]
-  elapsed = @now - state.accounted_until
-  if elapsed == 0 { return }
-  state.accounted_until = @now
-  id = @queues[core].running?.task else return
-  edit task = @tasks[id]
-  stalled = min(elapsed, task.stall_left)
-  worked = elapsed - stalled
-  task.stall_left -= stalled
-  task.work_left -= worked
-  task.last_ran = @now
-  state.stalled += stalled
-  state.worked += worked
-  @usage[task.workload].stalled += stalled
-  @usage[task.workload].worked += worked
-  @queues[core].advance(@now)
-}
-
-// When the running task will finish its work, if it isn't preempted.
-fn Kernel.burst_end(self, core: Core) -> Int? {
-  id = try @queues[core].running?.task
-  @cores[core].accounted_until + @tasks[id].stall_left + @tasks[id].work_left
-}
-
-fn Kernel.end_burst(edit self, core: Core) {
-  @account(core)
-  entity = @queues[core].stop()
-  id = entity.task
-  edit task = @tasks[id]
-  task.off_queue = entity
-
-  phases = @scenario.workloads[task.workload].phases
-  if phases[task.phase].sleep is some(sleep) {
-    task.phase = (task.phase + 1) % phases.size
-    wake_time = @now + sleep.draw(edit task.rng)
-    if wake_time < @scenario.settings.duration { @wake_ups.add(@now, wake_time, id) }
+  for core in 0..core_count {
+    if @queues.is_switch_due(core) {
+      @switch(core)
+      @publish(core)
+    }
   }
+}
 
-  if not @reschedule(core) {
-    @burst_ends.set(core, no_end)
-    @looking.push(core)
+fn Kernel.account_all(edit self) {
+  for word in 0..@idle.words.size {
+    all = @scenario.topology.groups[@scenario.topology.root()].cores.words[word]
+    for_each_bit(all & ~@idle.words[word], at => {
+      @queues.advance(word * 64 + at, @now)
+      @publish(word * 64 + at)
+    })
+  }
+}
+
+inline fn Kernel.end_burst(edit self, core: Core) {
+  @queues.advance(core, @now)
+  id = @queues.stop(core)
+  job = @queues.jobs[id]
+  stage = @stages[job.stage]
+  edit task = @tasks[job.task]
+  task.asleep_since = @now
+  task.virtual_time = job.virtual_time
+  task.epoch = @queues.by_core[core].epoch
+  task.demand = job.demand
+  task.stage = stage.next
+  task.core = u16(core)
+  wake_time = @now + stage.sleep.draw(edit task.rng)
+  if wake_time < @scenario.settings.duration { @wake_ups.add(@now, wake_time, job.task) }
+
+  if @queues.by_core[core].waiting.is_empty() { @go_idle(core) } else { @switch(core) }
+  @publish(core)
+}
+
+inline fn Kernel.go_idle(edit self, core: Core) {
+  @burst_ends.set(core, no_end)
+  @idle.add(core)
+  @journal.add(@now, :idled_or_resumed(core))
+  if @backlog.wants(core) | (@next_time() == @now) {
+    @searches.push(Search.idle(core))
     @has_chores = true
   }
 }
 
-fn Kernel.wake(edit self, id: TaskId) {
+inline fn Kernel.resume(edit self, core: Core) {
+  @idle.remove(core)
+  @declined.remove(core)
+  @journal.add(@now, :idled_or_resumed(core))
+}
+
+inline fn Kernel.wake(edit self, id: TaskId) {
+  has_run = @tasks[id].core != no_core
   core = @choose_core(@tasks[id])
-  last = @tasks[id].core else core
-  @account(core)
+  if not @idle.has(core) { @queues.advance(core, @now) }
+  edit task = @tasks[id]
+  edit stage = @stages[task.stage]
+  last = if has_run { Core(task.core) } else { core }
+  var job = Job {
+    virtual_time: @queues.by_core[last].in_this_epoch(task.virtual_time, task.epoch),
+    updated: task.asleep_since,
+    last_ran: if has_run { task.asleep_since } else { never_ran },
+    work_left: stage.run.draw(edit task.rng),
+    demand: task.demand,
+    weight: stage.weight,
+    task: u32(id),
+    affinity: stage.affinity,
+    stage: task.stage,
+    core: u16(last),
+  }
+
+  stage.usage.worked += job.work_left
   if core != last {
-    @journal.add(@now, :woke_elsewhere(@migrate(id, last, core, :wake_up)))
+    job.stall_left = @scenario.topology.distance(last, core).refill
+    stage.usage.stalled += job.stall_left
+    move = Move { task: id, from: last, to: core, reason: :wake_up, has_run }
+    @journal.add(@now, :woke_elsewhere(move))
   }
 
-  edit task = @tasks[id]
-  entity = task.off_queue.take() else panic("only a task that's off the queues has an alarm")
-  task.core = core
-  task.work_left = @scenario.workloads[task.workload].phases[task.phase].run.draw(edit task.rng)
-  @queues[core].wake(entity, @queues[last].floor, @now, edit @slots)
-  @begin_wait(id)
-  _ = @reschedule(core)
-}
-
-// Charges a task for the caches that it leaves behind, and describes the move. If it's still
-// refilling after an earlier move, the two refills overlap.
-fn Kernel.migrate(edit self, id: TaskId, from: Core, to: Core, reason: Reason) -> Move {
-  edit task = @tasks[id]
-  distance = @scenario.topology.distance(from, to)
-  refill = if task.last_ran is none { 0 } else { distance.refill }
-  task.stall_left = max(task.stall_left, refill)
-  task.core = to
-  Move { task: id, from, to, reason, has_run: task.last_ran is not none }
-}
-
-// Follows each change to a queue. Returns true if it gave the core to another task.
-fn Kernel.reschedule(edit self, core: Core) -> Bool {
-  is_due = @queues[core].is_switch_due()
-  if is_due {
-    if @queues[core].running?.task is some(preempted) { @begin_wait(preempted) }
-    @end_wait(@queues[core].switch(@now, edit @slots))
-    @burst_ends.set(core, @burst_end(core) else no_end)
-  }
-
+  if @queues.wake(core, job, @now) is some(waiter) { @begin_wait(waiter) } else { @resume(core) }
+  if @queues.is_switch_due(core) { @switch(core) } else { @set_burst_end(core) }
   @publish(core)
-  is_due
+}
+
+// Gives a core to the next task on its queue.
+inline fn Kernel.switch(edit self, core: Core) {
+  if not @queues.by_core[core].is_idle() { @begin_wait(@queues.by_core[core].running) }
+  @end_wait(@queues.switch(core, @now))
+  @set_burst_end(core)
+}
+
+// The running task's time has to have been accounted for.
+inline fn Kernel.set_burst_end(edit self, core: Core) {
+  job = @queues.jobs[@queues.by_core[core].running]
+  @burst_ends.set(core, @now + job.stall_left + job.work_left)
 }
 
 // Updates what the other cores can see of this one.
-fn Kernel.publish(edit self, core: Core) {
-  @loads.update(core, @queues[core].load, @queues[core].waiting.size > 0)
-  if @idle.has(core) != (@queues[core].running is none) {
-    @journal.add(@now, :idled_or_resumed(core))
-  }
-
-  if @queues[core].running is none { @idle.add(core) } else { @idle.remove(core) }
+inline fn Kernel.publish(edit self, core: Core) {
+  queue = @queues.by_core[core]
+  @loads.update(core, queue.load, queue.waiting.size > 0)
 }
 
-fn Kernel.begin_wait(edit self, id: TaskId) {
-  @backlog.add(id, @tasks[id].affinity)
-  @journal.add(@now, :began_wait(id, id, @tasks[id].queued_core()))
+inline fn Kernel.begin_wait(edit self, id: JobId) {
+  job = @queues.jobs[id]
+  @backlog.add(id, job.affinity)
+  @journal.add(@now, :began_wait(id, job.task, job.core))
 }
 
-fn Kernel.end_wait(edit self, id: TaskId) {
-  @backlog.remove(id, @tasks[id].affinity)
+inline fn Kernel.end_wait(edit self, id: JobId) {
   @journal.add(@now, :ended_wait(id))
+  if @backlog.remove(id, @queues.jobs[id].affinity) { @has_chores = true }
 }
 
 fn Kernel.close_accounts(edit self) {
-  for core in 0..@queues.size {
-    @account(core)
-    @publish(core)
-    for id in @queues[core].waiting.map(entity => entity.task) { @end_wait(id) }
+  @account_all()
+  for core in 0..@queues.by_core.size {
+    for id in @queues.by_core[core].jobs() {
+      job = @queues.jobs[id]
+      @stages[job.stage].usage.worked -= job.work_left
+      @stages[job.stage].usage.stalled -= job.stall_left
+      if id != @queues.by_core[core].running { @journal.add(@now, :ended_wait(id)) }
+    }
   }
 }

@@ -25,6 +25,11 @@ fn simulated(text: Str) -> Run {
   }
 
   kernel = stepper.kernel
+  var places = kernel.tasks.map(task => Int(task.core))
+  for core, queue in kernel.queues.by_core {
+    for id in queue.jobs() { places[kernel.queues.jobs[id].task] = core }
+  }
+
   Accounts { usage, cores, search_counts } = kernel.accounts()
   Run {
     usage,
@@ -33,8 +38,8 @@ fn simulated(text: Str) -> Run {
     observed: stepper.observer.totals,
     migrations: all_moves,
     lines,
-    final_cores: kernel.tasks.filter_map(task => task.core),
-    queue_sizes: kernel.queues.map(queue => queue.waiting.size + Int(queue.running is not none)),
+    final_cores: places.filter_map(core => Core.of(core)),
+    queue_sizes: kernel.queues.by_core.map(queue => queue.jobs().size),
   }
 }
 

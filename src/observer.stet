@@ -8,7 +8,7 @@ import ./journal { Journal, Move, Reason }
 import ./roster { Roster }
 import ./scenario { Scenario }
 import ./topology { Topology }
-import ./units { Core, Micros, TaskId, max_cores }
+import ./units { Core, JobId, Micros, TaskId, max_cores }
 import ./waste { Stretch, Waste, cause_count }
 
 pub const reason_count = Reason.all.size
@@ -51,7 +51,7 @@ pub data Waiter { since: Micros = 0, task: u32 = 0, workload: u32 = 0, core: u16
 
 pub type Observer {
   pub readonly totals: Observations,
-  pub readonly waiters: List<Waiter>,
+  pub readonly waiters: List<Waiter> = [],  // by job
   topology: read Topology,
   affinities: Frozen<Affinities>,
   affinity_of: List<u32>,  // by workload
@@ -69,24 +69,21 @@ pub type Observer {
 
 pub fn Observer.new(scenario: Scenario) -> Observer {
   core_count = scenario.topology.core_count
-  task_count = scenario.task_count()
-  affinities =
-    Frozen.of(Affinities.new(core_count, scenario.affinities.map(cores => copy cores.value)))
+  affinities = scenario.affinities
   Observer {
     totals: Observations {
       delays: List.filled(scenario.workloads.size, Delays {}),
       migration_counts: List.filled(scenario.topology.groups.size, [0; reason_count]),
       wasted: List.filled(core_count, [0; cause_count]),
     },
-    waiters: List.filled(task_count, Waiter {}),
     topology: scenario.topology,
     affinities,
     affinity_of: scenario.workloads.map(workload => u32(workload.affinity)),
     roster: scenario.roster(),
     idle: CoreSet.full(core_count).words,
     declined: CoreSet.empty(core_count).words,
-    backlog: Backlog.new(task_count, affinities.value),
-    holdovers: Holdovers.new(task_count, affinities),
+    backlog: Backlog.new(affinities.value),
+    holdovers: Holdovers.new(affinities),
     waste: Waste.new(core_count),
   }
 }
@@ -160,9 +157,10 @@ fn Observer.update_stretches(edit self, edit ended: List<Stretch>) {
   for stretch in ended[start..] { stretch.add_to(edit @totals.wasted) }
 }
 
-fn Observer.begin_wait(edit self, waiter: TaskId, task: TaskId, core: Core) {
+fn Observer.begin_wait(edit self, waiter: JobId, task: TaskId, core: Core) {
   workload = @roster.workload_of(task)
   affinity = Int(@affinity_of[workload])
+  if waiter >= @waiters.size { @waiters.grow_to(waiter + 1, Waiter {}) }
   @waiters[waiter] = Waiter {
     since: @now,
     task: u32(task),
@@ -174,7 +172,7 @@ fn Observer.begin_wait(edit self, waiter: TaskId, task: TaskId, core: Core) {
   if @backlog.add(waiter, affinity) { @touch_affinity(affinity, is_alone: @backlog.count == 1) }
 }
 
-fn Observer.end_wait(edit self, waiter: TaskId) {
+fn Observer.end_wait(edit self, waiter: JobId) {
   Waiter { since, workload, .. } = @waiters[waiter]
   affinity = Int(@affinity_of[workload])
   was_holdover = @holdovers.end_wait(waiter, affinity)

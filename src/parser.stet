@@ -1,6 +1,6 @@
 // Reads a scenario from its text, which README.md describes. Every range is checked here.
 import time
-import ./affinities { AffinityId }
+import ./affinities { Affinities, AffinityId }
 import ./core_set { CoreSet }
 import ./scenario { Phase, Scenario, Settings, Span, WakeScope, Workload }
 import ./topology { Cache, Topology }
@@ -180,7 +180,7 @@ fn Draft.finish(take self) -> Scenario {
     fail ParseError { line: @cache_lines[overlap.cache], message }
   }
 
-  affinities = @affinities.map((cores, _) => Frozen.of(cores))
+  affinities = Frozen.of(Affinities.new(@core_count, @affinities.keys()))
   Scenario { topology, affinities, workloads: @workloads, settings: @settings }
 }
 

@@ -17,7 +17,8 @@ test "reads every part of a scenario" {
   scenario = parse(sample)
   expect scenario.settings == Settings { duration: 2_000_000, tick: 1000, seed: 9, wake: :anywhere }
   expect scenario.topology.distance(0, 7).refill == 320
-  expect scenario.affinities.map(cores => cores.list().size) == [4, 8]
+  expect List.filled_by(scenario.affinities.count(), id => scenario.affinities.word(id, 0))
+    == [0x0f, 0xff]
   expect scenario.workloads.map(workload => workload.affinity) == [0, 1, 0]
   expect scenario.workloads[1].phases == [Phase { run: Span.exactly(max_time), sleep: none }]
   expect scenario.workloads[0] == Workload {

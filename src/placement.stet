@@ -25,11 +25,13 @@ fn Surroundings.new(scenario: Scenario, core: Core) -> Surroundings {
   Surroundings { near, wider: u16(wider), scope: u16(scope) }
 }
 
-fn Kernel.choose_core(self, task: Task) -> Core {
-  match task.core {
-    some(last) => @idle_core_near(last, task.affinity) else last
-    none => @scenario.workloads[task.workload].first_core else @core_for_new(task.affinity)
+inline fn Kernel.choose_core(self, task: Task) -> Core {
+  stage = @stages[task.stage]
+  if task.core != no_core {
+    return @idle_core_near(task.core, stage.affinity) else task.core
   }
+
+  @scenario.workloads[stage.workload].first_core else @core_for_new(stage.affinity)
 }
 
 // A new task has nothing in any cache, so it can go wherever there's most room.
@@ -46,7 +48,7 @@ fn Kernel.core_for_new(self, affinity: AffinityId) -> Core {
 // it goes back to the last one, where its caches are warm.
 inline fn Kernel.idle_core_near(self, last: Core, affinity: AffinityId) -> Core? {
   around = @surroundings[last]
-  free = @idle.words[last >> 6] & @affinities.word(affinity, last >> 6)
+  free = @idle.words[last >> 6] & @queues.affinities.word(affinity, last >> 6)
   var nearest: u64 = 0
   for level in reverse 0..near_levels {
     cores = free & around.near[level]
@@ -75,7 +77,7 @@ inline fn Kernel.first_permitted(
 ) -> Core? {
   group = @scenario.topology.groups[id]
   for word in Int(group.extent.first)..Int(group.extent.end) {
-    cores = among(word) & group.cores.words[word] & @affinities.word(affinity, word)
+    cores = among(word) & group.cores.words[word] & @queues.affinities.word(affinity, word)
     if cores != 0 { return lowest_core(word, cores) }
   }
 

@@ -77,7 +77,7 @@ pub fn outcome(scenario: Scenario) -> Outcome {
     rng: random.stream(scenario.settings.seed, tasks.size),
     tasks,
     cpus: List.filled(scenario.topology.core_count, Cpu {}),
-    waiting: List.filled(scenario.affinities.size, List<Int>()),
+    waiting: List.filled(scenario.affinities.count(), List<Int>()),
     out: Outcome {
       by_workload: List.filled(scenario.workloads.size, [0; 5]),
       by_core: List.filled(scenario.topology.core_count, [0; 6]),
@@ -130,7 +130,7 @@ fn Model.finish(edit self) {
 fn Model.workload(self, id: Int) -> read Workload { @scenario.workloads[@tasks[id].workload] }
 
 fn Model.may_run(self, id: Int, core: Int) -> Bool {
-  @scenario.affinities[@workload(id).affinity].has(core)
+  @scenario.affinities.permits(@workload(id).affinity, core)
 }
 
 fn Model.is_idle(self, core: Int) -> Bool { @cpus[core].running is none }

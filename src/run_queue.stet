@@ -1,200 +1,254 @@
-// One core's run queue. As in Linux's fair scheduler, a task's virtual time passes while it runs,
+// The cores' run queues. As in Linux's fair scheduler, a task's virtual time passes while it runs,
 // more slowly the more it weighs, and the task that's furthest behind runs next.
 //
 // The rules about permitted cores and loads are kept here, so that no policy can break them.
-import ./core_set { CoreSet }
+import ./affinities { Affinities }
+import ./job_heap { Rank, Slots, job_in, rank_of, virtual_time_in }
 import ./load { Demand, Load }
-import ./units { Core, Micros, TaskId, Weight }
+import ./units { Core, JobId, Micros, Weight, max_tasks, max_weight }
 
 const virtual_time_bits = 22
 
-// What the scheduler knows about a task. Each task has one, and it can be moved but not copied, so
-// it can't be on two queues.
-pub unique type Entity {
-  pub readonly task: TaskId,
-  permitted: Frozen<CoreSet>,
-  weight: Weight,
-  demand: Demand,
+// A queue's virtual times are counted from the start of its epoch, which is this long. A task can't
+// lead or lag its floor by more than the longest time at the least weight, which is under 2^62, so
+// they fit in an Int.
+const epoch_bits = 58
+
+// The `last_ran` of a task that hasn't. It's so long ago that the task is never hot.
+pub const never_ran = -(1 << 60)
+
+pub const no_job = max_tasks
+
+type ShortWeight = u32 where 1 <= it <= max_weight
+type ShortId = u32 where it < max_tasks
+
+// One burst of a task's work, from when it wakes until it sleeps. It fits in a cache line.
+pub data Job {
+  virtual_time: Int,
   updated: Micros,  // when `demand` was last brought up to date
-  virtual_time: i128 = 0,
+  last_ran: Int,
+  work_left: Micros,
+  stall_left: Micros = 0,  // the time that it has to spend refilling caches before it can work
+  demand: Demand,
+  weight: ShortWeight,
+  task: ShortId,
+  affinity: u32,
+  stage: u32,
+  core: u16,
 }
 
-pub fn Entity.new(
-  task: TaskId,
-  permitted: Frozen<CoreSet>,
-  weight: Weight,
-  start: Micros,
-) -> Entity {
-  Entity { task, permitted, weight, demand: Demand.new(), updated: start }
+pub inline fn Job.load(self) -> Load { @demand.load(Weight(@weight)) }
+
+inline fn Job.virtual_length(self, time: Micros) -> Int {
+  scaled = time << virtual_time_bits
+  if @weight.is_power_of_two() { scaled >> @weight.trailing_zeros() } else { scaled / Int(@weight) }
 }
-
-pub fn Entity.load(self) -> Load { @demand.load(@weight) }
-
-pub fn Entity.may_run_on(self, core: Core) -> Bool { @permitted.has(core) }
-
-fn Entity.virtual_length(self, time: Micros) -> Int { (time << virtual_time_bits) / @weight }
 
 // Counts the time since the last update as time spent running or waiting. Returns the load gained.
-fn Entity.catch_up(edit self, now: Micros) -> Int {
+inline fn Job.catch_up(edit self, now: Micros) -> Int {
   before = @load()
   @demand = @demand.after_runnable(now - @updated)
   @updated = now
   @load() - before
 }
 
-fn Entity.runs_before(self, other: Entity) -> Bool {
-  (@virtual_time, @task) < (other.virtual_time, other.task)
+// Each queue has its own virtual clock, so a newcomer keeps only its lead or lag over the floor.
+inline fn Job.change_clocks(edit self, from_floor: Int, to_floor: Int, max_credit: Micros) {
+  @virtual_time = to_floor + max(@virtual_time - from_floor, -@virtual_length(max_credit))
 }
 
-// Where each waiting task is in its queue's heap, by task. All of a machine's queues share one.
-pub type Slots { by_task: List<u32> }
-
-pub fn Slots.new(task_count: Size) -> Slots { Slots { by_task: List.filled(task_count, u32(0)) } }
-
-pub fn Slots.of(self, task: TaskId) -> Size { @by_task[task] }
-
-spec fn total_load(entities: [Entity]) -> Int { entities.sum(entity => entity.load()) }
-
-spec fn all_may_run_on(entities: [Entity], core: Core) -> Bool {
-  every entity in entities { entity.may_run_on(core) }
+pub data Queue {
+  waiting: List<Rank> = [],
+  load: Int = 0,
+  floor: Int = 0,  // follows the least virtual time here, but never goes back within an epoch
+  worked: Int = 0,
+  stalled: Int = 0,
+  running: u32 = no_job,
+  epoch: u32 = 0,
 }
 
-// Restores the heap's order after the entity at `start` was added or replaced.
-fn sift(edit heap: [Entity], start: Size, edit slots: Slots) {
-  var at = start
-  while at > 0 and heap[at].runs_before(heap[(at - 1) / 2]) {
-    heap.swap(at, (at - 1) / 2)
-    slots.by_task[heap[at].task] = u32(at)
-    at = (at - 1) / 2
-  }
+pub inline fn Queue.is_idle(self) -> Bool { @running == no_job }
 
-  while 2 * at + 1 < heap.size {
-    left = 2 * at + 1
-    child = left + Int(left + 1 < heap.size and heap[left + 1].runs_before(heap[left]))
-    if not heap[child].runs_before(heap[at]) { break }
-    heap.swap(at, child)
-    slots.by_task[heap[at].task] = u32(at)
-    at = child
-  }
-
-  slots.by_task[heap[at].task] = u32(at)
+pub fn Queue.jobs(self) -> List<JobId> {
+  var all = @waiting.map(rank => job_in(rank))
+  if not @is_idle() { all.push(JobId(@running)) }
+  all
 }
 
-pub type RunQueue {
-  pub readonly core: Core,
-  pub readonly running: Entity? = none,
-  pub readonly waiting: List<Entity> = [],  // a binary heap, with the next to run first
-  pub readonly load: Int = 0,
-  pub readonly floor: i128 = 0,  // follows the least virtual time here, but never goes back
-  max_credit: Micros,            // how much running time a task can save up by sleeping
+// Converts a virtual time from an earlier epoch. One that lags too far to matter is brought closer.
+pub inline fn Queue.in_this_epoch(self, virtual_time: Int, epoch: u32) -> Int {
+  if epoch == @epoch { return virtual_time }
+  Int(max(i128(virtual_time) - (i128(@epoch - epoch) << epoch_bits), -(1 << 62)))
+}
+
+pub type RunQueues {
+  pub readonly by_core: List<Queue>,
+  pub readonly jobs: List<Job> = [],
+  pub readonly affinities: Frozen<Affinities>,
+  spare_jobs: List<ShortId> = [],
+  slots: Slots = Slots.new(),
+  max_credit: Micros,  // how much running time a task can save up by sleeping
 }
   // The recorded load is exactly the sum of the tasks' loads.
-  claim @load == total_load(@waiting) + if @running is some(entity) { entity.load() } else { 0 }
+  tested claim every queue in @by_core { queue.load == queue.jobs().sum(id => @jobs[id].load()) }
   // A task runs, and waits, only on a core that it's permitted.
-  claim if @running is some(entity) { entity.may_run_on(@core) }
-  claim all_may_run_on(@waiting, @core)
+  tested claim every core in 0..@by_core.size {
+    every id in @by_core[core].jobs() { @affinities.permits(@jobs[id].affinity, core) }
+  }
 
-pub fn RunQueue.new(core: Core, max_credit: Micros) -> RunQueue { RunQueue { core, max_credit } }
-
-// Accounts for the running task's time up to now. Call it before any other change.
-pub fn RunQueue.advance(edit self, now: Micros) {
-  edit running = @running else return
-  running.virtual_time += running.virtual_length(now - running.updated)
-  @load += running.catch_up(now)
-  next = @waiting.first()?.virtual_time else running.virtual_time
-  @floor = max(@floor, min(running.virtual_time, next))
+pub fn RunQueues.new(
+  core_count: Size,
+  affinities: Frozen<Affinities>,
+  max_credit: Micros,
+) -> RunQueues {
+  RunQueues { by_core: List.filled(core_count, Queue {}), affinities, max_credit }
 }
 
-// Adds a task that has just started or woken. `last_floor` is the floor of the queue that it was
-// on.
-pub fn RunQueue.wake(
-  edit self,
-  take entity: Entity,
-  last_floor: i128,
-  now: Micros,
-  edit slots: Slots,
-) {
-  require entity.may_run_on(@core)
-
-  entity.demand = entity.demand.after_sleeping(now - entity.updated)
-  entity.updated = now
-  @admit(entity, last_floor, edit slots)
+pub inline fn RunQueues.waiting_job(self, core: Core, slot: Size) -> JobId {
+  job_in(@by_core[core].waiting[slot])
 }
 
-// Each queue has its own virtual clock, so a newcomer keeps only its lead or lag over the floor.
-fn RunQueue.admit(edit self, take entity: Entity, last_floor: i128, edit slots: Slots) {
-  proved require entity.may_run_on(@core)
-
-  lead = max(entity.virtual_time - last_floor, -entity.virtual_length(@max_credit))
-  entity.virtual_time = @floor + lead
-  @push(entity, edit slots)
+pub fn RunQueues.slot_of(self, id: JobId) -> Size {
+  @slots.find(@by_core[@jobs[id].core].waiting, id)
 }
 
-fn RunQueue.push(edit self, take entity: Entity, edit slots: Slots) {
-  proved require entity.may_run_on(@core)
-
-  @load += entity.load()
-  @waiting.push(entity)
-  sift(edit @waiting, @waiting.size - 1, edit slots)
+// Accounts for a busy core's time up to now. Call it before any other change.
+pub inline fn RunQueues.advance(edit self, core: Core, now: Micros) {
+  edit queue = @by_core[core]
+  edit job = @jobs[queue.running]
+  elapsed = Micros(now - job.updated)
+  if elapsed == 0 { return }
+  stalled = min(elapsed, job.stall_left)
+  job.stall_left -= stalled
+  job.work_left -= elapsed - stalled
+  job.last_ran = now
+  job.virtual_time += job.virtual_length(elapsed)
+  queue.stalled += stalled
+  queue.worked += elapsed - stalled
+  queue.load += job.catch_up(now)
+  next = if queue.waiting.is_empty() { job.virtual_time } else { virtual_time_in(queue.waiting[0]) }
+  queue.floor = max(queue.floor, min(job.virtual_time, next))
+  if queue.floor >= 1 << epoch_bits { queue.begin_epoch(edit @jobs) }
 }
 
-fn RunQueue.remove(edit self, slot: Size, edit slots: Slots) -> Entity {
-  entity = @waiting.swap_remove(slot)
-  if slot < @waiting.size { sift(edit @waiting, slot, edit slots) }
-  @load -= entity.load()
-  entity
+// This visits the queue's tasks, but an epoch lasts for 19 hours of running at the least weight.
+fn Queue.begin_epoch(edit self, edit jobs: [Job]) {
+  epochs = @floor >> epoch_bits
+  length = epochs << epoch_bits
+  @epoch += u32(epochs)
+  @floor -= length
+  for id in @jobs() { jobs[id].virtual_time -= length }
+  for edit rank in @waiting { rank -= rank_of(length, 0, 0) }
+}
+
+// Adds a job for a task that has just started or woken, and whose virtual time is by the clock of
+// `job.core`. It's given the core if it's ahead of all the others. Returns the job that now has to
+// wait, unless the core was idle.
+pub inline fn RunQueues.wake(edit self, core: Core, take job: Job, now: Micros) -> JobId? {
+  require @affinities.permits(job.affinity, core)
+
+  job.change_clocks(@by_core[job.core].floor, @by_core[core].floor, @max_credit)
+  job.demand = job.demand.after_sleeping(now - job.updated)
+  job.updated = now
+  job.core = u16(core)
+  id = JobId(@spare_jobs.pop() else u32(@jobs.size))
+  if id == @jobs.size { @jobs.push(job) } else { @jobs[id] = job }
+
+  edit queue = @by_core[core]
+  queue.load += job.load()
+  if queue.is_idle() {
+    queue.running = u32(id)
+    return none
+  }
+
+  running = @jobs[queue.running]
+  var rank = rank_of(job.virtual_time, job.task, id)
+  if job.virtual_time < running.virtual_time
+      and (queue.waiting.is_empty() or rank < queue.waiting[0]) {
+    rank = rank_of(running.virtual_time, running.task, replace(edit queue.running, u32(id)))
+  }
+
+  job_heap.push(edit queue.waiting, rank, edit @slots)
+  job_in(rank)
 }
 
 // Whether the next task should have the core, because it's free or the task is further behind.
-pub fn RunQueue.is_switch_due(self) -> Bool {
-  next = @waiting.first() else return false
-  running = @running else return true
-  next.virtual_time < running.virtual_time
+pub inline fn RunQueues.is_switch_due(self, core: Core) -> Bool {
+  queue = @by_core[core]
+  next = queue.waiting.first() else return false
+  queue.is_idle() or virtual_time_in(next) < @jobs[queue.running].virtual_time
 }
 
-// Gives the core to the next task, and has the one that was running wait. Returns the new one.
-pub fn RunQueue.switch(edit self, now: Micros, edit slots: Slots) -> TaskId {
-  require @waiting.size > 0
+// Gives the core to the next job, and has the one that was running wait. Returns the new one.
+pub inline fn RunQueues.switch(edit self, core: Core, now: Micros) -> JobId {
+  edit queue = @by_core[core]
+  next = job_heap.remove(edit queue.waiting, 0, edit @slots)
+  if not queue.is_idle() {
+    preempted = @jobs[queue.running]
+    rank = rank_of(preempted.virtual_time, preempted.task, queue.running)
+    job_heap.push(edit queue.waiting, rank, edit @slots)
+  }
 
-  var next = @remove(0, edit slots)
-  if @running is not none { @push(@stop(), edit slots) }
-  _ = next.catch_up(now)
-  task = next.task
-  @load += next.load()
-  @running = next
-  task
+  queue.running = u32(next)
+  queue.load += @jobs[next].catch_up(now)
+  next
 }
 
-// Takes the running task off the queue.
-pub fn RunQueue.stop(edit self) -> Entity {
-  entity = @running.take() else panic("only a busy core is stopped")
-  @load -= entity.load()
-  entity
+// Ends the running job, and returns it. It can be read until the next `wake`.
+pub inline fn RunQueues.stop(edit self, core: Core) -> JobId {
+  edit queue = @by_core[core]
+  id = ShortId(replace(edit queue.running, no_job))
+  queue.load -= @jobs[id].load()
+  @spare_jobs.push(id)
+  id
 }
 
-// Brings a waiting task's load up to date.
-pub fn RunQueue.refresh(edit self, slot: Size, now: Micros) {
-  @load += @waiting[slot].catch_up(now)
+// Brings a waiting job's load up to date.
+pub inline fn RunQueues.refresh(edit self, core: Core, slot: Size, now: Micros) {
+  id = @waiting_job(core, slot)
+  @by_core[core].load += @jobs[id].catch_up(now)
 }
 
-// Takes a waiting task from another queue, unless a rule forbids it. There's no other way for a
+// If the job is still refilling after an earlier move, the two overlap. Returns the time added.
+pub inline fn RunQueues.stall(edit self, id: JobId, refill: Micros) -> Int {
+  before = @jobs[id].stall_left
+  @jobs[id].stall_left = max(before, refill)
+  @jobs[id].stall_left - before
+}
+
+// Moves a waiting task to another queue, unless a rule forbids it. There's no other way for a
 // waiting task to leave its queue, except to run.
-pub fn RunQueue.pull(edit self, edit source: RunQueue, slot: Size, edit slots: Slots) -> Bool {
-  require slot < source.waiting.size
+pub inline fn RunQueues.pull(edit self, source: Core, slot: Size, target: Core) -> Bool {
+  spec moving = old @jobs[@waiting_job(source, slot)]
+  spec source_load = old @by_core[source].load
+  spec target_load = old @by_core[target].load
+  spec gap = source_load - target_load
 
-  spec entity = old source.waiting[slot]
-  spec gap = old source.load - old @load
-
-  // A task moves exactly if it's permitted here and the move narrows the gap between the queues.
-  claim result == (entity.may_run_on(@core) and (gap - 2 * entity.load()).abs() < gap.abs())
-  claim @load == old @load + if result { entity.load() } else { 0 }
+  // A task moves exactly if it's permitted there and the move narrows the gap between the queues.
+  tested claim result
+    == (@affinities.permits(moving.affinity, target)
+      and (gap - 2 * moving.load()).abs() < gap.abs())
+  tested claim @by_core[target].load == target_load + if result { moving.load() } else { 0 }
 
   // No load is lost, and a move never makes a queue as heavy as the heavier one was.
-  claim @load + source.load == old @load + old source.load
-  claim if result { max(@load, source.load) < max(old @load, old source.load) }
+  tested claim @by_core[target].load + @by_core[source].load == target_load + source_load
+  tested claim if result {
+    max(@by_core[target].load, @by_core[source].load) < max(target_load, source_load)
+  }
 
-  candidate = source.waiting[slot]
-  if not candidate.may_run_on(@core) or candidate.load() >= source.load - @load { return false }
-  @admit(source.remove(slot, edit slots), source.floor, edit slots)
+  id = @waiting_job(source, slot)
+  edit job = @jobs[id]
+  load = job.load()
+  if not @affinities.permits(job.affinity, target)
+      or load >= @by_core[source].load - @by_core[target].load {
+    return false
+  }
+
+  _ = job_heap.remove(edit @by_core[source].waiting, slot, edit @slots)
+  @by_core[source].load -= load
+  job.change_clocks(@by_core[source].floor, @by_core[target].floor, @max_credit)
+  job.core = u16(target)
+  @by_core[target].load += load
+  job_heap.push(edit @by_core[target].waiting, rank_of(job.virtual_time, job.task, id), edit @slots)
   true
 }

@@ -1,79 +1,108 @@
+import ./core_set { CoreSet }
 import ./load { load_per_weight }
+import ./units { TaskId, max_time }
 
-fn entity(task: TaskId, weight: Weight) -> Entity {
-  Entity.new(task, Frozen.of(CoreSet.full(2)), weight, 0)
+// Affinity 0 has both cores, and affinity 1 only core 0.
+fn two_queues(max_credit: Micros) -> RunQueues {
+  RunQueues.new(2, Frozen.of(Affinities(2, [CoreSet.full(2), CoreSet.of(2, [0])])), max_credit)
 }
 
+fn RunQueues.add(
+  edit self,
+  core: Core,
+  task: TaskId,
+  weight: Weight,
+  now: Micros,
+  affinity: u32 = 0,
+) {
+  job = Job {
+    virtual_time: 0,
+    updated: 0,
+    last_ran: never_ran,
+    work_left: max_time,
+    demand: Demand.new(),
+    weight: u32(weight),
+    task: u32(task),
+    affinity,
+    stage: 0,
+    core: u16(core),
+  }
+
+  _ = @wake(core, job, now)
+}
+
+fn RunQueues.running_task(self) -> Int { @jobs[@by_core[0].running].task }
+
 test "tasks share a core in proportion to their weights" {
-  var queue = RunQueue.new(0, 1000), slots = Slots.new(3), turns = [0, 0, 0], running = 0
-  for task, weight in [100, 200, 700] { queue.wake(entity(task, weight), 0, 0, edit slots) }
+  var queues = two_queues(1000), turns = [0, 0, 0]
+  for task, weight in [100, 200, 700] { queues.add(0, task, weight, 0) }
   for tick in 0..1000 {
-    queue.advance(tick * 1000)
-    if queue.is_switch_due() { running = queue.switch(tick * 1000, edit slots) }
-    turns[running] += 1
+    queues.advance(0, tick * 1000)
+    if queues.is_switch_due(0) { _ = queues.switch(0, tick * 1000) }
+    turns[queues.running_task()] += 1
   }
 
   expect turns == [100, 200, 700]
-  expect queue.load == 1000 * load_per_weight
+  expect queues.by_core[0].load == 1000 * load_per_weight
 }
 
 test "a long sleep lowers a task's load, and earns it only a short turn" {
-  var queue = RunQueue.new(0, 4000), slots = Slots.new(2)
-  queue.wake(entity(0, 1024), 0, 0, edit slots)
-  _ = queue.switch(0, edit slots)
+  var queues = two_queues(4000)
+  queues.add(0, 0, 1024, 0)
 
   now = 2 * 32_768
-  queue.advance(now)
-  queue.wake(entity(1, 1024), queue.floor, now, edit slots)
-  expect queue.load == (1024 + 256) * load_per_weight
-  expect queue.is_switch_due() and queue.switch(now, edit slots) == 1
+  queues.advance(0, now)
+  queues.add(0, 1, 1024, now)
+  expect queues.by_core[0].load == (1024 + 256) * load_per_weight
+  expect queues.running_task() == 1
 
-  queue.advance(now + 4000)
-  expect not queue.is_switch_due()
-  queue.advance(now + 4001)
-  expect queue.is_switch_due()
+  queues.advance(0, now + 4000)
+  expect not queues.is_switch_due(0)
+  queues.advance(0, now + 4001)
+  expect queues.is_switch_due(0)
 }
 
-type Step = add(Weight) | pass(u16) | switch | stop | drop(u8)
+type Step = add(Weight) | pass(u16) | switch | stop | pull(u8)
 
-test "the heap agrees with a search of every task" (steps: List<Step>) {
-  var queue = RunQueue.new(0, 4000), slots = Slots.new(steps.size), now = 0
+test "the heap agrees with a search of every task" (crowd: u8, steps: List<Step>) {
+  var queues = two_queues(4000), now = 0
+  for task in 0..Int(crowd) % 40 { queues.add(0, steps.size + task * 7 % 40, 1024, 0) }
   for index, step in steps {
+    waiting = queues.by_core[0].waiting.map(rank => job_in(rank))
+    is_busy = not queues.by_core[0].is_idle()
     match step {
-      :add(weight) => queue.wake(entity(index, weight), queue.floor, now, edit slots)
+      :add(weight) => queues.add(0, index, weight, now)
       :pass(time) => {
         now += time
-        queue.advance(now)
+        if is_busy { queues.advance(0, now) }
       }
-      :switch => if queue.waiting.map(one => (one.virtual_time, one.task)).min() is some(least) {
-        expect queue.switch(now, edit slots) == least.1
+      :switch => {
+        order = waiting.map(id => (queues.jobs[id].virtual_time, queues.jobs[id].task, id))
+        if order.min() is some(least) { expect queues.switch(0, now) == least.2 }
       }
-      :stop => if queue.running is not none { _ = queue.stop() }
-      :drop(slot) => if slot < queue.waiting.size { _ = queue.remove(slot, edit slots) }
+      :stop => if is_busy { _ = queues.stop(0) }
+      :pull(slot) => if slot < waiting.size { _ = queues.pull(0, slot, 1) }
     }
 
-    expect queue.load == queue.waiting.sum(one => one.load()) + (queue.running?.load() else 0)
-    for slot, one in queue.waiting {
-      expect slots.of(one.task) == slot
-      expect slot == 0 or queue.waiting[(slot - 1) / 2].runs_before(one)
+    queue = queues.by_core[0]
+    expect queue.load == queue.jobs().sum(id => queues.jobs[id].load())
+    for slot, rank in queue.waiting {
+      job = queues.jobs[job_in(rank)]
+      expect rank == rank_of(job.virtual_time, job.task, job_in(rank))
+      expect queues.slot_of(job_in(rank)) == slot
+      expect slot == 0 or queue.waiting[(slot - 1) / 2] < rank
     }
   }
 }
 
-fn queue_of(core: Core, weights: [Weight], edit slots: Slots) -> RunQueue {
-  var queue = RunQueue.new(core, 4000)
-  for index, weight in weights {
-    queue.wake(entity(4 * core + index, weight), 0, 0, edit slots)
-  }
-
-  queue
-}
-
-// Whether the second queue takes the first one's first task.
-fn is_pulled(from: [Weight], to: [Weight]) -> Bool {
-  var slots = Slots.new(8)
-  var source = queue_of(0, from, edit slots), target = queue_of(1, to, edit slots)
-  target.pull(edit source, 0, edit slots)
+// Whether the second queue takes the first one's first task. The first core has just been freed.
+fn is_pulled(from: [Weight], to: [Weight], affinity: u32 = 0) -> Bool {
+  var queues = two_queues(4000)
+  queues.add(0, 8, 1, 0)
+  for index, weight in from { queues.add(0, index, weight, 0, affinity) }
+  for index, weight in to { queues.add(1, 4 + index, weight, 0) }
+  _ = queues.stop(0)
+  queues.pull(0, 0, 1)
 }
 
 test "a pull has to narrow the gap, and not just mirror it" {
@@ -83,3 +112,5 @@ test "a pull has to narrow the gap, and not just mirror it" {
   expect not is_pulled([5], [])
   expect not is_pulled([1, 1], [9])
 }
+
+test "a pull has to be permitted" { expect not is_pulled([5, 1], [], affinity: 1) }

@@ -1,7 +1,6 @@
 // What the user asks to have simulated: a machine, its tasks and the kernel's settings.
 import random
-import ./affinities { AffinityId }
-import ./core_set { CoreSet }
+import ./affinities { Affinities, AffinityId }
 import ./roster { Roster }
 import ./topology { Topology }
 import ./units { Core, Micros, Weight }
@@ -41,7 +40,7 @@ pub data Settings {
 
 pub data Scenario {
   topology: Topology,
-  affinities: List<Frozen<CoreSet>>,  // each distinct set of permitted cores
+  affinities: Frozen<Affinities>,
   workloads: List<Workload>,
   settings: Settings,
 }

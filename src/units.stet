@@ -8,6 +8,10 @@ pub const max_time = 1_000_000_000_000  // a million seconds
 
 pub type Core = Int where 0 <= it < max_cores
 pub type TaskId = Int where 0 <= it < max_tasks
+
+// A task has a job while it's awake. The ids are used again, so that they stay small.
+pub type JobId = Int where 0 <= it < max_tasks
+
 pub type Weight = Int where 1 <= it <= max_weight
 
 // A length of time, or a moment counted from the start of the simulation.

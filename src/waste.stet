@@ -2,7 +2,7 @@
 // with how they were, and keeps those whose stretches began alike together.
 import ./backlog { Backlog }
 import ./core_set { for_each_bit }
-import ./units { Core, Micros, TaskId }
+import ./units { Core, JobId, Micros, TaskId }
 
 // Why an idle core isn't running any of the waiting tasks.
 pub table Cause | label: Str  | explanation: Str {
@@ -68,7 +68,7 @@ pub inline fn Waste.observe(
   hot: u64,
   backlog: Backlog,
   edit ended: List<Stretch>,
-  locate: fn(TaskId) -> (TaskId, Core),
+  locate: fn(JobId) -> (TaskId, Core),
 ) {
   edit block = @blocks[word]
   wasted = if backlog.count > 0 { idle } else { 0 }
