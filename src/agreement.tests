@@ -6,14 +6,22 @@ import ./plain { Outcome }
 import ./scenario { Scenario }
 import ./simulation { Totals }
 
-fn real_outcome(scenario: Scenario) -> Outcome {
-  var lines = List<u8>()
+type Paper { bytes: List<u8> = [] }
+
+fn Paper.add(edit self, text: [u8]) { @bytes.extend(text) }
+fn Paper.take_text(edit self) -> Text { @bytes.take().into_text_lossy() }
+
+locked port Printed = Paper { add, take_text }
+
+with Printed = Paper {}
+
+fn real_outcome(scenario: Scenario, batch_words: Size) -> Outcome {
   listing = Listing { stretches: true, migrations: true }
-  Totals { accounts, observed, .. } =
-    simulation.run(scenario, listing, 50, text => lines.extend(text))
+  Totals { accounts, observed } =
+    simulation.run(scenario, listing, text => Printed.add(text), batch_words)
   counts = accounts.search_counts
   Outcome {
-    lines: lines.utf8_lossy(),
+    lines: Printed.take_text(),
     by_workload: List.filled_by(scenario.workloads.size, index => {
       (usage, delays) = (accounts.usage[index], observed.delays[index])
       [usage.worked, usage.stalled, delays.waited, delays.longest_wait, delays.migrations]
@@ -31,7 +39,9 @@ fn real_outcome(scenario: Scenario) -> Outcome {
 
 fn compare(text: Str) {
   scenario = parser.parse(text)
-  expect real_outcome(scenario) == plain.outcome(scenario)
+  expected = plain.outcome(scenario)
+  expect real_outcome(scenario, 1 << 30) == expected  // on one thread
+  expect real_outcome(scenario, 50) == expected       // on three
 }
 
 fn three_levels(core_count: Int) -> Text {

@@ -17,14 +17,20 @@ pub data Listing { stretches: Bool, migrations: Bool }
 const page_bytes = 64 * 1024
 
 // Text that's waiting to be printed. The buffer is kept longer than the text.
-pub type Page { buffer: List<u8> = [], size: Size = 0, pub readonly has_printed: Bool = false }
+pub type Page { buffer: List<u8> = [], size: Size = 0, has_printed: Bool = false }
 
 pub fn Page.new() -> Page { Page {} }
 
-pub fn Page.flush<E>(edit self, print: fn([u8]) fails E) {
+fn Page.flush<E>(edit self, print: fn([u8]) fails E) {
   if @size == 0 { return }
   print(@buffer[..@size])
   (@size, @has_printed) = (0, true)
+}
+
+// Prints what's left, and then a blank line if there were any others.
+pub fn Page.finish<E>(edit self, print: fn([u8]) fails E) {
+  @flush(print)
+  if @has_printed { print("\n") }
 }
 
 // A short text that's padded, so that copying it takes the same steps whatever its size.

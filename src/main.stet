@@ -23,10 +23,11 @@ Options is cli.Cli {
   cores as "-c --cores"
 }
 
-fn simulate_and_report(scenario: Scenario, options: Options, print: fn([u8]) fails io.Error) {
+fn print(text: [u8]) { io.with_stdout(add => add(text)) }
+
+fn simulate_and_report(scenario: Scenario, options: Options) {
   listing = Listing { stretches: not options.summary, migrations: options.migrations }
-  totals = simulation.run(scenario, listing, print: print)
-  if totals.has_lines { print("\n") }
+  totals = simulation.run(scenario, listing, print)
   print(report.summary(scenario, totals))
   if options.cores { print("\n" + report.core_table(totals)) }
 }
@@ -46,7 +47,7 @@ fn main() -> u8 {
     return report_error(1, "line {error.line}: {error.message}")
   }
 
-  io.with_stdout(print => simulate_and_report(scenario, options, print)) catch error {
+  simulate_and_report(scenario, options) catch error {
     return report_error(3, "the report is incomplete: {error}")
   }
 

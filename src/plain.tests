@@ -125,6 +125,7 @@ fn Model.finish(edit self) {
   }
 
   for id in @waiting.flatten() { @end_wait(id) }
+  if not @out.lines.is_empty() { @out.lines.add("\n") }
 }
 
 fn Model.workload(self, id: Int) -> read Workload { @scenario.workloads[@tasks[id].workload] }

@@ -26,6 +26,15 @@ printf 'cores 2\n\377\n' > binary
 expect_exit 1 "$PROGRAM" binary
 expect_text err "isn't UTF-8"
 
+# A long run has several threads. They all stop when the report can't be written.
+printf 'cores 3\nduration 1000000s\ntask a count 2 cores 0 run 9us sleep 1us..20us\n' > endless
+if [ -e /dev/full ]; then
+  expect_exit 3 sh -c '"$PROGRAM" endless > /dev/full'
+  expect_text err 'the report is incomplete'
+fi
+{ "$PROGRAM" endless || echo "exit code $?" > err; } | head -n 1 > out
+expect_text err 'exit code 141'
+
 expect_exit 2 "$PROGRAM" missing
 expect_text err 'no such file or folder'
 
