@@ -1,11 +1,13 @@
 // Each distinct set of cores that some tasks are permitted, in one table of 64-core words.
 import ./core_set { CoreSet, Extent }
-import ./units { Core }
+import ./units { Core, max_cores }
 
 pub type AffinityId = Size
 
+type WordCount = Int where 0 <= it <= max_cores / 64
+
 pub type Affinities {
-  pub readonly word_count: Size,  // in each set
+  pub readonly word_count: WordCount,  // in each set
   pub readonly extents: List<Extent>,
   words: List<u64>,
 }

@@ -151,3 +151,5 @@ test "generated scenarios" (seed: Int) {
   set_time_limit(120s)
   compare(random_scenario(seed))
 }
+
+test "a task wakes on a busy core just as its epoch ends" { compare(random_scenario(17)) }

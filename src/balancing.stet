@@ -21,7 +21,7 @@ fn Search.idle(core: Core) -> Search { Search { core, reason: :idle_pull, search
 pub data SearchCounts { searches: Int = 0, examined: Int = 0, most_examined: Int = 0 }
 
 // The idle cores all widen their searches in step, so that a task goes to the nearest of them.
-fn Kernel.balance_idle_cores(edit self) {
+simd fn Kernel.balance_idle_cores(edit self) {
   var searches = @searches.take()
   searches.retain(search => @idle.has(search.core) and @backlog.wants(search.core))
   while not searches.is_empty() {
@@ -51,6 +51,7 @@ fn Kernel.widen(edit self, edit search: Search) -> Bool {
     @queues.advance(source, @now)
     if not @try_pull(source, @queues.slot_of(last_resort), edit search) {
       @declined.add(search.core)
+      @may_have_declined = true
       @journal.add(@now, :declined(search.core))
     }
 
@@ -101,7 +102,7 @@ fn Kernel.even_out(edit self, source: Core, core: Core) -> Bool {
 
 // Looks at the front of a queue, where the tasks that have waited longest tend to be. Returns true
 // if it moved any. An idle core stops at one, and leaves the rest to other idle cores.
-fn Kernel.pull_from(edit self, source: Core, edit search: Search) -> Bool {
+simd fn Kernel.pull_from(edit self, source: Core, edit search: Search) -> Bool {
   @queues.advance(source, @now)
   var slot = 0, has_moved = false
   while slot < @queues.by_core[source].waiting.size and search.examined < scan_limit {
@@ -118,7 +119,7 @@ fn Kernel.pull_from(edit self, source: Core, edit search: Search) -> Bool {
 }
 
 // Moves one waiting task to the searching core, if it may go there and should.
-fn Kernel.try_pull(edit self, source: Core, slot: Size, edit search: Search) -> Bool {
+simd fn Kernel.try_pull(edit self, source: Core, slot: Size, edit search: Search) -> Bool {
   // A busy core never takes a task whose caches are warm.
   tested claim if (result or not identical(@queues, old @queues))
       and not old @queues.by_core[search.core].is_idle() {

@@ -1,6 +1,6 @@
 // A set of cores, one bit each. All the sets of one machine have the same number of words, so the
 // loops over several sets never have to grow one or test for its end.
-import ./units { Core }
+import ./units { Core, max_cores }
 
 pub type CoreSet { pub readonly words: List<u64> }
 
@@ -51,12 +51,6 @@ pub fn CoreSet.add(edit self, core: Core) { @words[core >> 6] |= bit(core) }
 
 pub fn CoreSet.remove(edit self, core: Core) { @words[core >> 6] &= ~bit(core) }
 
-pub fn CoreSet.retain(edit self, kept: [u64]) {
-  require kept.size == @words.size
-
-  for index, edit word in @words { word &= kept[index] }
-}
-
 pub fn CoreSet.has_any(self, other: CoreSet) -> Bool {
   for index, word in @words {
     if (word & other.words[index]) != 0 { return true }
@@ -94,4 +88,30 @@ pub fn CoreSet.list(self) -> List<Core> {
   var cores = List<Core>()
   @for_each(core => cores.push(core))
   cores
+}
+
+// A set with room for any machine's cores, so that using it takes no pointer and no test of a size.
+pub type CoreMask { pub readonly words: [u64; max_cores / 64] }
+
+pub fn CoreMask.of(set: CoreSet) -> CoreMask {
+  var mask = CoreMask { words: [0; max_cores / 64] }
+  mask.words[..set.words.size].copy_from(set.words)
+  mask
+}
+
+pub inline fn CoreMask.has(self, core: Core) -> Bool { (@words[core >> 6] & bit(core)) != 0 }
+
+pub inline fn CoreMask.add(edit self, core: Core) { @words[core >> 6] |= bit(core) }
+
+pub inline fn CoreMask.remove(edit self, core: Core) { @words[core >> 6] &= ~bit(core) }
+
+// Takes a word for each that the machine has. Returns true if any cores are left.
+pub inline fn CoreMask.retain(edit self, kept: [u64]) -> Bool {
+  var left: u64 = 0
+  for index, edit word in @words[..kept.size] {
+    word &= kept[index]
+    left |= word
+  }
+
+  left != 0
 }

@@ -1,6 +1,7 @@
 // A running total for each group of cores, so that groups can be compared without visiting their
 // queues. A change to one queue costs a step for each level of the hierarchy.
-import ./topology { GroupId, Topology }
+import hint
+import ./topology { GroupId, Topology, max_children }
 import ./units { Core, max_cores }
 
 // One word has a group's number of cores with waiting tasks, in the low bits, and its load above
@@ -8,26 +9,34 @@ import ./units { Core, max_cores }
 const count_bits = 13
 const count_mask = max_cores - 1
 
+const path_length = 4
+const max_places = 2 * max_cores + path_length
+
+type Place = u16 where it < max_places
+
 // Where a group's total is. Its children's are side by side, from `first_child` on.
 pub data Node {
-  place: u16 = 0,
-  first_child: u16 = 0,
+  place: Place = 0,
+  first_child: Place = 0,
   core_count: u16,
   parent: u16,  // 0 for the root, since that's a core's number
-  child_count: u8,
+  child_count: ChildCount,
   is_even: Bool,  // whether its children all have the same number of cores
 }
 
-const path_length = 4
+type ChildCount = u8 where it <= max_children
 
 // The places of a group's total and those above it. The root is compared with nothing, so it has no
 // total, and a short path is padded with spare places. A long one goes on from the group `above`.
-data Path { places: [u16; path_length], above: u16 }
+data Path { places: [Place; path_length], above: u16 }
+
+// It's long enough for any machine, so that no place needs a test. Unused zeros take no memory.
+type Totals = List<Int> where it.size == max_places + max_children
 
 pub type GroupLoads {
   pub readonly nodes: List<Node>,  // by group
   paths: List<Path>,               // by group
-  totals: List<Int>,               // by place
+  totals: Totals,                  // by place
   groups: List<u16>,               // by place
 }
 
@@ -50,11 +59,11 @@ pub fn GroupLoads.new(topology: Topology) -> GroupLoads {
   }
 
   paths = List.filled_by(nodes.size, group => path_from(group, nodes))
-  GroupLoads { nodes, paths, totals: List.filled(groups.size, 0), groups }
+  GroupLoads { nodes, paths, totals: List.filled(max_places + max_children, 0), groups }
 }
 
 fn path_from(start: GroupId, nodes: [Node]) -> Path {
-  var places = [u16(0); path_length], group = u16(start)
+  var places = [Place(0); path_length], group = u16(start)
   for step in 0..path_length {
     node = nodes[group]
     places[step] = if node.parent == 0 { u16(step) } else { node.place }
@@ -66,14 +75,19 @@ fn path_from(start: GroupId, nodes: [Node]) -> Path {
 
 // Records a queue's load, and whether any tasks are waiting on it.
 pub inline fn GroupLoads.update(edit self, core: Core, load: Int, has_waiting: Bool) {
-  edit totals = @totals[..]
-  change = load * -max_cores + Int(has_waiting) - totals[@paths[core].places[0]]
-  var group: GroupId = core
-  loop {
-    path = @paths[group]
-    for step in 0..path_length { totals[path.places[step]] += change }
-    if path.above == 0 { return }
-    group = path.above
+  path = @paths[core]
+  total = (load * -max_cores) | Int(has_waiting)
+  change = total - replace(edit @totals[path.places[0]], total)
+  for step in 1..path_length { @totals[path.places[step]] += change }
+  if path.above != 0 { @add_from(path.above, change) }
+}
+
+fn GroupLoads.add_from(edit self, start: GroupId, change: Int) {
+  hint.no_inline()
+  var group = start
+  while group != 0 {
+    for place in @paths[group].places { @totals[place] += change }
+    group = @paths[group].above
   }
 }
 
@@ -116,14 +130,18 @@ pub fn GroupLoads.lightest_core(self, has_permitted: fn(GroupId) -> Bool) -> Cor
 
 // The heaviest of a group's siblings that has a task waiting, or the first of those that tie.
 pub inline fn GroupLoads.busiest_sibling(self, group: GroupId) -> GroupId? {
-  @busiest_child(@nodes[@nodes[group].parent], @nodes[group].place)
+  node = @nodes[group]
+  domain = @nodes[node.parent]
+  has_others = ((@totals[domain.place] ^ @totals[node.place]) & count_mask) != 0
+  if has_others | (domain.parent == 0) { @busiest_child(domain, node.place) } else { none }
 }
 
-inline fn GroupLoads.busiest_child(self, domain: Node, except_place: Int) -> GroupId? {
+inline fn GroupLoads.busiest_child(self, domain: Node, except_place: Place) -> GroupId? {
   if not domain.is_even { return @busiest_uneven_child(domain, except_place) }
   first = Int(domain.first_child)
   var best = 0
-  for child, total in @totals[first..first + Int(domain.child_count)] {
+  for child in 0..Int(domain.child_count) {
+    total = @totals[first + child]
     rank = if (total & count_mask) == 0 { 0 } else { (total & ~count_mask) | child }
     best = min(best, if child == except_place - first { 0 } else { rank })
   }
@@ -132,6 +150,7 @@ inline fn GroupLoads.busiest_child(self, domain: Node, except_place: Int) -> Gro
 }
 
 fn GroupLoads.busiest_uneven_child(self, domain: Node, except_place: Int) -> GroupId? {
+  hint.no_inline()
   var busiest: GroupId? = none
   for child in @groups[domain.first_child..][..domain.child_count] {
     if @nodes[child].place == except_place or @crowded_cores(child) == 0 { continue }

@@ -1,11 +1,12 @@
 // The simulated kernel. It jumps from each moment when something happens to the next.
 part balancing, placement
 
+import hint
 import random
 import ./affinities { AffinityId }
 import ./backlog { Backlog }
 import ./burst_ends { BurstEnds, no_end }
-import ./core_set { CoreSet, bit, for_each_bit, lowest_core }
+import ./core_set { CoreMask, CoreSet, bit, for_each_bit, lowest_core }
 import ./group_loads { GroupLoads }
 import ./journal { Journal, Move, Reason }
 import ./load { Demand, Load }
@@ -13,7 +14,7 @@ import ./run_queue { Job, RunQueues, never_ran }
 import ./scenario { Scenario, Span }
 import ./timers { Timers }
 import ./topology { GroupId }
-import ./units { Core, JobId, Micros, TaskId, max_cores, max_time }
+import ./units { Core, JobId, Micros, ShortWeight, TaskId, max_cores, max_time }
 
 pub const no_core = max_cores
 
@@ -40,7 +41,7 @@ pub data Stage {
   usage: Usage = Usage {},
   next: u32,
   workload: u32,
-  weight: u32,
+  weight: ShortWeight,
   affinity: u32,
 }
 
@@ -60,11 +61,13 @@ pub type Kernel {
   backlog: Backlog,
   pub readonly loads: GroupLoads,
   surroundings: List<Surroundings>,  // by core
-  idle: CoreSet,
+  idle: CoreMask,
   searches: List<Search> = [],  // those that will be made at this moment, if their cores stay idle
-  pub readonly declined: CoreSet,  // the idle cores that have passed over a task because it was hot
+  // the idle cores that have passed over a task because it was hot
+  pub readonly declined: CoreMask,
+  may_have_declined: Bool = false,
   has_chores: Bool = false,  // whether `do_chores` may have anything to do
-  rng: random.Rng,  // for the kernel's own choices
+  rng: random.Rng,           // for the kernel's own choices
   next_tick: Micros = 0,
   burst_ends: BurstEnds,
   pub readonly wake_ups: Timers = Timers.new(),  // by task
@@ -78,8 +81,8 @@ pub fn Kernel.new(scenario: Scenario) -> Kernel {
     backlog: Backlog.new(scenario.affinities.value),
     loads: GroupLoads.new(scenario.topology),
     surroundings: List.filled_by(core_count, core => Surroundings.new(scenario, core)),
-    idle: CoreSet.full(core_count),
-    declined: CoreSet.empty(core_count),
+    idle: CoreMask.of(CoreSet.full(core_count)),
+    declined: CoreMask.of(CoreSet.empty(core_count)),
     burst_ends: BurstEnds.new(core_count),
     rng: random.stream(scenario.settings.seed, scenario.task_count()),
   }
@@ -114,7 +117,7 @@ fn Kernel.add_workload(edit self, index: Size) {
 pub fn Kernel.is_finished(self) -> Bool { @now == @scenario.settings.duration }
 
 // Does all that's due before `end`, but stops early once the journal has this many words.
-pub fn Kernel.run(edit self, end: Micros, journal_words: Size) {
+pub simd fn Kernel.run(edit self, end: Micros, journal_words: Size) {
   require @now < end <= @scenario.settings.duration
 
   while @now < end and @journal.size() < journal_words { @step() }
@@ -137,10 +140,10 @@ pub fn Kernel.accounts(self) -> Accounts {
 
 // Does the next thing that's due now, and moves the clock on if nothing else is.
 inline fn Kernel.step(edit self) {
-  if @burst_ends.next_time() == @now {
-    @end_burst(@burst_ends.next_core())
+  if @burst_ends.next_time == @now {
+    @end_burst()
   } else if @wake_ups.next_time() == @now {
-    if @wake_ups.pop(near => @tasks.prefetch(near)) is some(id) { @wake(id) }
+    @wake()
   } else {
     @tick()
   }
@@ -150,13 +153,14 @@ inline fn Kernel.step(edit self) {
 }
 
 inline fn Kernel.next_time(self) -> Micros {
-  min(min(@next_tick, @wake_ups.next_time()), @burst_ends.next_time())
+  min(min(@next_tick, @wake_ups.next_time()), @burst_ends.next_time)
 }
 
 // Does what has to wait until everything else at this moment has happened.
-fn Kernel.do_chores(edit self) {
-  @balance_idle_cores()
-  @declined.retain(@backlog.wanted)
+simd fn Kernel.do_chores(edit self) {
+  hint.no_inline()
+  if not @searches.is_empty() { @balance_idle_cores() }
+  if @may_have_declined { @may_have_declined = @declined.retain(@backlog.wanted) }
   @has_chores = false
 }
 
@@ -187,9 +191,8 @@ fn Kernel.tick(edit self) {
   }
 }
 
-fn Kernel.account_all(edit self) {
-  for word in 0..@idle.words.size {
-    all = @scenario.topology.groups[@scenario.topology.root()].cores.words[word]
+simd fn Kernel.account_all(edit self) {
+  for word, all in @scenario.topology.groups[@scenario.topology.root()].cores.words {
     for_each_bit(all & ~@idle.words[word], at => {
       @queues.advance(word * 64 + at, @now)
       @publish(word * 64 + at)
@@ -197,15 +200,15 @@ fn Kernel.account_all(edit self) {
   }
 }
 
-inline fn Kernel.end_burst(edit self, core: Core) {
-  @queues.advance(core, @now)
-  id = @queues.stop(core)
-  job = @queues.jobs[id]
+simd fn Kernel.end_burst(edit self) {
+  hint.no_inline()
+  core = @burst_ends.next_core()
+  job = @queues.finish(core, @now)
   stage = @stages[job.stage]
   edit task = @tasks[job.task]
   task.asleep_since = @now
   task.virtual_time = job.virtual_time
-  task.epoch = @queues.by_core[core].epoch
+  task.epoch = job.epoch
   task.demand = job.demand
   task.stage = stage.next
   task.core = u16(core)
@@ -232,18 +235,41 @@ inline fn Kernel.resume(edit self, core: Core) {
   @journal.add(@now, :idled_or_resumed(core))
 }
 
-inline fn Kernel.wake(edit self, id: TaskId) {
-  has_run = @tasks[id].core != no_core
-  core = @choose_core(@tasks[id])
-  if not @idle.has(core) { @queues.advance(core, @now) }
+simd fn Kernel.wake(edit self) {
+  hint.no_inline()
+  id = @wake_ups.pop(near => @tasks.prefetch(near)) else return
+  last = Core.of(@tasks[id].core) else return @start(id)
+  core = @idle_core_near(last, @stages[@tasks[id].stage].affinity) else return @join(last, id)
+  var job = @new_job(id, last)
+  if core != last {
+    job.stall_left = @scenario.topology.distance(last, core).refill
+    @stages[job.stage].usage.stalled += job.stall_left
+    move = Move { task: id, from: last, to: core, reason: :wake_up, has_run: true }
+    @journal.add(@now, :woke_elsewhere(move))
+  }
+
+  @occupy(core, job)
+}
+
+// Wakes a task for the first time.
+simd fn Kernel.start(edit self, id: TaskId) {
+  hint.no_inline()
+  stage = @stages[@tasks[id].stage]
+  core = @scenario.workloads[stage.workload].first_core else @core_for_new(stage.affinity)
+  if @idle.has(core) { @occupy(core, @new_job(id, core)) } else { @join(core, id) }
+}
+
+// Draws a task's next burst.
+inline fn Kernel.new_job(edit self, id: TaskId, last: Core) -> Job {
   edit task = @tasks[id]
   edit stage = @stages[task.stage]
-  last = if has_run { Core(task.core) } else { core }
-  var job = Job {
+  work = stage.run.draw(edit task.rng)
+  stage.usage.worked += work
+  Job {
     virtual_time: @queues.by_core[last].in_this_epoch(task.virtual_time, task.epoch),
     updated: task.asleep_since,
-    last_ran: if has_run { task.asleep_since } else { never_ran },
-    work_left: stage.run.draw(edit task.rng),
+    last_ran: if task.core == no_core { never_ran } else { task.asleep_since },
+    work_left: work,
     demand: task.demand,
     weight: stage.weight,
     task: u32(id),
@@ -251,16 +277,21 @@ inline fn Kernel.wake(edit self, id: TaskId) {
     stage: task.stage,
     core: u16(last),
   }
+}
 
-  stage.usage.worked += job.work_left
-  if core != last {
-    job.stall_left = @scenario.topology.distance(last, core).refill
-    stage.usage.stalled += job.stall_left
-    move = Move { task: id, from: last, to: core, reason: :wake_up, has_run }
-    @journal.add(@now, :woke_elsewhere(move))
-  }
+// Gives a new job to an idle core.
+inline fn Kernel.occupy(edit self, core: Core, job: Job) {
+  @burst_ends.set(core, @now + job.stall_left + job.work_left)
+  @queues.start(core, job, @now)
+  @publish(core)
+  @resume(core)
+}
 
-  if @queues.wake(core, job, @now) is some(waiter) { @begin_wait(waiter) } else { @resume(core) }
+// Wakes a task on a busy core. Accounting comes first, since it may begin an epoch.
+inline fn Kernel.join(edit self, core: Core, id: TaskId) {
+  @queues.advance(core, @now)
+  job = @new_job(id, core)
+  @begin_wait(@queues.join(core, job, @now))
   if @queues.is_switch_due(core) { @switch(core) } else { @set_burst_end(core) }
   @publish(core)
 }
@@ -292,7 +323,7 @@ inline fn Kernel.begin_wait(edit self, id: JobId) {
 
 inline fn Kernel.end_wait(edit self, id: JobId) {
   @journal.add(@now, :ended_wait(id))
-  if @backlog.remove(id, @queues.jobs[id].affinity) { @has_chores = true }
+  if @backlog.remove(id, @queues.jobs[id].affinity) { @has_chores |= @may_have_declined }
 }
 
 fn Kernel.close_accounts(edit self) {

@@ -15,6 +15,7 @@ pub const load_per_weight = 1024
 pub type Load = Int where 1 <= it <= max_weight * load_per_weight
 
 type Share = Int where 0 <= it <= full_share
+type ShortShare = u32 where it <= full_share
 type Factor = Int where 0 <= it <= factor_one
 
 fn decay_factor(elapsed: Int) -> Factor {
@@ -44,7 +45,7 @@ fn decayed(share: Share, elapsed: Micros) -> Share {
 }
 
 // How much a task has wanted a core lately. A new task is assumed to want one all the time.
-pub type Demand { share: Share = full_share }
+pub type Demand { share: ShortShare = full_share }
 
 pub fn Demand.new() -> Demand { Demand {} }
 
@@ -52,17 +53,17 @@ pub fn Demand.new() -> Demand { Demand {} }
 pub fn Demand.after_runnable(self, elapsed: Micros) -> Demand {
   claim result.share >= @share
 
-  Demand { share: full_share - decayed(full_share - @share, elapsed) }
+  Demand { share: u32(full_share - decayed(full_share - @share, elapsed)) }
 }
 
 pub fn Demand.after_sleeping(self, elapsed: Micros) -> Demand {
   claim result.share <= @share
 
-  Demand { share: decayed(@share, elapsed) }
+  Demand { share: u32(decayed(@share, elapsed)) }
 }
 
 pub fn Demand.load(self, weight: Weight) -> Load {
   claim result <= weight * load_per_weight
 
-  max(1, weight * @share / (full_share / load_per_weight))
+  max(1, weight * Int(@share) / (full_share / load_per_weight))
 }

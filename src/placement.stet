@@ -25,15 +25,6 @@ fn Surroundings.new(scenario: Scenario, core: Core) -> Surroundings {
   Surroundings { near, wider: u16(wider), scope: u16(scope) }
 }
 
-inline fn Kernel.choose_core(self, task: Task) -> Core {
-  stage = @stages[task.stage]
-  if task.core != no_core {
-    return @idle_core_near(task.core, stage.affinity) else task.core
-  }
-
-  @scenario.workloads[stage.workload].first_core else @core_for_new(stage.affinity)
-}
-
 // A new task has nothing in any cache, so it can go wherever there's most room.
 fn Kernel.core_for_new(self, affinity: AffinityId) -> Core {
   lightest = @loads.lightest_core(group => {

@@ -2,10 +2,11 @@
 // more slowly the more it weighs, and the task that's furthest behind runs next.
 //
 // The rules about permitted cores and loads are kept here, so that no policy can break them.
+import hint
 import ./affinities { Affinities }
 import ./job_heap { Rank, Slots, job_in, rank_of, virtual_time_in }
 import ./load { Demand, Load }
-import ./units { Core, JobId, Micros, Weight, max_tasks, max_weight }
+import ./units { Core, JobId, Micros, ShortCore, ShortId, ShortWeight, Weight, max_tasks }
 
 const virtual_time_bits = 22
 
@@ -19,9 +20,6 @@ pub const never_ran = -(1 << 60)
 
 pub const no_job = max_tasks
 
-type ShortWeight = u32 where 1 <= it <= max_weight
-type ShortId = u32 where it < max_tasks
-
 // One burst of a task's work, from when it wakes until it sleeps. It fits in a cache line.
 pub data Job {
   virtual_time: Int,
@@ -34,14 +32,15 @@ pub data Job {
   task: ShortId,
   affinity: u32,
   stage: u32,
-  core: u16,
+  core: ShortCore,
 }
 
 pub inline fn Job.load(self) -> Load { @demand.load(Weight(@weight)) }
 
 inline fn Job.virtual_length(self, time: Micros) -> Int {
   scaled = time << virtual_time_bits
-  if @weight.is_power_of_two() { scaled >> @weight.trailing_zeros() } else { scaled / Int(@weight) }
+  is_power_of_two = (@weight & (@weight - 1)) == 0
+  if is_power_of_two { scaled >> @weight.trailing_zeros() } else { scaled / Int(@weight) }
 }
 
 // Counts the time since the last update as time spent running or waiting. Returns the load gained.
@@ -126,13 +125,18 @@ pub inline fn RunQueues.advance(edit self, core: Core, now: Micros) {
   queue.stalled += stalled
   queue.worked += elapsed - stalled
   queue.load += job.catch_up(now)
-  next = if queue.waiting.is_empty() { job.virtual_time } else { virtual_time_in(queue.waiting[0]) }
-  queue.floor = max(queue.floor, min(job.virtual_time, next))
-  if queue.floor >= 1 << epoch_bits { queue.begin_epoch(edit @jobs) }
+  queue.raise_floor(job.virtual_time, edit @jobs)
+}
+
+inline fn Queue.raise_floor(edit self, running: Int, edit jobs: [Job]) {
+  least = if @waiting.is_empty() { running } else { min(running, virtual_time_in(@waiting[0])) }
+  @floor = max(@floor, least)
+  if @floor >= 1 << epoch_bits { @begin_epoch(edit jobs) }
 }
 
 // This visits the queue's tasks, but an epoch lasts for 19 hours of running at the least weight.
 fn Queue.begin_epoch(edit self, edit jobs: [Job]) {
+  hint.no_inline()
   epochs = @floor >> epoch_bits
   length = epochs << epoch_bits
   @epoch += u32(epochs)
@@ -141,10 +145,9 @@ fn Queue.begin_epoch(edit self, edit jobs: [Job]) {
   for edit rank in @waiting { rank -= rank_of(length, 0, 0) }
 }
 
-// Adds a job for a task that has just started or woken, and whose virtual time is by the clock of
-// `job.core`. It's given the core if it's ahead of all the others. Returns the job that now has to
-// wait, unless the core was idle.
-pub inline fn RunQueues.wake(edit self, core: Core, take job: Job, now: Micros) -> JobId? {
+// Takes a job for a task that has just started or woken, and whose virtual time is by the clock of
+// `job.core`, and makes it ready for this core's queue.
+inline fn RunQueues.admit(edit self, core: Core, edit job: Job, now: Micros) -> JobId {
   require @affinities.permits(job.affinity, core)
 
   job.change_clocks(@by_core[job.core].floor, @by_core[core].floor, @max_credit)
@@ -153,14 +156,27 @@ pub inline fn RunQueues.wake(edit self, core: Core, take job: Job, now: Micros) 
   job.core = u16(core)
   id = JobId(@spare_jobs.pop() else u32(@jobs.size))
   if id == @jobs.size { @jobs.push(job) } else { @jobs[id] = job }
+  id
+}
 
+// Gives an idle core a new job.
+pub inline fn RunQueues.start(edit self, core: Core, woken: Job, now: Micros) {
+  require @by_core[core].is_idle()
+
+  var job = copy woken
+  id = @admit(core, edit job, now)
   edit queue = @by_core[core]
   queue.load += job.load()
-  if queue.is_idle() {
-    queue.running = u32(id)
-    return none
-  }
+  queue.running = u32(id)
+}
 
+// Adds a new job to a busy core, and gives it the core if it's ahead of all the others. Returns the
+// job that now has to wait.
+pub inline fn RunQueues.join(edit self, core: Core, woken: Job, now: Micros) -> JobId {
+  var job = copy woken
+  id = @admit(core, edit job, now)
+  edit queue = @by_core[core]
+  queue.load += job.load()
   running = @jobs[queue.running]
   var rank = rank_of(job.virtual_time, job.task, id)
   if job.virtual_time < running.virtual_time
@@ -194,13 +210,29 @@ pub inline fn RunQueues.switch(edit self, core: Core, now: Micros) -> JobId {
   next
 }
 
-// Ends the running job, and returns it. It can be read until the next `wake`.
-pub inline fn RunQueues.stop(edit self, core: Core) -> JobId {
+// What a task takes with it when its job is done.
+pub data Finished { task: ShortId, stage: u32, virtual_time: Int, epoch: u32, demand: Demand }
+
+// Ends the running job, when it has done all its work. This takes the place of `advance`.
+pub inline fn RunQueues.finish(edit self, core: Core, now: Micros) -> Finished {
   edit queue = @by_core[core]
   id = ShortId(replace(edit queue.running, no_job))
-  queue.load -= @jobs[id].load()
+  job = @jobs[id]
+  elapsed = Micros(now - job.updated)
+  queue.load -= job.load()
+  queue.worked += job.work_left
+  queue.stalled += job.stall_left
+  finished = Finished {
+    task: job.task,
+    stage: job.stage,
+    virtual_time: job.virtual_time + job.virtual_length(elapsed),
+    epoch: queue.epoch,
+    demand: job.demand.after_runnable(elapsed),
+  }
+
+  queue.raise_floor(finished.virtual_time, edit @jobs)
   @spare_jobs.push(id)
-  id
+  finished
 }
 
 // Brings a waiting job's load up to date.

@@ -28,7 +28,7 @@ fn RunQueues.add(
     core: u16(core),
   }
 
-  _ = @wake(core, job, now)
+  if @by_core[core].is_idle() { @start(core, job, now) } else { _ = @join(core, job, now) }
 }
 
 fn RunQueues.running_task(self) -> Int { @jobs[@by_core[0].running].task }
@@ -80,7 +80,7 @@ test "the heap agrees with a search of every task" (crowd: u8, steps: List<Step>
         order = waiting.map(id => (queues.jobs[id].virtual_time, queues.jobs[id].task, id))
         if order.min() is some(least) { expect queues.switch(0, now) == least.2 }
       }
-      :stop => if is_busy { _ = queues.stop(0) }
+      :stop => if is_busy { _ = queues.finish(0, now) }
       :pull(slot) => if slot < waiting.size { _ = queues.pull(0, slot, 1) }
     }
 
@@ -101,7 +101,7 @@ fn is_pulled(from: [Weight], to: [Weight], affinity: u32 = 0) -> Bool {
   queues.add(0, 8, 1, 0)
   for index, weight in from { queues.add(0, index, weight, 0, affinity) }
   for index, weight in to { queues.add(1, 4 + index, weight, 0) }
-  _ = queues.stop(0)
+  _ = queues.finish(0, 0)
   queues.pull(0, 0, 1)
 }
 

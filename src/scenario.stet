@@ -10,7 +10,7 @@ pub data Span { least: Micros, most: Micros } where least <= most
 
 pub fn Span.exactly(time: Micros) -> Span { Span { least: time, most: time } }
 
-pub fn Span.draw(self, edit rng: random.Rng) -> Micros {
+pub inline fn Span.draw(self, edit rng: random.Rng) -> Micros {
   if @least == @most { @least } else { rng.between(@least, @most) }
 }
 

@@ -4,6 +4,7 @@
 // - The calendar has a page for each 1,024 us of the next second, which is sorted when it's
 //   reached.
 // - A heap holds those that fit in neither.
+import hint
 import sorted/numbers
 import ./units { Micros }
 
@@ -18,7 +19,7 @@ const notice = 8
 pub type AlarmNumber = Int where 0 <= it < 1 << number_bits
 
 // An alarm's time and then one more than its number. With 0 there, it's the time to turn to a page.
-type AlarmKey = Int
+type AlarmKey = Int where it >= 0
 
 const key_shift = number_bits + 1
 const no_key = Int.max_value()
@@ -85,6 +86,7 @@ inline fn Calendar.add(edit self, now: Micros, time: Micros, number: AlarmNumber
 }
 
 fn Calendar.turn_to(edit self, page: Int) {
+  hint.no_inline()
   index = page & (page_count - 1)
   @occupied[index >> 6] &= ~(u64(1) << (index & 63))
   @entries = @pages[index].take()
@@ -98,6 +100,7 @@ inline fn Calendar.find_first(self) -> AlarmKey {
 }
 
 fn Calendar.next_turn(self) -> AlarmKey {
+  hint.no_inline()
   var page = @open_page
   while page < @open_page + page_count {
     later = @occupied[(page & (page_count - 1)) >> 6] >> (page & 63)
@@ -112,6 +115,7 @@ fn Calendar.next_turn(self) -> AlarmKey {
 }
 
 pub type Timers {
+  first: AlarmKey = no_key,
   calendar: Calendar,
   heap: Heap<AlarmKey> = Heap(),
   first_in_heap: AlarmKey = no_key,
@@ -126,31 +130,36 @@ pub fn Timers.new() -> Timers {
 pub inline fn Timers.add(edit self, now: Micros, time: Micros, number: AlarmNumber) {
   require time >= now
 
-  if not @wheel.add(now, time, number) and not @calendar.add(now, time, number) {
+  if @wheel.add(now, time, number) {
+    @first = min(@first, @wheel.first)
+  } else if @calendar.add(now, time, number) {
+    @first = min(@first, @calendar.first)
+  } else {
     @add_to_heap(key_of(time, number))
   }
 }
 
 fn Timers.add_to_heap(edit self, key: AlarmKey) {
+  hint.no_inline()
   @heap.push(key, (first, second) => first < second)
   @first_in_heap = min(@first_in_heap, key)
+  @first = min(@first, key)
 }
 
 fn Timers.pop_heap(edit self) {
+  hint.no_inline()
   _ = @heap.pop((first, second) => first < second)
   @first_in_heap = @heap.peek() else no_key
 }
 
-inline fn Timers.first(self) -> AlarmKey { min(min(@first_in_heap, @calendar.first), @wheel.first) }
-
 // When to call `pop` next. That may be earlier than the next alarm, but it's never later. With no
 // alarms, it's beyond the longest time.
-pub inline fn Timers.next_time(self) -> Int { @first() >> key_shift }
+pub inline fn Timers.next_time(self) -> Int { @first >> key_shift }
 
 // Returns none if no alarm was due after all. Those that were set long ago are passed to `on_near`
 // shortly before they go off, so that the caller can prefetch.
 pub inline fn Timers.pop(edit self, on_near: fn(AlarmNumber)) -> AlarmNumber? {
-  key = @first()
+  key = @first
   number = (key & ((1 << key_shift) - 1)) - 1
   if key == @wheel.first {
     @wheel.remove_first(key >> key_shift)
@@ -168,5 +177,6 @@ pub inline fn Timers.pop(edit self, on_near: fn(AlarmNumber)) -> AlarmNumber? {
     @pop_heap()
   }
 
+  @first = min(min(@first_in_heap, @calendar.first), @wheel.first)
   if number < 0 { none } else { number }
 }

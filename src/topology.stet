@@ -4,7 +4,7 @@ import ./core_set { CoreSet, Extent }
 import ./units { Core }
 
 // Balancing compares all of a group's children, so a group with more is split into tiers.
-const max_children = 16
+pub const max_children = 16
 
 // A position in `Topology.groups`. A core's own group has the core's number.
 pub type GroupId = Size

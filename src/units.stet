@@ -16,3 +16,8 @@ pub type Weight = Int where 1 <= it <= max_weight
 
 // A length of time, or a moment counted from the start of the simulation.
 pub type Micros = Int where 0 <= it <= max_time
+
+// Narrow forms, for records that there are many of.
+pub type ShortCore = u16 where it < max_cores
+pub type ShortId = u32 where it < max_tasks
+pub type ShortWeight = u32 where 1 <= it <= max_weight
