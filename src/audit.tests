@@ -119,7 +119,7 @@ fn check_queues(kernel: Kernel, sample: Sample) {
     if group.parent is none { continue }
     expect kernel.loads.load(id) == group.members.sum(core => kernel.queues.by_core[core].load)
     expect kernel.loads.crowded_cores(id)
-      == group.members.count(core => kernel.queues.by_core[core].waiting.size > 0)
+      == group.members.count(core => kernel.queues.by_core[core].waiting.ranks.size > 0)
   }
 }
 

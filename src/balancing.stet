@@ -105,7 +105,7 @@ fn Kernel.even_out(edit self, source: Core, core: Core) -> Bool {
 simd fn Kernel.pull_from(edit self, source: Core, edit search: Search) -> Bool {
   @queues.advance(source, @now)
   var slot = 0, has_moved = false
-  while slot < @queues.by_core[source].waiting.size and search.examined < scan_limit {
+  while slot < @queues.by_core[source].waiting.ranks.size and search.examined < scan_limit {
     if @try_pull(source, slot, edit search) {
       has_moved = true
       if search.reason == :idle_pull { break }
@@ -151,8 +151,12 @@ simd fn Kernel.try_pull(edit self, source: Core, slot: Size, edit search: Search
 
   move = Move { task, from: source, to: target, reason: search.reason, has_run, gap, load }
   @journal.add(@now, :pulled(id, move))
-  if was_idle { @resume(target) }
-  if @queues.is_switch_due(target) { @switch(target) }
+  if was_idle {
+    @resume(target)
+    @journal.add(@now, :idled_or_resumed(target))
+  }
+
+  if was_idle or @queues.is_preemption_due(target) { @switch(target) }
   @publish(target)
   true
 }

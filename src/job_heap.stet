@@ -1,5 +1,6 @@
 // A queue's waiting jobs, as a binary heap with the next to run first. A search looks at them in
 // the heap's order, so the report depends on exactly how it's rearranged.
+import hint
 import ./units { JobId, TaskId }
 
 // A job's virtual time, then its task, and then the job, so that one comparison orders two.
@@ -67,23 +68,84 @@ inline fn sift_down(edit heap: [Rank], start: Size) -> Size {
   at
 }
 
-pub inline fn push(edit heap: List<Rank>, rank: Rank, edit slots: Slots) {
-  start = heap.size
-  heap.push(rank)
-  end = sift_up(edit heap, start, rank)
-  if start >= front_slots { slots.update(heap, start, end) }
+pub type JobHeap {
+  pub readonly ranks: List<Rank> = [],
+  // The first job's virtual time, which can be read without asking whether there is one.
+  pub readonly least_time: Int = Int.max_value(),
 }
 
-pub inline fn remove(edit heap: List<Rank>, slot: Size, edit slots: Slots) -> JobId {
-  job = job_in(heap[slot])
-  last = heap[heap.size - 1]
-  end = if slot > 0 and last < heap[(slot - 1) >> 1] {
-    sift_up(edit heap, slot, last)
-  } else {
-    sift_down(edit heap, slot)
+pub fn JobHeap.new() -> JobHeap { JobHeap {} }
+
+pub inline fn JobHeap.is_empty(self) -> Bool { @ranks.is_empty() }
+
+// Takes the same time off every job's virtual time.
+pub fn JobHeap.turn_back(edit self, time: Int) {
+  for edit rank in @ranks { rank -= rank_of(time, 0, 0) }
+  if not @is_empty() { @least_time -= time }
+}
+
+// Follows the removal of a job, whose hole has been filled.
+inline fn JobHeap.drop_last(edit self) {
+  first = virtual_time_in(@ranks[0])
+  @least_time = if @ranks.size == 1 { Int.max_value() } else { first }
+  @ranks.pop()
+}
+
+// In a short heap, this takes the same steps wherever the rank belongs, since a guess about when to
+// stop would often be wrong. A step that's repeated at the top changes nothing.
+pub inline fn JobHeap.push(edit self, rank: Rank, edit slots: Slots) {
+  start = @ranks.size
+  @ranks.push(rank)
+  @least_time = min(@least_time, virtual_time_in(rank))
+  if start >= front_slots { return @settle_last(edit slots) }
+  var greatest = rank
+  for height in reverse 1..4 {
+    edit above = @ranks[max((start + 1) >> height, 1) - 1]
+    (above, greatest) = (min(above, greatest), max(above, greatest))
   }
 
-  if heap.size > front_slots { slots.update(heap, max(slot, end), min(slot, end)) }
-  heap.pop()
+  @ranks[start] = greatest
+}
+
+fn JobHeap.settle_last(edit self, edit slots: Slots) {
+  hint.no_inline()
+  start = @ranks.size - 1
+  end = sift_up(edit @ranks, start, @ranks[start])
+  slots.update(@ranks, start, end)
+}
+
+// This too takes the same steps for any short heap. The last rank stands in for a missing child.
+pub inline fn JobHeap.pop(edit self, edit slots: Slots) -> JobId {
+  require @ranks.size > 0
+
+  if @ranks.size > 8 { return @remove(0, edit slots) }
+  last = @ranks.size - 1
+  (job, rank) = (job_in(@ranks[0]), @ranks[last])
+  var hole = 0
+  for _ in 0..2 {
+    (left, right) = (min(2 * hole + 1, last), min(2 * hole + 2, last))
+    child = if @ranks[right] < @ranks[left] { right } else { left }
+    next = if @ranks[child] < rank { child } else { hole }
+    @ranks[hole] = @ranks[child]
+    hole = next
+  }
+
+  @ranks[hole] = rank
+  @drop_last()
+  job
+}
+
+pub fn JobHeap.remove(edit self, slot: Size, edit slots: Slots) -> JobId {
+  hint.no_inline()
+  job = job_in(@ranks[slot])
+  last = @ranks[@ranks.size - 1]
+  end = if slot > 0 and last < @ranks[(slot - 1) >> 1] {
+    sift_up(edit @ranks, slot, last)
+  } else {
+    sift_down(edit @ranks, slot)
+  }
+
+  if @ranks.size > front_slots { slots.update(@ranks, max(slot, end), min(slot, end)) }
+  @drop_last()
   job
 }

@@ -23,8 +23,8 @@ pub type Event =
   | idled_or_resumed(Core)
   | began_wait(waiter: JobId, task: TaskId, core: Core)
   | ended_wait(waiter: JobId)
-  | declined(Core)  // An idle core passed over a task because it was hot.
-  | woke_elsewhere(Move)
+  | declined(Core)        // An idle core passed over a task because it was hot.
+  | woke_elsewhere(Move)  // The new core was idle, and resumes.
   | pulled(waiter: JobId, Move)
 
 // An event's first word has its time, a core or a waiter, and one of these kinds. A move has a
@@ -87,6 +87,13 @@ pub inline fn Journal.add(edit self, time: Micros, event: Event) {
       @words.push(u64(move.load))
     }
   }
+}
+
+// Adds a `woke_elsewhere`, or if the two cores are the same an `idled_or_resumed`, with no branch.
+pub inline fn Journal.add_wake_up(edit self, time: Micros, task: TaskId, from: Core, to: Core) {
+  @start(time, if from == to { idle_kind } else { move_kind }, to)
+  @words.push(Move { task, from, to, reason: :wake_up, has_run: true }.packed())
+  @words.truncate(@words.size - Int(from == to))
 }
 
 pub inline fn Journal.replay<E>(self, visit: fn(Micros, Event) fails E) {

@@ -7,6 +7,7 @@ import ./affinities { AffinityId }
 import ./backlog { Backlog }
 import ./burst_ends { BurstEnds, no_end }
 import ./core_set { CoreMask, CoreSet, bit, for_each_bit, lowest_core }
+import ./dice { Dice }
 import ./group_loads { GroupLoads }
 import ./journal { Journal, Move, Reason }
 import ./load { Demand, Load }
@@ -36,8 +37,8 @@ pub data Usage { worked: Int = 0, stalled: Int = 0 }
 // One phase of a workload. Time is added to `usage` as soon as it's owed, and what's still owed at
 // the end is taken off.
 pub data Stage {
-  run: Span,
-  sleep: Span,
+  run: Dice,
+  sleep: Dice,
   usage: Usage = Usage {},
   next: u32,
   workload: u32,
@@ -60,8 +61,9 @@ pub type Kernel {
   search_counts: SearchCounts = SearchCounts {},
   backlog: Backlog,
   pub readonly loads: GroupLoads,
-  surroundings: List<Surroundings>,  // by core
+  wake_map: WakeMap,
   idle: CoreMask,
+  busy_times: List<Int>,        // by core: the times when it went idle, less those when it resumed
   searches: List<Search> = [],  // those that will be made at this moment, if their cores stay idle
   // the idle cores that have passed over a task because it was hot
   pub readonly declined: CoreMask,
@@ -80,7 +82,8 @@ pub fn Kernel.new(scenario: Scenario) -> Kernel {
     queues: RunQueues.new(core_count, scenario.affinities, scenario.settings.tick),
     backlog: Backlog.new(scenario.affinities.value),
     loads: GroupLoads.new(scenario.topology),
-    surroundings: List.filled_by(core_count, core => Surroundings.new(scenario, core)),
+    wake_map: WakeMap.new(scenario),
+    busy_times: List.filled(core_count, 0),
     idle: CoreMask.of(CoreSet.full(core_count)),
     declined: CoreMask.of(CoreSet.empty(core_count)),
     burst_ends: BurstEnds.new(core_count),
@@ -95,10 +98,12 @@ pub fn Kernel.new(scenario: Scenario) -> Kernel {
 fn Kernel.add_workload(edit self, index: Size) {
   workload = @scenario.workloads[index]
   first = @stages.size
+  is_fixed = workload.phases.all(phase => phase.run.is_fixed() and phase.sleep?.is_fixed() != false)
   for number, phase in workload.phases {
+    sleep = phase.sleep else Span.exactly(max_time)  // A task exits by sleeping past the end.
     @stages.push(Stage {
-      run: phase.run,
-      sleep: phase.sleep else Span.exactly(max_time),  // A task exits by sleeping past the end.
+      run: Dice.new(phase.run, may_waste_numbers: is_fixed),
+      sleep: Dice.new(sleep, may_waste_numbers: is_fixed),
       next: u32(first + (number + 1) % workload.phases.size),
       workload: u32(index),
       weight: u32(workload.weight),
@@ -131,8 +136,10 @@ pub fn Kernel.accounts(self) -> Accounts {
     usage[stage.workload].stalled += stage.usage.stalled
   }
 
-  cores = @queues.by_core.map(queue => {
-    CoreUsage { worked: queue.worked, stalled: queue.stalled, load: queue.load }
+  cores = List.filled_by(@busy_times.size, core => {
+    queue = @queues.by_core[core]
+    busy = @busy_times[core] + if queue.is_idle() { 0 } else { @now }
+    CoreUsage { worked: busy - queue.stalled, stalled: queue.stalled, load: queue.load }
   })
 
   Accounts { usage, cores, search_counts: @search_counts }
@@ -184,7 +191,7 @@ fn Kernel.tick(edit self) {
   }
 
   for core in 0..core_count {
-    if @queues.is_switch_due(core) {
+    if not @queues.by_core[core].waiting.is_empty() and @queues.is_preemption_due(core) {
       @switch(core)
       @publish(core)
     }
@@ -222,6 +229,7 @@ simd fn Kernel.end_burst(edit self) {
 inline fn Kernel.go_idle(edit self, core: Core) {
   @burst_ends.set(core, no_end)
   @idle.add(core)
+  @busy_times[core] += @now
   @journal.add(@now, :idled_or_resumed(core))
   if @backlog.wants(core) | (@next_time() == @now) {
     @searches.push(Search.idle(core))
@@ -231,23 +239,18 @@ inline fn Kernel.go_idle(edit self, core: Core) {
 
 inline fn Kernel.resume(edit self, core: Core) {
   @idle.remove(core)
+  @busy_times[core] -= @now
   @declined.remove(core)
-  @journal.add(@now, :idled_or_resumed(core))
 }
 
 simd fn Kernel.wake(edit self) {
   hint.no_inline()
   id = @wake_ups.pop(near => @tasks.prefetch(near)) else return
   last = Core.of(@tasks[id].core) else return @start(id)
-  core = @idle_core_near(last, @stages[@tasks[id].stage].affinity) else return @join(last, id)
-  var job = @new_job(id, last)
-  if core != last {
-    job.stall_left = @scenario.topology.distance(last, core).refill
-    @stages[job.stage].usage.stalled += job.stall_left
-    move = Move { task: id, from: last, to: core, reason: :wake_up, has_run: true }
-    @journal.add(@now, :woke_elsewhere(move))
-  }
-
+  (core, within) =
+    @idle_core_near(last, @stages[@tasks[id].stage].affinity) else return @join(last, id)
+  job = Job { ..@new_job(id, last), stall_left: @scenario.topology.refill_below(within, core) }
+  @stages[job.stage].usage.stalled += job.stall_left
   @occupy(core, job)
 }
 
@@ -285,6 +288,7 @@ inline fn Kernel.occupy(edit self, core: Core, job: Job) {
   @queues.start(core, job, @now)
   @publish(core)
   @resume(core)
+  @journal.add_wake_up(@now, job.task, job.core, core)
 }
 
 // Wakes a task on a busy core. Accounting comes first, since it may begin an epoch.
@@ -292,7 +296,7 @@ inline fn Kernel.join(edit self, core: Core, id: TaskId) {
   @queues.advance(core, @now)
   job = @new_job(id, core)
   @begin_wait(@queues.join(core, job, @now))
-  if @queues.is_switch_due(core) { @switch(core) } else { @set_burst_end(core) }
+  if @queues.is_preemption_due(core) { @switch(core) } else { @set_burst_end(core) }
   @publish(core)
 }
 
@@ -312,7 +316,7 @@ inline fn Kernel.set_burst_end(edit self, core: Core) {
 // Updates what the other cores can see of this one.
 inline fn Kernel.publish(edit self, core: Core) {
   queue = @queues.by_core[core]
-  @loads.update(core, queue.load, queue.waiting.size > 0)
+  @loads.update(core, queue.load, not queue.waiting.is_empty())
 }
 
 inline fn Kernel.begin_wait(edit self, id: JobId) {

@@ -102,17 +102,17 @@ pub fn Observer.follow<E>(
     @advance(time, edit found)
     if found.stretches.size >= max_stretches { hand_on(edit found) }
     match event {
-      :idled_or_resumed(core) => {
-        @idle[core >> 6] ^= bit(core)
-        if @backlog.count > 0 { @touch(core >> 6, (core >> 6) + 1) }
-      }
+      :idled_or_resumed(core) => @idle_or_resume(core)
       :began_wait(waiter, task, core) => @begin_wait(waiter, task, core)
       :ended_wait(waiter) => @end_wait(waiter)
       :declined(core) => {
         @declined[core >> 6] |= bit(core)
         @touch(core >> 6, (core >> 6) + 1)
       }
-      :woke_elsewhere(move) => @migrate(move, edit found)
+      :woke_elsewhere(move) => {
+        @idle_or_resume(move.to)
+        @migrate(move, edit found)
+      }
       :pulled(waiter, move) => {
         @waiters[waiter].core = u16(move.to)
         @migrate(move, edit found)
@@ -133,6 +133,11 @@ pub fn Observer.finish(edit self, edit found: Findings) {
   require @backlog.count == 0  // The kernel ends every wait.
 
   @update_stretches(edit found.stretches)
+}
+
+inline fn Observer.idle_or_resume(edit self, core: Core) {
+  @idle[core >> 6] ^= bit(core)
+  if @backlog.count > 0 { @touch(core >> 6, (core >> 6) + 1) }
 }
 
 inline fn Observer.touch(edit self, first: Size, end: Size) {

@@ -4,25 +4,47 @@ part of kernel
 const near_levels = 3
 
 // Where a task that last ran on some core looks for an idle one. `near` has the smallest groups
-// around that core, while they're within its word of a CoreSet, and then 0s. After those come the
-// groups from `wider` up to `scope`, if it's no further up than that.
-data Surroundings { near: [u64; near_levels], wider: u16, scope: u16 }
+// around that core, while they're within its word of a CoreSet, and then 0s. The rest of its scope
+// is covered by a chain of probes.
+data Surroundings { near: [u64; near_levels], groups: [u16; near_levels], probe: u32 }
 
-fn Surroundings.new(scenario: Scenario, core: Core) -> Surroundings {
+// One word of a group's cores. Probe 0 ends every chain.
+data Probe { cores: u64 = 0, next: u32 = 0, group: u16 = 0, word: ShortWord = 0 }
+
+type ShortWord = u16 where it < max_cores / 64
+
+data WakeMap { by_core: List<Surroundings>, probes: List<Probe> }
+
+fn WakeMap.new(scenario: Scenario) -> WakeMap {
   topology = scenario.topology
-  scope = match scenario.settings.wake {
-    :nearby => topology.widest_shared_cache(core)
-    :anywhere => topology.root()
+  var wider = topology.groups.map(group => group.parent)
+  if scenario.settings.wake == :nearby {
+    for core in 0..topology.core_count { wider[topology.widest_shared_cache(core)] = none }
   }
 
-  var near = [u64(0); near_levels], wider = topology.groups[core].parent else topology.groups.size
-  for level in 0..near_levels {
-    if wider > scope or topology.groups[wider].extent.size() > 1 { break }
-    near[level] = topology.groups[wider].cores.words[core >> 6]
-    wider = topology.groups[wider].parent else topology.groups.size
+  var probes: List<Probe> = [Probe {}], chains = List.filled(wider.size, u32(0))
+  for id in reverse topology.core_count..wider.size {
+    chains[id] = wider[id].map(parent => chains[parent]) else 0
+    for word, cores in reverse topology.groups[id].cores.words {
+      if cores == 0 { continue }
+      next = replace(edit chains[id], u32(probes.size))
+      probes.push(Probe { cores, next, group: u16(id), word: u16(word) })
+    }
   }
 
-  Surroundings { near, wider: u16(wider), scope: u16(scope) }
+  by_core = List.filled_by(topology.core_count, core => {
+    var near = [u64(0); near_levels], groups = [u16(0); near_levels], next = wider[core]
+    for level in 0..near_levels {
+      id = next else break
+      if topology.groups[id].extent.size() > 1 { break }
+      (near[level], groups[level]) = (topology.groups[id].cores.words[core >> 6], u16(id))
+      next = wider[id]
+    }
+
+    Surroundings { near, groups, probe: next.map(id => chains[id]) else 0 }
+  })
+
+  WakeMap { by_core, probes }
 }
 
 // A new task has nothing in any cache, so it can go wherever there's most room.
@@ -37,23 +59,29 @@ fn Kernel.core_for_new(self, affinity: AffinityId) -> Core {
 
 // A waking task takes the idle core that's nearest to its last. If there's none within its scope,
 // it goes back to the last one, where its caches are warm.
-inline fn Kernel.idle_core_near(self, last: Core, affinity: AffinityId) -> Core? {
-  around = @surroundings[last]
+// Also returns the smallest group that has both cores.
+inline fn Kernel.idle_core_near(self, last: Core, affinity: AffinityId) -> (Core, GroupId)? {
+  around = @wake_map.by_core[last]
   free = @idle.words[last >> 6] & @queues.affinities.word(affinity, last >> 6)
-  var nearest: u64 = 0
-  for level in reverse 0..near_levels {
-    cores = free & around.near[level]
-    nearest = if cores != 0 { cores } else { nearest }
+  if (free & (bit(last) | around.near[0] | around.near[1] | around.near[2])) != 0 {
+    var nearest = around.near[2], within = Int(around.groups[2])
+    for level in reverse 0..2 {
+      (cores, group) = (around.near[level], Int(around.groups[level]))
+      nearest = if (free & cores) != 0 { cores } else { nearest }
+      within = if (free & cores) != 0 { group } else { within }
+    }
+
+    nearest = if (free & bit(last)) != 0 { bit(last) } else { nearest }
+    within = if (free & bit(last)) != 0 { last } else { within }
+    return (lowest_core(last >> 6, nearest & free), within)
   }
 
-  nearest = if (free & bit(last)) != 0 { bit(last) } else { nearest }
-  if nearest != 0 { return lowest_core(last >> 6, nearest) }
-
-  var group = around.wider
-  while group <= around.scope {
-    if @first_permitted(group, affinity, word => @idle.words[word]) is some(core) { return core }
-    if group == around.scope { break }
-    group = @loads.nodes[group].parent
+  var next = around.probe
+  while next != 0 {
+    probe = @wake_map.probes[next]
+    cores = @idle.words[probe.word] & probe.cores & @queues.affinities.word(affinity, probe.word)
+    if cores != 0 { return (lowest_core(probe.word, cores), probe.group) }
+    next = probe.next
   }
 
   none

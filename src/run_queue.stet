@@ -4,7 +4,7 @@
 // The rules about permitted cores and loads are kept here, so that no policy can break them.
 import hint
 import ./affinities { Affinities }
-import ./job_heap { Rank, Slots, job_in, rank_of, virtual_time_in }
+import ./job_heap { JobHeap, Slots, job_in, rank_of }
 import ./load { Demand, Load }
 import ./units { Core, JobId, Micros, ShortCore, ShortId, ShortWeight, Weight, max_tasks }
 
@@ -57,10 +57,9 @@ inline fn Job.change_clocks(edit self, from_floor: Int, to_floor: Int, max_credi
 }
 
 pub data Queue {
-  waiting: List<Rank> = [],
+  waiting: JobHeap = JobHeap.new(),
   load: Int = 0,
   floor: Int = 0,  // follows the least virtual time here, but never goes back within an epoch
-  worked: Int = 0,
   stalled: Int = 0,
   running: u32 = no_job,
   epoch: u32 = 0,
@@ -69,7 +68,7 @@ pub data Queue {
 pub inline fn Queue.is_idle(self) -> Bool { @running == no_job }
 
 pub fn Queue.jobs(self) -> List<JobId> {
-  var all = @waiting.map(rank => job_in(rank))
+  var all = @waiting.ranks.map(rank => job_in(rank))
   if not @is_idle() { all.push(JobId(@running)) }
   all
 }
@@ -104,11 +103,11 @@ pub fn RunQueues.new(
 }
 
 pub inline fn RunQueues.waiting_job(self, core: Core, slot: Size) -> JobId {
-  job_in(@by_core[core].waiting[slot])
+  job_in(@by_core[core].waiting.ranks[slot])
 }
 
 pub fn RunQueues.slot_of(self, id: JobId) -> Size {
-  @slots.find(@by_core[@jobs[id].core].waiting, id)
+  @slots.find(@by_core[@jobs[id].core].waiting.ranks, id)
 }
 
 // Accounts for a busy core's time up to now. Call it before any other change.
@@ -123,14 +122,12 @@ pub inline fn RunQueues.advance(edit self, core: Core, now: Micros) {
   job.last_ran = now
   job.virtual_time += job.virtual_length(elapsed)
   queue.stalled += stalled
-  queue.worked += elapsed - stalled
   queue.load += job.catch_up(now)
   queue.raise_floor(job.virtual_time, edit @jobs)
 }
 
 inline fn Queue.raise_floor(edit self, running: Int, edit jobs: [Job]) {
-  least = if @waiting.is_empty() { running } else { min(running, virtual_time_in(@waiting[0])) }
-  @floor = max(@floor, least)
+  @floor = max(@floor, min(running, @waiting.least_time))
   if @floor >= 1 << epoch_bits { @begin_epoch(edit jobs) }
 }
 
@@ -142,7 +139,7 @@ fn Queue.begin_epoch(edit self, edit jobs: [Job]) {
   @epoch += u32(epochs)
   @floor -= length
   for id in @jobs() { jobs[id].virtual_time -= length }
-  for edit rank in @waiting { rank -= rank_of(length, 0, 0) }
+  @waiting.turn_back(length)
 }
 
 // Takes a job for a task that has just started or woken, and whose virtual time is by the clock of
@@ -177,32 +174,28 @@ pub inline fn RunQueues.join(edit self, core: Core, woken: Job, now: Micros) -> 
   id = @admit(core, edit job, now)
   edit queue = @by_core[core]
   queue.load += job.load()
-  running = @jobs[queue.running]
-  var rank = rank_of(job.virtual_time, job.task, id)
-  if job.virtual_time < running.virtual_time
-      and (queue.waiting.is_empty() or rank < queue.waiting[0]) {
-    rank = rank_of(running.virtual_time, running.task, replace(edit queue.running, u32(id)))
-  }
-
-  job_heap.push(edit queue.waiting, rank, edit @slots)
-  job_in(rank)
+  running = JobId(queue.running)
+  is_ahead = job.virtual_time < min(@jobs[running].virtual_time, queue.waiting.least_time)
+  waiter = if is_ahead { running } else { id }
+  queue.running = u32(if is_ahead { id } else { running })
+  queue.waiting.push(rank_of(@jobs[waiter].virtual_time, @jobs[waiter].task, waiter), edit @slots)
+  waiter
 }
 
-// Whether the next task should have the core, because it's free or the task is further behind.
-pub inline fn RunQueues.is_switch_due(self, core: Core) -> Bool {
+// Whether a waiting task should have a busy core, because it's further behind.
+pub inline fn RunQueues.is_preemption_due(self, core: Core) -> Bool {
   queue = @by_core[core]
-  next = queue.waiting.first() else return false
-  queue.is_idle() or virtual_time_in(next) < @jobs[queue.running].virtual_time
+  queue.waiting.least_time < @jobs[queue.running].virtual_time
 }
 
 // Gives the core to the next job, and has the one that was running wait. Returns the new one.
 pub inline fn RunQueues.switch(edit self, core: Core, now: Micros) -> JobId {
   edit queue = @by_core[core]
-  next = job_heap.remove(edit queue.waiting, 0, edit @slots)
+  next = queue.waiting.pop(edit @slots)
   if not queue.is_idle() {
     preempted = @jobs[queue.running]
     rank = rank_of(preempted.virtual_time, preempted.task, queue.running)
-    job_heap.push(edit queue.waiting, rank, edit @slots)
+    queue.waiting.push(rank, edit @slots)
   }
 
   queue.running = u32(next)
@@ -220,7 +213,6 @@ pub inline fn RunQueues.finish(edit self, core: Core, now: Micros) -> Finished {
   job = @jobs[id]
   elapsed = Micros(now - job.updated)
   queue.load -= job.load()
-  queue.worked += job.work_left
   queue.stalled += job.stall_left
   finished = Finished {
     task: job.task,
@@ -276,11 +268,12 @@ pub inline fn RunQueues.pull(edit self, source: Core, slot: Size, target: Core) 
     return false
   }
 
-  _ = job_heap.remove(edit @by_core[source].waiting, slot, edit @slots)
+  edit waiting = @by_core[source].waiting
+  _ = if slot == 0 { waiting.pop(edit @slots) } else { waiting.remove(slot, edit @slots) }
   @by_core[source].load -= load
   job.change_clocks(@by_core[source].floor, @by_core[target].floor, @max_credit)
   job.core = u16(target)
   @by_core[target].load += load
-  job_heap.push(edit @by_core[target].waiting, rank_of(job.virtual_time, job.task, id), edit @slots)
+  @by_core[target].waiting.push(rank_of(job.virtual_time, job.task, id), edit @slots)
   true
 }

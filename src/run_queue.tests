@@ -38,7 +38,7 @@ test "tasks share a core in proportion to their weights" {
   for task, weight in [100, 200, 700] { queues.add(0, task, weight, 0) }
   for tick in 0..1000 {
     queues.advance(0, tick * 1000)
-    if queues.is_switch_due(0) { _ = queues.switch(0, tick * 1000) }
+    if queues.is_preemption_due(0) { _ = queues.switch(0, tick * 1000) }
     turns[queues.running_task()] += 1
   }
 
@@ -57,9 +57,9 @@ test "a long sleep lowers a task's load, and earns it only a short turn" {
   expect queues.running_task() == 1
 
   queues.advance(0, now + 4000)
-  expect not queues.is_switch_due(0)
+  expect not queues.is_preemption_due(0)
   queues.advance(0, now + 4001)
-  expect queues.is_switch_due(0)
+  expect queues.is_preemption_due(0)
 }
 
 type Step = add(Weight) | pass(u16) | switch | stop | pull(u8)
@@ -68,7 +68,7 @@ test "the heap agrees with a search of every task" (crowd: u8, steps: List<Step>
   var queues = two_queues(4000), now = 0
   for task in 0..Int(crowd) % 40 { queues.add(0, steps.size + task * 7 % 40, 1024, 0) }
   for index, step in steps {
-    waiting = queues.by_core[0].waiting.map(rank => job_in(rank))
+    waiting = queues.by_core[0].waiting.ranks.map(rank => job_in(rank))
     is_busy = not queues.by_core[0].is_idle()
     match step {
       :add(weight) => queues.add(0, index, weight, now)
@@ -86,11 +86,11 @@ test "the heap agrees with a search of every task" (crowd: u8, steps: List<Step>
 
     queue = queues.by_core[0]
     expect queue.load == queue.jobs().sum(id => queues.jobs[id].load())
-    for slot, rank in queue.waiting {
+    for slot, rank in queue.waiting.ranks {
       job = queues.jobs[job_in(rank)]
       expect rank == rank_of(job.virtual_time, job.task, job_in(rank))
       expect queues.slot_of(job_in(rank)) == slot
-      expect slot == 0 or queue.waiting[(slot - 1) / 2] < rank
+      expect slot == 0 or queue.waiting.ranks[(slot - 1) / 2] < rank
     }
   }
 }

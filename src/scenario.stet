@@ -10,8 +10,10 @@ pub data Span { least: Micros, most: Micros } where least <= most
 
 pub fn Span.exactly(time: Micros) -> Span { Span { least: time, most: time } }
 
-pub inline fn Span.draw(self, edit rng: random.Rng) -> Micros {
-  if @least == @most { @least } else { rng.between(@least, @most) }
+pub fn Span.is_fixed(self) -> Bool { @least == @most }
+
+pub fn Span.draw(self, edit rng: random.Rng) -> Micros {
+  if @is_fixed() { @least } else { rng.between(@least, @most) }
 }
 
 // A burst of work and the sleep that follows it. With no sleep, the task exits after the work.

@@ -136,5 +136,10 @@ pub inline fn Topology.distance(self, from: Core, to: Core) -> Distance {
   row = u64(high - low).bit_width()
   within =
     max(@spans[row * @core_count + low], @spans[row * @core_count + high - ((1 << row) >> 1)])
-  Distance { within, refill: @refills[to] - @refills[within] }
+  Distance { within, refill: @refill_below(within, to) }
+}
+
+// The time to refill a core's caches that are smaller than this group around it.
+pub inline fn Topology.refill_below(self, group: GroupId, core: Core) -> Size {
+  @refills[core] - @refills[group]
 }
