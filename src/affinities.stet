@@ -26,6 +26,10 @@ pub inline fn Affinities.word(self, affinity: AffinityId, index: Size) -> u64 {
   @words[affinity * @word_count + index]
 }
 
+pub inline fn Affinities.prefetch(self, affinity: AffinityId, index: Size) {
+  @words.prefetch(affinity * @word_count + index)
+}
+
 pub fn Affinities.permits(self, affinity: AffinityId, core: Core) -> Bool {
   ((@word(affinity, core >> 6) >> (core & 63)) & 1) == 1
 }

@@ -102,7 +102,7 @@ fn Backlog.clear_leaves(edit self, affinity: AffinityId) {
     while node >= 0 {
       edit row = rows[node >> 3]
       row[node & 7] = cores
-      cores = row[0] | row[1] | row[2] | row[3] | row[4] | row[5] | row[6] | row[7]
+      for other in 1..8 { cores |= row[(node & 7) ^ other] }
       node = (node >> 3) - 1
     }
 

@@ -20,49 +20,66 @@ fn Search.idle(core: Core) -> Search { Search { core, reason: :idle_pull, search
 
 pub data SearchCounts { searches: Int = 0, examined: Int = 0, most_examined: Int = 0 }
 
+simd fn Kernel.balance_just_idled(edit self) {
+  var count = 0
+  for index in 0..Int(@just_idled.count) {
+    core = @just_idled.cores[index]
+    @just_idled.cores[count] = core
+    count += Int(@idle.has(core) & @backlog.wants(core))
+  }
+
+  if count == 1 {
+    var search = Search.idle(@just_idled.cores[0])
+    while @widen(edit search) {}
+    return @count_search(search)
+  }
+
+  for index in 0..count { @searches.push(Search.idle(@just_idled.cores[index])) }
+  @balance_idle_cores()
+}
+
 // The idle cores all widen their searches in step, so that a task goes to the nearest of them.
 simd fn Kernel.balance_idle_cores(edit self) {
-  var searches = @searches.take()
-  searches.retain(search => @idle.has(search.core) and @backlog.wants(search.core))
-  while not searches.is_empty() {
+  while not @searches.is_empty() {
     var unfinished = 0
-    for index in 0..searches.size {
-      if @widen(edit searches[index]) {
-        searches.swap(unfinished, index)
+    for index in 0..@searches.size {
+      var search = @searches[index]
+      if @backlog.wants(search.core) and @widen(edit search) {
+        @searches[unfinished] = search
         unfinished += 1
       } else {
-        @count_search(searches[index])
+        @count_search(search)
       }
     }
 
-    searches.truncate(unfinished)
+    @searches.truncate(unfinished)
   }
-
-  @searches = searches  // to use its memory again
 }
 
-// Has an idle core look one level further. Returns true if it has to go on.
-fn Kernel.widen(edit self, edit search: Search) -> Bool {
-  if not @backlog.wants(search.core) { return false }
-  if search.searched == @scenario.topology.root() {
-    // Tasks that can't come here may have hidden one that can, so ask the index for it.
-    last_resort = @backlog.task_for(search.core) else panic("the core is wanted")
-    source = Core(@queues.jobs[last_resort].core)
-    @queues.advance(source, @now)
-    if not @try_pull(source, @queues.slot_of(last_resort), edit search) {
-      @declined.add(search.core)
-      @may_have_declined = true
-      @journal.add(@now, :declined(search.core))
-    }
-
-    @publish(source)
+// Has an idle core that's wanted look one level further. Returns true if it has to go on.
+inline fn Kernel.widen(edit self, edit search: Search) -> Bool {
+  domain = @loads.nodes[search.searched].parent
+  if domain == 0 {
+    @pull_from_index(edit search)
     return false
   }
 
-  busiest = @loads.busiest_sibling(search.searched)
-  search.searched = @loads.nodes[search.searched].parent
-  group = busiest else return true
-  not @pull_from(@loads.busiest_core(group), edit search)
+  busiest = @loads.busiest_sibling(replace(edit search.searched, domain)) else return true
+  not @pull_from(@loads.busiest_core(busiest), edit search)
+}
+
+// Tasks that can't come here may have hidden one that can, so ask the index for it.
+simd fn Kernel.pull_from_index(edit self, edit search: Search) {
+  id = @backlog.task_for(search.core) else panic("the core is wanted")
+  source = Core(@queues.jobs[id].core)
+  @queues.advance(source, @now)
+  if not @try_pull(source, @queues.slot_of(id), edit search) {
+    @declined.add(search.core)
+    @may_have_declined = true
+    @journal.add(@now, :declined(search.core))
+  }
+
+  @publish(source)
 }
 
 // A busy core balances each level above it in turn with that level's other cores, so wider levels

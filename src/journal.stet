@@ -1,5 +1,6 @@
 // A record of what the kernel did, from which the rest of the report is worked out. It's packed
 // into words, since there are tens of millions of events.
+import hint
 import ./units { Core, JobId, Micros, TaskId }
 
 pub table Reason | label: Str {
@@ -34,16 +35,29 @@ const began_kind = 1
 const ended_kind = 2
 const move_kind = 3
 
-pub type Journal { words: List<u64> = [] }
+// The words after the first `size` mean nothing.
+pub type Journal { words: List<u64> = [], pub readonly size: Size = 0 }
 
 pub fn Journal.new() -> Journal { Journal {} }
 
-pub fn Journal.size(self) -> Size { @words.size }
+pub fn Journal.clear(edit self) { @size = 0 }
 
-pub fn Journal.clear(edit self) { @words.clear() }
+// Adds the first `count` of these words.
+inline fn Journal.put<n>(edit self, words: [u64; n], count: Size) {
+  at = @size
+  if at + n > @words.size { @grow() }
+  edit room = @words[at..at + n]
+  for index in 0..n { room[index] = words[index] }
+  @size = at + count
+}
 
-inline fn Journal.start(edit self, time: Micros, kind: u64, subject: TaskId) {
-  @words.push((u64(time) << 24) | (u64(subject) << 2) | kind)
+fn Journal.grow(edit self) {
+  hint.no_inline()
+  @words.grow_by(512, 0)
+}
+
+inline fn heading(time: Micros, kind: u64, subject: JobId) -> u64 {
+  (u64(time) << 24) | (u64(subject) << 2) | kind
 }
 
 inline fn Move.packed(self) -> u64 {
@@ -66,39 +80,29 @@ inline fn Move.unpacked(word: u64) -> Move {
 
 pub inline fn Journal.add(edit self, time: Micros, event: Event) {
   match event {
-    :idled_or_resumed(core) => @start(time, idle_kind, core)
+    :idled_or_resumed(core) => @put([heading(time, idle_kind, core)], 1)
     :began_wait(waiter, task, core) => {
-      @start(time, began_kind, waiter)
-      @words.push(u64((task << 13) | core))
+      @put([heading(time, began_kind, waiter), u64((task << 13) | core)], 2)
     }
-    :ended_wait(waiter) => @start(time, ended_kind, waiter)
-    :declined(core) => {
-      @start(time, move_kind, core)
-      @words.push(0)
-    }
-    :woke_elsewhere(move) => {
-      @start(time, move_kind, 0)
-      @words.push(move.packed())
-    }
+    :ended_wait(waiter) => @put([heading(time, ended_kind, waiter)], 1)
+    :declined(core) => @put([heading(time, move_kind, core), 0], 2)
+    :woke_elsewhere(move) => @put([heading(time, move_kind, 0), move.packed()], 2)
     :pulled(waiter, move) => {
-      @start(time, move_kind, waiter)
-      @words.push(move.packed())
-      @words.push(u64(move.gap))
-      @words.push(u64(move.load))
+      @put([heading(time, move_kind, waiter), move.packed(), u64(move.gap), u64(move.load)], 4)
     }
   }
 }
 
 // Adds a `woke_elsewhere`, or if the two cores are the same an `idled_or_resumed`, with no branch.
 pub inline fn Journal.add_wake_up(edit self, time: Micros, task: TaskId, from: Core, to: Core) {
-  @start(time, if from == to { idle_kind } else { move_kind }, to)
-  @words.push(Move { task, from, to, reason: :wake_up, has_run: true }.packed())
-  @words.truncate(@words.size - Int(from == to))
+  move = Move { task, from, to, reason: :wake_up, has_run: true }
+  moves = Int(from != to)
+  @put([heading(time, u64(moves * move_kind), to), move.packed()], 1 + moves)
 }
 
 pub inline fn Journal.replay<E>(self, visit: fn(Micros, Event) fails E) {
   var at = 0
-  while at < @words.size {
+  while at < @size {
     word = @words[at]
     (time, subject) = (Micros(word >> 24), field(word, 2, 22))
     kind = field(word, 0, 2)

@@ -15,7 +15,7 @@ import ./run_queue { Job, RunQueues, never_ran }
 import ./scenario { Scenario, Span }
 import ./timers { Timers }
 import ./topology { GroupId }
-import ./units { Core, JobId, Micros, ShortWeight, TaskId, max_cores, max_time }
+import ./units { Core, JobId, Micros, ShortCore, ShortWeight, TaskId, max_cores, max_time }
 
 pub const no_core = max_cores
 
@@ -46,6 +46,9 @@ pub data Stage {
   affinity: u32,
 }
 
+// The first `count` of these cores ran out of work at `time`, and have yet to look for more.
+data JustIdled { cores: List<ShortCore>, count: u32 = 0, time: Micros = 0 }
+
 pub data CoreUsage { worked: Int, stalled: Int, load: Int }
 
 // What a finished kernel has added up, by workload and by core.
@@ -63,9 +66,9 @@ pub type Kernel {
   pub readonly loads: GroupLoads,
   wake_map: WakeMap,
   idle: CoreMask,
-  busy_times: List<Int>,        // by core: the times when it went idle, less those when it resumed
-  searches: List<Search> = [],  // those that will be made at this moment, if their cores stay idle
-  // the idle cores that have passed over a task because it was hot
+  busy_times: List<Int>,  // by core: the times when it went idle, less those when it resumed
+  just_idled: JustIdled,
+  searches: List<Search> = [],  // scratch space
   pub readonly declined: CoreMask,
   may_have_declined: Bool = false,
   has_chores: Bool = false,  // whether `do_chores` may have anything to do
@@ -83,6 +86,7 @@ pub fn Kernel.new(scenario: Scenario) -> Kernel {
     backlog: Backlog.new(scenario.affinities.value),
     loads: GroupLoads.new(scenario.topology),
     wake_map: WakeMap.new(scenario),
+    just_idled: JustIdled { cores: List.filled(core_count, ShortCore(0)) },
     busy_times: List.filled(core_count, 0),
     idle: CoreMask.of(CoreSet.full(core_count)),
     declined: CoreMask.of(CoreSet.empty(core_count)),
@@ -125,7 +129,7 @@ pub fn Kernel.is_finished(self) -> Bool { @now == @scenario.settings.duration }
 pub simd fn Kernel.run(edit self, end: Micros, journal_words: Size) {
   require @now < end <= @scenario.settings.duration
 
-  while @now < end and @journal.size() < journal_words { @step() }
+  while @now < end and @journal.size < journal_words { @step() }
   if @is_finished() { @close_accounts() }
 }
 
@@ -147,6 +151,7 @@ pub fn Kernel.accounts(self) -> Accounts {
 
 // Does the next thing that's due now, and moves the clock on if nothing else is.
 inline fn Kernel.step(edit self) {
+  @prefetch_burst_end()
   if @burst_ends.next_time == @now {
     @end_burst()
   } else if @wake_ups.next_time() == @now {
@@ -155,8 +160,36 @@ inline fn Kernel.step(edit self) {
     @tick()
   }
 
-  if @has_chores and @next_time() > @now { @do_chores() }
-  @now = @next_time()
+  var next = @next_time()
+  if @has_chores & (next > @now) {
+    @do_chores()
+    next = @next_time()
+  }
+
+  @now = next
+}
+
+inline fn Kernel.prefetch_burst_end(self) {
+  queue = @queues.by_core[@burst_ends.next_core()]
+  job = @queues.jobs.get(queue.running) else return
+  queue.waiting.ranks.prefetch(0)
+  @tasks.prefetch(job.task)
+  @stages.prefetch(job.stage)
+}
+
+// Each wake-up gets one link further along the chains that the next two will follow.
+inline fn Kernel.prefetch_wake_ups(self) {
+  (first, second) = @wake_ups.next_two() else return
+  later = @tasks[second]
+  @queues.by_core.prefetch(later.core)
+  @wake_map.by_core.prefetch(later.core)
+  @stages.prefetch(later.stage)
+
+  task = @tasks[first]
+  queue = @queues.by_core.get(task.core) else return
+  @queues.jobs.prefetch(queue.running)
+  queue.waiting.ranks.prefetch(0)
+  @queues.affinities.prefetch(@stages[task.stage].affinity, task.core >> 6)
 }
 
 inline fn Kernel.next_time(self) -> Micros {
@@ -166,7 +199,7 @@ inline fn Kernel.next_time(self) -> Micros {
 // Does what has to wait until everything else at this moment has happened.
 simd fn Kernel.do_chores(edit self) {
   hint.no_inline()
-  if not @searches.is_empty() { @balance_idle_cores() }
+  if @just_idled.time == @now { @balance_just_idled() }
   if @may_have_declined { @may_have_declined = @declined.retain(@backlog.wanted) }
   @has_chores = false
 }
@@ -176,7 +209,7 @@ fn Kernel.tick(edit self) {
   core_count = @queues.by_core.size
   @next_tick = min(@now + @scenario.settings.tick, @scenario.settings.duration)
   @account_all()
-  @searches.clear()
+  @just_idled.count = 0
   if @backlog.count == 0 { return }
 
   for word, wanted in @backlog.wanted {
@@ -231,10 +264,10 @@ inline fn Kernel.go_idle(edit self, core: Core) {
   @idle.add(core)
   @busy_times[core] += @now
   @journal.add(@now, :idled_or_resumed(core))
-  if @backlog.wants(core) | (@next_time() == @now) {
-    @searches.push(Search.idle(core))
-    @has_chores = true
-  }
+  earlier = @just_idled.count * u32(Int(@just_idled.time == @now))
+  @just_idled.cores[earlier] = u16(core)
+  (@just_idled.count, @just_idled.time) = (earlier + 1, @now)
+  @has_chores |= @backlog.wants(core)
 }
 
 inline fn Kernel.resume(edit self, core: Core) {
@@ -246,6 +279,7 @@ inline fn Kernel.resume(edit self, core: Core) {
 simd fn Kernel.wake(edit self) {
   hint.no_inline()
   id = @wake_ups.pop(near => @tasks.prefetch(near)) else return
+  @prefetch_wake_ups()
   last = Core.of(@tasks[id].core) else return @start(id)
   (core, within) =
     @idle_core_near(last, @stages[@tasks[id].stage].affinity) else return @join(last, id)
@@ -321,7 +355,7 @@ inline fn Kernel.publish(edit self, core: Core) {
 
 inline fn Kernel.begin_wait(edit self, id: JobId) {
   job = @queues.jobs[id]
-  @backlog.add(id, job.affinity)
+  if @backlog.add(id, job.affinity) { @has_chores |= @just_idled.time == @now }
   @journal.add(@now, :began_wait(id, job.task, job.core))
 }
 

@@ -176,8 +176,9 @@ pub inline fn RunQueues.join(edit self, core: Core, woken: Job, now: Micros) -> 
   queue.load += job.load()
   running = JobId(queue.running)
   is_ahead = job.virtual_time < min(@jobs[running].virtual_time, queue.waiting.least_time)
-  waiter = if is_ahead { running } else { id }
-  queue.running = u32(if is_ahead { id } else { running })
+  exchange = (id ^ running) * Int(is_ahead)  // A branch would be hard to guess.
+  waiter = JobId(id ^ exchange)
+  queue.running = u32(running ^ exchange)
   queue.waiting.push(rank_of(@jobs[waiter].virtual_time, @jobs[waiter].task, waiter), edit @slots)
   waiter
 }

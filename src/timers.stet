@@ -180,3 +180,13 @@ pub inline fn Timers.pop(edit self, on_near: fn(AlarmNumber)) -> AlarmNumber? {
   @first = min(min(@first_in_heap, @calendar.first), @wheel.first)
   if number < 0 { none } else { number }
 }
+
+// The next two of the alarms that were set long ago, if they're about to go off.
+pub inline fn Timers.next_two(self) -> (AlarmNumber, AlarmNumber)? {
+  (entries, done) = (@calendar.entries[..], @calendar.done)
+  if done + 1 < entries.size {
+    (number_in(entries[done]), number_in(entries[done + 1]))
+  } else {
+    none
+  }
+}
