@@ -73,13 +73,13 @@ simd fn Kernel.pull_from_index(edit self, edit search: Search) {
   id = @backlog.task_for(search.core) else panic("the core is wanted")
   source = Core(@queues.jobs[id].core)
   @queues.advance(source, @now)
-  if not @try_pull(source, @queues.slot_of(id), edit search) {
-    @declined.add(search.core)
-    @may_have_declined = true
-    @journal.add(@now, :declined(search.core))
-  }
-
+  has_moved = @try_pull(source, @queues.slot_of(id), edit search)
   @publish(source)
+  if has_moved { return @publish(search.core) }
+
+  @declined.add(search.core)
+  @may_have_declined = true
+  @journal.add(@now, :declined(search.core))
 }
 
 // A busy core balances each level above it in turn with that level's other cores, so wider levels
@@ -132,10 +132,13 @@ simd fn Kernel.pull_from(edit self, source: Core, edit search: Search) -> Bool {
   }
 
   @publish(source)
+  if has_moved { @publish(search.core) }
   has_moved
 }
 
-// Moves one waiting task to the searching core, if it may go there and should.
+// Moves one waiting task to the searching core, if it may go there and should. The caller has to
+// publish the source before that core, or a group's total would count the task twice, and might not
+// fit.
 simd fn Kernel.try_pull(edit self, source: Core, slot: Size, edit search: Search) -> Bool {
   // A busy core never takes a task whose caches are warm.
   tested claim if (result or not identical(@queues, old @queues))
@@ -174,7 +177,6 @@ simd fn Kernel.try_pull(edit self, source: Core, slot: Size, edit search: Search
   }
 
   if was_idle or @queues.is_preemption_due(target) { @switch(target) }
-  @publish(target)
   true
 }
 

@@ -17,6 +17,9 @@ import ./timers { Timers }
 import ./topology { GroupId }
 import ./units { Core, JobId, Micros, ShortCore, ShortWeight, TaskId, max_cores, max_time }
 
+// With no more tasks than this, their records stay in the nearest cache without being prefetched.
+const max_cached_tasks = 256
+
 pub const no_core = max_cores
 
 // What a task keeps while it sleeps. It fits in a cache line. While the task is awake, only `rng`
@@ -151,7 +154,7 @@ pub fn Kernel.accounts(self) -> Accounts {
 
 // Does the next thing that's due now, and moves the clock on if nothing else is.
 inline fn Kernel.step(edit self) {
-  @prefetch_burst_end()
+  if @tasks.size > max_cached_tasks { @prefetch_burst_end() }
   if @burst_ends.next_time == @now {
     @end_burst()
   } else if @wake_ups.next_time() == @now {
@@ -279,7 +282,7 @@ inline fn Kernel.resume(edit self, core: Core) {
 simd fn Kernel.wake(edit self) {
   hint.no_inline()
   id = @wake_ups.pop(near => @tasks.prefetch(near)) else return
-  @prefetch_wake_ups()
+  if @tasks.size > max_cached_tasks { @prefetch_wake_ups() }
   last = Core.of(@tasks[id].core) else return @start(id)
   (core, within) =
     @idle_core_near(last, @stages[@tasks[id].stage].affinity) else return @join(last, id)

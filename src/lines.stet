@@ -166,7 +166,7 @@ inline fn Printer.add_stretch(self, edit page: Page, parts: [Stretch]) {
 
 // Takes all the findings, and prints each page that they fill. At one moment, migrations come
 // first.
-pub fn Printer.add<E>(self, edit page: Page, edit found: Findings, print: fn([u8]) fails E) {
+pub simd fn Printer.add<E>(self, edit page: Page, edit found: Findings, print: fn([u8]) fails E) {
   if not @listing.migrations { found.migrations.clear() }
   if not @listing.stretches { found.stretches.clear() }
   var moves = found.migrations[..], stretches = found.stretches[..]

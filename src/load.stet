@@ -35,7 +35,7 @@ fn scaled(share: Share, factor: Factor) -> Share {
 }
 
 // Takes the same few steps however much time has passed.
-fn decayed(share: Share, elapsed: Micros) -> Share {
+inline fn decayed(share: Share, elapsed: Micros) -> Share {
   claim result <= share
 
   half_lives = elapsed >> half_life_bits
@@ -50,19 +50,19 @@ pub type Demand { share: ShortShare = full_share }
 pub fn Demand.new() -> Demand { Demand {} }
 
 // The demand after the task has been running or waiting for this long.
-pub fn Demand.after_runnable(self, elapsed: Micros) -> Demand {
+pub inline fn Demand.after_runnable(self, elapsed: Micros) -> Demand {
   claim result.share >= @share
 
   Demand { share: u32(full_share - decayed(full_share - @share, elapsed)) }
 }
 
-pub fn Demand.after_sleeping(self, elapsed: Micros) -> Demand {
+pub inline fn Demand.after_sleeping(self, elapsed: Micros) -> Demand {
   claim result.share <= @share
 
   Demand { share: u32(decayed(@share, elapsed)) }
 }
 
-pub fn Demand.load(self, weight: Weight) -> Load {
+pub inline fn Demand.load(self, weight: Weight) -> Load {
   claim result <= weight * load_per_weight
 
   max(1, weight * Int(@share) / (full_share / load_per_weight))

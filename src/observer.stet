@@ -1,5 +1,6 @@
 // Follows the kernel's journal, to find the stretches and add up the waits and migrations. Nothing
 // here affects what the kernel does.
+import hint
 import ./affinities { Affinities }
 import ./backlog { Backlog }
 import ./core_set { CoreSet, bit }
@@ -92,7 +93,7 @@ pub fn Observer.new(scenario: Scenario) -> Observer {
 const max_stretches = 4096
 
 // A journal may end anywhere, even within a moment. `hand_on` has to empty the findings.
-pub fn Observer.follow<E>(
+pub simd fn Observer.follow<E>(
   edit self,
   journal: Journal,
   edit found: Findings,
@@ -145,7 +146,8 @@ inline fn Observer.touch(edit self, first: Size, end: Size) {
   @end_touched = max(@end_touched, end)
 }
 
-fn Observer.update_stretches(edit self, edit ended: List<Stretch>) {
+simd fn Observer.update_stretches(edit self, edit ended: List<Stretch>) {
+  hint.no_inline()
   start = ended.size
   for word in @first_touched..@end_touched {
     idle = @idle[word]
@@ -162,7 +164,7 @@ fn Observer.update_stretches(edit self, edit ended: List<Stretch>) {
   for stretch in ended[start..] { stretch.add_to(edit @totals.wasted) }
 }
 
-fn Observer.begin_wait(edit self, waiter: JobId, task: TaskId, core: Core) {
+inline fn Observer.begin_wait(edit self, waiter: JobId, task: TaskId, core: Core) {
   workload = @roster.workload_of(task)
   affinity = Int(@affinity_of[workload])
   if waiter >= @waiters.size { @waiters.grow_to(waiter + 1, Waiter {}) }
@@ -177,7 +179,7 @@ fn Observer.begin_wait(edit self, waiter: JobId, task: TaskId, core: Core) {
   if @backlog.add(waiter, affinity) { @touch_affinity(affinity, is_alone: @backlog.count == 1) }
 }
 
-fn Observer.end_wait(edit self, waiter: JobId) {
+inline fn Observer.end_wait(edit self, waiter: JobId) {
   Waiter { since, workload, .. } = @waiters[waiter]
   affinity = Int(@affinity_of[workload])
   was_holdover = @holdovers.end_wait(waiter, affinity)
