@@ -13,11 +13,17 @@ pub type Affinities {
 }
 
 pub fn Affinities.new(core_count: Size, sets: [CoreSet]) -> Affinities {
-  word_count = core_count.ceil_div(64)
-  var words = List<u64>()
-  words.reserve_exact(sets.size * word_count)
-  for set in sets { words.extend(set.words) }
-  Affinities { word_count, extents: sets.map(set => set.extent()), words }
+  var all = Affinities { word_count: core_count.ceil_div(64), extents: [], words: [] }
+  for set in sets { _ = all.add(set) }
+  all
+}
+
+pub fn Affinities.add(edit self, set: CoreSet) -> AffinityId {
+  require set.words.size == @word_count
+
+  @words.extend(set.words)
+  @extents.push(set.extent())
+  @extents.size - 1
 }
 
 pub fn Affinities.count(self) -> Size { @extents.size }

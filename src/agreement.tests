@@ -1,6 +1,6 @@
 // Compares every line and total of the real simulation with those of the plain one.
 import random
-import ./lines { Listing }
+import ./observer { Listing }
 import ./parser
 import ./plain { Outcome }
 import ./scenario { Scenario }

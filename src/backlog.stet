@@ -11,6 +11,18 @@ import ./units { Core, JobId }
 // The nodes are in rows of eight. Row 0 is the top, and node n's children are row n + 1.
 data Tree { rows: List<[u64; 8]> = [], first_leaf: Size = 0, affinities: List<u32> = [] }
 
+fn Tree.new(leaf_count: Size) -> Tree {
+  var tree = Tree {}, width = 8
+  while width < leaf_count {
+    tree.first_leaf += width
+    width *= 8
+  }
+
+  tree.rows = List.filled((tree.first_leaf + leaf_count).ceil_div(8), [u64(0); 8])
+  tree.affinities.reserve_exact(leaf_count)
+  tree
+}
+
 // `leaves_at` is where the affinity's leaves begin in `Backlog.leaves`.
 data Waiting { jobs: List<u32> = [], leaves_at: u32 = 0, leaf_count: u8 = 0 }
 
@@ -27,30 +39,27 @@ pub type Backlog {
 
 pub fn Backlog.new(affinities: Affinities) -> Backlog {
   count = affinities.count()
-  var trees = List.filled(affinities.word_count, Tree {}), leaves = List<Leaf>()
+  var sizes = List.filled(affinities.word_count, 0)
+  for affinity in 0..count {
+    affinities.for_each_word(affinity, (index, _) => sizes[index] += 1)
+  }
+
+  var trees = sizes.map(size => Tree.new(size)), leaves = List<Leaf>()
   var by_affinity = List.filled(count, Waiting {})
+  leaves.reserve_exact(sizes.sum())
   for turn in 0..count {
     // This order decides which task is found. It's that of a binary heap's leaves.
     affinity = ((1 << u64(count - 1).bit_width()) + turn) % count
     by_affinity[affinity].leaves_at = u32(leaves.size)
     affinities.for_each_word(affinity, (index, cores) => {
-      leaves.push(Leaf { cores, node: u32(trees[index].affinities.size), tree: u8(index) })
-      trees[index].affinities.push(u32(affinity))
+      edit tree = trees[index]
+      node = u32(tree.first_leaf + tree.affinities.size)
+      leaves.push(Leaf { cores, node, tree: u8(index) })
+      tree.affinities.push(u32(affinity))
       by_affinity[affinity].leaf_count += 1
     })
   }
 
-  for edit tree in trees {
-    var width = 8
-    while width < tree.affinities.size {
-      tree.first_leaf += width
-      width *= 8
-    }
-
-    tree.rows = List.filled((tree.first_leaf + tree.affinities.size).ceil_div(8), [u64(0); 8])
-  }
-
-  for edit leaf in leaves { leaf.node += u32(trees[leaf.tree].first_leaf) }
   wanted = List.filled(trees.size, u64(0))
   Backlog { wanted, by_affinity, leaves, trees }
 }

@@ -35,10 +35,15 @@ const began_kind = 1
 const ended_kind = 2
 const move_kind = 3
 
+const growth = 1024
+
 // The words after the first `size` mean nothing.
 pub type Journal { words: List<u64> = [], pub readonly size: Size = 0 }
 
 pub fn Journal.new() -> Journal { Journal {} }
+
+// Makes room for this many words, and for a step that goes a little beyond them.
+pub fn Journal.reserve(edit self, count: Size) { @words.grow_to(count + growth, 0) }
 
 pub fn Journal.clear(edit self) { @size = 0 }
 
@@ -53,7 +58,7 @@ inline fn Journal.put<n>(edit self, words: [u64; n], count: Size) {
 
 fn Journal.grow(edit self) {
   hint.no_inline()
-  @words.grow_by(512, 0)
+  @words.grow_by(growth, 0)
 }
 
 inline fn heading(time: Micros, kind: u64, subject: JobId) -> u64 {

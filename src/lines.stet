@@ -11,9 +11,6 @@ import ./scenario { Scenario }
 import ./units { Core, TaskId }
 import ./waste { Cause, Stretch }
 
-// Which kinds of line the report has.
-pub data Listing { stretches: Bool, migrations: Bool }
-
 const page_bytes = 64 * 1024
 
 // Text that's waiting to be printed. The buffer is kept longer than the text.
@@ -55,15 +52,9 @@ data Name { start: List<u8>, end: Label, first_task: u32, is_numbered: Bool }
 
 data CoreName { digits: u32, size: u8 }
 
-pub type Printer {
-  listing: Listing,
-  roster: Roster,
-  names: List<Name>,
-  cores: List<CoreName>,
-  longest_line: Size,
-}
+pub type Printer { roster: Roster, names: List<Name>, cores: List<CoreName>, longest_line: Size }
 
-pub fn Printer.new(scenario: Scenario, listing: Listing) -> Printer {
+pub fn Printer.new(scenario: Scenario) -> Printer {
   var names = List<Name>(), first_task: u32 = 0
   for workload in scenario.workloads {
     is_numbered = workload.count > 1
@@ -81,11 +72,7 @@ pub fn Printer.new(scenario: Scenario, listing: Listing) -> Printer {
 
   // A line's words, numbers and padding come to under 256 bytes, and each listed core takes five.
   longest_line = 256 + (names.map(name => name.start.size).max() else 0) + 5 * cores.size
-  Printer { listing, roster: scenario.roster(), names, cores, longest_line }
-}
-
-inline fn Printer.make_room(self, edit page: Page) {
-  if page.buffer.size < page.size + @longest_line { page.buffer.grow_by(2 * @longest_line, 0) }
+  Printer { roster: scenario.roster(), names, cores, longest_line }
 }
 
 inline fn Printer.put_core(self, edit out: [u8], at: Size, core: Core) -> Size {
@@ -102,7 +89,6 @@ inline fn Printer.put_task(self, edit out: [u8], start: Size, task: TaskId) -> S
 }
 
 inline fn Printer.add_migration(self, edit page: Page, move: Migration) {
-  @make_room(edit page)
   edit out = page.buffer[..]
   var at = put_thousandths(edit out, page.size, u64(move.time))
   at = put_text(edit out, at, ": ")
@@ -148,7 +134,6 @@ inline fn Printer.put_cores(self, edit out: [u8], start: Size, parts: [Stretch])
 
 // Takes all the parts of one line.
 inline fn Printer.add_stretch(self, edit page: Page, parts: [Stretch]) {
-  @make_room(edit page)
   stretch = parts[0]
   edit out = page.buffer[..]
   var at = put_thousandths(edit out, page.size, u64(stretch.onset.time()))
@@ -167,8 +152,7 @@ inline fn Printer.add_stretch(self, edit page: Page, parts: [Stretch]) {
 // Takes all the findings, and prints each page that they fill. At one moment, migrations come
 // first.
 pub simd fn Printer.add<E>(self, edit page: Page, edit found: Findings, print: fn([u8]) fails E) {
-  if not @listing.migrations { found.migrations.clear() }
-  if not @listing.stretches { found.stretches.clear() }
+  if page.buffer.is_empty() { page.buffer = List.filled(page_bytes + @longest_line, u8(0)) }
   var moves = found.migrations[..], stretches = found.stretches[..]
   while moves.size + stretches.size > 0 {
     if stretches.is_empty() or (not moves.is_empty() and moves[0].time <= stretches[0].end) {

@@ -2,7 +2,7 @@
 import cli
 import io
 import system
-import ./lines { Listing }
+import ./observer { Listing }
 import ./parser
 import ./report
 import ./scenario { Scenario }

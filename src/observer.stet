@@ -28,8 +28,13 @@ pub data Migration {
 
 pub fn Migration.gap_after(self) -> Int { (@gap - 2 * Int(@load)).abs() }
 
+// Which kinds of line the report has.
+pub data Listing { stretches: Bool = true, migrations: Bool = true }
+
 // What the report lists. Each list is in order of time.
 pub data Findings { migrations: List<Migration> = [], stretches: List<Stretch> = [] }
+
+pub fn Findings.is_empty(self) -> Bool { @migrations.is_empty() and @stretches.is_empty() }
 
 pub fn Findings.clear(edit self) {
   @migrations.clear()
@@ -53,6 +58,7 @@ pub data Waiter { since: Micros = 0, task: u32 = 0, workload: u32 = 0, core: u16
 pub type Observer {
   pub readonly totals: Observations,
   pub readonly waiters: List<Waiter> = [],  // by job
+  listing: Listing,
   topology: read Topology,
   affinities: Frozen<Affinities>,
   affinity_of: List<u32>,  // by workload
@@ -68,7 +74,7 @@ pub type Observer {
   end_touched: Size = 0,
 }
 
-pub fn Observer.new(scenario: Scenario) -> Observer {
+pub fn Observer.new(scenario: Scenario, listing: Listing) -> Observer {
   core_count = scenario.topology.core_count
   affinities = scenario.affinities
   Observer {
@@ -77,6 +83,7 @@ pub fn Observer.new(scenario: Scenario) -> Observer {
       migration_counts: List.filled(scenario.topology.groups.size, [0; reason_count]),
       wasted: List.filled(core_count, [0; cause_count]),
     },
+    listing,
     topology: scenario.topology,
     affinities,
     affinity_of: scenario.workloads.map(workload => u32(workload.affinity)),
@@ -89,8 +96,8 @@ pub fn Observer.new(scenario: Scenario) -> Observer {
   }
 }
 
-// One event can end thousands of stretches, so they're handed on whenever there are this many.
-const max_stretches = 4096
+// One event can end thousands of stretches, so findings are handed on whenever there are this many.
+const max_findings = 2000
 
 // A journal may end anywhere, even within a moment. `hand_on` has to empty the findings.
 pub simd fn Observer.follow<E>(
@@ -101,7 +108,7 @@ pub simd fn Observer.follow<E>(
 ) {
   journal.replay((time, event) => {
     @advance(time, edit found)
-    if found.stretches.size >= max_stretches { hand_on(edit found) }
+    if found.stretches.size + found.migrations.size >= max_findings { hand_on(edit found) }
     match event {
       :idled_or_resumed(core) => @idle_or_resume(core)
       :began_wait(waiter, task, core) => @begin_wait(waiter, task, core)
@@ -162,6 +169,7 @@ simd fn Observer.update_stretches(edit self, edit ended: List<Stretch>) {
   (@first_touched, @end_touched) = (max_cores, 0)
   if ended.size > start + 1 { waste.gather(edit ended[start..]) }
   for stretch in ended[start..] { stretch.add_to(edit @totals.wasted) }
+  if not @listing.stretches { ended.clear() }
 }
 
 inline fn Observer.begin_wait(edit self, waiter: JobId, task: TaskId, core: Core) {
@@ -202,6 +210,7 @@ inline fn Observer.migrate(edit self, move: Move, edit found: Findings) {
   distance = @topology.distance(move.from, move.to)
   @totals.delays[@roster.workload_of(move.task)].migrations += 1
   @totals.migration_counts[distance.within][Int(move.reason)] += 1
+  if not @listing.migrations { return }
   found.migrations.push(Migration {
     time: @now,
     refill: if move.has_run { distance.refill } else { 0 },

@@ -53,7 +53,8 @@ type Draft {
   cache_lines: List<Int> = [],
   total_refill: Micros = 0,                  // No move can cost more than this.
   cached_cores: Map<Text, CoreSet> = Map(),  // the cores that have a cache of each name
-  affinities: Map<CoreSet, AffinityId> = Map(),
+  affinities: Affinities,
+  affinity_ids: Map<CoreSet, AffinityId> = Map(),
   workloads: List<Workload> = [],
   task_count: Size = 0,
   task_names: Set<Text> = Set(),
@@ -63,7 +64,8 @@ type Draft {
 
 fn Draft.new(words: [Str]) -> Draft {
   ["cores", count] = words else fail mistake("a scenario begins with a line such as: cores 8")
-  Draft { core_count: parse_number("cores", count, 1, max_cores) }
+  core_count = parse_number("cores", count, 1, max_cores)
+  Draft { core_count, affinities: Affinities.new(core_count, []) }
 }
 
 fn Draft.add_line(edit self, line: Int, words: [Str]) {
@@ -152,7 +154,8 @@ fn Draft.add_workload(edit self, name: Str, words: [Str]) {
 
   @task_count += workload.count
   if @task_count > max_tasks { fail mistake("there are more than {max_tasks} tasks") }
-  workload.affinity = @affinities.get_or_insert(permitted, @affinities.size)
+  workload.affinity = @affinity_ids.get_or_insert_by(permitted, () => @affinities.add(permitted))
+  workload.phases.shrink_to_fit()
   @workloads.push(workload)
 }
 
@@ -180,7 +183,7 @@ fn Draft.finish(take self) -> Scenario {
     fail ParseError { line: @cache_lines[overlap.cache], message }
   }
 
-  affinities = Frozen.of(Affinities.new(@core_count, @affinities.keys()))
+  affinities = Frozen.of(@affinities)
   Scenario { topology, affinities, workloads: @workloads, settings: @settings }
 }
 

@@ -7,8 +7,8 @@ import queue { Queue, Request, Response }
 import tasks
 import ./journal { Journal }
 import ./kernel { Accounts, Kernel }
-import ./lines { Listing, Page, Printer }
-import ./observer { Findings, Observations, Observer }
+import ./lines { Page, Printer }
+import ./observer { Findings, Listing, Observations, Observer }
 import ./scenario { Scenario }
 
 pub data Totals { accounts: Accounts, observed: Observations }
@@ -21,7 +21,7 @@ pub fn run(
   scenario: Scenario,
   listing: Listing,
   print: concurrent fn([u8]) fails io.Error,
-  batch_words: Size = 16_384,
+  batch_words: Size = 15_360,
 ) -> Totals {
   require batch_words > 0
 
@@ -41,8 +41,8 @@ fn run_if_short(
   kernel.run(scenario.settings.duration, batch_words)
   if not kernel.is_finished() { return none }
 
-  printer = Printer.new(scenario, listing)
-  var observer = Observer.new(scenario), found = Findings {}, page = Page.new()
+  printer = Printer.new(scenario)
+  var observer = Observer.new(scenario, listing), found = Findings {}, page = Page.new()
   observer.follow(kernel.journal, edit found, (edit full) => {
     printer.add(edit page, edit full, print)
   })
@@ -100,8 +100,8 @@ fn run_on_threads(
     // If the printer fails, the others are canceled, and stop at their next batch.
     cores.each(3, thread => match thread {
       0 => run_kernel(scenario, batch_words)
-      1 => run_observer(scenario)
-      else => run_printer(scenario, listing, print)
+      1 => run_observer(scenario, listing)
+      else => run_printer(scenario, print)
     })
 
     return Shelf.take_totals() else panic("the threads leave their totals unless one fails")
@@ -111,6 +111,7 @@ fn run_on_threads(
 fn run_kernel(scenario: Scenario, batch_words: Size) {
   var kernel = Kernel.new(scenario)
   while not kernel.is_finished() {
+    kernel.journal.reserve(batch_words)
     kernel.run(scenario.settings.duration, batch_words)
     if not queue.put(to_observer, replace(edit kernel.journal, Shelf.take_journal())) { return }
   }
@@ -120,11 +121,11 @@ fn run_kernel(scenario: Scenario, batch_words: Size) {
 }
 
 fn hand_on(edit found: Findings) -> ignorable Bool {
-  queue.put(to_printer, replace(edit found, Shelf.take_findings()))
+  found.is_empty() or queue.put(to_printer, replace(edit found, Shelf.take_findings()))
 }
 
-fn run_observer(scenario: Scenario) {
-  var observer = Observer.new(scenario), found = Findings {}
+fn run_observer(scenario: Scenario, listing: Listing) {
+  var observer = Observer.new(scenario, listing), found = Findings {}
   while take queue.pop(to_observer) is :ok(batch) {
     var journal = batch
     observer.follow(journal, edit found, (edit full) => { _ = hand_on(edit full) })
@@ -140,8 +141,8 @@ fn run_observer(scenario: Scenario) {
   queue.close(to_printer)
 }
 
-fn run_printer(scenario: Scenario, listing: Listing, print: fn([u8]) fails io.Error) {
-  printer = Printer.new(scenario, listing)
+fn run_printer(scenario: Scenario, print: fn([u8]) fails io.Error) {
+  printer = Printer.new(scenario)
   var page = Page.new()
   while take queue.pop(to_printer) is :ok(batch) {
     var found = batch

@@ -1,7 +1,7 @@
 // Helpers for the tests that follow a simulation a step at a time.
 import ./core_set { for_each_bit }
 import ./kernel { Kernel }
-import ./observer { Findings, Migration, Observer }
+import ./observer { Findings, Listing, Migration, Observer }
 import ./scenario { Scenario }
 import ./units { Core }
 import ./waste { Cause, Stretch }
@@ -32,7 +32,7 @@ pub data Stepper {
 }
 
 pub fn Stepper.new(scenario: Scenario) -> Stepper {
-  Stepper { kernel: Kernel.new(scenario), observer: Observer.new(scenario) }
+  Stepper { kernel: Kernel.new(scenario), observer: Observer.new(scenario, Listing {}) }
 }
 
 // Does all that's due now, and moves the clock on to the next moment when something may be.
