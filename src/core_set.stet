@@ -18,7 +18,7 @@ pub fn CoreSet.of(core_count: Size, cores: [Core]) -> CoreSet {
 
 pub fn CoreSet.full(core_count: Size) -> CoreSet {
   var set = CoreSet.empty(core_count)
-  for core in 0..core_count { set.add(core) }
+  set.add_range(0, core_count)
   set
 }
 
@@ -31,7 +31,7 @@ pub fn CoreSet.parse(core_count: Size, text: Str) -> CoreSet? {
     first = try low.parse_digits(10)
     last = try (high else low).parse_digits(10)
     if not first <= last < core_count { return none }
-    for core in first..=last { set.add(core) }
+    set.add_range(first, last + 1)
   }
 
   set
@@ -48,6 +48,15 @@ pub fn CoreSet.has(self, core: Core) -> Bool {
 }
 
 pub fn CoreSet.add(edit self, core: Core) { @words[core >> 6] |= bit(core) }
+
+fn CoreSet.add_range(edit self, start: Size, end: Size) {
+  var core = start
+  while core < end {
+    count = min(end - core, 64 - (core & 63))
+    @words[core >> 6] |= (u64.max_value() >> (64 - count)) << (core & 63)
+    core += count
+  }
+}
 
 pub fn CoreSet.remove(edit self, core: Core) { @words[core >> 6] &= ~bit(core) }
 

@@ -8,6 +8,11 @@ test "reads lists as Linux writes them" {
   expect parsed(each("", "1,", "-1", "1-", "3-2", "1-2-3", "130", "0-99999999999999999999")) is none
 }
 
+test "a range has exactly its cores" (first: u8, more: u8) {
+  cores = List.filled_by(Int(more) + 1, at => Core(Int(first) + at))
+  expect CoreSet.parse(512, "{first}-{Int(first) + more}")?.list() == cores
+}
+
 test "writes runs of cores as ranges" { expect format_cores([0, 1, 2, 4, 63, 64]) == "0-2,4,63-64" }
 
 fn set_of(cores: [u8]) -> CoreSet { CoreSet.of(256, cores.map(core => Core(core))) }
