@@ -141,7 +141,7 @@ simd fn Kernel.pull_from(edit self, source: Core, edit search: Search) -> Bool {
 // fit.
 simd fn Kernel.try_pull(edit self, source: Core, slot: Size, edit search: Search) -> Bool {
   // A busy core never takes a task whose caches are warm.
-  tested claim if (result or not identical(@queues, old @queues))
+  claim if (result or not identical(@queues, old @queues))
       and not old @queues.by_core[search.core].is_idle() {
     not old @is_cache_hot(@queues.waiting_job(source, slot), source, search.core)
   }

@@ -244,20 +244,22 @@ pub inline fn RunQueues.stall(edit self, id: JobId, refill: Micros) -> Int {
 // Moves a waiting task to another queue, unless a rule forbids it. There's no other way for a
 // waiting task to leave its queue, except to run.
 pub inline fn RunQueues.pull(edit self, source: Core, slot: Size, target: Core) -> Bool {
+  require target < @by_core.size
+
   spec moving = old @jobs[@waiting_job(source, slot)]
   spec source_load = old @by_core[source].load
   spec target_load = old @by_core[target].load
   spec gap = source_load - target_load
 
   // A task moves exactly if it's permitted there and the move narrows the gap between the queues.
-  tested claim result
+  claim result
     == (@affinities.permits(moving.affinity, target)
       and (gap - 2 * moving.load()).abs() < gap.abs())
-  tested claim @by_core[target].load == target_load + if result { moving.load() } else { 0 }
+  claim @by_core[target].load == target_load + if result { moving.load() } else { 0 }
 
   // No load is lost, and a move never makes a queue as heavy as the heavier one was.
-  tested claim @by_core[target].load + @by_core[source].load == target_load + source_load
-  tested claim if result {
+  claim @by_core[target].load + @by_core[source].load == target_load + source_load
+  claim if result {
     max(@by_core[target].load, @by_core[source].load) < max(target_load, source_load)
   }
 
