@@ -58,8 +58,6 @@ fn CoreSet.add_range(edit self, start: Size, end: Size) {
   }
 }
 
-pub fn CoreSet.remove(edit self, core: Core) { @words[core >> 6] &= ~bit(core) }
-
 pub fn CoreSet.has_any(self, other: CoreSet) -> Bool {
   for index, word in @words {
     if (word & other.words[index]) != 0 { return true }

@@ -27,7 +27,11 @@ test "a set agrees with a plain list" (first: List<u8>, second: List<u8>, third:
     == Extent { first: words.min() else 0, end: words.max().map(w => w + 1) else 0 }
   expect set.has_any(set_of(second)) == first.any(core => second.has(core))
 
-  var rest = set
+  var rest = CoreMask.of(set)
   for core in second { rest.remove(core) }
-  expect rest == set_of(first.filter(core => not second.has(core)))
+  expect rest.words[..4] == set_of(first.filter(core => not second.has(core))).words
+
+  kept = first.filter(core => not second.has(core) and third.has(core))
+  expect rest.retain(set_of(third).words) == not kept.is_empty()
+  expect rest.words[..4] == set_of(kept).words
 }

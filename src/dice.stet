@@ -1,5 +1,4 @@
 // Draws the same times as a Span does, with no branch that's hard to guess.
-import hint
 import random
 import ./scenario { Span }
 import ./units { Micros, max_time }
@@ -24,7 +23,6 @@ pub inline fn Dice.draw(self, edit rng: random.Rng) -> Micros {
 
 // Passes over the few numbers that would make some times likelier than others.
 fn Dice.draw_fairly(self, first: u64, edit rng: random.Rng) -> Micros {
-  hint.no_inline()
   var number = first
   while number *% @sides < (0 -% @sides) % @sides { number = rng.next() }
   @least + Int(number.mul_high(@sides))

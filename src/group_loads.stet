@@ -1,6 +1,5 @@
 // A running total for each group of cores, so that groups can be compared without visiting their
 // queues. A change to one queue costs a step for each level of the hierarchy.
-import hint
 import ./topology { GroupId, Topology, max_children }
 import ./units { Core, max_cores }
 
@@ -83,7 +82,6 @@ pub inline fn GroupLoads.update(edit self, core: Core, load: Int, has_waiting: B
 }
 
 fn GroupLoads.add_from(edit self, start: GroupId, change: Int) {
-  hint.no_inline()
   var group = start
   while group != 0 {
     for place in @paths[group].places { @totals[place] += change }
@@ -150,7 +148,6 @@ inline fn GroupLoads.busiest_child(self, domain: Node, except_place: Place) -> G
 }
 
 fn GroupLoads.busiest_uneven_child(self, domain: Node, except_place: Int) -> GroupId? {
-  hint.no_inline()
   var busiest: GroupId? = none
   for child in @groups[domain.first_child..][..domain.child_count] {
     if @nodes[child].place == except_place or @crowded_cores(child) == 0 { continue }

@@ -48,15 +48,12 @@ test "the counts agree with a list of each core's holdovers" (
 }
 
 test "what's kept doesn't grow with the number of rounds" {
-  var marked = CoreSet.full(64)
-  var holdovers = Holdovers.new(Frozen.of(Affinities(64, [marked])))
+  var holdovers = Holdovers.new(Frozen.of(Affinities(64, [CoreSet.full(64)])))
   holdovers.begin_wait(0, 0)
   for round in 0..1000 {
-    marked.remove(round % 64)
-    holdovers.mark_only(marked)
+    holdovers.set_marked(0, ~core_set.bit(round % 64))
     holdovers.begin_wait(1, 0)
-    marked.add(round % 64)
-    holdovers.mark_only(marked)
+    holdovers.set_marked(0, u64.max_value())
     holdovers.end_wait(1, 0)
   }
 

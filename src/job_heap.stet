@@ -1,6 +1,5 @@
 // A queue's waiting jobs, as a binary heap with the next to run first. A search looks at them in
 // the heap's order, so the report depends on exactly how it's rearranged.
-import hint
 import ./units { JobId, TaskId }
 
 // A job's virtual time, then its task, and then the job, so that one comparison orders two.
@@ -108,7 +107,6 @@ pub inline fn JobHeap.push(edit self, rank: Rank, edit slots: Slots) {
 }
 
 fn JobHeap.settle_last(edit self, edit slots: Slots) {
-  hint.no_inline()
   start = @ranks.size - 1
   end = sift_up(edit @ranks, start, @ranks[start])
   slots.update(@ranks, start, end)
@@ -136,7 +134,6 @@ pub inline fn JobHeap.pop(edit self, edit slots: Slots) -> JobId {
 }
 
 pub fn JobHeap.remove(edit self, slot: Size, edit slots: Slots) -> JobId {
-  hint.no_inline()
   job = job_in(@ranks[slot])
   last = @ranks[@ranks.size - 1]
   end = if slot > 0 and last < @ranks[(slot - 1) >> 1] {

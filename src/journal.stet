@@ -1,6 +1,5 @@
 // A record of what the kernel did, from which the rest of the report is worked out. It's packed
 // into words, since there are tens of millions of events.
-import hint
 import ./units { Core, JobId, Micros, TaskId }
 
 pub table Reason | label: Str {
@@ -56,10 +55,7 @@ inline fn Journal.put<n>(edit self, words: [u64; n], count: Size) {
   @size = at + count
 }
 
-fn Journal.grow(edit self) {
-  hint.no_inline()
-  @words.grow_by(growth, 0)
-}
+fn Journal.grow(edit self) { @words.grow_by(growth, 0) }
 
 inline fn heading(time: Micros, kind: u64, subject: JobId) -> u64 {
   (u64(time) << 24) | (u64(subject) << 2) | kind

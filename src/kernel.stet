@@ -1,7 +1,6 @@
 // The simulated kernel. It jumps from each moment when something happens to the next.
 part balancing, placement
 
-import hint
 import random
 import ./affinities { AffinityId }
 import ./backlog { Backlog }
@@ -72,6 +71,7 @@ pub type Kernel {
   busy_times: List<Int>,  // by core: the times when it went idle, less those when it resumed
   just_idled: JustIdled,
   searches: List<Search> = [],  // scratch space
+  // The idle cores that have passed over a task because it was hot.
   pub readonly declined: CoreMask,
   may_have_declined: Bool = false,
   has_chores: Bool = false,  // whether `do_chores` may have anything to do
@@ -201,7 +201,6 @@ inline fn Kernel.next_time(self) -> Micros {
 
 // Does what has to wait until everything else at this moment has happened.
 simd fn Kernel.do_chores(edit self) {
-  hint.no_inline()
   if @just_idled.time == @now { @balance_just_idled() }
   if @may_have_declined { @may_have_declined = @declined.retain(@backlog.wanted) }
   @has_chores = false
@@ -244,7 +243,6 @@ simd fn Kernel.account_all(edit self) {
 }
 
 simd fn Kernel.end_burst(edit self) {
-  hint.no_inline()
   core = @burst_ends.next_core()
   job = @queues.finish(core, @now)
   stage = @stages[job.stage]
@@ -262,6 +260,7 @@ simd fn Kernel.end_burst(edit self) {
   @publish(core)
 }
 
+// The core will look for work if it's wanted once all else at this moment has happened.
 inline fn Kernel.go_idle(edit self, core: Core) {
   @burst_ends.set(core, no_end)
   @idle.add(core)
@@ -280,7 +279,6 @@ inline fn Kernel.resume(edit self, core: Core) {
 }
 
 simd fn Kernel.wake(edit self) {
-  hint.no_inline()
   id = @wake_ups.pop(near => @tasks.prefetch(near)) else return
   if @tasks.size > max_cached_tasks { @prefetch_wake_ups() }
   last = Core.of(@tasks[id].core) else return @start(id)
@@ -293,7 +291,6 @@ simd fn Kernel.wake(edit self) {
 
 // Wakes a task for the first time.
 simd fn Kernel.start(edit self, id: TaskId) {
-  hint.no_inline()
   stage = @stages[@tasks[id].stage]
   core = @scenario.workloads[stage.workload].first_core else @core_for_new(stage.affinity)
   if @idle.has(core) { @occupy(core, @new_job(id, core)) } else { @join(core, id) }

@@ -1,6 +1,5 @@
 // Follows the kernel's journal, to find the stretches and add up the waits and migrations. Nothing
 // here affects what the kernel does.
-import hint
 import ./affinities { Affinities }
 import ./backlog { Backlog }
 import ./core_set { CoreSet, bit }
@@ -154,7 +153,6 @@ inline fn Observer.touch(edit self, first: Size, end: Size) {
 }
 
 simd fn Observer.update_stretches(edit self, edit ended: List<Stretch>) {
-  hint.no_inline()
   start = ended.size
   for word in @first_touched..@end_touched {
     idle = @idle[word]

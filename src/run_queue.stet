@@ -2,7 +2,6 @@
 // more slowly the more it weighs, and the task that's furthest behind runs next.
 //
 // The rules about permitted cores and loads are kept here, so that no policy can break them.
-import hint
 import ./affinities { Affinities }
 import ./job_heap { JobHeap, Slots, job_in, rank_of }
 import ./load { Demand, Load }
@@ -133,7 +132,6 @@ inline fn Queue.raise_floor(edit self, running: Int, edit jobs: [Job]) {
 
 // This visits the queue's tasks, but an epoch lasts for 19 hours of running at the least weight.
 fn Queue.begin_epoch(edit self, edit jobs: [Job]) {
-  hint.no_inline()
   epochs = @floor >> epoch_bits
   length = epochs << epoch_bits
   @epoch += u32(epochs)

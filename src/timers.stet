@@ -4,7 +4,6 @@
 // - The calendar has a page for each 1,024 us of the next second, which is sorted when it's
 //   reached.
 // - A heap holds those that fit in neither.
-import hint
 import sorted/numbers
 import ./units { Micros }
 
@@ -86,7 +85,6 @@ inline fn Calendar.add(edit self, now: Micros, time: Micros, number: AlarmNumber
 }
 
 fn Calendar.turn_to(edit self, page: Int) {
-  hint.no_inline()
   index = page & (page_count - 1)
   @occupied[index >> 6] &= ~(u64(1) << (index & 63))
   @entries = @pages[index].take()
@@ -100,7 +98,6 @@ inline fn Calendar.find_first(self) -> AlarmKey {
 }
 
 fn Calendar.next_turn(self) -> AlarmKey {
-  hint.no_inline()
   var page = @open_page
   while page < @open_page + page_count {
     later = @occupied[(page & (page_count - 1)) >> 6] >> (page & 63)
@@ -140,14 +137,12 @@ pub inline fn Timers.add(edit self, now: Micros, time: Micros, number: AlarmNumb
 }
 
 fn Timers.add_to_heap(edit self, key: AlarmKey) {
-  hint.no_inline()
   @heap.push(key, (first, second) => first < second)
   @first_in_heap = min(@first_in_heap, key)
   @first = min(@first, key)
 }
 
 fn Timers.pop_heap(edit self) {
-  hint.no_inline()
   _ = @heap.pop((first, second) => first < second)
   @first_in_heap = @heap.peek() else no_key
 }
