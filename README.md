@@ -24,8 +24,8 @@ scenario, 2 for a wrong option or a file that it can't read, and 3 if its output
 
     tmp/main --summary examples/server.txt
 
-That simulates 100,000 tasks on 512 cores for 10 seconds, and takes about 6. The largest scenario,
-with 4,194,304 tasks on 8,192 cores, needs 1.2 GB.
+That simulates 100,000 tasks on 512 cores for 10 seconds, and takes about 2. The largest scenario,
+with 4,194,304 tasks on 8,192 cores, needs just under 1 GB.
 
 ## A scenario
 
@@ -70,28 +70,43 @@ a million seconds.
 - **A search** picks a queue by running totals for each group, and looks at no more than 32 tasks.
   If an idle core still has nothing, an index gives it one that it's permitted (src/backlog.stet).
 
+## Speed
+
+A long run uses three threads. The kernel writes a journal, an observer finds the stretches in it,
+and a printer writes the lines (src/simulation.stet). The kernel's thread is the slowest of them.
+bench/scenarios.sh writes the scenarios that the program is tuned on.
+
+| Scenario | Report | Time | Memory |
+|-|-|-|-|
+| A full 512-core server, for 10 s | 29 MB | 2.1 s | 14 MB |
+| 2,000 containers on that machine, for 10 s | 175 MB | 0.8 s | 9 MB |
+| A partly idle 64-core machine, for 300 s, with `--migrations` | 563 MB | 1.3 s | 5 MB |
+
 ## What's proved
 
-- A queue holds only tasks that are permitted on its core, whether they're running or waiting.
-  Reading the permitted cores from the scenario is only tested, and the core that's chosen for a
-  waking task is checked on every call.
-- A pull, which is the only way for a waiting task to change queues, happens exactly if the task is
-  permitted there and the move narrows the gap between the two queues. It loses no load. Which
-  tasks the balancer offers to pull is only tested.
+- A pull is accepted exactly if the task is permitted on the new core and the move narrows the gap
+  between the two queues' recorded loads. The task's load then passes from one to the other, and
+  none is lost. Reading the permitted cores from the scenario, which tasks the balancer offers to
+  pull, and moving the task itself between the queues are only tested.
 - When the balancer offers a task to a busy core, the core doesn't take it if it's found to be hot.
   Working out which tasks are hot is only tested.
-- A queue's recorded load is exactly the sum of its tasks' loads. The groups' totals are only tested.
 - Sleeping never raises a task's demand for a core, and running or waiting never lowers it.
 
-A task can't be on two cores at once, because the compiler doesn't let its place in a queue be
-copied. That each task has exactly one such place is tested.
+That a waking task is permitted on the core that's chosen for it is checked on every call.
 
 ## What's only tested
 
+- A queue holds only tasks that are permitted on its core, whether they're running or waiting.
+- A queue's recorded load is exactly the sum of its tasks' loads, and a group's that of its queues.
+- A task is never on two cores at once, and never drops out of the simulation.
+
+src/agreement.tests compares every line and total with those of a plain simulation (src/plain.tests),
+on generated scenarios, both on one thread and on three.
+
 src/audit.tests runs generated scenarios, and visits every core and task after each step. It checks
 the rules above, that the reported stretches, causes and times are exactly those that it sees, that
-a search looks at 33 tasks at most, and that no task waits for more than two ticks beside an idle
-core that it's permitted. It takes the kernel's word for when a core leaves a hot task, and for when
+a search weighs 33 tasks at most, and that no task waits for more than two ticks beside an idle
+core that it's permitted. It takes the program's word for when a core leaves a hot task, and for when
 a wait began. The decay is compared with floating point, and the queue, the index, the timers and
 the counts that end a `cache-hot` stretch (src/holdovers.stet) with plain lists. Examples cover
 placement, balancing, the charge for cold caches, when a `cache-hot` stretch begins, and the
