@@ -1,11 +1,15 @@
 // A queue's waiting jobs, as a binary heap with the next to run first. A search looks at them in
 // the heap's order, so the report depends on exactly how it's rearranged.
+//
+// The claims say that no job is lost or repeated. They don't depend on the heap's being in order.
 import ./units { JobId, TaskId }
 
 // A job's virtual time, then its task, and then the job, so that one comparison orders two.
 pub type Rank = i128
 
 pub inline fn rank_of(virtual_time: Int, task: TaskId, job: JobId) -> Rank {
+  claim job_in(result) == job
+
   (i128(virtual_time) << 64) | i128((task << 32) | job)
 }
 
@@ -41,8 +45,16 @@ fn Slots.update(edit self, heap: [Rank], low: Size, high: Size) {
 
 // Fills the hole at `start` or one above it, and returns which.
 inline fn sift_up(edit heap: [Rank], start: Size, rank: Rank) -> Size {
+  proved require start < heap.size
+  claim is_permutation(heap, (old heap).with_item_at(start, rank))
+  claim every slot in start + 1..heap.size { heap[slot] == (old heap)[slot] }
+
   var at = start
   while at > 0 and rank < heap[(at - 1) >> 1] {
+    invariant at <= start
+    invariant is_permutation(heap.with_item_at(at, rank), (old heap).with_item_at(start, rank))
+    invariant every slot in start + 1..heap.size { heap[slot] == (old heap)[slot] }
+
     heap[at] = heap[(at - 1) >> 1]
     at = (at - 1) >> 1
   }
@@ -53,10 +65,17 @@ inline fn sift_up(edit heap: [Rank], start: Size, rank: Rank) -> Size {
 
 // Fills the hole at `start` or one below it with the last rank, and returns which.
 inline fn sift_down(edit heap: [Rank], start: Size) -> Size {
+  proved require start < heap.size
+  claim is_permutation(heap, (old heap).with_item_at(start, old heap[heap.size - 1]))
+  claim heap[heap.size - 1] == old heap[heap.size - 1]
+
   last = heap.size - 1
   rank = heap[last]
   var at = start
   while 2 * at + 1 < last {
+    invariant at <= last and heap[last] == rank
+    invariant is_permutation(heap.with_item_at(at, rank), (old heap).with_item_at(start, rank))
+
     child = 2 * at + 1 + Int(heap[2 * at + 2] < heap[2 * at + 1])
     if heap[child] >= rank { break }
     heap[at] = heap[child]
@@ -77,8 +96,25 @@ pub fn JobHeap.new() -> JobHeap { JobHeap {} }
 
 pub inline fn JobHeap.is_empty(self) -> Bool { @ranks.is_empty() }
 
+pub spec fn JobHeap.jobs(self) -> List<JobId> { @ranks.map(rank => job_in(rank)) }
+
+// What the claims below say of the ranks is true of the jobs too.
+pub proof fn has_one_more_job(more: JobHeap, fewer: JobHeap, rank: Rank) {
+  require is_permutation(more.ranks, fewer.ranks + [rank])
+  claim every job: JobId {
+    more.jobs().count_of(job) == fewer.jobs().count_of(job) + Int(job == job_in(rank))
+  } by {
+    permutation_count_of(more.jobs(), fewer.jobs() + [job_in(rank)], job)
+  }
+
+  permutation_map(more.ranks, fewer.ranks + [rank], each => job_in(each))
+  prove (fewer.ranks + [rank]).map(each => job_in(each)) == fewer.jobs() + [job_in(rank)]
+}
+
 // Takes the same time off every job's virtual time.
 pub fn JobHeap.turn_back(edit self, time: Int) {
+  claim @jobs() == old @jobs()
+
   for edit rank in @ranks { rank -= rank_of(time, 0, 0) }
   if not @is_empty() { @least_time -= time }
 }
@@ -93,6 +129,8 @@ inline fn JobHeap.drop_last(edit self) {
 // In a short heap, this takes the same steps wherever the rank belongs, since a guess about when to
 // stop would often be wrong. A step that's repeated at the top changes nothing.
 pub inline fn JobHeap.push(edit self, rank: Rank, edit slots: Slots) {
+  claim is_permutation(@ranks, old @ranks + [rank])
+
   start = @ranks.size
   @ranks.push(rank)
   @least_time = min(@least_time, virtual_time_in(rank))
@@ -107,6 +145,8 @@ pub inline fn JobHeap.push(edit self, rank: Rank, edit slots: Slots) {
 }
 
 fn JobHeap.settle_last(edit self, edit slots: Slots) {
+  claim is_permutation(@ranks, old @ranks)
+
   start = @ranks.size - 1
   end = sift_up(edit @ranks, start, @ranks[start])
   slots.update(@ranks, start, end)
@@ -115,6 +155,8 @@ fn JobHeap.settle_last(edit self, edit slots: Slots) {
 // This too takes the same steps for any short heap. The last rank stands in for a missing child.
 pub inline fn JobHeap.pop(edit self, edit slots: Slots) -> JobId {
   require @ranks.size > 0
+  claim result == job_in(old @ranks[0])
+  claim is_permutation(old @ranks, @ranks + [old @ranks[0]])
 
   if @ranks.size > 8 { return @remove(0, edit slots) }
   last = @ranks.size - 1
@@ -134,9 +176,12 @@ pub inline fn JobHeap.pop(edit self, edit slots: Slots) -> JobId {
 }
 
 pub fn JobHeap.remove(edit self, slot: Size, edit slots: Slots) -> JobId {
+  claim result == job_in(old @ranks[slot])
+  claim is_permutation(old @ranks, @ranks + [old @ranks[slot]])
+
   job = job_in(@ranks[slot])
   last = @ranks[@ranks.size - 1]
-  end = if slot > 0 and last < @ranks[(slot - 1) >> 1] {
+  end = if 0 < slot < @ranks.size - 1 and last < @ranks[(slot - 1) >> 1] {
     sift_up(edit @ranks, slot, last)
   } else {
     sift_down(edit @ranks, slot)
