@@ -36,7 +36,16 @@ pub inline fn Affinities.prefetch(self, affinity: AffinityId, index: Size) {
   @words.prefetch(affinity * @word_count + index)
 }
 
+// Whether a set has a core. One that's beyond the table has none.
+pub spec fn Affinities.has(self, affinity: Int, core: Int) -> Bool {
+  opaque
+  @words.get(affinity * @word_count + (core >> 6)) is some(word)
+    and ((word >> (core & 63)) & 1) == 1
+}
+
 pub fn Affinities.permits(self, affinity: AffinityId, core: Core) -> Bool {
+  claim result == @has(affinity, core)
+
   ((@word(affinity, core >> 6) >> (core & 63)) & 1) == 1
 }
 

@@ -98,9 +98,16 @@ pub inline fn JobHeap.is_empty(self) -> Bool { @ranks.is_empty() }
 
 pub spec fn JobHeap.jobs(self) -> List<JobId> { @ranks.map(rank => job_in(rank)) }
 
-// What the claims below say of the ranks is true of the jobs too.
-pub proof fn has_one_more_job(more: JobHeap, fewer: JobHeap, rank: Rank) {
+// Whether this has the same jobs as the other heap, and one more.
+pub spec fn JobHeap.adds(self, added: JobId, other: JobHeap) -> Bool {
+  @ranks.size == other.ranks.size + 1 and every job: JobId {
+    @jobs().count_of(job) == other.jobs().count_of(job) + Int(job == added)
+  }
+}
+
+proof fn has_one_more_job(more: JobHeap, fewer: JobHeap, rank: Rank) {
   require is_permutation(more.ranks, fewer.ranks + [rank])
+  claim more.ranks.size == fewer.ranks.size + 1
   claim every job: JobId {
     more.jobs().count_of(job) == fewer.jobs().count_of(job) + Int(job == job_in(rank))
   } by {
@@ -130,6 +137,7 @@ inline fn JobHeap.drop_last(edit self) {
 // stop would often be wrong. A step that's repeated at the top changes nothing.
 pub inline fn JobHeap.push(edit self, rank: Rank, edit slots: Slots) {
   claim is_permutation(@ranks, old @ranks + [rank])
+  claim @adds(job_in(rank), old self) by { has_one_more_job(self, old self, rank) }
 
   start = @ranks.size
   @ranks.push(rank)
@@ -157,6 +165,7 @@ pub inline fn JobHeap.pop(edit self, edit slots: Slots) -> JobId {
   require @ranks.size > 0
   claim result == job_in(old @ranks[0])
   claim is_permutation(old @ranks, @ranks + [old @ranks[0]])
+  claim (old self).adds(result, self) by { has_one_more_job(old self, self, old @ranks[0]) }
 
   if @ranks.size > 8 { return @remove(0, edit slots) }
   last = @ranks.size - 1
@@ -178,6 +187,7 @@ pub inline fn JobHeap.pop(edit self, edit slots: Slots) -> JobId {
 pub fn JobHeap.remove(edit self, slot: Size, edit slots: Slots) -> JobId {
   claim result == job_in(old @ranks[slot])
   claim is_permutation(old @ranks, @ranks + [old @ranks[slot]])
+  claim (old self).adds(result, self) by { has_one_more_job(old self, self, old @ranks[slot]) }
 
   job = job_in(@ranks[slot])
   last = @ranks[@ranks.size - 1]

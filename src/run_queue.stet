@@ -2,6 +2,8 @@
 // more slowly the more it weighs, and the task that's furthest behind runs next.
 //
 // The rules about permitted cores and loads are kept here, so that no policy can break them.
+part proofs/run_queue
+
 import ./affinities { Affinities }
 import ./job_heap { JobHeap, Slots, job_in, rank_of }
 import ./load { Demand, Load }
@@ -72,6 +74,27 @@ pub fn Queue.jobs(self) -> List<JobId> {
   all
 }
 
+// The jobs that are waiting, and then the one that's running.
+pub spec fn Queue.ids(self) -> List<JobId> {
+  if @running < no_job { @waiting.jobs() + [JobId(@running)] } else { @waiting.jobs() }
+}
+
+// How many times a job is here, running or waiting.
+pub spec fn Queue.count(self, id: JobId) -> Int {
+  @waiting.jobs().count_of(id) + Int(@running == id)
+}
+
+spec fn load_of(jobs: [Job], id: JobId) -> Int {
+  if id < jobs.size { jobs[id].load() } else { 0 }
+}
+
+spec fn total_load(ids: [JobId], jobs: [Job]) -> Int { ids.sum(id => load_of(jobs, id)) }
+
+spec fn Queue.has_exact_load(self, jobs: [Job]) -> Bool {
+  opaque
+  @load == total_load(@ids(), jobs)
+}
+
 // Converts a virtual time from an earlier epoch. One that lags too far to matter is brought closer.
 pub inline fn Queue.in_this_epoch(self, virtual_time: Int, epoch: u32) -> Int {
   if epoch == @epoch { return virtual_time }
@@ -87,11 +110,30 @@ pub type RunQueues {
   max_credit: Micros,  // how much running time a task can save up by sleeping
 }
   // The recorded load is exactly the sum of the tasks' loads.
-  tested claim every queue in @by_core { queue.load == queue.jobs().sum(id => @jobs[id].load()) }
+  claim every queue in @by_core { queue.has_exact_load(@jobs) }
   // A task runs, and waits, only on a core that it's permitted.
-  tested claim every core in 0..@by_core.size {
-    every id in @by_core[core].jobs() { @affinities.permits(@jobs[id].affinity, core) }
+  claim every core, queue in @by_core {
+    every id: JobId {
+      if queue.count(id) > 0 {
+        id < @jobs.size and @affinities.has(@jobs[id].affinity, core)
+      }
+    }
   }
+  // A job is only ever on its own core's queue, and is there once.
+  claim every core, queue in @by_core {
+    every id: JobId {
+      if queue.count(id) > 0 {
+        queue.count(id) == 1 and id < @jobs.size and @jobs[id].core == core
+      }
+    }
+  }
+  // A record is used again only when its job is done, and by one new job.
+  claim every queue in @by_core {
+    every id in @spare_jobs { queue.count(id) == 0 }
+  }
+  claim @spare_jobs.all_distinct(id => id)
+  claim every id in @spare_jobs { id < @jobs.size }
+  claim @jobs.size <= no_job
 
 pub fn RunQueues.new(
   core_count: Size,
@@ -123,34 +165,57 @@ pub inline fn RunQueues.advance(edit self, core: Core, now: Micros) {
   queue.stalled += stalled
   queue.load += job.catch_up(now)
   queue.raise_floor(job.virtual_time, edit @jobs)
+  proof loads_stay_exact(old @by_core, old @jobs, @by_core, @jobs, @by_core[core].running)
+}
+
+// The jobs are the same, apart from their virtual times.
+spec fn are_retimed(jobs: [Job], before: [Job]) -> Bool {
+  jobs.size == before.size and every id in 0..jobs.size {
+    jobs[id] == Job { ..before[id], virtual_time: jobs[id].virtual_time }
+  }
 }
 
 inline fn Queue.raise_floor(edit self, running: Int, edit jobs: [Job]) {
+  claim @waiting.jobs() == old @waiting.jobs(), are_retimed(jobs, old jobs)
+
   @floor = max(@floor, min(running, @waiting.least_time))
   if @floor >= 1 << epoch_bits { @begin_epoch(edit jobs) }
 }
 
 // This visits the queue's tasks, but an epoch lasts for 19 hours of running at the least weight.
 fn Queue.begin_epoch(edit self, edit jobs: [Job]) {
+  claim @waiting.jobs() == old @waiting.jobs(), are_retimed(jobs, old jobs)
+
   epochs = @floor >> epoch_bits
   length = epochs << epoch_bits
   @epoch += u32(epochs)
   @floor -= length
-  for id in @jobs() { jobs[id].virtual_time -= length }
+  for id in @jobs() {
+    invariant are_retimed(jobs, old jobs)
+
+    jobs[id].virtual_time -= length
+  }
+
   @waiting.turn_back(length)
 }
 
 // Takes a job for a task that has just started or woken, and whose virtual time is by the clock of
 // `job.core`, and makes it ready for this core's queue.
 inline fn RunQueues.admit(edit self, core: Core, edit job: Job, now: Micros) -> JobId {
-  require @affinities.permits(job.affinity, core)
+  claim every queue in @by_core { queue.count(result) == 0 }
+  claim every spare in @spare_jobs { spare != result }
+  claim result < @jobs.size, @jobs.size == max(old @jobs.size, result + 1), result <= old @jobs.size
+  claim @jobs[result] == job, job.core == core, @affinities.has(job.affinity, core)
+  claim every id in 0..old @jobs.size { id == result or @jobs[id] == (old @jobs)[id] }
 
+  if not @affinities.permits(job.affinity, core) { panic("the task is permitted on its core") }
   job.change_clocks(@by_core[job.core].floor, @by_core[core].floor, @max_credit)
   job.demand = job.demand.after_sleeping(now - job.updated)
   job.updated = now
   job.core = u16(core)
   id = JobId(@spare_jobs.pop() else u32(@jobs.size))
   if id == @jobs.size { @jobs.push(job) } else { @jobs[id] = job }
+  proof loads_stay_exact(old @by_core, old @jobs, @by_core, @jobs, id)
   id
 }
 
@@ -163,6 +228,7 @@ pub inline fn RunQueues.start(edit self, core: Core, woken: Job, now: Micros) {
   edit queue = @by_core[core]
   queue.load += job.load()
   queue.running = u32(id)
+  proof loads_stay_exact(old @by_core, @jobs, @by_core, @jobs, id)
 }
 
 // Adds a new job to a busy core, and gives it the core if it's ahead of all the others. Returns the
@@ -177,7 +243,14 @@ pub inline fn RunQueues.join(edit self, core: Core, woken: Job, now: Micros) -> 
   exchange = (id ^ running) * Int(is_ahead)  // A branch would be hard to guess.
   waiter = JobId(id ^ exchange)
   queue.running = u32(running ^ exchange)
+  prove if is_ahead {
+    waiter == running and queue.running == id
+  } else {
+    waiter == id and queue.running == running
+  }
+
   queue.waiting.push(rank_of(@jobs[waiter].virtual_time, @jobs[waiter].task, waiter), edit @slots)
+  proof loads_stay_exact(old @by_core, @jobs, @by_core, @jobs, id)
   waiter
 }
 
@@ -199,6 +272,7 @@ pub inline fn RunQueues.switch(edit self, core: Core, now: Micros) -> JobId {
 
   queue.running = u32(next)
   queue.load += @jobs[next].catch_up(now)
+  proof loads_stay_exact(old @by_core, old @jobs, @by_core, @jobs, next)
   next
 }
 
@@ -223,6 +297,7 @@ pub inline fn RunQueues.finish(edit self, core: Core, now: Micros) -> Finished {
 
   queue.raise_floor(finished.virtual_time, edit @jobs)
   @spare_jobs.push(id)
+  proof loads_stay_exact(old @by_core, old @jobs, @by_core, @jobs, id)
   finished
 }
 
@@ -230,12 +305,14 @@ pub inline fn RunQueues.finish(edit self, core: Core, now: Micros) -> Finished {
 pub inline fn RunQueues.refresh(edit self, core: Core, slot: Size, now: Micros) {
   id = @waiting_job(core, slot)
   @by_core[core].load += @jobs[id].catch_up(now)
+  proof loads_stay_exact(old @by_core, old @jobs, @by_core, @jobs, id)
 }
 
 // If the job is still refilling after an earlier move, the two overlap. Returns the time added.
 pub inline fn RunQueues.stall(edit self, id: JobId, refill: Micros) -> Int {
   before = @jobs[id].stall_left
   @jobs[id].stall_left = max(before, refill)
+  proof loads_stay_exact(old @by_core, old @jobs, @by_core, @jobs, id)
   @jobs[id].stall_left - before
 }
 
@@ -276,5 +353,6 @@ pub inline fn RunQueues.pull(edit self, source: Core, slot: Size, target: Core) 
   job.core = u16(target)
   @by_core[target].load += load
   @by_core[target].waiting.push(rank_of(job.virtual_time, job.task, id), edit @slots)
+  proof loads_stay_exact(old @by_core, old @jobs, @by_core, @jobs, id)
   true
 }
