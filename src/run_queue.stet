@@ -321,7 +321,8 @@ pub inline fn RunQueues.stall(edit self, id: JobId, refill: Micros) -> Int {
 pub inline fn RunQueues.pull(edit self, source: Core, slot: Size, target: Core) -> Bool {
   require target < @by_core.size
 
-  spec moving = old @jobs[@waiting_job(source, slot)]
+  spec moved = old @waiting_job(source, slot)
+  spec moving = (old @jobs)[moved]
   spec source_load = old @by_core[source].load
   spec target_load = old @by_core[target].load
   spec gap = source_load - target_load
@@ -337,6 +338,28 @@ pub inline fn RunQueues.pull(edit self, source: Core, slot: Size, target: Core) 
   claim if result {
     max(@by_core[target].load, @by_core[source].load) < max(target_load, source_load)
   }
+
+  // The job that leaves one queue is the one that arrives on the other, and their others all stay.
+  claim if result {
+    (old @by_core[source].waiting).adds(moved, @by_core[source].waiting)
+      and @by_core[target].waiting.adds(moved, old @by_core[target].waiting)
+  }
+
+  claim every core, queue in @by_core { queue.running == (old @by_core)[core].running }
+
+  // It's still the same task, with the same load and work. No other job or queue changes at all.
+  claim if result {
+    @jobs[moved] == Job { ..moving, core: u16(target), virtual_time: @jobs[moved].virtual_time }
+  }
+
+  claim @jobs.size == old @jobs.size, @by_core.size == old @by_core.size
+  claim every id, job in @jobs { id == moved or job == (old @jobs)[id] }
+  claim every core, queue in @by_core {
+    core == source or core == target or identical(queue, (old @by_core)[core])
+  }
+
+  // A pull that's refused changes nothing.
+  claim result or identical(self, old self)
 
   id = @waiting_job(source, slot)
   edit job = @jobs[id]
