@@ -80,6 +80,15 @@ pub type Kernel {
   burst_ends: BurstEnds,
   pub readonly wake_ups: Timers = Timers.new(),  // by task
 }
+  // A task has one alarm at most, and none while it's awake, so it can't be woken twice.
+  claim every task: TaskId {
+    @wake_ups.count(task) + Int(@queues.awake.get(task) is not none) <= Int(task < @tasks.size)
+  }
+
+// The task's alarm has just gone off, and it isn't on a queue yet.
+spec fn Kernel.is_waking(self, task: TaskId) -> Bool {
+  task < @tasks.size and @wake_ups.count(task) == 0 and @queues.awake.get(task) is none
+}
 
 pub fn Kernel.new(scenario: Scenario) -> Kernel {
   core_count = scenario.topology.core_count
@@ -291,6 +300,8 @@ simd fn Kernel.wake(edit self) {
 
 // Wakes a task for the first time.
 simd fn Kernel.start(edit self, id: TaskId) {
+  proved require @is_waking(id)
+
   stage = @stages[@tasks[id].stage]
   core = @scenario.workloads[stage.workload].first_core else @core_for_new(stage.affinity)
   if @idle.has(core) { @occupy(core, @new_job(id, core)) } else { @join(core, id) }
@@ -318,6 +329,8 @@ inline fn Kernel.new_job(edit self, id: TaskId, last: Core) -> Job {
 
 // Gives a new job to an idle core.
 inline fn Kernel.occupy(edit self, core: Core, job: Job) {
+  proved require @is_waking(job.task)
+
   @burst_ends.set(core, @now + job.stall_left + job.work_left)
   @queues.start(core, job, @now)
   @publish(core)
@@ -327,6 +340,8 @@ inline fn Kernel.occupy(edit self, core: Core, job: Job) {
 
 // Wakes a task on a busy core. Accounting comes first, since it may begin an epoch.
 inline fn Kernel.join(edit self, core: Core, id: TaskId) {
+  proved require @is_waking(id)
+
   @queues.advance(core, @now)
   job = @new_job(id, core)
   @begin_wait(@queues.join(core, job, @now))

@@ -7,7 +7,7 @@ part proofs/run_queue
 import ./affinities { Affinities }
 import ./job_heap { JobHeap, Slots, job_in, rank_of }
 import ./load { Demand, Load }
-import ./units { Core, JobId, Micros, ShortCore, ShortId, ShortWeight, Weight, max_tasks }
+import ./units { Core, JobId, Micros, ShortCore, ShortId, ShortWeight, TaskId, Weight, max_tasks }
 
 const virtual_time_bits = 22
 
@@ -101,6 +101,13 @@ pub inline fn Queue.in_this_epoch(self, virtual_time: Int, epoch: u32) -> Int {
   Int(max(i128(virtual_time) - (i128(@epoch - epoch) << epoch_bits), -(1 << 62)))
 }
 
+// What stays the same from when a task wakes until it sleeps. Only proofs use it.
+pub data Burst { job: JobId, stage: u32, affinity: u32 }
+
+spec fn Job.burst(self, id: JobId) -> Burst {
+  Burst { job: id, stage: @stage, affinity: @affinity }
+}
+
 pub type RunQueues {
   pub readonly by_core: List<Queue>,
   pub readonly jobs: List<Job> = [],
@@ -108,6 +115,7 @@ pub type RunQueues {
   spare_jobs: List<ShortId> = [],
   slots: Slots = Slots.new(),
   max_credit: Micros,  // how much running time a task can save up by sleeping
+  pub readonly awake: ProofOnly<SpecMap<TaskId, Burst>> = proof_only(SpecMap<TaskId, Burst>()),
 }
   // The recorded load is exactly the sum of the tasks' loads.
   claim every queue in @by_core { queue.has_exact_load(@jobs) }
@@ -127,6 +135,21 @@ pub type RunQueues {
       }
     }
   }
+  // The tasks on the queues are exactly those that are awake, and each has one job.
+  claim every queue in @by_core {
+    every id, job in @jobs {
+      if id < no_job and queue.count(id) > 0 { @awake.get(job.task) == job.burst(id) }
+    }
+  }
+  claim every task: TaskId {
+    if @awake.get(task) is some(burst) {
+      @jobs.get(burst.job) is some(job)
+        and job.task == task
+        and job.core < @by_core.size
+        and @by_core[job.core].count(burst.job) == 1
+    }
+  }
+  claim every pub method except [start, join, finish] { identical(@awake, old @awake) }
   // A record is used again only when its job is done, and by one new job.
   claim every queue in @by_core {
     every id in @spare_jobs { queue.count(id) == 0 }
@@ -135,11 +158,38 @@ pub type RunQueues {
   claim every id in @spare_jobs { id < @jobs.size }
   claim @jobs.size <= no_job
 
+// A task is never on two cores at once, or twice on one, whether it's running or waiting.
+pub proof fn RunQueues.has_no_task_twice(
+  self,
+  core: Core,
+  id: JobId,
+  other_core: Core,
+  other: JobId,
+) {
+  require core < @by_core.size, @by_core[core].count(id) > 0
+  require other_core < @by_core.size, @by_core[other_core].count(other) > 0
+  claim if @jobs[id].task == @jobs[other].task {
+    core == other_core and id == other and @by_core[core].count(id) == 1
+  }
+}
+
+// This job's task has woken since, and no other has woken or slept.
+pub spec fn RunQueues.has_woken(self, job: Job, before: RunQueues) -> Bool {
+  @awake.get(job.task) is some(burst)
+    and burst.stage == job.stage
+    and burst.affinity == job.affinity
+    and every task: TaskId {
+      task == job.task or @awake.get(task) == before.awake.get(task)
+    }
+}
+
 pub fn RunQueues.new(
   core_count: Size,
   affinities: Frozen<Affinities>,
   max_credit: Micros,
 ) -> RunQueues {
+  claim every task: TaskId { result.awake.get(task) is none }
+
   RunQueues { by_core: List.filled(core_count, Queue {}), affinities, max_credit }
 }
 
@@ -222,18 +272,24 @@ inline fn RunQueues.admit(edit self, core: Core, edit job: Job, now: Micros) -> 
 // Gives an idle core a new job.
 pub inline fn RunQueues.start(edit self, core: Core, woken: Job, now: Micros) {
   require @by_core[core].is_idle()
+  proved require @awake.get(woken.task) is none
+  claim @has_woken(woken, old self)
 
   var job = copy woken
   id = @admit(core, edit job, now)
   edit queue = @by_core[core]
   queue.load += job.load()
   queue.running = u32(id)
+  @awake = proof_only(@awake.with_entry(job.task, job.burst(id)))
   proof loads_stay_exact(old @by_core, @jobs, @by_core, @jobs, id)
 }
 
 // Adds a new job to a busy core, and gives it the core if it's ahead of all the others. Returns the
 // job that now has to wait.
 pub inline fn RunQueues.join(edit self, core: Core, woken: Job, now: Micros) -> JobId {
+  proved require @awake.get(woken.task) is none
+  claim @has_woken(woken, old self)
+
   var job = copy woken
   id = @admit(core, edit job, now)
   edit queue = @by_core[core]
@@ -250,6 +306,7 @@ pub inline fn RunQueues.join(edit self, core: Core, woken: Job, now: Micros) -> 
   }
 
   queue.waiting.push(rank_of(@jobs[waiter].virtual_time, @jobs[waiter].task, waiter), edit @slots)
+  @awake = proof_only(@awake.with_entry(job.task, job.burst(id)))
   proof loads_stay_exact(old @by_core, @jobs, @by_core, @jobs, id)
   waiter
 }
@@ -281,6 +338,13 @@ pub data Finished { task: ShortId, stage: u32, virtual_time: Int, epoch: u32, de
 
 // Ends the running job, when it has done all its work. This takes the place of `advance`.
 pub inline fn RunQueues.finish(edit self, core: Core, now: Micros) -> Finished {
+  claim (old @awake).get(result.task) is some(burst)
+    and burst.stage == result.stage
+    and @affinities.has(burst.affinity, core)
+  claim every task: TaskId {
+    @awake.get(task) == if task == result.task { none } else { (old @awake).get(task) }
+  }
+
   edit queue = @by_core[core]
   id = ShortId(replace(edit queue.running, no_job))
   job = @jobs[id]
@@ -297,6 +361,7 @@ pub inline fn RunQueues.finish(edit self, core: Core, now: Micros) -> Finished {
 
   queue.raise_floor(finished.virtual_time, edit @jobs)
   @spare_jobs.push(id)
+  @awake = proof_only(@awake.without(finished.task))
   proof loads_stay_exact(old @by_core, old @jobs, @by_core, @jobs, id)
   finished
 }

@@ -1,6 +1,6 @@
 import ./core_set { CoreSet }
 import ./load { load_per_weight }
-import ./units { TaskId, max_time }
+import ./units { max_time }
 
 // Affinity 0 has both cores, and affinity 1 only core 0.
 fn two_queues(max_credit: Micros) -> RunQueues {
