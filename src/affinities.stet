@@ -11,6 +11,7 @@ pub type Affinities {
   pub readonly extents: List<Extent>,
   words: List<u64>,
 }
+  claim @words.size == @extents.size * @word_count
 
 pub fn Affinities.new(core_count: Size, sets: [CoreSet]) -> Affinities {
   var all = Affinities { word_count: core_count.ceil_div(64), extents: [], words: [] }
@@ -20,6 +21,17 @@ pub fn Affinities.new(core_count: Size, sets: [CoreSet]) -> Affinities {
 
 pub fn Affinities.add(edit self, set: CoreSet) -> AffinityId {
   require set.words.size == @word_count
+  claim @holds(result, set)
+
+  // The earlier sets stay as they were.
+  claim @extents.size == old @extents.size + 1
+  claim every affinity: AffinityId {
+    every core: Core {
+      if (old self).has(affinity, core) or (affinity < result and core < 64 * @word_count) {
+        @has(affinity, core) == (old self).has(affinity, core)
+      }
+    }
+  }
 
   @words.extend(set.words)
   @extents.push(set.extent())
@@ -41,6 +53,13 @@ pub spec fn Affinities.has(self, affinity: Int, core: Int) -> Bool {
   opaque
   @words.get(affinity * @word_count + (core >> 6)) is some(word)
     and ((word >> (core & 63)) & 1) == 1
+}
+
+// Whether an affinity has exactly this set's cores.
+pub spec fn Affinities.holds(self, affinity: AffinityId, set: CoreSet) -> Bool {
+  affinity < @extents.size and set.words.size == @word_count and every core: Core {
+    core >= 64 * @word_count or @has(affinity, core) == set.has(core)
+  }
 }
 
 pub fn Affinities.permits(self, affinity: AffinityId, core: Core) -> Bool {

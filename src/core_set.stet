@@ -11,12 +11,16 @@ pub fn CoreSet.empty(core_count: Size) -> CoreSet {
 }
 
 pub fn CoreSet.of(core_count: Size, cores: [Core]) -> CoreSet {
+  claim every core: Core { result.has(core) == cores.has(core) }
+
   var set = CoreSet.empty(core_count)
   for core in cores { set.add(core) }
   set
 }
 
 pub fn CoreSet.full(core_count: Size) -> CoreSet {
+  claim every core: Core { result.has(core) == (core < core_count) }
+
   var set = CoreSet.empty(core_count)
   set.add_range(0, core_count)
   set
@@ -25,13 +29,19 @@ pub fn CoreSet.full(core_count: Size) -> CoreSet {
 // Reads a list as Linux writes them, such as 0-3,8. Returns none if it's malformed or names a core
 // that the machine doesn't have.
 pub fn CoreSet.parse(core_count: Size, text: Str) -> CoreSet? {
+  proved require core_count <= max_cores
+  claim if result is some(cores) { cores.has_one_below(core_count) }
+
   var set = CoreSet.empty(core_count)
   for item in text.split(',') {
+    invariant set.has_one_below(core_count) or _rest.remaining().size > 0
+
     (low, high) = item.cut('-')
     first = try low.parse_digits(10)
     last = try (high else low).parse_digits(10)
     if not first <= last < core_count { return none }
     set.add_range(first, last + 1)
+    prove set.has(first)
   }
 
   set
@@ -47,11 +57,24 @@ pub fn CoreSet.has(self, core: Core) -> Bool {
   core >> 6 < @words.size and (@words[core >> 6] & bit(core)) != 0
 }
 
-pub fn CoreSet.add(edit self, core: Core) { @words[core >> 6] |= bit(core) }
+pub spec fn CoreSet.has_one_below(self, end: Size) -> Bool {
+  any core: Core { core < end and @has(core) }
+}
+
+pub fn CoreSet.add(edit self, core: Core) {
+  claim every each: Core { @has(each) == (each == core or (old self).has(each)) }
+
+  @words[core >> 6] |= bit(core)
+}
 
 fn CoreSet.add_range(edit self, start: Size, end: Size) {
+  claim every each: Core { @has(each) == (start <= each < end or (old self).has(each)) }
+
   var core = start
   while core < end {
+    invariant start <= core <= max(start, end)
+    invariant every each: Core { @has(each) == (start <= each < core or (old self).has(each)) }
+
     count = min(end - core, 64 - (core & 63))
     @words[core >> 6] |= (u64.max_value() >> (64 - count)) << (core & 63)
     core += count

@@ -61,6 +61,9 @@ type Draft {
   settings: Settings = Settings {},
   settings_given: Set<Text> = Set(),
 }
+  claim 1 <= @core_count <= max_cores
+  claim every set, id in @affinity_ids { @affinities.holds(id, set) }
+  claim every workload in @workloads { workload.can_start(@affinities, @core_count) }
 
 fn Draft.new(words: [Str]) -> Draft {
   ["cores", count] = words else fail mistake("a scenario begins with a line such as: cores 8")
@@ -92,6 +95,8 @@ fn Draft.set(edit self, key: Str, value: Str) {
 }
 
 fn Draft.parse_cores(self, text: Str) -> CoreSet {
+  claim if succeeds { result.has_one_below(@core_count) }
+
   CoreSet.parse(@core_count, text)
     else fail mistake("expected cores from 0 to {@core_count - 1}, such as 0-3,8, not {text}")
 }
@@ -134,7 +139,10 @@ fn Draft.add_caches(edit self, line: Int, name: Str, words: [Str]) {
 fn Draft.add_workload(edit self, name: Str, words: [Str]) {
   if not @task_names.add(name) { fail mistake("there's already a task named {name}") }
   var workload = Workload { name }, permitted = CoreSet.full(@core_count)
+  prove permitted.has(0)
   for (key, value) in pairs(words, ["run", "sleep"]) {
+    invariant permitted.has_one_below(@core_count)
+
     match key {
       "count" => workload.count = parse_number(key, value, 1, max_tasks)
       "weight" => workload.weight = parse_number(key, value, 1, max_weight)
@@ -155,6 +163,7 @@ fn Draft.add_workload(edit self, name: Str, words: [Str]) {
   @task_count += workload.count
   if @task_count > max_tasks { fail mistake("there are more than {max_tasks} tasks") }
   workload.affinity = @affinity_ids.get_or_insert_by(permitted, () => @affinities.add(permitted))
+  prove @affinities.holds(workload.affinity, permitted)
   workload.phases.shrink_to_fit()
   @workloads.push(workload)
 }
@@ -183,8 +192,7 @@ fn Draft.finish(take self) -> Scenario {
     fail ParseError { line: @cache_lines[overlap.cache], message }
   }
 
-  affinities = Frozen.of(@affinities)
-  Scenario { topology, affinities, workloads: @workloads, settings: @settings }
+  Scenario.new(topology, @affinities, @workloads, @settings)
 }
 
 pub fn parse(text: Str) -> Scenario {

@@ -40,11 +40,30 @@ pub data Settings {
   wake: WakeScope = :nearby,
 }
 
-pub data Scenario {
-  topology: Topology,
-  affinities: Frozen<Affinities>,
-  workloads: List<Workload>,
+// It has something to run, and is permitted some core, as well as any that it's told to start on.
+pub spec fn Workload.can_start(self, affinities: Affinities, core_count: Size) -> Bool {
+  @phases.size > 0
+    and (any core: Core { core < core_count and affinities.has(@affinity, core) })
+    and if @first_core is some(first) { affinities.has(@affinity, first) }
+}
+
+pub type Scenario {
+  pub readonly topology: Topology,
+  pub readonly affinities: Frozen<Affinities>,
+  pub readonly workloads: List<Workload>,
+  pub readonly settings: Settings,
+}
+  claim every workload in @workloads { workload.can_start(@affinities.value, @topology.core_count) }
+
+pub fn Scenario.new(
+  take topology: Topology,
+  take affinities: Affinities,
+  take workloads: List<Workload>,
   settings: Settings,
+) -> Scenario {
+  proved require every workload in workloads { workload.can_start(affinities, topology.core_count) }
+
+  Scenario { topology, affinities: Frozen.of(affinities), workloads, settings }
 }
 
 pub fn Scenario.roster(self) -> Roster { Roster.new(@workloads.map(workload => workload.count)) }

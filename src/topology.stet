@@ -35,6 +35,18 @@ pub type Topology {
   // Row 0 has the leaf itself.
   spans: List<u16> = [],
 }
+  // The leaves are the cores, and each has only itself.
+  claim 1 <= @core_count <= @groups.size
+  claim every id, group in @groups { group.children.is_empty() == (id < @core_count) }
+  claim every id in 0..@core_count {
+    every core: Core { @groups[id].cores.has(core) == (core == id) }
+  }
+  // A group's parent comes later, and lists it.
+  claim every id, group in @groups {
+    if group.parent is some(parent) {
+      id < parent < @groups.size and @groups[parent].children.has(id)
+    }
+  }
 
 // The cache at this position shares some of another's cores, but neither holds all of the other's.
 pub data Overlap { cache: Size }
@@ -104,9 +116,18 @@ fn Topology.add_cache(edit self, cache: Cache) -> Bool {
 }
 
 fn Topology.add_group(edit self, name: Str, children: [GroupId]) -> GroupId {
+  require not children.is_empty()
+
   id = @groups.size
   members = children.flat_map(child => @groups[child].members).sorted()
-  for child in children { @groups[child].parent = id }
+  for child in children {
+    invariant every each, group in @groups {
+      group.parent == (old @groups)[each].parent or (group.parent == id and children.has(each))
+    }
+
+    @groups[child].parent = id
+  }
+
   cores = CoreSet.of(@core_count, members)
   @groups.push(Group { name, extent: cores.extent(), cores, members, children })
   id
