@@ -41,6 +41,10 @@ pub fn Affinities.add(edit self, set: CoreSet) -> AffinityId {
 pub fn Affinities.count(self) -> Size { @extents.size }
 
 pub inline fn Affinities.word(self, affinity: AffinityId, index: Size) -> u64 {
+  claim every core: Core {
+    core >> 6 != index or @has(affinity, core) == (((result >> (core & 63)) & 1) == 1)
+  }
+
   @words[affinity * @word_count + index]
 }
 

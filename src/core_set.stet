@@ -51,7 +51,11 @@ pub fn CoreSet.parse(core_count: Size, text: Str) -> CoreSet? {
 pub fn bit(core: Core) -> u64 { u64(1) << (core & 63) }
 
 // The first of the cores that a set's word at this index holds.
-pub fn lowest_core(index: Int, word: u64) -> Core { index * 64 + word.trailing_zeros() }
+pub fn lowest_core(index: Int, word: u64) -> Core {
+  claim if word != 0 { result >> 6 == index and ((word >> (result & 63)) & 1) == 1 }
+
+  index * 64 + word.trailing_zeros()
+}
 
 pub fn CoreSet.has(self, core: Core) -> Bool {
   core >> 6 < @words.size and (@words[core >> 6] & bit(core)) != 0

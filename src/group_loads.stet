@@ -39,7 +39,16 @@ pub type GroupLoads {
   groups: List<u16>,               // by place
 }
 
+// Whether these are the nodes of this machine's tree.
+pub spec fn describes(nodes: [Node], topology: Topology) -> Bool {
+  nodes.size == topology.groups.size and every id, group in topology.groups {
+    nodes[id].parent == (group.parent else 0) and nodes[id].child_count == group.children.size
+  }
+}
+
 pub fn GroupLoads.new(topology: Topology) -> GroupLoads {
+  claim describes(result.nodes, topology)
+
   sizes = topology.groups.map(group => group.members.size)
   var groups = List.filled(path_length, u16(0))
   var nodes = topology.groups.map(group => Node {
@@ -112,6 +121,9 @@ pub fn GroupLoads.outweighs(self, group: GroupId, other: GroupId) -> Bool {
 
 // Goes down from the root, each time into the lightest group that has a permitted core.
 pub fn GroupLoads.lightest_core(self, has_permitted: fn(GroupId) -> Bool) -> Core {
+  claim result < @nodes.size and @nodes[result].child_count == 0
+  claim has_permitted(result) or result == @nodes.size - 1
+
   var group = @nodes.size - 1
   while @nodes[group].child_count > 0 {
     var lightest: GroupId? = none

@@ -84,10 +84,50 @@ pub type Kernel {
   claim every task: TaskId {
     @wake_ups.count(task) + Int(@queues.awake.get(task) is not none) <= Int(task < @tasks.size)
   }
+  // A task stays among its workload's stages, which all have the cores that it's permitted.
+  claim every stage in @stages {
+    stage.workload < @scenario.workloads.size
+      and stage.affinity == @scenario.workloads[stage.workload].affinity
+      and stage.next < @stages.size
+      and @stages[stage.next].workload == stage.workload
+  }
+  claim every id, task in @tasks {
+    task.stage < @stages.size and @scenario.has_task(@stages[task.stage].workload, id)
+  }
+  claim every id: TaskId {
+    if @queues.awake.get(id) is some(burst) {
+      id < @tasks.size
+        and burst.stage == @tasks[id].stage
+        and burst.stage < @stages.size
+        and burst.affinity == @stages[burst.stage].affinity
+    }
+  }
+  // It may always go back to the core where it last ran.
+  claim every task in @tasks {
+    task.core >= no_core
+      or (task.stage < @stages.size
+        and @queues.affinities.has(@stages[task.stage].affinity, task.core))
+  }
+  claim identical(@queues.affinities, @scenario.affinities)
+  claim group_loads.describes(@loads.nodes, @scenario.topology)
+
+// A task runs, and waits, only on a core that its own workload is permitted.
+pub proof fn Kernel.keeps_to_permitted_cores(self, core: Core, id: JobId) {
+  require core < @queues.by_core.size, @queues.by_core[core].count(id) > 0
+
+  task = @queues.jobs[id].task
+  workload = @stages[@tasks[task].stage].workload
+  claim @scenario.has_task(workload, task)
+  claim @scenario.affinities.has(@scenario.workloads[workload].affinity, core)
+}
 
 // The task's alarm has just gone off, and it isn't on a queue yet.
 spec fn Kernel.is_waking(self, task: TaskId) -> Bool {
   task < @tasks.size and @wake_ups.count(task) == 0 and @queues.awake.get(task) is none
+}
+
+spec fn Kernel.may_run(self, task: TaskId, core: Core) -> Bool {
+  task < @tasks.size and @queues.affinities.has(@stages[@tasks[task].stage].affinity, core)
 }
 
 pub fn Kernel.new(scenario: Scenario) -> Kernel {
@@ -107,11 +147,19 @@ pub fn Kernel.new(scenario: Scenario) -> Kernel {
   }
 
   kernel.tasks.reserve_exact(scenario.task_count())
-  for index in 0..scenario.workloads.size { kernel.add_workload(index) }
+  for index in 0..scenario.workloads.size {
+    invariant kernel.tasks.size == scenario.first_task(index)
+
+    kernel.add_workload(index)
+  }
+
   kernel
 }
 
 fn Kernel.add_workload(edit self, index: Size) {
+  proved require @tasks.size == @scenario.first_task(index)
+  claim @tasks.size == @scenario.first_task(index + 1)
+
   workload = @scenario.workloads[index]
   first = @stages.size
   is_fixed = workload.phases.all(phase => phase.run.is_fixed() and phase.sleep?.is_fixed() != false)
@@ -329,7 +377,8 @@ inline fn Kernel.new_job(edit self, id: TaskId, last: Core) -> Job {
 
 // Gives a new job to an idle core.
 inline fn Kernel.occupy(edit self, core: Core, job: Job) {
-  proved require @is_waking(job.task)
+  proved require @is_waking(job.task) and @may_run(job.task, core)
+  proved require job.stage == @tasks[job.task].stage and job.affinity == @stages[job.stage].affinity
 
   @burst_ends.set(core, @now + job.stall_left + job.work_left)
   @queues.start(core, job, @now)
@@ -340,7 +389,7 @@ inline fn Kernel.occupy(edit self, core: Core, job: Job) {
 
 // Wakes a task on a busy core. Accounting comes first, since it may begin an epoch.
 inline fn Kernel.join(edit self, core: Core, id: TaskId) {
-  proved require @is_waking(id)
+  proved require @is_waking(id) and @may_run(id, core)
 
   @queues.advance(core, @now)
   job = @new_job(id, core)

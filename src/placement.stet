@@ -49,18 +49,34 @@ fn WakeMap.new(scenario: Scenario) -> WakeMap {
 
 // A new task has nothing in any cache, so it can go wherever there's most room.
 fn Kernel.core_for_new(self, affinity: AffinityId) -> Core {
-  lightest = @loads.lightest_core(group => {
-    @first_permitted(group, affinity, _ => u64.max_value()) is not none
-  })
+  proved require any core: Core {
+    core < @scenario.topology.core_count and @queues.affinities.has(affinity, core)
+  }
+
+  claim @queues.affinities.has(affinity, result)
+
+  lightest = @loads.lightest_core(group => @has_permitted(group, affinity))
+  prove lightest < @scenario.topology.core_count
+  prove @queues.affinities.has(affinity, lightest) by {
+    cases lightest == @scenario.topology.root()
+  }
 
   if @idle.has(lightest) { return lightest }
   @first_permitted(@scenario.topology.root(), affinity, word => @idle.words[word]) else lightest
+}
+
+inline fn Kernel.has_permitted(self, id: GroupId, affinity: AffinityId) -> Bool {
+  claim if result and id < @scenario.topology.core_count { @queues.affinities.has(affinity, id) }
+
+  @first_permitted(id, affinity, _ => u64.max_value()) is not none
 }
 
 // A waking task takes the idle core that's nearest to its last. If there's none within its scope,
 // it goes back to the last one, where its caches are warm.
 // Also returns the smallest group that has both cores.
 inline fn Kernel.idle_core_near(self, last: Core, affinity: AffinityId) -> (Core, GroupId)? {
+  claim if result is some(found) { @queues.affinities.has(affinity, found.0) }
+
   around = @wake_map.by_core[last]
   free = @idle.words[last >> 6] & @queues.affinities.word(affinity, last >> 6)
   if (free & (bit(last) | around.near[0] | around.near[1] | around.near[2])) != 0 {
@@ -94,6 +110,10 @@ inline fn Kernel.first_permitted(
   affinity: AffinityId,
   among: fn(Size) -> u64,
 ) -> Core? {
+  claim if result is some(core) {
+    @queues.affinities.has(affinity, core) and @scenario.topology.groups[id].cores.has(core)
+  }
+
   group = @scenario.topology.groups[id]
   for word in Int(group.extent.first)..Int(group.extent.end) {
     cores = among(word) & group.cores.words[word] & @queues.affinities.word(affinity, word)

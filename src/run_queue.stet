@@ -252,13 +252,13 @@ fn Queue.begin_epoch(edit self, edit jobs: [Job]) {
 // Takes a job for a task that has just started or woken, and whose virtual time is by the clock of
 // `job.core`, and makes it ready for this core's queue.
 inline fn RunQueues.admit(edit self, core: Core, edit job: Job, now: Micros) -> JobId {
+  proved require @affinities.has(job.affinity, core)
   claim every queue in @by_core { queue.count(result) == 0 }
   claim every spare in @spare_jobs { spare != result }
   claim result < @jobs.size, @jobs.size == max(old @jobs.size, result + 1), result <= old @jobs.size
   claim @jobs[result] == job, job.core == core, @affinities.has(job.affinity, core)
   claim every id in 0..old @jobs.size { id == result or @jobs[id] == (old @jobs)[id] }
 
-  if not @affinities.permits(job.affinity, core) { panic("the task is permitted on its core") }
   job.change_clocks(@by_core[job.core].floor, @by_core[core].floor, @max_credit)
   job.demand = job.demand.after_sleeping(now - job.updated)
   job.updated = now
@@ -272,6 +272,7 @@ inline fn RunQueues.admit(edit self, core: Core, edit job: Job, now: Micros) -> 
 // Gives an idle core a new job.
 pub inline fn RunQueues.start(edit self, core: Core, woken: Job, now: Micros) {
   require @by_core[core].is_idle()
+  proved require @affinities.has(woken.affinity, core)
   proved require @awake.get(woken.task) is none
   claim @has_woken(woken, old self)
 
@@ -287,6 +288,7 @@ pub inline fn RunQueues.start(edit self, core: Core, woken: Job, now: Micros) {
 // Adds a new job to a busy core, and gives it the core if it's ahead of all the others. Returns the
 // job that now has to wait.
 pub inline fn RunQueues.join(edit self, core: Core, woken: Job, now: Micros) -> JobId {
+  proved require @affinities.has(woken.affinity, core)
   proved require @awake.get(woken.task) is none
   claim @has_woken(woken, old self)
 

@@ -53,6 +53,7 @@ pub type Scenario {
   pub readonly workloads: List<Workload>,
   pub readonly settings: Settings,
 }
+  claim @topology.is_whole()
   claim every workload in @workloads { workload.can_start(@affinities.value, @topology.core_count) }
 
 pub fn Scenario.new(
@@ -61,9 +62,19 @@ pub fn Scenario.new(
   take workloads: List<Workload>,
   settings: Settings,
 ) -> Scenario {
+  proved require topology.is_whole()
   proved require every workload in workloads { workload.can_start(affinities, topology.core_count) }
 
   Scenario { topology, affinities: Frozen.of(affinities), workloads, settings }
+}
+
+// The tasks are numbered in the order of their workloads.
+pub spec fn Scenario.first_task(self, workload: Size) -> Int {
+  @workloads[..min(workload, @workloads.size)].sum(earlier => earlier.count)
+}
+
+pub spec fn Scenario.has_task(self, workload: Size, task: Int) -> Bool {
+  workload < @workloads.size and 0 <= task - @first_task(workload) < @workloads[workload].count
 }
 
 pub fn Scenario.roster(self) -> Roster { Roster.new(@workloads.map(workload => workload.count)) }

@@ -53,6 +53,7 @@ pub data Overlap { cache: Size }
 
 pub fn Topology.new(core_count: Size, caches: [Cache]) -> Topology {
   require core_count >= 1
+  claim if succeeds { result.core_count == core_count and result.is_whole() }
 
   groups = List.filled_by(core_count, core => {
     cores = CoreSet.of(core_count, [core])
@@ -68,7 +69,9 @@ pub fn Topology.new(core_count: Size, caches: [Cache]) -> Topology {
     }
   }
 
-  _ = topology.add_cache(Cache { name: "machine", cores: CoreSet.full(core_count), refill: 0 })
+  all = CoreSet.full(core_count)
+  _ = topology.add_cache(Cache { name: "machine", cores: all, refill: 0 })
+  if topology.groups[topology.root()].cores != all { panic("the root has every core") }
   topology.index_distances()
   topology
 }
@@ -140,6 +143,11 @@ fn Topology.top_above(self, core: Core) -> GroupId {
 }
 
 pub fn Topology.root(self) -> GroupId { @groups.size - 1 }
+
+// Whether the root has every core.
+pub spec fn Topology.is_whole(self) -> Bool {
+  every core: Core { @groups[@root()].cores.has(core) == (core < @core_count) }
+}
 
 // The group of the largest cache that this core shares with another, or the root if it shares none.
 pub fn Topology.widest_shared_cache(self, core: Core) -> GroupId {
