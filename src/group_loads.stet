@@ -1,5 +1,7 @@
 // A running total for each group of cores, so that groups can be compared without visiting their
 // queues. A change to one queue costs a step for each level of the hierarchy.
+part proofs/group_loads
+
 import ./topology { GroupId, Topology, max_children }
 import ./units { Core, max_cores }
 
@@ -32,11 +34,54 @@ data Path { places: [Place; path_length], above: u16 }
 // It's long enough for any machine, so that no place needs a test. Unused zeros take no memory.
 type Totals = List<Int> where it.size == max_places + max_children
 
+// What the other cores can see of a queue.
+pub data Reading { load: Int = 0, has_waiting: Bool = false }
+
+// Whether a group is the outer one, or is somewhere below it.
+pub spec fn is_within(nodes: [Node], inner: Int, outer: Int) -> Bool {
+  decreases nodes.size - inner
+  claim not result or inner <= outer
+
+  inner == outer
+    or (0 <= inner < nodes.size
+      and inner < nodes[inner].parent < nodes.size
+      and is_within(nodes, nodes[inner].parent, outer))
+}
+
+// Adds up something about each of a group's cores.
+pub spec fn sum_within(
+  nodes: [Node],
+  group: Int,
+  readings: [Reading],
+  amount: fn(Reading) -> Int,
+) -> Int {
+  range_list(0, readings.size).sum(core => {
+    if is_within(nodes, core, group) and readings.get(core) is some(reading) {
+      amount(reading)
+    } else {
+      0
+    }
+  })
+}
+
 pub type GroupLoads {
-  pub readonly nodes: List<Node>,  // by group
-  paths: List<Path>,               // by group
-  totals: Totals,                  // by place
-  groups: List<u16>,               // by place
+  pub readonly nodes: List<Node>,                   // by group
+  paths: List<Path>,                                // by group
+  totals: Totals,                                   // by place
+  groups: List<u16>,                                // by place
+  pub readonly readings: ProofOnly<List<Reading>>,  // by core: the last that `update` was given
+}
+  claim is_tree(@nodes, @groups, @readings.size)
+  claim every start, path in @paths { is_path(path, start, @nodes) }
+  claim every id, node in @nodes {
+    node.parent == 0 or @totals[node.place] == packed_total(@nodes, @readings, id)
+  }
+
+// The root has no total, and the count of a group's crowded cores needs to be under `max_cores`.
+pub spec fn GroupLoads.has_total(self, group: GroupId) -> Bool {
+  group < @nodes.size
+    and @nodes[group].parent != 0
+    and sum_within(@nodes, group, @readings, _ => 1) < max_cores
 }
 
 // Whether these are the nodes of this machine's tree.
@@ -47,6 +92,7 @@ pub spec fn describes(nodes: [Node], topology: Topology) -> Bool {
 }
 
 pub fn GroupLoads.new(topology: Topology) -> GroupLoads {
+  claim result.readings == List.filled(topology.core_count, Reading {})
   claim describes(result.nodes, topology)
 
   sizes = topology.groups.map(group => group.members.size)
@@ -59,20 +105,64 @@ pub fn GroupLoads.new(topology: Topology) -> GroupLoads {
   })
 
   for id, group in topology.groups {
+    invariant describes(nodes, topology) and groups.size >= path_length
+    invariant every each, node in nodes {
+      not 0 < node.parent < id or is_placed(node, each, groups)
+    }
+
     nodes[id].first_child = u16(groups.size)
-    for child in group.children {
+    for _done, child in group.children {
+      invariant describes(nodes, topology) and groups.size >= path_length
+      invariant every each, node in nodes {
+        not 0 < node.parent < id or is_placed(node, each, groups)
+      }
+
+      invariant every each in group.children[.._done] {
+        each < nodes.size and is_placed(nodes[each], each, groups)
+      }
+
       nodes[child].place = u16(groups.size)
       groups.push(u16(child))
     }
   }
 
   paths = List.filled_by(nodes.size, group => path_from(group, nodes))
-  GroupLoads { nodes, paths, totals: List.filled(max_places + max_children, 0), groups }
+  spec readings = List.filled(topology.core_count, Reading {})
+  prove every id in 0..nodes.size { packed_total(nodes, readings, id) == 0 } by {
+    totals_start_at_zero(nodes, readings, id)
+  }
+
+  totals = List.filled(max_places + max_children, 0)
+  GroupLoads { nodes, paths, totals, groups, readings: proof_only(readings) }
 }
 
 fn path_from(start: GroupId, nodes: [Node]) -> Path {
+  proved require every id, node in nodes {
+    node.parent == 0 or (id < node.parent < nodes.size and node.place >= path_length)
+  }
+
+  proved require every id, node in nodes {
+    every other_id, other in nodes {
+      node.parent == 0 or other.parent == 0 or node.place != other.place or id == other_id
+    }
+  }
+
+  claim is_path(result, start, nodes)
+
   var places = [Place(0); path_length], group = u16(start)
   for step in 0..path_length {
+    invariant if step == 0 {
+      group == start
+    } else {
+      start < nodes.size and (nodes[start].parent == 0 or places[0] == nodes[start].place)
+    }
+
+    invariant every id, each in nodes {
+      each.parent == 0
+        or Int(is_within(nodes, start, id))
+          == times_in(places, step, each.place) + Int(is_within(nodes, group, id))
+    }
+
     node = nodes[group]
     places[step] = if node.parent == 0 { u16(step) } else { node.place }
     if node.parent != 0 { group = node.parent }
@@ -83,28 +173,96 @@ fn path_from(start: GroupId, nodes: [Node]) -> Path {
 
 // Records a queue's load, and whether any tasks are waiting on it.
 pub inline fn GroupLoads.update(edit self, core: Core, load: Int, has_waiting: Bool) {
+  proved require core < @readings.size
+  spec reading = Reading { load, has_waiting }
+  claim @readings == (old @readings).with_item_at(core, reading)
+
   path = @paths[core]
   total = (load * -max_cores) | Int(has_waiting)
+  prove total == reading.packed()
+  proof total_of_leaf(@nodes, @readings, core)
   change = total - replace(edit @totals[path.places[0]], total)
-  for step in 1..path_length { @totals[path.places[step]] += change }
-  if path.above != 0 { @add_from(path.above, change) }
+  for step in 1..path_length {
+    invariant every place in 0..max_places {
+      @totals[place] == (old @totals)[place] + change * times_in(path.places, step, place)
+    }
+
+    @totals[path.places[step]] += change
+  }
+
+  if path.above != 0 {
+    add_from(edit @totals, @paths, path.above, change, proof_only(@nodes))
+  }
+
+  prove every id, node in @nodes {
+    node.parent == 0
+      or @totals[node.place]
+        == (old @totals)[node.place] + if is_within(@nodes, core, id) { change } else { 0 }
+  }
+
+  @readings = proof_only(@readings.with_item_at(core, reading))
+  prove every id, node in @nodes {
+    node.parent == 0 or @totals[node.place] == packed_total(@nodes, @readings, id)
+  } by {
+    total_follows(@nodes, old @readings, id, core, reading)
+  }
 }
 
-fn GroupLoads.add_from(edit self, start: GroupId, change: Int) {
+fn add_from(
+  edit totals: Totals,
+  paths: [Path],
+  start: GroupId,
+  change: Int,
+  nodes: ProofOnly<List<Node>>,
+) {
+  proved require start != 0, every id, path in paths { is_path(path, id, nodes) }
+  claim every id, node in nodes {
+    node.parent == 0
+      or totals[node.place]
+        == (old totals)[node.place] + if is_within(nodes, start, id) { change } else { 0 }
+  }
+
   var group = start
   while group != 0 {
-    for place in @paths[group].places { @totals[place] += change }
-    group = @paths[group].above
+    invariant every id, node in nodes {
+      node.parent == 0
+        or totals[node.place]
+            + (if group != 0 and is_within(nodes, group, id) { change } else { 0 })
+          == (old totals)[node.place] + if is_within(nodes, start, id) { change } else { 0 }
+    }
+
+    spec before = totals
+    for _step, place in paths[group].places {
+      invariant every each in 0..max_places {
+        totals[each] == before[each] + change * times_in(paths[group].places, _step, each)
+      }
+
+      totals[place] += change
+    }
+
+    group = paths[group].above
   }
 }
 
 // This and `crowded_cores` are for any group but the root.
 pub fn GroupLoads.load(self, group: GroupId) -> Int {
+  claim if @has_total(group) {
+    result == sum_within(@nodes, group, @readings, reading => reading.load)
+  } by {
+    total_unpacks(@nodes, @readings, group)
+  }
+
   -(@totals[@nodes[group].place] >> count_bits)
 }
 
 // How many of a group's cores have a task waiting.
 pub fn GroupLoads.crowded_cores(self, group: GroupId) -> Int {
+  claim if @has_total(group) {
+    result == sum_within(@nodes, group, @readings, reading => Int(reading.has_waiting))
+  } by {
+    total_unpacks(@nodes, @readings, group)
+  }
+
   @totals[@nodes[group].place] & count_mask
 }
 

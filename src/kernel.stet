@@ -110,6 +110,7 @@ pub type Kernel {
   }
   claim identical(@queues.affinities, @scenario.affinities)
   claim group_loads.describes(@loads.nodes, @scenario.topology)
+  claim @loads.readings.size == @queues.by_core.size
 
 // A task runs, and waits, only on a core that its own workload is permitted.
 pub proof fn Kernel.keeps_to_permitted_cores(self, core: Core, id: JobId) {
