@@ -21,6 +21,9 @@ fn Search.idle(core: Core) -> Search { Search { core, reason: :idle_pull, search
 pub data SearchCounts { searches: Int = 0, examined: Int = 0, most_examined: Int = 0 }
 
 simd fn Kernel.balance_just_idled(edit self) {
+  proved require @is_published()
+  claim @is_published()
+
   var count = 0
   for index in 0..Int(@just_idled.count) {
     core = @just_idled.cores[index]
@@ -40,6 +43,9 @@ simd fn Kernel.balance_just_idled(edit self) {
 
 // The idle cores all widen their searches in step, so that a task goes to the nearest of them.
 simd fn Kernel.balance_idle_cores(edit self) {
+  proved require @is_published()
+  claim @is_published()
+
   while not @searches.is_empty() {
     var unfinished = 0
     for index in 0..@searches.size {
@@ -58,6 +64,9 @@ simd fn Kernel.balance_idle_cores(edit self) {
 
 // Has an idle core that's wanted look one level further. Returns true if it has to go on.
 inline fn Kernel.widen(edit self, edit search: Search) -> Bool {
+  proved require @is_published()
+  claim @is_published()
+
   domain = @loads.nodes[search.searched].parent
   if domain == 0 {
     @pull_from_index(edit search)
@@ -70,6 +79,9 @@ inline fn Kernel.widen(edit self, edit search: Search) -> Bool {
 
 // Tasks that can't come here may have hidden one that can, so ask the index for it.
 simd fn Kernel.pull_from_index(edit self, edit search: Search) {
+  proved require @is_published()
+  claim @is_published()
+
   id = @backlog.task_for(search.core) else panic("the core is wanted")
   source = Core(@queues.jobs[id].core)
   @queues.advance(source, @now)
@@ -85,6 +97,9 @@ simd fn Kernel.pull_from_index(edit self, edit search: Search) {
 // A busy core balances each level above it in turn with that level's other cores, so wider levels
 // are balanced less often.
 fn Kernel.balance_busy_core(edit self, core: Core, turn: Int) {
+  proved require @is_published()
+  claim @is_published()
+
   var local: GroupId = core
   while local != @scenario.topology.root() {
     domain = @loads.nodes[local].parent
@@ -95,6 +110,9 @@ fn Kernel.balance_busy_core(edit self, core: Core, turn: Int) {
 }
 
 fn Kernel.balance_domain(edit self, core: Core, local: GroupId, domain: GroupId) {
+  proved require @is_published()
+  claim @is_published()
+
   busiest = @loads.busiest_sibling(local) else return
   if not @loads.outweighs(busiest, local) { return }
   if @even_out(@loads.busiest_core(busiest), core) { return }
@@ -106,6 +124,9 @@ fn Kernel.balance_domain(edit self, core: Core, local: GroupId, domain: GroupId)
 
 // Returns true if it moved any tasks.
 fn Kernel.even_out(edit self, source: Core, core: Core) -> Bool {
+  proved require @is_published()
+  claim @is_published()
+
   if @queues.by_core[source].waiting.is_empty()
       or @queues.by_core[source].load <= @queues.by_core[core].load {
     return false
@@ -120,9 +141,14 @@ fn Kernel.even_out(edit self, source: Core, core: Core) -> Bool {
 // Looks at the front of a queue, where the tasks that have waited longest tend to be. Returns true
 // if it moved any. An idle core stops at one, and leaves the rest to other idle cores.
 simd fn Kernel.pull_from(edit self, source: Core, edit search: Search) -> Bool {
+  proved require @is_published()
+  claim @is_published()
+
   @queues.advance(source, @now)
   var slot = 0, has_moved = false
   while slot < @queues.by_core[source].waiting.ranks.size and search.examined < scan_limit {
+    invariant @is_published_but(source, if has_moved { search.core } else { source })
+
     if @try_pull(source, slot, edit search) {
       has_moved = true
       if search.reason == :idle_pull { break }
@@ -144,6 +170,14 @@ simd fn Kernel.try_pull(edit self, source: Core, slot: Size, edit search: Search
   claim if (result or not identical(@queues, old @queues))
       and not old @queues.by_core[search.core].is_idle() {
     not old @is_cache_hot(@queues.waiting_job(source, slot), source, search.core)
+  }
+
+  // No other queue changes, and nor does the searching core's unless the task moves.
+  claim @queues.by_core.size == old @queues.by_core.size
+  claim every core, queue in @queues.by_core {
+    core == source
+      or (result and core == search.core)
+      or identical(queue, (old @queues.by_core)[core])
   }
 
   target = search.core

@@ -7,10 +7,10 @@ import ./backlog { Backlog }
 import ./burst_ends { BurstEnds, no_end }
 import ./core_set { CoreMask, CoreSet, bit, for_each_bit, lowest_core }
 import ./dice { Dice }
-import ./group_loads { GroupLoads }
+import ./group_loads { GroupLoads, Reading }
 import ./journal { Journal, Move, Reason }
 import ./load { Demand, Load }
-import ./run_queue { Job, RunQueues, never_ran }
+import ./run_queue { Job, Queue, RunQueues, never_ran }
 import ./scenario { Scenario, Span }
 import ./timers { Timers }
 import ./topology { GroupId }
@@ -122,6 +122,32 @@ pub proof fn Kernel.keeps_to_permitted_cores(self, core: Core, id: JobId) {
   claim @scenario.affinities.has(@scenario.workloads[workload].affinity, core)
 }
 
+spec fn reading_of(queue: Queue) -> Reading {
+  Reading { load: queue.load, has_waiting: queue.waiting.ranks.size > 0 }
+}
+
+// The groups' totals are up to date with every queue. That's so between steps, and whenever the
+// kernel compares groups.
+pub spec fn Kernel.is_published(self) -> Bool { @is_published_but(-1, -1) }
+
+spec fn Kernel.is_published_but(self, first: Int, second: Int) -> Bool {
+  every core, queue in @queues.by_core {
+    core == first or core == second or @loads.readings[core] == reading_of(queue)
+  }
+}
+
+// A group's load is then exactly the sum of its queues' loads.
+pub proof fn Kernel.has_exact_group_load(self, group: GroupId) {
+  require @is_published(), @loads.has_total(group)
+  claim @loads.load(group) == range_list(0, @queues.by_core.size).sum(core => {
+    if group_loads.is_within(@loads.nodes, core, group) {
+      @queues.by_core.get(core)?.load else 0
+    } else {
+      0
+    }
+  })
+}
+
 // The task's alarm has just gone off, and it isn't on a queue yet.
 spec fn Kernel.is_waking(self, task: TaskId) -> Bool {
   task < @tasks.size and @wake_ups.count(task) == 0 and @queues.awake.get(task) is none
@@ -132,6 +158,8 @@ spec fn Kernel.may_run(self, task: TaskId, core: Core) -> Bool {
 }
 
 pub fn Kernel.new(scenario: Scenario) -> Kernel {
+  claim result.is_published()
+
   core_count = scenario.topology.core_count
   var kernel = Kernel {
     scenario,
@@ -189,6 +217,8 @@ pub fn Kernel.is_finished(self) -> Bool { @now == @scenario.settings.duration }
 // Does all that's due before `end`, but stops early once the journal has this many words.
 pub simd fn Kernel.run(edit self, end: Micros, journal_words: Size) {
   require @now < end <= @scenario.settings.duration
+  proved require @is_published()
+  claim @is_published()
 
   while @now < end and @journal.size < journal_words { @step() }
   if @is_finished() { @close_accounts() }
@@ -212,6 +242,9 @@ pub fn Kernel.accounts(self) -> Accounts {
 
 // Does the next thing that's due now, and moves the clock on if nothing else is.
 inline fn Kernel.step(edit self) {
+  proved require @is_published()
+  claim @is_published()
+
   if @tasks.size > max_cached_tasks { @prefetch_burst_end() }
   if @burst_ends.next_time == @now {
     @end_burst()
@@ -259,6 +292,9 @@ inline fn Kernel.next_time(self) -> Micros {
 
 // Does what has to wait until everything else at this moment has happened.
 simd fn Kernel.do_chores(edit self) {
+  proved require @is_published()
+  claim @is_published()
+
   if @just_idled.time == @now { @balance_just_idled() }
   if @may_have_declined { @may_have_declined = @declined.retain(@backlog.wanted) }
   @has_chores = false
@@ -266,6 +302,9 @@ simd fn Kernel.do_chores(edit self) {
 
 // Balancing comes before preemption, since a task that has just been preempted is hot.
 fn Kernel.tick(edit self) {
+  proved require @is_published()
+  claim @is_published()
+
   core_count = @queues.by_core.size
   @next_tick = min(@now + @scenario.settings.tick, @scenario.settings.duration)
   @account_all()
@@ -292,6 +331,9 @@ fn Kernel.tick(edit self) {
 }
 
 simd fn Kernel.account_all(edit self) {
+  proved require @is_published()
+  claim @is_published()
+
   for word, all in @scenario.topology.groups[@scenario.topology.root()].cores.words {
     for_each_bit(all & ~@idle.words[word], at => {
       @queues.advance(word * 64 + at, @now)
@@ -301,6 +343,9 @@ simd fn Kernel.account_all(edit self) {
 }
 
 simd fn Kernel.end_burst(edit self) {
+  proved require @is_published()
+  claim @is_published()
+
   core = @burst_ends.next_core()
   job = @queues.finish(core, @now)
   stage = @stages[job.stage]
@@ -337,6 +382,9 @@ inline fn Kernel.resume(edit self, core: Core) {
 }
 
 simd fn Kernel.wake(edit self) {
+  proved require @is_published()
+  claim @is_published()
+
   id = @wake_ups.pop(near => @tasks.prefetch(near)) else return
   if @tasks.size > max_cached_tasks { @prefetch_wake_ups() }
   last = Core.of(@tasks[id].core) else return @start(id)
@@ -350,6 +398,8 @@ simd fn Kernel.wake(edit self) {
 // Wakes a task for the first time.
 simd fn Kernel.start(edit self, id: TaskId) {
   proved require @is_waking(id)
+  proved require @is_published()
+  claim @is_published()
 
   stage = @stages[@tasks[id].stage]
   core = @scenario.workloads[stage.workload].first_core else @core_for_new(stage.affinity)
@@ -380,6 +430,8 @@ inline fn Kernel.new_job(edit self, id: TaskId, last: Core) -> Job {
 inline fn Kernel.occupy(edit self, core: Core, job: Job) {
   proved require @is_waking(job.task) and @may_run(job.task, core)
   proved require job.stage == @tasks[job.task].stage and job.affinity == @stages[job.stage].affinity
+  proved require @is_published()
+  claim @is_published()
 
   @burst_ends.set(core, @now + job.stall_left + job.work_left)
   @queues.start(core, job, @now)
@@ -391,6 +443,8 @@ inline fn Kernel.occupy(edit self, core: Core, job: Job) {
 // Wakes a task on a busy core. Accounting comes first, since it may begin an epoch.
 inline fn Kernel.join(edit self, core: Core, id: TaskId) {
   proved require @is_waking(id) and @may_run(id, core)
+  proved require @is_published()
+  claim @is_published()
 
   @queues.advance(core, @now)
   job = @new_job(id, core)
@@ -401,6 +455,8 @@ inline fn Kernel.join(edit self, core: Core, id: TaskId) {
 
 // Gives a core to the next task on its queue.
 inline fn Kernel.switch(edit self, core: Core) {
+  claim @queues.differs_only_at(core, old @queues)
+
   if not @queues.by_core[core].is_idle() { @begin_wait(@queues.by_core[core].running) }
   @end_wait(@queues.switch(core, @now))
   @set_burst_end(core)
@@ -430,6 +486,9 @@ inline fn Kernel.end_wait(edit self, id: JobId) {
 }
 
 fn Kernel.close_accounts(edit self) {
+  proved require @is_published()
+  claim @is_published()
+
   @account_all()
   for core in 0..@queues.by_core.size {
     for id in @queues.by_core[core].jobs() {

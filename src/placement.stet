@@ -49,6 +49,7 @@ fn WakeMap.new(scenario: Scenario) -> WakeMap {
 
 // A new task has nothing in any cache, so it can go wherever there's most room.
 fn Kernel.core_for_new(self, affinity: AffinityId) -> Core {
+  proved require @is_published()
   proved require any core: Core {
     core < @scenario.topology.core_count and @queues.affinities.has(affinity, core)
   }

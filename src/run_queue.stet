@@ -173,6 +173,12 @@ pub proof fn RunQueues.has_no_task_twice(
   }
 }
 
+// No other core's queue has changed since.
+pub spec fn RunQueues.differs_only_at(self, core: Core, before: RunQueues) -> Bool {
+  @by_core.size == before.by_core.size
+    and every other, queue in @by_core { other == core or identical(queue, before.by_core[other]) }
+}
+
 // This job's task has woken since, and no other has woken or slept.
 pub spec fn RunQueues.has_woken(self, job: Job, before: RunQueues) -> Bool {
   @awake.get(job.task) is some(burst)
@@ -203,6 +209,8 @@ pub fn RunQueues.slot_of(self, id: JobId) -> Size {
 
 // Accounts for a busy core's time up to now. Call it before any other change.
 pub inline fn RunQueues.advance(edit self, core: Core, now: Micros) {
+  claim @differs_only_at(core, old self)
+
   edit queue = @by_core[core]
   edit job = @jobs[queue.running]
   elapsed = Micros(now - job.updated)
@@ -274,6 +282,7 @@ pub inline fn RunQueues.start(edit self, core: Core, woken: Job, now: Micros) {
   require @by_core[core].is_idle()
   proved require @affinities.has(woken.affinity, core)
   proved require @awake.get(woken.task) is none
+  claim @differs_only_at(core, old self)
   claim @has_woken(woken, old self)
 
   var job = copy woken
@@ -290,6 +299,7 @@ pub inline fn RunQueues.start(edit self, core: Core, woken: Job, now: Micros) {
 pub inline fn RunQueues.join(edit self, core: Core, woken: Job, now: Micros) -> JobId {
   proved require @affinities.has(woken.affinity, core)
   proved require @awake.get(woken.task) is none
+  claim @differs_only_at(core, old self)
   claim @has_woken(woken, old self)
 
   var job = copy woken
@@ -321,6 +331,8 @@ pub inline fn RunQueues.is_preemption_due(self, core: Core) -> Bool {
 
 // Gives the core to the next job, and has the one that was running wait. Returns the new one.
 pub inline fn RunQueues.switch(edit self, core: Core, now: Micros) -> JobId {
+  claim @differs_only_at(core, old self)
+
   edit queue = @by_core[core]
   next = queue.waiting.pop(edit @slots)
   if not queue.is_idle() {
@@ -340,6 +352,7 @@ pub data Finished { task: ShortId, stage: u32, virtual_time: Int, epoch: u32, de
 
 // Ends the running job, when it has done all its work. This takes the place of `advance`.
 pub inline fn RunQueues.finish(edit self, core: Core, now: Micros) -> Finished {
+  claim @differs_only_at(core, old self)
   claim (old @awake).get(result.task) is some(burst)
     and burst.stage == result.stage
     and @affinities.has(burst.affinity, core)
@@ -370,6 +383,8 @@ pub inline fn RunQueues.finish(edit self, core: Core, now: Micros) -> Finished {
 
 // Brings a waiting job's load up to date.
 pub inline fn RunQueues.refresh(edit self, core: Core, slot: Size, now: Micros) {
+  claim @differs_only_at(core, old self)
+
   id = @waiting_job(core, slot)
   @by_core[core].load += @jobs[id].catch_up(now)
   proof loads_stay_exact(old @by_core, old @jobs, @by_core, @jobs, id)
