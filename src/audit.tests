@@ -57,11 +57,12 @@ fn random_sample(seed: Int) -> Sample {
   Sample { text, caches, permitted }
 }
 
-// Where each task is, as (task, core), and since when each has waited.
+// Where each task is, as (task, core), since when each has waited, and each one's load.
 data Whereabouts {
   running: List<(Int, Int)> = [],
   waiting: List<(Int, Int)> = [],
   waiting_since: Map<Int, Int> = Map(),
+  loads: Map<Int, Int> = Map(),
 }
 
 fn whereabouts(stepper: Stepper) -> Whereabouts {
@@ -69,6 +70,7 @@ fn whereabouts(stepper: Stepper) -> Whereabouts {
   for core, queue in stepper.kernel.queues.by_core {
     for id in queue.jobs() {
       task = Int(stepper.kernel.queues.jobs[id].task)
+      found.loads[task] = stepper.kernel.queues.jobs[id].load()
       if id == queue.running {
         found.running.push((task, core))
       } else {
@@ -158,6 +160,34 @@ fn check_move(move: Migration, sample: Sample, last_ran: Map<Int, Int>) {
   }
 }
 
+// Works out the gap before each of a moment's pulls from the tasks on the two queues, by undoing
+// the pulls from the last to the first. A task that was already waiting may have been brought up to
+// date before a given pull or after it, so if its load changed at this moment, it allows either
+// value.
+fn check_gaps(moves: [Migration], before: Whereabouts, after: Whereabouts) {
+  pulls = moves.filter(move => move.reason != :wake_up)
+  var places = Map.of_pairs(after.running + after.waiting)
+  for pull in reverse pulls {
+    moved = Int(pull.task)
+    expect places.put(moved, pull.from) == Int(pull.to)
+    expect pull.load == after.loads[moved]
+
+    var least = 0, most = 0
+    for task, core in places {
+      side = Int(core == pull.from) - Int(core == pull.to)
+      if side == 0 { continue }
+      fresh = side * after.loads[task]
+      may_be_stale = task != moved and before.waiting_since.has(task)
+      stale = if may_be_stale { side * before.loads[task] } else { fresh }
+      least += min(stale, fresh)
+      most += max(stale, fresh)
+    }
+
+    expect least <= pull.gap <= most
+    expect (most - 2 * after.loads[moved]).abs() < most
+  }
+}
+
 // Why an idle core isn't running a waiting task. `left_hot_at` is when it passed over a hot one.
 fn cause_of(core: Int, left_hot_at: Int?, sample: Sample, seen: Whereabouts) -> Cause {
   runnable = seen.waiting.map(((task, _)) => task).filter(task => sample.permitted[task].has(core))
@@ -198,7 +228,7 @@ fn audit(sample: Sample) {
   var history = Map<Int, Whereabouts>(), fillable = 0
   var missed_since = Map<(Int, Int), Int>(), last_ran = Map<Int, Int>()
   var left_hot_at: List<Int?> = List.filled(core_count, none)
-  var workload_of = List<Int>()
+  var workload_of = List<Int>(), earlier = Whereabouts {}
   for index, workload in scenario.workloads { workload_of.grow_by(workload.count, index) }
 
   while not stepper.kernel.is_finished() {
@@ -231,6 +261,10 @@ fn audit(sample: Sample) {
 
     missed_since = check_no_long_miss(kernel, sample, seen, missed_since, start)
     for move in stepper.migrations { check_move(move, sample, last_ran) }
+
+    // The last step goes on to close the accounts, so the loads that its pulls saw are gone.
+    if not kernel.is_finished() { check_gaps(stepper.migrations, earlier, seen) }
+    earlier = seen
     for (task, _) in seen.running { last_ran[task] = end }
 
     fillable += min(helpers, seen.waiting.size) * (end - start)
@@ -258,4 +292,21 @@ fn audit(sample: Sample) {
 test "the kernel agrees with a visit to every core and task" (seed: Int) {
   set_time_limit(120s)
   audit(random_sample(seed))
+}
+
+test "the kernel agrees with that visit on 300 cores and 2,000 tasks" {
+  set_time_limit(120s)
+  var text = "cores 300\ncache L3 per 20 refill 3us\nduration 120us\ntick 10us\n"
+  var rng = random.new(1), permitted = List<List<Int>>()
+  for name in 0..100 {
+    first = rng.below(289)
+    cores = List.filled_by(12, at => first + at)
+    text.add("task t{name} count 20 cores {listed(cores)} weight {rng.between(1, 4096)} ")
+    text.add("start 0us..40us run 1us..9us sleep 10us..60us\n")
+    permitted.grow_by(20, cores)
+  }
+
+  caches =
+    List.filled_by(15, die => Cache { cores: List.filled_by(20, at => die * 20 + at), refill: 3 })
+  audit(Sample { text, caches, permitted })
 }

@@ -204,7 +204,7 @@ simd fn Kernel.try_pull(edit self, source: Core, slot: Size, edit search: Search
   }
 
   move = Move { task, from: source, to: target, reason: search.reason, has_run, gap, load }
-  @journal.add(@now, :pulled(id, move))
+  @record_pull(id, move)
   if was_idle {
     @resume(target)
     @journal.add(@now, :idled_or_resumed(target))
@@ -212,6 +212,17 @@ simd fn Kernel.try_pull(edit self, source: Core, slot: Size, edit search: Search
 
   if was_idle or @queues.is_preemption_due(target) { @switch(target) }
   true
+}
+
+// The record has to be true of the queues: this task has arrived, and left them with this gap.
+inline fn Kernel.record_pull(edit self, id: JobId, move: Move) {
+  proved require move.from < @queues.by_core.size and move.to < @queues.by_core.size
+  proved require @queues.by_core[move.to].count(id) == 1
+  proved require move.task == @queues.jobs[id].task and move.load == @queues.jobs[id].load()
+  proved require move.gap - 2 * move.load
+    == @queues.by_core[move.from].load - @queues.by_core[move.to].load
+
+  @journal.add(@now, :pulled(id, move))
 }
 
 // Two queues can differ by about one task for good. Without a margin, each small change in their

@@ -150,6 +150,14 @@ pub type RunQueues {
     }
   }
   claim every pub method except [start, join, finish] { identical(@awake, old @awake) }
+  // Only a pull, which has to narrow a gap, moves a task from one queue to another.
+  claim every pub method except [pull] {
+    every task: TaskId {
+      if (old @awake).get(task) is some(burst) {
+        @jobs[burst.job].core == (old @jobs)[burst.job].core
+      }
+    }
+  }
   // A record is used again only when its job is done, and by one new job.
   claim every queue in @by_core {
     every id in @spare_jobs { queue.count(id) == 0 }
