@@ -101,6 +101,72 @@ test "long queues of tasks that all wake together" {
     """)
 }
 
+// The plain simulation visits every task at each moment, so the large scenarios have few moments,
+// with many events in each.
+fn brief_server(core_count: Int) -> Text {
+  """
+    cores {core_count}
+    cache L2 per 2 refill 1us
+    cache L3 per 16 refill 1us
+    cache node per 128 refill 2us
+    tick 8us
+
+    """
+}
+
+test "hundreds of cores, with tasks that wake far from where they slept" {
+  set_time_limit(120s)
+  var text = brief_server(512) + """
+    duration 150us
+    wake {each("nearby", "anywhere")}
+    task web count 2500 start 0us..30us run 1us..9us sleep 10us..50us
+    task db count 40 weight 4096 cores 250-265 run 5us..20us sleep 1us..8us
+
+    """
+  for core in 0..20 {
+    text.add("task pair{core} count 2 cores {core},{core + 256} run 1us..5us sleep 1us..9us\n")
+  }
+
+  compare(text)
+}
+
+test "70,000 tasks that are all awake at once" {
+  set_time_limit(120s)
+  var text = brief_server(256) + "duration 10us\n"
+  for core in 0..70 {
+    text.add("task crowd{core} count 1000 on {core * 3} weight {core + 1} run 1us..3us sleep 2us\n")
+  }
+
+  compare(text)
+}
+
+test "the most cores that there can be, with moves across each bit of a core's number" {
+  set_time_limit(120s)
+  var text = brief_server(8192) + "duration 20us\nwake anywhere\n"
+  text.add("task top count 40 cores 8160-8191 on 8191 run 1us..6us sleep 1us..3us\n")
+  for place in 0..13 {
+    core = 600 * place + 100
+    text.add("task bit{place} count 3 cores {core},{core ^ (1 << place)} on {core} ")
+    text.add("run 1us..2us sleep 1us..3us\n")
+  }
+
+  compare(text)
+}
+
+test "the most tasks that there can be, of which one in ten thousand starts in time" {
+  set_time_limit(120s)
+  scenario = parser.parse(
+    three_levels(16) + """
+      duration 100us
+      tick 8us
+      task early count 3000000 cores 0-11 start 0us..1s run 1us..3us sleep 9us run 1us
+      task late count 1194304 start 0us..1s run 1us..3us sleep 20us..90us
+      """
+  )
+
+  expect real_outcome(scenario, 50) == plain.outcome(scenario)
+}
+
 fn listed(cores: [Int]) -> Text { cores.map(core => "{core}").join(",") }
 
 fn random_span(edit rng: random.Rng, unit: Int, most: Int) -> Text {

@@ -15,3 +15,18 @@ test "events are replayed as they were added" (drawn: List<(Micros, Event)>) {
   journal.replay((time, event) => replayed.push((time, event)))
   expect replayed == events
 }
+
+test "a wake-up is a move if its two cores differ in any bit" (
+  time: Micros,
+  task: TaskId,
+  from: Core,
+) {
+  for to in [from] + List.filled_by(13, place => Core(from ^ (1 << place))) {
+    var journal = Journal.new(), replayed = List<(Micros, Event)>()
+    journal.add_wake_up(time, task, from, to)
+    journal.replay((when, event) => replayed.push((when, event)))
+    move = Move { task, from, to, reason: :wake_up, has_run: true }
+    expected: Event = if from == to { :idled_or_resumed(to) } else { :woke_elsewhere(move) }
+    expect replayed == [(time, expected)]
+  }
+}

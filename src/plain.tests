@@ -61,11 +61,13 @@ type Model {
 }
 
 pub fn outcome(scenario: Scenario) -> Outcome {
-  var tasks = List<Task>()
+  var tasks = List<Task>(), stream = 0
   for index, workload in scenario.workloads {
     for number in 0..workload.count {
-      var rng = random.stream(scenario.settings.seed, tasks.size)
+      var rng = random.stream(scenario.settings.seed, stream)
+      stream += 1
       start = workload.start.draw(edit rng)
+      if start >= scenario.settings.duration { continue }  // It has no part in the run.
       var name = printf.replace_control_chars(workload.name)
       if workload.count > 1 { name.add("#{number}") }
       tasks.push(Task { workload: index, name, rng, wakes_at: start, updated: start })
@@ -74,7 +76,7 @@ pub fn outcome(scenario: Scenario) -> Outcome {
 
   var model = Model {
     scenario,
-    rng: random.stream(scenario.settings.seed, tasks.size),
+    rng: random.stream(scenario.settings.seed, stream),
     tasks,
     cpus: List.filled(scenario.topology.core_count, Cpu {}),
     waiting: List.filled(scenario.affinities.count(), List<Int>()),
