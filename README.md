@@ -84,30 +84,48 @@ bench/scenarios.sh writes the scenarios that the program is tuned on.
 
 ## What's proved
 
-- A pull is accepted exactly if the task is permitted on the new core and the move narrows the gap
-  between the two queues' recorded loads. The task's load then passes from one to the other, and
-  none is lost. Reading the permitted cores from the scenario, which tasks the balancer offers to
-  pull, and moving the task itself between the queues are only tested.
+These hold for every scenario, on the code that really runs. They don't rule out a panic.
+
+- **A queue's recorded load is exactly the sum of its tasks' loads** (src/run_queue.stet).
+- **A task runs, and waits, only on a core that its workload is permitted** (src/kernel.stet). That
+  covers the core that's chosen when it starts or wakes, and every pull. Reading the list of cores
+  from the scenario's text is only tested.
+- **A task is never on two cores at once,** or twice on one. From when it wakes until its run ends,
+  it's on exactly one queue and has no alarm, and no alarm goes off twice (src/timers.stet). That a
+  sleeping task does wake, and on time, is only tested.
+- **A pull is accepted exactly if the task is permitted on the new core and the move narrows the
+  gap** between the two queues' loads. That same task leaves one queue and arrives on the other,
+  with its load and its work, and no other task or queue changes. A pull that's refused changes
+  nothing, and nothing else moves a task between queues. The task, load and gap that are given to
+  the journal are those of the queues. Which tasks the balancer offers is only tested.
+- **A group's load is exactly the sum of its queues' loads,** between the kernel's steps and when it
+  begins to compare groups (src/group_loads.stet). That's for each group but the root that has fewer
+  than 8,192 cores, and a group's queues are those below it in the tree of groups. Building that
+  tree from the caches, and picking the busiest or lightest group, are only tested.
 - When the balancer offers a task to a busy core, the core doesn't take it if it's found to be hot.
   Working out which tasks are hot is only tested.
 - Sleeping never raises a task's demand for a core, and running or waiting never lowers it.
 
-That a waking task is permitted on the core that's chosen for it is checked on every call.
+The proofs rely on a few things that are checked at run time: that the tree's root has every core
+and no group is empty, that a core is idle if a waking task is given it outright, and that indexes
+and sums are in range.
 
 ## What's only tested
 
-- A queue holds only tasks that are permitted on its core, whether they're running or waiting.
-- A queue's recorded load is exactly the sum of its tasks' loads, and a group's that of its queues.
-- A task is never on two cores at once, and never drops out of the simulation.
+All that happens after the kernel is only tested: the journal, finding the stretches, and the report.
 
 src/agreement.tests compares every line and total with those of a plain simulation (src/plain.tests),
-on generated scenarios, both on one thread and on three.
+on generated scenarios, both on one thread and on three. It also has large ones, which last for
+microseconds so that the plain simulation can keep up: a busy machine of 512 cores, one of 8,192,
+70,000 tasks that are all awake, and 4,194,304 of which a few hundred start in time.
 
-src/audit.tests runs generated scenarios, and visits every core and task after each step. It checks
-the rules above, that the reported stretches, causes and times are exactly those that it sees, that
-a search weighs 33 tasks at most, and that no task waits for more than two ticks beside an idle
-core that it's permitted. It takes the program's word for when a core leaves a hot task, and for when
-a wait began. The decay is compared with floating point, and the queue, the index, the timers and
-the counts that end a `cache-hot` stretch (src/holdovers.stet) with plain lists. Examples cover
-placement, balancing, the charge for cold caches, when a `cache-hot` stretch begins, and the
-report's text.
+src/audit.tests runs generated scenarios, and one with 2,000 tasks on 300 cores, and visits every
+core and task after each step. It works out each pull's gap from the tasks on the two queues, except
+in a run's last step. If a waiting task's load changed in that step, it allows either value. It
+checks the rules above, that no task drops out of the simulation, that the reported stretches,
+causes and times are exactly those that it sees, that a search weighs 33 tasks at most, and that no
+task waits for more than two ticks beside an idle core that it's permitted. It takes the program's
+word for when a core leaves a hot task, and for when a wait began. The decay is compared with
+floating point, and the queue, the index, the timers and the counts that end a `cache-hot` stretch
+(src/holdovers.stet) with plain lists. Examples cover placement, balancing, the charge for cold
+caches, when a `cache-hot` stretch begins, and the report's text.
