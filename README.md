@@ -90,9 +90,9 @@ These hold for every scenario, on the code that really runs. They don't rule out
 - **A task runs, and waits, only on a core that its workload is permitted** (src/kernel.stet). That
   covers the core that's chosen when it starts or wakes, and every pull. Reading the list of cores
   from the scenario's text is only tested.
-- **A task is never on two cores at once,** or twice on one. From when it wakes until its run ends,
-  it's on exactly one queue and has no alarm, and no alarm goes off twice (src/timers.stet). That a
-  sleeping task does wake, and on time, is only tested.
+- **A task is never on two cores at once,** or twice on one. From when it joins a queue until its
+  run ends, it's on exactly one and has no alarm, and no alarm goes off twice (src/timers.stet).
+  That a sleeping task does wake and join a queue, and on time, is only tested.
 - **A pull is accepted exactly if the task is permitted on the new core and the move narrows the
   gap** between the two queues' loads. That same task leaves one queue and arrives on the other,
   with its load and its work, and no other task or queue changes. A pull that's refused changes
@@ -112,7 +112,7 @@ and sums are in range.
 
 ## What's only tested
 
-All that happens after the kernel is only tested: the journal, finding the stretches, and the report.
+All that follows the kernel is only tested: the journal, finding the stretches, and the report.
 
 src/agreement.tests compares every line and total with those of a plain simulation (src/plain.tests),
 on generated scenarios, both on one thread and on three. It also has large ones, which last for

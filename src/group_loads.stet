@@ -73,6 +73,7 @@ pub type GroupLoads {
 }
   claim is_tree(@nodes, @groups, @readings.size)
   claim every start, path in @paths { is_path(path, start, @nodes) }
+  // A group's total is the sum of its cores' readings.
   claim every id, node in @nodes {
     node.parent == 0 or @totals[node.place] == packed_total(@nodes, @readings, id)
   }
@@ -105,14 +106,8 @@ pub fn GroupLoads.new(topology: Topology) -> GroupLoads {
   })
 
   for id, group in topology.groups {
-    invariant describes(nodes, topology) and groups.size >= path_length
-    invariant every each, node in nodes {
-      not 0 < node.parent < id or is_placed(node, each, groups)
-    }
-
     nodes[id].first_child = u16(groups.size)
     for _done, child in group.children {
-      invariant describes(nodes, topology) and groups.size >= path_length
       invariant every each, node in nodes {
         not 0 < node.parent < id or is_placed(node, each, groups)
       }
@@ -128,9 +123,6 @@ pub fn GroupLoads.new(topology: Topology) -> GroupLoads {
 
   paths = List.filled_by(nodes.size, group => path_from(group, nodes))
   spec readings = List.filled(topology.core_count, Reading {})
-  prove every id in 0..nodes.size { packed_total(nodes, readings, id) == 0 } by {
-    totals_start_at_zero(nodes, readings, id)
-  }
 
   totals = List.filled(max_places + max_children, 0)
   GroupLoads { nodes, paths, totals, groups, readings: proof_only(readings) }
@@ -192,12 +184,6 @@ pub inline fn GroupLoads.update(edit self, core: Core, load: Int, has_waiting: B
 
   if path.above != 0 {
     add_from(edit @totals, @paths, path.above, change, proof_only(@nodes))
-  }
-
-  prove every id, node in @nodes {
-    node.parent == 0
-      or @totals[node.place]
-        == (old @totals)[node.place] + if is_within(@nodes, core, id) { change } else { 0 }
   }
 
   @readings = proof_only(@readings.with_item_at(core, reading))

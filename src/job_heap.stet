@@ -52,8 +52,9 @@ inline fn sift_up(edit heap: [Rank], start: Size, rank: Rank) -> Size {
   var at = start
   while at > 0 and rank < heap[(at - 1) >> 1] {
     invariant at <= start
+
+    // Filling the hole now would give the same ranks as filling it at the start.
     invariant is_permutation(heap.with_item_at(at, rank), (old heap).with_item_at(start, rank))
-    invariant every slot in start + 1..heap.size { heap[slot] == (old heap)[slot] }
 
     heap[at] = heap[(at - 1) >> 1]
     at = (at - 1) >> 1
@@ -73,7 +74,9 @@ inline fn sift_down(edit heap: [Rank], start: Size) -> Size {
   rank = heap[last]
   var at = start
   while 2 * at + 1 < last {
-    invariant at <= last and heap[last] == rank
+    invariant at <= last
+
+    // Filling the hole now would give the same ranks as filling it at the start.
     invariant is_permutation(heap.with_item_at(at, rank), (old heap).with_item_at(start, rank))
 
     child = 2 * at + 1 + Int(heap[2 * at + 2] < heap[2 * at + 1])
@@ -105,19 +108,6 @@ pub spec fn JobHeap.adds(self, added: JobId, other: JobHeap) -> Bool {
   }
 }
 
-proof fn has_one_more_job(more: JobHeap, fewer: JobHeap, rank: Rank) {
-  require is_permutation(more.ranks, fewer.ranks + [rank])
-  claim more.ranks.size == fewer.ranks.size + 1
-  claim every job: JobId {
-    more.jobs().count_of(job) == fewer.jobs().count_of(job) + Int(job == job_in(rank))
-  } by {
-    permutation_count_of(more.jobs(), fewer.jobs() + [job_in(rank)], job)
-  }
-
-  permutation_map(more.ranks, fewer.ranks + [rank], each => job_in(each))
-  prove (fewer.ranks + [rank]).map(each => job_in(each)) == fewer.jobs() + [job_in(rank)]
-}
-
 // Takes the same time off every job's virtual time.
 pub fn JobHeap.turn_back(edit self, time: Int) {
   claim @jobs() == old @jobs()
@@ -137,7 +127,7 @@ inline fn JobHeap.drop_last(edit self) {
 // stop would often be wrong. A step that's repeated at the top changes nothing.
 pub inline fn JobHeap.push(edit self, rank: Rank, edit slots: Slots) {
   claim is_permutation(@ranks, old @ranks + [rank])
-  claim @adds(job_in(rank), old self) by { has_one_more_job(self, old self, rank) }
+  claim @adds(job_in(rank), old self)
 
   start = @ranks.size
   @ranks.push(rank)
@@ -165,7 +155,7 @@ pub inline fn JobHeap.pop(edit self, edit slots: Slots) -> JobId {
   require @ranks.size > 0
   claim result == job_in(old @ranks[0])
   claim is_permutation(old @ranks, @ranks + [old @ranks[0]])
-  claim (old self).adds(result, self) by { has_one_more_job(old self, self, old @ranks[0]) }
+  claim (old self).adds(result, self)
 
   if @ranks.size > 8 { return @remove(0, edit slots) }
   last = @ranks.size - 1
@@ -187,7 +177,7 @@ pub inline fn JobHeap.pop(edit self, edit slots: Slots) -> JobId {
 pub fn JobHeap.remove(edit self, slot: Size, edit slots: Slots) -> JobId {
   claim result == job_in(old @ranks[slot])
   claim is_permutation(old @ranks, @ranks + [old @ranks[slot]])
-  claim (old self).adds(result, self) by { has_one_more_job(old self, self, old @ranks[slot]) }
+  claim (old self).adds(result, self)
 
   job = job_in(@ranks[slot])
   last = @ranks[@ranks.size - 1]

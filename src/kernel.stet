@@ -176,11 +176,7 @@ pub fn Kernel.new(scenario: Scenario) -> Kernel {
   }
 
   kernel.tasks.reserve_exact(scenario.task_count())
-  for index in 0..scenario.workloads.size {
-    invariant kernel.tasks.size == scenario.first_task(index)
-
-    kernel.add_workload(index)
-  }
+  for index in 0..scenario.workloads.size { kernel.add_workload(index) }
 
   kernel
 }

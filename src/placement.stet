@@ -57,7 +57,8 @@ fn Kernel.core_for_new(self, affinity: AffinityId) -> Core {
   claim @queues.affinities.has(affinity, result)
 
   lightest = @loads.lightest_core(group => @has_permitted(group, affinity))
-  prove lightest < @scenario.topology.core_count
+
+  // Either it was asked about, or it's the root, and so the only core that there is to permit.
   prove @queues.affinities.has(affinity, lightest) by {
     cases lightest == @scenario.topology.root()
   }

@@ -256,11 +256,7 @@ fn Queue.begin_epoch(edit self, edit jobs: [Job]) {
   length = epochs << epoch_bits
   @epoch += u32(epochs)
   @floor -= length
-  for id in @jobs() {
-    invariant are_retimed(jobs, old jobs)
-
-    jobs[id].virtual_time -= length
-  }
+  for id in @jobs() { jobs[id].virtual_time -= length }
 
   @waiting.turn_back(length)
 }
@@ -402,7 +398,6 @@ pub inline fn RunQueues.refresh(edit self, core: Core, slot: Size, now: Micros) 
 pub inline fn RunQueues.stall(edit self, id: JobId, refill: Micros) -> Int {
   before = @jobs[id].stall_left
   @jobs[id].stall_left = max(before, refill)
-  proof loads_stay_exact(old @by_core, old @jobs, @by_core, @jobs, id)
   @jobs[id].stall_left - before
 }
 

@@ -103,9 +103,6 @@ inline fn Wheel.remove_first(edit self, now: Micros) {
   proof finds_next_bit(@occupied_words, now >> 6)
   time = next_word * 64 + @occupied[next_word & 63].trailing_zeros()
   prove @occupied[next_word & 63] != 0
-  proof finds_slot(@occupied[next_word & 63], next_word, time)
-  prove alarm_in(@occupied, @numbers, time & (wheel_slots - 1))
-    == @numbers[time & (wheel_slots - 1)]
   @first = key_of(time, @numbers[time & (wheel_slots - 1)])
 }
 

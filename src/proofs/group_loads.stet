@@ -39,11 +39,6 @@ spec fn packed_total(nodes: [Node], readings: [Reading], group: Int) -> Int {
   sum_within(nodes, group, readings, reading => reading.packed())
 }
 
-proof fn totals_start_at_zero(nodes: [Node], readings: [Reading], group: Int) {
-  require every reading in readings { reading.packed() == 0 }
-  claim packed_total(nodes, readings, group) == 0
-}
-
 proof fn total_follows(nodes: [Node], readings: [Reading], group: Int, core: Int, now: Reading) {
   require 0 <= core < readings.size
 

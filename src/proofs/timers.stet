@@ -23,9 +23,3 @@ proof fn finds_next_bit(bits: u64, start: Micros) {
   require bits != 0
   claim has_bit_at(bits, (start + bits.rotate_right(start & 63).trailing_zeros()) & 63) by bits
 }
-
-proof fn finds_slot(bits: u64, word: Micros, time: Size) {
-  require bits != 0, time == word * 64 + bits.trailing_zeros()
-  claim (time & (wheel_slots - 1)) >> 6 == word & 63
-  claim has_bit_at(bits, time & (wheel_slots - 1))
-}
