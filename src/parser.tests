@@ -78,6 +78,12 @@ test line_refusal {
   "task a sleep 1ms run 1ms"       => "a sleep has to follow a run"
 }
 
+test "a range with three dots or one is refused" {
+  range = each("0us...5s", "100us...5ms", "0s.5ms")
+  expect line_refusal("task a start {range} run 1ms")
+    == "a range has two dots, as in 1ms..3ms, not {range}"
+}
+
 test "damaged text is read or refused" (position: u16, byte: u8) {
   var text = copy sample.bytes
   text[Int(position) % text.size] = byte
