@@ -84,6 +84,29 @@ test "a range with three dots or one is refused" {
     == "a range has two dots, as in 1ms..3ms, not {range}"
 }
 
+// Every text of one to three of the marks that someone might put between two times.
+fn separators() -> List<Text> {
+  marks: List<Text> = [".", ",", "-", "+", ":", "=", "~"]
+  twos = marks.flat_map(first => marks.map(second => first + second))
+  marks + twos + twos.flat_map(two => marks.map(third => two + third))
+}
+
+test "two times are read as that range or are refused, whatever is between them" {
+  separator = each(separators())
+  times = [("0s", 0), ("100us", 100), ("1.5ms", 1500), ("5ms", 5000), ("1s500ms", 1_500_000)]
+  for (first, least) in times {
+    for (last, most) in times {
+      scenario = parse("cores 1\ntask a start {first}{separator}{last} run 1ms") catch _ {
+        expect separator != ".." or least > most
+        continue
+      }
+
+      start = scenario.workloads[0].start
+      expect (start.least, start.most) == (least, most)
+    }
+  }
+}
+
 test "damaged text is read or refused" (position: u16, byte: u8) {
   var text = copy sample.bytes
   text[Int(position) % text.size] = byte
