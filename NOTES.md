@@ -49,5 +49,6 @@ The owner has confirmed these rules, and no question is open.
 - A group with more than 16 parts is balanced in tiers, which cost nothing to cross.
 - If a core shares no cache, `wake nearby` looks at the whole machine.
 - At one instant, runs end first, then tasks wake, then cores balance, and then a tick preempts.
+- A range with three dots or one is refused, so after `..` a time needs the 0 of `0.5ms`.
 - Times are rounded down to the microsecond. The `cache` lines' refill times may add up to a million
   seconds at most.

@@ -26,7 +26,21 @@ fn parse_time(key: Str, text: Str, least: Micros) -> Micros {
   fail mistake("{key} must be a time from {least}us to 1000000s, such as 1.5ms, not {text}")
 }
 
+// A time may leave out the 0 of 0.5s, and may have several units. So the odd dot in 0s...5s or
+// 0s.5ms would pass for a decimal point.
+fn has_odd_dot(text: Str) -> Bool {
+  for at in 1..text.size - 1 {
+    if text[at - 1].is_letter() and text[at] == '.' and text[at + 1] != '.' { return true }
+  }
+
+  text.contains("...")
+}
+
 fn parse_span(key: Str, text: Str, least: Micros) -> Span {
+  if has_odd_dot(text) {
+    fail mistake("a range has two dots, as in 1ms..3ms, not {text}")
+  }
+
   (first, last) = text.cut_text("..")
   low = parse_time(key, first, least)
   high = parse_time(key, last else first, least)

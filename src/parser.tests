@@ -84,6 +84,11 @@ test "a range with three dots or one is refused" {
     == "a range has two dots, as in 1ms..3ms, not {range}"
 }
 
+test "a range's times may have decimal points" {
+  expect parse("cores 1\ntask a start .5ms..1.5ms run 1ms").workloads[0].start
+    == Span { least: 500, most: 1500 }
+}
+
 // Every text of one to three of the marks that someone might put between two times.
 fn separators() -> List<Text> {
   marks: List<Text> = [".", ",", "-", "+", ":", "=", "~"]
