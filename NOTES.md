@@ -1,7 +1,22 @@
 # Notes
 
+## Open questions
+The spec doesn't settle these. Each other answer would change existing reports.
+1. **Should a new task go to the lightest core, and not into the lightest group?** On four cores
+   that share caches in pairs, with a task of weight 262,144 pinned to core 3, 100 new tasks that
+   are permitted cores 0 and 2 are split 99 to 1. Balancing compares the same groups, so they stay
+   that way. Comparing the permitted cores themselves would take a look at each for every new task.
+2. **Should an idle core look past a hot task for a cold one?** It looks at the busiest queue of
+   each level, and at one task from the index. If those are hot, it idles as `cache-hot` though a
+   task on another queue could move for free, and at the tick it takes the hot one and pays. The
+   alternative is to try more queues, or to report such a stretch under a cause of its own.
+3. **Should a brief sleep cost a heavy task its share?** A task of weight 1,024 that sleeps for 1 us
+   after each 10 ms gets 72% of a core beside one of weight 1, and not 99.9%. The light task runs a
+   whole tick at a time, and the sleep cuts what the heavy one is owed to one tick. The alternative
+   is to keep what a task was owed when it fell asleep.
+
 ## How the spec is read
-The owner has confirmed these rules, and no question is open.
+The owner has confirmed these rules.
 - **An idle core counts as wasted even if the waiting work isn't permitted on it.** That stretch is
   reported with the cause `pinned`, and totalled apart from the rest.
 - **A wake-up doesn't have to narrow a gap.** A "balancing move" is a pull from one queue to
@@ -38,12 +53,13 @@ The owner has confirmed these rules, and no question is open.
   become `unnoticed`.
 - A task that has never run moves for free. One that moves again while it's refilling owes the
   longer of the two stalls, and not both. A task that stays on its core is never charged.
-- A new task starts with its full load, on the lightest permitted core, or on an idle one if that's
-  busy. No task's load falls below 1/1024 of a unit of weight.
-- Sleeping saves up at most one tick of running time.
+- A new task starts with its full load. At each level it goes into the lightest group that has a
+  permitted core, and if the core that it reaches is busy, it takes any permitted one that's idle.
+- No task's load falls below 1/1024 of a unit of weight.
+- A task wakes with at most one tick of running time saved up, even if it was owed more before.
 - A busy core balances a level every n ticks, where n is the level's number of cores, up to 16. It
   takes a task only if its load is at most 4/5 of the gap. If the busiest queue gives nothing, it
-  tries one other, at random.
+  tries one of the level's queues at random, which may be in its own group or be the same one again.
 - Groups are compared by their average load, so busy queues can stay uneven within the 17% margin,
   or beside a heavy queue of pinned tasks. That costs fairness, but leaves no core idle.
 - A group with more than 16 parts is balanced in tiers, which cost nothing to cross.
