@@ -93,18 +93,20 @@ These hold for every scenario, on the code that really runs. They don't rule out
 - **A task is never on two cores at once,** or twice on one. From when it joins a queue until its
   run ends, it's on exactly one and has no alarm, and no alarm goes off twice (src/timers.stet).
   That a sleeping task does wake and join a queue, and on time, is only tested.
-- **A pull is accepted exactly if the task is permitted on the new core and the move narrows the
-  gap** between the two queues' loads. That same task leaves one queue and arrives on the other,
-  with its load and its work, and no other task or queue changes. A pull that's refused changes
-  nothing, and nothing else moves a task between queues. The task, load and gap that are given to
-  the journal are those of the queues. Which tasks the balancer offers is only tested.
+- **A pull moves a task only if it's permitted on the new core and the move narrows the gap**
+  between the two queues' loads. That same task leaves one queue and arrives on the other, with its
+  load and its work, and no other task or queue changes. Nothing else moves a waiting task. When a
+  pull is recorded for the report, its task, load and gap are those of the queues. Which pulls the
+  balancer tries, and that each one is recorded, are only tested.
 - **A group's load is exactly the sum of its queues' loads,** between the kernel's steps and when it
-  begins to compare groups (src/group_loads.stet). That's for each group but the root that has fewer
-  than 8,192 cores, and a group's queues are those below it in the tree of groups. Building that
-  tree from the caches, and picking the busiest or lightest group, are only tested.
-- When the balancer offers a task to a busy core, the core doesn't take it if it's found to be hot.
-  Working out which tasks are hot is only tested.
-- Sleeping never raises a task's demand for a core, and running or waiting never lowers it.
+  begins to compare groups (src/group_loads.stet). The whole machine has no total, since it's
+  compared with nothing. Building the groups from the caches, and picking the busiest or lightest,
+  are only tested.
+- A busy core doesn't pull a task that it finds to be hot. Working out which tasks are hot is only
+  tested.
+- The formula for a sleep never raises a task's demand for a core, and the one for running or
+  waiting never lowers it. How fast they decay, and that the kernel uses the right one for the right
+  time, are only tested.
 
 The proofs rely on a few things that are checked at run time: that the tree's root has every core
 and no group is empty, that a core is idle if a waking task is given it outright, and that indexes
