@@ -68,6 +68,31 @@ test "brief naps neither win nor lose a task its share" {
   expect (shares[0] - shares[1]).abs() <= 8000
 }
 
+// Each workload's time spent working, its time spent waiting, and its longest wait.
+fn task_times(text: Str) -> List<(Int, Int, Int)> {
+  run = simulated(text)
+  List.filled_by(run.usage.size, index => {
+    delays = run.observed.delays[index]
+    (run.usage[index].worked, delays.waited, delays.longest_wait)
+  })
+}
+
+test "a heavy task never waits for a light one that gets its share while the heavy one sleeps" {
+  text = """
+    cores 1
+    duration 10s
+    task build weight {each(1024, 262_144)} run 1ms..20ms sleep 100us..3ms
+    task batch weight 15 run forever
+    """
+
+  expect task_times(text) == [(8_660_157, 0, 0), (1_339_843, 8_660_157, 19_994)]
+}
+
+test "a brief sleep doesn't cost a heavy task its share" {
+  text = "cores 1\nduration 10s\ntask heavy run 10ms sleep 1us\ntask light weight 1 run forever"
+  expect task_times(text) == [(9_991_001, 8000, 4000), (8999, 9_991_001, 10_000)]
+}
+
 test "the seed decides the times that are drawn" {
   text = "cores 1\ntask a run 1ms..3ms sleep 1ms..3ms\nseed "
   expect worked(text + "1") == worked(text + "1")
