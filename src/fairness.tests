@@ -1,0 +1,68 @@
+// What a user can count on, whatever rules the kernel follows. These tests only watch who runs.
+import random
+import ./parser
+import ./stepping { Stepper }
+
+// A number up to 2^bits, of any order of magnitude.
+fn random_size(edit rng: random.Rng, bits: Int) -> Int { rng.between(1, 1 << rng.between(0, bits)) }
+
+fn random_weight(edit rng: random.Rng) -> Int {
+  if rng.chance(0.5) { 1 << rng.between(0, 18) } else { random_size(edit rng, 18) }
+}
+
+fn random_span(edit rng: random.Rng, unit: Int) -> Text {
+  time = random_size(edit rng, 7) * unit
+  if rng.chance(0.5) { "{time}us" } else { "1us..{time}us" }
+}
+
+// The times are scaled by one unit, from a microsecond up to one that gives the longest run.
+fn two_tasks_on_one_core(seed: Int) -> Text {
+  var rng = random.new(seed)
+  unit = [1, 10, 1000, 1_000_000_000][rng.below(4)]
+  var text = "cores 1\nduration {1000 * unit}us\ntick {rng.between(1, 10) * unit}us\n"
+  text.add("seed {rng.below(99)}\n")
+  for name in ["a", "b"] {
+    text.add("task {name} weight {random_weight(edit rng)} ")
+    if rng.chance(0.5) { text.add("start {random_span(edit rng, unit)} ") }
+    phase_count = rng.below(4)
+    for _ in 0..phase_count {
+      sleep = if rng.chance(0.4) { "1us" } else { random_span(edit rng, unit) }
+      text.add("run {random_span(edit rng, unit)} sleep {sleep} ")
+    }
+
+    text.add(if phase_count == 0 { "run forever\n" } else { "\n" })
+  }
+
+  text
+}
+
+// Checks, at every moment, that each of two tasks has worked for its weight's share of the time
+// that it has been awake, less two ticks and what rounding has spared the other. Unless a weight is
+// a power of two, each moment's charge is rounded down, by less than weight / 2^22 us of running.
+fn check_shares(text: Str) {
+  scenario = parser.parse(text)
+  weights = scenario.workloads.map(workload => Int(workload.weight))
+  var stepper = Stepper.new(scenario), awake = [0, 0], worked = [0, 0], spared = [0, 0]
+  while not stepper.kernel.is_finished() {
+    start = stepper.kernel.now
+    stepper.step()
+    queues = stepper.kernel.queues
+    for id in queues.by_core[0].jobs() {
+      task = queues.jobs[id].task
+      awake[task] += stepper.kernel.now - start
+      if id != queues.by_core[0].running { continue }
+      worked[task] += stepper.kernel.now - start
+      if (1 << 22) % weights[task] != 0 { spared[task] += weights[task] }
+    }
+
+    for task in 0..2 {
+      share = (awake[task] * weights[task]).ceil_div(weights.sum())
+      expect worked[task] >= share - 2 * scenario.settings.tick - (spared[1 - task] >> 22)
+    }
+  }
+}
+
+test "two tasks on one core each get their share, however they sleep" (seed: Int) {
+  set_time_limit(120s)
+  check_shares(two_tasks_on_one_core(seed))
+}
