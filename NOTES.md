@@ -10,10 +10,12 @@ The spec doesn't settle these. Each other answer would change existing reports.
    each level, and at one task from the index. If those are hot, it idles as `cache-hot` though a
    task on another queue could move for free, and at the tick it takes the hot one and pays. The
    alternative is to try more queues, or to report such a stretch under a cause of its own.
-3. **Should a brief sleep cost a heavy task its share?** A task of weight 1,024 that sleeps for 1 us
-   after each 10 ms gets 72% of a core beside one of weight 1, and not 99.9%. The light task runs a
-   whole tick at a time, and the sleep cuts what the heavy one is owed to one tick. The alternative
-   is to keep what a task was owed when it fell asleep.
+3. **Should rounding be allowed to cost a task its share?** Two tasks on one core are each to get
+   their share less two ticks, and virtual time is to be rounded as it is. Those clash if a large
+   weight that isn't a power of two is charged a few microseconds at a time. Beside
+   `weight 250000 run 1us sleep 1us`, a task of weight 262,144 works for 502 ms of 1 s, where its
+   share is 511.9 ms, and the shortfall grows with the run. The rounding is kept for now. Carrying
+   each remainder forward would mend it, but would change ties, and so ordinary reports.
 
 ## How the spec is read
 The owner has confirmed these rules.
@@ -26,6 +28,8 @@ The owner has confirmed these rules.
 - **A waiting task keeps the load that it had when it was last looked at,** since updating every
   load at every tick would visit every task. Its queue's total changes in the same step as it does.
   It's brought up to date before any decision to move it.
+- **A task that starts, wakes or moves has at most one tick of running time saved up** against its
+  queue's floor, even if it was owed more before.
 
 ## Rules that must always hold
 1. My task runs only on a core that I permitted.
@@ -39,6 +43,8 @@ The owner has confirmed these rules.
 8. A busy core never takes a task whose caches are warm, even if it has only just become busy.
 9. A core's idle time is blamed on warm caches only while work that it could have run, and that was
    waiting when it looked, is still waiting.
+10. When two tasks share a one-core machine, each works for at least its weight's share of the time
+    that it's awake, less two ticks, however they sleep. But see the open question on rounding.
 
 ## Other rules
 - A stretch is printed when it ends. It also ends when its cause changes, and another then begins.
@@ -56,7 +62,10 @@ The owner has confirmed these rules.
 - A new task starts with its full load. At each level it goes into the lightest group that has a
   permitted core, and if the core that it reaches is busy, it takes any permitted one that's idle.
 - No task's load falls below 1/1024 of a unit of weight.
-- A task wakes with at most one tick of running time saved up, even if it was owed more before.
+- A queue's order decides who runs next, who preempts, and how a search goes through it. In a tie,
+  the running task keeps the core, and of two that wait, the one described earlier comes first.
+- A queue's floor follows the running task's virtual time, but only up to the point where a waiting
+  task would come first. It never goes back.
 - A busy core balances a level every n ticks, where n is the level's number of cores, up to 16. It
   takes a task only if its load is at most 4/5 of the gap. If the busiest queue gives nothing, it
   tries one of the level's queues at random, which may be in its own group or be the same one again.

@@ -64,11 +64,25 @@ a million seconds.
 - **Load** is a task's weight times the share of the recent past that it spent running or waiting.
   It has a half-life of 32.768 ms, and is kept in fixed point (src/load.stet).
 - **A core** is shared by weight, and switches tasks at a tick or a wake-up (src/run_queue.stet).
+  A task's virtual time is its running time divided by its weight. The one that comes first is the
+  one whose virtual time would be least after one more whole tick of its own running.
 - **A waking task** takes the nearest idle core, or else goes back to its last (src/placement.stet).
 - **An idle core** looks for work when it runs out and at each tick, from the nearest group outward.
   **A busy core** pulls from a group that's over 17% heavier than its own (src/balancing.stet).
 - **A search** picks a queue by running totals for each group, and looks at no more than 32 tasks.
   If an idle core still has nothing, an index gives it one that it's permitted (src/backlog.stet).
+
+## Where it isn't fair
+
+Two tasks on a one-core machine each work for their weight's share of the time that they're awake,
+less two ticks at most. That has two limits.
+
+- **With three or more tasks, light ones may spend their saved tick ahead of a heavy one.** A task
+  may start, wake or move with one tick saved up, whatever it weighs. So ten of weight 1 that wake
+  together can keep one of weight 1,024 waiting for ten ticks.
+- **Virtual time is rounded down** whenever a task is charged, by up to 1/16 us of running at the
+  largest weights, and not at all if its weight is a power of two. That adds up if ticks or runs
+  last for microseconds. With `tick 1us`, weights of 250,000 and 262,144 share a core equally.
 
 ## Speed
 
@@ -131,3 +145,6 @@ word for when a core leaves a hot task, and for when a wait began. The decay is 
 floating point, and the queue, the index, the timers and the counts that end a `cache-hot` stretch
 (src/holdovers.stet) with plain lists. Examples cover placement, balancing, the charge for cold
 caches, when a `cache-hot` stretch begins, and the report's text.
+
+src/fairness.tests checks the shares of two tasks on one core at every moment, for generated weights,
+ticks and sleeps. It allows for rounding.

@@ -138,7 +138,7 @@ fn Kernel.even_out(edit self, source: Core, core: Core) -> Bool {
   has_moved
 }
 
-// Looks at the front of a queue, where the tasks that have waited longest tend to be. Returns true
+// Looks at the front of a queue, where the tasks that will run soonest tend to be. Returns true
 // if it moved any. An idle core stops at one, and leaves the rest to other idle cores.
 simd fn Kernel.pull_from(edit self, source: Core, edit search: Search) -> Bool {
   proved require @is_published()

@@ -4,16 +4,16 @@
 // The claims say that no job is lost or repeated. They don't depend on the heap's being in order.
 import ./units { JobId, TaskId }
 
-// A job's virtual time, then its task, and then the job, so that one comparison orders two.
+// A job's deadline, then its task, and then the job, so that one comparison orders two.
 pub type Rank = i128
 
-pub inline fn rank_of(virtual_time: Int, task: TaskId, job: JobId) -> Rank {
+pub inline fn rank_of(deadline: Int, task: TaskId, job: JobId) -> Rank {
   claim job_in(result) == job
 
-  (i128(virtual_time) << 64) | i128((task << 32) | job)
+  (i128(deadline) << 64) | i128((task << 32) | job)
 }
 
-pub inline fn virtual_time_in(rank: Rank) -> Int { Int(rank >> 64) }
+pub inline fn deadline_in(rank: Rank) -> Int { Int(rank >> 64) }
 
 pub inline fn job_in(rank: Rank) -> JobId { Int(rank & ((1 << 22) - 1)) }
 
@@ -91,8 +91,8 @@ inline fn sift_down(edit heap: [Rank], start: Size) -> Size {
 
 pub type JobHeap {
   pub readonly ranks: List<Rank> = [],
-  // The first job's virtual time, which can be read without asking whether there is one.
-  pub readonly least_time: Int = Int.max_value(),
+  // The first job's deadline, which can be read without asking whether there is one.
+  pub readonly first_deadline: Int = Int.max_value(),
 }
 
 pub fn JobHeap.new() -> JobHeap { JobHeap {} }
@@ -108,18 +108,18 @@ pub spec fn JobHeap.adds(self, added: JobId, other: JobHeap) -> Bool {
   }
 }
 
-// Takes the same time off every job's virtual time.
+// Takes the same time off every job's deadline.
 pub fn JobHeap.turn_back(edit self, time: Int) {
   claim @jobs() == old @jobs()
 
   for edit rank in @ranks { rank -= rank_of(time, 0, 0) }
-  if not @is_empty() { @least_time -= time }
+  if not @is_empty() { @first_deadline -= time }
 }
 
 // Follows the removal of a job, whose hole has been filled.
 inline fn JobHeap.drop_last(edit self) {
-  first = virtual_time_in(@ranks[0])
-  @least_time = if @ranks.size == 1 { Int.max_value() } else { first }
+  first = deadline_in(@ranks[0])
+  @first_deadline = if @ranks.size == 1 { Int.max_value() } else { first }
   @ranks.pop()
 }
 
@@ -131,7 +131,7 @@ pub inline fn JobHeap.push(edit self, rank: Rank, edit slots: Slots) {
 
   start = @ranks.size
   @ranks.push(rank)
-  @least_time = min(@least_time, virtual_time_in(rank))
+  @first_deadline = min(@first_deadline, deadline_in(rank))
   if start >= front_slots { return @settle_last(edit slots) }
   var greatest = rank
   for height in reverse 1..4 {

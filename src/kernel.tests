@@ -93,6 +93,39 @@ test "a brief sleep doesn't cost a heavy task its share" {
   expect task_times(text) == [(9_991_001, 8000, 4000), (8999, 9_991_001, 10_000)]
 }
 
+test "the task that would be furthest behind after a tick runs first" {
+  text = "cores 1\nduration 28ms\ntask light run forever\ntask heavy weight 4096 run forever"
+  expect task_times(text) == [(4000, 24_000, 16_000), (24_000, 4000, 4000)]
+}
+
+test "a light task that waits doesn't hold the floor back for a newcomer" {
+  text = """
+    cores 1
+    duration 120ms
+    task batch weight 16 run forever
+    task first run forever
+    task late start 100ms run forever
+    """
+
+  expect task_times(text) == [(0, 120_000, 120_000), (108_000, 12_000, 8000), (12_000, 8000, 8000)]
+}
+
+test "each light task may spend its saved tick ahead of a heavy one" {
+  text = """
+    cores 1
+    duration 5.1s
+    task heavy run forever
+    task light count 10 weight 1 start 5s run forever
+    """
+
+  expect task_times(text)[0] == (5_060_000, 40_000, 40_000)
+}
+
+test "virtual time is rounded down, so close weights tie if they're charged every microsecond" {
+  text = "cores 1\ntask a weight 250000 run 1us sleep 1us\ntask b weight 262144 run forever"
+  expect worked(text) == [498_000, 502_000]  // b's share is 511,856.
+}
+
 test "the seed decides the times that are drawn" {
   text = "cores 1\ntask a run 1ms..3ms sleep 1ms..3ms\nseed "
   expect worked(text + "1") == worked(text + "1")
@@ -375,9 +408,21 @@ test "the longest times and the extreme weights fit" {
     task late start 1000000s run 1us sleep 1000000s
     """)
 
-  // The heavy task runs until the first tick, and is pulled at the second, to stall for the rest.
+  // The light task is hot at the first tick, and is pulled at the second, to stall for the rest.
   expect run.usage.map(usage => (usage.worked, usage.stalled))
-    == [(750_000_000_001, 0), (249_999_999_999, 500_000_000_000), (0, 0)]
+    == [(1, 500_000_000_000), (999_999_999_999, 0), (0, 0)]
+}
+
+test "the latest deadline fits, after the longest run at the least weight" {
+  text = """
+    cores 1
+    duration 1000000s
+    tick 1000000s
+    task light count 2 weight 1 run forever
+    task heavy weight 262144 start 999999999999us run forever
+    """
+
+  expect worked(text) == [999_999_999_999, 1]
 }
 
 test "a machine may have no tasks" { expect stretches(two_dies).is_empty() }

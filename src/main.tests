@@ -52,11 +52,11 @@ test "lists migrations among the stretches, and each core's time" with scenarios
     cache L2 cores 0-1 refill 3ms
     duration 10ms
     task old on 0 run forever
-    task new on 0 weight 512 cores 0 start 1ms run forever
+    task new on 0 weight 2048 cores 0 start 1ms run forever
     """
 
   stdout = """
-    4.000: old moved from core 0 to core 1 (idle pull, refill 0.500, gap 1536.000 to 512.000)
+    4.000: old moved from core 0 to core 1 (idle pull, refill 0.500, gap 3072.000 to 1024.000)
     1.000 to 4.000: cores 1-2 idled while old waited on core 0 (unnoticed)
 
     Simulated 2 tasks on 3 cores for 10.000 ms.
@@ -83,7 +83,7 @@ test "lists migrations among the stretches, and each core's time" with scenarios
     new       1   9.000    0.000   0.000         0.000           0
 
     Core  worked  stalled  pinned  unnoticed  cache-hot  final load
-    0     10.000    0.000   0.000      0.000      0.000     512.000
+    0     10.000    0.000   0.000      0.000      0.000    2048.000
     1      5.500    0.500   0.000      3.000      0.000    1024.000
     2      0.000    0.000   0.000      3.000      0.000       0.000
 

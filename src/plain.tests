@@ -172,6 +172,11 @@ fn Model.distance(self, from: Int, to: Int) -> (Int, Int) {
 
 fn Model.virtual_length(self, id: Int, time: Int) -> Int { (time << 22) / @workload(id).weight }
 
+// A task's virtual time after one more whole tick of its own running.
+fn Model.deadline(self, id: Int) -> i128 {
+  @tasks[id].virtual_time + @virtual_length(id, @scenario.settings.tick)
+}
+
 fn Model.catch_up(edit self, id: Int) {
   @tasks[id].demand = @tasks[id].demand.after_runnable(@now - @tasks[id].updated)
   @tasks[id].updated = @now
@@ -198,9 +203,10 @@ fn Model.account(edit self, core: Int) {
   @tasks[id].virtual_time += @virtual_length(id, elapsed)
   @catch_up(id)
 
-  var least = @tasks[id].virtual_time
-  for other in @cpus[core].heap { least = min(least, @tasks[other].virtual_time) }
-  @cpus[core].floor = max(@cpus[core].floor, least)
+  // How far it has run past the point where a waiting task would come first.
+  var overrun: i128 = 0
+  for other in @cpus[core].heap { overrun = max(overrun, @deadline(id) - @deadline(other)) }
+  @cpus[core].floor = max(@cpus[core].floor, @tasks[id].virtual_time - overrun)
 }
 
 fn Model.end_burst(edit self, core: Int) {
@@ -278,23 +284,23 @@ fn Model.remove(edit self, core: Int, slot: Int) {
   if slot < @cpus[core].heap.size { @sift(core, slot) }
 }
 
-fn runs_before(tasks: [Task], id: Int, other: Int) -> Bool {
-  (tasks[id].virtual_time, id) < (tasks[other].virtual_time, other)
+fn Model.runs_before(self, id: Int, other: Int) -> Bool {
+  (@deadline(id), id) < (@deadline(other), other)
 }
 
 // A search looks at a queue in the order of its binary heap, so that order is part of the answer.
 fn Model.sift(edit self, core: Int, start: Int) {
-  edit heap = @cpus[core].heap
   var at = start
   loop {
+    heap = @cpus[core].heap
     var next = at
     for child in 2 * at + 1..min(2 * at + 3, heap.size) {
-      if runs_before(@tasks, heap[child], heap[next]) { next = child }
+      if @runs_before(heap[child], heap[next]) { next = child }
     }
 
-    if at > 0 and runs_before(@tasks, heap[at], heap[(at - 1) / 2]) { next = (at - 1) / 2 }
+    if at > 0 and @runs_before(heap[at], heap[(at - 1) / 2]) { next = (at - 1) / 2 }
     if next == at { return }
-    heap.swap(at, next)
+    @cpus[core].heap.swap(at, next)
     at = next
   }
 }
@@ -302,7 +308,7 @@ fn Model.sift(edit self, core: Int, start: Int) {
 fn Model.reschedule(edit self, core: Int) {
   if @cpus[core].heap.is_empty() { return }
   (next, running) = (@cpus[core].heap[0], @cpus[core].running)
-  if running is some(id) and @tasks[id].virtual_time <= @tasks[next].virtual_time { return }
+  if running is some(id) and @deadline(id) <= @deadline(next) { return }
   @remove(core, 0)
   if running is some(id) {
     @push(core, id)

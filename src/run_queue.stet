@@ -1,19 +1,19 @@
 // The cores' run queues. As in Linux's fair scheduler, a task's virtual time passes while it runs,
-// more slowly the more it weighs, and the task that's furthest behind runs next.
+// more slowly the more it weighs. The task with the earliest deadline in that time comes first.
 //
 // The rules about permitted cores and loads are kept here, so that no policy can break them.
 part proofs/run_queue
 
 import ./affinities { Affinities }
-import ./job_heap { JobHeap, Slots, job_in, rank_of }
+import ./job_heap { JobHeap, Rank, Slots, job_in, rank_of }
 import ./load { Demand, Load }
 import ./units { Core, JobId, Micros, ShortCore, ShortId, ShortWeight, TaskId, Weight, max_tasks }
 
 const virtual_time_bits = 22
 
 // A queue's virtual times are counted from the start of its epoch, which is this long. A task can't
-// lead or lag its floor by more than the longest time at the least weight, which is under 2^62, so
-// they fit in an Int.
+// lead or lag its floor by more than the longest time at the least weight, which is under 15
+// epochs, and its deadline is at most that much further on. So both fit in an Int, which holds 32.
 const epoch_bits = 58
 
 // The `last_ran` of a task that hasn't. It's so long ago that the task is never hot.
@@ -44,6 +44,12 @@ inline fn Job.virtual_length(self, time: Micros) -> Int {
   if is_power_of_two { scaled >> @weight.trailing_zeros() } else { scaled / Int(@weight) }
 }
 
+// What its virtual time would be after one more tick of running. A job that's given a core may keep
+// it for that long, so a light one has to wait until the heavy ones have had their part.
+inline fn Job.deadline(self, tick: Micros) -> Int { @virtual_time + @virtual_length(tick) }
+
+inline fn Job.rank(self, id: JobId, tick: Micros) -> Rank { rank_of(@deadline(tick), @task, id) }
+
 // Counts the time since the last update as time spent running or waiting. Returns the load gained.
 inline fn Job.catch_up(edit self, now: Micros) -> Int {
   before = @load()
@@ -53,14 +59,14 @@ inline fn Job.catch_up(edit self, now: Micros) -> Int {
 }
 
 // Each queue has its own virtual clock, so a newcomer keeps only its lead or lag over the floor.
-inline fn Job.change_clocks(edit self, from_floor: Int, to_floor: Int, max_credit: Micros) {
-  @virtual_time = to_floor + max(@virtual_time - from_floor, -@virtual_length(max_credit))
+inline fn Job.change_clocks(edit self, from_floor: Int, to_floor: Int, tick: Micros) {
+  @virtual_time = to_floor + max(@virtual_time - from_floor, -@virtual_length(tick))
 }
 
 pub data Queue {
   waiting: JobHeap = JobHeap.new(),
   load: Int = 0,
-  floor: Int = 0,  // follows the least virtual time here, but never goes back within an epoch
+  floor: Int = 0,  // what a newcomer's virtual time is set against
   stalled: Int = 0,
   running: u32 = no_job,
   epoch: u32 = 0,
@@ -114,7 +120,7 @@ pub type RunQueues {
   pub readonly affinities: Frozen<Affinities>,
   spare_jobs: List<ShortId> = [],
   slots: Slots = Slots.new(),
-  max_credit: Micros,  // how much running time a task can save up by sleeping
+  tick: Micros,  // also the most running time that a task can save up
   pub readonly awake: ProofOnly<SpecMap<TaskId, Burst>> = proof_only(SpecMap<TaskId, Burst>()),
 }
   // The recorded load is exactly the sum of the tasks' loads.
@@ -197,14 +203,10 @@ pub spec fn RunQueues.has_woken(self, job: Job, before: RunQueues) -> Bool {
     }
 }
 
-pub fn RunQueues.new(
-  core_count: Size,
-  affinities: Frozen<Affinities>,
-  max_credit: Micros,
-) -> RunQueues {
+pub fn RunQueues.new(core_count: Size, affinities: Frozen<Affinities>, tick: Micros) -> RunQueues {
   claim every task: TaskId { result.awake.get(task) is none }
 
-  RunQueues { by_core: List.filled(core_count, Queue {}), affinities, max_credit }
+  RunQueues { by_core: List.filled(core_count, Queue {}), affinities, tick }
 }
 
 pub inline fn RunQueues.waiting_job(self, core: Core, slot: Size) -> JobId {
@@ -230,7 +232,7 @@ pub inline fn RunQueues.advance(edit self, core: Core, now: Micros) {
   job.virtual_time += job.virtual_length(elapsed)
   queue.stalled += stalled
   queue.load += job.catch_up(now)
-  queue.raise_floor(job.virtual_time, edit @jobs)
+  queue.raise_floor(job.virtual_time, job.virtual_length(@tick), edit @jobs)
   proof loads_stay_exact(old @by_core, old @jobs, @by_core, @jobs, @by_core[core].running)
 }
 
@@ -241,10 +243,12 @@ spec fn are_retimed(jobs: [Job], before: [Job]) -> Bool {
   }
 }
 
-inline fn Queue.raise_floor(edit self, running: Int, edit jobs: [Job]) {
+// The floor follows the running job's virtual time, up to where a waiting job would come first. It
+// never goes back within an epoch. `virtual_tick` is a tick's length to the running job.
+inline fn Queue.raise_floor(edit self, running: Int, virtual_tick: Int, edit jobs: [Job]) {
   claim @waiting.jobs() == old @waiting.jobs(), are_retimed(jobs, old jobs)
 
-  @floor = max(@floor, min(running, @waiting.least_time))
+  @floor = max(@floor, min(running, @waiting.first_deadline - virtual_tick))
   if @floor >= 1 << epoch_bits { @begin_epoch(edit jobs) }
 }
 
@@ -271,7 +275,7 @@ inline fn RunQueues.admit(edit self, core: Core, edit job: Job, now: Micros) -> 
   claim @jobs[result] == job, job.core == core, @affinities.has(job.affinity, core)
   claim every id in 0..old @jobs.size { id == result or @jobs[id] == (old @jobs)[id] }
 
-  job.change_clocks(@by_core[job.core].floor, @by_core[core].floor, @max_credit)
+  job.change_clocks(@by_core[job.core].floor, @by_core[core].floor, @tick)
   job.demand = job.demand.after_sleeping(now - job.updated)
   job.updated = now
   job.core = u16(core)
@@ -311,7 +315,7 @@ pub inline fn RunQueues.join(edit self, core: Core, woken: Job, now: Micros) -> 
   edit queue = @by_core[core]
   queue.load += job.load()
   running = JobId(queue.running)
-  is_ahead = job.virtual_time < min(@jobs[running].virtual_time, queue.waiting.least_time)
+  is_ahead = job.deadline(@tick) < min(@jobs[running].deadline(@tick), queue.waiting.first_deadline)
   exchange = (id ^ running) * Int(is_ahead)  // A branch would be hard to guess.
   waiter = JobId(id ^ exchange)
   queue.running = u32(running ^ exchange)
@@ -321,16 +325,16 @@ pub inline fn RunQueues.join(edit self, core: Core, woken: Job, now: Micros) -> 
     waiter == id and queue.running == running
   }
 
-  queue.waiting.push(rank_of(@jobs[waiter].virtual_time, @jobs[waiter].task, waiter), edit @slots)
+  queue.waiting.push(@jobs[waiter].rank(waiter, @tick), edit @slots)
   @awake = proof_only(@awake.with_entry(job.task, job.burst(id)))
   proof loads_stay_exact(old @by_core, @jobs, @by_core, @jobs, id)
   waiter
 }
 
-// Whether a waiting task should have a busy core, because it's further behind.
+// Whether a waiting task should have a busy core, because its deadline is earlier.
 pub inline fn RunQueues.is_preemption_due(self, core: Core) -> Bool {
   queue = @by_core[core]
-  queue.waiting.least_time < @jobs[queue.running].virtual_time
+  queue.waiting.first_deadline < @jobs[queue.running].deadline(@tick)
 }
 
 // Gives the core to the next job, and has the one that was running wait. Returns the new one.
@@ -340,9 +344,7 @@ pub inline fn RunQueues.switch(edit self, core: Core, now: Micros) -> JobId {
   edit queue = @by_core[core]
   next = queue.waiting.pop(edit @slots)
   if not queue.is_idle() {
-    preempted = @jobs[queue.running]
-    rank = rank_of(preempted.virtual_time, preempted.task, queue.running)
-    queue.waiting.push(rank, edit @slots)
+    queue.waiting.push(@jobs[queue.running].rank(queue.running, @tick), edit @slots)
   }
 
   queue.running = u32(next)
@@ -378,7 +380,7 @@ pub inline fn RunQueues.finish(edit self, core: Core, now: Micros) -> Finished {
     demand: job.demand.after_runnable(elapsed),
   }
 
-  queue.raise_floor(finished.virtual_time, edit @jobs)
+  queue.raise_floor(finished.virtual_time, job.virtual_length(@tick), edit @jobs)
   @spare_jobs.push(id)
   @awake = proof_only(@awake.without(finished.task))
   proof loads_stay_exact(old @by_core, old @jobs, @by_core, @jobs, id)
@@ -457,10 +459,10 @@ pub inline fn RunQueues.pull(edit self, source: Core, slot: Size, target: Core) 
   edit waiting = @by_core[source].waiting
   _ = if slot == 0 { waiting.pop(edit @slots) } else { waiting.remove(slot, edit @slots) }
   @by_core[source].load -= load
-  job.change_clocks(@by_core[source].floor, @by_core[target].floor, @max_credit)
+  job.change_clocks(@by_core[source].floor, @by_core[target].floor, @tick)
   job.core = u16(target)
   @by_core[target].load += load
-  @by_core[target].waiting.push(rank_of(job.virtual_time, job.task, id), edit @slots)
+  @by_core[target].waiting.push(job.rank(id, @tick), edit @slots)
   proof loads_stay_exact(old @by_core, old @jobs, @by_core, @jobs, id)
   true
 }

@@ -1,10 +1,10 @@
 import ./core_set { CoreSet }
 import ./load { load_per_weight }
-import ./units { max_time }
+import ./units { max_time, max_weight }
 
 // Affinity 0 has both cores, and affinity 1 only core 0.
-fn two_queues(max_credit: Micros) -> RunQueues {
-  RunQueues.new(2, Frozen.of(Affinities(2, [CoreSet.full(2), CoreSet.of(2, [0])])), max_credit)
+fn two_queues(tick: Micros) -> RunQueues {
+  RunQueues.new(2, Frozen.of(Affinities(2, [CoreSet.full(2), CoreSet.of(2, [0])])), tick)
 }
 
 fn RunQueues.add(
@@ -62,6 +62,8 @@ test "a long sleep lowers a task's load, and earns it only a short turn" {
   expect queues.is_preemption_due(0)
 }
 
+fn after_a_tick(job: Job) -> Int { job.virtual_time + (4000 << 22) / Int(job.weight) }
+
 type Step = add(Weight) | pass(u16) | switch | stop | pull(u8)
 
 test "the heap agrees with a search of every task" (crowd: u8, steps: List<Step>) {
@@ -77,7 +79,7 @@ test "the heap agrees with a search of every task" (crowd: u8, steps: List<Step>
         if is_busy { queues.advance(0, now) }
       }
       :switch => {
-        order = waiting.map(id => (queues.jobs[id].virtual_time, queues.jobs[id].task, id))
+        order = waiting.map(id => (after_a_tick(queues.jobs[id]), queues.jobs[id].task, id))
         if order.min() is some(least) { expect queues.switch(0, now) == least.2 }
       }
       :stop => if is_busy { _ = queues.finish(0, now) }
@@ -86,9 +88,10 @@ test "the heap agrees with a search of every task" (crowd: u8, steps: List<Step>
 
     queue = queues.by_core[0]
     expect queue.load == queue.jobs().sum(id => queues.jobs[id].load())
+    expect queue.jobs().all(id => after_a_tick(queues.jobs[id]) >= queue.floor)
     for slot, rank in queue.waiting.ranks {
       job = queues.jobs[job_in(rank)]
-      expect rank == rank_of(job.virtual_time, job.task, job_in(rank))
+      expect rank == rank_of(after_a_tick(job), job.task, job_in(rank))
       expect queues.slot_of(job_in(rank)) == slot
       expect slot == 0 or queue.waiting.ranks[(slot - 1) / 2] < rank
     }
@@ -98,7 +101,7 @@ test "the heap agrees with a search of every task" (crowd: u8, steps: List<Step>
 // Whether the second queue takes the first one's first task. The first core has just been freed.
 fn is_pulled(from: [Weight], to: [Weight], affinity: u32 = 0) -> Bool {
   var queues = two_queues(4000)
-  queues.add(0, 8, 1, 0)
+  queues.add(0, 8, max_weight, 0)
   for index, weight in from { queues.add(0, index, weight, 0, affinity) }
   for index, weight in to { queues.add(1, 4 + index, weight, 0) }
   _ = queues.finish(0, 0)
