@@ -358,6 +358,35 @@ test "a heavy queue of pinned tasks doesn't hide the queue that can give" {
   expect queue_sizes(text) == [100, 4, 4]
 }
 
+test "a heavy task doesn't keep its neighbors from taking work" {
+  run = simulated("""
+    cores 8
+    cache L2 per 2 refill 20us
+    cache L3 per 4 refill 200us
+    task big weight 88761 run forever
+    task w count 70 run forever
+    """)
+
+  expect run.queue_sizes == [1, 7, 7, 7, 12, 13, 12, 12]
+  expect run.search_counts == SearchCounts { searches: 22, examined: 252, most_examined: 16 }
+  expect run.migrations.map(move => move.reason) == List.filled(38, Reason.periodic)
+}
+
+test "new tasks that shunned a heavy task's group are evened out afterwards" {
+  text = """
+    cores 4
+    cache L2 per 2 refill 20us
+    task big weight 262144 cores 3 run forever
+    task w count 100 cores 0,2 run forever
+
+    """
+
+  expect queue_sizes(text + "duration 1ms") == [99, 0, 1, 1]
+  run = simulated(text)
+  expect run.queue_sizes == [50, 0, 50, 1]
+  expect run.search_counts == SearchCounts { searches: 2, examined: 64, most_examined: 32 }
+}
+
 test "periodic balancing never takes a hot task" {
   text = """
     cores 2
