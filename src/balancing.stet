@@ -113,6 +113,17 @@ fn Kernel.balance_domain(edit self, core: Core, local: GroupId, domain: GroupId)
   proved require @is_published()
   claim @is_published()
 
+  // However heavy its own group is, it searches a busiest queue that has over twice its load.
+  claim if (old @loads).busiest_sibling(local) is some(group) {
+    picked = (old @loads).busiest_core(group)
+    if (old @queues).by_core.get(picked) is some(queue)
+        and (old @queues).by_core.get(core) is some(own)
+        and 0 <= 2 * own.load < queue.load
+        and not queue.waiting.is_empty() {
+      Kernel.pull_from(source: picked) called
+    }
+  }
+
   busiest = @loads.busiest_sibling(local) else return
   if not @loads.outweighs(busiest, local) { return }
   if @even_out(@loads.busiest_core(busiest), core) { return }

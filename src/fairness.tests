@@ -1,7 +1,8 @@
-// What a user can count on, whatever rules the kernel follows. These tests only watch who runs.
+// What a user can count on, whatever rules the kernel follows. These tests only watch the tasks.
 import random
 import ./parser
 import ./stepping { Stepper }
+import ./units { max_weight }
 
 // A number up to 2^bits, of any order of magnitude.
 fn random_size(edit rng: random.Rng, bits: Int) -> Int { rng.between(1, 1 << rng.between(0, bits)) }
@@ -65,4 +66,30 @@ fn check_shares(text: Str) {
 test "two tasks on one core each get their share, however they sleep" (seed: Int) {
   set_time_limit(120s)
   check_shares(two_tasks_on_one_core(seed))
+}
+
+// Two dies. Each core has a task that's pinned to it, and the one on core 0 is heavy. A crowd of
+// equal tasks starts on the other die's last core, and is also permitted the heavy task's neighbor.
+test "however heavy a task is, its neighbor gets at least half as many tasks as a crowded core" (
+  seed: Int,
+) {
+  var rng = random.new(seed)
+  (near, far) = (rng.between(2, 20), rng.between(1, 20))
+  (neighbor, crowded) = (rng.between(1, near - 1), near + far - 1)
+  weight = random_size(edit rng, 12)
+  var text = "cores {near + far}\nduration 400ms\n"
+  text.add("cache L3 cores 0-{near - 1} cores {near}-{crowded} refill {rng.below(999)}us\n")
+  text.add("task heavy cores 0 weight {rng.between(weight, max_weight)} run forever\n")
+  for core in 1..=crowded {
+    text.add("task pinned{core} cores {core} weight {weight} run forever\n")
+  }
+
+  text.add("task crowd count {rng.between(1, 90)} cores {neighbor},{crowded} on {crowded} ")
+  text.add("weight {weight} run forever\n")
+
+  scenario = parser.parse(text)
+  var stepper = Stepper.new(scenario)
+  while not stepper.kernel.is_finished() { stepper.step() }
+  queues = stepper.kernel.queues.by_core
+  expect queues[crowded].jobs().size <= 2 * queues[neighbor].jobs().size
 }
