@@ -45,6 +45,8 @@ The owner has confirmed these rules.
    waiting when it looked, is still waiting.
 10. When two tasks share a one-core machine, each works for at least its weight's share of the time
     that it's awake, less two ticks, however they sleep. But see the open question on rounding.
+11. A heavy task in a busy core's own group never excuses it from trying the queue that it picked,
+    if that has over twice its load.
 
 ## Other rules
 - A stretch is printed when it ends. It also ends when its cause changes, and another then begins.
@@ -67,10 +69,13 @@ The owner has confirmed these rules.
 - A queue's floor follows the running task's virtual time, but only up to the point where a waiting
   task would come first. It never goes back.
 - A busy core balances a level every n ticks, where n is the level's number of cores, up to 16. It
-  takes a task only if its load is at most 4/5 of the gap. If the busiest queue gives nothing, it
+  takes a task only if its load is at most 4/5 of the gap.
+- Groups are compared by their average load. A core picks the heaviest other group that has a task
+  waiting, and goes down through that group's parts in the same way to reach its busiest queue.
+- If that group is over 17% heavier than a busy core's own, and the queue gives nothing, the core
   tries one of the level's queues at random, which may be in its own group or be the same one again.
-- Groups are compared by their average load, so busy queues can stay uneven within the 17% margin,
-  or beside a heavy queue of pinned tasks. That costs fairness, but leaves no core idle.
+  If the group isn't, the core searches the queue only if its recorded load is more than twice the
+  core's own, and tries no other.
 - A group with more than 16 parts is balanced in tiers, which cost nothing to cross.
 - If a core shares no cache, `wake nearby` looks at the whole machine.
 - At one instant, runs end first, then tasks wake, then cores balance, and then a tick preempts.

@@ -68,7 +68,9 @@ a million seconds.
   one whose virtual time would be least after one more whole tick of its own running.
 - **A waking task** takes the nearest idle core, or else goes back to its last (src/placement.stet).
 - **An idle core** looks for work when it runs out and at each tick, from the nearest group outward.
-  **A busy core** pulls from a group that's over 17% heavier than its own (src/balancing.stet).
+  **A busy core** pulls from a group that's over 17% heavier than its own. If the group that it picks
+  isn't, it still pulls from its busiest queue if that has over twice the core's own load
+  (src/balancing.stet).
 - **A search** picks a queue by running totals for each group, and looks at no more than 32 tasks.
   If an idle core still has nothing, an index gives it one that it's permitted (src/backlog.stet).
 
@@ -83,6 +85,15 @@ less two ticks at most. That has two limits.
 - **Virtual time is rounded down** whenever a task is charged, by up to 1/16 us of running at the
   largest weights, and not at all if its weight is a power of two. That adds up if ticks or runs
   last for microseconds. With `tick 1us`, weights of 250,000 and 262,144 share a core equally.
+
+Busy queues may stay uneven for good, though that leaves no core idle.
+
+- If no other group is over 17% heavier than a core's own, as beside a heavy task, a queue there may
+  keep up to twice the core's load. So 70 equal tasks may end as 7, 7, 7, 12, 13, 12 and 12.
+- The core then looks at just one queue of each level, which it picks by the groups' averages. A
+  heavier queue in a lighter group is missed, and so are the rest if the one picked gives nothing.
+- A queue gives nothing if the tasks that the search looks at are all hot, not permitted, or heavier
+  than 4/5 of the gap.
 
 ## Speed
 
@@ -116,6 +127,9 @@ These hold for every scenario, on the code that really runs. They don't rule out
   begins to compare groups (src/group_loads.stet). The whole machine has no total, since it's
   compared with nothing. Building the groups from the caches, and picking the busiest or lightest,
   are only tested.
+- When a busy core balances a level, it searches the queue that it picked if that has a task waiting
+  and over twice its own load, however heavy its own group is. When its turns come, which queue it
+  picks and what the search moves are only tested.
 - A busy core doesn't pull a task that it finds to be hot. Working out which tasks are hot is only
   tested.
 - The formula for a sleep never raises a task's demand for a core, and the one for running or
@@ -147,4 +161,5 @@ floating point, and the queue, the index, the timers and the counts that end a `
 caches, when a `cache-hot` stretch begins, and the report's text.
 
 src/fairness.tests checks the shares of two tasks on one core at every moment, for generated weights,
-ticks and sleeps. It allows for rounding.
+ticks and sleeps. It allows for rounding. It also checks that a heavy task's neighbor takes on work,
+on generated machines.

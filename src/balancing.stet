@@ -125,8 +125,14 @@ fn Kernel.balance_domain(edit self, core: Core, local: GroupId, domain: GroupId)
   }
 
   busiest = @loads.busiest_sibling(local) else return
-  if not @loads.outweighs(busiest, local) { return }
-  if @even_out(@loads.busiest_core(busiest), core) { return }
+  source = @loads.busiest_core(busiest)
+  if not @loads.outweighs(busiest, local) {
+    // One heavy task can make this core's group look full, however little the core itself has.
+    if @queues.by_core[source].load > 2 * @queues.by_core[core].load { _ = @even_out(source, core) }
+    return
+  }
+
+  if @even_out(source, core) { return }
 
   // A queue whose tasks can't move would stay the busiest, and hide the others for good.
   other = @rng.choice(@scenario.topology.groups[domain].members) else panic("a group has cores")

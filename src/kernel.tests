@@ -387,6 +387,40 @@ test "new tasks that shunned a heavy task's group are evened out afterwards" {
   expect run.search_counts == SearchCounts { searches: 2, examined: 64, most_examined: 32 }
 }
 
+test "a queue in a lighter group needs over twice the load, and exactly twice isn't enough" {
+  run = simulated("""
+    cores 4
+    cache L2 per 2 refill 20us
+    duration 60ms
+    task big weight 16384 cores 3 run forever
+    task a count 4 on 0 run forever
+    task b count 4 on 1 run forever
+    task c count 2 on 2 run forever
+    task late on 0 start 30ms run forever
+    """)
+
+  expect run.migrations.map(move => (move.time, move.task, move.from, move.to, move.refill))
+    == [(40_000, 1, 0, 2, 20)]
+  expect run.queue_sizes == [4, 4, 3, 1]
+  expect run.search_counts == SearchCounts { searches: 2, examined: 8, most_examined: 4 }
+}
+
+test "no try at random follows a search of a lighter group, so pinned tasks there hide the rest" {
+  run = simulated("""
+    cores 4
+    cache L2 per 2 refill 20us
+    task big weight 262144 cores 3 run forever
+    task stuck count 10 cores 0 run forever
+    task free count 9 cores 1-2 on 1 run forever
+    task lucky cores 2 run forever
+    """)
+
+  expect run.queue_sizes == [10, 9, 1, 1]
+
+  // Core 2 has a turn at every fourth tick.
+  expect run.search_counts == SearchCounts { searches: 62, examined: 62 * 9, most_examined: 9 }
+}
+
 test "periodic balancing never takes a hot task" {
   text = """
     cores 2

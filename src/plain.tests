@@ -405,10 +405,15 @@ fn Model.balance_busy_core(edit self, core: Int) {
   while @parent(local) is some(domain) {
     members = @members(domain)
     if (@now / @scenario.settings.tick + core) % min(members.size, 16) == 0
-        and @busiest_group(domain, local) is some(busiest)
-        and @exceeds(busiest, local, 117)
-        and not @even_out(@busiest_core(busiest), core) {
-      _ = @even_out(@rng.choice(members) else panic("a group has cores"), core)
+        and @busiest_group(domain, local) is some(busiest) {
+      source = @busiest_core(busiest)
+      if @exceeds(busiest, local, 117) {
+        if not @even_out(source, core) {
+          _ = @even_out(@rng.choice(members) else panic("a group has cores"), core)
+        }
+      } else if @queue_load(source) > 2 * @queue_load(core) {
+        _ = @even_out(source, core)
+      }
     }
 
     local = domain
