@@ -163,6 +163,14 @@ test "each kind of failure has its message and exit code" with scenarios {
   })
 }
 
+test "a cache named machine is refused" with scenarios {
+  input = "cores 4\ncache machine per 2 refill 20us\ntask a count 6 run 1ms..3ms sleep 1ms..3ms\n"
+  stderr = "balance: line 2: a cache can't be named machine, which stands for all the cores\n"
+  with_tool(() => {
+    expect run_command("", input: input) == CommandResult { exit_code: 1, stderr }
+  })
+}
+
 test "a reader that goes away ends the tool with 141" with scenarios {
   with_tool(() => {
     process = start_command("small")
