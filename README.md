@@ -38,7 +38,8 @@ with 4,194,304 tasks on 8,192 cores, needs just under 1 GB.
     task hog on 0 start 500ms run forever
 
 Caches have to nest. A task that moves stalls for the `refill` time of each cache of its new core
-that its old one doesn't share. Describe a NUMA node as one more cache.
+that its old one doesn't share. Describe a NUMA node as one more cache. No cache may be named
+`machine`, which is the migrations table's name for all the cores.
 
 | On a task's line | Default | Meaning |
 |-|-|-|

@@ -3,7 +3,7 @@ import time
 import ./affinities { Affinities, AffinityId }
 import ./core_set { CoreSet }
 import ./scenario { Phase, Scenario, Settings, Span, WakeScope, Workload }
-import ./topology { Cache, Topology }
+import ./topology { Cache, Topology, machine_name }
 import ./units { Core, Micros, max_cores, max_tasks, max_time, max_weight }
 
 pub data ParseError { line: Int, message: Text }
@@ -124,6 +124,10 @@ fn Draft.split_evenly(self, size: Size) -> List<CoreSet> {
 }
 
 fn Draft.add_caches(edit self, line: Int, name: Str, words: [Str]) {
+  if name == machine_name {
+    fail mistake("a cache can't be named {name}, which stands for all the cores")
+  }
+
   var sharers = List<CoreSet>(), refill: Micros? = none
   for (key, value) in pairs(words, ["cores"]) {
     match key {

@@ -6,6 +6,9 @@ import ./units { Core }
 // Balancing compares all of a group's children, so a group with more is split into tiers.
 pub const max_children = 16
 
+// The name of the groups above all the caches. The report goes by names, so no cache may have it.
+pub const machine_name = "machine"
+
 // A position in `Topology.groups`. A core's own group has the core's number.
 pub type GroupId = Size
 
@@ -70,7 +73,7 @@ pub fn Topology.new(core_count: Size, caches: [Cache]) -> Topology {
   }
 
   all = CoreSet.full(core_count)
-  _ = topology.add_cache(Cache { name: "machine", cores: all, refill: 0 })
+  _ = topology.add_cache(Cache { name: machine_name, cores: all, refill: 0 })
   if topology.groups[topology.root()].cores != all { panic("the root has every core") }
   topology.index_distances()
   topology
