@@ -1,16 +1,7 @@
 # Notes
 
 ## Open questions
-The spec doesn't settle these. Each other answer would change existing reports.
-1. **Should a new task go to the lightest core, and not into the lightest group?** On four cores
-   that share caches in pairs, with a task of weight 262,144 pinned to core 3, 100 new tasks that
-   are permitted cores 0 and 2 are split 99 to 1. Balancing compares the same groups, so they stay
-   that way. Comparing the permitted cores themselves would take a look at each for every new task.
-2. **Should an idle core look past a hot task for a cold one?** It looks at the busiest queue of
-   each level, and at one task from the index. If those are hot, it idles as `cache-hot` though a
-   task on another queue could move for free, and at the tick it takes the hot one and pays. The
-   alternative is to try more queues, or to report such a stretch under a cause of its own.
-3. **Should rounding be allowed to cost a task its share?** Two tasks on one core are each to get
+1. **Should rounding be allowed to cost a task its share?** Two tasks on one core are each to get
    their share less two ticks, and virtual time is to be rounded as it is. Those clash if a large
    weight that isn't a power of two is charged a few microseconds at a time. Beside
    `weight 250000 run 1us sleep 1us`, a task of weight 262,144 works for 502 ms of 1 s, where its
@@ -28,6 +19,12 @@ The owner has confirmed these rules.
 - **A waiting task keeps the load that it had when it was last looked at,** since updating every
   load at every tick would visit every task. Its queue's total changes in the same step as it does.
   It's brought up to date before any decision to move it.
+- **A new task goes into the lightest group** that has a permitted core, at each level, and not to
+  the lightest core. If the core that it reaches is busy, it takes any permitted one that's idle.
+  Balancing evens the queues out afterwards.
+- **An idle core doesn't look past hot tasks for a cold one elsewhere.** It looks at the busiest
+  queue of each level, and at one task from the index. If those are hot, it idles as `cache-hot`
+  even if a task on another queue could move for free.
 - **A task that starts, wakes or moves has at most one tick of running time saved up** against its
   queue's floor, even if it was owed more before.
 
@@ -61,8 +58,7 @@ The owner has confirmed these rules.
   become `unnoticed`.
 - A task that has never run moves for free. One that moves again while it's refilling owes the
   longer of the two stalls, and not both. A task that stays on its core is never charged.
-- A new task starts with its full load. At each level it goes into the lightest group that has a
-  permitted core, and if the core that it reaches is busy, it takes any permitted one that's idle.
+- A new task starts with its full load.
 - No task's load falls below 1/1024 of a unit of weight.
 - A queue's order decides who runs next, who preempts, and how a search goes through it. In a tie,
   the running task keeps the core, and of two that wait, the one described earlier comes first.

@@ -18,6 +18,8 @@ The report begins like this, with every time in milliseconds, and ends with tabl
 | `unnoticed` | One was, but it began to wait after the core last looked for work. |
 | `cache-hot` | The core looked, and left a task where it was because its caches were warm. Some task that it could have run then is still waiting. |
 
+`cache-hot` speaks of the few tasks that the core looked at. A cold one may have waited elsewhere.
+
 `--migrations` lists the moves, `--cores` adds a table of each core's time, and `--summary` leaves
 out the stretches. With no file, it reads standard input. It exits with 1 for a mistake in the
 scenario, 2 for a wrong option or a file that it can't read, and 3 if its output was lost.
