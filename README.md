@@ -67,12 +67,12 @@ a million seconds.
 - **Load** is a task's weight times the share of the recent past that it spent running or waiting.
   It has a half-life of 32.768 ms, and is kept in fixed point (src/load.stet).
 - **A core** is shared by weight, and switches tasks at a tick or a wake-up (src/run_queue.stet).
-  A task's virtual time is its running time divided by its weight. The one that comes first is the
-  one whose virtual time would be least after one more whole tick of its own running.
+  A task's virtual time passes while it runs, more slowly the more it weighs. The task that comes
+  first is the one whose virtual time would be least after one more whole tick of its own running.
 - **A waking task** takes the nearest idle core, or else goes back to its last (src/placement.stet).
 - **An idle core** looks for work when it runs out and at each tick, from the nearest group outward.
-  **A busy core** pulls from a group that's over 17% heavier than its own. If the group that it picks
-  isn't, it still pulls from its busiest queue if that has over twice the core's own load
+  **A busy core** pulls from a group that's over 17% heavier than its own. If the group that it
+  picks isn't, it still pulls from the busiest queue there if that has over twice its own load
   (src/balancing.stet).
 - **A search** picks a queue by running totals for each group, and looks at no more than 32 tasks.
   If an idle core still has nothing, an index gives it one that it's permitted (src/backlog.stet).
@@ -163,6 +163,6 @@ floating point, and the queue, the index, the timers and the counts that end a `
 (src/holdovers.stet) with plain lists. Examples cover placement, balancing, the charge for cold
 caches, when a `cache-hot` stretch begins, and the report's text.
 
-src/fairness.tests checks the shares of two tasks on one core at every moment, for generated weights,
-ticks and sleeps. It allows for rounding. It also checks that a heavy task's neighbor takes on work,
-on generated machines.
+src/fairness.tests checks the shares of two tasks on one core at every moment, for generated
+weights, ticks and sleeps. It allows for rounding. It also checks that a heavy task's neighbor takes
+on work, on generated machines.
