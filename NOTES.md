@@ -1,12 +1,7 @@
 # Notes
 
 ## Open questions
-1. **Should rounding be allowed to cost a task its share?** Two tasks on one core are each to get
-   their share less two ticks, and virtual time is to be rounded as it is. Those clash if a large
-   weight that isn't a power of two is charged a few microseconds at a time. Beside
-   `weight 250000 run 1us sleep 1us`, a task of weight 262,144 works for 502 ms of 1 s, where its
-   share is 511.9 ms, and the shortfall grows with the run. The rounding is kept for now. Carrying
-   each remainder forward would mend it, but would change ties, and so ordinary reports.
+None.
 
 ## How the spec is read
 The owner has confirmed these rules.
@@ -27,6 +22,8 @@ The owner has confirmed these rules.
   even if a task on another queue could move for free.
 - **A task that starts, wakes or moves has at most one tick of running time saved up** against its
   queue's floor, even if it was owed more before.
+- **Virtual time is rounded down, and no remainder is carried forward.** That's settled: the rule on
+  two tasks' shares allows for it, with the limit that README.md gives.
 
 ## Rules that must always hold
 1. My task runs only on a core that I permitted.
@@ -41,9 +38,15 @@ The owner has confirmed these rules.
 9. A core's idle time is blamed on warm caches only while work that it could have run, and that was
    waiting when it looked, is still waiting.
 10. When two tasks share a one-core machine, each works for at least its weight's share of the time
-    that it's awake, less two ticks, however they sleep. But see the open question on rounding.
+    that it's awake, less two ticks and what rounding costs it, however they sleep. Rounding costs
+    up to 1/16 us whenever a task is charged, and nothing if its weight is a power of two.
 11. A heavy task in a busy core's own group never excuses it from trying the queue that it picked,
     if that has over twice its load.
+12. Every microsecond of waiting is blamed exactly once: a task line's columns add up to its `waited`
+    in the task table, its longest wait is the one in that table, and the two `in all` rows are equal.
+13. Asking for blame changes nothing else in the report, and `--summary` changes nothing in the blame.
+14. A core going idle or busy doesn't cost a visit to every waiting task.
+15. Memory doesn't grow with the duration, with or without `--blame`.
 
 ## Other rules
 - A stretch is printed when it ends. It also ends when its cause changes, and another then begins.
@@ -53,6 +56,11 @@ The owner has confirmed these rules.
 - Cores whose stretches began alike and ended together share a line.
 - A line names one task that was waiting when the stretch began. Others may have kept it going.
 - "Could fill at most" counts one idle core for each waiting task, and leaves out `pinned` cores.
+- A wait is blamed by the state once everything at an instant has happened, as a stretch is.
+- A task's wait is `pinned` if no idle core is permitted to that task, even while those cores'
+  stretches have another cause because of other tasks.
+- Of a line's equally long waits, the longest is the one that began first, and then that of the
+  lowest-numbered task. Its core is the one where it began, even if it moved at that instant.
 - A task is hot until it has gone without running for as long as the move would stall it. An idle
   core passes over hot tasks until the next tick, when it may take one even if its stretch has
   become `unnoticed`.
