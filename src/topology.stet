@@ -157,6 +157,12 @@ pub fn Topology.widest_shared_cache(self, core: Core) -> GroupId {
   @widest_caches[core] else @root()
 }
 
+// The names that the report counts by. A cache has one only if it's the smallest that some two
+// cores share, and so does the machine.
+pub fn Topology.level_names(self) -> List<Text> {
+  Set.of(@groups[@core_count..].map(group => group.name)).keys()
+}
+
 pub data Distance {
   within: GroupId,  // the smallest group that has both cores
   refill: Size,     // the time to refill each cache of the new core that the old one doesn't share

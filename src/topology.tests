@@ -71,3 +71,18 @@ test "a wide cache is split into tiers that cost nothing to cross" {
       == if core < 300 { ("L3", 0) } else { ("machine", 7) }
   }
 }
+
+test "a level is named only if it's the nearest that two cores share" {
+  caches = [("L3", [0, 1, 2]), ("L1", [0, 0, 0]), ("L2", [0, 1, 1]), ("same", [0, 1, 2])].map(
+    ((name, cores)) => Cache {
+      name,
+      cores: CoreSet.of(4, cores.map(core => Core(core))),
+      refill: 1,
+    }
+  )
+
+  expect Topology.new(4, caches).level_names() == ["L2", "L3", "machine"]
+  expect Topology.new(3, caches).level_names() == ["L2", "L3"]
+  expect Topology.new(300, []).level_names() == ["machine"]
+  expect Topology.new(1, []).level_names().is_empty()
+}
