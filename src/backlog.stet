@@ -141,6 +141,24 @@ pub inline fn Backlog.task_for_any(self, index: Size, cores: u64) -> (JobId, u64
   (JobId(@by_affinity[affinity].jobs[0]), tree.rows[node >> 3][node & 7] & cores)
 }
 
+// Visits each affinity that has a waiting task and any of these cores of one word, with those that
+// it has.
+pub fn Backlog.for_each_affinity(self, index: Size, cores: u64, visit: fn(AffinityId, u64)) {
+  if (@wanted[index] & cores) != 0 { @trees[index].visit_below(0, cores, visit) }
+}
+
+fn Tree.visit_below(self, row: Size, cores: u64, visit: fn(AffinityId, u64)) {
+  for child, wanted in @rows[row] {
+    if (wanted & cores) == 0 { continue }
+    node = 8 * row + child
+    if node < @first_leaf {
+      @visit_below(node + 1, cores, visit)
+    } else {
+      visit(@affinities[node - @first_leaf], wanted & cores)
+    }
+  }
+}
+
 // A waiting task that's permitted on this core.
 pub fn Backlog.task_for(self, core: Core) -> JobId? {
   if @wants(core) { @task_for_any(core >> 6, bit(core)).0 } else { none }

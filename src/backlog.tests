@@ -6,6 +6,12 @@ type SmallTask = Int where 0 <= it < 8
 const edges: List<Core> = [0, 63, 64, 127, 128]
 type Edge = Int where 0 <= it < 5
 
+fn Backlog.affinities_with(self, core: Core) -> List<Int> {
+  var found = List<Int>()
+  @for_each_affinity(core >> 6, bit(core), (affinity, _) => found.push(affinity))
+  found.sorted()
+}
+
 test "the index agrees with a search of every waiting task" (
   pairs: List<(Edge, Edge)>,
   toggles: List<SmallTask>,
@@ -33,6 +39,9 @@ test "the index agrees with a search of every waiting task" (
       } else {
         permitted.is_empty()
       }
+
+      expect backlog.affinities_with(core)
+        == Set.of(permitted.map(one => one % affinities.size)).keys().sorted()
     }
   }
 }
@@ -47,5 +56,6 @@ test "a tree of any depth finds each of its leaves" {
     expect backlog.task_for(affinity % 63) == affinity % 2
     backlog.remove((affinity - 1) % 2, affinity - 1)
     expect backlog.wanted == sets[affinity].words and backlog.task_for(63) == affinity % 2
+    expect backlog.affinities_with(63) == [affinity]
   }
 }
