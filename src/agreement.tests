@@ -1,8 +1,9 @@
 // Compares every line and total of the real simulation with those of the plain one.
 import random
+import ./blame { Blame, Wait }
 import ./observer { Listing }
 import ./parser
-import ./plain { Outcome }
+import ./plain { LongestWait, Outcome, Waits }
 import ./scenario { Scenario }
 import ./simulation { Totals }
 
@@ -15,8 +16,22 @@ locked port Printed = Paper { add, take_text }
 
 with Printed = Paper {}
 
-fn real_outcome(scenario: Scenario, batch_words: Size) -> Outcome {
-  listing = Listing { stretches: true, migrations: true }
+fn waits_of(totals: Blame, level_count: Size) -> Waits {
+  Waits {
+    by_workload: totals.by_workload.map(times => times.columns(level_count)),
+    by_queue: totals.by_queue.map(times => times.columns(level_count)),
+    longest: totals.longest.map(wait => longest_wait(wait, level_count)),
+  }
+}
+
+fn longest_wait(wait: Wait, level_count: Size) -> LongestWait? {
+  Wait { task, since, core, times } = wait
+  if times.waited() == 0 { return none }
+  LongestWait { task, since, core, columns: times.columns(level_count) }
+}
+
+fn real_outcome(scenario: Scenario, batch_words: Size, has_blame: Bool = true) -> Outcome {
+  listing = Listing { stretches: true, migrations: true, blame: has_blame }
   Totals { accounts, observed } =
     simulation.run(scenario, listing, text => Printed.add(text), batch_words)
   counts = accounts.search_counts
@@ -34,6 +49,7 @@ fn real_outcome(scenario: Scenario, batch_words: Size) -> Outcome {
     by_group: observed.migration_counts,
     searches: [counts.searches, counts.examined, counts.most_examined],
     fillable: observed.fillable,
+    waits: observed.blame.map(totals => waits_of(totals, scenario.topology.level_names().size)),
   }
 }
 
@@ -42,6 +58,25 @@ fn compare(text: Str) {
   expected = plain.outcome(scenario)
   expect real_outcome(scenario, 1 << 30) == expected  // on one thread
   expect real_outcome(scenario, 50) == expected       // on three
+  expect_blamed_once(expected)
+
+  // Asking for blame changes nothing else.
+  for batch_words in [1 << 30, 50] {
+    expect real_outcome(scenario, batch_words, has_blame: false)
+      == Outcome { ..expected, waits: none }
+  }
+}
+
+fn expect_blamed_once(outcome: Outcome) {
+  waits = outcome.waits else panic("blame was asked for")
+  for index, [_, _, waited, longest, _] in outcome.by_workload {
+    expect waits.by_workload[index].sum() == waited
+    expect (waits.longest[index]?.columns.sum() else 0) == longest
+  }
+
+  for column in 0..waits.by_queue[0].size {
+    expect waits.by_queue.sum(row => row[column]) == waits.by_workload.sum(row => row[column])
+  }
 }
 
 fn three_levels(core_count: Int) -> Text {

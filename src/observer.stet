@@ -2,6 +2,7 @@
 // here affects what the kernel does.
 import ./affinities { Affinities }
 import ./backlog { Backlog }
+import ./blame { Blame, Ledger }
 import ./core_set { CoreSet, bit }
 import ./holdovers { Holdovers }
 import ./journal { Journal, Move, Reason }
@@ -27,8 +28,8 @@ pub data Migration {
 
 pub fn Migration.gap_after(self) -> Int { (@gap - 2 * Int(@load)).abs() }
 
-// Which kinds of line the report has.
-pub data Listing { stretches: Bool = true, migrations: Bool = true }
+// Which kinds of line the report has, and whether it has the tables of blame.
+pub data Listing { stretches: Bool = true, migrations: Bool = true, blame: Bool = false }
 
 // What the report lists. Each list is in order of time.
 pub data Findings { migrations: List<Migration> = [], stretches: List<Stretch> = [] }
@@ -50,6 +51,7 @@ pub data Observations {
   wasted: List<[Int; cause_count]>,  // the total time, by core and cause
   // The wasted time that the waiting tasks could have filled, at most, since each needs one core.
   fillable: Int = 0,
+  blame: Blame? = none,  // once the run has finished, if it was asked for
 }
 
 pub data Waiter { since: Micros = 0, task: u32 = 0, workload: u32 = 0, core: u16 = 0 }
@@ -68,6 +70,7 @@ pub type Observer {
   backlog: Backlog,
   holdovers: Holdovers,  // The cores in `declined` are marked.
   waste: Waste,
+  ledger: Ledger?,
   // Only the cores in this range of words may have changed at this moment.
   first_touched: Size = max_cores,
   end_touched: Size = 0,
@@ -92,6 +95,7 @@ pub fn Observer.new(scenario: Scenario, listing: Listing) -> Observer {
     backlog: Backlog.new(affinities.value),
     holdovers: Holdovers.new(affinities),
     waste: Waste.new(core_count),
+    ledger: if listing.blame { Ledger.new(scenario) } else { none },
   }
 }
 
@@ -121,7 +125,7 @@ pub simd fn Observer.follow<E>(
         @migrate(move, edit found)
       }
       :pulled(waiter, move) => {
-        @waiters[waiter].core = u16(move.to)
+        @move_waiter(waiter, move.to)
         @migrate(move, edit found)
       }
     }
@@ -140,6 +144,7 @@ pub fn Observer.finish(edit self, edit found: Findings) {
   require @backlog.count == 0  // The kernel ends every wait.
 
   @update_stretches(edit found.stretches)
+  @totals.blame = @ledger.take()?.totals
 }
 
 inline fn Observer.idle_or_resume(edit self, core: Core) {
@@ -162,6 +167,10 @@ simd fn Observer.update_stretches(edit self, edit ended: List<Stretch>) {
     @waste.observe(@now, word, idle, @holdovers.cores[word], @backlog, edit ended, waiter => {
       (TaskId(@waiters[waiter].task), Core(@waiters[waiter].core))
     })
+
+    if edit @ledger is some(ledger) {
+      ledger.observe(@now, word, idle, @holdovers.cores[word], @backlog)
+    }
   }
 
   (@first_touched, @end_touched) = (max_cores, 0)
@@ -181,13 +190,24 @@ inline fn Observer.begin_wait(edit self, waiter: JobId, task: TaskId, core: Core
     core: u16(core),
   }
 
+  if edit @ledger is some(ledger) { ledger.begin_wait(@now, waiter, affinity, core) }
   @holdovers.begin_wait(waiter, affinity)
   if @backlog.add(waiter, affinity) { @touch_affinity(affinity, is_alone: @backlog.count == 1) }
+}
+
+inline fn Observer.move_waiter(edit self, waiter: JobId, to: Core) {
+  if edit @ledger is some(ledger) {
+    Waiter { workload, core, .. } = @waiters[waiter]
+    ledger.move(@now, waiter, @affinity_of[workload], core, to)
+  }
+
+  @waiters[waiter].core = u16(to)
 }
 
 inline fn Observer.end_wait(edit self, waiter: JobId) {
   Waiter { since, workload, .. } = @waiters[waiter]
   affinity = Int(@affinity_of[workload])
+  if edit @ledger is some(ledger) { ledger.end_wait(@now, waiter, affinity, @waiters[waiter]) }
   was_holdover = @holdovers.end_wait(waiter, affinity)
   if @backlog.remove(waiter, affinity) or was_holdover {
     @touch_affinity(affinity, is_alone: @backlog.count == 0)

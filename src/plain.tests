@@ -9,6 +9,7 @@ import ./units { Core }
 
 data Task {
   workload: Int,
+  number: Int,  // among all the scenario's tasks
   name: Text,
   rng: random.Rng,
   wakes_at: Int?,
@@ -21,6 +22,8 @@ data Task {
   stall_left: Int = 0,
   last_ran: Int? = none,
   waiting_since: Int = 0,
+  first_queue: Int = 0,   // where its latest wait began
+  blame: List<Int> = [],  // that wait's columns
 }
 
 const causes: List<Text> = ["pinned", "unnoticed", "cache-hot"]
@@ -40,6 +43,15 @@ data Cpu {
 
 data Search { core: Int, reason: Reason, searched: Int, examined: Int = 0 }
 
+pub data LongestWait { task: Int, since: Int, core: Int, columns: List<Int> }
+
+// Each row has the columns that follow `waited`.
+pub data Waits {
+  by_workload: List<List<Int>>,
+  by_queue: List<List<Int>>,
+  longest: List<LongestWait?>,  // by workload
+}
+
 // Everything that a report is made from.
 pub data Outcome {
   lines: Text = "",
@@ -48,6 +60,7 @@ pub data Outcome {
   by_group: List<[Int; 3]>,     // the migrations for each reason
   searches: [Int; 3] = [0; 3],  // how many, the tasks examined, the most in one
   fillable: Int = 0,
+  waits: Waits? = none,
 }
 
 type Model {
@@ -58,6 +71,8 @@ type Model {
   rng: random.Rng,
   now: Int = 0,
   out: Outcome,
+  levels: List<Text>,  // the names of the migrations table's rows
+  waits: Waits,
 }
 
 pub fn outcome(scenario: Scenario) -> Outcome {
@@ -70,10 +85,23 @@ pub fn outcome(scenario: Scenario) -> Outcome {
       if start >= scenario.settings.duration { continue }  // It has no part in the run.
       var name = printf.replace_control_chars(workload.name)
       if workload.count > 1 { name.add("#{number}") }
-      tasks.push(Task { workload: index, name, rng, wakes_at: start, updated: start })
+      tasks.push(Task {
+        workload: index,
+        number: stream - 1,
+        name,
+        rng,
+        wakes_at: start,
+        updated: start,
+      })
     }
   }
 
+  var levels = List<Text>()
+  for group in scenario.topology.groups {
+    if group.members.size > 1 { _ = levels.push_unique(group.name) }
+  }
+
+  no_time = List.filled(3 + levels.size, 0)
   var model = Model {
     scenario,
     rng: random.stream(scenario.settings.seed, stream),
@@ -85,11 +113,17 @@ pub fn outcome(scenario: Scenario) -> Outcome {
       by_core: List.filled(scenario.topology.core_count, [0; 6]),
       by_group: List.filled(scenario.topology.groups.size, [0; 3]),
     },
+    levels,
+    waits: Waits {
+      by_workload: List.filled(scenario.workloads.size, no_time),
+      by_queue: List.filled(scenario.topology.core_count, no_time),
+      longest: List.filled(scenario.workloads.size, none),
+    },
   }
 
   while model.now < scenario.settings.duration { model.step() }
   model.finish()
-  model.out
+  Outcome { ..model.out, waits: model.waits }
 }
 
 fn Model.step(edit self) {
@@ -322,6 +356,8 @@ fn Model.reschedule(edit self, core: Int) {
 
 fn Model.begin_wait(edit self, id: Int) {
   @tasks[id].waiting_since = @now
+  @tasks[id].first_queue = @core_of(id)
+  @tasks[id].blame = List.filled(3 + @levels.size, 0)
   @waiting[@workload(id).affinity].push(id)
 }
 
@@ -336,6 +372,22 @@ fn Model.end_wait(edit self, id: Int) {
   edit totals = @out.by_workload[@tasks[id].workload]
   totals[2] += wait
   totals[3] = max(totals[3], wait)
+  if wait > 0 { @keep_if_longest(@tasks[id], wait) }
+}
+
+fn Model.keep_if_longest(edit self, task: Task, wait: Int) {
+  if @waits.longest[task.workload] is some(best) {
+    if wait < best.columns.sum() { return }
+    is_later = (task.waiting_since, task.number) > (best.since, best.task)
+    if wait == best.columns.sum() and is_later { return }
+  }
+
+  @waits.longest[task.workload] = LongestWait {
+    task: task.number,
+    since: task.waiting_since,
+    core: task.first_queue,
+    columns: task.blame,
+  }
 }
 
 // The affinities are tried from left to right, as the leaves of a binary heap whose root is 1.
@@ -486,6 +538,36 @@ fn Model.observe(edit self, until: Int) {
   helpers = onsets.count(onset => (onset?.cause else 0) > 0)
   @out.fillable += min(helpers, @waiting.flatten().size) * (until - @now)
   @end_stretches(onsets)
+  @blame(until - @now)
+}
+
+fn Model.blame(edit self, time: Int) {
+  idle = List.filled_by(@cpus.size, core => core).filter(core => @is_idle(core))
+  for id in @waiting.flatten() {
+    column = @column_for(id, idle)
+    @tasks[id].blame[column] += time
+    @waits.by_workload[@tasks[id].workload][column] += time
+    @waits.by_queue[@core_of(id)][column] += time
+  }
+}
+
+// Why a task is waiting: all busy, pinned, cache-hot, or within one of the levels.
+fn Model.column_for(self, id: Int, idle: [Int]) -> Int {
+  if idle.is_empty() { return 0 }
+  permitted = idle.filter(core => @may_run(id, core))
+  if permitted.is_empty() { return 1 }
+  if permitted.all(core => @is_in_stretch(core, "cache-hot")) { return 2 }
+
+  var group = @core_of(id)
+  while not @members(group).any(core => @may_run(id, core) and @is_in_stretch(core, "unnoticed")) {
+    group = @parent(group) else panic("some permitted core is unnoticed")
+  }
+
+  3 + (@levels.find(@scenario.topology.groups[group].name) else panic("its own core is busy"))
+}
+
+fn Model.is_in_stretch(self, core: Int, cause: Str) -> Bool {
+  @cpus[core].onset is some(onset) and causes[onset.cause] == cause
 }
 
 // Ends each stretch whose cause has changed, and begins the next.

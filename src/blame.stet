@@ -1,0 +1,90 @@
+// Adds up who waited, where and why. When a task joins a queue, its clocks' reading is taken off
+// the totals, and when it leaves, their new reading is added.
+import ./affinities { AffinityId }
+import ./backlog { Backlog }
+import ./observer { Waiter }
+import ./scenario { Scenario }
+import ./units { Core, JobId, Micros, TaskId }
+import ./wait_clocks { WaitClocks }
+import ./wait_times { WaitTimes }
+
+// One wait, with the core where it began.
+pub data Wait {
+  task: TaskId = 0,
+  since: Micros = 0,
+  core: Core = 0,
+  times: WaitTimes = WaitTimes {},
+}
+
+pub data Blame {
+  by_workload: List<WaitTimes>,
+  by_queue: List<WaitTimes>,
+  longest: List<Wait>,  // by workload, though it means nothing for one that has no waiting time
+}
+
+data OpenWait { first_core: Core = 0, times: WaitTimes = WaitTimes {} }
+
+pub type Ledger {
+  pub readonly totals: Blame,  // complete only while no task is waiting
+  open: List<OpenWait> = [],   // by job
+  clocks: WaitClocks,
+  reading: WaitTimes = WaitTimes {},  // scratch space
+}
+
+pub fn Ledger.new(scenario: Scenario) -> Ledger {
+  Ledger {
+    totals: Blame {
+      by_workload: List.filled(scenario.workloads.size, WaitTimes {}),
+      by_queue: List.filled(scenario.topology.core_count, WaitTimes {}),
+      longest: List.filled(scenario.workloads.size, Wait {}),
+    },
+    clocks: WaitClocks.new(scenario.topology, scenario.affinities),
+  }
+}
+
+// Records the state that one word's cores are in from now on.
+pub fn Ledger.observe(edit self, now: Micros, word: Size, idle: u64, hot: u64, backlog: Backlog) {
+  @clocks.observe(now, word, idle, hot, backlog)
+}
+
+pub fn Ledger.begin_wait(edit self, now: Micros, job: JobId, affinity: AffinityId, core: Core) {
+  if job >= @open.size { @open.grow_to(job + 1, OpenWait {}) }
+  @open[job].first_core = core
+  @join(now, job, affinity, core)
+}
+
+pub fn Ledger.move(edit self, now: Micros, job: JobId, affinity: AffinityId, from: Core, to: Core) {
+  @leave(now, job, affinity, from)
+  @join(now, job, affinity, to)
+}
+
+pub fn Ledger.end_wait(edit self, now: Micros, job: JobId, affinity: AffinityId, waiter: Waiter) {
+  @leave(now, job, affinity, waiter.core)
+  OpenWait { first_core, times } = @open[job]
+  @totals.by_workload[waiter.workload].add(times)
+
+  edit longest = @totals.longest[waiter.workload]
+  if longest.is_outdone_by(times.waited(), waiter.since, waiter.task) {
+    longest = Wait { task: waiter.task, since: waiter.since, core: first_core, times }
+  }
+
+  @open[job].times.clear()
+}
+
+fn Wait.is_outdone_by(self, waited: Int, since: Micros, task: TaskId) -> Bool {
+  (-waited, since, task) < (-@times.waited(), @since, @task)
+}
+
+fn Ledger.join(edit self, now: Micros, job: JobId, affinity: AffinityId, core: Core) {
+  @clocks.join(now, affinity, core)
+  @clocks.read(now, affinity, core, edit @reading)
+  @open[job].times.subtract(@reading)
+  @totals.by_queue[core].subtract(@reading)
+}
+
+fn Ledger.leave(edit self, now: Micros, job: JobId, affinity: AffinityId, core: Core) {
+  @clocks.read(now, affinity, core, edit @reading)
+  @clocks.leave(affinity, core)
+  @open[job].times.add(@reading)
+  @totals.by_queue[core].add(@reading)
+}
