@@ -22,6 +22,15 @@ pub data Blame {
   longest: List<Wait>,  // by workload, though it means nothing for one that has no waiting time
 }
 
+// The positions of the rows that have any waiting time, in the order that the report shows them.
+pub fn ranked(rows: [WaitTimes]) -> List<Size> {
+  waited = rows.map(row => row.waited())
+  List
+    .filled_by(rows.size, at => Size(at))
+    .filter(at => waited[at] > 0)
+    .sorted_by(at => (rows[at].all_busy - waited[at], -waited[at], at))
+}
+
 data OpenWait { first_core: Core = 0, times: WaitTimes = WaitTimes {} }
 
 pub type Ledger {

@@ -7,6 +7,11 @@ import ./parser
 import ./report
 import ./scenario { Scenario }
 import ./simulation
+import ./units { max_tasks }
+
+type RowCount = Int where 1 <= it <= max_tasks
+
+const default_top = 10
 
 // Simulates a multicore scheduler, and reports when cores idled while work waited.
 data Options {
@@ -14,22 +19,33 @@ data Options {
   summary: Bool,        // leave out the list of stretches
   migrations: Bool,     // list each migration as it happens
   cores: Bool,          // add a table of each core's time
-}
+  blame: Bool,          // add tables of who waited, where and why
+  top: RowCount?,       // show N rows in each of those, in place of 10
+} where blame or top is none, "--top needs --blame"
 
 Options is cli.Cli {
   scenario as "SCENARIO",
   summary as "-s --summary",
   migrations as "-m --migrations",
-  cores as "-c --cores"
+  cores as "-c --cores",
+  top as "--top N"
 }
 
 fn print(text: [u8]) { io.with_stdout(add => add(text)) }
 
 fn simulate_and_report(scenario: Scenario, options: Options) {
-  listing = Listing { stretches: not options.summary, migrations: options.migrations }
+  listing = Listing {
+    stretches: not options.summary,
+    migrations: options.migrations,
+    blame: options.blame,
+  }
+
   totals = simulation.run(scenario, listing, print)
   print(report.summary(scenario, totals))
   if options.cores { print("\n" + report.core_table(totals)) }
+  if totals.observed.blame is some(blame) {
+    print("\n" + report.blame_tables(scenario, blame, options.top else default_top))
+  }
 }
 
 fn report_error(exit_code: u8, message: Str) -> u8 {

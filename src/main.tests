@@ -202,3 +202,238 @@ test "a reader that goes away ends the tool with 141" with scenarios {
     expect process.wait_for_exit(1m) == 141
   })
 }
+
+// Blame adds these tables to the report, and changes nothing else. --summary leaves them the same.
+fn expect_blame(input: Str, tables: Str, options: Str = "", top: Str = "") {
+  with_tool(() => {
+    for others in [options, "{options} --summary"] {
+      stdout = "{run_command(others, input: input).stdout}\n{tables}"
+      expect run_command("{others} --blame {top}", input: input) == CommandResult { stdout }
+    }
+  })
+}
+
+test "each task's wait is blamed on the nearest idle core that it's permitted" with scenarios {
+  input = """
+    cores 4
+    cache L2 per 2 refill 20us
+    duration 8ms
+    task web on 0 run forever
+    task irq count 2 cores 0 start 1ms run 1400us
+    task near cores 1 start 1500us run 5ms
+    task far count 2 cores 2-3 start 3ms run 3ms
+    """
+
+  tables = """
+    Waits by task  waited  all busy  pinned  cache-hot  within L2  within machine
+    web             2.800     0.800   0.000      0.000      0.500           1.500
+    irq             1.400     0.000   1.400      0.000      0.000           0.000
+    in all          4.200     0.800   1.400      0.000      0.500           1.500
+
+    Waits by queue  waited  all busy  pinned  cache-hot  within L2  within machine
+    core 0           4.200     0.800   1.400      0.000      0.500           1.500
+    in all           4.200     0.800   1.400      0.000      0.500           1.500
+
+    Longest waits   from  core  waited  all busy  pinned  cache-hot  within L2  within machine
+    web            1.000     0   2.800     0.800   0.000      0.000      0.500           1.500
+    irq#1          1.000     0   1.400     0.000   1.400      0.000      0.000           0.000
+
+    """
+
+  expect_blame(input, tables)
+}
+
+test "a wait is cache-hot only while none of the task's cores is unnoticed" with scenarios {
+  input = """
+    cores 4
+    cache L1 per 1 refill 2ms
+    cache L2 per 2 refill 1ms
+    duration 8ms
+    task old on 0 run forever
+    task new cores 0 start 1ms run forever
+    task brief cores 1 run 1500us
+    task late count 2 cores 2-3 start 2200us run forever
+    """
+
+  tables = """
+    Waits by task  waited  all busy  pinned  cache-hot  within L2  within machine
+    old             3.000     0.000   0.000      1.800      0.000           1.200
+    in all          3.000     0.000   0.000      1.800      0.000           1.200
+
+    Waits by queue  waited  all busy  pinned  cache-hot  within L2  within machine
+    core 0           3.000     0.000   0.000      1.800      0.000           1.200
+    in all           3.000     0.000   0.000      1.800      0.000           1.200
+
+    Longest waits   from  core  waited  all busy  pinned  cache-hot  within L2  within machine
+    old            1.000     0   3.000     0.000   0.000      1.800      0.000           1.200
+
+    """
+
+  expect_blame(input, tables, options: "--migrations")
+}
+
+test "a move divides a wait between queues, and doesn't end it" with scenarios {
+  input = """
+    cores 2
+    duration 14ms
+    task batch count 6 on 0 run forever
+    task solo on 1 run forever
+    """
+
+  tables = """
+    Waits by task  waited  all busy  pinned  cache-hot  within machine
+    batch          64.000    64.000   0.000      0.000           0.000
+    solo            6.000     6.000   0.000      0.000           0.000
+    in all         70.000    70.000   0.000      0.000           0.000
+
+    Waits by queue  waited  all busy  pinned  cache-hot  within machine
+    core 0          50.000    50.000   0.000      0.000           0.000
+    core 1          20.000    20.000   0.000      0.000           0.000
+    in all          70.000    70.000   0.000      0.000           0.000
+
+    Longest waits   from  core  waited  all busy  pinned  cache-hot  within machine
+    batch#2        0.000     0  12.000    12.000   0.000      0.000           0.000
+    solo           8.000     1   6.000     6.000   0.000      0.000           0.000
+
+    """
+
+  expect_blame(input, tables, options: "--migrations --cores")
+}
+
+test "rows are ranked by their time beside an idle core, and the rest are added up" with scenarios {
+  input = """
+    cores 6
+    duration 4ms
+    task crowd count 9 cores 0 run 100us
+    task early count 2 cores 3 start 1ms run 1ms
+    task equal count 2 cores 2 start 1ms run 1ms
+    task longer count 2 cores 4 start 500us run 1500us
+    task small count 2 cores 1 start 1ms run 300us
+    task filler count 5 cores 1-5 run 1ms
+    """
+
+  tables = """
+    Waits by task  waited  all busy  pinned  cache-hot  within machine
+    longer          1.500     0.400   1.100      0.000           0.000
+    early           1.000     0.000   1.000      0.000           0.000
+    equal           1.000     0.000   1.000      0.000           0.000
+    the rest        4.400     4.000   0.400      0.000           0.000
+    in all          7.900     4.400   3.500      0.000           0.000
+
+    Waits by queue  waited  all busy  pinned  cache-hot  within machine
+    core 4           2.000     0.800   1.200      0.000           0.000
+    core 2           1.000     0.000   1.000      0.000           0.000
+    core 3           1.000     0.000   1.000      0.000           0.000
+    the rest         3.900     3.600   0.300      0.000           0.000
+    in all           7.900     4.400   3.500      0.000           0.000
+
+    Longest waits   from  core  waited  all busy  pinned  cache-hot  within machine
+    longer#1       0.500     4   1.500     0.400   1.100      0.000           0.000
+    early#1        1.000     3   1.000     0.000   1.000      0.000           0.000
+    equal#1        1.000     2   1.000     0.000   1.000      0.000           0.000
+
+    """
+
+  expect_blame(input, tables, top: "--top 3")
+}
+
+test "the tables of blame have no rows if nothing waited" with scenarios {
+  input = """
+    cores 1
+    duration 5ms
+    task alone run 1ms sleep 1ms
+    """
+
+  tables = """
+    Waits by task  waited  all busy  pinned  cache-hot
+    in all          0.000     0.000   0.000      0.000
+
+    Waits by queue  waited  all busy  pinned  cache-hot
+    in all           0.000     0.000   0.000      0.000
+
+    Longest waits  from  core  waited  all busy  pinned  cache-hot
+
+    """
+
+  expect_blame(input, tables)
+}
+
+test "blame points to core 0 on a partly idle machine of 64 cores" with scenarios {
+  set_time_limit(120s)
+  input = """
+    cores 64
+    cache L2 per 2 refill 5us
+    cache L3 per 8 refill 100us
+    cache node per 32 refill 600us
+    duration 1s
+    task make count 48 run 1ms..20ms sleep 100us..3ms
+    task db count 30 run 200us..1ms sleep 200us..2ms
+    task irq count 4 cores 0 run 50us sleep 500us
+    """
+
+  tables = """
+    Waits by task   waited  all busy  pinned  cache-hot  within L2  within L3  within node  within machine
+    db             158.861     8.879   0.000      2.375     11.367     55.355       50.985          29.900
+    make            34.825     0.376   0.000      0.291      2.457     13.858       10.819           7.024
+    irq             16.300     3.512  12.788      0.000      0.000      0.000        0.000           0.000
+    in all         209.986    12.767  12.788      2.666     13.824     69.213       61.804          36.924
+
+    Waits by queue   waited  all busy  pinned  cache-hot  within L2  within L3  within node  within machine
+    core 0          168.781     3.828  12.788      1.124     13.824     69.213       61.804           6.200
+    core 44           1.384     0.000   0.000      0.019      0.000      0.000        0.000           1.365
+    core 40           1.763     0.551   0.000      0.000      0.000      0.000        0.000           1.212
+    the rest         38.058     8.388   0.000      1.523      0.000      0.000        0.000          28.147
+    in all          209.986    12.767  12.788      2.666     13.824     69.213       61.804          36.924
+
+    Longest waits     from  core  waited  all busy  pinned  cache-hot  within L2  within L3  within node  within machine
+    db#24            0.000     2   0.844     0.844   0.000      0.000      0.000      0.000        0.000           0.000
+    make#17        192.137    36   0.382     0.000   0.000      0.000      0.000      0.000        0.000           0.382
+    irq#3            0.000     0   4.150     0.878   3.272      0.000      0.000      0.000        0.000           0.000
+
+    """
+
+  expect_blame(input, tables, top: "--top 3")
+}
+
+test "200,000 tasks wait beside a core that keeps going idle" with scenarios {
+  set_time_limit(120s)
+  input = """
+    cores 2
+    duration 10s
+    task stuck count 200000 cores 0 run forever
+    task blink cores 1 run 30us sleep 10us
+    """
+
+  tables = """
+    Waits by task          waited        all busy         pinned  cache-hot  within machine
+    stuck          1999990000.000  1499992500.000  499997500.000      0.000           0.000
+    in all         1999990000.000  1499992500.000  499997500.000      0.000           0.000
+
+    Waits by queue          waited        all busy         pinned  cache-hot  within machine
+    core 0          1999990000.000  1499992500.000  499997500.000      0.000           0.000
+    in all          1999990000.000  1499992500.000  499997500.000      0.000           0.000
+
+    Longest waits   from  core     waited  all busy    pinned  cache-hot  within machine
+    stuck#2500     0.000     0  10000.000  7500.000  2500.000      0.000           0.000
+
+    """
+
+  expect_blame(input, tables)
+}
+
+test "--top needs --blame, and a number from 1 to 4,194,304" with scenarios {
+  with_tool(() => {
+    alone = run_command("--top 3", input: "cores 2\ntask a run 1ms\n")
+    expect alone.exit_code == 2
+      and alone.stdout == ""
+      and alone.stderr.contains("--top needs --blame")
+    for wrong in ["0", "-1", "4194305", "99999999999999999999", "1.5", "many", ""] {
+      refused = run_command("small --blame --top {wrong}")
+      expect refused.exit_code == 2 and refused.stdout == ""
+    }
+
+    for right in [1, 4_194_304] {
+      expect run_command("small --blame --top {right}") == run_command("small --blame")
+    }
+  })
+}

@@ -1,9 +1,12 @@
 // Puts a simulation's totals into tables. Every time is given in milliseconds.
+import printf
 import unicode { Align }
+import ./blame { Blame, Wait }
 import ./journal { Reason }
 import ./load { load_per_weight }
 import ./scenario { Scenario }
 import ./simulation { Totals }
+import ./wait_times { WaitTimes }
 import ./waste { Cause }
 
 fn milliseconds(micros: Int) -> Text { "{micros / 1000}.{(micros % 1000).zero_pad(3)}" }
@@ -121,4 +124,64 @@ pub fn summary(scenario: Scenario, totals: Totals) -> Text {
     task_table(scenario, totals),
   ]
   "{heading}{search_line(totals)}\n{tables.join("\n")}"
+}
+
+fn wait_headings(levels: [Text]) -> List<Text> {
+  ["waited", "all busy", "pinned", "cache-hot"] + levels.map(name => "within {name}")
+}
+
+fn wait_cells(times: WaitTimes, levels: [Text]) -> List<Text> {
+  ([times.waited()] + times.columns(levels.size)).map(milliseconds)
+}
+
+fn total_of(times: [WaitTimes], positions: [Size]) -> WaitTimes {
+  var total = WaitTimes {}
+  for at in positions { total.add(times[at]) }
+  total
+}
+
+fn wait_table(
+  title: Text,
+  times: [WaitTimes],
+  levels: [Text],
+  top: Size,
+  name_of: fn(Size) -> Text,
+) -> Text {
+  ranked = blame.ranked(times)
+  var rows: List<List<Text>> = [[title] + wait_headings(levels)]
+  for at in ranked.first_items(top) { rows.push([name_of(at)] + wait_cells(times[at], levels)) }
+  if ranked.size > top {
+    rows.push(["the rest"] + wait_cells(total_of(times, ranked[top..]), levels))
+  }
+
+  rows.push(["in all"] + wait_cells(total_of(times, ranked), levels))
+  layout(rows)
+}
+
+fn longest_wait_table(scenario: Scenario, totals: Blame, levels: [Text], top: Size) -> Text {
+  var first_tasks: List<Int> = [0]
+  for index, workload in scenario.workloads {
+    first_tasks.push(first_tasks[index] + workload.count)
+  }
+
+  var rows: List<List<Text>> = [["Longest waits", "from", "core"] + wait_headings(levels)]
+  for index in blame.ranked(totals.by_workload).first_items(top) {
+    Wait { task, since, core, times } = totals.longest[index]
+    workload = scenario.workloads[index]
+    var name = printf.replace_control_chars(workload.name)
+    if workload.count > 1 { name.add("#{task - first_tasks[index]}") }
+    rows.push([name, milliseconds(since), "{core}"] + wait_cells(times, levels))
+  }
+
+  layout(rows)
+}
+
+// Each table shows this many rows at most, apart from its totals.
+pub fn blame_tables(scenario: Scenario, totals: Blame, top: Size) -> Text {
+  levels = scenario.topology.level_names()
+  [
+    wait_table("Waits by task", totals.by_workload, levels, top, at => scenario.workloads[at].name),
+    wait_table("Waits by queue", totals.by_queue, levels, top, core => "core {core}"),
+    longest_wait_table(scenario, totals, levels, top),
+  ].join("\n")
 }
