@@ -1,7 +1,6 @@
 // Adds up who waited, where and why. When a task joins a queue, its clocks' reading is taken off
 // the totals, and when it leaves, their new reading is added.
 import ./affinities { AffinityId }
-import ./backlog { Backlog }
 import ./observer { Waiter }
 import ./scenario { Scenario }
 import ./units { Core, JobId, Micros, TaskId }
@@ -52,8 +51,8 @@ pub fn Ledger.new(scenario: Scenario) -> Ledger {
 }
 
 // Records the state that one word's cores are in from now on.
-pub fn Ledger.observe(edit self, now: Micros, word: Size, idle: u64, hot: u64, backlog: Backlog) {
-  @clocks.observe(now, word, idle, hot, backlog)
+pub fn Ledger.observe(edit self, now: Micros, word: Size, idle: u64, hot: u64) {
+  _ = @clocks.observe(now, word, idle, hot)
 }
 
 pub fn Ledger.begin_wait(edit self, now: Micros, job: JobId, affinity: AffinityId, core: Core) {

@@ -168,9 +168,7 @@ simd fn Observer.update_stretches(edit self, edit ended: List<Stretch>) {
       (TaskId(@waiters[waiter].task), Core(@waiters[waiter].core))
     })
 
-    if edit @ledger is some(ledger) {
-      ledger.observe(@now, word, idle, @holdovers.cores[word], @backlog)
-    }
+    if edit @ledger is some(ledger) { ledger.observe(@now, word, idle, @holdovers.cores[word]) }
   }
 
   (@first_touched, @end_touched) = (max_cores, 0)

@@ -46,6 +46,7 @@ pub type WaitClocks {
   idle: List<u64>,
   unnoticed: List<u64>,
   any_idle: Clock = Clock {},
+  in_use: Backlog,  // has one job for each affinity that has any tasks, with the same number
   // First comes one for each affinity, which follows its idle cores, and whose only child is for
   // the root. The rest follow an affinity's unnoticed cores in one group.
   nodes: List<Node>,
@@ -60,6 +61,7 @@ pub fn WaitClocks.new(topology: Topology, affinities: Frozen<Affinities>) -> Wai
     paths: paths_to_cores(topology),
     idle: List.filled(affinities.word_count, u64(0)),
     unnoticed: List.filled(affinities.word_count, u64(0)),
+    in_use: Backlog.new(affinities.value),
     nodes: List.filled(affinities.count(), Node {}),
   }
 }
@@ -83,6 +85,7 @@ fn paths_to_cores(topology: Topology) -> List<List<Step>> {
 pub simd fn WaitClocks.join(edit self, now: Micros, affinity: AffinityId, core: Core) {
   if @nodes[affinity].waiter_count == 0 {
     @nodes[affinity].clock = Clock.at_zero(now, @count_among(@idle, affinity, @topology.root()))
+    @in_use.add(affinity, affinity)
   }
 
   var at = affinity
@@ -104,6 +107,7 @@ pub simd fn WaitClocks.join(edit self, now: Micros, affinity: AffinityId, core: 
 pub fn WaitClocks.leave(edit self, affinity: AffinityId, core: Core) {
   var at = affinity
   @nodes[at].waiter_count -= 1
+  if @nodes[at].waiter_count == 0 { @in_use.remove(affinity, affinity) }
   for step in @paths[core] {
     child = @nodes[at].children[step.slot]
     @nodes[child].waiter_count -= 1
@@ -150,36 +154,36 @@ inline fn add_beside_idle_core(edit times: WaitTimes, nearest: Level?, time: Int
   if nearest is some(level) { times.add_within(level, time) } else { times.cache_hot += time }
 }
 
-// Records the state that one word's cores are in from now on. The backlog has to have the tasks
-// that have joined. An idle core that one of them is permitted is unnoticed unless it's `hot`.
-pub simd fn WaitClocks.observe(
-  edit self,
-  now: Micros,
-  word: Size,
-  idle: u64,
-  hot: u64,
-  backlog: Backlog,
-) {
+// Records the state that one word's cores are in from now on, and returns how many affinities that
+// visited. An idle core that a waiting task is permitted is unnoticed unless it's `hot`.
+pub simd fn WaitClocks.observe(edit self, now: Micros, word: Size, idle: u64, hot: u64) -> Int {
   unnoticed = idle & ~hot
   was_idle = replace(edit @idle[word], idle)
   was_unnoticed = replace(edit @unnoticed[word], unnoticed)
   @any_idle.change(now, was_idle, idle)
   changed = (idle ^ was_idle) | (unnoticed ^ was_unnoticed)
-  backlog.for_each_affinity(word, changed, (affinity, cores) => {
+  var visits = 0
+  @in_use.for_each_affinity(word, changed, (affinity, cores) => {
+    visits += 1
     @nodes[affinity].clock.change(now, was_idle & cores, idle & cores)
     change = Change { time: now, word, before: was_unnoticed & cores, after: unnoticed & cores }
-    @change_unnoticed(@nodes[affinity].children[0], @topology.root(), change)
+    change.apply(edit @nodes, @nodes[affinity].children[0], @topology, @topology.root())
   })
+
+  visits
 }
 
 // A change in one word of a set of cores.
 data Change { time: Micros, word: Size, before: u64, after: u64 }
 
-simd fn WaitClocks.change_unnoticed(edit self, at: u32, id: GroupId, change: Change) {
+// Has the clocks follow it, from the node `at`, which is for this group, on down.
+simd fn Change.apply(self, edit nodes: [Node], at: u32, topology: Topology, id: GroupId) {
   if at == 0 { return }
-  group = @topology.groups[id]
-  cores = group.cores.words[change.word]
-  if ((change.before ^ change.after) & cores) == 0 { return }
-  @nodes[at].clock.change(change.time, change.before & cores, change.after & cores)
-  for slot, child in group.children { @change_unnoticed(@nodes[at].children[slot], child, change) }
+  group = topology.groups[id]
+  cores = group.cores.words[@word]
+  if ((@before ^ @after) & cores) == 0 { return }
+  nodes[at].clock.change(@time, @before & cores, @after & cores)
+  for slot, child in group.children {
+    @apply(edit nodes, nodes[at].children[slot], topology, child)
+  }
 }

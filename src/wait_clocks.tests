@@ -46,15 +46,13 @@ test "the clocks agree with a look at every task at every moment" (
 ) {
   machine = uneven_machine()
   affinities = Affinities(129, permitted.map(some_edges => cores_where(at => some_edges.has(at))))
-  var clocks = WaitClocks.new(machine, Frozen.of(affinities)), backlog = Backlog.new(affinities)
+  var clocks = WaitClocks.new(machine, Frozen.of(affinities))
   var model = Map<units.JobId, (Core, List<Int>)>(), now = 0, times = WaitTimes {}
   for action in actions {
     match action {
       :toggle(task, at) => if model.swap_remove(task) is some((core, _)) {
-        backlog.remove(task, task % 3)
         clocks.leave(task % 3, core)
       } else {
-        backlog.add(task, task % 3)
         clocks.join(now, task % 3, edges[at])
         clocks.read(now, task % 3, edges[at], edit times)
         model[task] = (edges[at], times.columns(3))
@@ -68,7 +66,7 @@ test "the clocks agree with a look at every task at every moment" (
         idle = cores_where(at => states[at] != :busy)
         hot = cores_where(at => states[at] == :hot)
         for word in 0..3 {
-          clocks.observe(now, word, idle.words[word], hot.words[word], backlog)
+          _ = clocks.observe(now, word, idle.words[word], hot.words[word])
         }
 
         now += time
@@ -94,4 +92,17 @@ test "what's kept doesn't grow with the number of waits" {
   }
 
   expect clocks.nodes.size == 5
+}
+
+test "a core's change visits each waiting affinity that has it once, and no task" {
+  sets = [CoreSet.of(129, [0, 1]), CoreSet.of(129, [0, 2]), CoreSet.of(129, [0, 1, 2])]
+  machine = uneven_machine()
+  var clocks = WaitClocks.new(machine, Frozen.of(Affinities(129, sets)))
+  for task in 0..1000 { clocks.join(0, task % 2, 0) }
+  expect clocks.observe(1, 0, idle: 0b1000, hot: 0) == 0
+  expect clocks.observe(2, 0, idle: 0b1010, hot: 0) == 1
+  expect clocks.observe(3, 0, idle: 0b0100, hot: 0) == 2
+
+  for _ in 0..500 { clocks.leave(1, 0) }
+  expect clocks.observe(4, 0, idle: 0, hot: 0) == 0
 }
