@@ -136,6 +136,30 @@ test "long queues of tasks that all wake together" {
     """)
 }
 
+// The tasks have all run, so they're hot, and stay where they are unless a tick finds a core idle.
+test "tasks with their own sets of cores wait while more and more of those keep going idle" {
+  set_time_limit(120s)
+  var text = """
+    cores 7
+    cache L1 per 1 refill 1s
+    cache L2 cores 0-1 cores 2-3 refill 1us
+    duration 6ms
+    tick {each("700us", "1s")}
+
+    """
+  for core in 1..7 {
+    text.add("task hog{core} cores {core} run {core}ms\n")
+    text.add("task blink{core} cores {core} start {core}ms run 3us..9us sleep 1us..9us\n")
+  }
+
+  for set in 0..32 {
+    cores = [0, 1] + [2, 3, 4, 5, 6].filter(core => ((set >> (core - 2)) & 1) == 1)
+    text.add("task own{set} cores {listed(cores)} on 0 run 1us sleep 100us run forever\n")
+  }
+
+  compare(text)
+}
+
 // The plain simulation visits every task at each moment, so the large scenarios have few moments,
 // with many events in each.
 fn brief_server(core_count: Int) -> Text {

@@ -194,18 +194,14 @@ inline fn Observer.begin_wait(edit self, waiter: JobId, task: TaskId, core: Core
 }
 
 inline fn Observer.move_waiter(edit self, waiter: JobId, to: Core) {
-  if edit @ledger is some(ledger) {
-    Waiter { workload, core, .. } = @waiters[waiter]
-    ledger.move(@now, waiter, @affinity_of[workload], core, to)
-  }
-
+  if edit @ledger is some(ledger) { ledger.move(@now, waiter, to) }
   @waiters[waiter].core = u16(to)
 }
 
 inline fn Observer.end_wait(edit self, waiter: JobId) {
   Waiter { since, workload, .. } = @waiters[waiter]
   affinity = Int(@affinity_of[workload])
-  if edit @ledger is some(ledger) { ledger.end_wait(@now, waiter, affinity, @waiters[waiter]) }
+  if edit @ledger is some(ledger) { ledger.end_wait(@now, waiter, @waiters[waiter]) }
   was_holdover = @holdovers.end_wait(waiter, affinity)
   if @backlog.remove(waiter, affinity) or was_holdover {
     @touch_affinity(affinity, is_alone: @backlog.count == 0)

@@ -47,3 +47,18 @@ awk 'BEGIN {
 "$PROGRAM" in > out
 expect_line '^1\.100 to 1\.300: cores 16-8191 idled while old waited on core 0 \(cache-hot\)'
 expect_line '^1\.300 to 4\.000: cores 16-8191 idled while later[0-9]+ waited on core 1 \(unnoticed\)'
+
+# One core goes idle and busy three million times, beside 16,000 hot tasks that are all permitted on
+# it and each have their own set of cores. Visiting them all each time would take several minutes.
+awk 'BEGIN {
+  print "cores 16\ncache L2 per 1 refill 100s\nduration 60s\ntick 100s"
+  for (core = 1; core < 15; core++) print "task hog" core " cores " core " run forever"
+  print "task first cores 15 run 40ms\ntask blink cores 15 start 40ms run 30us sleep 10us"
+  for (set = 0; set < 16000; set++) {
+    cores = "0,15"
+    for (bit = 0; bit < 14; bit++) if (int(set / 2 ^ bit) % 2) cores = cores "," (bit + 1)
+    print "task own" set " cores " cores " on 0 run 1us sleep 20ms run forever"
+  }
+}' > in
+timeout 60 "$PROGRAM" --summary --blame in > out
+expect_line '^own0 +59979\.998 +44989\.998 +0\.000 +14990\.000 +0\.000$'
