@@ -7,18 +7,50 @@ expect_line() {
   grep -qE -- "$1" out || { echo "expected '$1', but got: $(tail -n 25 out)"; exit 1; }
 }
 
-"$PROGRAM" > out <<END
+# The report with --blame has to begin with the one without it, and account for all its waiting.
+run_with_blame() {
+  "$PROGRAM" in > without
+  "$PROGRAM" --blame --top 4194304 in > out
+  head -c "$(wc -c < without)" out | cmp - without
+  awk '
+    /^(Task|Waits by task|Waits by queue|Longest waits) / { table = $1 == "Waits" ? $3 : $1; next }
+    NF == 0 { table = "" }
+    { gsub(/\./, "") }
+    table == "Task" { waited[$1] = $5; longest[$1] = $6; if ($5 > 0) expected += 2 }
+    table != "" && $1 == "in" { $1 = $1; in_all[table] = $0; next }
+    table == "task" { rows++; if ($2 != waited[$1]) wrong = $0 }
+    table == "Longest" { rows++; sub(/#.*/, "", $1); if ($4 != longest[$1]) wrong = $0 }
+    END {
+      if (rows == 0 || rows != expected) wrong = rows " rows"
+      if (in_all["task"] == "" || in_all["task"] != in_all["queue"]) wrong = in_all["queue"]
+      if (wrong != "") { print "the tables disagree: " wrong; exit 1 }
+    }' out
+}
+
+cat > in <<END
 cores 8192
 cache L2 per 2 refill 20us
 cache L3 per 64 refill 200us
 duration 100ms
 task crowd count 4194304 weight 262144 on 0 run forever
 END
+run_with_blame
 expect_line '^Simulated 4,194,304 tasks on 8,192 cores'
 expect_line 'at most 32 in one'
 expect_line '^idle +0\.000 '
 
-"$PROGRAM" > out <<END
+# The most waiting that there can be: nearly every task waits for a million seconds.
+cat > in <<END
+cores 2
+duration 1000000s
+tick 100000s
+task crowd count 4194303 cores 0 run forever
+task blink cores 1 run 3000s sleep 1000s
+END
+run_with_blame
+expect_line '^core 0 +4194302000000000\.000 +3145726500000000\.000 +1048575500000000\.000 '
+
+cat > in <<END
 cores 512
 cache L2 per 2 refill 5us
 cache L3 per 16 refill 100us
@@ -27,6 +59,7 @@ duration 2s
 task web count 100000 cores 0-495 start 0us..1s run 100us..900us sleep 50ms..150ms
 task db count 40 cores 496-511 run 2ms..9ms sleep 1ms..4ms
 END
+run_with_blame
 expect_line '^Simulated 100,040 tasks on 512 cores'
 expect_line 'at most ([0-9]|[12][0-9]|3[0-3]) in one'
 expect_line 'idled while db#[0-9]+ waited on core [0-9]+ \(pinned\)'
@@ -44,7 +77,7 @@ awk 'BEGIN {
     print "task later" set " cores " cores ",16-8191 on 1 start 1.2ms run forever"
   }
 }' > in
-"$PROGRAM" in > out
+run_with_blame
 expect_line '^1\.100 to 1\.300: cores 16-8191 idled while old waited on core 0 \(cache-hot\)'
 expect_line '^1\.300 to 4\.000: cores 16-8191 idled while later[0-9]+ waited on core 1 \(unnoticed\)'
 
