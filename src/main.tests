@@ -421,6 +421,32 @@ test "200,000 tasks wait beside a core that keeps going idle" with scenarios {
   expect_blame(input, tables)
 }
 
+// The first cell of each row, for the table with this title.
+fn row_names(report: Str, title: Str) -> List<Text> {
+  from_title = report.cut_text("\n\n{title}").1 else panic("the report has that table")
+  from_title.cut_text("\n\n").0.lines()[1..].map(row => "{row.cut_text("  ").0}")
+}
+
+test "ten rows are shown, and the rest are added up only if there are any" with scenarios {
+  with_tool(() => {
+    for (count, totals) in [(10, "in all"), (11, "the rest,in all")] {
+      // Each later line waits for longer, and the last core has no waiting.
+      var input = "cores {count + 1}\nduration 20ms\ntick 1s\ntask alone cores {count} run 1ms\n"
+      for core in 0..count {
+        input.add("task t{core} count 2 cores {core} run {core + 1}ms\n")
+      }
+
+      report = run_command("--blame", input: input).stdout
+      shown = List.filled_by(10, at => count - 1 - at)
+      expect row_names(report, "Waits by task").join(",")
+        == "{shown.map(at => "t{at}").join(",")},{totals}"
+      expect row_names(report, "Waits by queue").join(",")
+        == "{shown.map(at => "core {at}").join(",")},{totals}"
+      expect row_names(report, "Longest waits") == shown.map(at => "t{at}#1")
+    }
+  })
+}
+
 test "--top needs --blame, and a number from 1 to 4,194,304" with scenarios {
   with_tool(() => {
     alone = run_command("--top 3", input: "cores 2\ntask a run 1ms\n")
