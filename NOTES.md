@@ -1,7 +1,11 @@
 # Notes
 
 ## Open questions
-None.
+- **Does rule 14 have to hold when every waiting task has its own set of cores, and the sets differ
+  in cores that really idle?** With `--blame`, a core's change then visits each waiting set that
+  includes it, since each may have a different reason to wait. I know no exact way around that. The
+  rule holds for any number of tasks that share a set or aren't permitted on the core, and, averaged
+  over a run, for those whose sets differ only in cores that stay busy. The answers are always exact.
 
 ## How the spec is read
 The owner has confirmed these rules.
@@ -45,7 +49,7 @@ The owner has confirmed these rules.
 12. Every microsecond of waiting is blamed exactly once: a task line's columns add up to its `waited`
     in the task table, its longest wait is the one in that table, and the two `in all` rows are equal.
 13. Asking for blame changes nothing else in the report, and `--summary` changes nothing in the blame.
-14. A core going idle or busy doesn't cost a visit to every waiting task.
+14. A core going idle or busy doesn't cost a visit to every waiting task (see the open question).
 15. Memory doesn't grow with the duration, with or without `--blame`.
 
 ## Other rules
@@ -56,9 +60,6 @@ The owner has confirmed these rules.
 - Cores whose stretches began alike and ended together share a line.
 - A line names one task that was waiting when the stretch began. Others may have kept it going.
 - "Could fill at most" counts one idle core for each waiting task, and leaves out `pinned` cores.
-- A wait is blamed by the state once everything at an instant has happened, as a stretch is.
-- A task's wait is `pinned` if no idle core is permitted to that task, even while those cores'
-  stretches have another cause because of other tasks.
 - Of a line's equally long waits, the longest is the one that began first, and then that of the
   lowest-numbered task. Its core is the one where it began, even if it moved at that instant.
 - A task is hot until it has gone without running for as long as the move would stall it. An idle

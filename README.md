@@ -21,13 +21,64 @@ The report begins like this, with every time in milliseconds, and ends with tabl
 `cache-hot` speaks of the few tasks that the core looked at. A cold one may have waited elsewhere.
 
 `--migrations` lists the moves, `--cores` adds a table of each core's time, and `--summary` leaves
-out the stretches. With no file, it reads standard input. It exits with 1 for a mistake in the
-scenario, 2 for a wrong option or a file that it can't read, and 3 if its output was lost.
+out the stretches. `--blame` adds tables of who waited, where and why, as shown below. With no file,
+it reads standard input. It exits with 1 for a mistake in the scenario, 2 for a wrong option or a
+file that it can't read, and 3 if its output was lost.
 
     tmp/main --summary examples/server.txt
 
 That simulates 100,000 tasks on 512 cores for 10 seconds, and takes about 2. The largest scenario,
-with 4,194,304 tasks on 8,192 cores, needs just under 1 GB.
+with 4,194,304 tasks on 8,192 cores, needs just under 1 GB, or 1.3 GB with `--blame`.
+
+## Who waited, where and why
+
+    tmp/main --summary --blame --top 3 examples/build.txt
+
+The report then ends with three more tables.
+
+    Waits by task   waited  all busy  pinned  cache-hot  within L2  within L3  within node  within machine
+    db             158.861     8.879   0.000      2.375     11.367     55.355       50.985          29.900
+    make            34.825     0.376   0.000      0.291      2.457     13.858       10.819           7.024
+    irq             16.300     3.512  12.788      0.000      0.000      0.000        0.000           0.000
+    in all         209.986    12.767  12.788      2.666     13.824     69.213       61.804          36.924
+
+    Waits by queue   waited  all busy  pinned  cache-hot  within L2  within L3  within node  within machine
+    core 0          168.781     3.828  12.788      1.124     13.824     69.213       61.804           6.200
+    core 44           1.384     0.000   0.000      0.019      0.000      0.000        0.000           1.365
+    core 40           1.763     0.551   0.000      0.000      0.000      0.000        0.000           1.212
+    the rest         38.058     8.388   0.000      1.523      0.000      0.000        0.000          28.147
+    in all          209.986    12.767  12.788      2.666     13.824     69.213       61.804          36.924
+
+    Longest waits     from  core  waited  all busy  pinned  cache-hot  within L2  within L3  within node  within machine
+    db#24            0.000     2   0.844     0.844   0.000      0.000      0.000      0.000        0.000           0.000
+    make#17        192.137    36   0.382     0.000   0.000      0.000      0.000      0.000        0.000           0.382
+    irq#3            0.000     0   4.150     0.878   3.272      0.000      0.000      0.000        0.000           0.000
+
+Each microsecond of each task's waiting goes in the first column that fits, and `waited` is their
+sum. As for stretches, what counts is the state once everything at an instant has happened.
+
+| Column | While the task waited |
+|-|-|
+| `all busy` | No core was idle. |
+| `pinned` | No idle core was permitted to this task, whatever other tasks waited. |
+| `cache-hot` | Every idle core that it's permitted was in a `cache-hot` stretch. |
+| `within NAME` | One was in an `unnoticed` stretch. The migrations table would count a move from the task's queue to the nearest such core in this row. |
+
+**These are tasks' times, so ten tasks waiting beside one idle core count ten times.** They add up
+to the task table's `waited`, and not to the cores' times under "Idle while work waited".
+
+- **Waits by task** says who waited, with a row for each task line. Here it's mostly `db`, and
+  `irq` waited mainly because it's pinned.
+- **Waits by queue** says where. Time goes to the queue that the task was on at that moment, so a
+  move divides a wait. Here four fifths of all waiting was on core 0, mostly with an idle core in
+  the same node, which is `within L2`, `within L3` and `within node` together.
+- **Longest waits** has the longest single wait of each line in the first table, with when and on
+  which core it began. A wait ends when the task is given a core, however briefly, or the simulation
+  ends, and not when it moves.
+
+The first two are ranked by `waited` less `all busy`, which is the time spent beside an idle core,
+then by `waited`, and then by the earlier line or lower core. Rows with no waiting are left out.
+They show ten rows, or N with `--top N`, from 1 to 4,194,304, and `the rest` adds up any others.
 
 ## A scenario
 
@@ -110,6 +161,14 @@ bench/scenarios.sh writes the scenarios that the program is tuned on.
 | 2,000 containers on that machine, for 10 s | 175 MB | 0.8 s | 9 MB |
 | A partly idle 64-core machine, for 300 s, with `--migrations` | 563 MB | 1.3 s | 5 MB |
 
+With `--blame` they take up to about 1.5 times as long, and memory doesn't grow with the duration.
+Tasks with the same permitted cores share a set of clocks, which a task reads only when it joins or
+leaves a queue (src/wait_clocks.stet). So a core that goes idle or busy costs a visit to each set
+that includes it and has a task waiting, and not to each task. If that adds up, sets that differ
+only in cores that stay busy share their clocks too (src/stand_ins.stet). Sets that differ in cores
+that do idle can't, so `--blame` is slow if thousands of those wait beside a core that they all have
+and that keeps going idle. Each of its changes then takes about 10 ns for each set.
+
 ## What's proved
 
 These hold for every scenario, on the code that really runs. They don't rule out a panic.
@@ -145,12 +204,18 @@ and sums are in range.
 
 ## What's only tested
 
-All that follows the kernel is only tested: the journal, finding the stretches, and the report.
+All that follows the kernel is only tested: the journal, finding the stretches, the blame and the
+report.
 
 src/agreement.tests compares every line and total with those of a plain simulation (src/plain.tests),
 on generated scenarios, both on one thread and on three. It also has large ones, which last for
 microseconds so that the plain simulation can keep up: a busy machine of 512 cores, one of 8,192,
-70,000 tasks that are all awake, and 4,194,304 of which a few hundred start in time.
+70,000 tasks that are all awake, and 4,194,304 of which a few hundred start in time. The plain
+simulation blames each waiting task at each moment. Apart from that largest one, each is also run
+without blame, to check that nothing else changes, and that every microsecond is blamed exactly
+once. test/largest.sh checks both on the printed report, at full size, and that a core that keeps
+going idle beside 16,000 sets of cores doesn't visit them all. Examples cover the ranking and the
+tables' text. The times and memory above are measured by hand.
 
 src/audit.tests runs generated scenarios, and one with 2,000 tasks on 300 cores, and visits every
 core and task after each step. It works out each pull's gap from the tasks on the two queues, except

@@ -150,7 +150,9 @@ test "the lines and the tables split a stretch where its cause changes" with sce
 const examples = embed "../examples/"
 
 test "the examples are valid scenarios" {
-  for (_, text) in examples { expect parser.parse(text.utf8_lossy()).workloads.size == 2 }
+  for (name, text) in examples {
+    expect parser.parse(text.utf8_lossy()).workloads.size == if name == "build.txt" { 3 } else { 2 }
+  }
 }
 
 test "each kind of failure has its message and exit code" with scenarios {
