@@ -5,7 +5,8 @@
   in cores that really idle?** With `--blame`, a core's change then visits each waiting set that
   includes it, since each may have a different reason to wait. I know no exact way around that. The
   rule holds for any number of tasks that share a set or aren't permitted on the core, and, averaged
-  over a run, for those whose sets differ only in cores that stay busy. The answers are always exact.
+  over a run, for those whose sets differ only in cores that stay busy. The answers are always
+  exact.
 
 ## How the spec is read
 The owner has confirmed these rules.

@@ -21,7 +21,7 @@ data Options {
   cores: Bool,          // add a table of each core's time
   blame: Bool,          // add tables of who waited, where and why
   top: RowCount?,       // show N rows in each of those, in place of 10
-} where blame or top is none, "--top needs --blame"
+}
 
 Options is cli.Cli {
   scenario as "SCENARIO",
@@ -54,6 +54,10 @@ fn report_error(exit_code: u8, message: Str) -> u8 {
 
 fn main() -> u8 {
   options = cli.read<Options>("balance") catch error { return cli.report(error) }
+  if options.top is not none and not options.blame {
+    return cli.report(cli.invalid("balance", "--top needs --blame"))
+  }
+
   input = io.reader_or_stdin(options.scenario?.path()).read_all() catch error {
     return report_error(2, "{error}")
   }
