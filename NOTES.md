@@ -1,12 +1,10 @@
 # Notes
 
 ## Open questions
-- **Does rule 14 have to hold when every waiting task has its own set of cores, and the sets differ
-  in cores that really idle?** With `--blame`, a core's change then visits each waiting set that
-  includes it, since each may have a different reason to wait. I know no exact way around that. The
-  rule holds for any number of tasks that share a set or aren't permitted on the core, and, averaged
-  over a run, for those whose sets differ only in cores that stay busy. The answers are always
-  exact.
+- **What should happen to a task whose `cores` are all isolated, and that has no `on`?** The ticket
+  doesn't list it among the mistakes. But it can't run on its own cores (rule 16) or on any others
+  (rule 1), and can't be left out (rule 2). So the scenario is refused, with exit code 1 and a message
+  that gives the task's line and that of `isolate`. Adding `on` or another core to the task mends it.
 
 ## How the spec is read
 The owner has confirmed these rules.
@@ -29,6 +27,8 @@ The owner has confirmed these rules.
   queue's floor, even if it was owed more before.
 - **Virtual time is rounded down, and no remainder is carried forward.** That's settled: the rule on
   two tasks' shares allows for it, with the limit that README.md gives.
+- **`--blame` may be slow when thousands of different sets of cores wait beside one core.** That's
+  settled: rule 14 allows for it, with the limit that README.md gives. The answers are still exact.
 
 ## Rules that must always hold
 1. My task runs only on a core that I permitted.
@@ -50,8 +50,13 @@ The owner has confirmed these rules.
 12. Every microsecond of waiting is blamed exactly once: a task line's columns add up to its `waited`
     in the task table, its longest wait is the one in that table, and the two `in all` rows are equal.
 13. Asking for blame changes nothing else in the report, and `--summary` changes nothing in the blame.
-14. A core going idle or busy doesn't cost a visit to every waiting task (see the open question).
+14. A core going idle or busy doesn't cost a visit to every waiting task. With `--blame` it may cost
+    one to each different set of cores that includes it and has a task waiting. Averaged over a run,
+    sets that differ only in cores that stay busy count as one.
 15. Memory doesn't grow with the duration, with or without `--blame`.
+16. An isolated core runs only the tasks that were started on it with `on`, and they run nowhere else.
+17. With any options, `isolate` gives exactly the report that editing each task's `cores` by hand
+    would. A scenario without it pays nothing for it.
 
 ## Other rules
 - A stretch is printed when it ends. It also ends when its cause changes, and another then begins.
@@ -85,6 +90,8 @@ The owner has confirmed these rules.
 - A group with more than 16 parts is balanced in tiers, which cost nothing to cross.
 - If a core shares no cache, `wake nearby` looks at the whole machine.
 - At one instant, runs end first, then tasks wake, then cores balance, and then a tick preempts.
+- `isolate` never permits a task a core that its line doesn't, so `on` still has to be one of its
+  `cores`.
 - A range with three dots or one is refused, so after `..` a time needs the 0 of `0.5ms`.
 - Times are rounded down to the microsecond. The `cache` lines' refill times may add up to a million
   seconds at most.
