@@ -48,6 +48,10 @@ pub inline fn Affinities.word(self, affinity: AffinityId, index: Size) -> u64 {
   @words[affinity * @word_count + index]
 }
 
+pub fn Affinities.cores(self, affinity: AffinityId) -> CoreSet {
+  CoreSet.of_words(List.filled_by(@word_count, index => @word(affinity, index)))
+}
+
 pub inline fn Affinities.prefetch(self, affinity: AffinityId, index: Size) {
   @words.prefetch(affinity * @word_count + index)
 }

@@ -26,6 +26,8 @@ pub fn CoreSet.full(core_count: Size) -> CoreSet {
   set
 }
 
+pub fn CoreSet.of_words(take words: List<u64>) -> CoreSet { CoreSet { words } }
+
 // Reads a list as Linux writes them, such as 0-3,8. Returns none if it's malformed or names a core
 // that the machine doesn't have.
 pub fn CoreSet.parse(core_count: Size, text: Str) -> CoreSet? {
@@ -84,6 +86,12 @@ fn CoreSet.add_range(edit self, start: Size, end: Size) {
     core += count
   }
 }
+
+pub fn CoreSet.remove_all(edit self, other: CoreSet) {
+  for index, edit word in @words { word &= ~other.words[index] }
+}
+
+pub fn CoreSet.is_empty(self) -> Bool { @words.all(word => word == 0) }
 
 pub fn CoreSet.has_any(self, other: CoreSet) -> Bool {
   for index, word in @words {

@@ -26,6 +26,11 @@ test "a set agrees with a plain list" (first: List<u8>, second: List<u8>, third:
   expect set.extent()
     == Extent { first: words.min() else 0, end: words.max().map(w => w + 1) else 0 }
   expect set.has_any(set_of(second)) == first.any(core => second.has(core))
+  expect set.is_empty() == first.is_empty()
+
+  var others = copy set
+  others.remove_all(set_of(second))
+  expect others == set_of(first.filter(core => not second.has(core)))
 
   var rest = CoreMask.of(set)
   for core in second { rest.remove(core) }

@@ -465,3 +465,348 @@ test "--top needs --blame, and a number from 1 to 4,194,304" with scenarios {
     }
   })
 }
+
+test "an isolated core idles as pinned while the other cores' tasks wait" with scenarios {
+  input = """
+    cores 2
+    isolate 1
+    duration 10ms
+    task hog count 2 run forever
+    """
+
+  stdout = """
+    0.000 to 10.000: core 1 idled while hog#1 waited on core 0 (pinned)
+
+    Simulated 2 tasks on 2 cores for 10.000 ms.
+    0 searches looked at 0 tasks, and at most 0 in one.
+
+    Core time             ms  share
+    working           10.000  50.0%
+    refilling caches   0.000   0.0%
+    idle              10.000  50.0%
+
+    Idle while work waited                                ms  share
+    pinned: no waiting task is permitted on it        10.000  50.0%
+    unnoticed: the work came after it last looked      0.000   0.0%
+    cache-hot: it left a task whose caches were warm   0.000   0.0%
+    of which the waiting tasks could fill at most      0.000   0.0%
+
+    Migrations      wake-up  idle pull  periodic pull
+    within machine        0          0              0
+    in all                0          0              0
+
+    Task  count  worked  stalled  waited  longest wait  migrations
+    hog       2  10.000    0.000  10.000         6.000           0
+
+    Core  worked  stalled  pinned  unnoticed  cache-hot  final load
+    0     10.000    0.000   0.000      0.000      0.000    2048.000
+    1      0.000    0.000  10.000      0.000      0.000       0.000
+
+    """
+
+  with_tool(() => {
+    expect run_command("--migrations --cores", input: input) == CommandResult { stdout }
+  })
+}
+
+test "a task that starts on an isolated core isn't pulled, even to another" with scenarios {
+  input = """
+    cores 4
+    duration 10ms
+    task rt count 2 on 2 run 3ms
+    task web run 1ms
+    isolate 2-3
+    """
+
+  stdout = """
+    0.000 to 3.000: cores 1,3 idled while rt#1 waited on core 2 (pinned)
+    1.000 to 3.000: core 0 idled while rt#1 waited on core 2 (pinned)
+
+    Simulated 3 tasks on 4 cores for 10.000 ms.
+    1 search looked at 1 task, and at most 1 in one.
+
+    Core time             ms  share
+    working            7.000  17.5%
+    refilling caches   0.000   0.0%
+    idle              33.000  82.5%
+
+    Idle while work waited                               ms  share
+    pinned: no waiting task is permitted on it        8.000  20.0%
+    unnoticed: the work came after it last looked     0.000   0.0%
+    cache-hot: it left a task whose caches were warm  0.000   0.0%
+    of which the waiting tasks could fill at most     0.000   0.0%
+
+    Migrations      wake-up  idle pull  periodic pull
+    within machine        0          0              0
+    in all                0          0              0
+
+    Task  count  worked  stalled  waited  longest wait  migrations
+    rt        2   6.000    0.000   3.000         3.000           0
+    web       1   1.000    0.000   0.000         0.000           0
+
+    Waits by task  waited  all busy  pinned  cache-hot  within machine
+    rt              3.000     0.000   3.000      0.000           0.000
+    in all          3.000     0.000   3.000      0.000           0.000
+
+    Waits by queue  waited  all busy  pinned  cache-hot  within machine
+    core 2           3.000     0.000   3.000      0.000           0.000
+    in all           3.000     0.000   3.000      0.000           0.000
+
+    Longest waits   from  core  waited  all busy  pinned  cache-hot  within machine
+    rt#1           0.000     2   3.000     0.000   3.000      0.000           0.000
+
+    """
+
+  with_tool(() => {
+    expect run_command("--migrations --blame", input: input) == CommandResult { stdout }
+  })
+}
+
+test "a waking task passes over an isolated core that's nearer" with scenarios {
+  input = """
+    cores 4
+    cache L2 per 2 refill 20us
+    isolate 1
+    wake anywhere
+    duration 6ms
+    task web on 0 run 1ms sleep 1ms
+    task hog on 0 start 1500us run forever
+    """
+
+  stdout = """
+    2.000: web moved from core 0 to core 2 (wake-up, refill 0.020)
+
+    Simulated 2 tasks on 4 cores for 6.000 ms.
+    0 searches looked at 0 tasks, and at most 0 in one.
+
+    Core time             ms  share
+    working            7.500  31.2%
+    refilling caches   0.020   0.1%
+    idle              16.480  68.7%
+
+    Idle while work waited                               ms  share
+    pinned: no waiting task is permitted on it        0.000   0.0%
+    unnoticed: the work came after it last looked     0.000   0.0%
+    cache-hot: it left a task whose caches were warm  0.000   0.0%
+    of which the waiting tasks could fill at most     0.000   0.0%
+
+    Migrations      wake-up  idle pull  periodic pull
+    within L2             0          0              0
+    within machine        1          0              0
+    in all                1          0              0
+
+    Task  count  worked  stalled  waited  longest wait  migrations
+    web       1   3.000    0.020   0.000         0.000           1
+    hog       1   4.500    0.000   0.000         0.000           0
+
+    Core  worked  stalled  pinned  unnoticed  cache-hot  final load
+    0      5.500    0.000   0.000      0.000      0.000    1024.000
+    1      0.000    0.000   0.000      0.000      0.000       0.000
+    2      2.000    0.020   0.000      0.000      0.000       0.000
+    3      0.000    0.000   0.000      0.000      0.000       0.000
+
+    """
+
+  with_tool(() => {
+    expect run_command("--migrations --cores", input: input) == CommandResult { stdout }
+  })
+}
+
+test "busy cores balance among those that aren't isolated" with scenarios {
+  input = """
+    cores 4
+    isolate 0,3
+    duration 20ms
+    task poll on 0 run forever
+    task rt count 4 on 3 run forever
+    task batch count 5 on 1 run forever
+    task log on 2 run forever
+    """
+
+  stdout = """
+    8.000: batch#2 moved from core 1 to core 2 (periodic pull, refill 0.000, gap 4096.000 to 2048.000)
+    8.000: batch#3 moved from core 1 to core 2 (periodic pull, refill 0.000, gap 2048.000 to 0.000)
+
+    Simulated 11 tasks on 4 cores for 20.000 ms.
+    7 searches looked at 23 tasks, and at most 4 in one.
+
+    Core time             ms   share
+    working           80.000  100.0%
+    refilling caches   0.000    0.0%
+    idle               0.000    0.0%
+
+    Idle while work waited                               ms  share
+    pinned: no waiting task is permitted on it        0.000   0.0%
+    unnoticed: the work came after it last looked     0.000   0.0%
+    cache-hot: it left a task whose caches were warm  0.000   0.0%
+    of which the waiting tasks could fill at most     0.000   0.0%
+
+    Migrations      wake-up  idle pull  periodic pull
+    within machine        0          0              2
+    in all                0          0              2
+
+    Task   count  worked  stalled  waited  longest wait  migrations
+    poll       1  20.000    0.000   0.000         0.000           0
+    rt         4  20.000    0.000  60.000        16.000           0
+    batch      5  28.000    0.000  72.000        16.000           2
+    log        1  12.000    0.000   8.000         8.000           0
+
+    Core  worked  stalled  pinned  unnoticed  cache-hot  final load
+    0     20.000    0.000   0.000      0.000      0.000    1024.000
+    1     20.000    0.000   0.000      0.000      0.000    3072.000
+    2     20.000    0.000   0.000      0.000      0.000    3072.000
+    3     20.000    0.000   0.000      0.000      0.000    4096.000
+
+    """
+
+  with_tool(() => {
+    expect run_command("--migrations --cores", input: input) == CommandResult { stdout }
+  })
+}
+
+test "isolate may come between tasks, and narrows the cores that they list" with scenarios {
+  input = """
+    cores 4
+    cache L2 per 2 refill 500us
+    duration 8ms
+    task web count 3 run 1ms sleep 700us
+    task db cores 0-1 count 2 run 2ms sleep 1ms
+    isolate 3
+    task log cores 0-2 run 1500us sleep 1ms
+    task irq on 3 run 500us sleep 3ms
+    """
+
+  stdout = """
+    0.500 to 1.000: core 3 idled while db#0 waited on core 0 (pinned)
+    1.700 to 3.000: core 3 idled while web#0 waited on core 0 (pinned)
+    4.200 to 5.700: core 3 idled while log waited on core 2 (pinned)
+    5.900 to 6.000: core 3 idled while web#1 waited on core 2 (pinned)
+    6.400 to 7.000: core 3 idled while db#0 waited on core 0 (pinned)
+    7.700 to 8.000: core 3 idled while web#1 waited on core 2 (pinned)
+
+    Simulated 7 tasks on 4 cores for 8.000 ms.
+    0 searches looked at 0 tasks, and at most 0 in one.
+
+    Core time             ms  share
+    working           25.500  79.7%
+    refilling caches   0.000   0.0%
+    idle               6.500  20.3%
+
+    Idle while work waited                               ms  share
+    pinned: no waiting task is permitted on it        4.300  13.4%
+    unnoticed: the work came after it last looked     0.000   0.0%
+    cache-hot: it left a task whose caches were warm  0.000   0.0%
+    of which the waiting tasks could fill at most     0.000   0.0%
+
+    Migrations      wake-up  idle pull  periodic pull
+    within L2             0          0              0
+    within machine        0          0              0
+    in all                0          0              0
+
+    Task  count  worked  stalled  waited  longest wait  migrations
+    web       3  12.000    0.000   3.800         1.300           0
+    db        2   8.000    0.000   6.000         1.000           0
+    log       1   4.000    0.000   2.000         1.000           0
+    irq       1   1.500    0.000   0.000         0.000           0
+
+    Waits by task  waited  all busy  pinned  cache-hot  within L2  within machine
+    db              6.000     1.800   4.200      0.000      0.000           0.000
+    web             3.800     0.000   3.800      0.000      0.000           0.000
+    log             2.000     0.500   1.500      0.000      0.000           0.000
+    in all         11.800     2.300   9.500      0.000      0.000           0.000
+
+    Waits by queue  waited  all busy  pinned  cache-hot  within L2  within machine
+    core 0           4.300     0.900   3.400      0.000      0.000           0.000
+    core 1           4.300     0.900   3.400      0.000      0.000           0.000
+    core 2           3.200     0.500   2.700      0.000      0.000           0.000
+    in all          11.800     2.300   9.500      0.000      0.000           0.000
+
+    Longest waits   from  core  waited  all busy  pinned  cache-hot  within L2  within machine
+    db#0           0.000     0   1.000     0.500   0.500      0.000      0.000           0.000
+    web#0          1.700     0   1.300     0.000   1.300      0.000      0.000           0.000
+    log            0.000     2   1.000     0.500   0.500      0.000      0.000           0.000
+
+    """
+
+  with_tool(() => {
+    expect run_command("--migrations --blame", input: input) == CommandResult { stdout }
+  })
+}
+
+test "isolating core 0 cuts the waiting on a partly idle machine of 64 cores" with scenarios {
+  input = """
+    cores 64
+    cache L2 per 2 refill 5us
+    cache L3 per 8 refill 100us
+    cache node per 32 refill 600us
+    isolate 0
+    duration 1s
+    task make count 48 run 1ms..20ms sleep 100us..3ms
+    task db count 30 run 200us..1ms sleep 200us..2ms
+    task irq count 4 on 0 run 50us sleep 500us
+    """
+
+  stdout = """
+    Simulated 82 tasks on 64 cores for 1000.000 ms.
+    985 searches looked at 1,572 tasks, and at most 4 in one.
+
+    Core time                ms  share
+    working           52540.758  82.1%
+    refilling caches    480.246   0.8%
+    idle              10978.996  17.2%
+
+    Idle while work waited                                 ms  share
+    pinned: no waiting task is permitted on it         23.925   0.0%
+    unnoticed: the work came after it last looked     165.115   0.3%
+    cache-hot: it left a task whose caches were warm   51.275   0.1%
+    of which the waiting tasks could fill at most      49.252   0.1%
+
+    Migrations      wake-up  idle pull  periodic pull
+    within L2          1661         37              1
+    within L3          5405        133              0
+    within node        3870        182              0
+    within machine        0         42              0
+    in all            10936        394              1
+
+    Task  count     worked  stalled  waited  longest wait  migrations
+    make     48  41748.758   74.805  11.364         0.602        1841
+    db       30  10428.300  405.441  49.377         0.896        9490
+    irq       4    363.700    0.000   0.300         0.150           0
+
+    Waits by task  waited  all busy  pinned  cache-hot  within L2  within L3  within node  within machine
+    db             49.377     4.930   4.900      2.548      0.000      0.000        0.000          36.999
+    make           11.364     0.085   0.091      0.285      0.000      0.000        0.000          10.903
+    irq             0.300     0.300   0.000      0.000      0.000      0.000        0.000           0.000
+    in all         61.041     5.315   4.991      2.833      0.000      0.000        0.000          47.902
+
+    Waits by queue  waited  all busy  pinned  cache-hot  within L2  within L3  within node  within machine
+    core 2           3.754     0.466   0.524      0.203      0.000      0.000        0.000           2.561
+    core 1           3.426     0.600   0.799      0.084      0.000      0.000        0.000           1.943
+    core 59          1.984     0.000   0.000      0.000      0.000      0.000        0.000           1.984
+    the rest        51.877     4.249   3.668      2.546      0.000      0.000        0.000          41.414
+    in all          61.041     5.315   4.991      2.833      0.000      0.000        0.000          47.902
+
+    Longest waits     from  core  waited  all busy  pinned  cache-hot  within L2  within L3  within node  within machine
+    db#16            0.000     1   0.896     0.400   0.496      0.000      0.000      0.000        0.000           0.000
+    make#38        190.478    59   0.602     0.000   0.000      0.000      0.000      0.000        0.000           0.602
+    irq#3            0.000     0   0.150     0.150   0.000      0.000      0.000      0.000        0.000           0.000
+
+    """
+
+  with_tool(() => {
+    expect run_command("--summary --blame --top 3", input: input) == CommandResult { stdout }
+  })
+}
+
+test "isolating every core, or a second isolate, is a mistake on that line" with scenarios {
+  with_tool(() => {
+    expect run_command("", input: "cores 4\ntask web run 1ms sleep 1ms\nisolate 0-1,2-3\n")
+      == CommandResult {
+        exit_code: 1,
+        stderr: "balance: line 3: isolate has to leave at least one core\n",
+      }
+
+    expect run_command("", input: "cores 4\nisolate 1\ntask web run 1ms sleep 1ms\nisolate 2\n")
+      == CommandResult { exit_code: 1, stderr: "balance: line 4: isolate is given twice\n" }
+  })
+}

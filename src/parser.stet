@@ -60,6 +60,8 @@ fn pairs(words: [Str], repeatable: [Str]) -> List<(Str, Str)> {
   found
 }
 
+data Isolation { cores: CoreSet, line: Int }
+
 // What has been read since the first line, which gives the number of cores.
 type Draft {
   core_count: Size,
@@ -70,10 +72,12 @@ type Draft {
   affinities: Affinities,
   affinity_ids: Map<CoreSet, AffinityId> = Map(),
   workloads: List<Workload> = [],
+  workload_lines: List<Int> = [],
   task_count: Size = 0,
   task_names: Set<Text> = Set(),
   settings: Settings = Settings {},
   settings_given: Set<Text> = Set(),
+  isolation: Isolation? = none,
 }
   claim 1 <= @core_count <= max_cores
   claim every set, id in @affinity_ids { @affinities.holds(id, set) }
@@ -88,13 +92,13 @@ fn Draft.new(words: [Str]) -> Draft {
 fn Draft.add_line(edit self, line: Int, words: [Str]) {
   match words {
     ["cache", name, _, ..] => @add_caches(line, name, words[2..])
-    ["task", name, _, ..] => @add_workload(name, words[2..])
+    ["task", name, _, ..] => @add_workload(line, name, words[2..])
     ["cache" | "task", ..] => fail mistake("a {words[0]} needs a name and a description")
-    else => for (key, value) in pairs(words, []) { @set(key, value) }
+    else => for (key, value) in pairs(words, []) { @set(line, key, value) }
   }
 }
 
-fn Draft.set(edit self, key: Str, value: Str) {
+fn Draft.set(edit self, line: Int, key: Str, value: Str) {
   if key == "cores" or not @settings_given.add(key) { fail mistake("{key} is given twice") }
   match key {
     "duration" => @settings.duration = parse_time(key, value, 1)
@@ -104,7 +108,15 @@ fn Draft.set(edit self, key: Str, value: Str) {
       @settings.wake =
         WakeScope.from_name(value) else fail mistake("wake must be nearby or anywhere, not {value}")
     }
-    else => fail mistake("expected cache, task, duration, tick, seed or wake, not {key}")
+    "isolate" => {
+      cores = @parse_cores(value)
+      if cores == CoreSet.full(@core_count) {
+        fail mistake("isolate has to leave at least one core")
+      }
+
+      @isolation = Isolation { cores, line }
+    }
+    else => fail mistake("expected cache, task, duration, tick, seed, wake or isolate, not {key}")
   }
 }
 
@@ -154,7 +166,7 @@ fn Draft.add_caches(edit self, line: Int, name: Str, words: [Str]) {
   }
 }
 
-fn Draft.add_workload(edit self, name: Str, words: [Str]) {
+fn Draft.add_workload(edit self, line: Int, name: Str, words: [Str]) {
   if not @task_names.add(name) { fail mistake("there's already a task named {name}") }
   var workload = Workload { name }, permitted = CoreSet.full(@core_count)
   prove permitted.has(0)
@@ -184,6 +196,7 @@ fn Draft.add_workload(edit self, name: Str, words: [Str]) {
   prove @affinities.holds(workload.affinity, permitted)
   workload.phases.shrink_to_fit()
   @workloads.push(workload)
+  @workload_lines.push(line)
 }
 
 fn add_run(edit phases: List<Phase>, text: Str) {
@@ -210,7 +223,13 @@ fn Draft.finish(take self) -> Scenario {
     fail ParseError { line: @cache_lines[overlap.cache], message }
   }
 
-  Scenario.new(topology, @affinities, @workloads, @settings)
+  written = Scenario.new(topology, @affinities, @workloads, @settings)
+  isolation = @isolation else return written
+  written.with_isolated(isolation.cores) catch stranded {
+    message =
+      "line {isolation.line} isolates all of this task's cores, so it needs on or another core"
+    fail ParseError { line: @workload_lines[stranded.workload], message }
+  }
 }
 
 pub fn parse(text: Str) -> Scenario {

@@ -54,11 +54,17 @@ fn line_refusal(line: Str) -> Text {
 
 test line_refusal {
   "cores 4"                        => "cores is given twice"
-  "speed 4"                        => "expected cache, task, duration, tick, seed or wake, not speed"
+  "speed 4"                        => "expected cache, task, duration, tick, seed, wake or isolate, not speed"
   "tick"                           => "tick needs a value"
   "tick 0us"                       => "tick must be a time from 1us to 1000000s, such as 1.5ms, not 0us"
   "duration 1y"                    => "duration must be a time from 1us to 1000000s, such as 1.5ms, not 1y"
   "wake up"                        => "wake must be nearby or anywhere, not up"
+  "isolate"                        => "isolate needs a value"
+  "isolate 1,"                     => "expected cores from 0 to 5, such as 0-3,8, not 1,"
+  "isolate 1 2"                    => "2 needs a value"
+  "isolate 5-6"                    => "expected cores from 0 to 5, such as 0-3,8, not 5-6"
+  "isolate 3-5,0-3"                => "isolate has to leave at least one core"
+  "isolate 1 isolate 1"            => "isolate is given twice"
   "cache L3"                       => "a cache needs a name and a description"
   "cache L3 size 3"                => "expected per, cores or refill, not size"
   "cache L3 per 6"                 => "a cache needs a refill time"
@@ -76,6 +82,25 @@ test line_refusal {
   "task a run 2ms..1ms"            => "the range 2ms..1ms runs backward"
   "task a run 1ms run 1ms"         => "two runs need a sleep between them"
   "task a sleep 1ms run 1ms"       => "a sleep has to follow a run"
+}
+
+test "isolating every core is refused, even if each task starts on one" {
+  last = each(0, 1, 63, 64, 8191)
+  expect refusal("cores {last + 1}\ntask a on 0 run 1s\nisolate 0-{last}")
+    == "3: isolate has to leave at least one core"
+}
+
+test "a task whose cores are all isolated is refused, unless it starts on one" {
+  advice = "isolates all of this task's cores, so it needs on or another core"
+  expect refusal("cores 4\nisolate 2-3\ntask a run 1s\n\ntask b cores 2 run 1s")
+    == "5: line 2 {advice}"
+  expect refusal("cores 99\ntask b cores 2,70 run 1s\nisolate 1-98") == "2: line 3 {advice}"
+  expect refusal("cores 4\nisolate 2-3\ntask b cores 2-3 on 3 run 1s") == "accepted"
+}
+
+test "a task can't start on an isolated core that its line doesn't permit" {
+  expect refusal("cores 4\nisolate 3\ntask a cores 0-1 on 3 run 1s")
+    == "3: a starts on core 3, which isn't one of its cores"
 }
 
 test "a range with three dots or one is refused" {

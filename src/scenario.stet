@@ -1,6 +1,7 @@
 // What the user asks to have simulated: a machine, its tasks and the kernel's settings.
 import random
 import ./affinities { Affinities, AffinityId }
+import ./core_set { CoreSet }
 import ./roster { Roster }
 import ./topology { Topology }
 import ./units { Core, Micros, Weight }
@@ -66,6 +67,29 @@ pub fn Scenario.new(
   proved require every workload in workloads { workload.can_start(affinities, topology.core_count) }
 
   Scenario { topology, affinities: Frozen.of(affinities), workloads, settings }
+}
+
+// The workload at this position is permitted only isolated cores, and doesn't start on one.
+pub data Stranded { workload: Size }
+
+// Keeps each task that starts on an isolated core to that one, and all the others off those cores.
+// The affinities' order decides which task a search finds, so they're numbered afresh, just as if
+// each task's line had listed the cores that it's left with.
+pub fn Scenario.with_isolated(take self, isolated: CoreSet) -> Scenario {
+  var affinities = Affinities.new(@topology.core_count, []), ids = Map<CoreSet, AffinityId>()
+  var workloads = take @workloads
+  for index, edit workload in workloads {
+    var cores = @affinities.cores(workload.affinity)
+    cores.remove_all(isolated)
+    if workload.first_core is some(first) and isolated.has(first) {
+      cores = CoreSet.of(@topology.core_count, [first])
+    }
+
+    if cores.is_empty() { fail Stranded { workload: index } }
+    workload.affinity = ids.get_or_insert_by(cores, () => affinities.add(cores))
+  }
+
+  Scenario.new(@topology, affinities, workloads, @settings)
 }
 
 // The tasks are numbered in the order of their workloads.
