@@ -2,7 +2,7 @@
 import random
 import ./blame { Blame, Wait }
 import ./observer { Listing }
-import ./parser
+import ./parser { ParseError }
 import ./plain { LongestWait, Outcome, Waits }
 import ./scenario { Scenario }
 import ./simulation { Totals }
@@ -278,3 +278,53 @@ test "generated scenarios" (seed: Int) {
 }
 
 test "a task wakes on a busy core just as its epoch ends" { compare(random_scenario(17)) }
+
+// A generated task's line, as its owner would edit it to isolate these cores. Returns none if that
+// leaves it no core.
+fn edited_by_hand(line: Str, isolated: [Int]) -> Text? {
+  words = line.words().list()
+  written = words[(words.find("cores") else panic("each generated task lists its cores")) + 1]
+  first_core = words.find("on").map(at => number(words[at + 1]))
+  left = if first_core is some(core) and isolated.has(core) {
+    [core]
+  } else {
+    written.split(',').map(number).filter(core => not isolated.has(core))
+  }
+
+  if left.is_empty() { return none }
+  line.replace(" cores {written} ", " cores {listed(left)} ")
+}
+
+fn number(text: Str) -> Int { text.to_int() else panic("it was generated as a number") }
+
+test "isolate gives what editing the lines by hand would, wherever it comes" (seed: Int) {
+  set_time_limit(120s)
+  var rng = random.new(seed), text = ""
+  while text.is_empty() or text.starts_with("cores 1\n") {
+    text = random_scenario(rng.below(1 << 40))
+  }
+
+  core_count = number(text.lines()[0].trim_prefix("cores "))
+  isolated = rng.sample(List.filled_by(core_count, core => core), rng.between(1, core_count - 1))
+  setting = "isolate {listed(isolated)}"
+
+  var written = List<Text>(), edited = List<Text>()
+  for line in text.lines() {
+    by_hand = if line.starts_with("task") { edited_by_hand(line, isolated) } else { "{line}" }
+    if by_hand is some(new_line) {
+      written.push(line)
+      edited.push(new_line)
+    } else {
+      stranded_line = written.size + 1
+      expect parser.parse((written + [line, setting]).join("\n")) fails ParseError {
+        line: stranded_line,
+        ..,
+      }
+    }
+  }
+
+  written.insert(rng.between(1, written.size), setting)
+  (actual, expected) = (parser.parse(written.join("\n")), parser.parse(edited.join("\n")))
+  expect actual.workloads == expected.workloads and actual.affinities == expected.affinities
+  expect real_outcome(actual, 50) == plain.outcome(expected)
+}

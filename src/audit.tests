@@ -20,7 +20,7 @@ fn random_cores(edit rng: random.Rng, core_count: Int) -> List<Int> {
 fn listed(cores: [Int]) -> Text { cores.map(core => "{core}").join(",") }
 
 // An uneven machine, sometimes of more than 64 cores, whose refills may outlast a tick.
-fn random_sample(seed: Int) -> Sample {
+fn random_sample(seed: Int, isolates: Bool = false) -> Sample {
   var rng = random.new(seed)
   core_count = if rng.chance(0.1) { rng.between(63, 70) } else { rng.between(1, 9) }
   var text =
@@ -37,13 +37,18 @@ fn random_sample(seed: Int) -> Sample {
     for cores in shuffled.chunks(size) { caches.push(Cache { cores, refill }) }
   }
 
+  isolated = rng.sample(shuffled, if isolates { rng.between(1, core_count) - 1 } else { 0 })
+  if not isolated.is_empty() { text.add("isolate {listed(isolated)}\n") }
+
   var permitted = List<List<Int>>()
   for name in 0..rng.below(7) {
     cores = random_cores(edit rng, core_count)
     count = rng.between(1, 5)
     text.add("task t{name} count {count} cores {listed(cores)} start 0us..{rng.below(3)}ms ")
     text.add("weight {[1, 300, 1024, 262_144][rng.below(4)]} ")
-    if rng.chance(0.5) { text.add("on {cores[0]} ") }
+    shared_cores = cores.filter(core => not isolated.has(core))
+    has_first_core = rng.chance(0.5) or shared_cores.is_empty()
+    if has_first_core { text.add("on {cores[0]} ") }
     text.add(match rng.below(4) {
       0 => "run forever\n"
       1 => "run 500us sleep 500us run 3ms\n"
@@ -51,7 +56,8 @@ fn random_sample(seed: Int) -> Sample {
       else => "run 1us..2ms sleep 1us..3ms\n"
     })
 
-    permitted.grow_by(count, cores)
+    is_isolated = has_first_core and isolated.has(cores[0])
+    permitted.grow_by(count, if is_isolated { [cores[0]] } else { shared_cores })
   }
 
   Sample { text, caches, permitted }
@@ -292,6 +298,11 @@ fn audit(sample: Sample) {
 test "the kernel agrees with a visit to every core and task" (seed: Int) {
   set_time_limit(120s)
   audit(random_sample(seed))
+}
+
+test "the kernel agrees with that visit when some cores are isolated" (seed: Int) {
+  set_time_limit(120s)
+  audit(random_sample(seed, isolates: true))
 }
 
 test "the kernel agrees with that visit on 300 cores and 2,000 tasks" {

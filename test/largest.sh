@@ -39,6 +39,24 @@ expect_line '^Simulated 4,194,304 tasks on 8,192 cores'
 expect_line 'at most 32 in one'
 expect_line '^idle +0\.000 '
 
+# Half of that machine is isolated, and has a task line for each core. The report has to be the one
+# for the lines as they'd be edited by hand.
+write_halves() {
+  awk -v by_hand="$1" 'BEGIN {
+    print "cores 8192\ncache L2 per 2 refill 20us\ncache L3 per 64 refill 200us\nduration 20ms"
+    print "task crowd count 4186112 on 1 run forever" (by_hand ? " cores 1-4096" : "")
+    for (core = 4097; core <= 8192; core++) {
+      own = core % 8192
+      print "task rt" own " count 2 on " own " run 1ms sleep 3ms" (by_hand ? " cores " own : "")
+    }
+    if (!by_hand) print "isolate 0,4097-8191"
+  }'
+}
+write_halves 0 | "$PROGRAM" --migrations --cores --blame > out
+write_halves 1 | "$PROGRAM" --migrations --cores --blame | cmp - out
+expect_line '^Simulated 4,194,304 tasks on 8,192 cores'
+expect_line '^rt8191 +2 +10\.000 +0\.000 +1\.000 +1\.000 +0$'
+
 # The most waiting that there can be: nearly every task waits for a million seconds.
 cat > in <<END
 cores 2
