@@ -225,6 +225,7 @@ fn Draft.finish(take self) -> Scenario {
 
   written = Scenario.new(topology, @affinities, @workloads, @settings)
   isolation = @isolation else return written
+  _ = take @affinity_ids  // Free these first, since isolating makes as many again.
   written.with_isolated(isolation.cores) catch stranded {
     message =
       "line {isolation.line} isolates all of this task's cores, so it needs on or another core"
