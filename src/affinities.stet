@@ -48,8 +48,12 @@ pub inline fn Affinities.word(self, affinity: AffinityId, index: Size) -> u64 {
   @words[affinity * @word_count + index]
 }
 
-pub fn Affinities.cores(self, affinity: AffinityId) -> CoreSet {
-  CoreSet.of_words(List.filled_by(@word_count, index => @word(affinity, index)))
+// The cores that are in both an affinity and a set.
+pub fn Affinities.cores_among(self, affinity: AffinityId, set: CoreSet) -> CoreSet {
+  require set.words.size == @word_count
+  claim every core: Core { result.has(core) == (@has(affinity, core) and set.has(core)) }
+
+  CoreSet.of_words(List.filled_by(@word_count, index => @word(affinity, index) & set.words[index]))
 }
 
 pub inline fn Affinities.prefetch(self, affinity: AffinityId, index: Size) {

@@ -88,10 +88,19 @@ fn CoreSet.add_range(edit self, start: Size, end: Size) {
 }
 
 pub fn CoreSet.remove_all(edit self, other: CoreSet) {
+  claim every core: Core { @has(core) == ((old self).has(core) and not other.has(core)) }
+
   for index, edit word in @words { word &= ~other.words[index] }
 }
 
-pub fn CoreSet.is_empty(self) -> Bool { @words.all(word => word == 0) }
+pub fn CoreSet.is_empty(self) -> Bool {
+  require @words.size <= max_cores / 64
+  claim result == every core: Core { not @has(core) }
+
+  index = @words.find_where(word => word != 0) else return true
+  prove @has(lowest_core(index, @words[index]))
+  false
+}
 
 pub fn CoreSet.has_any(self, other: CoreSet) -> Bool {
   for index, word in @words {

@@ -110,7 +110,7 @@ pub type Kernel {
   }
   claim identical(@queues.affinities, @scenario.affinities)
   claim group_loads.describes(@loads.nodes, @scenario.topology)
-  claim @loads.readings.size == @queues.by_core.size
+  claim @loads.readings.size == @queues.by_core.size == @scenario.topology.core_count
 
 // A task runs, and waits, only on a core that its own workload is permitted.
 pub proof fn Kernel.keeps_to_permitted_cores(self, core: Core, id: JobId) {
@@ -120,6 +120,18 @@ pub proof fn Kernel.keeps_to_permitted_cores(self, core: Core, id: JobId) {
   workload = @stages[@tasks[task].stage].workload
   claim @scenario.has_task(workload, task)
   claim @scenario.affinities.has(@scenario.workloads[workload].affinity, core)
+}
+
+// An isolated core has only the tasks that were started on it, and they're on no other.
+pub proof fn Kernel.keeps_cores_isolated(self, core: Core, id: JobId) {
+  require core < @queues.by_core.size, @queues.by_core[core].count(id) > 0
+
+  task = @queues.jobs[id].task
+  workload = @stages[@tasks[task].stage].workload
+  first_core = @scenario.workloads[workload].first_core
+  claim @scenario.has_task(workload, task)
+  claim if @scenario.isolated.has(core) { first_core == core }
+  claim if first_core is some(first) and @scenario.isolated.has(first) { core == first }
 }
 
 spec fn reading_of(queue: Queue) -> Reading {

@@ -172,6 +172,7 @@ fn Draft.add_workload(edit self, line: Int, name: Str, words: [Str]) {
   prove permitted.has(0)
   for (key, value) in pairs(words, ["run", "sleep"]) {
     invariant permitted.has_one_below(@core_count)
+    invariant if workload.first_core is some(first) { first < @core_count }
 
     match key {
       "count" => workload.count = parse_number(key, value, 1, max_tasks)

@@ -45,7 +45,16 @@ pub data Settings {
 pub spec fn Workload.can_start(self, affinities: Affinities, core_count: Size) -> Bool {
   @phases.size > 0
     and (any core: Core { core < core_count and affinities.has(@affinity, core) })
-    and if @first_core is some(first) { affinities.has(@affinity, first) }
+    and if @first_core is some(first) { first < core_count and affinities.has(@affinity, first) }
+}
+
+// An isolated core is only for the tasks that start on it, and they may use no other.
+pub spec fn Workload.may_use(self, core: Core, isolated: CoreSet) -> Bool {
+  if @first_core is some(first) and isolated.has(first) {
+    core == first
+  } else {
+    not isolated.has(core)
+  }
 }
 
 pub type Scenario {
@@ -53,9 +62,17 @@ pub type Scenario {
   pub readonly affinities: Frozen<Affinities>,
   pub readonly workloads: List<Workload>,
   pub readonly settings: Settings,
+  pub readonly isolated: CoreSet,
 }
   claim @topology.is_whole()
   claim every workload in @workloads { workload.can_start(@affinities.value, @topology.core_count) }
+  claim every workload in @workloads {
+    every core: Core {
+      if core < @topology.core_count and @affinities.has(workload.affinity, core) {
+        workload.may_use(core, @isolated)
+      }
+    }
+  }
 
 pub fn Scenario.new(
   take topology: Topology,
@@ -66,7 +83,8 @@ pub fn Scenario.new(
   proved require topology.is_whole()
   proved require every workload in workloads { workload.can_start(affinities, topology.core_count) }
 
-  Scenario { topology, affinities: Frozen.of(affinities), workloads, settings }
+  isolated = CoreSet.empty(topology.core_count)
+  Scenario { topology, affinities: Frozen.of(affinities), workloads, settings, isolated }
 }
 
 // The workload at this position is permitted only isolated cores, and doesn't start on one.
@@ -76,20 +94,77 @@ pub data Stranded { workload: Size }
 // The affinities' order decides which task a search finds, so they're numbered afresh, just as if
 // each task's line had listed the cores that it's left with.
 pub fn Scenario.with_isolated(take self, isolated: CoreSet) -> Scenario {
-  var affinities = Affinities.new(@topology.core_count, []), ids = Map<CoreSet, AffinityId>()
-  var workloads = take @workloads
-  for index, edit workload in workloads {
-    var cores = @affinities.cores(workload.affinity)
-    cores.remove_all(isolated)
-    if workload.first_core is some(first) and isolated.has(first) {
-      cores = CoreSet.of(@topology.core_count, [first])
-    }
-
-    if cores.is_empty() { fail Stranded { workload: index } }
-    workload.affinity = ids.get_or_insert_by(cores, () => affinities.add(cores))
+  spec written = old self
+  claim if succeeds {
+    result.isolated == isolated
+      and result.workloads.size == written.workloads.size
+      and every index, workload in result.workloads {
+        written.narrows_to(index, isolated, workload, result.affinities.value)
+      }
   }
 
-  Scenario.new(@topology, affinities, workloads, @settings)
+  claim fails == any index in 0..written.workloads.size {
+    every core: Core { not written.leaves(index, isolated, core) }
+  }
+
+  core_count = @topology.core_count
+  var shared_cores = CoreSet.full(core_count)
+  shared_cores.remove_all(isolated)
+  var affinities = Affinities.new(core_count, []), ids = Map<CoreSet, AffinityId>()
+  var workloads = take @workloads
+  for index, edit workload in workloads {
+    invariant core_count <= 64 * affinities.word_count
+    invariant every set, id in ids { affinities.holds(id, set) }
+    invariant every done in 0..index {
+      written.narrows_to(done, isolated, workloads[done], affinities)
+        and any core: Core { written.leaves(done, isolated, core) }
+    }
+
+    cores = if workload.first_core is some(first) and isolated.has(first) {
+      @affinities.cores_among(workload.affinity, CoreSet.of(core_count, [first]))
+    } else {
+      @affinities.cores_among(workload.affinity, shared_cores)
+    }
+
+    prove every core: Core { cores.has(core) == written.leaves(index, isolated, core) }
+    if cores.is_empty() { fail Stranded { workload: index } }
+    workload.affinity = ids.get_or_insert_by(cores, () => affinities.add(cores))
+    prove affinities.holds(workload.affinity, cores)
+    prove written.narrows_to(index, isolated, workload, affinities)
+  }
+
+  Scenario {
+    topology: @topology,
+    affinities: Frozen.of(affinities),
+    workloads,
+    settings: @settings,
+    isolated,
+  }
+}
+
+// Whether the workload at this position is permitted a core, and isolation leaves it that core.
+spec fn Scenario.leaves(self, index: Size, isolated: CoreSet, core: Core) -> Bool {
+  @workloads.get(index) is some(workload)
+    and core < @topology.core_count
+    and @affinities.has(workload.affinity, core)
+    and workload.may_use(core, isolated)
+}
+
+// `narrowed` is the workload at this position, with just the cores that isolation leaves it.
+spec fn Scenario.narrows_to(
+  self,
+  index: Size,
+  isolated: CoreSet,
+  narrowed: Workload,
+  affinities: Affinities,
+) -> Bool {
+  @workloads.get(index) is some(workload)
+    and narrowed == Workload { ..workload, affinity: narrowed.affinity }
+    and narrowed.affinity < affinities.count()
+    and every core: Core {
+      core >= @topology.core_count
+        or affinities.has(narrowed.affinity, core) == @leaves(index, isolated, core)
+    }
 }
 
 // The tasks are numbered in the order of their workloads.
