@@ -344,7 +344,11 @@ simd fn Kernel.account_all(edit self) {
 
   for word, all in @scenario.topology.groups[@scenario.topology.root()].cores.words {
     for_each_bit(all & ~@idle.words[word], at => {
+      // Only the core in hand is ever out of date. The proof is slow without these two steps.
+      invariant @is_published()
+
       @queues.advance(word * 64 + at, @now)
+      prove @is_published_but(word * 64 + at, -1)  // until the next line
       @publish(word * 64 + at)
     })
   }

@@ -129,7 +129,6 @@ pub fn Scenario.with_isolated(take self, isolated: CoreSet) -> Scenario {
     prove every core: Core { cores.has(core) == written.leaves(index, isolated, core) }
     if cores.is_empty() { fail Stranded { workload: index } }
     workload.affinity = ids.get_or_insert_by(cores, () => affinities.add(cores))
-    prove affinities.holds(workload.affinity, cores)
     prove written.narrows_to(index, isolated, workload, affinities)
   }
 
