@@ -112,6 +112,25 @@ a million seconds.
 | `tick T` | `4ms` | The time between the kernel's ticks |
 | `seed N` | 1 | Decides what's drawn from ranges |
 | `wake nearby` or `wake anywhere` | `nearby` | Whether a waking task looks beyond its widest shared cache |
+| `isolate LIST` | none | Cores that are kept for the tasks that start `on` them |
+
+## Isolating cores
+
+    isolate 0,4-7
+
+That line may come anywhere after the first, before or after the tasks.
+
+- A task that starts `on` an isolated core stays there for good. It always wakes there, and is never
+  pulled, even to another isolated core.
+- Every other task runs only on those of its cores that aren't isolated.
+
+The report is exactly the one that you'd get by editing each task's `cores` by hand. So an isolated
+core that idles while only other cores' tasks wait is `pinned`, and it still counts in its groups'
+averages and in every total. In examples/build.txt, adding `isolate 0` and changing `irq`'s `cores 0`
+to `on 0` cuts all waiting from 210 ms to 61 ms.
+
+A list of all the cores is a mistake, and so is a second `isolate`. So is a task whose `cores` are
+all isolated and that has no `on`, since it could run nowhere.
 
 ## The simulated kernel
 
@@ -177,6 +196,11 @@ These hold for every scenario, on the code that really runs. They don't rule out
 - **A task runs, and waits, only on a core that its workload is permitted** (src/kernel.stet). That
   covers the core that's chosen when it starts or wakes, and every pull. Reading the list of cores
   from the scenario's text is only tested.
+- **An isolated core runs, and queues, only the tasks that were started on it with `on`, and they're
+  never on any other** (src/kernel.stet). Isolating takes just the cores that this calls for from each
+  task, adds none, and refuses only if it would leave a task with none (src/scenario.stet). Reading
+  the `isolate` line and passing it on, and that the report is the one for lines edited by hand, are
+  only tested.
 - **A task is never on two cores at once,** or twice on one. From when it joins a queue until its
   run ends, it's on exactly one and has no alarm, and no alarm goes off twice (src/timers.stet).
   That a sleeping task does wake and join a queue, and on time, is only tested.
@@ -216,6 +240,9 @@ without blame, to check that nothing else changes, and that every microsecond is
 once. test/largest.sh checks both on the printed report, at full size, and that a core that keeps
 going idle beside 16,000 sets of cores doesn't visit them all. Examples cover the ranking and the
 tables' text. The times and memory above are measured by hand.
+
+Generated scenarios with `isolate` are compared with the plain simulation of the same lines edited by
+hand, and are audited as below. test/largest.sh compares the two printed reports at full size.
 
 src/audit.tests runs generated scenarios, and one with 2,000 tasks on 300 cores, and visits every
 core and task after each step. It works out each pull's gap from the tasks on the two queues, except
