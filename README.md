@@ -27,8 +27,9 @@ file that it can't read, and 3 if its output was lost.
 
     tmp/main --summary examples/server.txt
 
-That simulates 100,000 tasks on 512 cores for 10 seconds, and takes about 2. The largest scenario,
-with 4,194,304 tasks on 8,192 cores, needs just under 1 GB, or 1.3 GB with `--blame`.
+That simulates 100,000 tasks on 512 cores for 10 seconds, and takes about 2. The most tasks and
+cores, 4,194,304 on 8,192, need just under 1 GB, or 1.3 GB with `--blame`. With a line for each task
+they need over 3 GB, and more if the lines have many different sets of cores.
 
 ## Who waited, where and why
 
@@ -190,41 +191,35 @@ and that keeps going idle. Each of its changes then takes about 10 ns for each s
 
 ## What's proved
 
-These hold for every scenario, on the code that really runs. They don't rule out a panic.
+These hold for every scenario, on the code that really runs. They're about the simulated kernel.
+Reading the scenario's text, and everything that the report prints, are only tested.
 
-- **A queue's recorded load is exactly the sum of its tasks' loads** (src/run_queue.stet).
-- **A task runs, and waits, only on a core that its workload is permitted** (src/kernel.stet). That
-  covers the core that's chosen when it starts or wakes, and every pull. Reading the list of cores
-  from the scenario's text is only tested.
-- **An isolated core runs, and queues, only the tasks that were started on it with `on`, and they're
-  never on any other** (src/kernel.stet). Isolating takes just the cores that this calls for from each
-  task, adds none, and refuses only if it would leave a task with none (src/scenario.stet). Reading
-  the `isolate` line and passing it on, and that the report is the one for lines edited by hand, are
-  only tested.
-- **A task is never on two cores at once,** or twice on one. From when it joins a queue until its
-  run ends, it's on exactly one and has no alarm, and no alarm goes off twice (src/timers.stet).
-  That a sleeping task does wake and join a queue, and on time, is only tested.
-- **A pull moves a task only if it's permitted on the new core and the move narrows the gap**
-  between the two queues' loads. That same task leaves one queue and arrives on the other, with its
-  load and its work, and no other task or queue changes. Nothing else moves a waiting task. When a
-  pull is recorded for the report, its task, load and gap are those of the queues. Which pulls the
-  balancer tries, and that each one is recorded, are only tested.
-- **A group's load is exactly the sum of its queues' loads,** between the kernel's steps and when it
-  begins to compare groups (src/group_loads.stet). The whole machine has no total, since it's
-  compared with nothing. Building the groups from the caches, and picking the busiest or lightest,
-  are only tested.
+- **A task runs, and waits, only on a core that it's permitted** (src/kernel.stet).
+- **An isolated core has only the tasks that were started on it with `on`, and they're never on any
+  other** (src/kernel.stet). Isolating takes no other cores from a task, adds none, and refuses only
+  if a task would have none left (src/scenario.stet).
+- **A task is never on two cores at once,** or twice on one. While it's awake, it's on exactly one
+  queue, and can't be woken again (src/run_queue.stet, src/kernel.stet). That tasks start, wake and
+  finish their runs on time, or at all, is only tested.
+- **A queue's recorded load is exactly the sum of its tasks' loads** (src/run_queue.stet). A waiting
+  task counts with the load that it had when it was last looked at, here and in the rules below.
+- **A group's load is exactly the sum of its queues' loads** whenever the kernel begins to compare
+  groups (src/group_loads.stet). Building the groups from the caches is only tested.
+- **A pull moves a task only if that narrows the gap** between the two queues' loads. The task keeps
+  its load and its work, and no other task moves with it. Nothing but a pull moves a waiting task
+  (src/run_queue.stet).
 - When a busy core balances a level, it searches the queue that it picked if that has a task waiting
-  and over twice its own load, however heavy its own group is. When its turns come, which queue it
-  picks and what the search moves are only tested.
-- A busy core doesn't pull a task that it finds to be hot. Working out which tasks are hot is only
-  tested.
-- The formula for a sleep never raises a task's demand for a core, and the one for running or
-  waiting never lowers it. How fast they decay, and that the kernel uses the right one for the right
-  time, are only tested.
+  and over twice the core's load, however heavy the core's own group is.
+- A busy core never pulls a task that it finds to be hot. Working out which are hot is only tested.
+- The formula for sleeping never raises the share of a task's weight that counts as load, and the
+  one for running or waiting never lowers it. How fast that share changes, and that the kernel uses
+  the right formula for the right time, are only tested.
 
-The proofs rely on a few things that are checked at run time: that the tree's root has every core
-and no group is empty, that a core is idle if a waking task is given it outright, and that indexes
-and sums are in range.
+**It isn't proved that work gets spread out,** or that an idle core ever takes a waiting task. When a
+core balances, which queue it picks and which tasks it tries to pull are only tested.
+
+The proofs don't rule out a panic. A few things that they rely on are checked as the program runs,
+such as that the groups cover every core, and that indexes and sums are in range.
 
 ## What's only tested
 
