@@ -153,6 +153,44 @@ fn check_no_long_miss(
   missed_since
 }
 
+fn Whereabouts.tasks_on(self, core: Int) -> Set<Int> {
+  Set.of((@running + @waiting).filter(((_, place)) => place == core).map(((task, _)) => task))
+}
+
+// The cores that are permitted a task that was waiting, on a queue that no task has joined or left.
+fn cores_with_an_offer(
+  sample: Sample,
+  moves: [Migration],
+  before: Whereabouts,
+  after: Whereabouts,
+) -> Set<Int> {
+  var cores = Set<Int>()
+  for (task, queue) in before.waiting {
+    if moves.any(move => move.from == queue) { continue }
+    if before.tasks_on(queue) == after.tasks_on(queue) { cores.extend(sample.permitted[task]) }
+  }
+
+  cores
+}
+
+// While a core stays idle, it passes up work once at most, however the waits come and go. It does
+// that if it says that it left a hot task, or if it's still idle after a tick that had an offer.
+fn check_one_refusal(kernel: Kernel, offered: Set<Int>, edit refusals: [Int]) {
+  var declined = List<Int>()
+  kernel.journal.replay((_, event) => {
+    if event is :declined(core) { declined.push(core) }
+  })
+
+  for core, queue in kernel.queues.by_core {
+    refusals[core] += max(
+      declined.count(one => one == core),
+      Int(queue.is_idle() and offered.has(core)),
+    )
+    expect refusals[core] <= 1
+    if not queue.is_idle() { refusals[core] = 0 }
+  }
+}
+
 // `last_ran` has the last time that each task was seen on a core.
 fn check_move(move: Migration, sample: Sample, last_ran: Map<Int, Int>) {
   expect sample.permitted[move.task].has(move.to) and move.from != move.to
@@ -234,6 +272,7 @@ fn audit(sample: Sample) {
   var history = Map<Int, Whereabouts>(), fillable = 0
   var missed_since = Map<(Int, Int), Int>(), last_ran = Map<Int, Int>()
   var left_hot_at: List<Int?> = List.filled(core_count, none)
+  var refusals = List.filled(core_count, 0)
   var workload_of = List<Int>(), earlier = Whereabouts {}
   for index, workload in scenario.workloads { workload_of.grow_by(workload.count, index) }
 
@@ -267,6 +306,15 @@ fn audit(sample: Sample) {
 
     missed_since = check_no_long_miss(kernel, sample, seen, missed_since, start)
     for move in stepper.migrations { check_move(move, sample, last_ran) }
+
+    is_tick = start % scenario.settings.tick == 0
+    offered = if is_tick {
+      cores_with_an_offer(sample, stepper.migrations, earlier, seen)
+    } else {
+      Set<Int>()
+    }
+
+    check_one_refusal(kernel, offered, edit refusals)
 
     // The last step goes on to close the accounts, so the loads that its pulls saw are gone.
     if not kernel.is_finished() { check_gaps(stepper.migrations, earlier, seen) }
