@@ -57,6 +57,7 @@ The owner has confirmed these rules.
 16. An isolated core runs only the tasks that were started on it with `on`, and they run nowhere else.
 17. With any options, `isolate` gives exactly the report that editing each task's `cores` by hand
     would. A scenario without it pays nothing for it.
+18. While a core stays idle, at most one of its searches ends by leaving a hot task.
 
 ## Other rules
 - A stretch is printed when it ends. It also ends when its cause changes, and another then begins.
@@ -68,9 +69,10 @@ The owner has confirmed these rules.
 - "Could fill at most" counts one idle core for each waiting task, and leaves out `pinned` cores.
 - Of a line's equally long waits, the longest is the one that began first, and then that of the
   lowest-numbered task. Its core is the one where it began, even if it moved at that instant.
-- A task is hot until it has gone without running for as long as the move would stall it. An idle
-  core passes over hot tasks until the next tick, when it may take one even if its stretch has
-  become `unnoticed`.
+- A task is hot until it has gone without running for as long as the move would stall it.
+- Once a core's search has ended by leaving a hot task, it may take one at every later tick for as
+  long as it stays idle, whatever waits in between and whatever its stretch's cause. Being given any
+  task ends that.
 - A task that has never run moves for free. One that moves again while it's refilling owes the
   longer of the two stalls, and not both. A task that stays on its core is never charged.
 - A new task starts with its full load.

@@ -38,21 +38,21 @@ they need over 3 GB, and more if the lines have many different sets of cores.
 The report then ends with three more tables.
 
     Waits by task   waited  all busy  pinned  cache-hot  within L2  within L3  within node  within machine
-    db             158.861     8.879   0.000      2.375     11.367     55.355       50.985          29.900
-    make            34.825     0.376   0.000      0.291      2.457     13.858       10.819           7.024
+    db             149.249     9.983   0.000      3.002     12.701     46.901       47.944          28.718
+    make            34.831     0.484   0.000      0.562      6.522     11.308       10.138           5.817
     irq             16.300     3.512  12.788      0.000      0.000      0.000        0.000           0.000
-    in all         209.986    12.767  12.788      2.666     13.824     69.213       61.804          36.924
+    in all         200.380    13.979  12.788      3.564     19.223     58.209       58.082          34.535
 
     Waits by queue   waited  all busy  pinned  cache-hot  within L2  within L3  within node  within machine
-    core 0          168.781     3.828  12.788      1.124     13.824     69.213       61.804           6.200
-    core 44           1.384     0.000   0.000      0.019      0.000      0.000        0.000           1.365
-    core 40           1.763     0.551   0.000      0.000      0.000      0.000        0.000           1.212
-    the rest         38.058     8.388   0.000      1.523      0.000      0.000        0.000          28.147
-    in all          209.986    12.767  12.788      2.666     13.824     69.213       61.804          36.924
+    core 0          158.742     3.970  12.788      0.827     19.223     58.209       58.082           5.643
+    core 48           1.940     0.499   0.000      0.202      0.000      0.000        0.000           1.239
+    core 45           1.431     0.009   0.000      0.007      0.000      0.000        0.000           1.415
+    the rest         38.267     9.501   0.000      2.528      0.000      0.000        0.000          26.238
+    in all          200.380    13.979  12.788      3.564     19.223     58.209       58.082          34.535
 
     Longest waits     from  core  waited  all busy  pinned  cache-hot  within L2  within L3  within node  within machine
     db#24            0.000     2   0.844     0.844   0.000      0.000      0.000      0.000        0.000           0.000
-    make#17        192.137    36   0.382     0.000   0.000      0.000      0.000      0.000        0.000           0.382
+    make#39        827.664    46   0.299     0.186   0.000      0.113      0.000      0.000        0.000           0.000
     irq#3            0.000     0   4.150     0.878   3.272      0.000      0.000      0.000        0.000           0.000
 
 Each microsecond of each task's waiting goes in the first column that fits, and `waited` is their
@@ -128,7 +128,7 @@ That line may come anywhere after the first, before or after the tasks.
 The report is exactly the one that you'd get by editing each task's `cores` by hand. So an isolated
 core that idles while only other cores' tasks wait is `pinned`, and it still counts in its groups'
 averages and in every total. In examples/build.txt, adding `isolate 0` and changing `irq`'s `cores 0`
-to `on 0` cuts all waiting from 210 ms to 61 ms.
+to `on 0` cuts all waiting from 200 ms to 61 ms.
 
 A list of all the cores is a mistake, and so is a second `isolate`. So is a task whose `cores` are
 all isolated and that has no `on`, since it could run nowhere.
@@ -145,6 +145,8 @@ all isolated and that has no `on`, since it could run nowhere.
   **A busy core** pulls from a group that's over 17% heavier than its own. If the group that it
   picks isn't, it still pulls from the busiest queue there if that has over twice its own load
   (src/balancing.stet).
+- **A hot task** is one that last ran less than the move's refill time ago. A busy core never takes
+  one. An idle core leaves one once, and may then take one at any tick until it's given a task.
 - **A search** picks a queue by running totals for each group, and looks at no more than 32 tasks.
   If an idle core still has nothing, an index gives it one that it's permitted (src/backlog.stet).
 
@@ -243,8 +245,9 @@ src/audit.tests runs generated scenarios, and one with 2,000 tasks on 300 cores,
 core and task after each step. It works out each pull's gap from the tasks on the two queues, except
 in a run's last step. If a waiting task's load changed in that step, it allows either value. It
 checks the rules above, that no task drops out of the simulation, that the reported stretches,
-causes and times are exactly those that it sees, that a search weighs 33 tasks at most, and that no
-task waits for more than two ticks beside an idle core that it's permitted. It takes the program's
+causes and times are exactly those that it sees, that a search weighs 33 tasks at most, that no task
+waits for more than two ticks beside an idle core that it's permitted, and that a core passes up
+work once at most while it stays idle. It takes the program's
 word for when a core leaves a hot task, and for when a wait began. The decay is compared with
 floating point, and the queue, the index, the timers and the counts that end a `cache-hot` stretch
 (src/holdovers.stet) with plain lists. Examples cover placement, balancing, the charge for cold

@@ -20,10 +20,12 @@ fn Search.idle(core: Core) -> Search { Search { core, reason: :idle_pull, search
 
 pub data SearchCounts { searches: Int = 0, examined: Int = 0, most_examined: Int = 0 }
 
+// This has to wait until everything else at this moment has happened.
 simd fn Kernel.balance_just_idled(edit self) {
   proved require @is_published()
   claim @is_published()
 
+  @just_idled.may_be_wanted = false
   var count = 0
   for index in 0..Int(@just_idled.count) {
     core = @just_idled.cores[index]
@@ -90,7 +92,6 @@ simd fn Kernel.pull_from_index(edit self, edit search: Search) {
   if has_moved { return @publish(search.core) }
 
   @declined.add(search.core)
-  @may_have_declined = true
   @journal.add(@now, :declined(search.core))
 }
 

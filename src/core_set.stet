@@ -155,14 +155,3 @@ pub inline fn CoreMask.has(self, core: Core) -> Bool { (@words[core >> 6] & bit(
 pub inline fn CoreMask.add(edit self, core: Core) { @words[core >> 6] |= bit(core) }
 
 pub inline fn CoreMask.remove(edit self, core: Core) { @words[core >> 6] &= ~bit(core) }
-
-// Takes a word for each that the machine has. Returns true if any cores are left.
-pub inline fn CoreMask.retain(edit self, kept: [u64]) -> Bool {
-  var left: u64 = 0
-  for index, edit word in @words[..kept.size] {
-    word &= kept[index]
-    left |= word
-  }
-
-  left != 0
-}

@@ -17,7 +17,7 @@ test "writes runs of cores as ranges" { expect format_cores([0, 1, 2, 4, 63, 64]
 
 fn set_of(cores: [u8]) -> CoreSet { CoreSet.of(256, cores.map(core => Core(core))) }
 
-test "a set agrees with a plain list" (first: List<u8>, second: List<u8>, third: List<u8>) {
+test "a set agrees with a plain list" (first: List<u8>, second: List<u8>) {
   set = set_of(first)
   for core in 0..256 { expect set.has(core) == first.has(u8(core)) }
   if not first.is_empty() { expect CoreSet.parse(256, format_cores(set.list())) == set }
@@ -35,8 +35,4 @@ test "a set agrees with a plain list" (first: List<u8>, second: List<u8>, third:
   var rest = CoreMask.of(set)
   for core in second { rest.remove(core) }
   expect rest.words[..4] == set_of(first.filter(core => not second.has(core))).words
-
-  kept = first.filter(core => not second.has(core) and third.has(core))
-  expect rest.retain(set_of(third).words) == not kept.is_empty()
-  expect rest.words[..4] == set_of(kept).words
 }

@@ -49,7 +49,12 @@ pub data Stage {
 }
 
 // The first `count` of these cores ran out of work at `time`, and have yet to look for more.
-data JustIdled { cores: List<ShortCore>, count: u32 = 0, time: Micros = 0 }
+data JustIdled {
+  cores: List<ShortCore>,
+  count: u32 = 0,
+  time: Micros = 0,
+  may_be_wanted: Bool = false,  // If it's false, no waiting task is permitted on any of them.
+}
 
 pub data CoreUsage { worked: Int, stalled: Int, load: Int }
 
@@ -71,11 +76,9 @@ pub type Kernel {
   busy_times: List<Int>,  // by core: the times when it went idle, less those when it resumed
   just_idled: JustIdled,
   searches: List<Search> = [],  // scratch space
-  // The idle cores that have passed over a task because it was hot.
+  // The idle cores that have ended a search by leaving a hot task, since they last had a task.
   pub readonly declined: CoreMask,
-  may_have_declined: Bool = false,
-  has_chores: Bool = false,  // whether `do_chores` may have anything to do
-  rng: random.Rng,           // for the kernel's own choices
+  rng: random.Rng,  // for the kernel's own choices
   next_tick: Micros = 0,
   burst_ends: BurstEnds,
   pub readonly wake_ups: Timers = Timers.new(),  // by task
@@ -263,8 +266,8 @@ inline fn Kernel.step(edit self) {
   }
 
   var next = @next_time()
-  if @has_chores & (next > @now) {
-    @do_chores()
+  if @just_idled.may_be_wanted & (next > @now) {
+    @balance_just_idled()
     next = @next_time()
   }
 
@@ -296,16 +299,6 @@ inline fn Kernel.prefetch_wake_ups(self) {
 
 inline fn Kernel.next_time(self) -> Micros {
   min(min(@next_tick, @wake_ups.next_time()), @burst_ends.next_time)
-}
-
-// Does what has to wait until everything else at this moment has happened.
-simd fn Kernel.do_chores(edit self) {
-  proved require @is_published()
-  claim @is_published()
-
-  if @just_idled.time == @now { @balance_just_idled() }
-  if @may_have_declined { @may_have_declined = @declined.retain(@backlog.wanted) }
-  @has_chores = false
 }
 
 // Balancing comes before preemption, since a task that has just been preempted is hot.
@@ -384,7 +377,7 @@ inline fn Kernel.go_idle(edit self, core: Core) {
   earlier = @just_idled.count * u32(Int(@just_idled.time == @now))
   @just_idled.cores[earlier] = u16(core)
   (@just_idled.count, @just_idled.time) = (earlier + 1, @now)
-  @has_chores |= @backlog.wants(core)
+  @just_idled.may_be_wanted |= @backlog.wants(core)
 }
 
 inline fn Kernel.resume(edit self, core: Core) {
@@ -488,13 +481,13 @@ inline fn Kernel.publish(edit self, core: Core) {
 
 inline fn Kernel.begin_wait(edit self, id: JobId) {
   job = @queues.jobs[id]
-  if @backlog.add(id, job.affinity) { @has_chores |= @just_idled.time == @now }
+  if @backlog.add(id, job.affinity) { @just_idled.may_be_wanted |= @just_idled.time == @now }
   @journal.add(@now, :began_wait(id, job.task, job.core))
 }
 
 inline fn Kernel.end_wait(edit self, id: JobId) {
   @journal.add(@now, :ended_wait(id))
-  if @backlog.remove(id, @queues.jobs[id].affinity) { @has_chores |= @may_have_declined }
+  @backlog.remove(id, @queues.jobs[id].affinity)
 }
 
 fn Kernel.close_accounts(edit self) {

@@ -375,21 +375,21 @@ test "blame points to core 0 on a partly idle machine of 64 cores" with scenario
 
   tables = """
     Waits by task   waited  all busy  pinned  cache-hot  within L2  within L3  within node  within machine
-    db             158.861     8.879   0.000      2.375     11.367     55.355       50.985          29.900
-    make            34.825     0.376   0.000      0.291      2.457     13.858       10.819           7.024
+    db             149.249     9.983   0.000      3.002     12.701     46.901       47.944          28.718
+    make            34.831     0.484   0.000      0.562      6.522     11.308       10.138           5.817
     irq             16.300     3.512  12.788      0.000      0.000      0.000        0.000           0.000
-    in all         209.986    12.767  12.788      2.666     13.824     69.213       61.804          36.924
+    in all         200.380    13.979  12.788      3.564     19.223     58.209       58.082          34.535
 
     Waits by queue   waited  all busy  pinned  cache-hot  within L2  within L3  within node  within machine
-    core 0          168.781     3.828  12.788      1.124     13.824     69.213       61.804           6.200
-    core 44           1.384     0.000   0.000      0.019      0.000      0.000        0.000           1.365
-    core 40           1.763     0.551   0.000      0.000      0.000      0.000        0.000           1.212
-    the rest         38.058     8.388   0.000      1.523      0.000      0.000        0.000          28.147
-    in all          209.986    12.767  12.788      2.666     13.824     69.213       61.804          36.924
+    core 0          158.742     3.970  12.788      0.827     19.223     58.209       58.082           5.643
+    core 48           1.940     0.499   0.000      0.202      0.000      0.000        0.000           1.239
+    core 45           1.431     0.009   0.000      0.007      0.000      0.000        0.000           1.415
+    the rest         38.267     9.501   0.000      2.528      0.000      0.000        0.000          26.238
+    in all          200.380    13.979  12.788      3.564     19.223     58.209       58.082          34.535
 
     Longest waits     from  core  waited  all busy  pinned  cache-hot  within L2  within L3  within node  within machine
     db#24            0.000     2   0.844     0.844   0.000      0.000      0.000      0.000        0.000           0.000
-    make#17        192.137    36   0.382     0.000   0.000      0.000      0.000      0.000        0.000           0.382
+    make#39        827.664    46   0.299     0.186   0.000      0.113      0.000      0.000        0.000           0.000
     irq#3            0.000     0   4.150     0.878   3.272      0.000      0.000      0.000        0.000           0.000
 
     """

@@ -36,7 +36,8 @@ data Cpu {
   running: Int? = none,
   heap: List<Int> = [],
   floor: i128 = 0,
-  has_declined: Bool = false,
+  may_take_hot: Bool = false,  // It has left a hot task, and has been idle ever since.
+  has_declined: Bool = false,  // Work that it could run has also been waiting ever since.
   holdovers: List<Int>? = none,
   onset: Onset? = none,
 }
@@ -350,6 +351,7 @@ fn Model.reschedule(edit self, core: Int) {
   }
 
   @cpus[core].running = next
+  @cpus[core].may_take_hot = false
   @catch_up(next)
   @end_wait(next)
 }
@@ -442,7 +444,11 @@ fn Model.widen(edit self, edit search: Search) -> Bool {
     source = @core_of(last_resort)
     @account(source)
     slot = @cpus[source].heap.find(last_resort) else panic("it's on its core's queue")
-    if not @try_pull(source, slot, edit search) { @cpus[search.core].has_declined = true }
+    if not @try_pull(source, slot, edit search) {
+      @cpus[search.core].may_take_hot = true
+      @cpus[search.core].has_declined = true
+    }
+
     return false
   }
 
@@ -496,7 +502,7 @@ fn Model.try_pull(edit self, source: Int, slot: Int, edit search: Search) -> Boo
   search.examined += 1
   if not @may_run(id, target) { return false }
   is_hot = @tasks[id].last_ran is some(time) and @now - time < @distance(source, target).1
-  if is_hot and not (@is_idle(target) and @cpus[target].has_declined) { return false }
+  if is_hot and not @cpus[target].may_take_hot { return false }
 
   @catch_up(id)
   before = @queue_load(source) - @queue_load(target)
