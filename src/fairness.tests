@@ -1,5 +1,7 @@
 // What a user can count on, whatever rules the kernel follows. These tests only watch the tasks.
 import random
+import ./kernel { Usage }
+import ./observer { Migration }
 import ./parser
 import ./stepping { Stepper }
 import ./units { max_weight }
@@ -92,4 +94,86 @@ test "however heavy a task is, its neighbor gets at least half as many tasks as 
   while not stepper.kernel.is_finished() { stepper.step() }
   queues = stepper.kernel.queues.by_core
   expect queues[crowded].jobs().size <= 2 * queues[neighbor].jobs().size
+}
+
+fn listed(cores: [Int]) -> Text { cores.map(core => "{core}").join(",") }
+
+// An uneven machine. The tests permit no task a core in `apart` together with another.
+data Machine { text: Text, apart: List<Int>, others: List<Int>, is_isolated: Bool }
+
+fn random_machine(edit rng: random.Rng) -> Machine {
+  core_count = rng.between(3, if rng.chance(0.2) { 70 } else { 12 })
+  var text = "cores {core_count}\nduration 30ms\ntick 1ms\n"
+  var cores = List.filled_by(core_count, core => core), size = 1
+  rng.shuffle(edit cores)
+  for level in 1..=rng.below(4) {
+    size *= rng.between(1, 4)
+    sharers = cores.chunks(size).map(chunk => "cores {listed(chunk)}").join(" ")
+    text.add("cache L{level} {sharers} refill {rng.below(500)}us\n")
+  }
+
+  apart = rng.sample(cores, rng.between(1, core_count - 2))
+  is_isolated = rng.chance(0.5)
+  if is_isolated { text.add("isolate {listed(apart)}\n") }
+  Machine { text, apart, others: cores.filter(core => not apart.has(core)), is_isolated }
+}
+
+// The same number of tasks for each core that's set apart. Some start too late to run.
+fn Machine.tasks_apart(self, edit rng: random.Rng) -> Text {
+  var text = ""
+  for core in @apart {
+    text.add("task own{core} count 3 {if @is_isolated { "on" } else { "cores" }} {core} ")
+    text.add("weight {random_weight(edit rng)} start {["0us", "0us..30ms", "1s"][rng.below(3)]} ")
+    text.add("run {random_span(edit rng, 100)} sleep {random_span(edit rng, 10)}\n")
+  }
+
+  text
+}
+
+test "equal tasks are shared evenly among the cores that aren't set apart" (seed: Int) {
+  set_time_limit(120s)
+  var rng = random.new(seed)
+  machine = random_machine(edit rng)
+  var text = copy machine.text
+  if rng.chance(0.5) { text.add(machine.tasks_apart(edit rng)) }
+  text.add("task equal count {rng.between(1, 5 * machine.others.size)} run forever")
+  if not machine.is_isolated { text.add(" cores {listed(machine.others)}") }
+
+  scenario = parser.parse(text)
+  var stepper = Stepper.new(scenario)
+  while not stepper.kernel.is_finished() {
+    stepper.step()
+    sizes = machine.others.map(core => stepper.kernel.queues.by_core[core].jobs().size).sorted()
+    expect sizes[sizes.size - 1] - sizes[0] <= 1
+  }
+}
+
+// Every move, and the time that each of the first `count` task lines had on cores.
+fn moves_and_usage(text: Str, count: Size) -> (List<Migration>, List<Usage>) {
+  scenario = parser.parse(text)
+  var stepper = Stepper.new(scenario), moves = List<Migration>()
+  while not stepper.kernel.is_finished() {
+    stepper.step()
+    moves.extend(stepper.migrations)
+  }
+
+  (moves, copy stepper.kernel.accounts().usage[..count])
+}
+
+test "what runs on cores that are set apart changes nothing for the other tasks" (seed: Int) {
+  set_time_limit(120s)
+  var rng = random.new(seed)
+  machine = random_machine(edit rng)
+  var text = copy machine.text
+  count = rng.between(1, 4)
+  for name in 0..count {
+    cores = rng.sample(machine.others, rng.between(1, machine.others.size))
+    text.add("task t{name} count {rng.between(1, 12)} cores {listed(cores)} ")
+    if rng.chance(0.5) { text.add("on {cores[0]} ") }
+    text.add("weight {random_weight(edit rng)} start {random_span(edit rng, 50)} ")
+    text.add("run {random_span(edit rng, 200)} sleep {random_span(edit rng, 50)}\n")
+  }
+
+  (first, second) = (machine.tasks_apart(edit rng), machine.tasks_apart(edit rng))
+  expect moves_and_usage(text + first, count) == moves_and_usage(text + second, count)
 }
