@@ -58,6 +58,7 @@ The owner has confirmed these rules.
 17. With any options, `isolate` gives exactly the report that editing each task's `cores` by hand
     would. A scenario without it pays nothing for it.
 18. While a core stays idle, at most one of its searches ends by leaving a hot task.
+19. A core that's set apart never sways which group is picked.
 
 ## Other rules
 - A stretch is printed when it ends. It also ends when its cause changes, and another then begins.
@@ -85,6 +86,9 @@ The owner has confirmed these rules.
   takes a task only if its load is at most 4/5 of the gap.
 - Groups are compared by their average load. A core picks the heaviest other group that has a task
   waiting, and goes down through that group's parts in the same way to reach its busiest queue.
+- Every task line counts in deciding which cores are set apart, even if its tasks never start.
+- A core that's set apart still counts in how often a level is balanced, and among the queues that
+  may be tried at random. That try counts as a search, though it can move nothing.
 - If that group is over 17% heavier than a busy core's own, and the queue gives nothing, the core
   tries one of the level's queues at random, which may be in its own group or be the same one again.
   If the group isn't, the core searches the queue only if its recorded load is more than twice the

@@ -126,9 +126,14 @@ That line may come anywhere after the first, before or after the tasks.
 - Every other task runs only on those of its cores that aren't isolated.
 
 The report is exactly the one that you'd get by editing each task's `cores` by hand. So an isolated
-core that idles while only other cores' tasks wait is `pinned`, and it still counts in its groups'
-averages and in every total. In examples/build.txt, adding `isolate 0` and changing `irq`'s `cores 0`
-to `on 0` cuts all waiting from 200 ms to 61 ms.
+core that idles while only other cores' tasks wait is `pinned`, and it still counts in every total.
+In examples/build.txt, adding `isolate 0` and changing `irq`'s `cores 0` to `on 0` cuts all waiting
+from 200 ms to 54 ms.
+
+A core is *set apart* if no task line permits it together with another core, once `isolate` is
+applied. That covers isolated cores, cores that nothing may use, and the same lines edited by hand.
+Such a core is left out of its groups' loads and averages, for balancing and for placing new tasks.
+Its waiting tasks don't count when a core picks a group or a queue, and it never searches for work.
 
 A list of all the cores is a mistake, and so is a second `isolate`. So is a task whose `cores` are
 all isolated and that has no `on`, since it could run nowhere.
@@ -205,8 +210,9 @@ Reading the scenario's text, and everything that the report prints, are only tes
   finish their runs on time, or at all, is only tested.
 - **A queue's recorded load is exactly the sum of its tasks' loads** (src/run_queue.stet). A waiting
   task counts with the load that it had when it was last looked at, here and in the rules below.
-- **A group's load is exactly the sum of its queues' loads** whenever the kernel begins to compare
-  groups (src/group_loads.stet). Building the groups from the caches is only tested.
+- **A group's load is exactly the sum of its queues' loads,** leaving out the cores that are set
+  apart, whenever the kernel begins to compare groups (src/group_loads.stet). Building the groups
+  from the caches, finding which cores are set apart and taking averages are only tested.
 - **A pull moves a task only if that narrows the gap** between the two queues' loads. The task keeps
   its load and its work, and no other task moves with it. Nothing but a pull moves a waiting task
   (src/run_queue.stet).
@@ -255,4 +261,5 @@ caches, when a `cache-hot` stretch begins, and the report's text.
 
 src/fairness.tests checks the shares of two tasks on one core at every moment, for generated
 weights, ticks and sleeps. It allows for rounding. It also checks that a heavy task's neighbor takes
-on work, on generated machines.
+on work, on generated machines. Where some cores are set apart, it checks that equal tasks are shared
+evenly among the others, and that what runs on those cores changes nothing for any other task.

@@ -112,7 +112,7 @@ fn check_places(kernel: Kernel, seen: Whereabouts, workload_of: [Int]) {
   }
 }
 
-fn check_queues(kernel: Kernel, sample: Sample) {
+fn check_queues(kernel: Kernel, sample: Sample, not_set_apart: Set<Int>) {
   jobs = kernel.queues.jobs
   for core, queue in kernel.queues.by_core {
     for id in queue.jobs() {
@@ -125,9 +125,10 @@ fn check_queues(kernel: Kernel, sample: Sample) {
 
   for id, group in kernel.scenario.topology.groups {
     if group.parent is none { continue }
-    expect kernel.loads.load(id) == group.members.sum(core => kernel.queues.by_core[core].load)
+    counted = group.members.filter(core => not_set_apart.has(core))
+    expect kernel.loads.load(id) == counted.sum(core => kernel.queues.by_core[core].load)
     expect kernel.loads.crowded_cores(id)
-      == group.members.count(core => kernel.queues.by_core[core].waiting.ranks.size > 0)
+      == counted.count(core => kernel.queues.by_core[core].waiting.ranks.size > 0)
   }
 }
 
@@ -265,6 +266,7 @@ fn times_by_cause(stretches: [Waste]) -> List<Int> {
 fn audit(sample: Sample) {
   scenario = parser.parse(sample.text)
   (core_count, workload_count) = (scenario.topology.core_count, scenario.workloads.size)
+  not_set_apart = Set.of(sample.permitted.filter(cores => cores.size > 1).flatten())
   var stepper = Stepper.new(scenario)
   var expected = List.filled(core_count, List<Waste>())
   var reported = List.filled(core_count, List<Waste>())
@@ -284,7 +286,7 @@ fn audit(sample: Sample) {
     seen = whereabouts(stepper)
     history[start] = seen
     expect start < end
-    check_queues(kernel, sample)
+    check_queues(kernel, sample, not_set_apart)
     check_places(kernel, seen, workload_of)
 
     for (task, _) in seen.running { on_core[workload_of[task]] += end - start }

@@ -88,6 +88,7 @@ test "however heavy a task is, its neighbor gets at least half as many tasks as 
 
   text.add("task crowd count {rng.between(1, 90)} cores {neighbor},{crowded} on {crowded} ")
   text.add("weight {weight} run forever\n")
+  text.add("task roamer start 1s run 1us\n")  // It never starts, but now no core is set apart.
 
   scenario = parser.parse(text)
   var stepper = Stepper.new(scenario)

@@ -2,6 +2,7 @@
 // queues. A change to one queue costs a step for each level of the hierarchy.
 part proofs/group_loads
 
+import ./core_set { CoreSet }
 import ./topology { GroupId, Topology, max_children }
 import ./units { Core, max_cores }
 
@@ -20,9 +21,10 @@ pub data Node {
   place: Place = 0,
   first_child: Place = 0,
   core_count: u16,
-  parent: u16,  // 0 for the root, since that's a core's number
+  averaged_cores: u16,  // those that aren't set apart
+  parent: u16,          // 0 for the root, since that's a core's number
   child_count: ChildCount,
-  is_even: Bool,  // whether its children all have the same number of cores
+  is_even: Bool,  // whether its children's averages are over equal numbers of cores, or none
 }
 
 type ChildCount = u8 where it <= max_children
@@ -92,17 +94,23 @@ pub spec fn describes(nodes: [Node], topology: Topology) -> Bool {
   }
 }
 
-pub fn GroupLoads.new(topology: Topology) -> GroupLoads {
+// The cores that are set apart have no place in an average, and mustn't be updated.
+pub fn GroupLoads.new(topology: Topology, set_apart: CoreSet) -> GroupLoads {
   claim result.readings == List.filled(topology.core_count, Reading {})
   claim describes(result.nodes, topology)
 
-  sizes = topology.groups.map(group => group.members.size)
+  sizes = topology.groups.map(group => group.members.count(core => not set_apart.has(core)))
   var groups = List.filled(path_length, u16(0))
-  var nodes = topology.groups.map(group => Node {
-    core_count: u16(group.members.size),
-    parent: u16(group.parent else 0),
-    child_count: u8(group.children.size),
-    is_even: group.children.all(child => sizes[child] == sizes[group.children[0]]),
+  var nodes = List.filled_by(topology.groups.size, id => {
+    group = topology.groups[id]
+    child_sizes = group.children.map(child => sizes[child]).filter(size => size > 0)
+    Node {
+      core_count: u16(group.members.size),
+      averaged_cores: u16(sizes[id]),
+      parent: u16(group.parent else 0),
+      child_count: u8(group.children.size),
+      is_even: child_sizes.all(size => size == child_sizes[0]),
+    }
   })
 
   for id, group in topology.groups {
@@ -252,10 +260,11 @@ pub fn GroupLoads.crowded_cores(self, group: GroupId) -> Int {
   @totals[@nodes[group].place] & count_mask
 }
 
-// Whether a group's load for each of its cores is over this percentage of the other's.
+// Whether a group's average load is over this percentage of the other's. It's false if either has
+// only cores that are set apart.
 inline fn GroupLoads.exceeds(self, group: GroupId, other: GroupId, percent: Int) -> Bool {
-  i128(@load(group)) * i128(Int(@nodes[other].core_count) * 100)
-    > i128(@load(other)) * i128(Int(@nodes[group].core_count) * percent)
+  i128(@load(group)) * i128(Int(@nodes[other].averaged_cores) * 100)
+    > i128(@load(other)) * i128(Int(@nodes[group].averaged_cores) * percent)
 }
 
 // Whether a group is enough heavier than another to be worth balancing. The margin is Linux's 17%.

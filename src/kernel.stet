@@ -71,6 +71,7 @@ pub type Kernel {
   search_counts: SearchCounts = SearchCounts {},
   backlog: Backlog,
   pub readonly loads: GroupLoads,
+  pub readonly set_apart: CoreMask,  // the cores that no task can come to or leave
   wake_map: WakeMap,
   idle: CoreMask,
   busy_times: List<Int>,  // by core: the times when it went idle, less those when it resumed
@@ -137,7 +138,13 @@ pub proof fn Kernel.keeps_cores_isolated(self, core: Core, id: JobId) {
   claim if first_core is some(first) and @scenario.isolated.has(first) { core == first }
 }
 
-spec fn reading_of(queue: Queue) -> Reading {
+spec fn Kernel.is_set_apart(self, core: Int) -> Bool {
+  0 <= core < max_cores and @set_apart.has(core)
+}
+
+// The other cores see nothing of a core that's set apart.
+spec fn reading_of(queue: Queue, is_set_apart: Bool) -> Reading {
+  if is_set_apart { return Reading {} }
   Reading { load: queue.load, has_waiting: queue.waiting.ranks.size > 0 }
 }
 
@@ -147,15 +154,17 @@ pub spec fn Kernel.is_published(self) -> Bool { @is_published_but(-1, -1) }
 
 spec fn Kernel.is_published_but(self, first: Int, second: Int) -> Bool {
   every core, queue in @queues.by_core {
-    core == first or core == second or @loads.readings[core] == reading_of(queue)
+    core == first
+      or core == second
+      or @loads.readings[core] == reading_of(queue, @is_set_apart(core))
   }
 }
 
-// A group's load is then exactly the sum of its queues' loads.
+// A group's load is then exactly the sum of its queues' loads, leaving out those set apart.
 pub proof fn Kernel.has_exact_group_load(self, group: GroupId) {
   require @is_published(), @loads.has_total(group)
   claim @loads.load(group) == range_list(0, @queues.by_core.size).sum(core => {
-    if group_loads.is_within(@loads.nodes, core, group) {
+    if group_loads.is_within(@loads.nodes, core, group) and not @is_set_apart(core) {
       @queues.by_core.get(core)?.load else 0
     } else {
       0
@@ -176,11 +185,13 @@ pub fn Kernel.new(scenario: Scenario) -> Kernel {
   claim result.is_published()
 
   core_count = scenario.topology.core_count
+  set_apart = scenario.cores_set_apart()
   var kernel = Kernel {
     scenario,
     queues: RunQueues.new(core_count, scenario.affinities, scenario.settings.tick),
     backlog: Backlog.new(scenario.affinities.value),
-    loads: GroupLoads.new(scenario.topology),
+    loads: GroupLoads.new(scenario.topology, set_apart),
+    set_apart: CoreMask.of(set_apart),
     wake_map: WakeMap.new(scenario),
     just_idled: JustIdled { cores: List.filled(core_count, ShortCore(0)) },
     busy_times: List.filled(core_count, 0),
@@ -320,7 +331,7 @@ fn Kernel.tick(edit self) {
   if @backlog.count == 0 { return }
   turn = @now / @scenario.settings.tick
   for core in 0..core_count {
-    if not @idle.has(core) { @balance_busy_core(core, turn + core) }
+    if not @idle.has(core) and not @set_apart.has(core) { @balance_busy_core(core, turn + core) }
   }
 
   for core in 0..core_count {
@@ -475,6 +486,7 @@ inline fn Kernel.set_burst_end(edit self, core: Core) {
 
 // Updates what the other cores can see of this one.
 inline fn Kernel.publish(edit self, core: Core) {
+  if @set_apart.has(core) { return }
   queue = @queues.by_core[core]
   @loads.update(core, queue.load, not queue.waiting.is_empty())
 }

@@ -309,6 +309,9 @@ test "a core that left a hot task takes one at the tick, though its stretch is n
     == [(4000, 3, 1, 5000)]
 }
 
+// It never starts, but it's permitted on every core, so none is set apart.
+const roamer = "task roamer start 1000s run 1us"
+
 test "an idle core finds the one task that it may run among thousands, in a few looks" {
   run = simulated("""
     cores 3
@@ -316,10 +319,25 @@ test "an idle core finds the one task that it may run among thousands, in a few 
     task crowd count 2000 cores 0 run forever
     task others count 1000 cores 1 run forever
     task needle on 1 cores 1-2 run forever
+    {roamer}
     """)
 
   expect run.usage[2].worked == 1000
   expect run.search_counts == SearchCounts { searches: 1, examined: 33, most_examined: 33 }
+}
+
+test "a busy core looks at only a few of 200,000 pinned tasks, and at none if they're set apart" {
+  text = """
+    cores 2
+    duration 100ms
+    task stuck count 200000 cores 0 run forever
+    task other cores 1 run forever
+
+    """
+
+  expect simulated(text + roamer).search_counts
+    == SearchCounts { searches: 22, examined: 22 * 32, most_examined: 32 }
+  expect simulated(text).search_counts == SearchCounts {}
 }
 
 fn queue_sizes(text: Str) -> List<Int> { simulated(text).queue_sizes }
@@ -353,6 +371,7 @@ test "a heavy queue of pinned tasks doesn't hide the queue that can give" {
     task crowd count 100 cores 0 run forever
     task a count 7 cores 1-2 on 1 run forever
     task b cores 2 run forever
+    {roamer}
     """
 
   expect queue_sizes(text) == [100, 4, 4]
@@ -372,15 +391,21 @@ test "a heavy task doesn't keep its neighbors from taking work" {
   expect run.migrations.map(move => move.reason) == List.filled(38, Reason.periodic)
 }
 
+const beside_a_heavy_task = """
+  cores 4
+  cache L2 per 2 refill 20us
+  task big weight 262144 cores 3 run forever
+  task w count 100 cores 0,2 run forever
+
+  """
+
+test "new tasks don't shun a heavy task's group if its core is set apart" {
+  run = simulated(beside_a_heavy_task)
+  expect run.queue_sizes == [50, 0, 50, 1] and run.search_counts == SearchCounts {}
+}
+
 test "new tasks that shunned a heavy task's group are evened out afterwards" {
-  text = """
-    cores 4
-    cache L2 per 2 refill 20us
-    task big weight 262144 cores 3 run forever
-    task w count 100 cores 0,2 run forever
-
-    """
-
+  text = "{beside_a_heavy_task}{roamer}\n"
   expect queue_sizes(text + "duration 1ms") == [99, 0, 1, 1]
   run = simulated(text)
   expect run.queue_sizes == [50, 0, 50, 1]
@@ -413,6 +438,7 @@ test "no try at random follows a search of a lighter group, so pinned tasks ther
     task stuck count 10 cores 0 run forever
     task free count 9 cores 1-2 on 1 run forever
     task lucky cores 2 run forever
+    {roamer}
     """)
 
   expect run.queue_sizes == [10, 9, 1, 1]

@@ -523,7 +523,7 @@ test "a task that starts on an isolated core isn't pulled, even to another" with
     1.000 to 3.000: core 0 idled while rt#1 waited on core 2 (pinned)
 
     Simulated 3 tasks on 4 cores for 10.000 ms.
-    1 search looked at 1 task, and at most 1 in one.
+    0 searches looked at 0 tasks, and at most 0 in one.
 
     Core time             ms  share
     working            7.000  17.5%
@@ -628,7 +628,7 @@ test "busy cores balance among those that aren't isolated" with scenarios {
     8.000: batch#3 moved from core 1 to core 2 (periodic pull, refill 0.000, gap 2048.000 to 0.000)
 
     Simulated 11 tasks on 4 cores for 20.000 ms.
-    7 searches looked at 23 tasks, and at most 4 in one.
+    1 search looked at 4 tasks, and at most 4 in one.
 
     Core time             ms   share
     working           80.000  100.0%
@@ -748,47 +748,47 @@ test "isolating core 0 cuts the waiting on a partly idle machine of 64 cores" wi
 
   stdout = """
     Simulated 82 tasks on 64 cores for 1000.000 ms.
-    985 searches looked at 1,572 tasks, and at most 4 in one.
+    883 searches looked at 1,398 tasks, and at most 3 in one.
 
     Core time                ms  share
-    working           52540.758  82.1%
-    refilling caches    480.246   0.8%
-    idle              10978.996  17.2%
+    working           52542.379  82.1%
+    refilling caches    481.215   0.8%
+    idle              10976.406  17.2%
 
     Idle while work waited                                 ms  share
-    pinned: no waiting task is permitted on it         23.925   0.0%
-    unnoticed: the work came after it last looked     165.115   0.3%
-    cache-hot: it left a task whose caches were warm   51.275   0.1%
-    of which the waiting tasks could fill at most      49.252   0.1%
+    pinned: no waiting task is permitted on it         22.231   0.0%
+    unnoticed: the work came after it last looked     159.823   0.2%
+    cache-hot: it left a task whose caches were warm   42.476   0.1%
+    of which the waiting tasks could fill at most      43.801   0.1%
 
     Migrations      wake-up  idle pull  periodic pull
-    within L2          1661         37              1
-    within L3          5405        133              0
-    within node        3870        182              0
-    within machine        0         42              0
-    in all            10936        394              1
+    within L2          1609         21              0
+    within L3          5527        125              0
+    within node        3925        176              0
+    within machine        0         35              0
+    in all            11061        357              0
 
     Task  count     worked  stalled  waited  longest wait  migrations
-    make     48  41748.758   74.805  11.364         0.602        1841
-    db       30  10428.300  405.441  49.377         0.896        9490
+    make     48  41750.393   72.846   9.157         0.509        1824
+    db       30  10428.286  408.369  44.632         0.914        9594
     irq       4    363.700    0.000   0.300         0.150           0
 
     Waits by task  waited  all busy  pinned  cache-hot  within L2  within L3  within node  within machine
-    db             49.377     4.930   4.900      2.548      0.000      0.000        0.000          36.999
-    make           11.364     0.085   0.091      0.285      0.000      0.000        0.000          10.903
+    db             44.632     4.563   4.880      1.622      0.000      0.000        0.000          33.567
+    make            9.157     0.006   0.209      0.227      0.000      0.000        0.000           8.715
     irq             0.300     0.300   0.000      0.000      0.000      0.000        0.000           0.000
-    in all         61.041     5.315   4.991      2.833      0.000      0.000        0.000          47.902
+    in all         54.089     4.869   5.089      1.849      0.000      0.000        0.000          42.282
 
     Waits by queue  waited  all busy  pinned  cache-hot  within L2  within L3  within node  within machine
-    core 2           3.754     0.466   0.524      0.203      0.000      0.000        0.000           2.561
-    core 1           3.426     0.600   0.799      0.084      0.000      0.000        0.000           1.943
-    core 59          1.984     0.000   0.000      0.000      0.000      0.000        0.000           1.984
-    the rest        51.877     4.249   3.668      2.546      0.000      0.000        0.000          41.414
-    in all          61.041     5.315   4.991      2.833      0.000      0.000        0.000          47.902
+    core 2           2.057     0.000   0.000      0.050      0.000      0.000        0.000           2.007
+    core 17          1.969     0.000   0.000      0.087      0.000      0.000        0.000           1.882
+    core 8           1.980     0.259   0.336      0.257      0.000      0.000        0.000           1.128
+    the rest        48.083     4.610   4.753      1.455      0.000      0.000        0.000          37.265
+    in all          54.089     4.869   5.089      1.849      0.000      0.000        0.000          42.282
 
     Longest waits     from  core  waited  all busy  pinned  cache-hot  within L2  within L3  within node  within machine
-    db#16            0.000     1   0.896     0.400   0.496      0.000      0.000      0.000        0.000           0.000
-    make#38        190.478    59   0.602     0.000   0.000      0.000      0.000      0.000        0.000           0.602
+    db#25            0.000    42   0.914     0.400   0.514      0.000      0.000      0.000        0.000           0.000
+    make#46        418.177    63   0.509     0.000   0.000      0.000      0.000      0.000        0.000           0.509
     irq#3            0.000     0   0.150     0.150   0.000      0.000      0.000      0.000        0.000           0.000
 
     """

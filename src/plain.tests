@@ -33,6 +33,7 @@ type Reason = wake_up | idle_pull | periodic
 data Onset { time: Int, cause: Int, task: Int, task_core: Int }
 
 data Cpu {
+  is_set_apart: Bool = true,  // No task line permits it together with another core.
   running: Int? = none,
   heap: List<Int> = [],
   floor: i128 = 0,
@@ -102,12 +103,20 @@ pub fn outcome(scenario: Scenario) -> Outcome {
     if group.members.size > 1 { _ = levels.push_unique(group.name) }
   }
 
+  var cpus = List.filled(scenario.topology.core_count, Cpu {})
+  all_cores = List.filled_by(cpus.size, core => core)
+  for workload in scenario.workloads {
+    permitted = all_cores.filter(core => scenario.affinities.permits(workload.affinity, core))
+    if permitted.size == 1 { continue }
+    for core in permitted { cpus[core].is_set_apart = false }
+  }
+
   no_time = List.filled(3 + levels.size, 0)
   var model = Model {
     scenario,
     rng: random.stream(scenario.settings.seed, stream),
     tasks,
-    cpus: List.filled(scenario.topology.core_count, Cpu {}),
+    cpus,
     waiting: List.filled(scenario.affinities.count(), List<Int>()),
     out: Outcome {
       by_workload: List.filled(scenario.workloads.size, [0; 5]),
@@ -185,11 +194,15 @@ fn Model.members(self, group: Int) -> List<Int> {
   @scenario.topology.groups[group].members.map(core => Int(core))
 }
 
+fn Model.counted_members(self, group: Int) -> List<Int> {
+  @members(group).filter(core => not @cpus[core].is_set_apart)
+}
+
 fn Model.parent(self, group: Int) -> Int? { @scenario.topology.groups[group].parent }
 
 // Whether a group's average load is over this percentage of another's.
 fn Model.exceeds(self, group: Int, other: Int, percent: Int = 100) -> Bool {
-  (first, second) = (@members(group), @members(other))
+  (first, second) = (@counted_members(group), @counted_members(other))
   i128(first.sum(core => @queue_load(core))) * second.size * 100
     > i128(second.sum(core => @queue_load(core))) * first.size * percent
 }
@@ -417,7 +430,10 @@ fn Model.migrate(edit self, id: Int, from: Int, to: Int, reason: Reason, gap: St
 fn Model.busiest_group(self, domain: Int, except: Int?) -> Int? {
   var busiest: Int? = none
   for child in @scenario.topology.groups[domain].children {
-    if child == except or @members(child).all(core => @cpus[core].heap.is_empty()) { continue }
+    if child == except or @counted_members(child).all(core => @cpus[core].heap.is_empty()) {
+      continue
+    }
+
     if busiest is some(best) and not @exceeds(child, best) { continue }
     busiest = child
   }
@@ -430,7 +446,9 @@ fn Model.busiest_core(self, group: Int) -> Int {
 }
 
 fn Model.balance_idle_cores(edit self, looking: [Int]) {
-  cores = looking.filter(core => @is_idle(core) and @task_for(core) is not none)
+  cores = looking.filter(
+    core => @is_idle(core) and not @cpus[core].is_set_apart and @task_for(core) is not none
+  )
   var searches = cores.map(core => Search { core, reason: :idle_pull, searched: core })
   while not searches.is_empty() {
     var search = searches.remove(0)
@@ -458,7 +476,7 @@ fn Model.widen(edit self, edit search: Search) -> Bool {
 }
 
 fn Model.balance_busy_core(edit self, core: Int) {
-  if @is_idle(core) { return }
+  if @is_idle(core) or @cpus[core].is_set_apart { return }
   var local = core
   while @parent(local) is some(domain) {
     members = @members(domain)

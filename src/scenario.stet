@@ -175,6 +175,13 @@ pub spec fn Scenario.has_task(self, workload: Size, task: Int) -> Bool {
   workload < @workloads.size and 0 <= task - @first_task(workload) < @workloads[workload].count
 }
 
+// The cores that no task line permits together with another, so that no task can come or go.
+pub fn Scenario.cores_set_apart(self) -> CoreSet {
+  var cores = CoreSet.full(@topology.core_count)
+  cores.remove_all(@affinities.cores_in_company())
+  cores
+}
+
 pub fn Scenario.roster(self) -> Roster { Roster.new(@workloads.map(workload => workload.count)) }
 
 pub fn Scenario.task_count(self) -> Size { @workloads.sum(workload => workload.count) }
