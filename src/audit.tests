@@ -233,6 +233,31 @@ fn check_gaps(moves: [Migration], before: Whereabouts, after: Whereabouts) {
   }
 }
 
+// Since a task last did any work: the longest refill of its moves, and how long it has stalled.
+data Warming { longest_refill: Int = 0, stalled: Int = 0 }
+
+// Between one bit of work and the next, a task stalls for exactly the longest refill of its moves.
+fn check_stalls(stepper: Stepper, start: Int, edit by_task: [Warming]) {
+  for move in stepper.migrations {
+    edit warming = by_task[move.task]
+    warming.longest_refill = max(warming.longest_refill, move.refill)
+  }
+
+  (queues, end) = (stepper.kernel.queues, stepper.kernel.now)
+  for queue in queues.by_core {
+    if queue.is_idle() { continue }
+    job = queues.jobs[queue.running]
+    works_from = job.updated + job.stall_left
+    edit warming = by_task[job.task]
+    warming.stalled += works_from.clamp(start, end) - start
+    expect warming.stalled <= warming.longest_refill
+    if works_from < end {
+      expect warming.stalled == warming.longest_refill
+      warming = Warming {}
+    }
+  }
+}
+
 // Why an idle core isn't running a waiting task. `left_hot_at` is when it passed over a hot one.
 fn cause_of(core: Int, left_hot_at: Int?, sample: Sample, seen: Whereabouts) -> Cause {
   runnable = seen.waiting.map(((task, _)) => task).filter(task => sample.permitted[task].has(core))
@@ -275,6 +300,7 @@ fn audit(sample: Sample) {
   var missed_since = Map<(Int, Int), Int>(), last_ran = Map<Int, Int>()
   var left_hot_at: List<Int?> = List.filled(core_count, none)
   var refusals = List.filled(core_count, 0)
+  var warming = List.filled(scenario.task_count(), Warming {})
   var workload_of = List<Int>(), earlier = Whereabouts {}
   for index, workload in scenario.workloads { workload_of.grow_by(workload.count, index) }
 
@@ -318,8 +344,12 @@ fn audit(sample: Sample) {
 
     check_one_refusal(kernel, offered, edit refusals)
 
-    // The last step goes on to close the accounts, so the loads that its pulls saw are gone.
-    if not kernel.is_finished() { check_gaps(stepper.migrations, earlier, seen) }
+    // The last step goes on to close the accounts, so the loads and stalls that it saw are gone.
+    if not kernel.is_finished() {
+      check_gaps(stepper.migrations, earlier, seen)
+      check_stalls(stepper, start, edit warming)
+    }
+
     earlier = seen
     for (task, _) in seen.running { last_ran[task] = end }
 
