@@ -59,6 +59,8 @@ The owner has confirmed these rules.
     would. A scenario without it pays nothing for it.
 18. While a core stays idle, at most one of its searches ends by leaving a hot task.
 19. A core that's set apart never sways which group is picked.
+20. Between one bit of work and the next, a task never stalls for longer than the longest refill of
+    its moves in between.
 
 ## Other rules
 - A stretch is printed when it ends. It also ends when its cause changes, and another then begins.
@@ -70,12 +72,12 @@ The owner has confirmed these rules.
 - "Could fill at most" counts one idle core for each waiting task, and leaves out `pinned` cores.
 - Of a line's equally long waits, the longest is the one that began first, and then that of the
   lowest-numbered task. Its core is the one where it began, even if it moved at that instant.
-- A task is hot until it has gone without running for as long as the move would stall it.
+- A task is hot until it has gone without running for as long as the move's whole refill, however
+  much of that it would owe.
 - Once a core's search has ended by leaving a hot task, it may take one at every later tick for as
   long as it stays idle, whatever waits in between and whatever its stretch's cause. Being given any
   task ends that.
-- A task that has never run moves for free. One that moves again while it's refilling owes the
-  longer of the two stalls, and not both. A task that stays on its core is never charged.
+- A task that has never run moves for free. A task that stays on its core is never charged.
 - A new task starts with its full load.
 - No task's load falls below 1/1024 of a unit of weight.
 - A queue's order decides who runs next, who preempts, and how a search goes through it. In a tie,

@@ -38,21 +38,21 @@ they need over 3 GB, and more if the lines have many different sets of cores.
 The report then ends with three more tables.
 
     Waits by task   waited  all busy  pinned  cache-hot  within L2  within L3  within node  within machine
-    db             149.249     9.983   0.000      3.002     12.701     46.901       47.944          28.718
-    make            34.831     0.484   0.000      0.562      6.522     11.308       10.138           5.817
+    db             154.081     7.870   0.000      0.455     13.031     55.778       52.667          24.280
+    make            26.516     0.062   0.000      0.103      3.452     10.161        6.847           5.891
     irq             16.300     3.512  12.788      0.000      0.000      0.000        0.000           0.000
-    in all         200.380    13.979  12.788      3.564     19.223     58.209       58.082          34.535
+    in all         196.897    11.444  12.788      0.558     16.483     65.939       59.514          30.171
 
     Waits by queue   waited  all busy  pinned  cache-hot  within L2  within L3  within node  within machine
-    core 0          158.742     3.970  12.788      0.827     19.223     58.209       58.082           5.643
-    core 48           1.940     0.499   0.000      0.202      0.000      0.000        0.000           1.239
-    core 45           1.431     0.009   0.000      0.007      0.000      0.000        0.000           1.415
-    the rest         38.267     9.501   0.000      2.528      0.000      0.000        0.000          26.238
-    in all          200.380    13.979  12.788      3.564     19.223     58.209       58.082          34.535
+    core 0          162.484     3.613  12.788      0.312     16.483     65.939       59.514           3.835
+    core 49           1.252     0.000   0.000      0.000      0.000      0.000        0.000           1.252
+    core 44           1.151     0.078   0.000      0.063      0.000      0.000        0.000           1.010
+    the rest         32.010     7.753   0.000      0.183      0.000      0.000        0.000          24.074
+    in all          196.897    11.444  12.788      0.558     16.483     65.939       59.514          30.171
 
     Longest waits     from  core  waited  all busy  pinned  cache-hot  within L2  within L3  within node  within machine
     db#24            0.000     2   0.844     0.844   0.000      0.000      0.000      0.000        0.000           0.000
-    make#39        827.664    46   0.299     0.186   0.000      0.113      0.000      0.000        0.000           0.000
+    make#39        116.907    33   0.383     0.000   0.000      0.000      0.000      0.000        0.000           0.383
     irq#3            0.000     0   4.150     0.878   3.272      0.000      0.000      0.000        0.000           0.000
 
 Each microsecond of each task's waiting goes in the first column that fits, and `waited` is their
@@ -95,6 +95,10 @@ Caches have to nest. A task that moves stalls for the `refill` time of each cach
 that its old one doesn't share. Describe a NUMA node as one more cache. No cache may be named
 `machine`, which is the migrations table's name for all the cores.
 
+If a task moves again before it has done any work, it owes the longest refill of all its moves since
+it last worked, less the time that it has stalled since then. A migration's line still shows the
+move's whole refill.
+
 | On a task's line | Default | Meaning |
 |-|-|-|
 | `run T`, `sleep T` | | Its pattern. One that ends in a sleep repeats, and otherwise the task exits. |
@@ -128,7 +132,7 @@ That line may come anywhere after the first, before or after the tasks.
 The report is exactly the one that you'd get by editing each task's `cores` by hand. So an isolated
 core that idles while only other cores' tasks wait is `pinned`, and it still counts in every total.
 In examples/build.txt, adding `isolate 0` and changing `irq`'s `cores 0` to `on 0` cuts all waiting
-from 200 ms to 54 ms.
+from 197 ms to 51 ms.
 
 A core is *set apart* if no task line permits it together with another core, once `isolate` is
 applied. That covers isolated cores, cores that nothing may use, and the same lines edited by hand.
@@ -166,6 +170,17 @@ less two ticks at most. That has two limits.
 - **Virtual time is rounded down** whenever a task is charged, by up to 1/16 us of running at the
   largest weights, and not at all if its weight is a power of two. That adds up if ticks or runs
   last for microseconds. With `tick 1us`, weights of 250,000 and 262,144 share a core equally.
+
+**A light task may spend most of its turns refilling.** Here `job` is pulled to whichever core has
+just gone idle, 9,089 times. It stalls for 1,091 ms and works for 273 ms, against 909 ms if it's
+pinned to either core.
+
+    cores 2
+    cache L2 per 1 refill 600us
+    duration 10s
+    task job weight 15 run forever
+    task a cores 0 run 1ms sleep 100us
+    task b cores 1 run 2ms sleep 200us
 
 Busy queues may stay uneven for good, though that leaves no core idle.
 
@@ -253,9 +268,10 @@ in a run's last step. If a waiting task's load changed in that step, it allows e
 checks the rules above, that no task drops out of the simulation, that the reported stretches,
 causes and times are exactly those that it sees, that a search weighs 33 tasks at most, that no task
 waits for more than two ticks beside an idle core that it's permitted, and that a core passes up
-work once at most while it stays idle. It takes the program's
-word for when a core leaves a hot task, and for when a wait began. The decay is compared with
-floating point, and the queue, the index, the timers and the counts that end a `cache-hot` stretch
+work once at most while it stays idle. Apart from that last step, it also checks that between two
+bits of work a task stalls for exactly the longest refill of its moves. It takes the program's word
+for when a core leaves a hot task, and for when a wait began. The decay is compared with floating
+point, and the queue, the index, the timers and the counts that end a `cache-hot` stretch
 (src/holdovers.stet) with plain lists. Examples cover placement, balancing, the charge for cold
 caches, when a `cache-hot` stretch begins, and the report's text.
 

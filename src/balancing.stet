@@ -247,7 +247,7 @@ inline fn Kernel.record_pull(edit self, id: JobId, move: Move) {
 // loads would send that task back across.
 fn is_worth_moving(load: Load, lead: Int) -> Bool { 5 * load <= 4 * lead }
 
-// A task is too hot to move until it has waited for as long as the move would stall it.
+// A task is too hot to move until it has waited for as long as the move's whole refill.
 fn Kernel.is_cache_hot(self, id: JobId, from: Core, to: Core) -> Bool {
   @now - @queues.jobs[id].last_ran < @scenario.topology.distance(from, to).refill
 }

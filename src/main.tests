@@ -375,21 +375,21 @@ test "blame points to core 0 on a partly idle machine of 64 cores" with scenario
 
   tables = """
     Waits by task   waited  all busy  pinned  cache-hot  within L2  within L3  within node  within machine
-    db             149.249     9.983   0.000      3.002     12.701     46.901       47.944          28.718
-    make            34.831     0.484   0.000      0.562      6.522     11.308       10.138           5.817
+    db             154.081     7.870   0.000      0.455     13.031     55.778       52.667          24.280
+    make            26.516     0.062   0.000      0.103      3.452     10.161        6.847           5.891
     irq             16.300     3.512  12.788      0.000      0.000      0.000        0.000           0.000
-    in all         200.380    13.979  12.788      3.564     19.223     58.209       58.082          34.535
+    in all         196.897    11.444  12.788      0.558     16.483     65.939       59.514          30.171
 
     Waits by queue   waited  all busy  pinned  cache-hot  within L2  within L3  within node  within machine
-    core 0          158.742     3.970  12.788      0.827     19.223     58.209       58.082           5.643
-    core 48           1.940     0.499   0.000      0.202      0.000      0.000        0.000           1.239
-    core 45           1.431     0.009   0.000      0.007      0.000      0.000        0.000           1.415
-    the rest         38.267     9.501   0.000      2.528      0.000      0.000        0.000          26.238
-    in all          200.380    13.979  12.788      3.564     19.223     58.209       58.082          34.535
+    core 0          162.484     3.613  12.788      0.312     16.483     65.939       59.514           3.835
+    core 49           1.252     0.000   0.000      0.000      0.000      0.000        0.000           1.252
+    core 44           1.151     0.078   0.000      0.063      0.000      0.000        0.000           1.010
+    the rest         32.010     7.753   0.000      0.183      0.000      0.000        0.000          24.074
+    in all          196.897    11.444  12.788      0.558     16.483     65.939       59.514          30.171
 
     Longest waits     from  core  waited  all busy  pinned  cache-hot  within L2  within L3  within node  within machine
     db#24            0.000     2   0.844     0.844   0.000      0.000      0.000      0.000        0.000           0.000
-    make#39        827.664    46   0.299     0.186   0.000      0.113      0.000      0.000        0.000           0.000
+    make#39        116.907    33   0.383     0.000   0.000      0.000      0.000      0.000        0.000           0.383
     irq#3            0.000     0   4.150     0.878   3.272      0.000      0.000      0.000        0.000           0.000
 
     """
@@ -748,47 +748,47 @@ test "isolating core 0 cuts the waiting on a partly idle machine of 64 cores" wi
 
   stdout = """
     Simulated 82 tasks on 64 cores for 1000.000 ms.
-    883 searches looked at 1,398 tasks, and at most 3 in one.
+    858 searches looked at 1,322 tasks, and at most 3 in one.
 
     Core time                ms  share
-    working           52542.379  82.1%
-    refilling caches    481.215   0.8%
-    idle              10976.406  17.2%
+    working           52541.859  82.1%
+    refilling caches    484.690   0.8%
+    idle              10973.451  17.1%
 
     Idle while work waited                                 ms  share
-    pinned: no waiting task is permitted on it         22.231   0.0%
-    unnoticed: the work came after it last looked     159.823   0.2%
-    cache-hot: it left a task whose caches were warm   42.476   0.1%
-    of which the waiting tasks could fill at most      43.801   0.1%
+    pinned: no waiting task is permitted on it         20.136   0.0%
+    unnoticed: the work came after it last looked     133.108   0.2%
+    cache-hot: it left a task whose caches were warm   41.854   0.1%
+    of which the waiting tasks could fill at most      40.141   0.1%
 
     Migrations      wake-up  idle pull  periodic pull
-    within L2          1609         21              0
-    within L3          5527        125              0
-    within node        3925        176              0
-    within machine        0         35              0
-    in all            11061        357              0
+    within L2          1560         18              0
+    within L3          5600        103              0
+    within node        3964        182              0
+    within machine        0         34              0
+    in all            11124        337              0
 
     Task  count     worked  stalled  waited  longest wait  migrations
-    make     48  41750.393   72.846   9.157         0.509        1824
-    db       30  10428.286  408.369  44.632         0.914        9594
+    make     48  41751.424   71.285   9.343         0.481        1855
+    db       30  10426.735  413.405  41.190         0.914        9606
     irq       4    363.700    0.000   0.300         0.150           0
 
     Waits by task  waited  all busy  pinned  cache-hot  within L2  within L3  within node  within machine
-    db             44.632     4.563   4.880      1.622      0.000      0.000        0.000          33.567
-    make            9.157     0.006   0.209      0.227      0.000      0.000        0.000           8.715
+    db             41.190     4.276   4.755      1.967      0.000      0.000        0.000          30.192
+    make            9.343     0.000   0.182      0.261      0.000      0.000        0.000           8.900
     irq             0.300     0.300   0.000      0.000      0.000      0.000        0.000           0.000
-    in all         54.089     4.869   5.089      1.849      0.000      0.000        0.000          42.282
+    in all         50.833     4.576   4.937      2.228      0.000      0.000        0.000          39.092
 
     Waits by queue  waited  all busy  pinned  cache-hot  within L2  within L3  within node  within machine
-    core 2           2.057     0.000   0.000      0.050      0.000      0.000        0.000           2.007
-    core 17          1.969     0.000   0.000      0.087      0.000      0.000        0.000           1.882
-    core 8           1.980     0.259   0.336      0.257      0.000      0.000        0.000           1.128
-    the rest        48.083     4.610   4.753      1.455      0.000      0.000        0.000          37.265
-    in all          54.089     4.869   5.089      1.849      0.000      0.000        0.000          42.282
+    core 1           2.876     0.341   0.644      0.430      0.000      0.000        0.000           1.461
+    core 13          1.849     0.000   0.033      0.355      0.000      0.000        0.000           1.461
+    core 15          1.658     0.000   0.000      0.000      0.000      0.000        0.000           1.658
+    the rest        44.450     4.235   4.260      1.443      0.000      0.000        0.000          34.512
+    in all          50.833     4.576   4.937      2.228      0.000      0.000        0.000          39.092
 
     Longest waits     from  core  waited  all busy  pinned  cache-hot  within L2  within L3  within node  within machine
     db#25            0.000    42   0.914     0.400   0.514      0.000      0.000      0.000        0.000           0.000
-    make#46        418.177    63   0.509     0.000   0.000      0.000      0.000      0.000        0.000           0.509
+    make#29        649.906    21   0.481     0.000   0.000      0.000      0.000      0.000        0.000           0.481
     irq#3            0.000     0   0.150     0.150   0.000      0.000      0.000      0.000        0.000           0.000
 
     """

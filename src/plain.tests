@@ -19,12 +19,15 @@ data Task {
   core: Int? = none,
   phase: Int = 0,
   work_left: Int = 0,
-  stall_left: Int = 0,
+  longest_refill: Int = 0,  // among its moves since it last did any work
+  stalled: Int = 0,         // since then
   last_ran: Int? = none,
   waiting_since: Int = 0,
   first_queue: Int = 0,   // where its latest wait began
   blame: List<Int> = [],  // that wait's columns
 }
+
+fn Task.stall_left(self) -> Int { @longest_refill - @stalled }
 
 const causes: List<Text> = ["pinned", "unnoticed", "cache-hot"]
 const reasons: List<Text> = ["wake-up", "idle pull", "periodic pull"]
@@ -232,20 +235,21 @@ fn Model.catch_up(edit self, id: Int) {
 
 fn Model.burst_end(self, core: Int) -> Int? {
   task = @tasks[try @cpus[core].running]
-  task.updated + task.stall_left + task.work_left
+  task.updated + task.stall_left() + task.work_left
 }
 
 fn Model.account(edit self, core: Int) {
   id = @cpus[core].running else return
   elapsed = @now - @tasks[id].updated
   if elapsed == 0 { return }
-  stalled = min(elapsed, @tasks[id].stall_left)
+  stalled = min(elapsed, @tasks[id].stall_left())
   for column, time in [elapsed - stalled, stalled] {
     @out.by_core[core][column] += time
     @out.by_workload[@tasks[id].workload][column] += time
   }
 
-  @tasks[id].stall_left -= stalled
+  @tasks[id].stalled += stalled
+  if elapsed > stalled { (@tasks[id].longest_refill, @tasks[id].stalled) = (0, 0) }
   @tasks[id].work_left -= elapsed - stalled
   @tasks[id].last_ran = @now
   @tasks[id].virtual_time += @virtual_length(id, elapsed)
@@ -420,7 +424,7 @@ fn thousandths(number: Int) -> Text { "{number / 1000}.{(number % 1000).zero_pad
 fn Model.migrate(edit self, id: Int, from: Int, to: Int, reason: Reason, gap: Str) {
   (within, cost) = @distance(from, to)
   refill = if @tasks[id].last_ran is none { 0 } else { cost }
-  @tasks[id].stall_left = max(@tasks[id].stall_left, refill)
+  @tasks[id].longest_refill = max(@tasks[id].longest_refill, refill)
   @out.by_workload[@tasks[id].workload][4] += 1
   @out.by_group[within][Int(reason)] += 1
   @out.lines.add("{thousandths(@now)}: {@tasks[id].name} moved from core {from} to core {to} ")

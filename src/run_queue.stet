@@ -21,13 +21,14 @@ pub const never_ran = -(1 << 60)
 
 pub const no_job = max_tasks
 
-// One burst of a task's work, from when it wakes until it sleeps. It fits in a cache line.
+// One burst of a task's work, from when it wakes until it sleeps.
 pub data Job {
   virtual_time: Int,
   updated: Micros,  // when `demand` was last brought up to date
   last_ran: Int,
   work_left: Micros,
   stall_left: Micros = 0,  // the time that it has to spend refilling caches before it can work
+  stalled: Micros = 0,     // the time that it has spent on that since it last did any work
   demand: Demand,
   weight: ShortWeight,
   task: ShortId,
@@ -227,6 +228,7 @@ pub inline fn RunQueues.advance(edit self, core: Core, now: Micros) {
   if elapsed == 0 { return }
   stalled = min(elapsed, job.stall_left)
   job.stall_left -= stalled
+  job.stalled = if elapsed > stalled { 0 } else { job.stalled + stalled }
   job.work_left -= elapsed - stalled
   job.last_ran = now
   job.virtual_time += job.virtual_length(elapsed)
@@ -396,10 +398,10 @@ pub inline fn RunQueues.refresh(edit self, core: Core, slot: Size, now: Micros) 
   proof loads_stay_exact(old @by_core, old @jobs, @by_core, @jobs, id)
 }
 
-// If the job is still refilling after an earlier move, the two overlap. Returns the time added.
+// All of a job's moves since it last worked share one refill, the longest. Returns the time added.
 pub inline fn RunQueues.stall(edit self, id: JobId, refill: Micros) -> Int {
   before = @jobs[id].stall_left
-  @jobs[id].stall_left = max(before, refill)
+  @jobs[id].stall_left = max(before, refill - @jobs[id].stalled)
   @jobs[id].stall_left - before
 }
 
