@@ -312,15 +312,23 @@ inline fn GroupLoads.busiest_child(self, domain: Node, except_place: Place) -> G
   if best == 0 { none } else { @groups[first + (best & count_mask)] }
 }
 
+// One core that's set apart makes every group above it uneven, so this avoids branches too. The
+// products fit, since a load is at most 2^50 and a child has fewer than 2^13 cores.
 fn GroupLoads.busiest_uneven_child(self, domain: Node, except_place: Int) -> GroupId? {
-  var busiest: GroupId? = none
-  for child in @groups[domain.first_child..][..domain.child_count] {
-    if @nodes[child].place == except_place or @crowded_cores(child) == 0 { continue }
-    if busiest is some(best) and not @exceeds(child, best, 100) { continue }
-    busiest = child
+  first = Int(domain.first_child)
+  var best = 0, best_load = 0, best_cores = 1
+  for place in first..first + Int(domain.child_count) {
+    total = @totals[place]
+    is_candidate = ((total & count_mask) != 0) & (place != except_place)
+    load = -(total >> count_bits) * Int(is_candidate)
+    cores = Int(@nodes[@groups[place]].averaged_cores)
+    is_busier = load * best_cores > best_load * cores
+    best = if is_busier { place } else { best }
+    best_load = if is_busier { load } else { best_load }
+    best_cores = if is_busier { cores } else { best_cores }
   }
 
-  busiest
+  if best_load == 0 { none } else { @groups[best] }
 }
 
 // Goes down from a group that has a task waiting, each time into the busiest group.

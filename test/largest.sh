@@ -39,7 +39,17 @@ expect_line '^Simulated 4,194,304 tasks on 8,192 cores'
 expect_line 'at most 32 in one'
 expect_line '^idle +0\.000 '
 
-# Half of that machine is isolated, and has a task line for each core. The report has to be the one
+# The greatest load, on one core, is compared with the average of the largest group.
+cat > in <<END
+cores 8192
+cache L3 cores 1-8191 refill 200us
+duration 1ms
+task crowd count 4194304 weight 262144 on 0 run forever
+END
+"$PROGRAM" --summary in > out
+expect_line '^idle +0\.000 '
+
+# Half of the first machine is isolated, and has a task line for each core. The report has to be the one
 # for the lines as they'd be edited by hand.
 write_halves() {
   awk -v by_hand="$1" 'BEGIN {
