@@ -16,7 +16,8 @@ The owner has confirmed these rules.
   and those that are waiting.
 - **A waiting task keeps the load that it had when it was last looked at,** since updating every
   load at every tick would visit every task. Its queue's total changes in the same step as it does.
-  It's brought up to date before any decision to move it.
+  It's brought up to date before any decision to move it. The gaps in rule 3 and in the report are
+  between these recorded loads. That's settled, with the limit that README.md gives.
 - **A new task goes into the lightest group** that has a permitted core, at each level, and not to
   the lightest core. If the core that it reaches is busy, it takes any permitted one that's idle.
   Balancing evens the queues out afterwards.
@@ -25,6 +26,8 @@ The owner has confirmed these rules.
   even if a task on another queue could move for free.
 - **A task that starts, wakes or moves has at most one tick of running time saved up** against its
   queue's floor, even if it was owed more before.
+- **With three or more tasks on a core, a heavy one may lose out at every wake-up.** That's settled:
+  rule 10 is only about two, and README.md gives the limit.
 - **Virtual time is rounded down, and no remainder is carried forward.** That's settled: the rule on
   two tasks' shares allows for it, with the limit that README.md gives.
 - **`--blame` may be slow when thousands of different sets of cores wait beside one core.** That's

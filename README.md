@@ -166,10 +166,20 @@ less two ticks at most. That has two limits.
 
 - **With three or more tasks, light ones may spend their saved tick ahead of a heavy one.** A task
   may start, wake or move with one tick saved up, whatever it weighs. So ten of weight 1 that wake
-  together can keep one of weight 1,024 waiting for ten ticks.
+  together can keep one of weight 1,024 waiting for ten ticks. That can recur, as shown below.
 - **Virtual time is rounded down** whenever a task is charged, by up to 1/16 us of running at the
   largest weights, and not at all if its weight is a power of two. That adds up if ticks or runs
   last for microseconds. With `tick 1us`, weights of 250,000 and 262,144 share a core equally.
+
+**With three or more tasks, a heavy one can lose out at every wake-up, for the whole run.** Here
+`audio` waits for 5.5 s of 10 at weight 262,144, and for just as long at 4,096. Without `batch`, it
+never waits.
+
+    cores 1
+    duration 10s
+    task build run 3ms sleep 200us
+    task audio weight 262144 run 100us sleep 100us
+    task batch weight 15 run forever
 
 **A light task may spend most of its turns refilling.** Here `job` is pulled to whichever core has
 just gone idle, 9,089 times. It stalls for 1,091 ms and works for 273 ms, against 909 ms if it's
@@ -181,6 +191,17 @@ pinned to either core.
     task job weight 15 run forever
     task a cores 0 run 1ms sleep 100us
     task b cores 1 run 2ms sleep 200us
+
+**Many tasks that have just woken still have their old loads, so a core with 200 tasks can pull from
+one with 8.** A waiting task keeps the load that it had when it was last looked at, and the gap that's
+printed is between those recorded loads. Here core 0 takes four hogs at 1008.000, and the report says
+that the gap went from 7,949 to 402. Brought up to date, core 0's load would be about 31,000 against
+8,192, so by that measure the moves widen the gap.
+
+    cores 2
+    duration 1030ms
+    task herd count 200 cores 0 run 1us sleep 1s run 50ms
+    task hog count 8 on 1 start 1001ms run forever
 
 Busy queues may stay uneven for good, though that leaves no core idle.
 
@@ -201,7 +222,7 @@ bench/scenarios.sh writes the scenarios that the program is tuned on.
 |-|-|-|-|
 | A full 512-core server, for 10 s | 29 MB | 2.1 s | 14 MB |
 | 2,000 containers on that machine, for 10 s | 175 MB | 0.8 s | 9 MB |
-| A partly idle 64-core machine, for 300 s, with `--migrations` | 563 MB | 1.3 s | 5 MB |
+| A partly idle 64-core machine, for 300 s, with `--migrations` | 485 MB | 1.3 s | 5 MB |
 
 With `--blame` they take up to about 1.5 times as long, and memory doesn't grow with the duration.
 Tasks with the same permitted cores share a set of clocks, which a task reads only when it joins or

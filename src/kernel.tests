@@ -121,6 +121,19 @@ test "each light task may spend its saved tick ahead of a heavy one" {
   expect task_times(text)[0] == (5_060_000, 40_000, 40_000)
 }
 
+test "with a third task, a heavy one can lose out at every wake-up" {
+  text = """
+    cores 1
+    duration 10s
+    task build run 3ms sleep 200us
+    task audio weight {each(4096, 262_144)} run 100us sleep 100us
+
+    """
+
+  expect task_times(text)[1] == (5_000_000, 0, 0)
+  expect task_times(text + "task batch weight 15 run forever")[1] == (2_253_200, 5_493_600, 3000)
+}
+
 test "virtual time is rounded down, so close weights tie if they're charged every microsecond" {
   text = "cores 1\ntask a weight 250000 run 1us sleep 1us\ntask b weight 262144 run forever"
   expect worked(text) == [498_000, 502_000]  // b's share is 511,856.
@@ -445,6 +458,20 @@ test "no try at random follows a search of a lighter group, so pinned tasks ther
 
   // Core 2 has a turn at every fourth tick.
   expect run.search_counts == SearchCounts { searches: 62, examined: 62 * 9, most_examined: 9 }
+}
+
+test "tasks that have just woken have their old loads, so a core with 200 pulls from one with 8" {
+  run = simulated("""
+    cores 2
+    duration 1030ms
+    task herd count 200 cores 0 run 1us sleep 1s run 50ms
+    task hog count 8 on 1 start 1001ms run forever
+    """)
+
+  expect run.migrations.map(move => (move.time, move.from, move.to))
+    == List.filled(4, (1_008_000, 1, 0))
+  expect (run.migrations[0].gap / 1024, run.migrations[3].gap_after() / 1024) == (7949, 402)
+  expect run.queue_sizes == [204, 4]
 }
 
 test "periodic balancing never takes a hot task" {
