@@ -1,10 +1,7 @@
 # Notes
 
 ## Open questions
-- **What should happen to a task whose `cores` are all isolated, and that has no `on`?** The ticket
-  doesn't list it among the mistakes. But it can't run on its own cores (rule 16) or on any others
-  (rule 1), and can't be left out (rule 2). So the scenario is refused, with exit code 1 and a message
-  that gives the task's line and that of `isolate`. Adding `on` or another core to the task mends it.
+None.
 
 ## How the spec is read
 The owner has confirmed these rules.
@@ -32,6 +29,8 @@ The owner has confirmed these rules.
   two tasks' shares allows for it, with the limit that README.md gives.
 - **`--blame` may be slow when thousands of different sets of cores wait beside one core.** That's
   settled: rule 14 allows for it, with the limit that README.md gives. The answers are still exact.
+- **A task whose `cores` are all isolated, and that has no `on`, is refused.** That's settled. The
+  exit code is 1, and the message gives the task's line and that of `isolate`.
 
 ## Rules that must always hold
 1. My task runs only on a core that I permitted.

@@ -1168,3 +1168,13 @@ test "time that a task has stalled since it last worked counts toward its next m
     expect run_command("--migrations --cores", input: input) == CommandResult { stdout }
   })
 }
+
+test "a task whose cores are all isolated is refused unless it starts on one" with scenarios {
+  input = "cores 4\ntask irq cores 0 run 50us sleep 500us\ntask w count 3 run forever\nisolate 0\n"
+  stderr =
+    "balance: line 2: line 4 isolates all of this task's cores, so it needs on or another core\n"
+  with_tool(() => {
+    expect run_command("", input: input) == CommandResult { exit_code: 1, stderr }
+    expect run_command("", input: input.replace("cores 0", "cores 0 on 0")).exit_code == 0
+  })
+}
