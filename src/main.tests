@@ -11,6 +11,28 @@ fn with_tool(scene: fn()) {
   scenarios.run(main, autostart: false, files: [("small", small_scenario)], scene)
 }
 
+// The tool prints exactly this for the scenario, and succeeds.
+fn expect_report(input: Str, stdout: Str, options: Str = "") {
+  with_tool(() => {
+    expect run_command(options, input: input) == CommandResult { stdout }
+  })
+}
+
+// The tool prints nothing but this message, and exits with 1.
+fn expect_mistake(input: Str, message: Str) {
+  stderr = "balance: {message}\n"
+  with_tool(() => {
+    expect run_command("", input: input) == CommandResult { exit_code: 1, stderr }
+  })
+}
+
+const examples = embed "../examples/"
+
+fn example(name: Str) -> Text {
+  (_, text) = examples.first_where(((each, _)) => each == name) else panic("examples/ has it")
+  text.utf8_lossy()
+}
+
 test "reports on a scenario from a file or from standard input" with scenarios {
   stdout = """
     0.000 to 20.000: core 1 idled while hog#1 waited on core 0 (pinned)
@@ -89,9 +111,7 @@ test "lists migrations among the stretches, and each core's time" with scenarios
 
     """
 
-  with_tool(() => {
-    expect run_command("--migrations --cores", input: input) == CommandResult { stdout }
-  })
+  expect_report(input, stdout, options: "--migrations --cores")
 }
 
 test "the lines and the tables split a stretch where its cause changes" with scenarios {
@@ -142,23 +162,17 @@ test "the lines and the tables split a stretch where its cause changes" with sce
 
     """
 
-  with_tool(() => {
-    expect run_command("--migrations --cores", input: input) == CommandResult { stdout }
-  })
+  expect_report(input, stdout, options: "--migrations --cores")
 }
 
-const examples = embed "../examples/"
-
-test "the examples are valid scenarios" {
-  for (name, text) in examples {
-    expect parser.parse(text.utf8_lossy()).workloads.size == if name == "build.txt" { 3 } else { 2 }
-  }
+test "the examples are valid scenarios, with these numbers of task lines" {
+  expect examples.map(((name, _)) => ("{name}", parser.parse(example(name)).workloads.size))
+    == [("build.txt", 3), ("server.txt", 2), ("two-dies.txt", 2)]
 }
 
 test "each kind of failure has its message and exit code" with scenarios {
+  expect_mistake("cores 2\ntask a weight 1", "line 2: a task needs a run time")
   with_tool(() => {
-    expect run_command("", input: "cores 2\ntask a weight 1")
-      == CommandResult { exit_code: 1, stderr: "balance: line 2: a task needs a run time\n" }
     expect run_command("x")
       == CommandResult { exit_code: 2, stderr: "balance: \"x\": no such file or folder\n" }
     expect run_command("--fast").exit_code == 2
@@ -167,10 +181,7 @@ test "each kind of failure has its message and exit code" with scenarios {
 
 test "a cache named machine is refused" with scenarios {
   input = "cores 4\ncache machine per 2 refill 20us\ntask a count 6 run 1ms..3ms sleep 1ms..3ms\n"
-  stderr = "balance: line 2: a cache can't be named machine, which stands for all the cores\n"
-  with_tool(() => {
-    expect run_command("", input: input) == CommandResult { exit_code: 1, stderr }
-  })
+  expect_mistake(input, "line 2: a cache can't be named machine, which stands for all the cores")
 }
 
 // The tables for a machine whose tasks move within each kind of cache, and across the whole of it.
@@ -362,17 +373,6 @@ test "the tables of blame have no rows if nothing waited" with scenarios {
 
 test "blame points to core 0 on a partly idle machine of 64 cores" with scenarios {
   set_time_limit(120s)
-  input = """
-    cores 64
-    cache L2 per 2 refill 5us
-    cache L3 per 8 refill 100us
-    cache node per 32 refill 600us
-    duration 1s
-    task make count 48 run 1ms..20ms sleep 100us..3ms
-    task db count 30 run 200us..1ms sleep 200us..2ms
-    task irq count 4 cores 0 run 50us sleep 500us
-    """
-
   tables = """
     Waits by task   waited  all busy  pinned  cache-hot  within L2  within L3  within node  within machine
     db             154.081     7.870   0.000      0.455     13.031     55.778       52.667          24.280
@@ -394,7 +394,7 @@ test "blame points to core 0 on a partly idle machine of 64 cores" with scenario
 
     """
 
-  expect_blame(input, tables, top: "--top 3")
+  expect_blame(example("build.txt"), tables, top: "--top 3")
 }
 
 test "200,000 tasks wait beside a core that keeps going idle" with scenarios {
@@ -504,9 +504,7 @@ test "an isolated core idles as pinned while the other cores' tasks wait" with s
 
     """
 
-  with_tool(() => {
-    expect run_command("--migrations --cores", input: input) == CommandResult { stdout }
-  })
+  expect_report(input, stdout, options: "--migrations --cores")
 }
 
 test "a task that starts on an isolated core isn't pulled, even to another" with scenarios {
@@ -557,9 +555,7 @@ test "a task that starts on an isolated core isn't pulled, even to another" with
 
     """
 
-  with_tool(() => {
-    expect run_command("--migrations --blame", input: input) == CommandResult { stdout }
-  })
+  expect_report(input, stdout, options: "--migrations --blame")
 }
 
 test "a waking task passes over an isolated core that's nearer" with scenarios {
@@ -607,9 +603,7 @@ test "a waking task passes over an isolated core that's nearer" with scenarios {
 
     """
 
-  with_tool(() => {
-    expect run_command("--migrations --cores", input: input) == CommandResult { stdout }
-  })
+  expect_report(input, stdout, options: "--migrations --cores")
 }
 
 test "busy cores balance among those that aren't isolated" with scenarios {
@@ -659,9 +653,7 @@ test "busy cores balance among those that aren't isolated" with scenarios {
 
     """
 
-  with_tool(() => {
-    expect run_command("--migrations --cores", input: input) == CommandResult { stdout }
-  })
+  expect_report(input, stdout, options: "--migrations --cores")
 }
 
 test "isolate may come between tasks, and narrows the cores that they list" with scenarios {
@@ -728,24 +720,11 @@ test "isolate may come between tasks, and narrows the cores that they list" with
 
     """
 
-  with_tool(() => {
-    expect run_command("--migrations --blame", input: input) == CommandResult { stdout }
-  })
+  expect_report(input, stdout, options: "--migrations --blame")
 }
 
 test "isolating core 0 cuts the waiting on a partly idle machine of 64 cores" with scenarios {
-  input = """
-    cores 64
-    cache L2 per 2 refill 5us
-    cache L3 per 8 refill 100us
-    cache node per 32 refill 600us
-    isolate 0
-    duration 1s
-    task make count 48 run 1ms..20ms sleep 100us..3ms
-    task db count 30 run 200us..1ms sleep 200us..2ms
-    task irq count 4 on 0 run 50us sleep 500us
-    """
-
+  input = example("build.txt").replace("irq count 4 cores 0", "irq count 4 on 0") + "isolate 0\n"
   stdout = """
     Simulated 82 tasks on 64 cores for 1000.000 ms.
     858 searches looked at 1,322 tasks, and at most 3 in one.
@@ -793,22 +772,15 @@ test "isolating core 0 cuts the waiting on a partly idle machine of 64 cores" wi
 
     """
 
-  with_tool(() => {
-    expect run_command("--summary --blame --top 3", input: input) == CommandResult { stdout }
-  })
+  expect_report(input, stdout, options: "--summary --blame --top 3")
 }
 
 test "isolating every core, or a second isolate, is a mistake on that line" with scenarios {
-  with_tool(() => {
-    expect run_command("", input: "cores 4\ntask web run 1ms sleep 1ms\nisolate 0-1,2-3\n")
-      == CommandResult {
-        exit_code: 1,
-        stderr: "balance: line 3: isolate has to leave at least one core\n",
-      }
+  every_core = "cores 4\ntask web run 1ms sleep 1ms\nisolate 0-1,2-3\n"
+  expect_mistake(every_core, "line 3: isolate has to leave at least one core")
 
-    expect run_command("", input: "cores 4\nisolate 1\ntask web run 1ms sleep 1ms\nisolate 2\n")
-      == CommandResult { exit_code: 1, stderr: "balance: line 4: isolate is given twice\n" }
-  })
+  twice = "cores 4\nisolate 1\ntask web run 1ms sleep 1ms\nisolate 2\n"
+  expect_mistake(twice, "line 4: isolate is given twice")
 }
 
 test "an idle core takes a hot task at its second try, though nothing waited in between"
@@ -848,9 +820,7 @@ test "an idle core takes a hot task at its second try, though nothing waited in 
 
     """
 
-  with_tool(() => {
-    expect run_command("--summary --migrations", input: input) == CommandResult { stdout }
-  })
+  expect_report(input, stdout, options: "--summary --migrations")
 }
 
 test "an idle core takes a hot task at its second try, though only a pinned one waited in between"
@@ -895,9 +865,7 @@ test "an idle core takes a hot task at its second try, though only a pinned one 
 
     """
 
-  with_tool(() => {
-    expect run_command("--migrations", input: input) == CommandResult { stdout }
-  })
+  expect_report(input, stdout, options: "--migrations")
 }
 
 test "a core that has been given a task leaves a hot one once more" with scenarios {
@@ -946,9 +914,7 @@ test "a core that has been given a task leaves a hot one once more" with scenari
 
     """
 
-  with_tool(() => {
-    expect run_command("--migrations", input: input) == CommandResult { stdout }
-  })
+  expect_report(input, stdout, options: "--migrations")
 }
 
 test "isolating most of a group doesn't overload the rest of it" with scenarios {
@@ -1019,9 +985,7 @@ test "isolating most of a group doesn't overload the rest of it" with scenarios 
 
     """
 
-  with_tool(() => {
-    expect run_command("--summary --cores", input: input) == CommandResult { stdout }
-  })
+  expect_report(input, stdout, options: "--summary --cores")
 }
 
 test "a heavy task with a core to itself doesn't keep work from its neighbors" with scenarios {
@@ -1069,9 +1033,7 @@ test "a heavy task with a core to itself doesn't keep work from its neighbors" w
 
     """
 
-  with_tool(() => {
-    expect run_command("--summary --cores", input: input) == CommandResult { stdout }
-  })
+  expect_report(input, stdout, options: "--summary --cores")
 }
 
 test "a task that's pulled back and forth still gets some work done" with scenarios {
@@ -1110,9 +1072,7 @@ test "a task that's pulled back and forth still gets some work done" with scenar
 
     """
 
-  with_tool(() => {
-    expect run_command("--summary", input: input) == CommandResult { stdout }
-  })
+  expect_report(input, stdout, options: "--summary")
 }
 
 test "time that a task has stalled since it last worked counts toward its next move"
@@ -1164,17 +1124,14 @@ test "time that a task has stalled since it last worked counts toward its next m
 
     """
 
-  with_tool(() => {
-    expect run_command("--migrations --cores", input: input) == CommandResult { stdout }
-  })
+  expect_report(input, stdout, options: "--migrations --cores")
 }
 
 test "a task whose cores are all isolated is refused unless it starts on one" with scenarios {
   input = "cores 4\ntask irq cores 0 run 50us sleep 500us\ntask w count 3 run forever\nisolate 0\n"
-  stderr =
-    "balance: line 2: line 4 isolates all of this task's cores, so it needs on or another core\n"
+  message = "line 2: line 4 isolates all of this task's cores, so it needs on or another core"
+  expect_mistake(input, message)
   with_tool(() => {
-    expect run_command("", input: input) == CommandResult { exit_code: 1, stderr }
     expect run_command("", input: input.replace("cores 0", "cores 0 on 0")).exit_code == 0
   })
 }
