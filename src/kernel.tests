@@ -1,49 +1,5 @@
-import ./observer { Delays, Migration, Observations }
-import ./parser
-import ./plain { format_cores }
-import ./stepping { Line, Stepper }
-
-// What a simulation did, and how it left the tasks and queues.
-data Run {
-  usage: List<Usage>,
-  cores: List<CoreUsage>,
-  search_counts: SearchCounts,
-  observed: Observations,
-  migrations: List<Migration>,
-  lines: List<Line>,
-  final_cores: List<Core>,
-  queue_sizes: List<Int>,
-}
-
-fn simulated(text: Str) -> Run {
-  scenario = parser.parse(text)
-  var stepper = Stepper.new(scenario), all_moves = List<Migration>(), lines = List<Line>()
-  while not stepper.kernel.is_finished() {
-    stepper.step()
-    all_moves.extend(stepper.migrations)
-    lines.extend(stepper.ended)
-  }
-
-  kernel = stepper.kernel
-  var places = kernel.tasks.map(task => Int(task.core))
-  for core, queue in kernel.queues.by_core {
-    for id in queue.jobs() { places[kernel.queues.jobs[id].task] = core }
-  }
-
-  Accounts { usage, cores, search_counts } = kernel.accounts()
-  Run {
-    usage,
-    cores,
-    search_counts,
-    observed: stepper.observer.totals,
-    migrations: all_moves,
-    lines,
-    final_cores: places.filter_map(core => Core.of(core)),
-    queue_sizes: kernel.queues.by_core.map(queue => queue.jobs().size),
-  }
-}
-
-fn worked(text: Str) -> List<Int> { simulated(text).usage.map(usage => usage.worked) }
+import ./observer { Delays }
+import ./runs { migrations, moves, queue_sizes, roamer, simulated, stretches, two_dies, worked }
 
 test "a task follows its pattern, and exits after a run that has no sleep" {
   expect worked("cores 1\ntask a run 1ms sleep 2ms run 3ms sleep 4ms") == [400_000]
@@ -51,110 +7,11 @@ test "a task follows its pattern, and exits after a run that has no sleep" {
   expect worked("cores 1\ntask a start 999ms run forever\ntask b start 2s run 1ms") == [1000, 0]
 }
 
-test "a core is shared by weight, and the rest of the time is spent waiting" {
-  run = simulated("cores 1\ntask a weight 400 run forever\ntask b weight 100 run forever")
-  expect run.usage.map(usage => usage.worked) == [800_000, 200_000]
-  expect run.observed.delays.map(delays => (delays.waited, delays.longest_wait))
-    == [(200_000, 4000), (800_000, 16_000)]
-}
-
-test "a task that sleeps a lot runs as soon as it wakes" {
-  run = simulated("cores 1\ntask hog run forever\ntask keys start 10ms run 1ms sleep 9ms")
-  expect run.usage[1].worked == 99_000 and run.observed.delays[1].waited == 0
-}
-
-test "brief naps neither win nor lose a task its share" {
-  shares = worked("cores 1\ntask hog run forever\ntask napper run 1ms sleep 1us")
-  expect (shares[0] - shares[1]).abs() <= 8000
-}
-
-// Each workload's time spent working, its time spent waiting, and its longest wait.
-fn task_times(text: Str) -> List<(Int, Int, Int)> {
-  run = simulated(text)
-  List.filled_by(run.usage.size, index => {
-    delays = run.observed.delays[index]
-    (run.usage[index].worked, delays.waited, delays.longest_wait)
-  })
-}
-
-test "a heavy task never waits for a light one that gets its share while the heavy one sleeps" {
-  text = """
-    cores 1
-    duration 10s
-    task build weight {each(1024, 262_144)} run 1ms..20ms sleep 100us..3ms
-    task batch weight 15 run forever
-    """
-
-  expect task_times(text) == [(8_660_157, 0, 0), (1_339_843, 8_660_157, 19_994)]
-}
-
-test "a brief sleep doesn't cost a heavy task its share" {
-  text = "cores 1\nduration 10s\ntask heavy run 10ms sleep 1us\ntask light weight 1 run forever"
-  expect task_times(text) == [(9_991_001, 8000, 4000), (8999, 9_991_001, 10_000)]
-}
-
-test "the task that would be furthest behind after a tick runs first" {
-  text = "cores 1\nduration 28ms\ntask light run forever\ntask heavy weight 4096 run forever"
-  expect task_times(text) == [(4000, 24_000, 16_000), (24_000, 4000, 4000)]
-}
-
-test "a light task that waits doesn't hold the floor back for a newcomer" {
-  text = """
-    cores 1
-    duration 120ms
-    task batch weight 16 run forever
-    task first run forever
-    task late start 100ms run forever
-    """
-
-  expect task_times(text) == [(0, 120_000, 120_000), (108_000, 12_000, 8000), (12_000, 8000, 8000)]
-}
-
-test "each light task may spend its saved tick ahead of a heavy one" {
-  text = """
-    cores 1
-    duration 5.1s
-    task heavy run forever
-    task light count 10 weight 1 start 5s run forever
-    """
-
-  expect task_times(text)[0] == (5_060_000, 40_000, 40_000)
-}
-
-test "with a third task, a heavy one can lose out at every wake-up" {
-  text = """
-    cores 1
-    duration 10s
-    task build run 3ms sleep 200us
-    task audio weight {each(4096, 262_144)} run 100us sleep 100us
-
-    """
-
-  expect task_times(text)[1] == (5_000_000, 0, 0)
-  expect task_times(text + "task batch weight 15 run forever")[1] == (2_253_200, 5_493_600, 3000)
-}
-
-test "virtual time is rounded down, so close weights tie if they're charged every microsecond" {
-  text = "cores 1\ntask a weight 250000 run 1us sleep 1us\ntask b weight 262144 run forever"
-  expect worked(text) == [498_000, 502_000]  // b's share is 511,856.
-}
-
 test "the seed decides the times that are drawn" {
   text = "cores 1\ntask a run 1ms..3ms sleep 1ms..3ms\nseed "
   expect worked(text + "1") == worked(text + "1")
   expect worked(text + "1") != worked(text + "2")
 }
-
-// Two dies, each with two pairs of cores.
-const two_dies = """
-  cores 8
-  cache L1 per 1 refill 1us
-  cache L2 per 2 refill 20us
-  cache L3 per 4 refill 300us
-
-  """
-
-fn migrations(text: Str) -> List<Migration> { simulated(text).migrations }
 
 fn final_cores(text: Str) -> List<Core> { simulated(text).final_cores }
 
@@ -198,13 +55,6 @@ test "cold caches take time on the core, but none of the task's work" {
   expect (run.cores[4].worked, run.cores[4].stalled) == (1000, 321)
 }
 
-// Each stretch as "START-END CAUSE CORES".
-fn stretches(text: Str) -> List<Text> {
-  simulated(text).lines.map(one => {
-    "{one.onset.time}-{one.end} {one.onset.cause.label} {format_cores(one.cores)}"
-  })
-}
-
 test "idle cores aren't wasted while no work waits" {
   expect stretches(two_dies + "task a count 8 run 1ms..5ms sleep 1ms..5ms").is_empty()
 }
@@ -225,10 +75,6 @@ test "a stretch lasts while the core idles and some task waits, and says if it c
     "2500-3000 pinned 129",
   ]
   expect simulated(text).observed.fillable == 2000
-}
-
-fn moves(text: Str) -> List<(Micros, Core, Core)> {
-  migrations(text).map(move => (move.time, move.from, move.to))
 }
 
 test "the nearest idle cores pull first, at a tick" {
@@ -322,9 +168,6 @@ test "a core that left a hot task takes one at the tick, though its stretch is n
     == [(4000, 3, 1, 5000)]
 }
 
-// It never starts, but it's permitted on every core, so none is set apart.
-const roamer = "task roamer start 1000s run 1us"
-
 test "an idle core finds the one task that it may run among thousands, in a few looks" {
   run = simulated("""
     cores 3
@@ -352,8 +195,6 @@ test "a busy core looks at only a few of 200,000 pinned tasks, and at none if th
     == SearchCounts { searches: 22, examined: 22 * 32, most_examined: 32 }
   expect simulated(text).search_counts == SearchCounts {}
 }
-
-fn queue_sizes(text: Str) -> List<Int> { simulated(text).queue_sizes }
 
 test "busy cores spread a pile of tasks over the whole machine, and then leave them" {
   text = two_dies + "task a count 24 on 0 run forever"
@@ -527,18 +368,6 @@ test "the longest times and the extreme weights fit" {
   // The light task is hot at the first tick, and is pulled at the second, to stall for the rest.
   expect run.usage.map(usage => (usage.worked, usage.stalled))
     == [(1, 500_000_000_000), (999_999_999_999, 0), (0, 0)]
-}
-
-test "the latest deadline fits, after the longest run at the least weight" {
-  text = """
-    cores 1
-    duration 1000000s
-    tick 1000000s
-    task light count 2 weight 1 run forever
-    task heavy weight 262144 start 999999999999us run forever
-    """
-
-  expect worked(text) == [999_999_999_999, 1]
 }
 
 test "a machine may have no tasks" { expect stretches(two_dies).is_empty() }
