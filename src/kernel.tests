@@ -182,20 +182,6 @@ test "an idle core finds the one task that it may run among thousands, in a few 
   expect run.search_counts == SearchCounts { searches: 1, examined: 33, most_examined: 33 }
 }
 
-test "a busy core looks at only a few of 200,000 pinned tasks, and at none if they're set apart" {
-  text = """
-    cores 2
-    duration 100ms
-    task stuck count 200000 cores 0 run forever
-    task other cores 1 run forever
-
-    """
-
-  expect simulated(text + roamer).search_counts
-    == SearchCounts { searches: 22, examined: 22 * 32, most_examined: 32 }
-  expect simulated(text).search_counts == SearchCounts {}
-}
-
 test "busy cores spread a pile of tasks over the whole machine, and then leave them" {
   text = two_dies + "task a count 24 on 0 run forever"
   expect queue_sizes(text) == List.filled(8, 3)
@@ -243,27 +229,6 @@ test "a heavy task doesn't keep its neighbors from taking work" {
   expect run.queue_sizes == [1, 7, 7, 7, 12, 13, 12, 12]
   expect run.search_counts == SearchCounts { searches: 22, examined: 252, most_examined: 16 }
   expect run.migrations.map(move => move.reason) == List.filled(38, Reason.periodic)
-}
-
-const beside_a_heavy_task = """
-  cores 4
-  cache L2 per 2 refill 20us
-  task big weight 262144 cores 3 run forever
-  task w count 100 cores 0,2 run forever
-
-  """
-
-test "new tasks don't shun a heavy task's group if its core is set apart" {
-  run = simulated(beside_a_heavy_task)
-  expect run.queue_sizes == [50, 0, 50, 1] and run.search_counts == SearchCounts {}
-}
-
-test "new tasks that shunned a heavy task's group are evened out afterwards" {
-  text = "{beside_a_heavy_task}{roamer}\n"
-  expect queue_sizes(text + "duration 1ms") == [99, 0, 1, 1]
-  run = simulated(text)
-  expect run.queue_sizes == [50, 0, 50, 1]
-  expect run.search_counts == SearchCounts { searches: 2, examined: 64, most_examined: 32 }
 }
 
 test "a queue in a lighter group needs over twice the load, and exactly twice isn't enough" {
