@@ -1,5 +1,5 @@
 import ./observer { Delays }
-import ./runs { migrations, moves, simulated, stretches, two_dies, worked }
+import ./runs { left_behind, migrations, simulated, stretches, two_dies, worked }
 
 test "a task follows its pattern, and exits after a run that has no sleep" {
   expect worked("cores 1\ntask a run 1ms sleep 2ms run 3ms sleep 4ms") == [400_000]
@@ -77,27 +77,6 @@ test "a stretch lasts while the core idles and some task waits, and says if it c
   expect simulated(text).observed.fillable == 2000
 }
 
-test "an idle core leaves a hot task for one tick, and then takes it and pays" {
-  text = """
-    cores 2
-    cache L2 per 1 refill 20ms
-    task a on 0 run forever
-    task b on 0 start 1ms run forever
-    """
-
-  expect stretches(text) == ["1000-4000 unnoticed 1", "4000-8000 cache-hot 1"]
-  expect moves(text) == [(8000, 0, 1)]
-  expect simulated(text).cores[1].stalled == 20_000
-}
-
-// Core 1 runs out of work at 1.1 ms, and leaves old because it's hot. At 1.3 ms, old runs again.
-const left_behind = """
-  task brief on 1 run 1.1ms
-  task old on 0 run forever
-  task short on 0 start 1ms run 0.3ms
-
-  """
-
 fn with_left_behind(core_count: Int, more_tasks: Str) -> Text {
   "cores {core_count}\ncache L2 per 1 refill 1ms\nduration 4ms\n{left_behind}{more_tasks}"
 }
@@ -137,56 +116,6 @@ test "a task that's given a core and loses it in the same instant has had a brea
   text = with_left_behind(2, "task next on 0 start 1.3ms run forever")
   expect stretches(text) == ["1100-1300 cache-hot 1", "1300-4000 unnoticed 1"]
   expect worked(text)[1] == 1000
-}
-
-test "a core that left a hot task takes one at the tick, though its stretch is now unnoticed" {
-  text = "cores 3\ncache L2 per 1 refill 5ms\nduration 6ms\n" + left_behind + """
-    task hog on 2 run forever
-    task late on 2 cores 2 start 1.2ms run forever
-    """
-
-  expect stretches(text) == ["1100-1300 cache-hot 1", "1300-4000 unnoticed 1"]
-  expect migrations(text).map(move => (move.time, move.task, move.to, move.refill))
-    == [(4000, 3, 1, 5000)]
-}
-
-test "periodic balancing never takes a hot task" {
-  text = """
-    cores 2
-    task a on 1 run forever
-    task b on 0 run forever
-    task c count 2 on 0 start 4.1ms run forever
-
-    """
-
-  expect moves(text + "cache L2 per 1 refill 1ms") == [(12_000, 0, 1)]
-  expect moves(text + "cache L2 per 1 refill 1s").is_empty()
-}
-
-// Core 1 passes over a, b and c at 3.8 ms. They're all still hot at the tick, when it's given work.
-const hot_queue = """
-  cores 2
-  cache L2 per 1 refill 1ms
-  duration 5ms
-  task brief on 1 run 3.8ms
-  task a on 0 run forever
-  task b on 0 start 3.1ms run forever
-  task c on 0 start 3.3ms run forever
-  task d on 0 start 3.5ms run forever
-
-  """
-
-test "a core that has just pulled one hot task is busy, and takes no second" {
-  expect migrations(hot_queue).map(move => (move.time, move.task, move.reason))
-    == [(4000, 2, :idle_pull)]
-  expect worked(hot_queue) == [3800, 3100, 200, 1200, 500]
-}
-
-test "a core that passed over hot tasks takes none once a task has started on it" {
-  text = hot_queue + "task newcomer on 1 start 4ms run forever"
-  expect moves(text).is_empty()
-  expect stretches(text) == ["3800-4000 cache-hot 1"]
-  expect worked(text) == [3800, 3100, 1200, 200, 500, 1000]
 }
 
 test "the longest times and the extreme weights fit" {

@@ -72,5 +72,13 @@ pub const two_dies = """
 
   """
 
+// Core 1 runs out of work at 1.1 ms, and leaves old because it's hot. At 1.3 ms, old runs again.
+pub const left_behind = """
+  task brief on 1 run 1.1ms
+  task old on 0 run forever
+  task short on 0 start 1ms run 0.3ms
+
+  """
+
 // It never starts, but it's permitted on every core, so none is set apart.
 pub const roamer = "task roamer start 1000s run 1us"
