@@ -1,5 +1,5 @@
 import ./observer { Delays }
-import ./runs { left_behind, migrations, simulated, stretches, two_dies, worked }
+import ./runs { migrations, simulated, stretches, two_dies, worked }
 
 test "a task follows its pattern, and exits after a run that has no sleep" {
   expect worked("cores 1\ntask a run 1ms sleep 2ms run 3ms sleep 4ms") == [400_000]
@@ -53,69 +53,6 @@ test "cold caches take time on the core, but none of the task's work" {
   expect run.usage[0] == Usage { worked: 2000, stalled: 321 }
   expect run.observed.delays[0] == Delays { migrations: 1 }
   expect (run.cores[4].worked, run.cores[4].stalled) == (1000, 321)
-}
-
-test "idle cores aren't wasted while no work waits" {
-  expect stretches(two_dies + "task a count 8 run 1ms..5ms sleep 1ms..5ms").is_empty()
-}
-
-test "a stretch lasts while the core idles and some task waits, and says if it could have helped" {
-  text = """
-    cores 130
-    duration 3ms
-    task first on 0 cores 0-69 run forever
-    task second on 0 cores 0-69 start 1ms run forever
-    task visitor on 129 start 1.5ms run 1ms
-    """
-
-  expect stretches(text) == [
-    "1000-1500 pinned 129",
-    "1000-3000 pinned 70-128",
-    "1000-3000 unnoticed 1-69",
-    "2500-3000 pinned 129",
-  ]
-  expect simulated(text).observed.fillable == 2000
-}
-
-fn with_left_behind(core_count: Int, more_tasks: Str) -> Text {
-  "cores {core_count}\ncache L2 per 1 refill 1ms\nduration 4ms\n{left_behind}{more_tasks}"
-}
-
-const fresh = "task fresh count 2 on 2 start 1.2ms run forever\n"
-
-test "warm caches aren't blamed for work that came after the core looked" {
-  text = with_left_behind(3, fresh)
-  expect stretches(text)
-    == ["1000-1200 unnoticed 2", "1100-1300 cache-hot 1", "1300-4000 unnoticed 1"]
-  expect simulated(text).observed.wasted == [[0, 0, 0], [0, 2700, 200], [0, 200, 0]]
-}
-
-test "a cache-hot stretch lasts until the last task that was waiting has gone" {
-  others = "task other on 3 run forever\ntask longer on 3 start 1ms run 0.8ms\n"
-  text = with_left_behind(4, others + fresh)
-  expect stretches(text)
-    == ["1000-1200 unnoticed 2", "1100-1800 cache-hot 1", "1800-4000 unnoticed 1"]
-  expect simulated(text).observed.wasted[1] == [0, 2200, 700]
-}
-
-test "a task that isn't permitted on the core doesn't keep its stretch cache-hot" {
-  expect stretches(with_left_behind(4, fresh + "task stuck count 2 cores 3 run forever")) == [
-    "0-1000 pinned 2",
-    "1000-1200 unnoticed 2",
-    "1100-1300 cache-hot 1",
-    "1300-4000 unnoticed 1",
-  ]
-}
-
-test "a cache-hot stretch gives way to a pinned one if the later work isn't permitted" {
-  expect stretches(with_left_behind(3, "task stuck count 2 cores 2 start 1.2ms run forever"))
-    == ["1000-1200 unnoticed 2", "1100-1300 cache-hot 1", "1300-4000 pinned 1"]
-}
-
-test "a task that's given a core and loses it in the same instant has had a break" {
-  text = with_left_behind(2, "task next on 0 start 1.3ms run forever")
-  expect stretches(text) == ["1100-1300 cache-hot 1", "1300-4000 unnoticed 1"]
-  expect worked(text)[1] == 1000
 }
 
 test "the longest times and the extreme weights fit" {

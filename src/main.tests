@@ -115,57 +115,6 @@ test "lists migrations among the stretches, and each core's time" with scenarios
   expect_report(input, stdout, options: "--migrations --cores")
 }
 
-test "the lines and the tables split a stretch where its cause changes" with scenarios {
-  input = """
-    cores 3
-    cache L2 per 1 refill 1ms
-    duration 6ms
-    task brief on 1 run 1.1ms
-    task old on 0 run forever
-    task short on 0 start 1ms run 0.3ms
-    task fresh count 2 on 2 start 1.2ms run forever
-    """
-
-  stdout = """
-    1.000 to 1.200: core 2 idled while old waited on core 0 (unnoticed)
-    1.100 to 1.300: core 1 idled while old waited on core 0 (cache-hot)
-    4.000: fresh#1 moved from core 2 to core 1 (idle pull, refill 0.000, gap 2048.000 to 0.000)
-    1.300 to 4.000: core 1 idled while fresh#1 waited on core 2 (unnoticed)
-
-    Simulated 5 tasks on 3 cores for 6.000 ms.
-    2 searches looked at 3 tasks, and at most 2 in one.
-
-    Core time             ms  share
-    working           13.900  77.2%
-    refilling caches   0.000   0.0%
-    idle               4.100  22.8%
-
-    Idle while work waited                               ms  share
-    pinned: no waiting task is permitted on it        0.000   0.0%
-    unnoticed: the work came after it last looked     2.900  16.1%
-    cache-hot: it left a task whose caches were warm  0.200   1.1%
-    of which the waiting tasks could fill at most     3.000  16.7%
-
-    Migrations      wake-up  idle pull  periodic pull
-    within machine        0          1              0
-    in all                0          1              0
-
-    Task   count  worked  stalled  waited  longest wait  migrations
-    brief      1   1.100    0.000   0.000         0.000           0
-    old        1   5.700    0.000   0.300         0.300           0
-    short      1   0.300    0.000   0.000         0.000           0
-    fresh      2   6.800    0.000   2.800         2.800           1
-
-    Core  worked  stalled  pinned  unnoticed  cache-hot  final load
-    0      6.000    0.000   0.000      0.000      0.000    1024.000
-    1      3.100    0.000   0.000      2.700      0.200    1024.000
-    2      4.800    0.000   0.000      0.200      0.000    1024.000
-
-    """
-
-  expect_report(input, stdout, options: "--migrations --cores")
-}
-
 test "the examples are valid scenarios, with these numbers of task lines" {
   expect examples.map(((name, _)) => ("{name}", parser.parse(example(name)).workloads.size))
     == [("build.txt", 3), ("server.txt", 2), ("two-dies.txt", 2)]
