@@ -54,6 +54,8 @@ pub fn moves(text: Str) -> List<(Micros, Core, Core)> {
   migrations(text).map(move => (move.time, move.from, move.to))
 }
 
+pub fn final_cores(text: Str) -> List<Core> { simulated(text).final_cores }
+
 pub fn queue_sizes(text: Str) -> List<Int> { simulated(text).queue_sizes }
 
 // Each stretch as "START-END CAUSE CORES".
@@ -71,6 +73,16 @@ pub const two_dies = """
   cache L3 per 4 refill 300us
 
   """
+
+// The sleeper wakes at 2 ms, to find that `busy` cores from 0 up have been taken meanwhile.
+pub fn crowded_wake_up(busy: Int, extra: Str = "") -> Text {
+  two_dies + """
+    duration 3.5ms
+    task sleeper on 0 {extra} run 1ms sleep 1ms run 1ms
+    task hog count {busy} cores 0-{busy - 1} start 1.5ms run forever
+
+    """
+}
 
 // Core 1 runs out of work at 1.1 ms, and leaves old because it's hot. At 1.3 ms, old runs again.
 pub const left_behind = """
