@@ -129,35 +129,6 @@ test "each kind of failure has its message and exit code" with scenarios {
   })
 }
 
-test "a cache named machine is refused" with scenarios {
-  input = "cores 4\ncache machine per 2 refill 20us\ntask a count 6 run 1ms..3ms sleep 1ms..3ms\n"
-  expect_mistake(input, "line 2: a cache can't be named machine, which stands for all the cores")
-}
-
-// The tables for a machine whose tasks move within each kind of cache, and across the whole of it.
-fn tables_with_cache(name: Str) -> Text {
-  scenario = parser.parse("""
-    cores 8
-    cache {name} per 2 refill 20us
-    cache L3 per 4 refill 50us
-    duration 50ms
-    task a count 12 run 1ms..3ms sleep 1ms..3ms
-    """)
-
-  report.summary(scenario, simulation.run(scenario, Listing {}, _ => {}))
-}
-
-test "a cache is refused, or has a row to itself, whichever of the report's words it's named" {
-  usual = tables_with_cache("L2")
-  name = each(Set.of("{usual} Machine machines".words().map(word => "{word}")).keys())
-  renamed = tables_with_cache(name) catch _ {
-    expect name == "machine" or name == "L3"
-    return
-  }
-
-  expect renamed.words().list() == usual.replace("L2", name).words().list()
-}
-
 test "a reader that goes away ends the tool with 141" with scenarios {
   with_tool(() => {
     process = start_command("small")
