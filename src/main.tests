@@ -1,6 +1,6 @@
 // The command itself: its input, its options and its exit codes. These tests run the real main on a
 // simulated machine, and so do those in src/rules/ that use the helpers here.
-import server/scenarios { CommandResult, run_command, start_command }
+import server/scenarios { CommandResult, run_command, start_command, write_file }
 
 const small_scenario = """
   cores 2
@@ -113,6 +113,58 @@ test "lists migrations among the stretches, and each core's time" with scenarios
     """
 
   expect_report(input, stdout, options: "--migrations --cores")
+}
+
+test "reads a file that has comments, and caches of cores that aren't neighbors" with scenarios {
+  box = """
+    # Each core shares its L2 with the one two further on.
+    cores 4
+    cache L1 per 1 refill 10us
+    cache L2 cores 0,2 cores 1,3 refill 200us  # as Linux numbers threads
+
+    duration 4ms
+    task web on 0 run 1ms sleep 1ms
+    task hog on 0 start 1.5ms run forever
+    """
+
+  stdout = """
+    2.000: web moved from core 0 to core 2 (wake-up, refill 0.010)
+
+    Simulated 2 tasks on 4 cores for 4.000 ms.
+    0 searches looked at 0 tasks, and at most 0 in one.
+
+    Core time             ms  share
+    working            4.500  28.1%
+    refilling caches   0.010   0.1%
+    idle              11.490  71.8%
+
+    Idle while work waited                               ms  share
+    pinned: no waiting task is permitted on it        0.000   0.0%
+    unnoticed: the work came after it last looked     0.000   0.0%
+    cache-hot: it left a task whose caches were warm  0.000   0.0%
+    of which the waiting tasks could fill at most     0.000   0.0%
+
+    Migrations      wake-up  idle pull  periodic pull
+    within L2             1          0              0
+    within machine        0          0              0
+    in all                1          0              0
+
+    Task  count  worked  stalled  waited  longest wait  migrations
+    web       1   2.000    0.010   0.000         0.000           1
+    hog       1   2.500    0.000   0.000         0.000           0
+
+    Core  worked  stalled  pinned  unnoticed  cache-hot  final load
+    0      3.500    0.000   0.000      0.000      0.000    1024.000
+    1      0.000    0.000   0.000      0.000      0.000       0.000
+    2      1.000    0.010   0.000      0.000      0.000       0.000
+    3      0.000    0.000   0.000      0.000      0.000       0.000
+
+    """
+
+  with_tool(() => {
+    write_file("box.txt", box)
+    expect run_command("--migrations --cores box.txt") == CommandResult { stdout }
+  })
 }
 
 test "the examples are valid scenarios, with these numbers of task lines" {

@@ -1,12 +1,54 @@
 // Which queue an idle or a busy core pulls from, and how much it takes.
+import server/scenarios
 import ../journal { Reason }
 import ../kernel { SearchCounts }
+import ../main { expect_report }
 import ../runs { migrations, moves, queue_sizes, roamer, simulated, stretches, two_dies }
 
 test "the nearest idle cores pull first, at a tick" {
   text = two_dies + "task a count 3 on 5 start 1ms run forever"
   expect moves(text) == [(4000, 5, 4), (4000, 5, 6)]
   expect stretches(text) == ["1000-4000 unnoticed 0-4,6-7"]
+}
+
+test "a machine of 20 cores has two tiers, and the idle cores in the nearer one pull first"
+    with scenarios {
+  input = """
+    cores 20
+    duration 5ms
+    task w count 4 on 12 start 1ms run forever
+    """
+
+  stdout = """
+    4.000: w#1 moved from core 12 to core 10 (idle pull, refill 0.000, gap 4096.000 to 2048.000)
+    4.000: w#2 moved from core 12 to core 11 (idle pull, refill 0.000, gap 3072.000 to 1024.000)
+    4.000: w#3 moved from core 12 to core 13 (idle pull, refill 0.000, gap 2048.000 to 0.000)
+    1.000 to 4.000: cores 0-11,13-19 idled while w#1 waited on core 12 (unnoticed)
+
+    Simulated 4 tasks on 20 cores for 5.000 ms.
+    19 searches looked at 3 tasks, and at most 1 in one.
+
+    Core time             ms  share
+    working            7.000   7.0%
+    refilling caches   0.000   0.0%
+    idle              93.000  93.0%
+
+    Idle while work waited                                ms  share
+    pinned: no waiting task is permitted on it         0.000   0.0%
+    unnoticed: the work came after it last looked     57.000  57.0%
+    cache-hot: it left a task whose caches were warm   0.000   0.0%
+    of which the waiting tasks could fill at most      9.000   9.0%
+
+    Migrations      wake-up  idle pull  periodic pull
+    within machine        0          3              0
+    in all                0          3              0
+
+    Task  count  worked  stalled  waited  longest wait  migrations
+    w         4   7.000    0.000   9.000         3.000           3
+
+    """
+
+  expect_report(input, stdout, options: "--migrations")
 }
 
 test "a core pulls as soon as it runs out of work, from the busiest group" {

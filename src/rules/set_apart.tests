@@ -158,3 +158,43 @@ test "a busy core looks at only a few of 200,000 pinned tasks, and at none if th
     == SearchCounts { searches: 22, examined: 22 * 32, most_examined: 32 }
   expect simulated(text).search_counts == SearchCounts {}
 }
+
+test "a try at random on a queue that's set apart counts as a search" with scenarios {
+  input = """
+    cores 3
+    duration 100ms
+    task own count 9 cores 0 run forever
+    task stuck count 4 cores 1 run forever
+    task lone cores 2 run forever
+    task never cores 1-2 start 1s run 1ms
+    """
+
+  stdout = """
+    Simulated 15 tasks on 3 cores for 100.000 ms.
+    13 searches looked at 59 tasks, and at most 8 in one.
+
+    Core time              ms   share
+    working           300.000  100.0%
+    refilling caches    0.000    0.0%
+    idle                0.000    0.0%
+
+    Idle while work waited                               ms  share
+    pinned: no waiting task is permitted on it        0.000   0.0%
+    unnoticed: the work came after it last looked     0.000   0.0%
+    cache-hot: it left a task whose caches were warm  0.000   0.0%
+    of which the waiting tasks could fill at most     0.000   0.0%
+
+    Migrations      wake-up  idle pull  periodic pull
+    within machine        0          0              0
+    in all                0          0              0
+
+    Task   count   worked  stalled   waited  longest wait  migrations
+    own        9  100.000    0.000  800.000        60.000           0
+    stuck      4  100.000    0.000  300.000        24.000           0
+    lone       1  100.000    0.000    0.000         0.000           0
+    never      1    0.000    0.000    0.000         0.000           0
+
+    """
+
+  expect_report(input, stdout, options: "--summary --migrations")
+}
