@@ -177,14 +177,14 @@ fn cores_with_an_offer(
 // While a core stays idle, it passes up work once at most, however the waits come and go. It does
 // that if it says that it left a hot task, or if it's still idle after a tick that had an offer.
 fn check_one_refusal(kernel: Kernel, offered: Set<Int>, edit refusals: [Int]) {
-  var declined = List<Int>()
+  var left_hot = List<Int>()
   kernel.journal.replay((_, event) => {
-    if event is :declined(core) { declined.push(core) }
+    if event is :left_hot_task(core) { left_hot.push(core) }
   })
 
   for core, queue in kernel.queues.by_core {
     refusals[core] += max(
-      declined.count(one => one == core),
+      left_hot.count(one => one == core),
       Int(queue.is_idle() and offered.has(core)),
     )
     expect refusals[core] <= 1
@@ -320,7 +320,7 @@ fn audit(sample: Sample) {
 
     var helpers = 0
     for core in 0..core_count {
-      left_hot_at[core] = if kernel.declined.has(core) {
+      left_hot_at[core] = if kernel.may_take_hot.has(core) {
         left_hot_at[core] else start
       } else {
         none

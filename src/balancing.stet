@@ -91,8 +91,8 @@ simd fn Kernel.pull_from_index(edit self, edit search: Search) {
   @publish(source)
   if has_moved { return @publish(search.core) }
 
-  @declined.add(search.core)
-  @journal.add(@now, :declined(search.core))
+  @may_take_hot.add(search.core)
+  @journal.add(@now, :left_hot_task(search.core))
 }
 
 // A busy core balances each level above it in turn with that level's other cores, so wider levels
@@ -205,7 +205,9 @@ simd fn Kernel.try_pull(edit self, source: Core, slot: Size, edit search: Search
 
   // An idle core passes over hot tasks only once, or it could stay idle for good.
   was_idle = @queues.by_core[target].is_idle()
-  if @is_cache_hot(id, source, target) and not (was_idle and @declined.has(target)) { return false }
+  if @is_cache_hot(id, source, target) and not (was_idle and @may_take_hot.has(target)) {
+    return false
+  }
 
   // A busy core only pulls at a tick, so its own time has been accounted for.
   @queues.refresh(source, slot, @now)

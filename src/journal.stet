@@ -23,12 +23,12 @@ pub type Event =
   | idled_or_resumed(Core)
   | began_wait(waiter: JobId, task: TaskId, core: Core)
   | ended_wait(waiter: JobId)
-  | declined(Core)        // An idle core passed over a task because it was hot.
+  | left_hot_task(Core)   // An idle core ended its search by passing over one.
   | woke_elsewhere(Move)  // The new core was idle, and resumes.
   | pulled(waiter: JobId, Move)
 
 // An event's first word has its time, a core or a waiter, and one of these kinds. A move has a
-// second word, which is 0 in a `declined`, and a pull has two more.
+// second word, which is 0 in a `left_hot_task`, and a pull has two more.
 const idle_kind = 0
 const began_kind = 1
 const ended_kind = 2
@@ -86,7 +86,7 @@ pub inline fn Journal.add(edit self, time: Micros, event: Event) {
       @put([heading(time, began_kind, waiter), u64((task << 13) | core)], 2)
     }
     :ended_wait(waiter) => @put([heading(time, ended_kind, waiter)], 1)
-    :declined(core) => @put([heading(time, move_kind, core), 0], 2)
+    :left_hot_task(core) => @put([heading(time, move_kind, core), 0], 2)
     :woke_elsewhere(move) => @put([heading(time, move_kind, 0), move.packed()], 2)
     :pulled(waiter, move) => {
       @put([heading(time, move_kind, waiter), move.packed(), u64(move.gap), u64(move.load)], 4)
@@ -119,7 +119,7 @@ pub inline fn Journal.replay<E>(self, visit: fn(Micros, Event) fails E) {
       if kind == began_kind {
         visit(time, :began_wait(subject, field(second, 13, 22), field(second, 0, 13)))
       } else if second == 0 {
-        visit(time, :declined(subject))
+        visit(time, :left_hot_task(subject))
       } else if Move.unpacked(second).reason == :wake_up {
         visit(time, :woke_elsewhere(Move.unpacked(second)))
       } else {

@@ -77,8 +77,9 @@ pub type Kernel {
   busy_times: List<Int>,  // by core: the times when it went idle, less those when it resumed
   just_idled: JustIdled,
   searches: List<Search> = [],  // scratch space
-  // The idle cores that have ended a search by leaving a hot task, since they last had a task.
-  pub readonly declined: CoreMask,
+  // The cores that have ended a search by leaving a hot task, and haven't been given a task since.
+  // That can outlast the `cache-hot` stretch, which the observer works out for itself.
+  pub readonly may_take_hot: CoreMask,
   rng: random.Rng,  // for the kernel's own choices
   next_tick: Micros = 0,
   burst_ends: BurstEnds,
@@ -196,7 +197,7 @@ pub fn Kernel.new(scenario: Scenario) -> Kernel {
     just_idled: JustIdled { cores: List.filled(core_count, ShortCore(0)) },
     busy_times: List.filled(core_count, 0),
     idle: CoreMask.of(CoreSet.full(core_count)),
-    declined: CoreMask.of(CoreSet.empty(core_count)),
+    may_take_hot: CoreMask.of(CoreSet.empty(core_count)),
     burst_ends: BurstEnds.new(core_count),
     rng: random.stream(scenario.settings.seed, scenario.task_count()),
   }
@@ -394,7 +395,7 @@ inline fn Kernel.go_idle(edit self, core: Core) {
 inline fn Kernel.resume(edit self, core: Core) {
   @idle.remove(core)
   @busy_times[core] -= @now
-  @declined.remove(core)
+  @may_take_hot.remove(core)
 }
 
 simd fn Kernel.wake(edit self) {

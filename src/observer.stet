@@ -66,9 +66,9 @@ pub type Observer {
   roster: Roster,
   now: Micros = 0,
   idle: List<u64>,
-  declined: List<u64>,
+  just_left_hot: List<u64>,  // the cores that have left a hot task at this moment
   backlog: Backlog,
-  holdovers: Holdovers,  // The cores in `declined` are marked.
+  holdovers: Holdovers,
   waste: Waste,
   ledger: Ledger?,
   // Only the cores in this range of words may have changed at this moment.
@@ -91,7 +91,7 @@ pub fn Observer.new(scenario: Scenario, listing: Listing) -> Observer {
     affinity_of: scenario.workloads.map(workload => u32(workload.affinity)),
     roster: scenario.roster(),
     idle: CoreSet.full(core_count).words,
-    declined: CoreSet.empty(core_count).words,
+    just_left_hot: CoreSet.empty(core_count).words,
     backlog: Backlog.new(affinities.value),
     holdovers: Holdovers.new(affinities),
     waste: Waste.new(core_count),
@@ -116,8 +116,8 @@ pub simd fn Observer.follow<E>(
       :idled_or_resumed(core) => @idle_or_resume(core)
       :began_wait(waiter, task, core) => @begin_wait(waiter, task, core)
       :ended_wait(waiter) => @end_wait(waiter)
-      :declined(core) => {
-        @declined[core >> 6] |= bit(core)
+      :left_hot_task(core) => {
+        @just_left_hot[core >> 6] |= bit(core)
         @touch(core >> 6, (core >> 6) + 1)
       }
       :woke_elsewhere(move) => {
@@ -161,9 +161,7 @@ simd fn Observer.update_stretches(edit self, edit ended: List<Stretch>) {
   start = ended.size
   for word in @first_touched..@end_touched {
     idle = @idle[word]
-    declined = @declined[word] & idle & @backlog.wanted[word]
-    @declined[word] = declined
-    if declined != @holdovers.marked[word] { @holdovers.set_marked(word, declined) }
+    @update_marks(word, idle)
     @waste.observe(@now, word, idle, @holdovers.cores[word], @backlog, edit ended, waiter => {
       (TaskId(@waiters[waiter].task), Core(@waiters[waiter].core))
     })
@@ -175,6 +173,14 @@ simd fn Observer.update_stretches(edit self, edit ended: List<Stretch>) {
   if ended.size > start + 1 { waste.gather(edit ended[start..]) }
   for stretch in ended[start..] { stretch.add_to(edit @totals.wasted) }
   if not @listing.stretches { ended.clear() }
+}
+
+// A core is marked when it leaves a hot task, and stays so only while it's idle and some task that
+// it may run is waiting. `Kernel.may_take_hot` differs, since only being given a task ends that.
+inline fn Observer.update_marks(edit self, word: Size, idle: u64) {
+  was_marked = @holdovers.marked[word]
+  marked = (was_marked | replace(edit @just_left_hot[word], 0)) & idle & @backlog.wanted[word]
+  if marked != was_marked { @holdovers.set_marked(word, marked) }
 }
 
 inline fn Observer.begin_wait(edit self, waiter: JobId, task: TaskId, core: Core) {

@@ -41,7 +41,7 @@ data Cpu {
   heap: List<Int> = [],
   floor: i128 = 0,
   may_take_hot: Bool = false,  // It has left a hot task, and has been idle ever since.
-  has_declined: Bool = false,  // Work that it could run has also been waiting ever since.
+  is_marked: Bool = false,     // Work that it could run has also been waiting ever since.
   holdovers: List<Int>? = none,
   onset: Onset? = none,
 }
@@ -468,7 +468,7 @@ fn Model.widen(edit self, edit search: Search) -> Bool {
     slot = @cpus[source].heap.find(last_resort) else panic("it's on its core's queue")
     if not @try_pull(source, slot, edit search) {
       @cpus[search.core].may_take_hot = true
-      @cpus[search.core].has_declined = true
+      @cpus[search.core].is_marked = true
     }
 
     return false
@@ -547,9 +547,9 @@ fn Model.count_search(edit self, search: Search) {
 fn Model.onset(edit self, core: Int, any_task: Int?) -> Onset? {
   own_task = if @is_idle(core) { @task_for(core) } else { none }
   if own_task is none {
-    @cpus[core].has_declined = false
+    @cpus[core].is_marked = false
     @cpus[core].holdovers = none
-  } else if @cpus[core].has_declined and @cpus[core].holdovers is none {
+  } else if @cpus[core].is_marked and @cpus[core].holdovers is none {
     @cpus[core].holdovers = @waiting.flatten().filter(id => @may_run(id, core))
   }
 
