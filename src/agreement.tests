@@ -42,9 +42,9 @@ fn real_outcome(scenario: Scenario, batch_words: Size, has_blame: Bool = true) -
       [usage.worked, usage.stalled, delays.waited, delays.longest_wait, delays.migrations]
     }),
     by_core: List.filled_by(accounts.cores.size, core => {
-      [pinned, unnoticed, hot] = observed.wasted[core]
+      [pinned, unnoticed, cache_hot] = observed.wasted[core]
       usage = accounts.cores[core]
-      [usage.worked, usage.stalled, pinned, unnoticed, hot, usage.load]
+      [usage.worked, usage.stalled, pinned, unnoticed, cache_hot, usage.load]
     }),
     by_group: observed.migration_counts,
     searches: [counts.searches, counts.examined, counts.most_examined],

@@ -234,7 +234,7 @@ fn check_gaps(moves: [Migration], before: Whereabouts, after: Whereabouts) {
 }
 
 // Since a task last did any work: the longest refill of its moves, and how long it has stalled.
-data Warming { longest_refill: Int = 0, stalled: Int = 0 }
+data Warming { longest_refill: Int = 0, stalled_since_work: Int = 0 }
 
 // Between one bit of work and the next, a task stalls for exactly the longest refill of its moves.
 fn check_stalls(stepper: Stepper, start: Int, edit by_task: [Warming]) {
@@ -249,10 +249,10 @@ fn check_stalls(stepper: Stepper, start: Int, edit by_task: [Warming]) {
     job = queues.jobs[queue.running]
     works_from = job.updated + job.stall_left
     edit warming = by_task[job.task]
-    warming.stalled += works_from.clamp(start, end) - start
-    expect warming.stalled <= warming.longest_refill
+    warming.stalled_since_work += works_from.clamp(start, end) - start
+    expect warming.stalled_since_work <= warming.longest_refill
     if works_from < end {
-      expect warming.stalled == warming.longest_refill
+      expect warming.stalled_since_work == warming.longest_refill
       warming = Warming {}
     }
   }

@@ -58,8 +58,8 @@ pub fn Ledger.new(scenario: Scenario) -> Ledger {
 }
 
 // Records the state that one word's cores are in from now on.
-pub fn Ledger.observe(edit self, now: Micros, word: Size, idle: u64, hot: u64) {
-  visits = @clocks.observe(now, word, idle, hot)
+pub fn Ledger.observe(edit self, now: Micros, word: Size, idle: u64, with_holdovers: u64) {
+  visits = @clocks.observe(now, word, idle, with_holdovers)
   if @stand_ins.observe(word, idle, visits, @open.size) { @follow_stand_ins(now) }
 }
 

@@ -20,14 +20,14 @@ data Task {
   phase: Int = 0,
   work_left: Int = 0,
   longest_refill: Int = 0,  // among its moves since it last did any work
-  stalled: Int = 0,         // since then
+  stalled_since_work: Int = 0,
   last_ran: Int? = none,
   waiting_since: Int = 0,
   first_queue: Int = 0,   // where its latest wait began
   blame: List<Int> = [],  // that wait's columns
 }
 
-fn Task.stall_left(self) -> Int { @longest_refill - @stalled }
+fn Task.stall_left(self) -> Int { @longest_refill - @stalled_since_work }
 
 const causes: List<Text> = ["pinned", "unnoticed", "cache-hot"]
 const reasons: List<Text> = ["wake-up", "idle pull", "periodic pull"]
@@ -248,8 +248,11 @@ fn Model.account(edit self, core: Int) {
     @out.by_workload[@tasks[id].workload][column] += time
   }
 
-  @tasks[id].stalled += stalled
-  if elapsed > stalled { (@tasks[id].longest_refill, @tasks[id].stalled) = (0, 0) }
+  @tasks[id].stalled_since_work += stalled
+  if elapsed > stalled {
+    (@tasks[id].longest_refill, @tasks[id].stalled_since_work) = (0, 0)
+  }
+
   @tasks[id].work_left -= elapsed - stalled
   @tasks[id].last_ran = @now
   @tasks[id].virtual_time += @virtual_length(id, elapsed)

@@ -28,7 +28,7 @@ pub data Job {
   last_ran: Int,
   work_left: Micros,
   stall_left: Micros = 0,  // the time that it has to spend refilling caches before it can work
-  stalled: Micros = 0,     // the time that it has spent on that since it last did any work
+  stalled_since_work: Micros = 0,  // the time that it has spent on that since it last did any
   demand: Demand,
   weight: ShortWeight,
   task: ShortId,
@@ -67,8 +67,8 @@ inline fn Job.change_clocks(edit self, from_floor: Int, to_floor: Int, tick: Mic
 pub data Queue {
   waiting: JobHeap = JobHeap.new(),
   load: Int = 0,
-  floor: Int = 0,  // what a newcomer's virtual time is set against
-  stalled: Int = 0,
+  floor: Int = 0,    // what a newcomer's virtual time is set against
+  stalled: Int = 0,  // the total time that tasks have stalled here
   running: u32 = no_job,
   epoch: u32 = 0,
 }
@@ -228,7 +228,7 @@ pub inline fn RunQueues.advance(edit self, core: Core, now: Micros) {
   if elapsed == 0 { return }
   stalled = min(elapsed, job.stall_left)
   job.stall_left -= stalled
-  job.stalled = if elapsed > stalled { 0 } else { job.stalled + stalled }
+  job.stalled_since_work = if elapsed > stalled { 0 } else { job.stalled_since_work + stalled }
   job.work_left -= elapsed - stalled
   job.last_ran = now
   job.virtual_time += job.virtual_length(elapsed)
@@ -401,7 +401,7 @@ pub inline fn RunQueues.refresh(edit self, core: Core, slot: Size, now: Micros) 
 // All of a job's moves since it last worked share one refill, the longest. Returns the time added.
 pub inline fn RunQueues.stall(edit self, id: JobId, refill: Micros) -> Int {
   before = @jobs[id].stall_left
-  @jobs[id].stall_left = max(before, refill - @jobs[id].stalled)
+  @jobs[id].stall_left = max(before, refill - @jobs[id].stalled_since_work)
   @jobs[id].stall_left - before
 }
 

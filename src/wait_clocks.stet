@@ -155,9 +155,15 @@ inline fn add_beside_idle_core(edit times: WaitTimes, nearest: Level?, time: Int
 }
 
 // Records the state that one word's cores are in from now on, and returns how many affinities that
-// visited. An idle core that a waiting task is permitted is unnoticed unless it's `hot`.
-pub simd fn WaitClocks.observe(edit self, now: Micros, word: Size, idle: u64, hot: u64) -> Int {
-  unnoticed = idle & ~hot
+// visited. An idle core that a waiting task is permitted is unnoticed unless it has holdovers.
+pub simd fn WaitClocks.observe(
+  edit self,
+  now: Micros,
+  word: Size,
+  idle: u64,
+  with_holdovers: u64,
+) -> Int {
+  unnoticed = idle & ~with_holdovers
   was_idle = replace(edit @idle[word], idle)
   was_unnoticed = replace(edit @unnoticed[word], unnoticed)
   @any_idle.change(now, was_idle, idle)

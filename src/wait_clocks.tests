@@ -7,7 +7,7 @@ type SmallTask = Int where 0 <= it < 6
 const edges: List<Core> = [0, 1, 63, 64, 127, 128]
 type Edge = Int where 0 <= it < 6
 
-type State = busy | unnoticed | hot
+type State = busy | unnoticed | cache_hot
 type Action = toggle(SmallTask, Edge) | pass(time: u8, states: [State; 6])
 
 // The levels are L2, L3 and machine, which has tiers. The cores are at different depths.
@@ -64,9 +64,9 @@ test "the clocks agree with a look at every task at every moment" (
         })
 
         idle = cores_where(at => states[at] != :busy)
-        hot = cores_where(at => states[at] == :hot)
+        with_holdovers = cores_where(at => states[at] == :cache_hot)
         for word in 0..3 {
-          _ = clocks.observe(now, word, idle.words[word], hot.words[word])
+          _ = clocks.observe(now, word, idle.words[word], with_holdovers.words[word])
         }
 
         now += time
@@ -99,10 +99,10 @@ test "a core's change visits each waiting affinity that has it once, and no task
   machine = uneven_machine()
   var clocks = WaitClocks.new(machine, Frozen.of(Affinities(129, sets)))
   for task in 0..1000 { clocks.join(0, task % 2, 0) }
-  expect clocks.observe(1, 0, idle: 0b1000, hot: 0) == 0
-  expect clocks.observe(2, 0, idle: 0b1010, hot: 0) == 1
-  expect clocks.observe(3, 0, idle: 0b0100, hot: 0) == 2
+  expect clocks.observe(1, 0, idle: 0b1000, with_holdovers: 0) == 0
+  expect clocks.observe(2, 0, idle: 0b1010, with_holdovers: 0) == 1
+  expect clocks.observe(3, 0, idle: 0b0100, with_holdovers: 0) == 2
 
   for _ in 0..500 { clocks.leave(1, 0) }
-  expect clocks.observe(4, 0, idle: 0, hot: 0) == 0
+  expect clocks.observe(4, 0, idle: 0, with_holdovers: 0) == 0
 }

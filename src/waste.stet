@@ -59,13 +59,13 @@ pub fn Waste.new(core_count: Size) -> Waste {
 }
 
 // Records the state that one word's cores are in from now on, and adds the stretches that this ends
-// to `ended`. The `hot` cores are those that have holdovers.
+// to `ended`. src/holdovers.stet says what holdovers are.
 pub inline fn Waste.observe(
   edit self,
   now: Micros,
   word: Size,
   idle: u64,
-  hot: u64,
+  with_holdovers: u64,
   backlog: Backlog,
   edit ended: List<Stretch>,
   locate: fn(JobId) -> (TaskId, Core),
@@ -73,7 +73,7 @@ pub inline fn Waste.observe(
   edit block = @blocks[word]
   wasted = if backlog.count > 0 { idle } else { 0 }
   wanted = idle & backlog.wanted[word]
-  by_cause = [wasted & ~wanted, wanted & ~hot, wanted & hot]
+  by_cause = [wasted & ~wanted, wanted & ~with_holdovers, wanted & with_holdovers]
   var changed: u64 = 0, was_wasted: u64 = 0
   for cause in 0..cause_count {
     changed |= by_cause[cause] ^ block.by_cause[cause]
@@ -90,11 +90,13 @@ pub inline fn Waste.observe(
     (waiter, cores) = backlog.task_for_any(word, rest)
     rest &= ~cores
     (task, core) = locate(waiter)
-    if (cores & ~hot) != 0 {
-      block.begin(cores & ~hot, Onset(now, :unnoticed, task), core)
+    if (cores & ~with_holdovers) != 0 {
+      block.begin(cores & ~with_holdovers, Onset(now, :unnoticed, task), core)
     }
 
-    if (cores & hot) != 0 { block.begin(cores & hot, Onset(now, :cache_hot, task), core) }
+    if (cores & with_holdovers) != 0 {
+      block.begin(cores & with_holdovers, Onset(now, :cache_hot, task), core)
+    }
   }
 
   if (changed & by_cause[0]) != 0 {
