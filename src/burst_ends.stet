@@ -1,9 +1,7 @@
 // When each core's running task will finish its work, if it isn't preempted. The cores play a
 // knockout tournament for the earliest, so a change takes the same few steps whatever the times
 // are.
-import ./units { Core, max_cores }
-
-const core_bits = 13
+import ./units { Core, core_bits, max_cores }
 
 // The end for an idle core. It's later than any start, stall and run can add up to.
 pub const no_end = 1 << 42

@@ -4,12 +4,12 @@ part proofs/group_loads
 
 import ./core_set { CoreSet }
 import ./topology { GroupId, Topology, max_children }
-import ./units { Core, max_cores }
+import ./units { Core, core_bits, max_cores }
 
 // One word has a group's number of cores with waiting tasks, in the low bits, and its load above
 // them. The load is negated, so that the greatest there can be still fits.
-const count_bits = 13
-const count_mask = max_cores - 1
+const count_bits = core_bits
+const count_mask = (1 << count_bits) - 1
 
 const path_length = 4
 const max_places = 2 * max_cores + path_length
@@ -313,7 +313,7 @@ inline fn GroupLoads.busiest_child(self, domain: Node, except_place: Place) -> G
 }
 
 // One core that's set apart makes every group above it uneven, so this avoids branches too. The
-// products fit, since a load is at most 2^50 and a child has fewer than 2^13 cores.
+// products fit, since a total holds its load times `max_cores`, and a child has fewer cores.
 fn GroupLoads.busiest_uneven_child(self, domain: Node, except_place: Int) -> GroupId? {
   first = Int(domain.first_child)
   var best = 0, best_load = 0, best_cores = 1

@@ -2,7 +2,7 @@
 // the heap's order, so the report depends on exactly how it's rearranged.
 //
 // The claims say that no job is lost or repeated. They don't depend on the heap's being in order.
-import ./units { JobId, TaskId }
+import ./units { JobId, TaskId, task_bits }
 
 // A job's deadline, then its task, and then the job, so that one comparison orders two.
 pub type Rank = i128
@@ -15,7 +15,7 @@ pub inline fn rank_of(deadline: Int, task: TaskId, job: JobId) -> Rank {
 
 pub inline fn deadline_in(rank: Rank) -> Int { Int(rank >> 64) }
 
-pub inline fn job_in(rank: Rank) -> JobId { Int(rank & ((1 << 22) - 1)) }
+pub inline fn job_in(rank: Rank) -> JobId { Int(rank & ((1 << task_bits) - 1)) }
 
 // It's quicker to look through this many slots now and then than to keep track of them.
 const front_slots = 15

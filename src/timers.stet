@@ -9,9 +9,9 @@
 part proofs/timers
 
 import sorted/numbers
-import ./units { Micros }
+import ./units { Micros, task_bits }
 
-const number_bits = 22
+const number_bits = task_bits  // The kernel numbers its alarms by task.
 const wheel_slots = 4096
 const page_bits = 10
 const page_count = 1024

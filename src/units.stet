@@ -1,10 +1,15 @@
 // The numbers that the simulation counts in. Their limits keep its 64-bit fixed point exact, and
 // apart from the one on time, they're those of Linux.
 
-pub const max_cores = 8192
-pub const max_tasks = 1 << 22
+pub const max_cores = 1 << core_bits
+pub const max_tasks = 1 << task_bits
 pub const max_weight = 1 << 18
 pub const max_time = 1_000_000_000_000  // a million seconds
+
+// The bits that each takes where several are packed into one word. A job takes as many as a task.
+pub const core_bits = 13
+pub const task_bits = 22
+pub const time_bits = u64(max_time).bit_width()
 
 pub type Core = Int where 0 <= it < max_cores
 pub type TaskId = Int where 0 <= it < max_tasks

@@ -1,8 +1,9 @@
 // Finds every stretch when a core idled while work waited elsewhere. It compares 64 cores at a time
 // with how they were, and keeps those whose stretches began alike together.
 import ./backlog { Backlog }
+import ./bit_field { BitField }
 import ./core_set { for_each_bit }
-import ./units { Core, JobId, Micros, TaskId }
+import ./units { Core, JobId, Micros, TaskId, task_bits, time_bits }
 
 // Why an idle core isn't running any of the waiting tasks.
 pub table Cause | label: Str  | explanation: Str {
@@ -17,15 +18,19 @@ pub const cause_count = Cause.all.size
 // waiting then, and that the idle core could have run unless the cause is `pinned`.
 pub type Onset { bits: u64 }
 
+const task_field = BitField.lowest(task_bits)
+const cause_field = BitField.above(task_field, 2)
+const time_field = BitField.above(cause_field, time_bits)
+
 fn Onset.new(time: Micros, cause: Cause, task: TaskId) -> Onset {
-  Onset { bits: (u64(time) << 24) | (u64(Int(cause)) << 22) | u64(task) }
+  Onset { bits: time_field.pack(time) | cause_field.pack(Int(cause)) | task_field.pack(task) }
 }
 
-pub fn Onset.time(self) -> Micros { Int(@bits >> 24) }
+pub fn Onset.time(self) -> Micros { time_field.unpack(@bits) }
 
-pub fn Onset.cause(self) -> Cause { Cause.all[Int((@bits >> 22) & 3)] }
+pub fn Onset.cause(self) -> Cause { Cause.all[cause_field.unpack(@bits)] }
 
-pub fn Onset.task(self) -> TaskId { Int(@bits & ((1 << 22) - 1)) }
+pub fn Onset.task(self) -> TaskId { task_field.unpack(@bits) }
 
 // Cores whose stretches began alike and ended together are reported as one. This has those in one
 // word of a CoreSet, and `is_continued` says that the next Stretch has more.
