@@ -92,7 +92,7 @@ simd fn Kernel.pull_from_index(edit self, edit search: Search) {
   if has_moved { return @publish(search.core) }
 
   @may_take_hot.add(search.core)
-  @journal.add(@now, :left_hot_task(search.core))
+  @journal.add_left_hot_task(@now, search.core)
 }
 
 // A busy core balances each level above it in turn with that level's other cores, so wider levels
@@ -227,7 +227,7 @@ simd fn Kernel.try_pull(edit self, source: Core, slot: Size, edit search: Search
   @record_pull(id, move)
   if was_idle {
     @resume(target)
-    @journal.add(@now, :idled_or_resumed(target))
+    @journal.add_idled_or_resumed(@now, target)
   }
 
   if was_idle or @queues.is_preemption_due(target) { @switch(target) }
@@ -242,7 +242,7 @@ inline fn Kernel.record_pull(edit self, id: JobId, move: Move) {
   proved require move.gap - 2 * move.load
     == @queues.by_core[move.from].load - @queues.by_core[move.to].load
 
-  @journal.add(@now, :pulled(id, move))
+  @journal.add_pulled(@now, id, move)
 }
 
 // Two queues can differ by about one task for good. Without a margin, each small change in their

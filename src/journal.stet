@@ -1,6 +1,7 @@
 // A record of what the kernel did, from which the rest of the report is worked out. It's packed
 // into words, since there are tens of millions of events.
-import ./units { Core, JobId, Micros, TaskId }
+import ./bit_field { BitField }
+import ./units { Core, JobId, Micros, TaskId, core_bits, task_bits, time_bits }
 
 pub table Reason | label: Str {
   wake_up        | "wake-up"
@@ -27,12 +28,30 @@ pub type Event =
   | woke_elsewhere(Move)  // The new core was idle, and resumes.
   | pulled(waiter: JobId, Move)
 
-// An event's first word has its time, a core or a waiter, and one of these kinds. A move has a
-// second word, which is 0 in a `left_hot_task`, and a pull has two more.
-const idle_kind = 0
+// An event's first word has its kind, a waiter and its time, which leave no bit to spare. So the
+// three events that have no waiter share a kind, and put a change and a core in the waiter's place.
+const kind_field = BitField.lowest(2)
+const waiter_field = BitField.above(kind_field, task_bits)
+const time_field = BitField.above(waiter_field, time_bits)
+const change_field = BitField.above(kind_field, 2)
+const core_field = BitField.above(change_field, core_bits)
+
+const core_kind = 0
 const began_kind = 1
 const ended_kind = 2
-const move_kind = 3
+const pulled_kind = 3
+
+const idle_change = 0
+const woke_change = 1
+const left_hot_change = 2
+
+// A `began_wait` or a `woke_elsewhere` has a second word, with the task and the core that it's on
+// or has left. A pull's also has the rest of its move, whose gap and load then take a word each.
+const from_field = BitField.lowest(core_bits)
+const task_field = BitField.above(from_field, task_bits)
+const to_field = BitField.above(task_field, core_bits)
+const reason_field = BitField.above(to_field, 2)
+const has_run_field = BitField.above(reason_field, 1)
 
 const growth = 1024
 
@@ -57,76 +76,108 @@ inline fn Journal.put<n>(edit self, words: [u64; n], count: Size) {
 
 fn Journal.grow(edit self) { @words.grow_by(growth, 0) }
 
-inline fn heading(time: Micros, kind: u64, subject: JobId) -> u64 {
-  (u64(time) << 24) | (u64(subject) << 2) | kind
+inline fn waiter_word(time: Micros, kind: Int, waiter: JobId) -> u64 {
+  time_field.pack(time) | waiter_field.pack(waiter) | kind_field.pack(kind)
 }
 
-inline fn Move.packed(self) -> u64 {
-  u64((@task << 29) | (@from << 16) | (@to << 3) | (Int(@reason) << 1) | Int(@has_run))
+inline fn core_word(time: Micros, change: Int, core: Core) -> u64 {
+  time_field.pack(time)
+    | core_field.pack(core)
+    | change_field.pack(change)
+    | kind_field.pack(core_kind)
 }
 
-inline fn field(word: u64, start: Int, width: Int) -> Int {
-  Int((word >> start) & ((u64(1) << width) - 1))
+inline fn task_word(task: TaskId, from: Core) -> u64 {
+  task_field.pack(task) | from_field.pack(from)
 }
 
-inline fn Move.unpacked(word: u64) -> Move {
-  Move {
-    task: field(word, 29, 22),
-    from: field(word, 16, 13),
-    to: field(word, 3, 13),
-    reason: Reason.all[field(word, 1, 2)],
-    has_run: field(word, 0, 1) == 1,
-  }
+pub inline fn Journal.add_idled_or_resumed(edit self, time: Micros, core: Core) {
+  @put([core_word(time, idle_change, core)], 1)
 }
 
-pub inline fn Journal.add(edit self, time: Micros, event: Event) {
-  match event {
-    :idled_or_resumed(core) => @put([heading(time, idle_kind, core)], 1)
-    :began_wait(waiter, task, core) => {
-      @put([heading(time, began_kind, waiter), u64((task << 13) | core)], 2)
-    }
-    :ended_wait(waiter) => @put([heading(time, ended_kind, waiter)], 1)
-    :left_hot_task(core) => @put([heading(time, move_kind, core), 0], 2)
-    :woke_elsewhere(move) => @put([heading(time, move_kind, 0), move.packed()], 2)
-    :pulled(waiter, move) => {
-      @put([heading(time, move_kind, waiter), move.packed(), u64(move.gap), u64(move.load)], 4)
-    }
-  }
+pub inline fn Journal.add_left_hot_task(edit self, time: Micros, core: Core) {
+  @put([core_word(time, left_hot_change, core)], 1)
 }
 
 // Adds a `woke_elsewhere`, or if the two cores are the same an `idled_or_resumed`, with no branch.
 pub inline fn Journal.add_wake_up(edit self, time: Micros, task: TaskId, from: Core, to: Core) {
-  move = Move { task, from, to, reason: :wake_up, has_run: true }
   moves = Int(from != to)
-  @put([heading(time, u64(moves * move_kind), to), move.packed()], 1 + moves)
+  change = idle_change + moves * (woke_change - idle_change)
+  @put([core_word(time, change, to), task_word(task, from)], 1 + moves)
+}
+
+pub inline fn Journal.add_began_wait(
+  edit self,
+  time: Micros,
+  waiter: JobId,
+  task: TaskId,
+  core: Core,
+) {
+  @put([waiter_word(time, began_kind, waiter), task_word(task, core)], 2)
+}
+
+pub inline fn Journal.add_ended_wait(edit self, time: Micros, waiter: JobId) {
+  @put([waiter_word(time, ended_kind, waiter)], 1)
+}
+
+pub inline fn Journal.add_pulled(edit self, time: Micros, waiter: JobId, move: Move) {
+  second = task_word(move.task, move.from)
+    | to_field.pack(move.to)
+    | reason_field.pack(Int(move.reason))
+    | has_run_field.pack(Int(move.has_run))
+  @put([waiter_word(time, pulled_kind, waiter), second, u64(move.gap), u64(move.load)], 4)
+}
+
+inline fn unpack_wake_up(first: u64, second: u64) -> Move {
+  Move {
+    task: task_field.unpack(second),
+    from: from_field.unpack(second),
+    to: core_field.unpack(first),
+    reason: :wake_up,
+    has_run: true,
+  }
+}
+
+inline fn unpack_pull(second: u64, gap: u64, load: u64) -> Move {
+  Move {
+    task: task_field.unpack(second),
+    from: from_field.unpack(second),
+    to: to_field.unpack(second),
+    reason: Reason.all[reason_field.unpack(second)],
+    has_run: has_run_field.unpack(second) == 1,
+    gap: Size(gap),
+    load: Size(load),
+  }
 }
 
 pub inline fn Journal.replay<E>(self, visit: fn(Micros, Event) fails E) {
   var at = 0
   while at < @size {
-    word = @words[at]
-    (time, subject) = (Micros(word >> 24), field(word, 2, 22))
-    kind = field(word, 0, 2)
-    if kind == idle_kind {
-      visit(time, :idled_or_resumed(subject))
-      at += 1
-    } else if kind == ended_kind {
-      visit(time, :ended_wait(subject))
-      at += 1
-    } else {
-      second = @words[at + 1]
-      at += 2
-      if kind == began_kind {
-        visit(time, :began_wait(subject, field(second, 13, 22), field(second, 0, 13)))
-      } else if second == 0 {
-        visit(time, :left_hot_task(subject))
-      } else if Move.unpacked(second).reason == :wake_up {
-        visit(time, :woke_elsewhere(Move.unpacked(second)))
-      } else {
-        (gap, load) = (Size(@words[at]), Size(@words[at + 1]))
-        visit(time, :pulled(subject, Move { ..Move.unpacked(second), gap, load }))
+    first = @words[at]
+    (time, kind) = (Micros(time_field.unpack(first)), kind_field.unpack(first))
+    if kind == core_kind {
+      change = change_field.unpack(first)
+      if change == idle_change {
+        visit(time, :idled_or_resumed(core_field.unpack(first)))
+        at += 1
+      } else if change == woke_change {
+        visit(time, :woke_elsewhere(unpack_wake_up(first, @words[at + 1])))
         at += 2
+      } else {
+        visit(time, :left_hot_task(core_field.unpack(first)))
+        at += 1
       }
+    } else if kind == ended_kind {
+      visit(time, :ended_wait(waiter_field.unpack(first)))
+      at += 1
+    } else if kind == began_kind {
+      (task, core) = (task_field.unpack(@words[at + 1]), from_field.unpack(@words[at + 1]))
+      visit(time, :began_wait(waiter_field.unpack(first), task, core))
+      at += 2
+    } else {
+      move = unpack_pull(@words[at + 1], @words[at + 2], @words[at + 3])
+      visit(time, :pulled(waiter_field.unpack(first), move))
+      at += 4
     }
   }
 }

@@ -385,7 +385,7 @@ inline fn Kernel.go_idle(edit self, core: Core) {
   @burst_ends.set(core, no_end)
   @idle.add(core)
   @busy_times[core] += @now
-  @journal.add(@now, :idled_or_resumed(core))
+  @journal.add_idled_or_resumed(@now, core)
   earlier = @just_idled.count * u32(Int(@just_idled.time == @now))
   @just_idled.cores[earlier] = u16(core)
   (@just_idled.count, @just_idled.time) = (earlier + 1, @now)
@@ -495,11 +495,11 @@ inline fn Kernel.publish(edit self, core: Core) {
 inline fn Kernel.begin_wait(edit self, id: JobId) {
   job = @queues.jobs[id]
   if @backlog.add(id, job.affinity) { @just_idled.may_be_wanted |= @just_idled.time == @now }
-  @journal.add(@now, :began_wait(id, job.task, job.core))
+  @journal.add_began_wait(@now, id, job.task, job.core)
 }
 
 inline fn Kernel.end_wait(edit self, id: JobId) {
-  @journal.add(@now, :ended_wait(id))
+  @journal.add_ended_wait(@now, id)
   @backlog.remove(id, @queues.jobs[id].affinity)
 }
 
@@ -513,7 +513,7 @@ fn Kernel.close_accounts(edit self) {
       job = @queues.jobs[id]
       @stages[job.stage].usage.worked -= job.work_left
       @stages[job.stage].usage.stalled -= job.stall_left
-      if id != @queues.by_core[core].running { @journal.add(@now, :ended_wait(id)) }
+      if id != @queues.by_core[core].running { @journal.add_ended_wait(@now, id) }
     }
   }
 }
