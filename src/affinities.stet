@@ -56,18 +56,10 @@ pub fn Affinities.cores_among(self, affinity: AffinityId, set: CoreSet) -> CoreS
   CoreSet.of_words(List.filled_by(@word_count, index => @word(affinity, index) & set.words[index]))
 }
 
-// The cores that some affinity has together with another core.
-pub fn Affinities.cores_in_company(self) -> CoreSet {
-  var words = List.filled(@word_count, u64(0))
-  for affinity in 0..@count() {
-    var size = 0
-    @for_each_word(affinity, (_, cores) => size += cores.count_ones())
-    if size > 1 {
-      @for_each_word(affinity, (index, cores) => words[index] |= cores)
-    }
-  }
-
-  CoreSet.of_words(words)
+pub fn Affinities.core_count(self, affinity: AffinityId) -> Int {
+  var count = 0
+  @for_each_word(affinity, (_, cores) => count += cores.count_ones())
+  count
 }
 
 pub inline fn Affinities.prefetch(self, affinity: AffinityId, index: Size) {

@@ -51,6 +51,8 @@ simd fn Kernel.balance_idle_cores(edit self) {
   while not @searches.is_empty() {
     var unfinished = 0
     for index in 0..@searches.size {
+      invariant @is_published()  // The proof is slow without this.
+
       var search = @searches[index]
       if @backlog.wants(search.core) and @widen(edit search) {
         @searches[unfinished] = search

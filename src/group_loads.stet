@@ -1,8 +1,10 @@
 // A running total for each group of cores, so that groups can be compared without visiting their
 // queues. A change to one queue costs a step for each level of the hierarchy.
+//
+// No task can come to or leave a core that's set apart, so the totals and averages leave it out.
 part proofs/group_loads
 
-import ./core_set { CoreSet }
+import ./core_set { CoreMask, CoreSet }
 import ./topology { GroupId, Topology, max_children }
 import ./units { Core, core_bits, max_cores }
 
@@ -21,8 +23,8 @@ pub data Node {
   place: Place = 0,
   first_child: Place = 0,
   core_count: u16,
-  averaged_cores: u16,  // those that aren't set apart
-  parent: u16,          // 0 for the root, since that's a core's number
+  cores_not_set_apart: u16,
+  parent: u16,  // 0 for the root, since that's a core's number
   child_count: ChildCount,
   is_even: Bool,  // whether its children's averages are over equal numbers of cores, or none
 }
@@ -38,6 +40,11 @@ type Totals = List<Int> where it.size == max_places + max_children
 
 // What the other cores can see of a queue.
 pub data Reading { load: Int = 0, has_waiting: Bool = false }
+
+// They see nothing of one whose core is set apart.
+pub spec fn reading_of(load: Int, has_waiting: Bool, is_set_apart: Bool) -> Reading {
+  if is_set_apart { Reading {} } else { Reading { load, has_waiting } }
+}
 
 // Whether a group is the outer one, or is somewhere below it.
 pub spec fn is_within(nodes: [Node], inner: Int, outer: Int) -> Bool {
@@ -71,8 +78,12 @@ pub type GroupLoads {
   paths: List<Path>,                                // by group
   totals: Totals,                                   // by place
   groups: List<u16>,                                // by place
-  pub readonly readings: ProofOnly<List<Reading>>,  // by core: the last that `update` was given
+  pub readonly readings: ProofOnly<List<Reading>>,  // by core, as of its last `update`
+  pub readonly set_apart: CoreMask,
 }
+  claim every core: Core {
+    if core < @readings.size and @set_apart.has(core) { @readings[core] == Reading {} }
+  }
   claim is_tree(@nodes, @groups, @readings.size)
   claim every start, path in @paths { is_path(path, start, @nodes) }
   // A group's total is the sum of its cores' readings.
@@ -94,7 +105,6 @@ pub spec fn describes(nodes: [Node], topology: Topology) -> Bool {
   }
 }
 
-// The cores that are set apart have no place in an average, and mustn't be updated.
 pub fn GroupLoads.new(topology: Topology, set_apart: CoreSet) -> GroupLoads {
   claim result.readings == List.filled(topology.core_count, Reading {})
   claim describes(result.nodes, topology)
@@ -106,7 +116,7 @@ pub fn GroupLoads.new(topology: Topology, set_apart: CoreSet) -> GroupLoads {
     child_sizes = group.children.map(child => sizes[child]).filter(size => size > 0)
     Node {
       core_count: u16(group.members.size),
-      averaged_cores: u16(sizes[id]),
+      cores_not_set_apart: u16(sizes[id]),
       parent: u16(group.parent else 0),
       child_count: u8(group.children.size),
       is_even: child_sizes.all(size => size == child_sizes[0]),
@@ -133,7 +143,14 @@ pub fn GroupLoads.new(topology: Topology, set_apart: CoreSet) -> GroupLoads {
   spec readings = List.filled(topology.core_count, Reading {})
 
   totals = List.filled(max_places + max_children, 0)
-  GroupLoads { nodes, paths, totals, groups, readings: proof_only(readings) }
+  GroupLoads {
+    nodes,
+    paths,
+    totals,
+    groups,
+    readings: proof_only(readings),
+    set_apart: CoreMask.of(set_apart),
+  }
 }
 
 fn path_from(start: GroupId, nodes: [Node]) -> Path {
@@ -171,12 +188,13 @@ fn path_from(start: GroupId, nodes: [Node]) -> Path {
   Path { places, above: if nodes[group].parent == 0 { 0 } else { group } }
 }
 
-// Records a queue's load, and whether any tasks are waiting on it.
+// Records a queue's load, and whether any tasks are waiting on it, unless its core is set apart.
 pub inline fn GroupLoads.update(edit self, core: Core, load: Int, has_waiting: Bool) {
   proved require core < @readings.size
-  spec reading = Reading { load, has_waiting }
+  spec reading = reading_of(load, has_waiting, old @set_apart.has(core))
   claim @readings == (old @readings).with_item_at(core, reading)
 
+  if @set_apart.has(core) { return }
   path = @paths[core]
   total = (load * -max_cores) | Int(has_waiting)
   prove total == reading.packed()
@@ -263,8 +281,8 @@ pub fn GroupLoads.crowded_cores(self, group: GroupId) -> Int {
 // Whether a group's average load is over this percentage of the other's. It's false if either has
 // only cores that are set apart.
 inline fn GroupLoads.exceeds(self, group: GroupId, other: GroupId, percent: Int) -> Bool {
-  i128(@load(group)) * i128(Int(@nodes[other].averaged_cores) * 100)
-    > i128(@load(other)) * i128(Int(@nodes[group].averaged_cores) * percent)
+  i128(@load(group)) * i128(Int(@nodes[other].cores_not_set_apart) * 100)
+    > i128(@load(other)) * i128(Int(@nodes[group].cores_not_set_apart) * percent)
 }
 
 // Whether a group is enough heavier than another to be worth balancing. The margin is Linux's 17%.
@@ -321,7 +339,7 @@ fn GroupLoads.busiest_uneven_child(self, domain: Node, except_place: Int) -> Gro
     total = @totals[place]
     is_candidate = ((total & count_mask) != 0) & (place != except_place)
     load = -(total >> count_bits) * Int(is_candidate)
-    cores = Int(@nodes[@groups[place]].averaged_cores)
+    cores = Int(@nodes[@groups[place]].cores_not_set_apart)
     is_busier = load * best_cores > best_load * cores
     best = if is_busier { place } else { best }
     best_load = if is_busier { load } else { best_load }

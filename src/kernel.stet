@@ -7,7 +7,7 @@ import ./backlog { Backlog }
 import ./burst_ends { BurstEnds, no_end }
 import ./core_set { CoreMask, CoreSet, bit, for_each_bit, lowest_core }
 import ./dice { Dice }
-import ./group_loads { GroupLoads, Reading }
+import ./group_loads { GroupLoads, reading_of }
 import ./journal { Journal, Move, Reason }
 import ./load { Demand, Load }
 import ./run_queue { Job, Queue, RunQueues, never_ran }
@@ -71,7 +71,6 @@ pub type Kernel {
   search_counts: SearchCounts = SearchCounts {},
   backlog: Backlog,
   pub readonly loads: GroupLoads,
-  pub readonly set_apart: CoreMask,  // the cores that no task can come to or leave
   wake_map: WakeMap,
   idle: CoreMask,
   busy_times: List<Int>,  // by core: the times when it went idle, less those when it resumed
@@ -140,13 +139,7 @@ pub proof fn Kernel.keeps_cores_isolated(self, core: Core, id: JobId) {
 }
 
 spec fn Kernel.is_set_apart(self, core: Int) -> Bool {
-  0 <= core < max_cores and @set_apart.has(core)
-}
-
-// The other cores see nothing of a core that's set apart.
-spec fn reading_of(queue: Queue, is_set_apart: Bool) -> Reading {
-  if is_set_apart { return Reading {} }
-  Reading { load: queue.load, has_waiting: queue.waiting.ranks.size > 0 }
+  0 <= core < max_cores and @loads.set_apart.has(core)
 }
 
 // The groups' totals are up to date with every queue. That's so between steps, and whenever the
@@ -157,7 +150,8 @@ spec fn Kernel.is_published_but(self, first: Int, second: Int) -> Bool {
   every core, queue in @queues.by_core {
     core == first
       or core == second
-      or @loads.readings[core] == reading_of(queue, @is_set_apart(core))
+      or @loads.readings[core]
+        == reading_of(queue.load, queue.waiting.ranks.size > 0, @is_set_apart(core))
   }
 }
 
@@ -186,13 +180,11 @@ pub fn Kernel.new(scenario: Scenario) -> Kernel {
   claim result.is_published()
 
   core_count = scenario.topology.core_count
-  set_apart = scenario.cores_set_apart()
   var kernel = Kernel {
     scenario,
     queues: RunQueues.new(core_count, scenario.affinities, scenario.settings.tick),
     backlog: Backlog.new(scenario.affinities.value),
-    loads: GroupLoads.new(scenario.topology, set_apart),
-    set_apart: CoreMask.of(set_apart),
+    loads: GroupLoads.new(scenario.topology, scenario.cores_set_apart()),
     wake_map: WakeMap.new(scenario),
     just_idled: JustIdled { cores: List.filled(core_count, ShortCore(0)) },
     busy_times: List.filled(core_count, 0),
@@ -324,6 +316,8 @@ fn Kernel.tick(edit self) {
   @just_idled.count = 0
   if @backlog.count == 0 { return }
 
+  // A core that's set apart never searches. An idle one needs no test, since it's never wanted: the
+  // tasks that it's permitted can wait only on its own queue, which is empty.
   for word, wanted in @backlog.wanted {
     for_each_bit(wanted & @idle.words[word], at => @searches.push(Search.idle(word * 64 + at)))
   }
@@ -332,7 +326,9 @@ fn Kernel.tick(edit self) {
   if @backlog.count == 0 { return }
   turn = @now / @scenario.settings.tick
   for core in 0..core_count {
-    if not @idle.has(core) and not @set_apart.has(core) { @balance_busy_core(core, turn + core) }
+    if not @idle.has(core) and not @loads.set_apart.has(core) {
+      @balance_busy_core(core, turn + core)
+    }
   }
 
   for core in 0..core_count {
@@ -487,7 +483,6 @@ inline fn Kernel.set_burst_end(edit self, core: Core) {
 
 // Updates what the other cores can see of this one.
 inline fn Kernel.publish(edit self, core: Core) {
-  if @set_apart.has(core) { return }
   queue = @queues.by_core[core]
   @loads.update(core, queue.load, not queue.waiting.is_empty())
 }

@@ -177,9 +177,13 @@ pub spec fn Scenario.has_task(self, workload: Size, task: Int) -> Bool {
 
 // The cores that no task line permits together with another, so that no task can come or go.
 pub fn Scenario.cores_set_apart(self) -> CoreSet {
-  var cores = CoreSet.full(@topology.core_count)
-  cores.remove_all(@affinities.cores_in_company())
-  cores
+  var words = CoreSet.full(@topology.core_count).words
+  for affinity in 0..@affinities.count() {
+    if @affinities.core_count(affinity) == 1 { continue }
+    @affinities.for_each_word(affinity, (index, cores) => words[index] &= ~cores)
+  }
+
+  CoreSet.of_words(words)
 }
 
 pub fn Scenario.roster(self) -> Roster { Roster.new(@workloads.map(workload => workload.count)) }
