@@ -7,8 +7,8 @@ import ./journal { Reason }
 import ./load { load_per_weight }
 import ./observer { Findings, Migration }
 import ./roster { Roster }
-import ./scenario { Scenario }
-import ./units { Core, TaskId }
+import ./scenario { Scenario, Workload }
+import ./units { Core, ShortId, TaskId }
 import ./waste { Cause, Stretch }
 
 const page_bytes = 64 * 1024
@@ -50,21 +50,37 @@ const cause_labels: List<Label> = Cause.all.map(cause => Label(" ({cause.label})
 // How a workload's tasks are named. The start is whatever doesn't fit in a label.
 data Name { start: List<u8>, end: Label, first_task: u32, is_numbered: Bool }
 
+fn Name.new(workload: Workload, first_task: ShortId) -> Name {
+  is_numbered = workload.count > 1
+  text = printf.replace_control_chars(workload.name) + if is_numbered { "#" } else { "" }
+  end = text.bytes.last_items(32)
+  Name { start: text.bytes[..text.size - end.size], end: Label(end), first_task, is_numbered }
+}
+
+inline fn Name.put(self, edit out: [u8], start: Size, task: TaskId) -> Size {
+  var at = start
+  if not @start.is_empty() { at = put_text(edit out, at, @start) }
+  at = put_label(edit out, at, @end)
+  if @is_numbered { put_number(edit out, at, u64(task - Int(@first_task))) } else { at }
+}
+
+// What the lines call one of a workload's tasks, such as web#2.
+pub fn task_name(workload: Workload, first_task: ShortId, task: TaskId) -> Text {
+  name = Name.new(workload, first_task)
+
+  // The label, the number and its padding come to under 64 bytes.
+  var out = List.filled(name.start.size + 64, u8(0))
+  size = name.put(edit out, 0, task)
+  out[..size].utf8() else panic("a name is text")
+}
+
 data CoreName { digits: u32, size: u8 }
 
 pub type Printer { roster: Roster, names: List<Name>, cores: List<CoreName>, longest_line: Size }
 
 pub fn Printer.new(scenario: Scenario) -> Printer {
-  var names = List<Name>(), first_task: u32 = 0
-  for workload in scenario.workloads {
-    is_numbered = workload.count > 1
-    text = printf.replace_control_chars(workload.name) + if is_numbered { "#" } else { "" }
-    end = text.bytes.last_items(32)
-    start = text.bytes[..text.size - end.size]
-    names.push(Name { start, end: Label(end), first_task, is_numbered })
-    first_task += u32(workload.count)
-  }
-
+  first_tasks = scenario.first_tasks()
+  names = List.filled_by(first_tasks.size, at => Name.new(scenario.workloads[at], first_tasks[at]))
   cores = List.filled_by(scenario.topology.core_count, core => {
     text = "{core}"
     CoreName { digits: u32(text.bytes.load_le64_padded()), size: u8(text.size) }
@@ -80,12 +96,8 @@ inline fn Printer.put_core(self, edit out: [u8], at: Size, core: Core) -> Size {
   at + Int(@cores[core].size)
 }
 
-inline fn Printer.put_task(self, edit out: [u8], start: Size, task: TaskId) -> Size {
-  name = @names[@roster.workload_of(task)]
-  var at = start
-  if not name.start.is_empty() { at = put_text(edit out, at, name.start) }
-  at = put_label(edit out, at, name.end)
-  if name.is_numbered { put_number(edit out, at, u64(task - Int(name.first_task))) } else { at }
+inline fn Printer.put_task(self, edit out: [u8], at: Size, task: TaskId) -> Size {
+  @names[@roster.workload_of(task)].put(edit out, at, task)
 }
 
 inline fn Printer.add_migration(self, edit page: Page, move: Migration) {

@@ -1,8 +1,8 @@
 // Puts a simulation's totals into tables. Every time is given in milliseconds.
-import printf
 import unicode { Align }
 import ./blame { Blame, Wait }
 import ./journal { Reason }
+import ./lines { task_name }
 import ./load { load_per_weight }
 import ./scenario { Scenario }
 import ./simulation { Totals }
@@ -159,17 +159,11 @@ fn wait_table(
 }
 
 fn longest_wait_table(scenario: Scenario, totals: Blame, levels: [Text], top: Size) -> Text {
-  var first_tasks: List<Int> = [0]
-  for index, workload in scenario.workloads {
-    first_tasks.push(first_tasks[index] + workload.count)
-  }
-
+  first_tasks = scenario.first_tasks()
   var rows: List<List<Text>> = [["Longest waits", "from", "core"] + wait_headings(levels)]
   for index in blame.ranked(totals.by_workload).first_items(top) {
     Wait { task, since, core, times } = totals.longest[index]
-    workload = scenario.workloads[index]
-    var name = printf.replace_control_chars(workload.name)
-    if workload.count > 1 { name.add("#{task - first_tasks[index]}") }
+    name = task_name(scenario.workloads[index], first_tasks[index], task)
     rows.push([name, milliseconds(since), "{core}"] + wait_cells(times, levels))
   }
 

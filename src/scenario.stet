@@ -4,7 +4,7 @@ import ./affinities { Affinities, AffinityId }
 import ./core_set { CoreSet }
 import ./roster { Roster }
 import ./topology { Topology }
-import ./units { Core, Micros, Weight }
+import ./units { Core, Micros, ShortId, Weight }
 
 // A time that's drawn afresh on each use, from `least` to `most` inclusive.
 pub data Span { least: Micros, most: Micros } where least <= most
@@ -184,6 +184,15 @@ pub fn Scenario.cores_set_apart(self) -> CoreSet {
   }
 
   CoreSet.of_words(words)
+}
+
+// The number of each workload's first task.
+pub fn Scenario.first_tasks(self) -> List<ShortId> {
+  var next = 0
+  @workloads.map(workload => {
+    next += workload.count
+    ShortId(next - workload.count)
+  })
 }
 
 pub fn Scenario.roster(self) -> Roster { Roster.new(@workloads.map(workload => workload.count)) }

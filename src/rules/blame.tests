@@ -162,6 +162,23 @@ test "ten rows are shown, and the rest are added up only if there are any" with 
   })
 }
 
+test "the longest waits name a task as the lines do, however long or odd its name" with scenarios {
+  (written, shown) =
+    each(("a", "a"), ("â".repeat(40) + "x", "â".repeat(40) + "x"), ("a\u{1b}b", "a\u{fffd}b"))
+  input = """
+    cores 2
+    duration 1ms
+    task earlier count 1000 start 1s run 1us
+    task {written} count 2 cores 0 run forever
+    """
+
+  with_tool(() => {
+    report = run_command("--blame", input: input).stdout
+    expect report.starts_with("0.000 to 1.000: core 1 idled while {shown}#1 waited on core 0")
+    expect row_names(report, "Longest waits") == ["{shown}#1"]
+  })
+}
+
 test "the tables of blame have no rows if nothing waited" with scenarios {
   input = """
     cores 1
