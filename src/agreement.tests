@@ -49,7 +49,7 @@ fn real_outcome(scenario: Scenario, batch_words: Size, has_blame: Bool = true) -
     by_group: observed.migration_counts,
     searches: [counts.searches, counts.examined, counts.most_examined],
     fillable: observed.fillable,
-    waits: observed.blame.map(totals => waits_of(totals, scenario.topology.level_names().size)),
+    waits: observed.blame.map(totals => waits_of(totals, scenario.topology.level_names.size)),
   }
 }
 

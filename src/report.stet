@@ -6,6 +6,7 @@ import ./lines { task_name }
 import ./load { load_per_weight }
 import ./scenario { Scenario }
 import ./simulation { Totals }
+import ./topology { Topology }
 import ./wait_times { WaitTimes }
 import ./waste { Cause }
 
@@ -60,22 +61,26 @@ fn waste_table(scenario: Scenario, totals: Totals) -> Text {
   layout(rows)
 }
 
+// The migrations table's rows, which are also the last columns of each table of blame.
+fn level_labels(topology: Topology) -> List<Text> {
+  topology.level_names.map(name => "within {name}")
+}
+
 // Has a row for each kind of cache, which counts the moves that had it as their smallest in common.
 fn migration_table(scenario: Scenario, totals: Totals) -> Text {
   topology = scenario.topology
-  var by_name = Map<Text, List<Int>>(), in_all = List.filled(Reason.all.size, 0)
+  var in_all = List.filled(Reason.all.size, 0)
+  var by_level = List.filled(topology.level_names.size, in_all)
   for group in topology.core_count..topology.groups.size {
-    edit counts =
-      by_name.get_or_insert(topology.groups[group].name, List.filled(Reason.all.size, 0))
     for reason, count in totals.observed.migration_counts[group] {
-      counts[reason] += count
+      by_level[topology.level_of(group)][reason] += count
       in_all[reason] += count
     }
   }
 
   var rows: List<List<Text>> = [["Migrations"] + Reason.all.map(reason => "{reason.label}")]
-  for name, counts in by_name {
-    rows.push(["within {name}"] + counts.map(count => "{count}"))
+  for level, label in level_labels(topology) {
+    rows.push([label] + by_level[level].map(count => "{count}"))
   }
 
   rows.push(["in all"] + in_all.map(count => "{count}"))
@@ -127,7 +132,7 @@ pub fn summary(scenario: Scenario, totals: Totals) -> Text {
 }
 
 fn wait_headings(levels: [Text]) -> List<Text> {
-  ["waited", "all busy", "pinned", "cache-hot"] + levels.map(name => "within {name}")
+  ["waited", "all busy", "pinned", "cache-hot"] + levels
 }
 
 fn wait_cells(times: WaitTimes, levels: [Text]) -> List<Text> {
@@ -172,7 +177,7 @@ fn longest_wait_table(scenario: Scenario, totals: Blame, levels: [Text], top: Si
 
 // Each table shows this many rows at most, apart from its totals.
 pub fn blame_tables(scenario: Scenario, totals: Blame, top: Size) -> Text {
-  levels = scenario.topology.level_names()
+  levels = level_labels(scenario.topology)
   [
     wait_table("Waits by task", totals.by_workload, levels, top, at => scenario.workloads[at].name),
     wait_table("Waits by queue", totals.by_queue, levels, top, core => "core {core}"),

@@ -12,6 +12,9 @@ pub const machine_name = "machine"
 // A position in `Topology.groups`. A core's own group has the core's number.
 pub type GroupId = Size
 
+// A position in `Topology.level_names`.
+pub type Level = u16
+
 pub data Cache {
   name: Text,
   cores: CoreSet,
@@ -37,6 +40,10 @@ pub type Topology {
   // Row k has, for each rank, the smallest group with that leaf and the one 2^(k - 1) further on.
   // Row 0 has the leaf itself.
   spans: List<u16> = [],
+  // The names that the report counts by. A cache has one only if it's the smallest that some two
+  // cores share, and so does the machine.
+  pub readonly level_names: List<Text> = [],
+  levels: List<Level> = [],  // by group, from the first that isn't a core
 }
   // The leaves are the cores, and each has only itself.
   claim 1 <= @core_count <= @groups.size
@@ -76,7 +83,15 @@ pub fn Topology.new(core_count: Size, caches: [Cache]) -> Topology {
   _ = topology.add_cache(Cache { name: machine_name, cores: all, refill: 0 })
   if topology.groups[topology.root()].cores != all { panic("the root has every core") }
   topology.index_distances()
+  topology.index_levels()
   topology
+}
+
+fn Topology.index_levels(edit self) {
+  var by_name = Map<Text, Level>()
+  @levels =
+    @groups[@core_count..].map(group => by_name.get_or_insert(group.name, Level(by_name.size)))
+  @level_names = by_name.keys()
 }
 
 fn Topology.index_distances(edit self) {
@@ -157,11 +172,8 @@ pub fn Topology.widest_shared_cache(self, core: Core) -> GroupId {
   @widest_caches[core] else @root()
 }
 
-// The names that the report counts by. A cache has one only if it's the smallest that some two
-// cores share, and so does the machine.
-pub fn Topology.level_names(self) -> List<Text> {
-  Set.of(@groups[@core_count..].map(group => group.name)).keys()
-}
+// Takes any group but a core's own. A cache's tiers all have its level.
+pub fn Topology.level_of(self, group: GroupId) -> Level { @levels[group - @core_count] }
 
 pub data Distance {
   within: GroupId,  // the smallest group that has both cores

@@ -81,8 +81,8 @@ test "a level is named only if it's the nearest that two cores share" {
     }
   )
 
-  expect Topology.new(4, caches).level_names() == ["L2", "L3", "machine"]
-  expect Topology.new(3, caches).level_names() == ["L2", "L3"]
-  expect Topology.new(300, []).level_names() == ["machine"]
-  expect Topology.new(1, []).level_names().is_empty()
+  expect Topology.new(4, caches).level_names == ["L2", "L3", "machine"]
+  expect Topology.new(3, caches).level_names == ["L2", "L3"]
+  expect Topology.new(300, []).level_names == ["machine"]
+  expect Topology.new(1, []).level_names.is_empty()
 }

@@ -10,9 +10,9 @@
 // groups where some of those tasks are waiting.
 import ./affinities { Affinities, AffinityId }
 import ./backlog { Backlog }
-import ./topology { GroupId, Topology, max_children }
+import ./topology { GroupId, Level, Topology, max_children }
 import ./units { Core, Micros }
-import ./wait_times { Level, WaitTimes }
+import ./wait_times { WaitTimes }
 
 data Clock { core_count: Int = 0, offset: Int = 0 }
 
@@ -67,13 +67,11 @@ pub fn WaitClocks.new(topology: Topology, affinities: Frozen<Affinities>) -> Wai
 }
 
 fn paths_to_cores(topology: Topology) -> List<List<Step>> {
-  names = topology.level_names()
   var paths = List.filled(topology.core_count, List<Step>())
   var slots = List.filled(topology.groups.size, u8(0))
   for id in reverse topology.core_count..topology.groups.size {
     group = topology.groups[id]
-    level = names.find(group.name) else panic("each group with several cores has a level")
-    step = Step { group: u16(id), level: Level(level), slot: slots[id] }
+    step = Step { group: u16(id), level: topology.level_of(id), slot: slots[id] }
     for core in group.members { paths[core].push(step) }
     for slot, child in group.children { slots[child] = u8(slot) }
   }

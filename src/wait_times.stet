@@ -1,7 +1,5 @@
 // Waiting time in microseconds, divided by why the task waited.
-
-// A position in `Topology.level_names`.
-pub type Level = u16
+import ./topology { Level }
 
 pub data LevelTime { level: Level, time: Int }
 
