@@ -305,8 +305,9 @@ inline fn Kernel.next_time(self) -> Micros {
   min(min(@next_tick, @wake_ups.next_time()), @burst_ends.next_time)
 }
 
-// Balancing comes before preemption, since a task that has just been preempted is hot.
-fn Kernel.tick(edit self) {
+// Balancing comes before preemption, since a task that has just been preempted is hot. Unless this
+// is inline, the whole of `run` compiles to slower code.
+inline fn Kernel.tick(edit self) {
   proved require @is_published()
   claim @is_published()
 
