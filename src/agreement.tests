@@ -6,6 +6,7 @@ import ./parser { ParseError }
 import ./plain { LongestWait, Outcome, Waits }
 import ./scenario { Scenario }
 import ./simulation { Totals }
+import ./stepping { Stepper }
 
 type Paper { bytes: List<u8> = [] }
 
@@ -160,6 +161,54 @@ test "tasks with their own sets of cores wait while more and more of those keep 
   compare(text)
 }
 
+// At weight 1 an epoch lasts for about 68,719 s of running. The hog starts a tick behind, so the
+// first one ends between the tick at 69,000 s and the napper's wake-up.
+test "a task wakes on a busy core just as its epoch ends" {
+  text = """
+    cores 1
+    duration 1000000s
+    tick 1000s
+    task napper weight 1 run 60000s sleep 9800s run 5000s sleep 100s
+    task hog weight 1 start 60000s run forever
+    """
+
+  scenario = parser.parse(text)
+  var stepper = Stepper.new(scenario), before = (0, 0)
+  while stepper.kernel.queues.by_core[0].epoch == 0 {
+    before = (stepper.kernel.now, stepper.kernel.queues.by_core[0].jobs().size)
+    stepper.step()
+  }
+
+  // The epoch did end at that very moment, when the napper joined the hog.
+  expect before == (69_800_000_000, 1) and stepper.kernel.queues.by_core[0].jobs().size == 2
+  compare(text)
+}
+
+test "light and heavy tasks move between queues while one epoch ends after another" {
+  compare("""
+    cores 9
+    duration 1000000s
+    tick 300000s
+    seed 65
+    cache L1 cores 0-1 cores 2-3 cores 4-5 cores 6-7 cores 8 refill 70000s
+    cache L2 cores 0-1 cores 2-3 cores 4-5 cores 6-7 cores 8 refill 110000s
+    cache L3 cores 0-3 cores 4-7 cores 8 refill 20000s
+    cache L4 cores 0-7 cores 8 refill 10000s
+    cache L5 cores 0-7 cores 8 refill 20000s
+    cache L6 cores 0-8 refill 60000s
+    task a count 3 weight 1 start 1us..30000s run 20000s sleep 20000s run 1us..100000s sleep 290000s
+    task b count 5 cores 0,3 weight 262143 start 20000s run 1us..100000s sleep 10000s run 1us..90000s sleep 200000s
+    task c count 2 weight 262144 run 70000s sleep 290000s
+    task d count 3 on 0 run 1us..60000s sleep 1us..20000s
+    task e count 3 cores 1-2,4,7-8 weight 1 run 50000s sleep 280000s run 1us..50000s sleep 1us..20000s
+    task f count 2 cores 1,4-5,7-8 start 1us..20000s run 230000s
+    task g cores 4 weight 262143 run 90000s sleep 70000s run 60000s sleep 1us..60000s run forever
+    task h count 5 weight 3 start 200000s run 1us..130000s sleep 1us..40000s run 70000s sleep 210000s run 1us..230000s
+    task i count 4 cores 0,4 weight 3 start 1us..150000s run 70000s sleep 100000s run 130000s sleep 1us..240000s
+    task j count 3 weight 262143 run 20000s sleep 240000s
+    """)
+}
+
 // The plain simulation visits every task at each moment, so the large scenarios have few moments,
 // with many events in each.
 fn brief_server(core_count: Int) -> Text {
@@ -276,8 +325,6 @@ test "generated scenarios" (seed: Int) {
   set_time_limit(120s)
   compare(random_scenario(seed))
 }
-
-test "a task wakes on a busy core just as its epoch ends" { compare(random_scenario(17)) }
 
 // A generated task's line, as its owner would edit it to isolate these cores. Returns none if that
 // leaves it no core.
