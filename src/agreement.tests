@@ -1,6 +1,7 @@
 // Compares every line and total of the real simulation with those of the plain one.
 import random
 import ./blame { Blame, Wait }
+import ./generators { Shape, listed, random_machine, random_span }
 import ./observer { Listing }
 import ./parser { ParseError }
 import ./plain { LongestWait, Outcome, Waits }
@@ -275,30 +276,20 @@ test "the most tasks that there can be, of which one in ten thousand starts in t
   expect real_outcome(scenario, 50) == plain.outcome(scenario)
 }
 
-fn listed(cores: [Int]) -> Text { cores.map(core => "{core}").join(",") }
-
-fn random_span(edit rng: random.Rng, unit: Int, most: Int) -> Text {
-  time = rng.between(1, most) * unit
-  if rng.chance(0.5) { "{time}us" } else { "1us..{time}us" }
-}
-
 // An uneven machine. All its times are scaled by one unit, so that some runs have many events in
 // each microsecond, and others last for the longest time that there can be.
-pub fn random_scenario(seed: Int) -> Text {
+fn random_scenario(seed: Int) -> Text {
   var rng = random.new(seed)
   core_count = if rng.chance(0.15) { rng.between(17, 135) } else { rng.between(1, 12) }
   unit = [1, 10, 100, 1000, 100_000, 10_000_000_000][rng.below(6)]
   var text = "cores {core_count}\nduration {100 * unit}us\ntick {rng.between(3, 30) * unit}us\n"
   text.add("seed {rng.below(99)}\nwake {if rng.chance(0.3) { "anywhere" } else { "nearby" }}\n")
 
-  var cores = List.filled_by(core_count, core => core), size = 1
-  if rng.chance(0.5) { rng.shuffle(edit cores) }
-  for level in 1..=rng.below(7) {
-    size *= rng.between(1, 3)
-    sharers = cores.chunks(size).map(chunk => "cores {listed(chunk)}").join(" ")
-    text.add("cache L{level} {sharers} refill {rng.below(12) * unit}us\n")
-  }
+  shape = Shape { core_count, most_levels: 6, most_parts: 3, is_scattered: rng.chance(0.5) }
+  machine = random_machine(edit rng, shape, (edit dice) => dice.below(12) * unit)
+  text.add(machine.cache_lines)
 
+  cores = machine.cores
   for number in 0..rng.below(12) {
     permitted = if rng.chance(0.4) { copy cores } else { rng.sample(cores, rng.between(1, 5)) }
     name = ["t", "tâche", "a-name-that-is-longer-than-most-of-the-others-"][rng.below(3)]

@@ -1,13 +1,12 @@
 // A plain check of the whole kernel. It runs generated scenarios, and after each step it visits
 // every core and every task to work out what the kernel only keeps running totals of.
 import random
+import ./generators { Cache, Shape, listed, random_machine }
 import ./kernel { Kernel }
 import ./observer { Migration }
 import ./parser
 import ./stepping { Stepper }
 import ./waste { Cause }
-
-data Cache { cores: List<Int>, refill: Int }
 
 // The scenario's text, its caches and each task's permitted cores, none of them from the parser.
 data Sample { text: Text, caches: List<Cache>, permitted: List<List<Int>> }
@@ -17,8 +16,6 @@ fn random_cores(edit rng: random.Rng, core_count: Int) -> List<Int> {
   if rng.chance(0.4) { all } else { rng.sample(all, rng.between(1, min(core_count, 5))) }
 }
 
-fn listed(cores: [Int]) -> Text { cores.map(core => "{core}").join(",") }
-
 // An uneven machine, sometimes of more than 64 cores, whose refills may outlast a tick.
 fn random_sample(seed: Int, isolates: Bool = false) -> Sample {
   var rng = random.new(seed)
@@ -27,17 +24,13 @@ fn random_sample(seed: Int, isolates: Bool = false) -> Sample {
     "cores {core_count}\nduration 20ms\ntick {rng.between(2, 10) * 100}us\nseed {rng.below(99)}\n"
   if rng.chance(0.3) { text.add("wake anywhere\n") }
 
-  var shuffled = List.filled_by(core_count, core => core), size = 1, caches = List<Cache>()
-  rng.shuffle(edit shuffled)
-  for level in 1..=rng.below(4) {
-    size *= rng.between(1, 3)
-    sharers = shuffled.chunks(size).map(cores => "cores {listed(cores)}").join(" ")
-    refill = rng.below(8) * if rng.chance(0.3) { 1000 } else { 100 }
-    text.add("cache L{level} {sharers} refill {refill}us\n")
-    for cores in shuffled.chunks(size) { caches.push(Cache { cores, refill }) }
-  }
+  shape = Shape { core_count, most_levels: 3, most_parts: 3 }
+  machine = random_machine(edit rng, shape, (edit dice) => {
+    dice.below(8) * if dice.chance(0.3) { 1000 } else { 100 }
+  })
 
-  isolated = rng.sample(shuffled, if isolates { rng.between(1, core_count) - 1 } else { 0 })
+  text.add(machine.cache_lines)
+  isolated = rng.sample(machine.cores, if isolates { rng.between(1, core_count) - 1 } else { 0 })
   if not isolated.is_empty() { text.add("isolate {listed(isolated)}\n") }
 
   var permitted = List<List<Int>>()
@@ -60,7 +53,7 @@ fn random_sample(seed: Int, isolates: Bool = false) -> Sample {
     permitted.grow_by(count, if is_isolated { [cores[0]] } else { shared_cores })
   }
 
-  Sample { text, caches, permitted }
+  Sample { text, caches: machine.caches, permitted }
 }
 
 // Where each task is, as (task, core), since when each has waited, and each one's load.

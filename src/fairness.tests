@@ -1,21 +1,15 @@
 // What a user can count on, whatever rules the kernel follows. These tests only watch the tasks.
 import random
+import ./generators { Shape, listed, random_machine, random_size, random_span }
 import ./kernel { Usage }
 import ./observer { Migration }
 import ./parser
+import ./runs { queue_sizes, roamer, simulated }
 import ./stepping { Stepper }
 import ./units { max_weight }
 
-// A number up to 2^bits, of any order of magnitude.
-fn random_size(edit rng: random.Rng, bits: Int) -> Int { rng.between(1, 1 << rng.between(0, bits)) }
-
 fn random_weight(edit rng: random.Rng) -> Int {
   if rng.chance(0.5) { 1 << rng.between(0, 18) } else { random_size(edit rng, 18) }
-}
-
-fn random_span(edit rng: random.Rng, unit: Int) -> Text {
-  time = random_size(edit rng, 7) * unit
-  if rng.chance(0.5) { "{time}us" } else { "1us..{time}us" }
 }
 
 // The times are scaled by one unit, from a microsecond up to one that gives the longest run.
@@ -88,39 +82,29 @@ test "however heavy a task is, its neighbor gets at least half as many tasks as 
 
   text.add("task crowd count {rng.between(1, 90)} cores {neighbor},{crowded} on {crowded} ")
   text.add("weight {weight} run forever\n")
-  text.add("task roamer start 1s run 1us\n")  // It never starts, but now no core is set apart.
 
-  scenario = parser.parse(text)
-  var stepper = Stepper.new(scenario)
-  while not stepper.kernel.is_finished() { stepper.step() }
-  queues = stepper.kernel.queues.by_core
-  expect queues[crowded].jobs().size <= 2 * queues[neighbor].jobs().size
+  sizes = queue_sizes(text + roamer)
+  expect sizes[crowded] <= 2 * sizes[neighbor]
 }
 
-fn listed(cores: [Int]) -> Text { cores.map(core => "{core}").join(",") }
-
 // An uneven machine. The tests permit no task a core in `apart` together with another.
-data Machine { text: Text, apart: List<Int>, others: List<Int>, is_isolated: Bool }
+data DividedMachine { text: Text, apart: List<Int>, others: List<Int>, is_isolated: Bool }
 
-fn random_machine(edit rng: random.Rng) -> Machine {
+fn random_divided_machine(edit rng: random.Rng) -> DividedMachine {
   core_count = rng.between(3, if rng.chance(0.2) { 70 } else { 12 })
-  var text = "cores {core_count}\nduration 30ms\ntick 1ms\n"
-  var cores = List.filled_by(core_count, core => core), size = 1
-  rng.shuffle(edit cores)
-  for level in 1..=rng.below(4) {
-    size *= rng.between(1, 4)
-    sharers = cores.chunks(size).map(chunk => "cores {listed(chunk)}").join(" ")
-    text.add("cache L{level} {sharers} refill {rng.below(500)}us\n")
-  }
+  shape = Shape { core_count, most_levels: 3, most_parts: 4 }
+  machine = random_machine(edit rng, shape, (edit dice) => dice.below(500))
+  var text = "cores {core_count}\nduration 30ms\ntick 1ms\n{machine.cache_lines}"
 
-  apart = rng.sample(cores, rng.between(1, core_count - 2))
+  apart = rng.sample(machine.cores, rng.between(1, core_count - 2))
+  others = machine.cores.filter(core => not apart.has(core))
   is_isolated = rng.chance(0.5)
   if is_isolated { text.add("isolate {listed(apart)}\n") }
-  Machine { text, apart, others: cores.filter(core => not apart.has(core)), is_isolated }
+  DividedMachine { text, apart, others, is_isolated }
 }
 
 // The same number of tasks for each core that's set apart. Some start too late to run.
-fn Machine.tasks_apart(self, edit rng: random.Rng) -> Text {
+fn DividedMachine.tasks_apart(self, edit rng: random.Rng) -> Text {
   var text = ""
   for core in @apart {
     text.add("task own{core} count 3 {if @is_isolated { "on" } else { "cores" }} {core} ")
@@ -134,7 +118,7 @@ fn Machine.tasks_apart(self, edit rng: random.Rng) -> Text {
 test "equal tasks are shared evenly among the cores that aren't set apart" (seed: Int) {
   set_time_limit(120s)
   var rng = random.new(seed)
-  machine = random_machine(edit rng)
+  machine = random_divided_machine(edit rng)
   var text = copy machine.text
   if rng.chance(0.5) { text.add(machine.tasks_apart(edit rng)) }
   text.add("task equal count {rng.between(1, 5 * machine.others.size)} run forever")
@@ -151,20 +135,14 @@ test "equal tasks are shared evenly among the cores that aren't set apart" (seed
 
 // Every move, and the time that each of the first `count` task lines had on cores.
 fn moves_and_usage(text: Str, count: Size) -> (List<Migration>, List<Usage>) {
-  scenario = parser.parse(text)
-  var stepper = Stepper.new(scenario), moves = List<Migration>()
-  while not stepper.kernel.is_finished() {
-    stepper.step()
-    moves.extend(stepper.migrations)
-  }
-
-  (moves, copy stepper.kernel.accounts().usage[..count])
+  run = simulated(text)
+  (run.migrations, copy run.usage[..count])
 }
 
 test "what runs on cores that are set apart changes nothing for the other tasks" (seed: Int) {
   set_time_limit(120s)
   var rng = random.new(seed)
-  machine = random_machine(edit rng)
+  machine = random_divided_machine(edit rng)
   var text = copy machine.text
   count = rng.between(1, 4)
   for name in 0..count {
