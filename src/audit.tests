@@ -2,10 +2,10 @@
 // every core and every task to work out what the kernel only keeps running totals of.
 import random
 import ./generators { Cache, Shape, listed, random_machine }
-import ./kernel { Kernel }
-import ./observer { Migration }
+import ./kernel { Accounts, Kernel }
+import ./observer { Migration, Observations }
 import ./parser
-import ./stepping { Stepper }
+import ./stepping { Line, Stepper }
 import ./waste { Cause }
 
 // The scenario's text, its caches and each task's permitted cores, none of them from the parser.
@@ -82,6 +82,9 @@ fn whereabouts(stepper: Stepper) -> Whereabouts {
   found
 }
 
+// One step of the simulation. The tasks were where `after` has them from its start to its end.
+data Step { start: Int, end: Int, before: Whereabouts, after: Whereabouts }
+
 // The time at which each task's alarm will go off, as (task, time).
 fn alarms(kernel: Kernel) -> List<(Int, Int)> {
   var timers = copy kernel.wake_ups, found = List<(Int, Int)>()
@@ -125,26 +128,23 @@ fn check_queues(kernel: Kernel, sample: Sample, not_set_apart: Set<Int>) {
   }
 }
 
-// No task waits for more than two ticks beside an idle core that it's permitted. Takes and returns
+// No task waits for more than two ticks beside an idle core that it's permitted. `missed_since` has
 // the time since which each (task, core) pair has been so.
 fn check_no_long_miss(
   kernel: Kernel,
   sample: Sample,
-  seen: Whereabouts,
-  earlier: Map<(Int, Int), Int>,
-  start: Int,
-) -> Map<(Int, Int), Int> {
-  var missed_since = Map<(Int, Int), Int>()
-  for (task, _) in seen.waiting {
+  step: Step,
+  edit missed_since: Map<(Int, Int), Int>,
+) {
+  earlier = replace(edit missed_since, Map())
+  for (task, _) in step.after.waiting {
     for core in sample.permitted[task] {
       if not kernel.queues.by_core[core].is_idle() { continue }
-      since = earlier.get((task, core)) else start
-      expect kernel.now - since <= 2 * kernel.scenario.settings.tick
+      since = earlier.get((task, core)) else step.start
+      expect step.end - since <= 2 * kernel.scenario.settings.tick
       missed_since[(task, core)] = since
     }
   }
-
-  missed_since
 }
 
 fn Whereabouts.tasks_on(self, core: Int) -> Set<Int> {
@@ -152,16 +152,13 @@ fn Whereabouts.tasks_on(self, core: Int) -> Set<Int> {
 }
 
 // The cores that are permitted a task that was waiting, on a queue that no task has joined or left.
-fn cores_with_an_offer(
-  sample: Sample,
-  moves: [Migration],
-  before: Whereabouts,
-  after: Whereabouts,
-) -> Set<Int> {
+fn cores_with_an_offer(sample: Sample, moves: [Migration], step: Step) -> Set<Int> {
   var cores = Set<Int>()
-  for (task, queue) in before.waiting {
+  for (task, queue) in step.before.waiting {
     if moves.any(move => move.from == queue) { continue }
-    if before.tasks_on(queue) == after.tasks_on(queue) { cores.extend(sample.permitted[task]) }
+    if step.before.tasks_on(queue) == step.after.tasks_on(queue) {
+      cores.extend(sample.permitted[task])
+    }
   }
 
   cores
@@ -169,7 +166,10 @@ fn cores_with_an_offer(
 
 // While a core stays idle, it passes up work once at most, however the waits come and go. It does
 // that if it says that it left a hot task, or if it's still idle after a tick that had an offer.
-fn check_one_refusal(kernel: Kernel, offered: Set<Int>, edit refusals: [Int]) {
+fn check_one_refusal(stepper: Stepper, sample: Sample, step: Step, edit refusals: [Int]) {
+  kernel = stepper.kernel
+  is_tick = step.start % kernel.scenario.settings.tick == 0
+  offered = if is_tick { cores_with_an_offer(sample, stepper.migrations, step) } else { Set<Int>() }
   var left_hot = List<Int>()
   kernel.journal.replay((_, event) => {
     if event is :left_hot_task(core) { left_hot.push(core) }
@@ -186,6 +186,11 @@ fn check_one_refusal(kernel: Kernel, offered: Set<Int>, edit refusals: [Int]) {
 }
 
 // `last_ran` has the last time that each task was seen on a core.
+fn check_moves(moves: [Migration], sample: Sample, step: Step, edit last_ran: Map<Int, Int>) {
+  for move in moves { check_move(move, sample, last_ran) }
+  for (task, _) in step.after.running { last_ran[task] = step.end }
+}
+
 fn check_move(move: Migration, sample: Sample, last_ran: Map<Int, Int>) {
   expect sample.permitted[move.task].has(move.to) and move.from != move.to
   expect move.reason == :wake_up or move.gap_after() < move.gap
@@ -281,91 +286,122 @@ fn times_by_cause(stretches: [Waste]) -> List<Int> {
   )
 }
 
-fn audit(sample: Sample) {
-  scenario = parser.parse(sample.text)
-  (core_count, workload_count) = (scenario.topology.core_count, scenario.workloads.size)
-  not_set_apart = Set.of(sample.permitted.filter(cores => cores.size > 1).flatten())
-  var stepper = Stepper.new(scenario)
-  var expected = List.filled(core_count, List<Waste>())
-  var reported = List.filled(core_count, List<Waste>())
-  var on_core = List.filled(workload_count, 0), waited = List.filled(workload_count, 0)
-  var history = Map<Int, Whereabouts>(), fillable = 0
-  var missed_since = Map<(Int, Int), Int>(), last_ran = Map<Int, Int>()
-  var left_hot_at: List<Int?> = List.filled(core_count, none)
-  var refusals = List.filled(core_count, 0)
-  var warming = List.filled(scenario.task_count(), Warming {})
-  var workload_of = List<Int>(), earlier = Whereabouts {}
-  for index, workload in scenario.workloads { workload_of.grow_by(workload.count, index) }
+// The stretches that the audit sees, and those that the observer reports. The lists are by core.
+data Stretches {
+  expected: List<List<Waste>>,
+  reported: List<List<Waste>>,
+  left_hot_at: List<Int?>,
+  history: Map<Int, Whereabouts> = Map(),  // by each step's start
+  fillable: Int = 0,
+}
 
+fn Stretches.new(core_count: Size) -> Stretches {
+  no_waste = List.filled(core_count, List<Waste>())
+  Stretches { expected: no_waste, reported: no_waste, left_hot_at: List.filled(core_count, none) }
+}
+
+fn Stretches.add_seen(edit self, kernel: Kernel, sample: Sample, step: Step) {
+  (start, end, seen) = (step.start, step.end, step.after)
+  @history[start] = seen
+  var helpers = 0
+  for core, queue in kernel.queues.by_core {
+    @left_hot_at[core] = if kernel.may_take_hot.has(core) {
+      @left_hot_at[core] else start
+    } else {
+      none
+    }
+
+    if not queue.is_idle() or seen.waiting.is_empty() { continue }
+    cause = cause_of(core, @left_hot_at[core], sample, seen)
+    helpers += Int(cause != :pinned)
+    add_waste(edit @expected[core], Waste { start, end, cause })
+  }
+
+  @fillable += min(helpers, seen.waiting.size) * (end - start)
+}
+
+// A line names a task that was waiting when it began, and that fits its cause.
+fn Stretches.add_reported(edit self, line: Line, sample: Sample) {
+  onset = line.onset
+  expect @history.get(onset.time)?.waiting.has((onset.task, onset.task_core)) == true
+  for core in line.cores {
+    expect sample.permitted[onset.task].has(core) == (onset.cause != :pinned)
+    @reported[core].push(Waste { start: onset.time, end: line.end, cause: onset.cause })
+  }
+}
+
+fn Stretches.check_totals(self, observed: Observations) {
+  expect @reported == @expected
+  expect observed.fillable == @fillable
+  expect observed.wasted.map(times => copy times[..]) == @expected.map(times_by_cause)
+}
+
+// The time that each workload's tasks were seen on cores, and waiting for them.
+data TaskTimes { on_core: List<Int>, waited: List<Int> }
+
+fn TaskTimes.new(workload_count: Size) -> TaskTimes {
+  TaskTimes { on_core: List.filled(workload_count, 0), waited: List.filled(workload_count, 0) }
+}
+
+fn TaskTimes.add_seen(edit self, step: Step, workload_of: [Int]) {
+  for (task, _) in step.after.running { @on_core[workload_of[task]] += step.end - step.start }
+  for (task, _) in step.after.waiting { @waited[workload_of[task]] += step.end - step.start }
+}
+
+fn TaskTimes.check_totals(self, accounts: Accounts, observed: Observations) {
+  expect accounts.usage.map(usage => usage.worked + usage.stalled) == @on_core
+  expect observed.delays.map(delays => delays.waited) == @waited
+  expect accounts.cores.sum(core => core.worked + core.stalled) == @on_core.sum()
+}
+
+// Runs a simulation to its end, and visits each step once it's done.
+fn for_each_step(edit stepper: Stepper, visit: fn(Stepper, Step)) {
+  var before = Whereabouts {}
   while not stepper.kernel.is_finished() {
     start = stepper.kernel.now
     stepper.step()
-    kernel = stepper.kernel
-    end = kernel.now
-    seen = whereabouts(stepper)
-    history[start] = seen
-    expect start < end
-    check_queues(kernel, sample, not_set_apart)
-    check_places(kernel, seen, workload_of)
+    step = Step { start, end: stepper.kernel.now, before, after: whereabouts(stepper) }
+    expect step.start < step.end
+    visit(stepper, step)
+    before = step.after
+  }
+}
 
-    for (task, _) in seen.running { on_core[workload_of[task]] += end - start }
-    for (task, _) in seen.waiting { waited[workload_of[task]] += end - start }
+fn audit(sample: Sample) {
+  scenario = parser.parse(sample.text)
+  not_set_apart = Set.of(sample.permitted.filter(cores => cores.size > 1).flatten())
+  var workload_of = List<Int>()
+  for index, workload in scenario.workloads { workload_of.grow_by(workload.count, index) }
 
-    var helpers = 0
-    for core in 0..core_count {
-      left_hot_at[core] = if kernel.may_take_hot.has(core) {
-        left_hot_at[core] else start
-      } else {
-        none
-      }
+  // Each of these belongs to one check.
+  var stretches = Stretches.new(scenario.topology.core_count)
+  var task_times = TaskTimes.new(scenario.workloads.size)
+  var missed_since = Map<(Int, Int), Int>()
+  var last_ran = Map<Int, Int>()
+  var refusals = List.filled(scenario.topology.core_count, 0)
+  var warming = List.filled(scenario.task_count(), Warming {})
 
-      if not kernel.queues.by_core[core].is_idle() or seen.waiting.is_empty() { continue }
-      cause = cause_of(core, left_hot_at[core], sample, seen)
-      helpers += Int(cause != :pinned)
-      add_waste(edit expected[core], Waste { start, end, cause })
-    }
-
-    missed_since = check_no_long_miss(kernel, sample, seen, missed_since, start)
-    for move in stepper.migrations { check_move(move, sample, last_ran) }
-
-    is_tick = start % scenario.settings.tick == 0
-    offered = if is_tick {
-      cores_with_an_offer(sample, stepper.migrations, earlier, seen)
-    } else {
-      Set<Int>()
-    }
-
-    check_one_refusal(kernel, offered, edit refusals)
+  var run = Stepper.new(scenario)
+  for_each_step(edit run, (stepper, step) => {
+    check_queues(stepper.kernel, sample, not_set_apart)
+    check_places(stepper.kernel, step.after, workload_of)
+    check_no_long_miss(stepper.kernel, sample, step, edit missed_since)
+    check_moves(stepper.migrations, sample, step, edit last_ran)
+    check_one_refusal(stepper, sample, step, edit refusals)
+    task_times.add_seen(step, workload_of)
+    stretches.add_seen(stepper.kernel, sample, step)
+    for line in stepper.ended { stretches.add_reported(line, sample) }
 
     // The last step goes on to close the accounts, so the loads and stalls that it saw are gone.
-    if not kernel.is_finished() {
-      check_gaps(stepper.migrations, earlier, seen)
-      check_stalls(stepper, start, edit warming)
-    }
+    if stepper.kernel.is_finished() { return }
+    check_gaps(stepper.migrations, step.before, step.after)
+    check_stalls(stepper, step.start, edit warming)
+  })
 
-    earlier = seen
-    for (task, _) in seen.running { last_ran[task] = end }
-
-    fillable += min(helpers, seen.waiting.size) * (end - start)
-
-    for stretch in stepper.ended {
-      onset = stretch.onset
-      expect history.get(onset.time)?.waiting.has((onset.task, onset.task_core)) == true
-      for core in stretch.cores {
-        expect sample.permitted[onset.task].has(core) == (onset.cause != :pinned)
-        reported[core].push(Waste { start: onset.time, end: stretch.end, cause: onset.cause })
-      }
-    }
-  }
-
-  (accounts, observed) = (stepper.kernel.accounts(), stepper.observer.totals)
-  expect reported == expected
+  accounts = run.kernel.accounts()
   expect accounts.search_counts.most_examined <= 33
-  expect observed.fillable == fillable
-  expect observed.wasted.map(times => copy times[..]) == expected.map(times_by_cause)
-  expect accounts.usage.map(usage => usage.worked + usage.stalled) == on_core
-  expect observed.delays.map(delays => delays.waited) == waited
-  expect accounts.cores.sum(core => core.worked + core.stalled) == on_core.sum()
+  stretches.check_totals(run.observer.totals)
+  task_times.check_totals(accounts, run.observer.totals)
 }
 
 test "the kernel agrees with a visit to every core and task" (seed: Int) {
