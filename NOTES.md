@@ -42,7 +42,6 @@
 
 ## Other rules
 ### Reading a scenario
-- Times are rounded down to the microsecond.
 - A range with three dots or one is refused, so after `..` a time needs the 0 of `0.5ms`.
 - The `cache` lines' refill times may add up to a million seconds at most.
 - `isolate` never permits a task a core that its line doesn't, so `on` still has to be one of its

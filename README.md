@@ -1,16 +1,58 @@
 # balance
 
-Simulates a kernel that balances per-core run queues across a cache hierarchy, and reports every
-stretch when a core idled while work waited elsewhere, and why.
+This command helps a kernel developer see why a many-core machine is partly idle. You describe the
+machine's cores and caches, and the tasks that run on it. It simulates a kernel that balances those
+tasks across per-core run queues, and reports every stretch of time when a core idled while work
+waited elsewhere, and why.
+
+## A first run
+
+This scenario is in examples/two-cores.txt. It has two cores, each with a cache of its own, and two
+tasks that both start on core 0.
+
+    cores 2
+    cache L2 per 1 refill 20us
+    duration 10ms
+    task web on 0 run forever
+    task backup on 0 start 1ms run forever
+
+Build the program, and run it on that file.
 
     stet build
-    tmp/main --migrations examples/two-dies.txt
+    tmp/main --migrations examples/two-cores.txt
 
-The report begins like this, with every time in milliseconds, and ends with tables of totals.
+It prints this report, in which every time is in milliseconds.
 
-    4.000: web#2 moved from core 0 to core 1 (idle pull, refill 0.020, gap 2048.000 to 0.000)
-    0.420 to 4.000: cores 1-3 idled while web#1 waited on core 0 (unnoticed)
-    4.223 to 4.554: cores 2-3 idled while web#0 waited on core 0 (unnoticed)
+    4.000: web moved from core 0 to core 1 (idle pull, refill 0.020, gap 2048.000 to 0.000)
+    1.000 to 4.000: core 1 idled while web waited on core 0 (unnoticed)
+
+    Simulated 2 tasks on 2 cores for 10.000 ms.
+    1 search looked at 1 task, and at most 1 in one.
+
+    Core time             ms  share
+    working           15.980  79.9%
+    refilling caches   0.020   0.1%
+    idle               4.000  20.0%
+
+    Idle while work waited                               ms  share
+    pinned: no waiting task is permitted on it        0.000   0.0%
+    unnoticed: the work came after it last looked     3.000  15.0%
+    cache-hot: it left a task whose caches were warm  0.000   0.0%
+    of which the waiting tasks could fill at most     3.000  15.0%
+
+    Migrations      wake-up  idle pull  periodic pull
+    within machine        0          1              0
+    in all                0          1              0
+
+    Task    count  worked  stalled  waited  longest wait  migrations
+    web         1   6.980    0.020   3.000         3.000           1
+    backup      1   9.000    0.000   0.000         0.000           0
+
+At 1 ms `backup` started and took core 0, so `web` had to wait. Core 1 was idle, but it didn't look
+for work until the kernel's tick at 4 ms. It then pulled `web`, which spent 0.020 ms refilling the
+cache there. The move closed the gap between the two queues' loads.
+
+Each stretch is printed when it ends, with one of three causes.
 
 | Cause | Why the core idled |
 |-|-|
@@ -18,20 +60,100 @@ The report begins like this, with every time in milliseconds, and ends with tabl
 | `unnoticed` | One was, but it began to wait after the core last looked for work. |
 | `cache-hot` | The core looked, and left a task where it was because its caches were warm. Some task that it could have run then is still waiting. |
 
-`cache-hot` speaks of the few tasks that the core looked at. A cold one may have waited elsewhere.
+`cache-hot` speaks only of the few tasks that the core looked at. A cold one may have waited
+elsewhere.
 
-`--migrations` lists the moves, `--cores` adds a table of each core's time, and `--summary` leaves
-out the stretches. `--blame` adds tables of who waited, where and why, as shown below. With no file,
-it reads standard input. It exits with 1 for a mistake in the scenario, 2 for a wrong option or a
-file that it can't read, and 3 if its output was lost.
+## Options
 
-    tmp/main --summary examples/server.txt
+| Option | What it does |
+|-|-|
+| `--migrations` | It lists each move of a task from one core to another. |
+| `--summary` | It leaves out the list of stretches. |
+| `--cores` | It adds a table of each core's time. |
+| `--blame` | It adds tables of [who waited, where and why](#who-waited-where-and-why). |
+| `--top N` | It sets how many rows those tables show. |
 
-That simulates 100,000 tasks on 512 cores for 10 seconds, and takes about 2. The most tasks and
-cores, 4,194,304 on 8,192, need just under 1 GB, or 1.3 GB with `--blame`. With a line for each task
-they need over 3 GB, and more if the lines have many different sets of cores.
+If you name no file, the program reads standard input. It exits with 1 for a mistake in the scenario,
+2 for a wrong option or a file that it can't read, and 3 if its output was lost.
+
+## Writing a scenario
+
+A scenario has a line for the number of cores, and then one for each kind of cache, each setting and
+each kind of task. A `#` begins a comment.
+
+    cores 8                                    # This line comes first. Up to 8,192.
+    cache L2 per 2 refill 20us                 # Each two neighboring cores share one.
+    cache L3 cores 0-3 cores 4-7 refill 300us  # Or list each cache's cores, as in 0-1,4-5.
+    duration 2s
+    task web count 20 run 1ms..3ms sleep 5ms
+    task db weight 4096 cores 4-7 run 2ms sleep 1ms run 9ms sleep 20ms
+    task hog on 0 start 500ms run forever
+
+Caches have to nest. A task that moves stalls for the `refill` time of each cache of its new core
+that its old one doesn't share. Describe a NUMA node as one more cache. No cache may be named
+`machine`, which is the migrations table's name for all the cores.
+
+If two caches have the same cores, their refill times are added, and the report's tables name only
+the one that's described first.
+
+If a task moves again before it has done any work, it owes the longest refill of all its moves since
+it last worked, less the time that it has stalled since then. A migration's line still shows the
+move's whole refill.
+
+| On a task's line | Default | Meaning |
+|-|-|-|
+| `run T`, `sleep T` | | Its pattern. One that ends in a sleep repeats, and otherwise the task exits. |
+| `count N` | 1 | How many such tasks there are |
+| `weight N` | 1024 | Its share of a core, from 1 to 262,144 |
+| `cores LIST` | all | The cores that it's permitted |
+| `start T` | `0us` | When it first runs |
+| `on CORE` | the kernel's choice | Where it starts |
+
+A time needs a unit, such as `ns`, `us` or `µs`, `ms`, `s`, `m` or `min`, `h`, `d` or `w`. **So `5m`
+is five minutes,** and five milliseconds is `5ms`. A time may have a fraction, as in `0.5h`, and units
+can be joined from the largest to the smallest, as in `1h30m`. Times are rounded down to the
+microsecond, and none may be over a million seconds. A task's time may be a range, such as
+`1ms..3ms`, which is drawn from each time that it's used.
+
+| Setting | Default | Meaning |
+|-|-|-|
+| `duration T` | `1s` | How long to simulate |
+| `tick T` | `4ms` | The time between the kernel's ticks |
+| `seed N` | 1 | Decides what's drawn from ranges, and the kernel's tries at random |
+| `wake nearby` or `wake anywhere` | `nearby` | Whether a waking task looks beyond its widest shared cache |
+| `isolate LIST` | none | Cores that are kept for the tasks that start `on` them |
+
+A busy core sometimes tries a queue at random, so `seed` can change the report even if the scenario
+has no ranges.
+
+## Isolating cores
+
+This setting keeps some cores for the tasks that start on them.
+
+    isolate 0,4-7
+
+That line may come anywhere after the first, before or after the tasks.
+
+- A task that starts `on` an isolated core stays there for good. It always wakes there, and is never
+  pulled, even to another isolated core.
+- Every other task runs only on those of its cores that aren't isolated.
+
+The report is exactly the one that you'd get by editing each task's `cores` by hand. So an isolated
+core that idles while only other cores' tasks wait is `pinned`, and it still counts in every total.
+In examples/build.txt, adding `isolate 0` and changing `irq`'s `cores 0` to `on 0` cuts all waiting
+from 197 ms to 51 ms.
+
+A core is *set apart* if no task line permits it together with another core, once `isolate` is
+applied. That covers isolated cores, cores that nothing may use, and the same lines edited by hand.
+Such a core is left out of its groups' loads and averages, for balancing and for placing new tasks.
+Its waiting tasks don't count when a core picks a group or a queue, and it never searches for work.
+
+A list of all the cores is a mistake, and so is a second `isolate`. So is a task whose `cores` are
+all isolated and that has no `on`, since it could run nowhere.
 
 ## Who waited, where and why
+
+To see which tasks did the waiting, add `--blame`. This example is a partly idle machine of 64 cores.
 
     tmp/main --summary --blame --top 3 examples/build.txt
 
@@ -80,67 +202,6 @@ to the task table's `waited`, and not to the cores' times under "Idle while work
 The first two are ranked by `waited` less `all busy`, which is the time spent beside an idle core,
 then by `waited`, and then by the earlier line or lower core. Rows with no waiting are left out.
 They show ten rows, or N with `--top N`, from 1 to 4,194,304, and `the rest` adds up any others.
-
-## A scenario
-
-    cores 8                                    # This line comes first. Up to 8,192.
-    cache L2 per 2 refill 20us                 # Each two neighboring cores share one.
-    cache L3 cores 0-3 cores 4-7 refill 300us  # Or list each cache's cores, as in 0-1,4-5.
-    duration 2s
-    task web count 20 run 1ms..3ms sleep 5ms
-    task db weight 4096 cores 4-7 run 2ms sleep 1ms run 9ms sleep 20ms
-    task hog on 0 start 500ms run forever
-
-Caches have to nest. A task that moves stalls for the `refill` time of each cache of its new core
-that its old one doesn't share. Describe a NUMA node as one more cache. No cache may be named
-`machine`, which is the migrations table's name for all the cores.
-
-If a task moves again before it has done any work, it owes the longest refill of all its moves since
-it last worked, less the time that it has stalled since then. A migration's line still shows the
-move's whole refill.
-
-| On a task's line | Default | Meaning |
-|-|-|-|
-| `run T`, `sleep T` | | Its pattern. One that ends in a sleep repeats, and otherwise the task exits. |
-| `count N` | 1 | How many such tasks there are |
-| `weight N` | 1024 | Its share of a core, from 1 to 262,144 |
-| `cores LIST` | all | The cores that it's permitted |
-| `start T` | `0us` | When it first runs |
-| `on CORE` | the kernel's choice | Where it starts |
-
-A task's time may be a range, such as `1ms..3ms`, which is drawn from each time. No time may be over
-a million seconds.
-
-| Setting | Default | Meaning |
-|-|-|-|
-| `duration T` | `1s` | How long to simulate |
-| `tick T` | `4ms` | The time between the kernel's ticks |
-| `seed N` | 1 | Decides what's drawn from ranges |
-| `wake nearby` or `wake anywhere` | `nearby` | Whether a waking task looks beyond its widest shared cache |
-| `isolate LIST` | none | Cores that are kept for the tasks that start `on` them |
-
-## Isolating cores
-
-    isolate 0,4-7
-
-That line may come anywhere after the first, before or after the tasks.
-
-- A task that starts `on` an isolated core stays there for good. It always wakes there, and is never
-  pulled, even to another isolated core.
-- Every other task runs only on those of its cores that aren't isolated.
-
-The report is exactly the one that you'd get by editing each task's `cores` by hand. So an isolated
-core that idles while only other cores' tasks wait is `pinned`, and it still counts in every total.
-In examples/build.txt, adding `isolate 0` and changing `irq`'s `cores 0` to `on 0` cuts all waiting
-from 197 ms to 51 ms.
-
-A core is *set apart* if no task line permits it together with another core, once `isolate` is
-applied. That covers isolated cores, cores that nothing may use, and the same lines edited by hand.
-Such a core is left out of its groups' loads and averages, for balancing and for placing new tasks.
-Its waiting tasks don't count when a core picks a group or a queue, and it never searches for work.
-
-A list of all the cores is a mistake, and so is a second `isolate`. So is a task whose `cores` are
-all isolated and that has no `on`, since it could run nowhere.
 
 ## The simulated kernel
 
@@ -212,7 +273,19 @@ Busy queues may stay uneven for good, though that leaves no core idle.
 - A queue gives nothing if the tasks that the search looks at are all hot, not permitted, or heavier
   than 4/5 of the gap.
 
-## Speed
+## Speed and size
+
+    tmp/main --summary examples/server.txt
+
+That simulates 100,000 tasks on 512 cores for 10 seconds, and takes about 2 seconds. A scenario may
+have up to 4,194,304 tasks on 8,192 cores, which need just under 1 GB, or 1.3 GB with `--blame`. With
+a line for each task they need over 3 GB, and more if the lines have many different sets of cores.
+
+**A stretch takes longer to add up the more cores idle in it,** even with `--summary`. With these two
+lines, a run takes about 0.2 s on 2 cores, 1 s on 512 and 10 to 20 s on 8,192.
+
+    duration 100s
+    task w count 2 cores 0 run 50us sleep 10us..100us
 
 A long run uses three threads. The kernel writes a journal, an observer finds the stretches in it,
 and a printer writes the lines (src/simulation.stet). The kernel's thread is the slowest of them.
@@ -234,8 +307,9 @@ and that keeps going idle. Each of its changes then takes about 10 ns for each s
 
 ## What's proved
 
-These hold for every scenario, on the code that really runs. They're about the simulated kernel.
-Reading the scenario's text, and everything that the report prints, are only tested.
+`stet prove` shows that these rules hold for every scenario, on the code that really runs. They're
+about the simulated kernel. Reading the scenario's text, and everything that the report prints, are
+only tested.
 
 - **A task runs, and waits, only on a core that it's permitted** (src/kernel.stet).
 - **An isolated core has only the tasks that were started on it with `on`, and they're never on any
@@ -267,36 +341,45 @@ such as that the groups cover every core, and that indexes and sums are in range
 
 ## What's only tested
 
-All that follows the kernel is only tested: the journal, finding the stretches, the blame and the
-report.
+Everything that follows the kernel is only tested: the journal, finding the stretches, the blame and
+the report. `stet test --scripts` runs all the tests. The times and memory above are measured by hand.
 
-src/agreement.tests compares every line and total with those of a plain simulation (src/plain.tests),
-on generated scenarios, both on one thread and on three. It also has large ones, which last for
-microseconds so that the plain simulation can keep up: a busy machine of 512 cores, one of 8,192,
-70,000 tasks that are all awake, and 4,194,304 of which a few hundred start in time. The plain
-simulation blames each waiting task at each moment. Apart from that largest one, each is also run
-without blame, to check that nothing else changes, and that every microsecond is blamed exactly
-once. test/largest.sh checks both on the printed report, at full size, and that a core that keeps
-going idle beside 16,000 sets of cores doesn't visit them all. Examples cover the ranking and the
-tables' text. The times and memory above are measured by hand.
+**Each rule has worked examples.** src/rules/ has a file for each subject, such as placement,
+balancing, hot tasks, refills or blame, so look there first for a rule's tests. They also cover the
+ranking of the rows and the report's text.
 
-Generated scenarios with `isolate` are compared with the plain simulation of the same lines edited by
-hand, and are audited as below. test/largest.sh compares the two printed reports at full size.
+**The answers are compared with those of a plain simulation,** which visits every core and task at
+each moment (src/agreement.tests). Every line and total has to match on generated scenarios, both on
+one thread and on three. Asking for blame has to change nothing else, and to count each microsecond
+of waiting once. A scenario with `isolate` has to match the same lines edited by hand.
 
-src/audit.tests runs generated scenarios, and one with 2,000 tasks on 300 cores, and visits every
-core and task after each step. It works out each pull's gap from the tasks on the two queues, except
-in a run's last step. If a waiting task's load changed in that step, it allows either value. It
-checks the rules above, that no task drops out of the simulation, that the reported stretches,
-causes and times are exactly those that it sees, that a search weighs 33 tasks at most, that no task
-waits for more than two ticks beside an idle core that it's permitted, and that a core passes up
-work once at most while it stays idle. Apart from that last step, it also checks that between two
-bits of work a task stalls for exactly the longest refill of its moves. It takes the program's word
-for when a core leaves a hot task, and for when a wait began. The decay is compared with floating
-point, and the queue, the index, the timers and the counts that end a `cache-hot` stretch
-(src/holdovers.stet) with plain lists. Examples cover placement, balancing, the charge for cold
-caches, when a `cache-hot` stretch begins, and the report's text.
+The plain simulation is slow, so the large scenarios in that comparison last for only microseconds.
+They have up to 8,192 cores, 70,000 tasks that are all awake, or 4,194,304 of which a few hundred
+start in time. That last one is only run with blame.
 
-src/fairness.tests checks the shares of two tasks on one core at every moment, for generated
-weights, ticks and sleeps. It allows for rounding. It also checks that a heavy task's neighbor takes
-on work, on generated machines. Where some cores are set apart, it checks that equal tasks are shared
-evenly among the others, and that what runs on those cores changes nothing for any other task.
+**An audit looks at every core and task after each step** of generated scenarios, and of one with
+2,000 tasks on 300 cores (src/audit.tests). It checks the proved rules again, and also these.
+
+- No task drops out of the simulation.
+- The reported stretches, causes and times are exactly those that it sees.
+- A search looks at no more than 33 tasks.
+- No task waits for more than two ticks beside an idle core that it's permitted.
+- A core passes up work once at most while it stays idle.
+- Between two bits of work, a task stalls for exactly the longest refill of its moves.
+
+The audit takes the program's word for when a core leaves a hot task, and for when a wait began. It
+works out each pull's gap from the tasks on the two queues, and if a waiting task's load changed in
+that step, it allows either value. It doesn't check gaps or stalls in a run's last step.
+
+**Fairness is tested on generated scenarios** (src/fairness.tests). Two tasks on one core have to get
+their shares at every moment, allowing for rounding, and a heavy task's neighbor has to take on work.
+Where some cores are set apart, equal tasks have to be shared evenly among the others, and what runs
+on those cores may change nothing for any other task.
+
+**The built program is run at full size** (test/largest.sh). Its printed report has to pass the same
+checks on blame and `isolate`. A core that keeps going idle beside 16,000 sets of cores mustn't visit
+them all.
+
+**The smaller parts are compared with simple versions.** The decay of a load is compared with floating
+point. The queue, the index, the timers and the counts that end a `cache-hot` stretch are compared
+with plain lists.

@@ -169,7 +169,22 @@ test "reads a file that has comments, and caches of cores that aren't neighbors"
 
 test "the examples are valid scenarios, with these numbers of task lines" {
   expect examples.map(((name, _)) => ("{name}", parser.parse(example(name)).workloads.size))
-    == [("build.txt", 3), ("server.txt", 2), ("two-dies.txt", 2)]
+    == [("build.txt", 3), ("server.txt", 2), ("two-cores.txt", 2), ("two-dies.txt", 2)]
+}
+
+const readme: [u8] = embed "../README.md"
+
+fn indented(text: Str) -> Text {
+  text.lines().map(line => if line.is_empty() { "" } else { "    {line}" }).join("\n")
+}
+
+test "README.md's first run is as it shows" with scenarios {
+  scenario = example("two-cores.txt")
+  with_tool(() => {
+    write_file("two-cores.txt", scenario)
+    stdout = run_command("--migrations two-cores.txt").stdout
+    for shown in [scenario, stdout] { expect readme.contains(".\n\n{indented(shown)}\n\n") }
+  })
 }
 
 test "each kind of failure has its message and exit code" with scenarios {
