@@ -74,8 +74,6 @@ inline fn sift_down(edit heap: [Rank], start: Size) -> Size {
   rank = heap[last]
   var at = start
   while 2 * at + 1 < last {
-    invariant at <= last
-
     // Filling the hole now would give the same ranks as filling it at the start.
     invariant is_permutation(heap.with_item_at(at, rank), (old heap).with_item_at(start, rank))
 

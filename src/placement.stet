@@ -59,9 +59,7 @@ fn Kernel.core_for_new(self, affinity: AffinityId) -> Core {
   lightest = @loads.lightest_core(group => @has_permitted(group, affinity))
 
   // Either it was asked about, or it's the root, and so the only core that there is to permit.
-  prove @queues.affinities.has(affinity, lightest) by {
-    cases lightest == @scenario.topology.root()
-  }
+  prove @queues.affinities.has(affinity, lightest)
 
   if @idle.has(lightest) { return lightest }
   @first_permitted(@scenario.topology.root(), affinity, word => @idle.words[word]) else lightest
