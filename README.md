@@ -344,9 +344,9 @@ such as that the groups cover every core, and that indexes and sums are in range
 Everything that follows the kernel is only tested: the journal, finding the stretches, the blame and
 the report. `stet test --scripts` runs all the tests. The times and memory above are measured by hand.
 
-**Each rule has worked examples.** src/rules/ has a file for each subject, such as placement,
-balancing, hot tasks, refills or blame, so look there first for a rule's tests. They also cover the
-ranking of the rows and the report's text.
+**Worked examples cover the kernel's choices and the report's text.** src/rules/ has a file for each
+subject, such as placement, balancing, hot tasks, refills, stretches or blame, so look there first
+for a rule's tests.
 
 **The answers are compared with those of a plain simulation,** which visits every core and task at
 each moment (src/agreement.tests). Every line and total has to match on generated scenarios, both on
@@ -358,7 +358,8 @@ They have up to 8,192 cores, 70,000 tasks that are all awake, or 4,194,304 of wh
 start in time. That last one is only run with blame.
 
 **An audit looks at every core and task after each step** of generated scenarios, and of one with
-2,000 tasks on 300 cores (src/audit.tests). It checks the proved rules again, and also these.
+2,000 tasks on 300 cores (src/audit.tests). It checks the proved rules on permitted cores, loads and
+gaps again, and also these.
 
 - No task drops out of the simulation.
 - The reported stretches, causes and times are exactly those that it sees.
